@@ -1,0 +1,23 @@
+// Routes are measured in stones, so this is what makes the shortest one look shortest on the map.
+test "neighboring stones are all about the same distance apart" {
+  for stone, neighbors in network.links {
+    for other in neighbors { expect 9.3 < points[stone].distance(points[other]) < 10.7 }
+  }
+}
+
+test "closing one stone never cuts a corner off, unless it's on the road from the West Gate" {
+  for closed in Corner.all.size..points.size {
+    is_gate_road = points[closed].x < Corner.fork.x and (points[closed].y - 333.0).abs() < 9.0
+    expect network.route(Corner.hall.stone(), Corner.palace.stone(), closed: closed) is not none
+    expect (network.route(Corner.gate.stone(), Corner.battery.stone(), closed: closed) is none)
+      == is_gate_road
+  }
+}
+
+test "the nearest stone to a corner is that corner" {
+  for corner in Corner.all {
+    expect nearest_stone(corner.point() + at(2.0, -2.0)) == corner.stone()
+  }
+}
+
+expect is_square(Corner.cross.stone()) and not is_square(Corner.toll.stone())
