@@ -1,0 +1,55 @@
+// Who was about on the famous morning, and what they had to get done.
+import ./town { Corner }
+
+// The morning runs from nine until noon, and is counted in ticks.
+pub const ticks_per_minute = 10
+pub const noon = 180 * ticks_per_minute
+
+// An actor is a person or a cart. `pace` is in hundredths of a stone a tick, and `sets_out` is in
+// minutes after nine.
+pub table Actor | title: Str  | is_cart: Bool | home: Corner | pace: Int | sets_out: Int {
+  messenger     | "Messenger" | false         | :gate        | 18        | 0
+  mayor         | "Mayor"     | false         | :inn         | 12        | 0
+  captain       | "Captain"   | false         | :battery     | 20        | 0
+  poet          | "Poet"      | false         | :forge       | 15        | 0
+  bishop        | "Bishop"    | false         | :palace      | 5         | 22
+  bride         | "Bride"     | false         | :ropewalk    | 12        | 30
+  statue        | "Statue"    | true          | :tannery     | 4         | 20
+  cake          | "Cake"      | true          | :bakery      | 4         | 55
+  cannon        | "Cannon"    | true          | :mill        | 7         | 5
+}
+
+// Everyone goes to their events in the order of this table, so no two can wait for each other
+// forever. `minutes` is how long an event keeps them once it has happened.
+pub table Event | title: Str  | place: Corner | minutes: Int {
+  ban           | "Ban"       | :cross        | 30
+  charter       | "Charter"   | :hall         | 15
+  duel          | "Duel"      | :meadow       | 4
+  writ          | "Writ"      | :palace       | 5
+  wedding       | "Wedding"   | :church       | 6
+  unveiling     | "Unveiling" | :cross        | 5
+  feast         | "Feast"     | :hall         | 10
+  salute        | "Salute"    | :battery      | 4
+  arrest        | "Arrest"    | :inn          | 5
+}
+
+pub fn Event.needs(self) -> List<Actor> {
+  match self {
+    :ban | :writ => [:messenger]
+    :charter => [:mayor]
+    :duel => [:captain, :poet]
+    :wedding => [:captain, :bishop, :bride]
+    :unveiling => [:mayor, :poet, :statue]
+    :feast => [:mayor, :bride, :cake]
+    :salute => [:captain, :cannon]
+    :arrest => [:messenger, :poet]
+  }
+}
+
+// The time of day at a tick, such as "10:05".
+pub fn clock_time(tick: Int) -> Text {
+  minutes = 9 * 60 + tick / ticks_per_minute
+  "{minutes / 60}:{(minutes % 60).zero_pad(2)}"
+}
+
+expect [0, 659, noon].map(clock_time) == ["9:00", "10:05", "12:00"]

@@ -1,0 +1,120 @@
+// One person or cart, on the way from errand to errand.
+import ./routes { Stone, is_cut_off, is_shortest_open_route, is_step, is_walk }
+import ./story { Actor, Event, ticks_per_minute }
+import ./town { network }
+
+// The effort that it takes to get from one stone to the next.
+pub const stride = 100
+
+// How many stones ahead a walker notices that the street is blocked.
+const sight = 3
+
+pub type Walker {
+  pub readonly actor: Actor,
+  pub readonly stone: Stone,
+  // The events that they have still to attend, and the way to the first of them.
+  pub readonly errands: List<Event>,
+  pub readonly route: List<Stone> = [],
+  pub readonly effort: Int = 0,
+  pub readonly busy_until: Int,
+  // When they got to their errand, if they're there.
+  pub readonly arrived_at: Int? = none,
+  // When they last found the way blocked, and whether they have no way round.
+  pub readonly blocked_at: Int? = none,
+  pub readonly is_stuck: Bool = false,
+}
+  claim @stone < network.links.size and is_walk(network, @stone, @route)
+  claim (@route.last() else @stone) == goal_of(@errands, @stone)
+  claim if @errands.is_empty() { @route.is_empty() }
+
+pub fn Walker.new(actor: Actor, events: [Event]) -> Walker {
+  stone = actor.home.stone()
+  errands = events.filter(event => event.needs().has(actor))
+  route = usual_route(stone, errands)
+  Walker { actor, stone, errands, route, busy_until: actor.sets_out * ticks_per_minute }
+}
+
+// Someone with no errands left stays where they are.
+fn goal_of(errands: [Event], stone: Stone) -> Stone {
+  if errands.first() is some(event) { event.place.stone() } else { stone }
+}
+
+// Nobody knows of a barrier until they see it, so they set out by the usual way.
+fn usual_route(from: Stone, errands: [Event]) -> List<Stone> {
+  network.route(from, goal_of(errands, from)) else panic("the town's streets all join up")
+}
+
+pub fn Walker.goal(self) -> Stone { goal_of(@errands, @stone) }
+
+pub fn Walker.is_busy(self, tick: Int) -> Bool { tick <= @busy_until }
+
+pub fn Walker.is_waiting_for(self, event: Event, tick: Int) -> Bool {
+  @errands.first() == event and @stone == event.place.stone() and not @is_busy(tick)
+}
+
+pub fn Walker.sees(self, barrier: Stone?) -> Bool {
+  barrier is some(stone) and @route[..min(sight, @route.size)].has(stone)
+}
+
+// What a tick may do to someone who's walking by themselves.
+pub spec fn walks_rightly(before: Walker, after: Walker, tick: Int, barrier: Stone?) -> Bool {
+  stands = after.stone == before.stone and after.route == before.route
+  if before.is_busy(tick) { return stands }
+
+  // Someone who's blocked turns onto the shortest route that's open, and only waits if none is.
+  if before.sees(barrier) {
+    turns = after.stone == before.stone
+      and is_shortest_open_route(network, before.stone, before.goal(), barrier, after.route)
+    return turns or (stands and is_cut_off(network, before.stone, before.goal(), barrier))
+  }
+
+  // Anyone else keeps to the route that they chose.
+  stands or before.route == [after.stone] + after.route
+}
+
+pub fn Walker.walk(edit self, tick: Int, barrier: Stone?) {
+  claim walks_rightly(old self, self, tick, barrier)
+
+  // Nobody jumps, or walks through the bicycle.
+  claim @stone == old @stone or (is_step(network, old @stone, @stone) and barrier != @stone)
+  claim @actor == old @actor
+
+  @is_stuck = false
+  if @is_busy(tick) or @route.is_empty() { return }
+  if @sees(barrier) {
+    @turn_from(barrier, tick)
+    return
+  }
+
+  @effort += @actor.pace
+  if @effort >= stride {
+    @effort -= stride
+    @step(tick)
+  }
+}
+
+// Takes part in the event that they were waiting for, and then thinks of the next.
+pub fn Walker.attend(edit self, event: Event, tick: Int) {
+  claim @stone == old @stone and @actor == old @actor
+
+  @errands.retain(errand => errand != event)
+  @busy_until = tick + event.minutes * ticks_per_minute
+  @route = usual_route(@stone, @errands)
+  @effort = 0
+  @arrived_at = if @route.is_empty() { tick } else { none }
+}
+
+fn Walker.turn_from(edit self, barrier: Stone?, tick: Int) {
+  @blocked_at = tick
+  if network.route(@stone, @goal(), closed: barrier) is some(detour) {
+    @route = detour
+    @effort = 0
+  } else {
+    @is_stuck = true
+  }
+}
+
+fn Walker.step(edit self, tick: Int) {
+  @stone = @route.remove(0)
+  if @route.is_empty() { @arrived_at = tick }
+}

@@ -1,0 +1,41 @@
+import ./point { at }
+import ./town { Corner, nearest_stone }
+
+fn walk_for(edit walker: Walker, ticks: Int, barrier: Stone?) {
+  for tick in 1..=ticks { walker.walk(tick, barrier) }
+}
+
+test "the Messenger covers the 57 stones to the Cross at 18 hundredths of a stone a tick" {
+  var messenger = Walker(:messenger, [:ban, :charter])
+  expect messenger.errands == [:ban] and messenger.route.size == 57
+  walk_for(edit messenger, 400, none)
+  expect messenger.stone == Corner.cross.stone() and messenger.arrived_at == 317
+}
+
+test "he walks right up to a blocked bridge, and then goes by the nearer of the other two" {
+  var messenger = Walker(:messenger, [:ban])
+  bridge = nearest_stone(at(385.0, 328.0))
+  walk_for(edit messenger, 150, bridge)
+  expect messenger.blocked_at is none and messenger.route.has(bridge)
+
+  walk_for(edit messenger, 30, bridge)
+  expect messenger.blocked_at is not none and not messenger.route.has(bridge)
+  expect messenger.route.has(Corner.lower_quay.stone())
+}
+
+test "with no way round he waits, and goes on when the street is clear" {
+  var messenger = Walker(:messenger, [:ban])
+  walk_for(edit messenger, 500, Corner.fork.stone())
+  expect messenger.is_stuck and messenger.route[2] == Corner.fork.stone()
+
+  walk_for(edit messenger, 500, none)
+  expect not messenger.is_stuck and messenger.stone == Corner.cross.stone()
+}
+
+test "the Bishop doesn't stir until 9:22" {
+  var bishop = Walker(:bishop, [:wedding])
+  walk_for(edit bishop, 220, none)
+  expect bishop.stone == Corner.palace.stone() and bishop.effort == 0
+  bishop.walk(221, none)
+  expect bishop.effort == 5
+}
