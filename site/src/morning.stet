@@ -1,7 +1,19 @@
 // The whole town at one moment, and how it gets to the next.
+import ./bicycle { Bicycle }
 import ./routes { Stone }
-import ./story { Actor, Event, noon }
+import ./story { Actor, Event, noon, ticks_per_minute }
+import ./town { is_square, points }
 import ./walker { Walker, walks_rightly }
+
+// How far the bell carries, and how near a cart has to be to hitch it, in the map's units.
+pub const earshot = 80.0
+const reach = 48.0
+
+const bell_rest = 2 * ticks_per_minute
+
+// All that the player can do. `let_go` opens a blocked street, or unhitches a cart.
+pub type Order = ride_to(Stone) | follow(Actor) | block | ring | tow | let_go
+pub type Refusal = too_wide | still_ringing | no_cart | too_late
 
 // An event that has happened, with when each of those it needed had got there.
 pub data Happening { key event: Event, tick: Int, arrivals: List<Arrival> }
@@ -10,6 +22,8 @@ pub data Arrival { actor: Actor, tick: Int }
 pub type Morning {
   pub readonly events: List<Event>,
   pub readonly walkers: List<Walker>,
+  pub readonly bicycle: Bicycle = Bicycle(),
+  pub readonly rang_at: Int? = none,
   pub readonly tick: Int = 0,
   // What has happened so far, in order.
   pub readonly record: List<Happening> = [],
@@ -56,19 +70,75 @@ pub fn Morning.walker(self, actor: Actor) -> Walker? {
   @walkers.first_where(walker => walker.actor == actor)
 }
 
+pub fn Morning.can_ring(self) -> Bool { @rang_at is not some(tick) or @tick >= tick + bell_rest }
+
+// The nearest cart within reach that's still wanted somewhere.
+pub fn Morning.cart_in_reach(self) -> Actor? {
+  here = points[@bicycle.stone]
+  carts = @walkers.filter(walker => walker.actor.is_cart and not walker.errands.is_empty())
+  nearest = try carts.min_by(cart => points[cart.stone].distance(here))
+  if points[nearest.stone].distance(here) <= reach { nearest.actor } else { none }
+}
+
+pub fn Morning.obey(edit self, order: Order) {
+  claim if fails { identical(self, old self) }
+
+  if @is_over() { fail Refusal.too_late }
+  match order {
+    :ride_to(stone) => @bicycle.ride_to(stone)
+    :follow(actor) => @follow(actor)
+    :block if is_square(@bicycle.stone) => fail Refusal.too_wide
+    :block => @bicycle.block()
+    :ring if not @can_ring() => fail Refusal.still_ringing
+    :ring => @ring()
+    :tow => @bicycle.hitch(@cart_in_reach() else fail Refusal.no_cart)
+    :let_go => @bicycle.let_go()
+  }
+}
+
+fn Morning.follow(edit self, actor: Actor) {
+  if @walker(actor) is some(walker) { @bicycle.ride_to(walker.stone, following: actor) }
+}
+
+fn Morning.ring(edit self) {
+  @rang_at = @tick
+  for edit walker in @walkers {
+    hears = points[walker.stone].distance(points[@bicycle.stone]) <= earshot
+    if hears and not walker.actor.is_cart { walker.hurry(@tick) }
+  }
+}
+
 // Moves everyone on by a tick, and then holds any events that are ready.
 pub fn Morning.advance(edit self) {
   if @is_over() { return }
   @tick += 1
-  move_everyone(edit @walkers, @tick, none)
+  if @bicycle.following is some(actor) { @follow(actor) }
+  @bicycle.roll()
+  move_everyone(edit @walkers, @tick, @bicycle)
   hold_events(@events, @tick, edit @walkers, edit @record)
+  if @has_delivered() { @bicycle.let_go() }
 }
 
-fn move_everyone(edit walkers: List<Walker>, tick: Int, barrier: Stone?) {
-  claim walkers.size == old walkers.size
-  claim every i in 0..walkers.size { walks_rightly((old walkers)[i], walkers[i], tick, barrier) }
+// Whether the towed cart has just reached its errand, or is done with it.
+fn Morning.has_delivered(self) -> Bool {
+  cart = @walker(@bicycle.cart() else return false) else return false
+  cart.arrived_at == @tick or cart.errands.is_empty()
+}
 
-  for edit walker in walkers { walker.walk(tick, barrier) }
+fn move_everyone(edit walkers: List<Walker>, tick: Int, bicycle: Bicycle) {
+  claim walkers.size == old walkers.size
+  claim every i in 0..walkers.size {
+    bicycle.cart() == (old walkers)[i].actor
+      or walks_rightly((old walkers)[i], walkers[i], tick, bicycle.barrier())
+  }
+
+  for edit walker in walkers {
+    if bicycle.cart() == walker.actor {
+      walker.trail(bicycle.stone, tick)
+    } else {
+      walker.walk(tick, bicycle.barrier())
+    }
+  }
 }
 
 fn hold_events(

@@ -1,4 +1,6 @@
+import ./point { at }
 import ./story { clock_time }
+import ./town { Corner, nearest_stone, network }
 
 fn left_alone(events: [Event]) -> Morning {
   var morning = Morning(events)
@@ -12,8 +14,8 @@ fn times(morning: Morning) -> List<Text> {
 
 test "left alone, the morning goes like this" {
   expect times(left_alone(Event.all)) == [
-    "9:31 ban", "9:48 duel", "9:49 charter", "10:40 writ", "10:58 wedding", "11:07 unveiling",
-    "11:28 feast", "11:38 salute", "11:39 arrest",
+    "9:31 ban", "9:48 duel", "9:49 charter", "10:40 writ", "11:07 unveiling", "11:10 wedding",
+    "11:35 feast", "11:39 arrest", "11:50 salute",
   ]
 }
 
@@ -37,4 +39,130 @@ test "nothing moves after noon" {
   var morning = left_alone([:ban])
   morning.advance()
   expect morning.tick == noon
+}
+
+fn Morning.pass(edit self, ticks: Int) {
+  for _ in 0..ticks { @advance() }
+}
+
+fn Morning.ride(edit self, stone: Stone) {
+  @obey(:ride_to(stone))
+  while @bicycle.is_moving() and not @is_over() { @advance() }
+}
+
+fn Morning.tick_of(self, event: Event) -> Int? { @happening(event)?.tick }
+
+test "a bicycle that's only standing on the bridge is in nobody's way" {
+  var morning = Morning([:ban])
+  morning.ride(nearest_stone(at(385.0, 328.0)))
+  morning.pass(noon)
+  expect morning.tick_of(:ban) == 317
+}
+
+test "blocking the bridge delays the Ban, and all that the Messenger does after it" {
+  var morning = Morning([:ban, :charter, :writ])
+  morning.ride(nearest_stone(at(385.0, 328.0)))
+  morning.obey(:block)
+  morning.pass(noon)
+  expect morning.order() == [:charter, :ban, :writ]
+  expect morning.tick_of(:charter) == left_alone([:charter]).tick_of(:charter)
+  expect (morning.tick_of(:writ) else 0) > (left_alone([:ban, :writ]).tick_of(:writ) else noon)
+}
+
+test "riding off opens the street" {
+  var morning = Morning([:ban])
+  morning.obey(:block)
+  expect morning.bicycle.barrier() == Corner.well.stone()
+  morning.obey(:ride_to(Corner.pump.stone()))
+  expect morning.bicycle.barrier() is none
+}
+
+test "one ring gains a walker eight minutes, and a second can't come at once" {
+  var morning = Morning([:duel, :wedding])
+  morning.obey(:follow(:bishop))
+  morning.pass(200)
+  morning.obey(:ring)
+  expect morning.obey(:ring) fails Refusal.still_ringing
+  morning.pass(noon)
+  expect morning.tick_of(:wedding) == 1300 - 80
+}
+
+test "the bell gets the Bishop out early, and means nothing to a cart or to anyone far off" {
+  var morning = Morning([:wedding, :salute])
+  morning.ride(nearest_stone(at(210.0, 130.0)))
+  morning.obey(:ring)
+  expect morning.walkers.filter(walker => walker.is_hurried(50)).map(walker => walker.actor)
+    == [:bishop]
+  expect morning.walker(:bishop)?.sets_out == morning.tick
+}
+
+test "a cart that's towed to its errand is unhitched there, and waits for the others" {
+  var morning = Morning([:unveiling])
+  expect morning.obey(:tow) fails Refusal.no_cart
+  morning.ride(Corner.tannery.stone())
+  morning.obey(:tow)
+  morning.ride(Corner.cross.stone())
+  morning.pass(15)
+  expect morning.bicycle.stance == :riding
+    and morning.walker(:statue)?.stone == Corner.cross.stone()
+  expect morning.record.is_empty()
+  morning.pass(noon)
+  expect morning.happening(:unveiling)?.latecomer() == :mayor
+}
+
+test "a cart that's towed away again no longer counts as having arrived" {
+  var morning = Morning([:unveiling])
+  morning.ride(Corner.tannery.stone())
+  morning.obey(:tow)
+  morning.ride(Corner.cross.stone())
+  morning.pass(15)
+  morning.obey(:tow)
+  morning.ride(Corner.hall.stone())
+  morning.pass(600)
+  expect morning.record.is_empty() and morning.walker(:statue)?.arrived_at is none
+  morning.obey(:let_go)
+  morning.pass(noon)
+  expect morning.happening(:unveiling)?.latecomer() == :statue
+}
+
+test "a square can't be blocked, and nothing can be done after noon" {
+  var morning = Morning([:ban])
+  morning.ride(Corner.cross.stone())
+  expect morning.obey(:block) fails Refusal.too_wide
+  morning.pass(noon)
+  expect morning.obey(:ring) fails Refusal.too_late
+}
+
+type Meddling = ride(u16) | chase(Actor) | block | ring | tow | let_go
+
+table order_for(meddling: Meddling) -> Order {
+  :ride(stone)  => :ride_to(Stone(stone) % points.size)
+  :chase(actor) => :follow(actor)
+  :block        => :block
+  :ring         => :ring
+  :tow          => :tow
+  :let_go       => :let_go
+}
+
+test "however she meddles, nobody jumps, and no event that could happen is kept waiting" (
+  meddlings: List<(Meddling, u8)>,
+) {
+  var morning = Morning(Event.all)
+  for (meddling, ticks) in meddlings {
+    _ = morning.obey(order_for(meddling)) catch _ {}
+    for _ in 0..Int(ticks) / 2 {
+      before = morning.walkers.map(walker => walker.stone)
+      morning.advance()
+      for i, walker in morning.walkers {
+        expect walker.stone == before[i] or network.links[before[i]].has(walker.stone)
+        expect not walker.errands.any(event => is_ready(morning.walkers, event, morning.tick))
+      }
+    }
+  }
+
+  for happening in morning.record {
+    expect happening.arrivals.map(arrival => arrival.actor)
+      == Actor.all.filter(actor => happening.event.needs().has(actor))
+    expect happening.arrivals.all(arrival => arrival.tick <= happening.tick)
+  }
 }

@@ -12,7 +12,7 @@ pub table Actor | title: Str  | is_cart: Bool | home: Corner | pace: Int | sets_
   mayor         | "Mayor"     | false         | :inn         | 12        | 0
   captain       | "Captain"   | false         | :battery     | 20        | 0
   poet          | "Poet"      | false         | :forge       | 15        | 0
-  bishop        | "Bishop"    | false         | :palace      | 5         | 22
+  bishop        | "Bishop"    | false         | :palace      | 4         | 10
   bride         | "Bride"     | false         | :ropewalk    | 12        | 30
   statue        | "Statue"    | true          | :tannery     | 4         | 20
   cake          | "Cake"      | true          | :bakery      | 4         | 55

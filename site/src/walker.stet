@@ -1,13 +1,21 @@
 // One person or cart, on the way from errand to errand.
 import ./routes { Stone, is_cut_off, is_shortest_open_route, is_step, is_walk }
 import ./story { Actor, Event, ticks_per_minute }
-import ./town { network }
+import ./town { network, points }
 
 // The effort that it takes to get from one stone to the next.
 pub const stride = 100
 
 // How many stones ahead a walker notices that the street is blocked.
 const sight = 3
+
+// The bell doubles a person's pace for this long.
+pub const hurry_ticks = 8 * ticks_per_minute
+
+pub const towing_pace = 40
+
+// How many stones behind the bicycle a towed cart trails.
+const rope_length = 3
 
 pub type Walker {
   pub readonly actor: Actor,
@@ -16,7 +24,9 @@ pub type Walker {
   pub readonly errands: List<Event>,
   pub readonly route: List<Stone> = [],
   pub readonly effort: Int = 0,
-  pub readonly busy_until: Int,
+  pub readonly sets_out: Int,
+  pub readonly busy_until: Int = 0,
+  pub readonly hurried_until: Int = 0,
   // When they got to their errand, if they're there.
   pub readonly arrived_at: Int? = none,
   // When they last found the way blocked, and whether they have no way round.
@@ -31,7 +41,7 @@ pub fn Walker.new(actor: Actor, events: [Event]) -> Walker {
   stone = actor.home.stone()
   errands = events.filter(event => event.needs().has(actor))
   route = usual_route(stone, errands)
-  Walker { actor, stone, errands, route, busy_until: actor.sets_out * ticks_per_minute }
+  Walker { actor, stone, errands, route, sets_out: actor.sets_out * ticks_per_minute }
 }
 
 // Someone with no errands left stays where they are.
@@ -46,7 +56,8 @@ fn usual_route(from: Stone, errands: [Event]) -> List<Stone> {
 
 pub fn Walker.goal(self) -> Stone { goal_of(@errands, @stone) }
 
-pub fn Walker.is_busy(self, tick: Int) -> Bool { tick <= @busy_until }
+pub fn Walker.is_busy(self, tick: Int) -> Bool { tick <= max(@sets_out, @busy_until) }
+pub fn Walker.is_hurried(self, tick: Int) -> Bool { tick <= @hurried_until }
 
 pub fn Walker.is_waiting_for(self, event: Event, tick: Int) -> Bool {
   @errands.first() == event and @stone == event.place.stone() and not @is_busy(tick)
@@ -86,10 +97,31 @@ pub fn Walker.walk(edit self, tick: Int, barrier: Stone?) {
     return
   }
 
-  @effort += @actor.pace
-  if @effort >= stride {
-    @effort -= stride
-    @step(tick)
+  if @strain(@actor.pace * if @is_hurried(tick) { 2 } else { 1 }) { @step(tick) }
+}
+
+// The bell also gets someone out of the house early, but it doesn't cut an event short.
+pub fn Walker.hurry(edit self, tick: Int) {
+  @hurried_until = tick + hurry_ticks
+  @sets_out = min(@sets_out, tick)
+}
+
+// A towed cart follows the bicycle, and rolls the last of the way if that's at the cart's errand.
+pub fn Walker.trail(edit self, bicycle: Stone, tick: Int) {
+  claim @stone == old @stone or is_step(network, old @stone, @stone)
+
+  @is_stuck = false
+  @sets_out = min(@sets_out, tick)
+  if points[bicycle].distance(points[@goal()]) < 35.0 {
+    if not @route.is_empty() and @strain(towing_pace) { @step(tick) }
+    return
+  }
+
+  rope = network.route(@stone, bicycle) else panic("the town's streets all join up")
+  if rope.size > rope_length and @strain(towing_pace) {
+    @stone = rope[0]
+    @route = usual_route(@stone, @errands)
+    @arrived_at = if @route.is_empty() { tick } else { none }
   }
 }
 
@@ -112,6 +144,14 @@ fn Walker.turn_from(edit self, barrier: Stone?, tick: Int) {
   } else {
     @is_stuck = true
   }
+}
+
+// Adds to the effort, and returns whether that's enough for a step.
+fn Walker.strain(edit self, pace: Int) -> Bool {
+  @effort += pace
+  if @effort < stride { return false }
+  @effort -= stride
+  true
 }
 
 fn Walker.step(edit self, tick: Int) {

@@ -32,10 +32,10 @@ test "with no way round he waits, and goes on when the street is clear" {
   expect not messenger.is_stuck and messenger.stone == Corner.cross.stone()
 }
 
-test "the Bishop doesn't stir until 9:22" {
+test "the Bishop doesn't stir until 9:10" {
   var bishop = Walker(:bishop, [:wedding])
-  walk_for(edit bishop, 220, none)
+  walk_for(edit bishop, 100, none)
   expect bishop.stone == Corner.palace.stone() and bishop.effort == 0
-  bishop.walk(221, none)
-  expect bishop.effort == 5
+  bishop.walk(101, none)
+  expect bishop.effort == 4
 }
