@@ -1,11 +1,35 @@
-import test_tabs { css, open_tab }
+import test_tabs { css, wait }
+import ./helpers { clock, open_game, wait_until, where_is }
+import ./point { at }
 
 with test_tabs
 
 test "the map names each square" {
-  tab = open_tab("/")
-  expect tab.texts(css(".place-name")) == [
+  expect open_game().texts(css(".place-name")) == [
     "West Gate", "Bishop’s Palace", "The Meadow", "St Tardy’s", "Market Cross", "Town Hall",
     "Bakery", "The Battery", "The Goose",
   ]
+}
+
+test "the clock runs at a minute and a half a second, and only when it isn't paused" {
+  tab = open_game()
+  wait(2s)
+  expect clock(tab) == "9:00"
+  tab.click("Play")
+  wait(4300ms)
+  tab.click("Pause")
+  wait(2s)
+  expect clock(tab) == "9:06"
+}
+
+test "the Messenger is drawn from the gate to the Cross, where the Ban's sign then turns dark" {
+  tab = open_game()
+  expect where_is(tab, ".townsfolk[data-actor=messenger]") == at(55.0, 335.0)
+  expect tab.texts(css(".signboard")) == ["Ban", "Charter"]
+  tab.click("Play")
+  wait_until(tab, "9:30")
+  expect tab.count(css(".signboard.happened")) == 0
+  wait_until(tab, "9:32")
+  expect where_is(tab, ".townsfolk[data-actor=messenger]") == at(610.0, 350.0)
+  expect tab.texts(css(".signboard.happened")) == ["Ban"]
 }

@@ -2,7 +2,7 @@
 // page is built, and none of it affects the game.
 import random
 import ../point { Point, at }
-import ../town { height, points, width }
+import ../town { points, width }
 import ./landmarks { landmarks }
 
 pub type Kind = cottage | townhouse | tree | tuft
@@ -24,17 +24,20 @@ pub fn river_path(offset: F64) -> Text {
 // From the top of the map down, so that nearer things are painted over farther ones.
 pub const ornaments: List<Ornament> = scatter()
 
+// Tries each spot of a staggered grid, and nudges it so that the rows don't show.
 fn scatter() -> List<Ornament> {
   var rng = random.new(1687), placed = List<Ornament>()
-  for _ in 0..6000 {
-    base = at(20.0 + rng.float() * (width - 40.0), 38.0 + rng.float() * (height - 54.0))
-    if placed.any(other => other.base.distance(base) < 22.0) { continue }
-    if kind_for(base, rng.below(100)) is some(kind) {
-      placed.push(Ornament { kind, base, tint: rng.below(3) })
+  for row in 0..34 {
+    for column in 0..36 {
+      spot = at(20.0 + F64(column) * 27.0 + F64(row % 2) * 13.0, 36.0 + F64(row) * 17.3)
+      base = spot + at(rng.float() - 0.5, rng.float() - 0.5) * 8.0
+      if kind_for(base, rng.below(100)) is some(kind) {
+        placed.push(Ornament { kind, base, tint: rng.below(3) })
+      }
     }
   }
 
-  placed.sorted_by(ornament => ornament.base.y.to_int_clamped(0, 1000))
+  placed
 }
 
 // Houses line the streets, most thickly on the east bank, and the country begins behind them.
@@ -44,20 +47,15 @@ fn kind_for(base: Point, roll: Int) -> Kind? {
 
   var to_street = width
   for stone in points { to_street = min(to_street, stone.distance(middle)) }
-  if to_street < 24.0 { return none }
+  if to_street < 22.0 { return none }
 
   is_in_town = base.x > river_x(base.y)
   if is_in_town and to_street < 42.0 {
     return if roll < 45 { Kind.cottage } else if roll < 84 { Kind.townhouse } else { Kind.tree }
   }
 
-  if to_street < 32.0 and roll < 22 {
-    Kind.cottage
-  } else if roll < 42 {
-    Kind.tree
-  } else {
-    Kind.tuft
-  }
+  if to_street < 34.0 and roll < 18 { return Kind.cottage }
+  if roll < 34 { Kind.tree } else if roll < 66 { Kind.tuft } else { none }
 }
 
 // Leaves room for the river, the lettering, and each square's building and labels.
@@ -66,7 +64,7 @@ fn is_taken(point: Point) -> Bool {
     or is_inside(point, cartouche, 112.0, 44.0)
     or is_inside(point, compass, 42.0, 48.0)
     or landmarks.any(landmark => {
-      is_inside(point, landmark.base() - at(0.0, 26.0), 52.0, 44.0)
+      is_inside(point, landmark.base() - at(0.0, 32.0), 52.0, 50.0)
         or is_inside(point, landmark.square.point() + at(0.0, 26.0), 58.0, 34.0)
     })
 }

@@ -1,0 +1,27 @@
+// Ways for the page tests to play the game, and to read the map.
+import test_tabs { BrowserTab, css, open_tab, wait }
+import ./point { Point, at }
+
+pub fn open_game() -> BrowserTab {
+  tab = open_tab("/")
+  tab.set_frame_rate(5)
+  tab
+}
+
+pub fn clock(tab: BrowserTab) -> Text { tab.texts(css(".clock"))[0] }
+
+pub fn wait_until(tab: BrowserTab, time: Str) {
+  for _ in 0..310 {
+    if clock(tab) == time { return }
+    wait(400ms)
+  }
+
+  panic("the clock never said {time}")
+}
+
+// A figure's style is "translate: Xpx Ypx".
+pub fn where_is(tab: BrowserTab, selector: Str) -> Point {
+  style = tab.attribute(css(selector), "style") else panic("the figure has no place")
+  numbers = style.replace("px", " ").words().list().filter_map(word => word.to_float())
+  at(numbers[0], numbers[1])
+}

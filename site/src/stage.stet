@@ -1,0 +1,117 @@
+// The map, with everything that moves on it.
+import icons { Icon }
+import ./art/figures { Figure, Historian, color, emblem }
+import ./art/plate { Plate }
+import ./play
+import ./point { Point, at }
+import ./routes { Stone }
+import ./staging { Mood, Pose, poses }
+import ./story { Actor, Event }
+import ./town { height, points, width }
+
+pub view Stage() {
+  <div class="stage" class.running={play.is_running}>
+    <Plate/>
+    <svg id="town" viewBox="0 0 {width} {height}" role="img" aria-label="The town">
+      for walker in play.now.walkers key walker.actor {
+        <Trail actor={walker.actor} route={walker.route}/>
+      }
+      for event in play.now.events {
+        <Signboard
+          event={event}
+          events={play.now.events}
+          has_happened={play.now.happening(event) is not none}
+        />
+      }
+      for pose in poses(play.now) { <Townsfolk pose={pose}/> }
+      <Rider/>
+    </svg>
+  </div>
+}
+
+fn path_along(route: [Stone]) -> Text {
+  if route.is_empty() { "" } else { "M" + route.map(stone => points[stone].pair()).join("L") }
+}
+
+// The way that someone means to go. Each is shifted a little, so that several can share a street.
+view Trail(actor: Actor, route: List<Stone>) {
+  live shift = F64(Int(actor) * 4 % 9 - 4) * 1.1
+
+  // It's drawn from the far end, so that its dots stay put as it gets shorter.
+  <path
+    class="trail"
+    data-actor={actor.name}
+    stroke={color(actor)}
+    transform="translate({@shift} {@shift})"
+    d={path_along(route.reversed())}
+  />
+}
+
+// Names an event under the square where it's to be held.
+view Signboard(event: Event, events: List<Event>, has_happened: Bool) {
+  live here = events.filter(other => other.place == event.place)
+  live half_width = 15.0 + F64(event.title.size) * 3.5
+  live shift = if @here.size == 1 {
+    0.0
+  } else if @here[0] == event {
+    -@half_width - 1.5
+  } else {
+    @half_width + 1.5
+  }
+
+  <g
+    class="signboard"
+    class.happened={has_happened}
+    transform="translate({(event.place.point() + at(@shift, 25.0)).pair()})"
+  >
+    <rect x={-@half_width} y="-10" width={@half_width * 2.0} height="20" rx="10"/>
+    <Icon name={emblem(event)} x={6.0 - @half_width} y="-6.5" width="13" height="13"/>
+    <text x="8" y="4.5">{event.title}</text>
+  </g>
+}
+
+table remark(mood: Mood) -> Str? {
+  :dawdling  => "z z"
+  :surprised => "!"
+  :stuck     => "!?"
+  :waiting   => "…"
+  else       => none
+}
+
+view Townsfolk(pose: Pose) {
+  <Placed
+    point={pose.point}
+    class="townsfolk {pose.mood.name}"
+    class.moving={pose.mood.is_moving()}
+    data-actor={pose.actor.name}
+  >
+    <ellipse class="shadow" cy="4" rx="12" ry="3.5"/>
+    <g class="body" class.left={pose.faces_left}>
+      if pose.mood == :hurrying { <path class="dash" d="M-12-20h-9M-12-14h-13M-12-8h-8"/> }
+      <Figure actor={pose.actor}/>
+    </g>
+    if not pose.is_in_square {
+      <text class="name" y="19" fill={color(pose.actor)}>{pose.actor.title}</text>
+    }
+    if remark(pose.mood) is some(words) {
+      <g class="remark">
+        <path d="M8-58h14q5 0 5 5v6q0 5-5 5h-7l-6 5v-5q-6 0-6-5v-6q0-5 5-5z"/>
+        <text x="15" y="-45.5">{words}</text>
+      </g>
+    }
+  </Placed>
+}
+
+view Rider() {
+  live bicycle = play.now.bicycle
+
+  <Placed point={points[@bicycle.stone]} class="rider" class.moving={@bicycle.is_moving()}>
+    <ellipse class="halo" cy="2" rx="27" ry="11"/>
+    <g class="body" class.left={@bicycle.faces_left}><Historian/></g>
+  </Placed>
+}
+
+// Its place is a style, so that the browser smooths the way from each tick to the next.
+view Placed(point: Point, children: view(), ...g) {
+  <g style.translate="{point.x.round_to(1)}px {point.y.round_to(1)}px" ...>children()</g>
+}

@@ -1,0 +1,59 @@
+// Where each walker is drawn, and in what attitude.
+import ./morning { Morning }
+import ./point { Point, at }
+import ./story { Actor, ticks_per_minute }
+import ./town { is_square, points }
+import ./walker { Walker, stride }
+
+const elbow_room = 27.0
+const surprise_ticks = 3 * ticks_per_minute
+
+pub type Mood = dawdling | walking | hurrying | surprised | stuck | waiting | engaged | towed | done
+
+pub data Pose { key actor: Actor, point: Point, faces_left: Bool, mood: Mood, is_in_square: Bool }
+
+pub fn poses(morning: Morning) -> List<Pose> {
+  morning.walkers.map(walker => Pose {
+    actor: walker.actor,
+    point: position(morning, walker),
+    faces_left: looks_at(morning, walker).x < points[walker.stone].x,
+    mood: mood(morning, walker),
+    is_in_square: is_square(walker.stone),
+  })
+}
+
+fn position(morning: Morning, walker: Walker) -> Point {
+  here = points[walker.stone]
+  if morning.bicycle.cart() == walker.actor { return here }
+  if walker.effort > 0 and walker.route.first() is some(next) {
+    return here.toward(points[next], F64(walker.effort) / F64(stride))
+  }
+
+  // Those who are standing together make a row, so that each can be seen.
+  row = morning.walkers.filter(
+    other => other.stone == walker.stone
+      and is_square(other.stone)
+      and (other.route.is_empty() or other.is_busy(morning.tick))
+  )
+  place = row.find_where(other => other.actor == walker.actor) else return here
+  here + at((F64(place) - F64(row.size - 1) / 2.0) * elbow_room, 0.0)
+}
+
+fn looks_at(morning: Morning, walker: Walker) -> Point {
+  if morning.bicycle.cart() == walker.actor { return points[morning.bicycle.stone] }
+  points[walker.route.get(2) else walker.goal()]
+}
+
+fn mood(morning: Morning, walker: Walker) -> Mood {
+  tick = morning.tick
+  if morning.bicycle.cart() == walker.actor { return :towed }
+  if tick < walker.sets_out { return :dawdling }
+  if tick < walker.busy_until { return :engaged }
+  if walker.errands.is_empty() { return :done }
+  if walker.route.is_empty() { return :waiting }
+  if walker.is_stuck { return :stuck }
+  if walker.blocked_at is some(then) and tick - then < surprise_ticks { return :surprised }
+  if walker.is_hurried(tick) { :hurrying } else { :walking }
+}
+
+pub fn Mood.is_moving(self) -> Bool { self is :walking | :hurrying | :surprised | :towed }
