@@ -1,13 +1,36 @@
+import widgets/shortcuts
+import ./controls { Controls, commands }
 import ./play
 import ./stage { Stage }
-import ./story { clock_time }
+import ./steering { direction_of }
+
+var listener = shortcuts.Listener()
+
+fn press(key: KeyEvent) {
+  if key.ctrl or key.meta or key.alt { return }
+
+  name = key.key.lower_ascii()
+  if direction_of(name) is not none {
+    key.prevent_default()
+    if not key.repeat { play.hold_key(name) }
+  } else if not key.repeat and @listener.press(key, commands) is some(command) {
+    controls.run(command)
+  }
+}
 
 view Page() {
-  <main class="light">
-    <Stage/>
-    <time class="clock">{clock_time(play.now.tick)}</time>
-    <button on.click={play.toggle_pause()}>
-      if play.is_paused { "Play" } else { "Pause" }
-    </button>
-  </main>
+  <div
+    class="desk light"
+    on.keydown={press(event)}
+    on.keyup={play.release_key(event.key.lower_ascii())}
+  >
+    <header><h1>"As Written in Chapter Three"</h1></header>
+    <main class="spread">
+      <section class="leaf map-leaf" aria-label="The map">
+        <Stage/>
+        <p class="caption" role="status">{play.caption}</p>
+        <Controls/>
+      </section>
+    </main>
+  </div>
 }

@@ -25,3 +25,18 @@ pub fn where_is(tab: BrowserTab, selector: Str) -> Point {
   numbers = style.replace("px", " ").words().list().filter_map(word => word.to_float())
   at(numbers[0], numbers[1])
 }
+
+pub fn caption(tab: BrowserTab) -> Text { tab.texts(css(".caption"))[0] }
+
+// Clicks the map, at a point in its own units.
+pub fn click_map(tab: BrowserTab, x: F64, y: F64) {
+  tab.point_at(css("#town"), x, y)
+  tab.pointer_down()
+  tab.pointer_up()
+}
+
+pub fn block_the_middle_bridge(tab: BrowserTab) {
+  click_map(tab, 385.0, 328.0)
+  wait(2s)
+  tab.click("Block")
+}

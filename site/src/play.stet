@@ -1,6 +1,11 @@
 // The game that's being played, and the clock that drives it.
+import ./commentary { commentary, excuse, news_ticks }
 import ./editions { Edition }
-import ./morning { Morning }
+import ./morning { Morning, Order, Refusal }
+import ./point { Point }
+import ./staging { actor_at }
+import ./steering { direction_of, steer }
+import ./town { nearest_stone }
 
 // At the usual speed, the three hours take two minutes.
 const ticks_per_second = 15.0
@@ -9,9 +14,79 @@ pub var edition = Edition.notes
 pub var now = Morning(Edition.notes.events())
 pub var is_paused = true
 
+// The steering keys that are down.
+var held_keys = Set<Text>()
+
+// Why the last order was refused, and at which tick.
+var refused: (Refusal, Int)? = none
+
 pub live is_running = not @is_paused and not @now.is_over()
 
+pub live caption = match @refused {
+  some((refusal, tick)) if @now.tick - tick < news_ticks / 2 => Text(excuse(refusal))
+  else => commentary(@now)
+}
+
 pub fn toggle_pause() { @is_paused = not @is_paused }
+
+// An order that's obeyed sets the clock going.
+pub fn give(order: Order) {
+  @now.obey(order) catch refusal {
+    @refused = (refusal, @now.tick)
+    return
+  }
+
+  @refused = none
+  @is_paused = false
+}
+
+// A click on someone follows them, and a click anywhere else rides to the nearest street.
+pub fn head_for(point: Point) {
+  give(
+    if actor_at(@now, point) is some(actor) {
+      :follow(actor)
+    } else {
+      :ride_to(nearest_stone(point))
+    }
+  )
+}
+
+pub fn toggle_block() {
+  // Otherwise a key that's still down would ride off again at once.
+  @held_keys.clear()
+  give(if @now.bicycle.stance == :blocking { :let_go } else { :block })
+}
+
+pub fn toggle_tow() {
+  give(if @now.bicycle.cart() is none { :tow } else { :let_go })
+}
+
+pub fn hold_key(key: Str) {
+  @held_keys.add(key)
+  keep_steering()
+}
+
+pub fn release_key(key: Str) {
+  if not @held_keys.has(key) { return }
+  @held_keys.swap_remove(key)
+  if @held_keys.is_empty() and @is_running and @now.bicycle.is_moving() {
+    give(:ride_to(@now.bicycle.stone))
+  }
+}
+
+fn keep_steering() {
+  var direction = Point {}
+  for key in @held_keys { direction = direction + (direction_of(key) else continue) }
+  if steer(@now.bicycle.stone, direction) is some(stone) { give(:ride_to(stone)) }
+}
+
+// A key that's let go in another window is never reported.
+task release_keys_on_leaving {
+  loop {
+    await Window.wait_for(["blur"])
+    @held_keys.clear()
+  }
+}
 
 task keep_time {
   run while @is_running
@@ -23,8 +98,9 @@ task keep_time {
     // A hidden tab gets no frames, so a long gap counts as a short one.
     owed += min(frame - last_frame, 250.0) / 1000.0 * ticks_per_second
     last_frame = frame
-    while owed >= 1.0 {
+    while owed >= 1.0 and @is_running {
       owed -= 1.0
+      keep_steering()
       @now.advance()
     }
   }

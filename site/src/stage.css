@@ -1,4 +1,4 @@
-.stage { position: relative; user-select: none }
+.stage { position: relative; outline: 1.5px solid var(--ink); user-select: none }
 #town { position: absolute; inset: 0; width: 100%; cursor: pointer; will-change: transform }
 text { text-anchor: middle }
 
@@ -24,3 +24,18 @@ text { text-anchor: middle }
 .remark text { fill: var(--ink); font-size: 13px; font-weight: bold }
 .surprised .remark path, .stuck .remark path { fill: var(--red-ink) }
 .surprised .remark text, .stuck .remark text { fill: #fffdf5 }
+
+.way { fill: none; stroke: #ffd640; stroke-width: 7; stroke-linecap: round; stroke-linejoin: round; opacity: 0.55 }
+.destination { fill: #ffd640; stroke: #b8860b }
+.rope { stroke: #7a5224; stroke-width: 2.5; transition: d 0.14s linear }
+.peal { fill: rgb(255 214 64 / 0.25); stroke: #b8860b; stroke-width: 2; transform-box: fill-box; transform-origin: center }
+.barrier { stroke: var(--ink); stroke-linecap: round }
+.barrier rect { fill: #fffdf5 }
+.trestle { stroke-width: 2 }
+.stripes { stroke: #c5302a; stroke-width: 8; stroke-linecap: butt; stroke-dasharray: 8.43 }
+
+@media (prefers-reduced-motion: no-preference) {
+  .peal { animation: peal 1.2s ease-out forwards }
+}
+
+@keyframes peal { from { scale: 0.1 } 25% { scale: 1; opacity: 1 } to { opacity: 0 } }

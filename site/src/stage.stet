@@ -2,6 +2,7 @@
 import icons { Icon }
 import ./art/figures { Figure, Historian, color, emblem }
 import ./art/plate { Plate }
+import ./morning { earshot }
 import ./play
 import ./point { Point, at }
 import ./routes { Stone }
@@ -12,7 +13,13 @@ import ./town { height, points, width }
 pub view Stage() {
   <div class="stage" class.running={play.is_running}>
     <Plate/>
-    <svg id="town" viewBox="0 0 {width} {height}" role="img" aria-label="The town">
+    <svg
+      id="town"
+      viewBox="0 0 {width} {height}"
+      role="img"
+      aria-label="The town"
+      on.click={play.head_for(at(event.x, event.y) * (width / event.width))}
+    >
       for walker in play.now.walkers key walker.actor {
         <Trail actor={walker.actor} route={walker.route}/>
       }
@@ -23,6 +30,7 @@ pub view Stage() {
           has_happened={play.now.happening(event) is not none}
         />
       }
+      <Workings/>
       for pose in poses(play.now) { <Townsfolk pose={pose}/> }
       <Rider/>
     </svg>
@@ -90,16 +98,36 @@ view Townsfolk(pose: Pose) {
       if pose.mood == :hurrying { <path class="dash" d="M-12-20h-9M-12-14h-13M-12-8h-8"/> }
       <Figure actor={pose.actor}/>
     </g>
-    if not pose.is_in_square {
-      <text class="name" y="19" fill={color(pose.actor)}>{pose.actor.title}</text>
+    if not pose.is_in_company {
+      <text class="name" y="-46" fill={color(pose.actor)}>{pose.actor.title}</text>
     }
     if remark(pose.mood) is some(words) {
-      <g class="remark">
+      <g class="remark" transform="translate(10 17)">
         <path d="M8-58h14q5 0 5 5v6q0 5-5 5h-7l-6 5v-5q-6 0-6-5v-6q0-5 5-5z"/>
         <text x="15" y="-45.5">{words}</text>
       </g>
     }
   </Placed>
+}
+
+// What the bicycle is doing to the town: its way ahead, its rope, and the sound of its bell.
+view Workings() {
+  live bicycle = play.now.bicycle
+  live here = points[@bicycle.stone]
+
+  if @bicycle.following is none and @bicycle.route.last() is some(destination) {
+    <path class="way" d={path_along(@bicycle.route)}/>
+    <circle class="destination" cx={points[destination].x} cy={points[destination].y} r="6"/>
+  }
+  if @bicycle.cart() is some(actor) and play.now.walker(actor) is some(cart) {
+    <path
+      class="rope"
+      d="M{(@here - at(0.0, 8.0)).pair()}L{(points[cart.stone] - at(0.0, 8.0)).pair()}"
+    />
+  }
+  if not play.now.can_ring() {
+    <circle class="peal" cx={@here.x} cy={@here.y} r={earshot}/>
+  }
 }
 
 view Rider() {
@@ -108,6 +136,13 @@ view Rider() {
   <Placed point={points[@bicycle.stone]} class="rider" class.moving={@bicycle.is_moving()}>
     <ellipse class="halo" cy="2" rx="27" ry="11"/>
     <g class="body" class.left={@bicycle.faces_left}><Historian/></g>
+    if @bicycle.stance == :blocking {
+      <g class="barrier">
+        <path class="trestle" d="M-23-8l-4 16M-23-8l4 16M23-8l-4 16M23-8l4 16"/>
+        <rect x="-30" y="-10" width="60" height="9"/>
+        <path class="stripes" d="M-29.5-5.5h59"/>
+      </g>
+    }
   </Placed>
 }
 

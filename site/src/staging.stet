@@ -10,7 +10,7 @@ const surprise_ticks = 3 * ticks_per_minute
 
 pub type Mood = dawdling | walking | hurrying | surprised | stuck | waiting | engaged | towed | done
 
-pub data Pose { key actor: Actor, point: Point, faces_left: Bool, mood: Mood, is_in_square: Bool }
+pub data Pose { key actor: Actor, point: Point, faces_left: Bool, mood: Mood, is_in_company: Bool }
 
 pub fn poses(morning: Morning) -> List<Pose> {
   morning.walkers.map(walker => Pose {
@@ -18,7 +18,8 @@ pub fn poses(morning: Morning) -> List<Pose> {
     point: position(morning, walker),
     faces_left: looks_at(morning, walker).x < points[walker.stone].x,
     mood: mood(morning, walker),
-    is_in_square: is_square(walker.stone),
+    is_in_company: is_square(walker.stone)
+      and morning.walkers.count(other => other.stone == walker.stone) > 1,
   })
 }
 
@@ -52,8 +53,22 @@ fn mood(morning: Morning, walker: Walker) -> Mood {
   if walker.errands.is_empty() { return :done }
   if walker.route.is_empty() { return :waiting }
   if walker.is_stuck { return :stuck }
-  if walker.blocked_at is some(then) and tick - then < surprise_ticks { return :surprised }
+  if walker.turned_at is some(then) and tick - then < surprise_ticks { return :surprised }
   if walker.is_hurried(tick) { :hurrying } else { :walking }
 }
 
 pub fn Mood.is_moving(self) -> Bool { self is :walking | :hurrying | :surprised | :towed }
+
+// Who's drawn at a point on the map, if anyone is.
+pub fn actor_at(morning: Morning, point: Point) -> Actor? {
+  var found: Actor? = none, least = 22.0
+  for pose in poses(morning) {
+    distance = (pose.point - at(0.0, 16.0)).distance(point)
+    if distance < least and pose.mood != :done and pose.mood != :towed {
+      found = pose.actor
+      least = distance
+    }
+  }
+
+  found
+}

@@ -26,11 +26,11 @@ pub type Walker {
   pub readonly effort: Int = 0,
   pub readonly sets_out: Int,
   pub readonly busy_until: Int = 0,
-  pub readonly hurried_until: Int = 0,
+  pub readonly hurried_at: Int? = none,
   // When they got to their errand, if they're there.
   pub readonly arrived_at: Int? = none,
-  // When they last found the way blocked, and whether they have no way round.
-  pub readonly blocked_at: Int? = none,
+  // When they last turned back from a barrier, and whether they're at one with no way round.
+  pub readonly turned_at: Int? = none,
   pub readonly is_stuck: Bool = false,
 }
   claim @stone < network.links.size and is_walk(network, @stone, @route)
@@ -57,7 +57,10 @@ fn usual_route(from: Stone, errands: [Event]) -> List<Stone> {
 pub fn Walker.goal(self) -> Stone { goal_of(@errands, @stone) }
 
 pub fn Walker.is_busy(self, tick: Int) -> Bool { tick <= max(@sets_out, @busy_until) }
-pub fn Walker.is_hurried(self, tick: Int) -> Bool { tick <= @hurried_until }
+
+pub fn Walker.is_hurried(self, tick: Int) -> Bool {
+  @hurried_at is some(then) and tick <= then + hurry_ticks
+}
 
 pub fn Walker.is_waiting_for(self, event: Event, tick: Int) -> Bool {
   @errands.first() == event and @stone == event.place.stone() and not @is_busy(tick)
@@ -102,7 +105,7 @@ pub fn Walker.walk(edit self, tick: Int, barrier: Stone?) {
 
 // The bell also gets someone out of the house early, but it doesn't cut an event short.
 pub fn Walker.hurry(edit self, tick: Int) {
-  @hurried_until = tick + hurry_ticks
+  @hurried_at = tick
   @sets_out = min(@sets_out, tick)
 }
 
@@ -137,9 +140,9 @@ pub fn Walker.attend(edit self, event: Event, tick: Int) {
 }
 
 fn Walker.turn_from(edit self, barrier: Stone?, tick: Int) {
-  @blocked_at = tick
   if network.route(@stone, @goal(), closed: barrier) is some(detour) {
     @route = detour
+    @turned_at = tick
     @effort = 0
   } else {
     @is_stuck = true

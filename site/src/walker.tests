@@ -16,10 +16,10 @@ test "he walks right up to a blocked bridge, and then goes by the nearer of the 
   var messenger = Walker(:messenger, [:ban])
   bridge = nearest_stone(at(385.0, 328.0))
   walk_for(edit messenger, 150, bridge)
-  expect messenger.blocked_at is none and messenger.route.has(bridge)
+  expect messenger.turned_at is none and messenger.route.has(bridge)
 
   walk_for(edit messenger, 30, bridge)
-  expect messenger.blocked_at is not none and not messenger.route.has(bridge)
+  expect messenger.turned_at is not none and not messenger.route.has(bridge)
   expect messenger.route.has(Corner.lower_quay.stone())
 }
 

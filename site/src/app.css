@@ -1,0 +1,26 @@
+/* The page is a book lying open on a desk, with the map on its left leaf and the text on its right. */
+.desk {
+  /* The map is as large as the window's height and width both allow. */
+  --map-width: min((100dvh - 172px) * 1000 / 620, 100vw - 450px, 1400px);
+  display: grid;
+  place-content: center;
+  gap: 6px;
+  min-height: 100dvh;
+  padding: 6px 0 14px;
+  background: radial-gradient(ellipse at 50% 30%, #35504a, var(--cloth) 75%);
+  color: var(--ink);
+}
+
+header { display: flex; align-items: center; gap: 18px; color: var(--paper) }
+h1 { margin: 0; font-size: 22px; font-style: italic; font-weight: normal; white-space: nowrap }
+
+.spread {
+  display: grid;
+  grid-template-columns: calc(var(--map-width) + 28px) clamp(390px, 100vw - var(--map-width) - 70px, 500px);
+  border-radius: 3px;
+  box-shadow: 0 2px 0 #d9cba6, 0 4px 0 #b7a67f, 0 0 0 6px #5d221b, 0 14px 34px rgb(0 0 0 / 0.5);
+  background: var(--paper);
+}
+
+.map-leaf { padding: 12px 16px 10px 12px; background: linear-gradient(to left, rgb(90 60 20 / 0.22), transparent 16px) }
+.caption { margin: 0; padding-block: 6px; overflow: hidden; font-size: 17px; font-style: italic; line-height: 24px; text-align: center; text-overflow: ellipsis; white-space: nowrap }

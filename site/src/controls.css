@@ -1,0 +1,12 @@
+.controls { display: grid; grid-template-columns: 1fr auto 1fr; align-items: center; gap: 12px }
+.group { display: flex; gap: 6px }
+.of-time { justify-content: end }
+.clock { min-width: 2.6em; font-size: 30px; line-height: 1; text-align: center; font-variant-numeric: lining-nums tabular-nums }
+
+button { gap: 6px; min-height: 40px; padding-inline: 10px; border: 1px solid var(--ink); background: #fffdf5; color: var(--ink); font-size: 16px }
+button:hover { background: #fdf0c2 }
+.of-time button { border-color: var(--rule); background: none }
+.of-time button:hover { background: #efe3c4 }
+button.inviting { background: #ffd640 }
+.controls button[aria-pressed="true"] { background: var(--ink); color: var(--paper) }
+kbd { padding: 0 4px; border: 1px solid; border-radius: 3px; background: none; box-shadow: none; color: inherit; font: 11px/1.4 var(--font-sans); opacity: 0.7 }

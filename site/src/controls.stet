@@ -1,0 +1,77 @@
+// The buttons under the map, and the keys that do the same.
+import icons { Icon }
+import widgets/shortcuts
+import ./play
+import ./story { clock_time }
+
+pub table Command | keys: shortcuts.Keys | purpose: Str {
+  block           | "b"                  | "Block the street, or open it"
+  ring            | "r"                  | "Ring the bell"
+  tow             | "t"                  | "Tow a cart, or let it go"
+  pause           | "p"                  | "Pause, or play"
+}
+
+pub const commands: List<shortcuts.Command<Command>> = Command.all.map(command => {
+  shortcuts.Command { id: command, label: command.purpose, keys: command.keys }
+})
+
+pub fn run(command: Command) {
+  match command {
+    :block => play.toggle_block()
+    :ring => play.give(:ring)
+    :tow => play.toggle_tow()
+    :pause => play.toggle_pause()
+  }
+}
+
+pub view Controls() {
+  live is_towing = play.now.bicycle.cart() is not none
+
+  <div class="controls">
+    <div class="group" role="group" aria-label="The bicycle">
+      <Control
+        command={:block}
+        label="Block"
+        icon={icons.construction}
+        is_on={play.now.bicycle.stance == :blocking}
+      />
+      <Control command={:ring} label="Ring" icon={icons.bell_ring}/>
+      <Control
+        command={:tow}
+        label="Tow"
+        icon={icons.link}
+        is_on={@is_towing}
+        is_inviting={not @is_towing and play.now.cart_in_reach() is not none}
+      />
+    </div>
+    <time class="clock">{clock_time(play.now.tick)}</time>
+    <div class="group of-time" role="group" aria-label="Time">
+      <Control
+        command={:pause}
+        label={if play.is_paused { "Play" } else { "Pause" }}
+        icon={if play.is_paused { icons.play } else { icons.pause }}
+      />
+    </div>
+  </div>
+}
+
+view Control(
+  command: Command,
+  label: Str,
+  icon: icons.Drawing,
+  is_on: Bool? = none,
+  is_inviting: Bool = false,
+) {
+  <button
+    aria-label={label}
+    aria-pressed={is_on}
+    aria-keyshortcuts={command.keys}
+    class.inviting={is_inviting}
+    disabled={play.now.is_over()}
+    on.click={run(command)}
+  >
+    <Icon name={icon}/>
+    <span class="label">{label}</span>
+    <kbd>{command.keys.upper_ascii()}</kbd>
+  </button>
+}

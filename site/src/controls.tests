@@ -1,0 +1,76 @@
+import test_tabs { BrowserTab, css, wait }
+import ./helpers {
+  block_the_middle_bridge, caption, click_map, clock, open_game, wait_until, where_is,
+}
+
+with test_tabs
+
+fn trail(tab: BrowserTab, actor: Str) -> Text {
+  tab.attribute(css(".trail[data-actor={actor}]"), "d") else ""
+}
+
+test "blocking the bridge turns the Messenger back, and his trail goes by the lower quay" {
+  tab = open_game()
+  block_the_middle_bridge(tab)
+  expect caption(tab) == "You’re blocking the street." and tab.count(css(".barrier")) == 1
+  expect not trail(tab, "messenger").contains("445.0 520.0")
+  wait_until(tab, "9:18")
+  expect caption(tab) == "The Messenger turns back to find another way."
+  expect trail(tab, "messenger").contains("445.0 520.0") and tab.texts(css(".remark")) == ["!"]
+}
+
+test "a second press of Block opens the street, and so does riding off" {
+  tab = open_game()
+  tab.press("b")
+  expect tab.attribute("Block", "aria-pressed") == "true"
+  tab.press("b")
+  expect tab.attribute("Block", "aria-pressed") == "false"
+  tab.press("b")
+  click_map(tab, 700.0, 200.0)
+  expect tab.count(css(".barrier")) == 0
+}
+
+test "a refused order says why, and leaves the clock stopped" {
+  tab = open_game()
+  tab.click("Tow")
+  wait(2s)
+  expect caption(tab) == "There’s no cart within reach that needs a tow." and clock(tab) == "9:00"
+  click_map(tab, 610.0, 350.0)
+  wait(3s)
+  tab.click("Block")
+  expect caption(tab) == "A square is too wide to block. Try a street."
+}
+
+test "a click on the Mayor follows him, and then the bell hurries him" {
+  tab = open_game()
+  click_map(tab, 600.0, 545.0)
+  tab.click("Ring")
+  expect caption(tab) == "Nobody is near enough to be hurried by the bell."
+  wait(5s)
+  expect caption(tab) == "You’re following the Mayor."
+  tab.press("r")
+  expect caption(tab) == "The bell startles the Mayor." and tab.count(css(".hurrying")) == 1
+  tab.press("r")
+  expect caption(tab) == "The bell is still ringing."
+}
+
+test "an arrow key rides while it's held" {
+  tab = open_game()
+  tab.key_down("down")
+  wait(1s)
+  tab.key_up("down")
+  stopped = where_is(tab, ".rider")
+  expect stopped.y > 300.0
+  wait(1s)
+  expect where_is(tab, ".rider") == stopped
+}
+
+test "Block holds even if the arrow key is let go afterward" {
+  tab = open_game()
+  tab.key_down("down")
+  wait(600ms)
+  tab.press("b")
+  wait(600ms)
+  tab.key_up("down")
+  expect tab.count(css(".barrier")) == 1
+}
