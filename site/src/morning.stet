@@ -60,6 +60,9 @@ pub fn Morning.new(wanted: [Event]) -> Morning {
 
 pub fn Morning.is_over(self) -> Bool { @tick == noon }
 
+// Whether everything has happened that's going to.
+pub fn Morning.is_settled(self) -> Bool { @record.size == @events.size }
+
 pub fn Morning.order(self) -> List<Event> { @record.map(happening => happening.event) }
 
 pub fn Morning.happening(self, event: Event) -> Happening? {

@@ -1,3 +1,4 @@
+import ./meddling { Meddling, order_for }
 import ./point { at }
 import ./story { clock_time }
 import ./town { Corner, nearest_stone, network }
@@ -131,17 +132,6 @@ test "a square can't be blocked, and nothing can be done after noon" {
   expect morning.obey(:block) fails Refusal.too_wide
   morning.pass(noon)
   expect morning.obey(:ring) fails Refusal.too_late
-}
-
-type Meddling = ride(u16) | chase(Actor) | block | ring | tow | let_go
-
-table order_for(meddling: Meddling) -> Order {
-  :ride(stone)  => :ride_to(Stone(stone) % points.size)
-  :chase(actor) => :follow(actor)
-  :block        => :block
-  :ring         => :ring
-  :tow          => :tow
-  :let_go       => :let_go
 }
 
 test "however she meddles, nobody jumps, and no event that could happen is kept waiting" (

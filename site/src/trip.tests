@@ -1,0 +1,78 @@
+import ./meddling { Meddling, order_for }
+import ./point { at }
+import ./town { Corner, nearest_stone }
+
+fn Trip.pass(edit self, ticks: Int) {
+  for _ in 0..ticks { @advance() }
+}
+
+fn at_the_bridge() -> Trip {
+  var trip = Trip(:notes)
+  trip.obey(:ride_to(nearest_stone(at(385.0, 328.0)))) catch _ { panic("she wouldn't ride") }
+  trip.pass(50)
+  trip
+}
+
+test "the forecast changes as soon as she blocks the bridge, and again if she rides off" {
+  var trip = at_the_bridge()
+  expect trip.forecast.order() == [:ban, :charter]
+  trip.obey(:block)
+  expect trip.forecast.order() == [:charter, :ban] and trip.expected_errata() == []
+  trip.obey(:ride_to(Corner.well.stone()))
+  expect trip.forecast.order() == [:ban, :charter]
+}
+
+test "going back undoes what she did since, and she can come forward until she acts" {
+  var trip = at_the_bridge()
+  trip.obey(:block)
+  trip.pass(255)
+  trip.travel_to(3)
+  expect trip.now.tick == 30 and trip.forecast.order() == [:ban, :charter]
+  trip.travel_to(99)
+  expect trip.now.tick == 300 and trip.forecast.order() == [:charter, :ban]
+
+  trip.travel_to(10)
+  trip.obey(:let_go)
+  trip.travel_to(99)
+  expect trip.now.tick == 100
+  trip.travel_to(-5)
+  expect trip.now == Trip(:notes).now
+}
+
+test "the forecast follows a cart that she keeps hitched" {
+  var trip = Trip(:proofs)
+  trip.obey(:follow(:statue))
+  trip.pass(80)
+  trip.obey(:tow)
+  expect trip.forecast.order().has(:unveiling)
+  trip.pass(1800)
+  expect not trip.now.order().has(:unveiling) and trip.forecast.record == trip.now.record
+}
+
+test "there's no slip before noon" {
+  var trip = Trip(:notes)
+  trip.pass(1799)
+  expect trip.slip() is none
+  trip.pass(1)
+  expect trip.slip() == [Erratum { line: 0, fault: :reversed }]
+}
+
+test "unless she's towing, the forecast is just what happens" (
+  steps: List<(Meddling, u8)>,
+  back: u8,
+) {
+  var trip = Trip(:revised)
+  for (meddling, ticks) in steps[..min(8, steps.size)] {
+    _ = trip.obey(order_for(meddling)) catch _ {}
+    trip.pass(ticks)
+  }
+
+  if back < 128 { trip.travel_to(back) }
+  if trip.now.bicycle.cart() is not none {
+    _ = trip.obey(:let_go) catch _ {}
+  }
+
+  foretold = copy trip.forecast.record
+  trip.pass(1800)
+  expect trip.now.record == foretold
+}
