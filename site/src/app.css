@@ -24,3 +24,14 @@ h1 { margin: 0; font-size: 22px; font-style: italic; font-weight: normal; white-
 
 .map-leaf { padding: 12px 16px 10px 12px; background: linear-gradient(to left, rgb(90 60 20 / 0.22), transparent 16px) }
 .caption { margin: 0; padding-block: 6px; overflow: hidden; font-size: 17px; font-style: italic; line-height: 24px; text-align: center; text-overflow: ellipsis; white-space: nowrap }
+
+/* The text takes its height from the map beside it, and scrolls if that isn't enough. */
+.text-leaf {
+  display: flex;
+  flex-direction: column;
+  gap: 9px;
+  contain: size;
+  overflow-y: auto;
+  padding: 10px 18px 10px 22px;
+  background: linear-gradient(to right, rgb(90 60 20 / 0.3), transparent 20px);
+}

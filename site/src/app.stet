@@ -1,4 +1,5 @@
 import widgets/shortcuts
+import ./chapter { Chapter }
 import ./controls { Controls, commands }
 import ./play
 import ./stage { Stage }
@@ -30,6 +31,9 @@ view Page() {
         <Stage/>
         <p class="caption" role="status">{play.caption}</p>
         <Controls/>
+      </section>
+      <section class="leaf text-leaf" aria-label="The book">
+        <Chapter/>
       </section>
     </main>
   </div>

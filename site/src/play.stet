@@ -1,17 +1,17 @@
 // The game that's being played, and the clock that drives it.
 import ./commentary { commentary, excuse, news_ticks }
 import ./editions { Edition }
-import ./morning { Morning, Order, Refusal }
+import ./morning { Order, Refusal }
 import ./point { Point }
 import ./staging { actor_at }
 import ./steering { direction_of, steer }
 import ./town { nearest_stone }
+import ./trip { Trip }
 
 // At the usual speed, the three hours take two minutes.
 const ticks_per_second = 15.0
 
-pub var edition = Edition.notes
-pub var now = Morning(Edition.notes.events())
+pub var trip = Trip(Edition.notes)
 pub var is_paused = true
 
 // The steering keys that are down.
@@ -20,6 +20,7 @@ var held_keys = Set<Text>()
 // Why the last order was refused, and at which tick.
 var refused: (Refusal, Int)? = none
 
+pub live now = @trip.now
 pub live is_running = not @is_paused and not @now.is_over()
 
 pub live caption = match @refused {
@@ -31,7 +32,7 @@ pub fn toggle_pause() { @is_paused = not @is_paused }
 
 // An order that's obeyed sets the clock going.
 pub fn give(order: Order) {
-  @now.obey(order) catch refusal {
+  @trip.obey(order) catch refusal {
     @refused = (refusal, @now.tick)
     return
   }
@@ -101,7 +102,7 @@ task keep_time {
     while owed >= 1.0 and @is_running {
       owed -= 1.0
       keep_steering()
-      @now.advance()
+      @trip.advance()
     }
   }
 }

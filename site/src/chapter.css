@@ -1,0 +1,18 @@
+p, h2, ol { margin: 0 }
+.running-head { display: flex; justify-content: space-between; border-bottom: 1px solid var(--rule); color: var(--faded-ink); font-size: 14px; font-variant: small-caps; letter-spacing: 0.06em }
+h2 { font-size: 23px; font-weight: normal; line-height: 1.2; text-align: center }
+
+.claims { display: grid; gap: 5px; padding: 0; list-style: none }
+li { display: grid; grid-template-columns: 26px 1fr; color: var(--green-ink) }
+li.wrong { color: var(--red-ink) }
+.mark { grid-row: span 2 }
+.mark :global(svg) { width: 20px; height: 20px; stroke-width: 3 }
+.sentence { color: var(--ink); font-size: 16px; line-height: 20px }
+.wrong .sentence { text-decoration: underline wavy rgb(156 47 36 / 0.55) 1px; text-underline-offset: 3px; text-decoration-skip-ink: none }
+
+.times { display: flex; gap: 14px; font-size: 13.5px; line-height: 19px }
+.timing { display: flex; align-items: center; gap: 4px; font-style: italic; font-variant-numeric: lining-nums }
+.timing.happened { font-style: normal; font-weight: bold }
+.timing :global(svg) { width: 13px; height: 13px }
+
+.marginal-note { padding: 5px 10px; border-left: 2px solid #2b4a8b; background: rgb(43 74 139 / 0.06); color: #2b4a8b; font-size: 15.5px; font-style: italic; line-height: 1.25 }

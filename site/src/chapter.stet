@@ -1,0 +1,47 @@
+// The book's page, marked up with how each claim is likely to fare.
+import icons { Icon }
+import ./art/figures { emblem }
+import ./book { Claim }
+import ./play
+import ./prose { marginal_note, sentence }
+import ./story { Event, clock_time }
+
+pub view Chapter() {
+  live edition = play.trip.edition
+  live errata = play.trip.expected_errata()
+
+  <p class="running-head">
+    <span>"A History of Nether Tarrying"</span><span>{@edition.page}</span>
+  </p>
+  <h2>"III. The Famous Morning"</h2>
+  <ol class="claims">
+    for line, statement in @edition.claims() key line {
+      <ClaimLine statement={statement} is_wrong={@errata.any(erratum => erratum.line == line)}/>
+    }
+  </ol>
+  <p class="marginal-note">{marginal_note(@edition)}</p>
+}
+
+view ClaimLine(statement: Claim, is_wrong: Bool) {
+  <li class.wrong={is_wrong}>
+    <span class="mark" role="img" aria-label={if is_wrong { "Off course" } else { "On course" }}>
+      <Icon name={if is_wrong { icons.x } else { icons.check }}/>
+    </span>
+    <p class="sentence">{sentence(statement)}</p>
+    <p class="times">
+      for event in statement.events() { <Timing event={event}/> }
+    </p>
+  </li>
+}
+
+view Timing(event: Event) {
+  live has_happened = play.now.happening(event) is not none
+  live when = match play.trip.forecast.happening(event) {
+    some(happening) => "{if @has_happened { "at" } else { "due" }} {clock_time(happening.tick)}"
+    none => "not by noon"
+  }
+
+  <span class="timing" class.happened={@has_happened}>
+    <Icon name={emblem(event)}/>"{event.title} {@when}"
+  </span>
+}

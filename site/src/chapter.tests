@@ -1,0 +1,26 @@
+import test_tabs { css }
+import ./helpers { block_the_middle_bridge, open_game, wait_until }
+
+with test_tabs
+
+test "the page shows the claim, and that it's going to be wrong" {
+  tab = open_game()
+  expect tab.texts(css(".sentence")) == ["The Charter was signed before the Ban was cried."]
+  expect tab.texts(css(".timing")) == ["Charter due 9:49", "Ban due 9:31"]
+  expect tab.attribute(css(".mark"), "aria-label") == "Off course"
+}
+
+test "an event that has happened is no longer due" {
+  tab = open_game()
+  tab.click("Play")
+  wait_until(tab, "9:33")
+  expect tab.texts(css(".timing")) == ["Charter due 9:49", "Ban at 9:31"]
+}
+
+// He walks 30 stones to the bicycle and 67 by the lower bridge, which takes 54 minutes.
+test "blocking the bridge puts the claim on course" {
+  tab = open_game()
+  block_the_middle_bridge(tab)
+  expect tab.texts(css(".timing")) == ["Charter due 9:49", "Ban due 9:54"]
+  expect tab.attribute(css(".mark"), "aria-label") == "On course"
+}

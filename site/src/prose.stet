@@ -1,0 +1,44 @@
+// The book's own words.
+import ./book { Claim }
+import ./editions { Edition }
+import ./story { Event }
+
+pub table subject(event: Event) -> Str {
+  :unveiling => "Statue"
+  :feast     => "Cake"
+  :arrest    => "Poet"
+  else       => event.title
+}
+
+pub table participle(event: Event) -> Str {
+  :ban       => "cried"
+  :charter   => "signed"
+  :duel      => "fought"
+  :writ      => "served"
+  :wedding   => "held"
+  :unveiling => "unveiled"
+  :feast     => "cut"
+  :salute    => "fired"
+  :arrest    => "arrested"
+}
+
+pub fn sentence(statement: Claim) -> Text {
+  match statement {
+    :before(first, second) => "The {clause(first)} before the {clause(second)}."
+    :absent(event) => "The {subject(event)} was never {participle(event)}."
+  }
+}
+
+fn clause(event: Event) -> Text { "{subject(event)} was {participle(event)}" }
+
+// What the historian has penciled under her claims, which is how the game teaches its moves.
+pub table marginal_note(edition: Edition) -> Str {
+  :notes   => "Oh no. The Messenger gets there first! Ride onto the bridge ahead of him and press Block, and he’ll have to go round."
+  :draft   => "They’re all waiting on the Bishop. Click him to follow him, and Ring whenever he slackens."
+  :proofs  => "That Statue will take all morning. Ride up to it, press Tow, and lead it to the Market Cross."
+  :first   => "The Captain can’t fire the Salute until he’s married. And where has the Cannon got to?"
+  :revised => "The Arrest needs the Messenger, and the page goes to press at noon. He only has to be late."
+}
+
+expect sentence(:before(:feast, :salute)) == "The Cake was cut before the Salute was fired."
+expect sentence(:absent(:arrest)) == "The Poet was never arrested."
