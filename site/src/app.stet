@@ -1,4 +1,5 @@
 import widgets/shortcuts
+import ./timeline { Timeline }
 import ./chapter { Chapter }
 import ./controls { Controls, commands }
 import ./play
@@ -34,6 +35,7 @@ view Page() {
       </section>
       <section class="leaf text-leaf" aria-label="The book">
         <Chapter/>
+        <Timeline/>
       </section>
     </main>
   </div>

@@ -7,7 +7,7 @@ li { display: grid; grid-template-columns: 26px 1fr; color: var(--green-ink) }
 li.wrong { color: var(--red-ink) }
 .mark { grid-row: span 2 }
 .mark :global(svg) { width: 20px; height: 20px; stroke-width: 3 }
-.sentence { color: var(--ink); font-size: 16px; line-height: 20px }
+.sentence { color: var(--ink); font-size: 15.5px; line-height: 20px }
 .wrong .sentence { text-decoration: underline wavy rgb(156 47 36 / 0.55) 1px; text-underline-offset: 3px; text-decoration-skip-ink: none }
 
 .times { display: flex; gap: 14px; font-size: 13.5px; line-height: 19px }
@@ -16,3 +16,15 @@ li.wrong { color: var(--red-ink) }
 .timing :global(svg) { width: 13px; height: 13px }
 
 .marginal-note { padding: 5px 10px; border-left: 2px solid #2b4a8b; background: rgb(43 74 139 / 0.06); color: #2b4a8b; font-size: 15.5px; font-style: italic; line-height: 1.25 }
+
+/* In a short window the timeline matters more than the heading, and in a tall one there's room to breathe. */
+@media (max-height: 790px) and (min-width: 1001px) {
+  h2 { position: absolute; clip-path: inset(50%) }
+}
+
+@media (min-height: 900px) and (min-width: 1600px) {
+  h2 { margin-block: 12px; font-size: 28px }
+  .claims { gap: 12px }
+  .sentence, .marginal-note { font-size: 18px; line-height: 24px }
+  .times { font-size: 15px }
+}

@@ -17,7 +17,7 @@ test "an event that has happened is no longer due" {
   expect tab.texts(css(".timing")) == ["Charter due 9:49", "Ban at 9:31"]
 }
 
-// He walks 30 stones to the bicycle and 67 by the lower bridge, which takes 54 minutes.
+// He walks 31 stones to the bicycle and 67 by the lower bridge, which takes 54 minutes.
 test "blocking the bridge puts the claim on course" {
   tab = open_game()
   block_the_middle_bridge(tab)

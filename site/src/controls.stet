@@ -9,6 +9,8 @@ pub table Command | keys: shortcuts.Keys | purpose: Str {
   ring            | "r"                  | "Ring the bell"
   tow             | "t"                  | "Tow a cart, or let it go"
   pause           | "p"                  | "Pause, or play"
+  hasten          | "f"                  | "Fast-forward"
+  rewind          | "z"                  | "Go back ten minutes"
 }
 
 pub const commands: List<shortcuts.Command<Command>> = Command.all.map(command => {
@@ -21,6 +23,8 @@ pub fn run(command: Command) {
     :ring => play.give(:ring)
     :tow => play.toggle_tow()
     :pause => play.toggle_pause()
+    :hasten => play.toggle_haste()
+    :rewind => play.rewind()
   }
 }
 
@@ -46,11 +50,13 @@ pub view Controls() {
     </div>
     <time class="clock">{clock_time(play.now.tick)}</time>
     <div class="group of-time" role="group" aria-label="Time">
+      <Control command={:rewind} label="Rewind" icon={icons.rewind}/>
       <Control
         command={:pause}
         label={if play.is_paused { "Play" } else { "Pause" }}
         icon={if play.is_paused { icons.play } else { icons.pause }}
       />
+      <Control command={:hasten} label="Faster" icon={icons.fast_forward} is_on={play.is_hastened}/>
     </div>
   </div>
 }
@@ -67,7 +73,7 @@ view Control(
     aria-pressed={is_on}
     aria-keyshortcuts={command.keys}
     class.inviting={is_inviting}
-    disabled={play.now.is_over()}
+    disabled={play.now.is_over() and command != :rewind}
     on.click={run(command)}
   >
     <Icon name={icon}/>

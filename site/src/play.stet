@@ -5,14 +5,19 @@ import ./morning { Order, Refusal }
 import ./point { Point }
 import ./staging { actor_at }
 import ./steering { direction_of, steer }
+import ./story { ticks_per_minute }
 import ./town { nearest_stone }
 import ./trip { Trip }
 
 // At the usual speed, the three hours take two minutes.
 const ticks_per_second = 15.0
+const haste = 6.0
+
+const minutes_to_rewind = 10
 
 pub var trip = Trip(Edition.notes)
 pub var is_paused = true
+pub var is_hastened = false
 
 // The steering keys that are down.
 var held_keys = Set<Text>()
@@ -23,14 +28,39 @@ var refused: (Refusal, Int)? = none
 pub live now = @trip.now
 pub live is_running = not @is_paused and not @now.is_over()
 
+// Once everything has happened, there's no reason to sit through the rest of the morning.
+live speed = if @now.is_settled() { 2.0 * haste } else if @is_hastened { haste } else { 1.0 }
+
 pub live caption = match @refused {
   some((refusal, tick)) if @now.tick - tick < news_ticks / 2 => Text(excuse(refusal))
   else => commentary(@now)
 }
 
-pub fn toggle_pause() { @is_paused = not @is_paused }
+pub fn toggle_pause() {
+  if @is_paused { @is_paused = false } else { stop() }
+}
 
-// An order that's obeyed sets the clock going.
+pub fn toggle_haste() {
+  @is_hastened = not @is_hastened
+  if @is_hastened { @is_paused = false }
+}
+
+// The clock stops when she arrives, so that the player can get their bearings.
+pub fn travel_to(minute: Int) {
+  @trip.travel_to(minute)
+  stop()
+}
+
+pub fn rewind() { travel_to(@now.tick / ticks_per_minute - minutes_to_rewind) }
+
+fn stop() {
+  @is_paused = true
+  @is_hastened = false
+  @refused = none
+  @held_keys.clear()
+}
+
+// An order that's obeyed sets the clock going, at the usual speed.
 pub fn give(order: Order) {
   @trip.obey(order) catch refusal {
     @refused = (refusal, @now.tick)
@@ -39,6 +69,7 @@ pub fn give(order: Order) {
 
   @refused = none
   @is_paused = false
+  @is_hastened = false
 }
 
 // A click on someone follows them, and a click anywhere else rides to the nearest street.
@@ -97,7 +128,7 @@ task keep_time {
     frame = await Window.next_frame()
 
     // A hidden tab gets no frames, so a long gap counts as a short one.
-    owed += min(frame - last_frame, 250.0) / 1000.0 * ticks_per_second
+    owed += min(frame - last_frame, 250.0) / 1000.0 * ticks_per_second * @speed
     last_frame = frame
     while owed >= 1.0 and @is_running {
       owed -= 1.0

@@ -1,0 +1,27 @@
+import ./town { Corner }
+import ./trip { Trip }
+
+fn summary(morning: Morning, actor: Actor) -> List<Text> {
+  walker = morning.walker(actor) else panic("not in the cast")
+  spans(morning, walker).map(span => "{span.activity.name} {span.from}-{span.to}")
+}
+
+// After the Duel's four minutes he has 77 stones to go, and the Bishop comes at 11:10.
+test "the Captain waits for the Poet, and then for the Bishop" {
+  forecast = Trip(:draft).forecast
+  expect summary(forecast, :captain) == [
+    "traveling 0-410", "waiting 410-487", "engaged 487-527",
+    "traveling 527-912", "waiting 912-1300", "engaged 1300-1360",
+  ]
+  expect knot(forecast, forecast.record[3]) == Knot { top: 1, bottom: 4, lane: 3 }
+}
+
+test "when a cart never comes, the others wait until noon" {
+  var trip = Trip(:proofs)
+  trip.obey(:ride_to(Corner.tannery.stone()))
+  for _ in 0..80 { trip.advance() }
+  trip.obey(:tow)
+  for _ in 0..noon { trip.advance() }
+  expect summary(trip.forecast, :mayor).last() == "waiting 801-1800"
+  expect summary(trip.forecast, :statue)[0] == "traveling 81-1800"
+}

@@ -1,0 +1,59 @@
+import test_tabs { BrowserTab, css, wait }
+import ./helpers { block_the_middle_bridge, caption, clock, open_game, wait_until }
+
+with test_tabs
+
+fn first_walk(tab: BrowserTab, actor: Str) -> Text? {
+  tab.attribute(css("#lanes [data-actor={actor}] .traveling"), "width")
+}
+
+fn point_at_minute(tab: BrowserTab, minute: F64) {
+  tab.point_at(css("#lanes"), tab.bounding_box(css("#lanes")).width * minute / 180.0, 30.0)
+}
+
+// Of the morning's 1,800 ticks, the Messenger's walk takes 317, or 547 if he's turned back.
+test "a detour lengthens the Messenger's lane and not the Mayor's, and moves the Ban along" {
+  tab = open_game()
+  expect first_walk(tab, "messenger") == "17.61%" and first_walk(tab, "mayor") == "27.33%"
+  block_the_middle_bridge(tab)
+  expect first_walk(tab, "messenger") == "30.39%" and first_walk(tab, "mayor") == "27.33%"
+  expect (tab.attribute(css(".meeting", text: "Ban"), "style") else "").contains("30.39%")
+}
+
+test "Rewind goes back ten minutes and stops, but not past nine o'clock" {
+  tab = open_game()
+  tab.click("Play")
+  wait_until(tab, "9:14")
+  tab.click("Rewind")
+  wait(2s)
+  expect clock(tab) == "9:04" and tab.is_visible("Play")
+  tab.press("z")
+  expect clock(tab) == "9:00"
+}
+
+test "dragging goes back and forth through what has been, and stops when it's let go" {
+  tab = open_game()
+  tab.click("Faster")
+  wait(4s)
+  tab.click("Pause")
+  latest = clock(tab)
+  expect tab.texts(css(".meeting.happened")) == ["Ban"]
+
+  point_at_minute(tab, 20.0)
+  tab.pointer_down()
+  expect clock(tab) == "9:20" and tab.count(css(".meeting.happened")) == 0
+  point_at_minute(tab, 150.0)
+  tab.pointer_up()
+  expect clock(tab) == latest
+  point_at_minute(tab, 5.0)
+  expect clock(tab) == latest
+}
+
+test "a name on the timeline follows that person, and any order ends the fast-forward" {
+  tab = open_game()
+  tab.click("Faster")
+  expect tab.attribute("Faster", "aria-pressed") == "true"
+  tab.click("Follow the Mayor")
+  expect caption(tab) == "You’re following the Mayor."
+    and tab.attribute("Faster", "aria-pressed") == "false"
+}
