@@ -23,7 +23,9 @@ h1 { margin: 0; font-size: 22px; font-style: italic; font-weight: normal; white-
 }
 
 .map-leaf { padding: 12px 16px 10px 12px; background: linear-gradient(to left, rgb(90 60 20 / 0.22), transparent 16px) }
-.caption { margin: 0; padding-block: 6px; overflow: hidden; font-size: 17px; font-style: italic; line-height: 24px; text-align: center; text-overflow: ellipsis; white-space: nowrap }
+.caption-row { display: flex; justify-content: center; align-items: center; gap: 10px; height: 36px; font-size: 17px }
+.caption-row button { font-size: inherit }
+.caption { margin: 0; font-style: italic; line-height: 1.05; text-align: center }
 
 /* The text takes its height from the map beside it, and scrolls if that isn't enough. */
 .text-leaf {

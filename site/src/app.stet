@@ -2,6 +2,7 @@ import widgets/shortcuts
 import ./timeline { Timeline }
 import ./chapter { Chapter }
 import ./controls { Controls, commands }
+import ./noon { NoonPage }
 import ./play
 import ./stage { Stage }
 import ./steering { direction_of }
@@ -30,7 +31,12 @@ view Page() {
     <main class="spread">
       <section class="leaf map-leaf" aria-label="The map">
         <Stage/>
-        <p class="caption" role="status">{play.caption}</p>
+        <div class="caption-row">
+          <p class="caption" role="status">{play.caption}</p>
+          if play.now.is_over() {
+            <button class="link" on.click={play.set_reading(true)}>"Read it"</button>
+          }
+        </div>
         <Controls/>
       </section>
       <section class="leaf text-leaf" aria-label="The book">
@@ -38,5 +44,6 @@ view Page() {
         <Timeline/>
       </section>
     </main>
+    if play.is_reading and play.trip.slip() is some(slip) { <NoonPage slip={slip}/> }
   </div>
 }

@@ -40,3 +40,9 @@ pub fn block_the_middle_bridge(tab: BrowserTab) {
   wait(2s)
   tab.click("Block")
 }
+
+pub fn skip_to_noon(tab: BrowserTab) {
+  tab.click("Faster")
+  wait(21s)
+  expect clock(tab) == "12:00"
+}

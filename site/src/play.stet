@@ -19,6 +19,9 @@ pub var trip = Trip(Edition.notes)
 pub var is_paused = true
 pub var is_hastened = false
 
+// Whether the page that's printed at noon is open.
+pub var is_reading = false
+
 // The steering keys that are down.
 var held_keys = Set<Text>()
 
@@ -32,7 +35,7 @@ pub live is_running = not @is_paused and not @now.is_over()
 live speed = if @now.is_settled() { 2.0 * haste } else if @is_hastened { haste } else { 1.0 }
 
 pub live caption = match @refused {
-  some((refusal, tick)) if @now.tick - tick < news_ticks / 2 => Text(excuse(refusal))
+  some((refusal, then)) if @now.tick - then < news_ticks / 2 => Text(excuse(refusal))
   else => commentary(@now)
 }
 
@@ -53,7 +56,15 @@ pub fn travel_to(minute: Int) {
 
 pub fn rewind() { travel_to(@now.tick / ticks_per_minute - minutes_to_rewind) }
 
+pub fn begin(edition: Edition) {
+  @trip = Trip(edition)
+  stop()
+}
+
+pub fn set_reading(is_reading: Bool) { @is_reading = is_reading }
+
 fn stop() {
+  @is_reading = false
   @is_paused = true
   @is_hastened = false
   @refused = none
@@ -120,6 +131,15 @@ task release_keys_on_leaving {
   }
 }
 
+fn tick() {
+  keep_steering()
+  @trip.advance()
+  if @now.is_over() {
+    stop()
+    @is_reading = true
+  }
+}
+
 task keep_time {
   run while @is_running
 
@@ -132,8 +152,7 @@ task keep_time {
     last_frame = frame
     while owed >= 1.0 and @is_running {
       owed -= 1.0
-      keep_steering()
-      @trip.advance()
+      tick()
     }
   }
 }

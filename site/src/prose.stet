@@ -1,5 +1,5 @@
 // The book's own words.
-import ./book { Claim }
+import ./book { Claim, Fault }
 import ./editions { Edition }
 import ./story { Event }
 
@@ -31,6 +31,18 @@ pub fn sentence(statement: Claim) -> Text {
 
 fn clause(event: Event) -> Text { "{subject(event)} was {participle(event)}" }
 
+// What the errata slip says about a claim.
+pub fn correction(statement: Claim, fault: Fault) -> Text {
+  match fault {
+    :reversed => {
+      verb = participle(statement.events()[0])
+      "For “{verb} before” read “{verb} after”."
+    }
+    :missing(event) => "Delete. The {subject(event)} had not been {participle(event)} by noon."
+    :happened(event) => "For “never {participle(event)}” read “duly {participle(event)}”."
+  }
+}
+
 // What the historian has penciled under her claims, which is how the game teaches its moves.
 pub table marginal_note(edition: Edition) -> Str {
   :notes   => "Oh no. The Messenger gets there first! Ride onto the bridge ahead of him and press Block, and he’ll have to go round."
@@ -42,3 +54,9 @@ pub table marginal_note(edition: Edition) -> Str {
 
 expect sentence(:before(:feast, :salute)) == "The Cake was cut before the Salute was fired."
 expect sentence(:absent(:arrest)) == "The Poet was never arrested."
+
+expect correction(:before(:duel, :ban), :missing(:ban))
+  == "Delete. The Ban had not been cried by noon."
+
+expect correction(:absent(:arrest), :happened(:arrest))
+  == "For “never arrested” read “duly arrested”."

@@ -1,0 +1,94 @@
+// The page that's printed at noon: what she wrote, beside what happened, and the errata slip.
+import icons { Icon }
+import widgets/dialog
+import ./art/figures { emblem }
+import ./book { Erratum }
+import ./commentary { report }
+import ./editions { Edition }
+import ./morning { Happening, Morning }
+import ./play
+import ./prose { correction, sentence }
+import ./story { clock_time }
+
+pub view NoonPage(slip: List<Erratum>) {
+  live edition = play.trip.edition
+
+  <dialog.AlertDialog class="noon" aria-label="Noon" on.close={play.set_reading(false)}>
+    <h2>"Noon, the 3rd of June, 1687"</h2>
+    <div class="facing">
+      <section>
+        <h3>"What she wrote"</h3>
+        <ol class="written">
+          for line, statement in @edition.claims() key line {
+            <li class.wrong={slip.any(erratum => erratum.line == line)}>{sentence(statement)}</li>
+          }
+        </ol>
+        <Slip edition={@edition} slip={slip}/>
+      </section>
+      <section>
+        <h3>"What happened"</h3>
+        <Chronicle morning={play.now}/>
+      </section>
+    </div>
+    <footer>
+      <button class="ghost" on.click={play.set_reading(false)}>"Back to the map"</button>
+      <button
+        class.primary={not slip.is_empty()}
+        autofocus={not slip.is_empty()}
+        on.click={play.begin(@edition)}
+      >
+        "Ride it again"
+      </button>
+      if slip.is_empty() and @edition.next() is some(next) {
+        <button class="primary" autofocus on.click={play.begin(next)}>
+          "On to the {next.title}"
+        </button>
+      }
+    </footer>
+  </dialog.AlertDialog>
+}
+
+view Slip(edition: Edition, slip: List<Erratum>) {
+  <aside class="slip" aria-label="Errata slip">
+    <h3>
+      if slip.size == 1 { "Erratum" } else { "Errata" }
+    </h3>
+    if slip.is_empty() {
+      <p class="none">"None. The author regrets nothing."</p>
+      <p class="stamp">"As written"</p>
+    } else {
+      <ul class="errata">
+        for erratum in slip {
+          <li>
+            <i>"Page {edition.page}, line {erratum.line + 1}. "</i>
+            {correction(edition.claims()[erratum.line], erratum.fault)}
+          </li>
+        }
+      </ul>
+    }
+  </aside>
+}
+
+view Chronicle(morning: Morning) {
+  live unhappened = morning.events.filter(event => morning.happening(event) is none)
+
+  <ol class="chronicle">
+    for i, happening in morning.record { <Entry happening={happening} position={i}/> }
+  </ol>
+  if not @unhappened.is_empty() {
+    <p class="unhappened">
+      "By noon there had been no {@unhappened.map(event => event.title).join(" and no ")}."
+    </p>
+  }
+}
+
+view Entry(happening: Happening, position: Int) {
+  <li style.animation-delay="{position * 110}ms">
+    <time>{clock_time(happening.tick)}</time>
+    <Icon name={emblem(happening.event)}/>
+    <span>
+      <span class="report">{report(happening.event)}</span>
+      if happening.latecomer() is some(actor) { <small>"The {actor.title} came last."</small> }
+    </span>
+  </li>
+}

@@ -1,0 +1,58 @@
+import test_tabs { css, wait }
+import ./helpers { block_the_middle_bridge, click_map, clock, open_game, skip_to_noon }
+
+with test_tabs
+
+test "a morning that's left alone is printed beside the claim, with an erratum" {
+  tab = open_game()
+  skip_to_noon(tab)
+  expect tab.texts(css(".written .wrong")) == ["The Charter was signed before the Ban was cried."]
+  expect tab.texts(css(".chronicle time")) == ["9:31", "9:49"]
+  expect tab.texts(css(".chronicle .report")) == [
+    "The Messenger cries the Duke’s Ban, all forty clauses of it.",
+    "The Mayor signs the Charter, and blots it.",
+  ]
+  expect tab.texts(css(".errata li"))
+    == ["Page 3, line 1. For “signed before” read “signed after”."]
+  expect tab.count(css(".stamp")) == 0 and not tab.is_visible("On to the First Draft")
+
+  tab.click("Ride it again")
+  wait(1s)
+  expect clock(tab) == "9:00" and tab.count(css("dialog")) == 0
+}
+
+test "a morning that goes as written is stamped, and leads to the next edition" {
+  tab = open_game()
+  block_the_middle_bridge(tab)
+  skip_to_noon(tab)
+  expect tab.texts(css(".chronicle time")) == ["9:49", "9:54"] and tab.count(css(".errata li")) == 0
+  expect tab.count(css(".stamp")) == 1 and tab.count(css(".written .wrong")) == 0
+  tab.click("On to the First Draft")
+  expect clock(tab) == "9:00" and tab.count(css(".sentence")) == 2
+}
+
+test "keeping the Messenger at the gate until noon doesn't make the claim true" {
+  tab = open_game()
+  click_map(tab, 170.0, 325.0)
+  wait(3600ms)
+  tab.click("Block")
+  skip_to_noon(tab)
+  expect tab.texts(css(".errata li"))
+    == ["Page 3, line 1. Delete. The Ban had not been cried by noon."]
+  expect tab.texts(css(".unhappened")) == ["By noon there had been no Ban."]
+  expect tab.texts(css(".timing")) == ["Charter at 9:49", "Ban not by noon"]
+}
+
+test "the page can be put down and read again, and rewinding takes it back" {
+  tab = open_game()
+  skip_to_noon(tab)
+  tab.press("escape")
+  expect tab.count(css("dialog")) == 0 and tab.is_disabled("Block")
+  tab.click("Read it")
+  tab.click("Back to the map")
+  tab.click("Rewind")
+  expect clock(tab) == "11:50" and not tab.is_visible("Read it")
+  tab.click("Play")
+  wait(2s)
+  expect tab.count(css(".errata li")) == 1
+}
