@@ -11,9 +11,6 @@
   color: var(--ink);
 }
 
-header { display: flex; align-items: center; gap: 18px; color: var(--paper) }
-h1 { margin: 0; font-size: 22px; font-style: italic; font-weight: normal; white-space: nowrap }
-
 .spread {
   display: grid;
   grid-template-columns: calc(var(--map-width) + 28px) clamp(390px, 100vw - var(--map-width) - 70px, 500px);

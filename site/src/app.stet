@@ -2,6 +2,7 @@ import widgets/shortcuts
 import ./timeline { Timeline }
 import ./chapter { Chapter }
 import ./controls { Controls, commands }
+import ./masthead { Masthead }
 import ./noon { NoonPage }
 import ./play
 import ./stage { Stage }
@@ -27,7 +28,7 @@ view Page() {
     on.keydown={press(event)}
     on.keyup={play.release_key(event.key.lower_ascii())}
   >
-    <header><h1>"As Written in Chapter Three"</h1></header>
+    <Masthead/>
     <main class="spread">
       <section class="leaf map-leaf" aria-label="The map">
         <Stage/>

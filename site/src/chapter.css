@@ -2,6 +2,9 @@ p, h2, ol { margin: 0 }
 .running-head { display: flex; justify-content: space-between; border-bottom: 1px solid var(--rule); color: var(--faded-ink); font-size: 14px; font-variant: small-caps; letter-spacing: 0.06em }
 h2 { font-size: 23px; font-weight: normal; line-height: 1.2; text-align: center }
 
+.opening { margin-block: 4px; font-size: 17px; line-height: 1.35 }
+.opening::first-letter { float: left; margin: 4px 6px 0 0; color: var(--red-ink); font-size: 3em; line-height: 0.75 }
+
 .claims { display: grid; gap: 5px; padding: 0; list-style: none }
 li { display: grid; grid-template-columns: 26px 1fr; color: var(--green-ink) }
 li.wrong { color: var(--red-ink) }
@@ -19,12 +22,12 @@ li.wrong { color: var(--red-ink) }
 
 /* In a short window the timeline matters more than the heading, and in a tall one there's room to breathe. */
 @media (max-height: 790px) and (min-width: 1001px) {
-  h2 { position: absolute; clip-path: inset(50%) }
+  h2:not(:has(+ .opening)) { position: absolute; clip-path: inset(50%) }
 }
 
 @media (min-height: 900px) and (min-width: 1600px) {
   h2 { margin-block: 12px; font-size: 28px }
   .claims { gap: 12px }
-  .sentence, .marginal-note { font-size: 18px; line-height: 24px }
+  .opening, .sentence, .marginal-note { font-size: 18px; line-height: 24px }
   .times { font-size: 15px }
 }

@@ -3,7 +3,7 @@ import icons { Icon }
 import ./art/figures { emblem }
 import ./book { Claim }
 import ./play
-import ./prose { marginal_note, sentence }
+import ./prose { marginal_note, opening, sentence }
 import ./story { Event, clock_time }
 
 pub view Chapter() {
@@ -14,6 +14,7 @@ pub view Chapter() {
     <span>"A History of Nether Tarrying"</span><span>{@edition.page}</span>
   </p>
   <h2>"III. The Famous Morning"</h2>
+  if opening(@edition) is some(words) { <p class="opening">{words}</p> }
   <ol class="claims">
     for line, statement in @edition.claims() key line {
       <ClaimLine statement={statement} is_wrong={@errata.any(erratum => erratum.line == line)}/>

@@ -3,6 +3,7 @@ import ./commentary { commentary, excuse, news_ticks }
 import ./editions { Edition }
 import ./morning { Order, Refusal }
 import ./point { Point }
+import ./progress
 import ./staging { actor_at }
 import ./steering { direction_of, steer }
 import ./story { ticks_per_minute }
@@ -15,7 +16,7 @@ const haste = 6.0
 
 const minutes_to_rewind = 10
 
-pub var trip = Trip(Edition.notes)
+pub var trip = Trip(progress.first_unvindicated())
 pub var is_paused = true
 pub var is_hastened = false
 
@@ -63,7 +64,7 @@ pub fn begin(edition: Edition) {
 
 pub fn set_reading(is_reading: Bool) { @is_reading = is_reading }
 
-fn stop() {
+pub fn stop() {
   @is_reading = false
   @is_paused = true
   @is_hastened = false
@@ -137,6 +138,7 @@ fn tick() {
   if @now.is_over() {
     stop()
     @is_reading = true
+    if @trip.slip() is some([]) { progress.vindicate(@trip.edition) }
   }
 }
 

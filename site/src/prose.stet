@@ -43,9 +43,16 @@ pub fn correction(statement: Claim, fault: Fault) -> Text {
   }
 }
 
+// The later editions have so many claims that there's no room for an opening paragraph.
+pub table opening(edition: Edition) -> Str? {
+  :notes => "Every child knows that Nether Tarrying won its freedom one morning in June, a few minutes ahead of the Duke’s orders to the contrary. The sources admit of no doubt."
+  :draft => "Love, too, was abroad that morning. The Duke had forbidden his Captain to marry, and only the Bishop’s well-known briskness saved the day."
+  else   => none
+}
+
 // What the historian has penciled under her claims, which is how the game teaches its moves.
 pub table marginal_note(edition: Edition) -> Str {
-  :notes   => "Oh no. The Messenger gets there first! Ride onto the bridge ahead of him and press Block, and he’ll have to go round."
+  :notes   => "I have cycled back to 1687 to check, and it’s wrong: the Messenger gets there first. The book is at the printer’s, so the morning will have to change. Ride onto the bridge ahead of him, and press Block."
   :draft   => "They’re all waiting on the Bishop. Click him to follow him, and Ring whenever he slackens."
   :proofs  => "That Statue will take all morning. Ride up to it, press Tow, and lead it to the Market Cross."
   :first   => "The Captain can’t fire the Salute until he’s married. And where has the Cannon got to?"

@@ -39,3 +39,6 @@ text { text-anchor: middle }
 }
 
 @keyframes peal { from { scale: 0.1 } 25% { scale: 1; opacity: 1 } to { opacity: 0 } }
+
+.pencil path { fill: none; stroke: #2b4a8b; stroke-width: 2.2; stroke-linecap: round }
+.pencil text { fill: #2b4a8b; font-size: 18px; font-style: italic; font-weight: bold; paint-order: stroke; stroke: #fffdf5; stroke-width: 4; stroke-linejoin: round }

@@ -30,6 +30,11 @@ pub view Stage() {
           has_happened={play.now.happening(event) is not none}
         />
       }
+      if play.trip.edition == :notes
+          and play.now.tick < 150
+          and play.now.bicycle.stance == :riding {
+        <PencilMark/>
+      }
       <Workings/>
       for pose in poses(play.now) { <Townsfolk pose={pose}/> }
       <Rider/>
@@ -108,6 +113,14 @@ view Townsfolk(pose: Pose) {
       </g>
     }
   </Placed>
+}
+
+// Shows a new player where to begin.
+view PencilMark() {
+  <g class="pencil" transform="translate(385 328)">
+    <path d="M-20-19c-34 8-26 40 16 41s56-36 14-44q-22-3-40 10M-62-46q20 2 32 18m-9-2l9 2-1-9"/>
+    <text x="-106" y="-42">"Block here!"</text>
+  </g>
 }
 
 // What the bicycle is doing to the town: its way ahead, its rope, and the sound of its bell.

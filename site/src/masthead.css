@@ -1,0 +1,23 @@
+header { display: flex; align-items: end; gap: 0 18px; color: var(--paper) }
+h1 { margin: 0 auto 4px 0; font-size: 23px; font-style: italic; font-weight: normal; line-height: 1.2; white-space: nowrap }
+
+/* The editions are bookmarks that stand up out of the book. */
+nav { display: flex; gap: 3px }
+nav button { flex: none; gap: 4px; min-height: 30px; padding: 0 11px; border: 0; border-radius: 5px 5px 0 0; background: #5d221b; color: #f0dfbd; font-size: 15px }
+nav button:hover { background: #7c2f25 }
+nav button[aria-current="page"] { background: var(--paper); color: var(--ink) }
+.done { display: flex }
+
+.tools { display: flex }
+.tools button { min-height: 32px; padding: 0 8px; border: 0; background: none; box-shadow: none; color: var(--paper) }
+.tools button:hover { background: rgb(255 255 255 / 0.12) }
+.tools :global(svg) { width: 20px; height: 20px }
+
+.help { width: min(560px, 100vw - 20px); background: var(--paper); color: var(--ink); font-size: 16px; line-height: 1.35 }
+.help p, .help ul { margin-block: 10px }
+
+@media (max-width: 1000px) {
+  header { flex-wrap: wrap; padding-inline: 8px; column-gap: 0 }
+  h1 { font-size: 20px }
+  nav { order: 1; width: 100%; overflow-x: auto }
+}

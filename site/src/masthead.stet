@@ -1,0 +1,78 @@
+// The title, the choice of edition, and the instructions.
+import icons { Icon }
+import widgets/dialog
+import widgets/shortcuts
+import ./controls { commands }
+import ./editions { Edition }
+import ./play
+import ./progress { is_vindicated }
+
+pub view Masthead() {
+  var shows_help = false
+
+  <header>
+    <h1>"As Written in Chapter Three"</h1>
+    <nav aria-label="Editions">
+      for edition in Edition.all { <Bookmark edition={edition}/> }
+    </nav>
+    <div class="tools">
+      <button
+        aria-label="How to play"
+        title="How to play"
+        on.click={
+          play.stop()
+          @shows_help = true
+        }
+      >
+        <Icon name={icons.circle_question_mark}/>
+      </button>
+    </div>
+  </header>
+  if @shows_help { <Help on.close={@shows_help = false}/> }
+}
+
+view Bookmark(edition: Edition) {
+  live is_open = edition == play.trip.edition
+
+  <button
+    aria-current={if @is_open { "page" } else { "false" }}
+    on.click={if not @is_open { play.begin(edition) }}
+  >
+    {edition.title}
+    if is_vindicated(edition) {
+      <span class="done" role="img" aria-label="made true"><Icon name={icons.check}/></span>
+    }
+  </button>
+}
+
+view Help(on.close) {
+  <dialog.Dialog class="help" aria-label="How to play" on.close={on.close()}>
+    <h2>"How to play"</h2>
+    <p>
+      "Make the morning happen in the order that your book claims, by noon. An event waits until everyone and everything that it needs has arrived, so each small delay spreads."
+    </p>
+    <ul>
+      <li>
+        <b>"Ride"</b>
+        " by clicking a street, or with the arrow keys or W, A, S and D. Click someone to follow them."
+      </li>
+      <li>
+        <b>"Block"</b>
+        " the street for as long as you stay. Whoever comes up to you takes the shortest way round, or waits if there’s none."
+      </li>
+      <li>
+        <b>"Ring"</b>
+        " to double the pace of the people near you for eight minutes. It also rouses anyone who hasn’t set out."
+      </li>
+      <li>
+        <b>"Tow"</b>
+        " a cart that’s beside you. It follows you anywhere, and comes loose where it’s wanted."
+      </li>
+    </ul>
+    <p>
+      "The times beside the book’s claims say what will happen if you do nothing more. If you don’t like them, rewind."
+    </p>
+    <shortcuts.Sheet commands={commands}/>
+    <footer><button class="primary" autofocus on.click={on.close()}>"Close"</button></footer>
+  </dialog.Dialog>
+}

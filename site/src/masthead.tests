@@ -1,0 +1,57 @@
+import test_tabs { BrowserTab, css, wait }
+import ./helpers { block_the_middle_bridge, clock, open_game, skip_to_noon }
+
+with test_tabs
+
+fn open_edition(tab: BrowserTab) -> List<Text> { tab.texts(css("nav [aria-current=page]")) }
+fn ticked(tab: BrowserTab) -> List<Text> { tab.texts(css("nav button:has(.done)")) }
+
+test "an edition that's made true is ticked, and the next visit opens at the one after" {
+  tab = open_game()
+  block_the_middle_bridge(tab)
+  skip_to_noon(tab)
+  tab.reload()
+  expect ticked(tab) == ["Field Notes"] and open_edition(tab) == ["First Draft"]
+}
+
+test "an edition with errata isn't ticked" {
+  tab = open_game()
+  skip_to_noon(tab)
+  tab.reload()
+  expect ticked(tab) == [] and open_edition(tab) == ["Field Notes"]
+}
+
+test "progress that can't be read starts at the beginning" {
+  tab = open_game()
+  tab.store(:local, "progress", "[not json")
+  tab.reload()
+  expect open_edition(tab) == ["Field Notes"]
+}
+
+test "another edition starts a new morning, but the one that's open doesn't" {
+  tab = open_game()
+  tab.click("Play")
+  wait(2500ms)
+  tab.click("Field Notes")
+  expect clock(tab) == "9:03"
+  tab.click("Revised Edition")
+  wait(1s)
+  expect clock(tab) == "9:00" and tab.count(css(".townsfolk")) == 9
+}
+
+test "the instructions stop the clock, and keys don't reach the game through them" {
+  tab = open_game()
+  tab.click("Play")
+  tab.click("How to play")
+  tab.press("b")
+  wait(3s)
+  tab.click("Close")
+  expect clock(tab) == "9:00" and tab.count(css(".barrier")) == 0
+}
+
+test "the pencil mark goes once she blocks the street" {
+  tab = open_game()
+  expect tab.is_visible("Block here!")
+  tab.press("b")
+  expect not tab.is_visible("Block here!")
+}
