@@ -5,6 +5,7 @@ import ./controls { Controls, commands }
 import ./masthead { Masthead }
 import ./noon { NoonPage }
 import ./play
+import ./sound
 import ./stage { Stage }
 import ./steering { direction_of }
 
@@ -13,6 +14,7 @@ var listener = shortcuts.Listener()
 fn press(key: KeyEvent) {
   if key.ctrl or key.meta or key.alt { return }
 
+  sound.wake()
   name = key.key.lower_ascii()
   if direction_of(name) is not none {
     key.prevent_default()
@@ -25,6 +27,7 @@ fn press(key: KeyEvent) {
 view Page() {
   <div
     class="desk light"
+    on.click={sound.wake()}
     on.keydown={press(event)}
     on.keyup={play.release_key(event.key.lower_ascii())}
   >

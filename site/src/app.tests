@@ -1,5 +1,5 @@
 import test_tabs { css, wait }
-import ./helpers { clock, open_game, wait_until, where_is }
+import ./helpers { caption, clock, open_game, wait_until, where_is }
 import ./point { at }
 
 with test_tabs
@@ -32,4 +32,14 @@ test "the Messenger is drawn from the gate to the Cross, where the Ban's sign th
   wait_until(tab, "9:32")
   expect where_is(tab, ".townsfolk[data-actor=messenger]") == at(610.0, 350.0)
   expect tab.texts(css(".signboard.happened")) == ["Ban"]
+}
+
+test "an event gets a fanfare and a caption, for a few minutes" {
+  tab = open_game()
+  tab.click("Play")
+  wait_until(tab, "9:33")
+  expect tab.count(css(".fanfare")) == 1
+  expect caption(tab) == "9:31. The Messenger cries the Duke’s Ban, all forty clauses of it."
+  wait_until(tab, "9:39")
+  expect tab.count(css(".fanfare")) == 0 and caption(tab) == "The town goes about its business."
 }

@@ -2,6 +2,7 @@
 import icons { Icon }
 import widgets/dialog
 import widgets/shortcuts
+import ./sound
 import ./controls { commands }
 import ./editions { Edition }
 import ./play
@@ -16,6 +17,14 @@ pub view Masthead() {
       for edition in Edition.all { <Bookmark edition={edition}/> }
     </nav>
     <div class="tools">
+      <button
+        aria-label="Sound"
+        title="Sound"
+        aria-pressed={not sound.is_muted}
+        on.click={sound.toggle_mute()}
+      >
+        <Icon name={if sound.is_muted { icons.volume_x } else { icons.volume_2 }}/>
+      </button>
       <button
         aria-label="How to play"
         title="How to play"

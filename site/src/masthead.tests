@@ -55,3 +55,11 @@ test "the pencil mark goes once she blocks the street" {
   tab.press("b")
   expect not tab.is_visible("Block here!")
 }
+
+test "the sound stays off once it's turned off" {
+  tab = open_game()
+  expect tab.attribute("Sound", "aria-pressed") == "true"
+  tab.click("Sound")
+  tab.reload()
+  expect tab.attribute("Sound", "aria-pressed") == "false"
+}

@@ -4,6 +4,7 @@ import ./editions { Edition }
 import ./morning { Order, Refusal }
 import ./point { Point }
 import ./progress
+import ./sound
 import ./staging { actor_at }
 import ./steering { direction_of, steer }
 import ./story { ticks_per_minute }
@@ -79,6 +80,7 @@ pub fn give(order: Order) {
     return
   }
 
+  if order == :ring { sound.play(:bicycle_bell) }
   @refused = none
   @is_paused = false
   @is_hastened = false
@@ -135,11 +137,16 @@ task release_keys_on_leaving {
 fn tick() {
   keep_steering()
   @trip.advance()
-  if @now.is_over() {
-    stop()
-    @is_reading = true
-    if @trip.slip() is some([]) { progress.vindicate(@trip.edition) }
-  }
+  if @now.record.last()?.tick == @now.tick { sound.play(:event) }
+  if @now.walkers.any(walker => walker.turned_at == @now.tick) { sound.play(:grumble) }
+  if @trip.slip() is some(slip) { go_to_press(is_as_written: slip.is_empty()) }
+}
+
+fn go_to_press(is_as_written: Bool) {
+  stop()
+  @is_reading = true
+  sound.play(:noon)
+  if is_as_written { progress.vindicate(@trip.edition) }
 }
 
 task keep_time {

@@ -42,3 +42,13 @@ text { text-anchor: middle }
 
 .pencil path { fill: none; stroke: #2b4a8b; stroke-width: 2.2; stroke-linecap: round }
 .pencil text { fill: #2b4a8b; font-size: 18px; font-style: italic; font-weight: bold; paint-order: stroke; stroke: #fffdf5; stroke-width: 4; stroke-linejoin: round }
+
+.fanfare { color: var(--ink) }
+.medal { fill: #ffd640; stroke: var(--ink); stroke-width: 1.5 }
+.rays { fill: none; stroke: var(--red-ink); stroke-width: 12; stroke-dasharray: 2.2 9.97 }
+
+@media (prefers-reduced-motion: no-preference) {
+  .fanfare { animation: fanfare 0.5s cubic-bezier(0.3, 1.8, 0.5, 1) }
+}
+
+@keyframes fanfare { from { scale: 0; translate: 0 50px } }

@@ -7,8 +7,10 @@ import ./play
 import ./point { Point, at }
 import ./routes { Stone }
 import ./staging { Mood, Pose, poses }
-import ./story { Actor, Event }
+import ./story { Actor, Event, ticks_per_minute }
 import ./town { height, points, width }
+
+const fanfare_ticks = 4 * ticks_per_minute
 
 pub view Stage() {
   <div class="stage" class.running={play.is_running}>
@@ -38,6 +40,9 @@ pub view Stage() {
       <Workings/>
       for pose in poses(play.now) { <Townsfolk pose={pose}/> }
       <Rider/>
+      for happening in play.now.record {
+        if play.now.tick - happening.tick < fanfare_ticks { <Fanfare event={happening.event}/> }
+      }
     </svg>
   </div>
 }
@@ -80,6 +85,17 @@ view Signboard(event: Event, events: List<Event>, has_happened: Bool) {
     <rect x={-@half_width} y="-10" width={@half_width * 2.0} height="20" rx="10"/>
     <Icon name={emblem(event)} x={6.0 - @half_width} y="-6.5" width="13" height="13"/>
     <text x="8" y="4.5">{event.title}</text>
+  </g>
+}
+
+// Marks an event that has just happened, since the player is usually looking somewhere else.
+view Fanfare(event: Event) {
+  <g transform="translate({(event.place.point() - at(0.0, 72.0)).pair()})">
+    <g class="fanfare">
+      <circle class="rays" r="31"/>
+      <circle class="medal" r="21"/>
+      <Icon name={emblem(event)} x="-13" y="-13" width="26" height="26"/>
+    </g>
   </g>
 }
 

@@ -1,0 +1,51 @@
+// Bells, mostly. They're made on the spot, so there's nothing to download.
+import browser
+import storage
+
+pub type Cue = bicycle_bell | grumble | event | noon
+
+// `delay` and `length` are in seconds.
+data Note { pitch: F64, delay: F64, length: F64 }
+
+fn note(pitch: F64, delay: F64, length: F64) -> Note { Note { pitch, delay, length } }
+
+fn notes(cue: Cue) -> List<Note> {
+  match cue {
+    :bicycle_bell => [note(2093.0, 0.0, 0.2), note(2217.0, 0.06, 0.2), note(2093.0, 0.16, 0.7)]
+    :grumble => [note(196.0, 0.0, 0.15), note(147.0, 0.13, 0.3)]
+    :event => [note(523.3, 0.0, 0.5), note(659.3, 0.1, 0.5), note(784.0, 0.2, 0.9)]
+    :noon => [
+      note(329.6, 0.0, 1.5), note(261.6, 0.4, 1.5), note(293.7, 0.8, 1.5), note(196.0, 1.2, 2.5),
+    ]
+  }
+}
+
+live muted = storage.slot("muted", false)
+pub live is_muted = @muted.value
+
+var audio: AudioContext? = none
+
+pub fn toggle_mute() { @muted.set(not @is_muted) }
+
+// A browser allows sound only from a click or a key press, so this is called on each of those.
+pub fn wake() {
+  if @audio is none and window.supports("AudioContext") { @audio = AudioContext() }
+}
+
+pub fn play(cue: Cue) {
+  if @is_muted { return }
+  context = @audio else return
+  for each_note in notes(cue) { strike(context, each_note) }
+}
+
+fn strike(context: AudioContext, struck: Note) {
+  start = context.current_time + struck.delay
+  tone = OscillatorNode(context, frequency: struck.pitch, type: :triangle)
+  volume = GainNode(context)
+  volume.gain.set_value_at_time(0.1, start)
+  volume.gain.exponential_ramp_to_value_at_time(0.001, start + struck.length)
+  tone.connect(volume)
+  volume.connect(context.destination)
+  tone.start(start)
+  tone.stop(start + struck.length)
+}
