@@ -43,3 +43,14 @@ test "an event gets a fanfare and a caption, for a few minutes" {
   wait_until(tab, "9:39")
   expect tab.count(css(".fanfare")) == 0 and caption(tab) == "The town goes about its business."
 }
+
+test "the page fits a phone, where the map scrolls to keep the bicycle in view" {
+  tab = open_game()
+  tab.resize(390, 800)
+  tab.click("Revised Edition")
+  tab.click("Follow the Cake")
+  wait(5s)
+  rider = tab.bounding_box(css(".rider"))
+  expect where_is(tab, ".rider").x > 850.0 and 0.0 < rider.x < 390.0 - rider.width
+  expect not tab.overflows_horizontally(css("html"))
+}

@@ -5,7 +5,7 @@ import ./town { Corner, network, points }
 import ./walker { stride, towing_pace }
 
 // How many stones short she stays of someone whom she's following.
-const polite_distance = 2
+const polite_distance = 3
 
 // She has only two hands, so she can't block a street and tow a cart at once.
 pub type Stance = riding | blocking | towing(Actor)

@@ -21,8 +21,13 @@ li.wrong { color: var(--red-ink) }
 .marginal-note { padding: 5px 10px; border-left: 2px solid #2b4a8b; background: rgb(43 74 139 / 0.06); color: #2b4a8b; font-size: 15.5px; font-style: italic; line-height: 1.25 }
 
 /* In a short window the timeline matters more than the heading, and in a tall one there's room to breathe. */
-@media (max-height: 790px) and (min-width: 1001px) {
+@media (max-height: 790px) and (min-width: 1070px) {
   h2:not(:has(+ .opening)) { position: absolute; clip-path: inset(50%) }
+}
+
+/* Under the map, what's needed for playing comes first. */
+@media (max-width: 1069px) {
+  .running-head, h2, .opening { order: 1 }
 }
 
 @media (min-height: 900px) and (min-width: 1600px) {

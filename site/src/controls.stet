@@ -29,6 +29,7 @@ pub fn run(command: Command) {
 }
 
 pub view Controls() {
+  live is_on_course = play.is_running and play.trip.expected_errata().is_empty()
   live is_towing = play.now.bicycle.cart() is not none
 
   <div class="controls">
@@ -56,7 +57,13 @@ pub view Controls() {
         label={if play.is_paused { "Play" } else { "Pause" }}
         icon={if play.is_paused { icons.play } else { icons.pause }}
       />
-      <Control command={:hasten} label="Faster" icon={icons.fast_forward} is_on={play.is_hastened}/>
+      <Control
+        command={:hasten}
+        label="Faster"
+        icon={icons.fast_forward}
+        is_on={play.is_hastened}
+        is_inviting={@is_on_course}
+      />
     </div>
   </div>
 }

@@ -14,9 +14,9 @@ nav button[aria-current="page"] { background: var(--paper); color: var(--ink) }
 .tools :global(svg) { width: 20px; height: 20px }
 
 .help { width: min(560px, 100vw - 20px); background: var(--paper); color: var(--ink); font-size: 16px; line-height: 1.35 }
-.help p, .help ul { margin-block: 10px }
+.help p, .help ul { margin-block: 10px; color: inherit }
 
-@media (max-width: 1000px) {
+@media (max-width: 1069px) {
   header { flex-wrap: wrap; padding-inline: 8px; column-gap: 0 }
   h1 { font-size: 20px }
   nav { order: 1; width: 100%; overflow-x: auto }

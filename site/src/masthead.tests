@@ -1,4 +1,4 @@
-import test_tabs { BrowserTab, css, wait }
+import test_tabs { BrowserTab, css, open_tab, wait }
 import ./helpers { block_the_middle_bridge, clock, open_game, skip_to_noon }
 
 with test_tabs
@@ -56,9 +56,11 @@ test "the pencil mark goes once she blocks the street" {
   expect not tab.is_visible("Block here!")
 }
 
-test "the sound stays off once it's turned off" {
-  tab = open_game()
+test "the bell rings with the sound on, which stays off once it's turned off" {
+  tab = open_tab("/")
   expect tab.attribute("Sound", "aria-pressed") == "true"
+  tab.click("Ring")
+  expect tab.count(css(".peal")) == 1
   tab.click("Sound")
   tab.reload()
   expect tab.attribute("Sound", "aria-pressed") == "false"

@@ -34,7 +34,7 @@ pub view NoonPage(slip: List<Erratum>) {
       <button class="ghost" on.click={play.set_reading(false)}>"Back to the map"</button>
       <button
         class.primary={not slip.is_empty()}
-        autofocus={not slip.is_empty()}
+        autofocus={not slip.is_empty() or @edition.next() is none}
         on.click={play.begin(@edition)}
       >
         "Ride it again"
@@ -56,6 +56,9 @@ view Slip(edition: Edition, slip: List<Erratum>) {
     if slip.is_empty() {
       <p class="none">"None. The author regrets nothing."</p>
       <p class="stamp">"As written"</p>
+      if edition.next() is none {
+        <p class="none">"That was the last edition. History is now correct."</p>
+      }
     } else {
       <ul class="errata">
         for erratum in slip {

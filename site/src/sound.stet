@@ -29,7 +29,8 @@ pub fn toggle_mute() { @muted.set(not @is_muted) }
 
 // A browser allows sound only from a click or a key press, so this is called on each of those.
 pub fn wake() {
-  if @audio is none and window.supports("AudioContext") { @audio = AudioContext() }
+  if @is_muted or @audio is not none { return }
+  if window.supports("AudioContext") { @audio = AudioContext() }
 }
 
 pub fn play(cue: Cue) {

@@ -1,5 +1,6 @@
-.stage { position: relative; outline: 1.5px solid var(--ink); user-select: none }
-#town { position: absolute; inset: 0; width: 100%; cursor: pointer; will-change: transform }
+#window { overflow: auto hidden; scrollbar-width: none; outline: 1.5px solid var(--ink) }
+.stage { position: relative; user-select: none }
+#town { position: absolute; inset: 0; width: 100%; cursor: pointer; touch-action: manipulation; -webkit-tap-highlight-color: transparent; will-change: transform }
 text { text-anchor: middle }
 
 .trail { fill: none; stroke-width: 3; stroke-linecap: round; stroke-dasharray: 0.1 7; opacity: 0.85 }
@@ -22,6 +23,7 @@ text { text-anchor: middle }
 
 .remark path { fill: #fffdf5; stroke: var(--ink) }
 .remark text { fill: var(--ink); font-size: 13px; font-weight: bold }
+.hurrying .remark path { fill: #ffd640 }
 .surprised .remark path, .stuck .remark path { fill: var(--red-ink) }
 .surprised .remark text, .stuck .remark text { fill: #fffdf5 }
 
@@ -35,6 +37,7 @@ text { text-anchor: middle }
 .stripes { stroke: #c5302a; stroke-width: 8; stroke-linecap: butt; stroke-dasharray: 8.43 }
 
 @media (prefers-reduced-motion: no-preference) {
+  #window { scroll-behavior: smooth }
   .peal { animation: peal 1.2s ease-out forwards }
 }
 

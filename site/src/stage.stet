@@ -2,7 +2,7 @@
 import icons { Icon }
 import ./art/figures { Figure, Historian, color, emblem }
 import ./art/plate { Plate }
-import ./morning { earshot }
+import ./morning { Morning, earshot }
 import ./play
 import ./point { Point, at }
 import ./routes { Stone }
@@ -10,41 +10,61 @@ import ./staging { Mood, Pose, poses }
 import ./story { Actor, Event, ticks_per_minute }
 import ./town { height, points, width }
 
+// The map is never drawn narrower than this many pixels.
+const phone_map_width = 620.0
+const band_width = 100.0
+
 const fanfare_ticks = 4 * ticks_per_minute
 
 pub view Stage() {
-  <div class="stage" class.running={play.is_running}>
-    <Plate/>
-    <svg
-      id="town"
-      viewBox="0 0 {width} {height}"
-      role="img"
-      aria-label="The town"
-      on.click={play.head_for(at(event.x, event.y) * (width / event.width))}
-    >
-      for walker in play.now.walkers key walker.actor {
-        <Trail actor={walker.actor} route={walker.route}/>
-      }
-      for event in play.now.events {
-        <Signboard
-          event={event}
-          events={play.now.events}
-          has_happened={play.now.happening(event) is not none}
-        />
-      }
-      if play.trip.edition == :notes
-          and play.now.tick < 150
-          and play.now.bicycle.stance == :riding {
-        <PencilMark/>
-      }
-      <Workings/>
-      for pose in poses(play.now) { <Townsfolk pose={pose}/> }
-      <Rider/>
-      for happening in play.now.record {
-        if play.now.tick - happening.tick < fanfare_ticks { <Fanfare event={happening.event}/> }
-      }
-    </svg>
+  live band = (points[play.now.bicycle.stone].x / band_width).round()
+
+  // A phone shows only part of the map. It can be swiped, and scrolls as the bicycle moves on.
+  task keep_bicycle_in_view {
+    restart on @band
+
+    await next_draw()
+    (window_width, _) = Window.size()
+    middle = (@band * band_width / width * phone_map_width).to_int_clamped(0, 1000)
+    Window.scroll("window", max(middle - window_width / 2, 0), 0)
+  }
+
+  <div id="window">
+    <div class="stage" class.running={play.is_running} style.min-width="{phone_map_width}px">
+      <Plate/>
+      <svg
+        id="town"
+        viewBox="0 0 {width} {height}"
+        role="img"
+        aria-label="The town"
+        on.click={play.head_for(at(event.x, event.y) * (width / event.width))}
+      >
+        <Scene morning={play.now}/>
+      </svg>
+    </div>
   </div>
+}
+
+view Scene(morning: Morning) {
+  for walker in morning.walkers key walker.actor {
+    <Trail actor={walker.actor} route={walker.route}/>
+  }
+  for event in morning.events {
+    <Signboard
+      event={event}
+      events={morning.events}
+      has_happened={morning.happening(event) is not none}
+    />
+  }
+  if play.trip.edition == :notes and morning.tick < 150 and morning.bicycle.stance == :riding {
+    <PencilMark/>
+  }
+  <Workings/>
+  for pose in poses(morning) { <Townsfolk pose={pose}/> }
+  <Rider/>
+  for happening in morning.record {
+    if morning.tick - happening.tick < fanfare_ticks { <Fanfare event={happening.event}/> }
+  }
 }
 
 fn path_along(route: [Stone]) -> Text {
@@ -101,6 +121,7 @@ view Fanfare(event: Event) {
 
 table remark(mood: Mood) -> Str? {
   :dawdling  => "z z"
+  :hurrying  => "»»"
   :surprised => "!"
   :stuck     => "!?"
   :waiting   => "…"
@@ -134,8 +155,8 @@ view Townsfolk(pose: Pose) {
 // Shows a new player where to begin.
 view PencilMark() {
   <g class="pencil" transform="translate(385 328)">
-    <path d="M-20-19c-34 8-26 40 16 41s56-36 14-44q-22-3-40 10M-62-46q20 2 32 18m-9-2l9 2-1-9"/>
-    <text x="-106" y="-42">"Block here!"</text>
+    <path d="M-20-19c-34 8-26 40 16 41s56-36 14-44q-22-3-40 10"/>
+    <text y="-34">"Block here!"</text>
   </g>
 }
 

@@ -1,5 +1,6 @@
 .timeline { display: grid; grid-template-columns: auto 1fr; column-gap: 12px; margin: auto 0 0; padding: 8px 10px 0 0; border-top: 1px solid var(--rule) }
 .cast button { display: flex; align-items: center; gap: 3px; min-height: 0; padding: 0; color: var(--ink); font-size: 14px; opacity: 1 }
+.cast :global(svg) { width: auto; height: 100%; aspect-ratio: 40 / 44 }
 .cast button:enabled:hover { text-decoration: underline }
 
 #lanes { width: 100%; overflow: visible; clip-path: inset(0 -20px); cursor: ew-resize; touch-action: pan-y; user-select: none }

@@ -7,10 +7,11 @@ import ./play
 import ./story { clock_time, noon, ticks_per_minute }
 import ./walker { Walker }
 
-// In pixels. The first lane is for the hours.
-const lane_height = 21
+// These are in pixels. A small cast gets roomier lanes.
+const hours_height = 21
+live lane_height = (200 / play.trip.forecast.walkers.size - 1).clamp(21, 44)
 
-fn middle_of(lane: Int) -> Int { (lane + 1) * lane_height + lane_height / 2 }
+fn middle_of(lane: Int) -> Int { hours_height + lane * @lane_height + @lane_height / 2 }
 fn percent(tick: Int) -> F64 { (F64(tick) * 100.0 / F64(noon)).round_to(2) }
 
 pub view Timeline() {
@@ -23,11 +24,11 @@ pub view Timeline() {
   }
 
   <figure class="timeline">
-    <div class="cast" style.padding-top="{lane_height}px">
+    <div class="cast" style.padding-top="{hours_height}px">
       for walker in @forecast.walkers key walker.actor {
         <button
           class="plain"
-          style.height="{lane_height}px"
+          style.height="{@lane_height}px"
           aria-label="Follow the {walker.actor.title}"
           disabled={play.now.is_over()}
           on.click={play.give(:follow(walker.actor))}
@@ -39,7 +40,7 @@ pub view Timeline() {
     </div>
     <svg
       id="lanes"
-      height={(@forecast.walkers.size + 1) * lane_height}
+      height={hours_height + @forecast.walkers.size * @lane_height}
       role="img"
       aria-label="The morning from nine until noon"
       on.pointerdown={

@@ -15,7 +15,7 @@ pub const hurry_ticks = 8 * ticks_per_minute
 pub const towing_pace = 40
 
 // How many stones behind the bicycle a towed cart trails.
-const rope_length = 3
+const rope_length = 4
 
 pub type Walker {
   pub readonly actor: Actor,

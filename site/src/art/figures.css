@@ -2,7 +2,7 @@
 .leg, .trouser { fill: none; stroke-width: 2 }
 .spokes { stroke-width: 0.6 }
 .frame { fill: none; stroke: #12808a; stroke-width: 2 }
-.portrait { width: 1.5em; height: 1.6em; flex: none }
+.portrait { flex: none }
 
 /* Whoever draws a figure sets --gait to `running` while it's on the move. */
 @media (prefers-reduced-motion: no-preference) {
