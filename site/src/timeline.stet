@@ -18,7 +18,9 @@ pub view Timeline() {
   live forecast = play.trip.forecast
   var is_dragging = false
 
+  // A finger may be here only to scroll the page, so the handlers wait for it to move sideways.
   fn scrub(event: PointerEvent) {
+    if not @is_dragging { return }
     minute = event.x / event.width * F64(noon / ticks_per_minute)
     play.travel_to(minute.round().to_int_clamped(0, noon / ticks_per_minute))
   }
@@ -45,9 +47,9 @@ pub view Timeline() {
       aria-label="The morning from nine until noon"
       on.pointerdown={
         @is_dragging = event.button == 0
-        if @is_dragging { scrub(event) }
+        if not event.touch { scrub(event) }
       }
-      on.pointermove={if @is_dragging { scrub(event) }}
+      on.pointermove={if not event.touch or event.dx.abs() > event.dy.abs() { scrub(event) }}
       on.pointerup={@is_dragging = false}
       on.pointercancel={@is_dragging = false}
     >

@@ -57,3 +57,19 @@ test "a name on the timeline follows that person, and any order ends the fast-fo
   expect caption(tab) == "You’re following the Mayor."
     and tab.attribute("Faster", "aria-pressed") == "false"
 }
+
+test "a finger rewinds by sliding sideways, but not by scrolling past" {
+  tab = open_game()
+  tab.click("Play")
+  wait_until(tab, "9:12")
+  tab.click("Pause")
+  tab.finger_down(css("#lanes"), 3.0, 80.0)
+  tab.finger_move(css("#lanes"), 3.0, 30.0)
+  tab.finger_up()
+  expect clock(tab) == "9:12"
+
+  tab.finger_down(css("#lanes"), 90.0, 40.0)
+  tab.finger_move(css("#lanes"), 0.0, 40.0)
+  tab.finger_up()
+  expect clock(tab) == "9:00"
+}

@@ -14,6 +14,8 @@ pub type Trip {
   pub readonly forecast: Morning,
   // The morning as it was at the start of each minute, from nine o'clock on.
   minutes: List<Frozen<Morning>>,
+  // The moment that she left, if she has gone back and done nothing since.
+  departure: Morning? = none,
 }
 
 pub fn Trip.new(edition: Edition) -> Trip {
@@ -41,14 +43,19 @@ pub fn Trip.advance(edit self) {
   }
 }
 
-// Goes to the start of a minute that she has lived through, or to the nearest one. The later ones
-// can still be returned to, until she gives an order or the clock moves.
+// Goes to the start of a minute that she has lived through. Any later minute takes her to the
+// moment that she left, which she can return to until she gives an order or the clock moves.
 pub fn Trip.travel_to(edit self, minute: Int) {
-  @now = @minutes[minute.clamp(0, @minutes.size - 1)]
+  departure = @departure else @now
+  @departure = departure
+  @now = if minute < @minutes.size { @minutes[max(minute, 0)] } else { departure }
   @forecast = foresee(@now)
 }
 
-fn Trip.forget_future(edit self) { @minutes.truncate(@now.tick / ticks_per_minute + 1) }
+fn Trip.forget_future(edit self) {
+  @minutes.truncate(@now.tick / ticks_per_minute + 1)
+  @departure = none
+}
 
 pub fn Trip.expected_errata(self) -> List<Erratum> { errata(@edition.claims(), @forecast.order()) }
 

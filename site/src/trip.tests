@@ -29,7 +29,7 @@ test "going back undoes what she did since, and she can come forward until she a
   trip.travel_to(3)
   expect trip.now.tick == 30 and trip.forecast.order() == [:ban, :charter]
   trip.travel_to(99)
-  expect trip.now.tick == 300 and trip.forecast.order() == [:charter, :ban]
+  expect trip.now.tick == 305 and trip.forecast.order() == [:charter, :ban]
 
   trip.travel_to(10)
   trip.obey(:let_go)
@@ -37,6 +37,15 @@ test "going back undoes what she did since, and she can come forward until she a
   expect trip.now.tick == 100
   trip.travel_to(-5)
   expect trip.now == Trip(:notes).now
+}
+
+test "reaching into the future loses nothing, not even an order from this minute" {
+  var trip = at_the_bridge()
+  trip.pass(3)
+  trip.obey(:block)
+  before = copy trip.now
+  trip.travel_to(150)
+  expect trip.now == before
 }
 
 test "the forecast follows a cart that she keeps hitched" {
