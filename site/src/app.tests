@@ -54,3 +54,8 @@ test "the page fits a phone, where the map scrolls to keep the bicycle in view" 
   expect where_is(tab, ".rider").x > 850.0 and 0.0 < rider.x < 390.0 - rider.width
   expect not tab.overflows_horizontally(css("html"))
 }
+
+test "clicking and typing at random breaks nothing" {
+  set_time_limit(120s)
+  open_game().run_random_steps(60)
+}

@@ -1,5 +1,5 @@
 import test_tabs { css, wait }
-import ./helpers { block_the_middle_bridge, click_map, clock, open_game, skip_to_noon }
+import ./helpers { block_the_middle_bridge, caption, click_map, clock, open_game, skip_to_noon }
 
 with test_tabs
 
@@ -55,4 +55,53 @@ test "the page can be put down and read again, and rewinding takes it back" {
   tab.click("Play")
   wait(2s)
   expect tab.count(css(".errata li")) == 1
+}
+
+// The Statue is there long before the Poet, who leaves the Meadow at 9:52 with 58 stones to go.
+test "towing the Statue mends one claim of the Proofs, and the slip lists only the other" {
+  tab = open_game()
+  tab.click("Proofs")
+  tab.click("Follow the Statue")
+  wait(4s)
+  expect tab.texts(css(".inviting .label")) == ["Tow"]
+  tab.click("Tow")
+  click_map(tab, 610.0, 350.0)
+  wait(1s)
+  expect caption(tab) == "You’re towing the Statue, which is wanted for the Unveiling."
+  expect tab.count(css(".rope")) == 1
+  wait(8s)
+  expect tab.count(css(".rope")) == 0 and tab.attribute("Tow", "aria-pressed") == "false"
+
+  skip_to_noon(tab)
+  expect tab.texts(css(".chronicle time")) == ["9:31", "9:48", "9:49", "10:31", "10:40"]
+  expect tab.texts(css(".chronicle small")) == ["The Poet came last.", "The Poet came last."]
+  expect tab.texts(css(".written .wrong")) == ["The Charter was signed before the Duel was fought."]
+  expect tab.texts(css(".errata li"))
+    == ["Page 38, line 2. For “signed before” read “signed after”."]
+}
+
+test "the First Draft's note is enough to make it true" {
+  tab = open_game()
+  tab.click("First Draft")
+  tab.click("Follow the Bishop")
+  for _ in 0..5 {
+    wait(6s)
+    tab.click("Ring")
+  }
+
+  skip_to_noon(tab)
+  expect tab.count(css(".stamp")) == 1
+}
+
+test "the last edition's slip corrects each kind of claim in its own words" {
+  tab = open_game()
+  tab.click("Revised Edition")
+  skip_to_noon(tab)
+  expect tab.texts(css(".errata li")) == [
+    "Page 44, line 2. For “signed before” read “signed after”.",
+    "Page 44, line 3. For “held before” read “held after”.",
+    "Page 44, line 4. For “unveiled before” read “unveiled after”.",
+    "Page 44, line 5. For “fired before” read “fired after”.",
+    "Page 44, line 6. For “never arrested” read “duly arrested”.",
+  ]
 }
