@@ -3,7 +3,7 @@ import icons { Icon }
 import ./art/figures { emblem }
 import ./book { Claim }
 import ./play
-import ./prose { marginal_note, opening, sentence }
+import ./prose { marginal_note, opening, relief, sentence }
 import ./story { Event, clock_time }
 
 pub view Chapter() {
@@ -20,7 +20,9 @@ pub view Chapter() {
       <ClaimLine statement={statement} is_wrong={@errata.any(erratum => erratum.line == line)}/>
     }
   </ol>
-  <p class="marginal-note">{marginal_note(@edition)}</p>
+  <p class="marginal-note">
+    if @errata.is_empty() { {relief} } else { {marginal_note(@edition)} }
+  </p>
 }
 
 view ClaimLine(statement: Claim, is_wrong: Bool) {

@@ -8,6 +8,7 @@ test "the page shows the claim, and that it's going to be wrong" {
   expect tab.texts(css(".sentence")) == ["The Charter was signed before the Ban was cried."]
   expect tab.texts(css(".timing")) == ["Charter due 9:49", "Ban due 9:31"]
   expect tab.attribute(css(".mark"), "aria-label") == "Off course"
+  expect tab.has_text(css(".marginal-note"), "the Messenger gets there first")
 }
 
 test "an event that has happened is no longer due" {
@@ -23,4 +24,5 @@ test "blocking the bridge puts the claim on course" {
   block_the_middle_bridge(tab)
   expect tab.texts(css(".timing")) == ["Charter due 9:49", "Ban due 9:54"]
   expect tab.attribute(css(".mark"), "aria-label") == "On course"
+  expect tab.has_text(css(".marginal-note"), "the book will be right")
 }

@@ -27,6 +27,7 @@ h3 { margin-bottom: 10px; font-size: 18px; font-variant: small-caps; font-weight
 
 footer { position: sticky; bottom: 0; display: flex; flex-wrap: wrap; justify-content: end; gap: 8px; margin: 0; padding: 12px 0 16px; background: var(--paper) }
 footer button { font-size: 16px }
+footer button:not(.primary, .ghost) { border: 1px solid var(--rule); background: none }
 
 @media (prefers-reduced-motion: no-preference) {
   .chronicle li { animation: print 0.3s backwards }

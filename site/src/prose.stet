@@ -59,6 +59,8 @@ pub table marginal_note(edition: Edition) -> Str {
   :revised => "The Arrest needs the Messenger, and the page goes to press at noon. He only has to be late."
 }
 
+pub const relief = "That’s more like it. If I change nothing, the book will be right at noon."
+
 expect sentence(:before(:feast, :salute)) == "The Cake was cut before the Salute was fired."
 expect sentence(:absent(:arrest)) == "The Poet was never arrested."
 
