@@ -159,12 +159,7 @@ fn spread(
 
   var beyond = List<Stone>()
   for done, stone in frontier {
-    invariant leads_back(network, from, closed, visits)
-    invariant has_only_added(old visits, visits, beyond, steps + 1)
-    invariant every i in 0..done { is_explored(network, closed, visits, frontier[i]) }
-
     for tried, next in network.links[stone] {
-      invariant leads_back(network, from, closed, visits)
       invariant has_only_added(old visits, visits, beyond, steps + 1)
       invariant every i in 0..done { is_explored(network, closed, visits, frontier[i]) }
       invariant every other in network.links[stone][..tried] {
@@ -202,6 +197,8 @@ fn retrace(
   var route = List<Stone>(), stone = to
   while stone != from {
     invariant is_open_route(network, stone, to, closed, route)
+
+    // The steps that are left to retrace, and those already in the route, add up to the whole.
     invariant stone < visits.size
       and visits[stone] is some(here)
       and is_at(visits, to, here.steps + route.size)
