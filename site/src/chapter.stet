@@ -21,7 +21,7 @@ pub view Chapter() {
     }
   </ol>
   <p class="marginal-note">
-    if @errata.is_empty() { {relief} } else { {marginal_note(@edition)} }
+    if play.is_on_course { {relief} } else { {marginal_note(@edition)} }
   </p>
 }
 

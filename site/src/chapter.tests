@@ -1,5 +1,5 @@
-import test_tabs { css }
-import ./helpers { block_the_middle_bridge, open_game, wait_until }
+import test_tabs { css, wait }
+import ./helpers { block_the_middle_bridge, click_map, open_game, wait_until }
 
 with test_tabs
 
@@ -24,5 +24,22 @@ test "blocking the bridge puts the claim on course" {
   block_the_middle_bridge(tab)
   expect tab.texts(css(".timing")) == ["Charter due 9:49", "Ban due 9:54"]
   expect tab.attribute(css(".mark"), "aria-label") == "On course"
+  expect tab.has_text(css(".marginal-note"), "the book will be right")
+}
+
+test "the note doesn't promise a true book while a cart is still hitched" {
+  tab = open_game()
+  tab.click("Proofs")
+  tab.click("Follow the Mayor")
+  wait(4s)
+  tab.click("Ring")
+  tab.click("Follow the Statue")
+  wait(3s)
+  tab.click("Tow")
+  click_map(tab, 550.0, 440.0)
+  wait(7s)
+  expect tab.count(css(".claims .wrong")) == 0
+  expect not tab.has_text(css(".marginal-note"), "the book will be right")
+  tab.click("Tow")
   expect tab.has_text(css(".marginal-note"), "the book will be right")
 }

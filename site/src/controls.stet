@@ -29,7 +29,6 @@ pub fn run(command: Command) {
 }
 
 pub view Controls() {
-  live is_on_course = play.is_running and play.trip.expected_errata().is_empty()
   live is_towing = play.now.bicycle.cart() is not none
 
   <div class="controls">
@@ -62,7 +61,7 @@ pub view Controls() {
         label="Faster"
         icon={icons.fast_forward}
         is_on={play.is_hastened}
-        is_inviting={@is_on_course}
+        is_inviting={play.is_running and play.is_on_course}
       />
     </div>
   </div>
