@@ -27,6 +27,7 @@ fn press(key: KeyEvent) {
 view Page() {
   <div
     class="desk light"
+    role="presentation"
     on.click={sound.wake()}
     on.keydown={press(event)}
     on.keyup={play.release_key(event.key.lower_ascii())}

@@ -29,14 +29,13 @@ pub view Stage() {
     Window.scroll("window", max(middle - window_width / 2, 0), 0)
   }
 
-  <div id="window">
+  <div id="window" role="img" aria-label="The town">
     <div class="stage" class.running={play.is_running} style.min-width="{phone_map_width}px">
       <Plate/>
       <svg
         id="town"
         viewBox="0 0 {width} {height}"
-        role="img"
-        aria-label="The town"
+        role="presentation"
         on.click={play.head_for(at(event.x, event.y) * (width / event.width))}
       >
         <Scene morning={play.now}/>

@@ -6,6 +6,7 @@ import ./town { is_square, points }
 import ./walker { Walker, stride }
 
 const elbow_room = 27.0
+const figure_radius = 22.0
 const surprise_ticks = 3 * ticks_per_minute
 
 pub type Mood = dawdling | walking | hurrying | surprised | stuck | waiting | engaged | towed | done
@@ -61,7 +62,7 @@ pub fn Mood.is_moving(self) -> Bool { self is :walking | :hurrying | :surprised 
 
 // Who's drawn at a point on the map, if anyone is.
 pub fn actor_at(morning: Morning, point: Point) -> Actor? {
-  var found: Actor? = none, least = 22.0
+  var found: Actor? = none, least = figure_radius
   for pose in poses(morning) {
     distance = (pose.point - at(0.0, 16.0)).distance(point)
     if distance < least and pose.mood != :done and pose.mood != :towed {

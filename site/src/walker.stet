@@ -17,6 +17,9 @@ pub const towing_pace = 40
 // How many stones behind the bicycle a towed cart trails.
 const rope_length = 4
 
+// How near its errand she has to bring a cart, in the map's units.
+const delivery_range = 35.0
+
 pub type Walker {
   pub readonly actor: Actor,
   pub readonly stone: Stone,
@@ -115,7 +118,7 @@ pub fn Walker.trail(edit self, bicycle: Stone, tick: Int) {
 
   @is_stuck = false
   @sets_out = min(@sets_out, tick)
-  if points[bicycle].distance(points[@goal()]) < 35.0 {
+  if points[bicycle].distance(points[@goal()]) < delivery_range {
     if not @route.is_empty() and @strain(towing_pace) { @step(tick) }
     return
   }
