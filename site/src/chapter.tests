@@ -43,3 +43,9 @@ test "the note doesn't promise a true book while a cart is still hitched" {
   tab.click("Tow")
   expect tab.has_text(css(".marginal-note"), "the book will be right")
 }
+
+test "only the claims that are off course are marked, wherever they come on the page" {
+  tab = open_game()
+  tab.click("First Draft")
+  expect tab.texts(css(".wrong .sentence")) == ["The Wedding was held before the Writ was served."]
+}

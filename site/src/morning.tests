@@ -156,3 +156,11 @@ test "however she meddles, nobody jumps, and no event that could happen is kept 
     expect happening.arrivals.all(arrival => arrival.tick <= happening.tick)
   }
 }
+
+test "a cart can be hitched from four stones away, but not from six" {
+  var morning = Morning([:unveiling])
+  morning.ride(nearest_stone(at(315.0, 510.0)))
+  expect morning.cart_in_reach() is none
+  morning.ride(nearest_stone(at(295.0, 508.0)))
+  expect morning.cart_in_reach() == :statue
+}

@@ -73,3 +73,17 @@ test "a finger rewinds by sliding sideways, but not by scrolling past" {
   tab.finger_up()
   expect clock(tab) == "9:00"
 }
+
+// The Captain waits at the Meadow from tick 410 to 487, and 9:18 is a tenth of the morning.
+test "a wait is drawn from the arrival to the event, and the red line is at the present" {
+  tab = open_game()
+  tab.click("First Draft")
+  at_the_meadow = css("#lanes [data-actor=captain] .waiting:nth-of-type(2)")
+  expect tab.attribute(at_the_meadow, "x") == "22.78%"
+    and tab.attribute(at_the_meadow, "width") == "4.28%"
+
+  tab.click("Play")
+  wait_until(tab, "9:28")
+  tab.click("Rewind")
+  expect tab.attribute(css("#lanes .now"), "x") == "10%"
+}
