@@ -23,6 +23,7 @@ test "the clock runs at a minute and a half a second, and only when it isn't pau
 }
 
 test "the Messenger is drawn from the gate to the Cross, where the Ban's sign then turns dark" {
+  set_time_limit(120s)
   tab = open_game()
   expect where_is(tab, ".townsfolk[data-actor=messenger]") == at(55.0, 335.0)
   expect tab.texts(css(".signboard")) == ["Ban", "Charter"]

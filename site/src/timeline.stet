@@ -114,7 +114,7 @@ view Lane(forecast: Morning, walker: Walker, lane: Int) {
 
 view Meeting(forecast: Morning, happening: Happening) {
   live tied = knot(forecast, happening)
-  live is_near_noon = percent(happening.tick) > 84.0
+  live is_late = percent(happening.tick) > 66.0
 
   <g
     class="meeting"
@@ -130,7 +130,7 @@ view Meeting(forecast: Morning, happening: Happening) {
     <g transform="translate(0 {middle_of(@tied.lane)})">
       <circle r="9"/>
       <Icon name={emblem(happening.event)} x="-6" y="-6" width="12" height="12"/>
-      <text class.before={@is_near_noon} x={if @is_near_noon { -11 } else { 11 }} y="-5">
+      <text class.before={@is_late} x={if @is_late { -11 } else { 11 }} y="-5">
         {happening.event.title}
       </text>
     </g>
