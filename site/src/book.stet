@@ -46,10 +46,15 @@ pub fn Claim.fault(self, order: [Event]) -> Fault? {
 }
 
 // The slip lists exactly the claims that the order of events contradicts, once each and in order.
+pub spec fn is_exact_slip(slip: [Erratum], claims: [Claim], order: [Event]) -> Bool {
+  wrong_lines = range_list(0, claims.size).filter(line => not is_borne_out(claims[line], order))
+  slip.map(erratum => erratum.line) == wrong_lines and every erratum in slip {
+    0 <= erratum.line < claims.size and is_true_of(erratum.fault, claims[erratum.line], order)
+  }
+}
+
 pub fn errata(claims: [Claim], order: [Event]) -> List<Erratum> {
-  claim result.map(erratum => erratum.line)
-    == range_list(0, claims.size).filter(line => not is_borne_out(claims[line], order))
-  claim every erratum in result { is_true_of(erratum.fault, claims[erratum.line], order) }
+  claim is_exact_slip(result, claims, order)
 
   var slip = List<Erratum>()
   for line, statement in claims {

@@ -43,6 +43,26 @@ test "keeping the Messenger at the gate until noon doesn't make the claim true" 
   expect tab.texts(css(".timing")) == ["Charter at 9:49", "Ban not by noon"]
 }
 
+// A frame is 200 ms and three ticks, so the street closes at tick 48 and opens at 1533.
+test "a Ban that's cried on the stroke of noon is printed, and the book is stamped" {
+  tab = open_game()
+  click_map(tab, 170.0, 325.0)
+  wait(3200ms)
+  tab.click("Block")
+  skip_to_noon(tab)
+  tab.click("Back to the map")
+  for _ in 0..3 { tab.click("Rewind") }
+  tab.click("Play")
+  while clock(tab) != "11:33" { wait(200ms) }
+  wait(200ms)
+  tab.click("Block")
+  expect tab.texts(css(".timing")) == ["Charter at 9:49", "Ban due 12:00"]
+
+  skip_to_noon(tab)
+  expect tab.texts(css(".chronicle time")) == ["9:49", "12:00"]
+  expect tab.count(css(".errata li")) == 0 and tab.count(css(".stamp")) == 1
+}
+
 test "the page can be put down and read again, and rewinding takes it back" {
   tab = open_game()
   skip_to_noon(tab)

@@ -1,8 +1,8 @@
 // The historian's trip to the morning: where she is in it, where she has been, and what's to come.
-import ./book { Erratum, errata }
+import ./book { Erratum, errata, is_exact_slip }
 import ./editions { Edition }
 import ./morning { Morning, Order }
-import ./story { ticks_per_minute }
+import ./story { noon, ticks_per_minute }
 
 // The forecast supposes that she lets a cart go once she has stood still for this long.
 const patience = 2 * ticks_per_minute
@@ -57,10 +57,19 @@ fn Trip.forget_future(edit self) {
   @departure = none
 }
 
-pub fn Trip.expected_errata(self) -> List<Erratum> { errata(@edition.claims(), @forecast.order()) }
+pub fn Trip.expected_errata(self) -> List<Erratum> {
+  claim is_exact_slip(result, @edition.claims(), @forecast.record.map(entry => entry.event))
+
+  errata(@edition.claims(), @forecast.order())
+}
 
 // There's no slip until noon, and then it goes by the record and not by the forecast.
 pub fn Trip.slip(self) -> List<Erratum>? {
+  claim (result is none) == (@now.tick < noon)
+  claim if result is some(slip) {
+    is_exact_slip(slip, @edition.claims(), @now.record.map(entry => entry.event))
+  }
+
   if @now.is_over() { errata(@edition.claims(), @now.order()) } else { none }
 }
 

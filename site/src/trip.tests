@@ -85,3 +85,22 @@ test "unless she's towing, the forecast is just what happens" (
   trip.pass(1800)
   expect trip.now.record == foretold
 }
+
+// The fork is the Messenger's only way in, and he needs 267 ticks from there to the Cross.
+fn slip_if_the_fork_opens_at(tick: Int) -> (Int?, List<Erratum>?) {
+  var trip = Trip(:notes)
+  trip.obey(:ride_to(Corner.fork.stone())) catch _ { panic("she wouldn't ride") }
+  trip.pass(50)
+  trip.obey(:block) catch _ { panic("she wouldn't block") }
+  trip.pass(tick - 50)
+  trip.obey(:let_go) catch _ { panic("she wouldn't let go") }
+  foretold = trip.expected_errata()
+  trip.pass(noon)
+  expect trip.slip() == foretold
+  (trip.now.happening(:ban)?.tick, trip.slip())
+}
+
+test "an event on the stroke of noon counts, and one a tick later doesn't" {
+  expect slip_if_the_fork_opens_at(1533) == (1800, [])
+  expect slip_if_the_fork_opens_at(1534) == (none, [Erratum { line: 0, fault: :missing(:ban) }])
+}
