@@ -37,10 +37,18 @@ pub type Walker {
   pub readonly is_stuck: Bool = false,
 }
   claim @stone < network.links.size and is_walk(network, @stone, @route)
-  claim (@route.last() else @stone) == goal_of(@errands, @stone)
-  claim if @errands.is_empty() { @route.is_empty() }
+  claim match @errands.first() {
+    some(errand) => (@route.last() else @stone) == errand.place.stone()
+    none => @route.is_empty()
+  }
+  claim 0 <= @effort < stride
 
 pub fn Walker.new(actor: Actor, events: [Event]) -> Walker {
+  claim result.actor == actor and result.stone == actor.home.stone()
+  claim result.errands == events.filter(event => event.needs().has(actor))
+  claim result.sets_out == actor.sets_out * ticks_per_minute and result.busy_until == 0
+  claim has_usual_route(result)
+
   stone = actor.home.stone()
   errands = events.filter(event => event.needs().has(actor))
   route = usual_route(stone, errands)
@@ -55,6 +63,11 @@ fn goal_of(errands: [Event], stone: Stone) -> Stone {
 // Nobody knows of a barrier until they see it, so they set out by the usual way.
 fn usual_route(from: Stone, errands: [Event]) -> List<Stone> {
   network.route(from, goal_of(errands, from)) else panic("the town's streets all join up")
+}
+
+spec fn has_usual_route(walker: Walker) -> Bool {
+  goal = walker.route.last() else walker.stone
+  is_shortest_open_route(network, walker.stone, goal, none, walker.route)
 }
 
 pub fn Walker.goal(self) -> Stone { goal_of(@errands, @stone) }
@@ -73,28 +86,62 @@ pub fn Walker.sees(self, barrier: Stone?) -> Bool {
   barrier is some(stone) and @route[..min(sight, @route.size)].has(stone)
 }
 
-// What a tick may do to someone who's walking by themselves.
+// What a tick does to someone who's walking by themselves. This is the README's rule, with its own
+// figures, and calls none of the code that it judges.
 pub spec fn walks_rightly(before: Walker, after: Walker, tick: Int, barrier: Stone?) -> Bool {
-  stands = after.stone == before.stone and after.route == before.route
-  if before.is_busy(tick) { return stands }
+  if not has_same_plans(before, after) or after.sets_out != before.sets_out { return false }
+
+  stays = after.stone == before.stone and after.route == before.route
+  stands = stays and after.effort == before.effort
+  if not is_free(before, tick) { return stands }
+  goal = before.route.last() else return stands
 
   // Someone who's blocked turns onto the shortest route that's open, and only waits if none is.
-  if before.sees(barrier) {
+  if is_blocked(before, barrier) {
     turns = after.stone == before.stone
-      and is_shortest_open_route(network, before.stone, before.goal(), barrier, after.route)
-    return turns or (stands and is_cut_off(network, before.stone, before.goal(), barrier))
+      and is_shortest_open_route(network, before.stone, goal, barrier, after.route)
+    return turns or (stands and is_cut_off(network, before.stone, goal, barrier))
   }
 
-  // Anyone else keeps to the route that they chose.
-  stands or before.route == [after.stone] + after.route
+  // Anyone else goes on along the route that they chose, at their pace.
+  is_hurried = before.hurried_at is some(then) and tick <= then + 8 * ticks_per_minute
+  (stays or before.route == [after.stone] + after.route)
+    and way_left(after) == way_left(before) - before.actor.pace * if is_hurried { 2 } else { 1 }
+}
+
+// They've set out, and no event is keeping them.
+pub spec fn is_free(walker: Walker, tick: Int) -> Bool {
+  walker.sets_out < tick and walker.busy_until < tick
+}
+
+spec fn is_blocked(walker: Walker, barrier: Stone?) -> Bool {
+  any i in 0..min(3, walker.route.size) { barrier == walker.route[i] }
+}
+
+// In hundredths of a stone.
+spec fn way_left(walker: Walker) -> Int { walker.route.size * 100 - walker.effort }
+
+spec fn has_same_plans(before: Walker, after: Walker) -> Bool {
+  after.actor == before.actor
+    and after.errands == before.errands
+    and after.busy_until == before.busy_until
+    and after.hurried_at == before.hurried_at
+}
+
+// Nobody jumps, or walks through the bicycle.
+pub spec fn steps_fairly(before: Walker, after: Walker, barrier: Stone?) -> Bool {
+  after.stone == before.stone
+    or (is_step(network, before.stone, after.stone) and barrier != after.stone)
 }
 
 pub fn Walker.walk(edit self, tick: Int, barrier: Stone?) {
   claim walks_rightly(old self, self, tick, barrier)
+  claim steps_fairly(old self, self, barrier)
 
-  // Nobody jumps, or walks through the bicycle.
-  claim @stone == old @stone or (is_step(network, old @stone, @stone) and barrier != @stone)
-  claim @actor == old @actor
+  // Nobody with somewhere to go stands idle in an open street.
+  claim if is_free(old self, tick) and not old @route.is_empty() {
+    way_left(self) < way_left(old self) or (barrier is some(stone) and old @route.has(stone))
+  }
 
   @is_stuck = false
   if @is_busy(tick) or @route.is_empty() { return }
@@ -112,9 +159,16 @@ pub fn Walker.hurry(edit self, tick: Int) {
   @sets_out = min(@sets_out, tick)
 }
 
+// Towing moves a cart no more than a step, and does nothing that would hold it up once it's let go.
+pub spec fn trails_rightly(before: Walker, after: Walker) -> Bool {
+  has_same_plans(before, after)
+    and after.sets_out <= before.sets_out
+    and steps_fairly(before, after, none)
+}
+
 // A towed cart follows the bicycle, and rolls the last of the way if that's at the cart's errand.
 pub fn Walker.trail(edit self, bicycle: Stone, tick: Int) {
-  claim @stone == old @stone or is_step(network, old @stone, @stone)
+  claim trails_rightly(old self, self)
 
   @is_stuck = false
   @sets_out = min(@sets_out, tick)
@@ -131,9 +185,20 @@ pub fn Walker.trail(edit self, bicycle: Stone, tick: Int) {
   }
 }
 
+// An event keeps them where they are for its minutes and no longer, and is then off their list.
+pub spec fn attends_rightly(before: Walker, after: Walker, event: Event, tick: Int) -> Bool {
+  after.actor == before.actor
+    and after.stone == before.stone
+    and after.errands == before.errands.filter(errand => errand != event)
+    and after.sets_out == before.sets_out
+    and after.hurried_at == before.hurried_at
+    and after.busy_until == tick + event.minutes * ticks_per_minute
+    and has_usual_route(after)
+}
+
 // Takes part in the event that they were waiting for, and then thinks of the next.
 pub fn Walker.attend(edit self, event: Event, tick: Int) {
-  claim @stone == old @stone and @actor == old @actor
+  claim attends_rightly(old self, self, event, tick)
 
   @errands.retain(errand => errand != event)
   @busy_until = tick + event.minutes * ticks_per_minute
@@ -154,6 +219,8 @@ fn Walker.turn_from(edit self, barrier: Stone?, tick: Int) {
 
 // Adds to the effort, and returns whether that's enough for a step.
 fn Walker.strain(edit self, pace: Int) -> Bool {
+  proved require 0 < pace <= stride
+
   @effort += pace
   if @effort < stride { return false }
   @effort -= stride

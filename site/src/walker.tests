@@ -39,3 +39,23 @@ test "the Bishop doesn't stir until 9:10" {
   bishop.walk(101, none)
   expect bishop.effort == 4
 }
+
+test "left alone, everyone reaches each errand in the time that their pace gives" {
+  for actor in Actor.all {
+    var walker = Walker(actor, Event.all), tick = walker.sets_out
+    for errand in copy walker.errands {
+      due = tick + (walker.route.size * 100).ceil_div(actor.pace)
+      while tick < due {
+        expect walker.stone != errand.place.stone()
+        tick += 1
+        walker.walk(tick, none)
+      }
+
+      expect walker.stone == errand.place.stone() and walker.arrived_at == due
+      walker.attend(errand, tick)
+      tick += errand.minutes * ticks_per_minute
+    }
+
+    expect walker.errands.is_empty()
+  }
+}
