@@ -1,9 +1,13 @@
 // The whole town at one moment, and how it gets to the next.
 import ./bicycle { Bicycle }
+import ./laws {
+  awaits, has_errands_left, has_gathered, is_cast, is_chronicle, is_due, may_attend,
+  records_honestly,
+}
 import ./routes { Stone }
 import ./story { Actor, Event, noon, ticks_per_minute }
 import ./town { is_square, points }
-import ./walker { Walker, walks_rightly }
+import ./walker { Walker, attends_rightly, walks_rightly }
 
 // How far the bell carries, and how near a cart has to be to hitch it, in the map's units.
 pub const earshot = 80.0
@@ -31,31 +35,28 @@ pub type Morning {
   claim 0 <= @tick <= noon
   // No event happens before the people and things that it needs have arrived.
   claim every method { records_honestly(old self, self) }
-
-// What's in the record stays there, and anything new has all that it needs standing in its square.
-spec fn records_honestly(before: Morning, after: Morning) -> Bool {
-  before.record.size <= after.record.size
-    and (every i in 0..before.record.size { after.record[i] == before.record[i] })
-    and every i in before.record.size..after.record.size {
-      after.record[i].tick == after.tick and has_gathered(after.walkers, after.record[i].event)
-    }
-}
-
-spec fn has_gathered(walkers: [Walker], event: Event) -> Bool {
-  every actor in event.needs() {
-    any i in 0..walkers.size {
-      walkers[i].actor == actor and walkers[i].stone == event.place.stone()
-    }
-  }
-}
+  claim is_chronicle(@record, @events, @tick)
+  claim is_cast(@walkers, @events)
+  claim every walker in @walkers { has_errands_left(walker, @events, @record) }
+  claim every method { @events == old @events }
 
 // Nine o'clock, with just the actors that these events need.
 pub fn Morning.new(wanted: [Event]) -> Morning {
-  claim result.record.is_empty()
+  claim result.tick == 0 and result.record.is_empty()
+  claim every event: Event { result.events.has(event) == wanted.has(event) }
+  claim every walker in result.walkers { walker.stone == walker.actor.home.stone() }
 
   events = Event.all.filter(event => wanted.has(event))
   cast = Actor.all.filter(actor => events.any(event => event.needs().has(actor)))
-  Morning { events, walkers: cast.map(actor => Walker(actor, events)) }
+  prove Actor.all.all_distinct(actor => actor)
+  prove cast.all_distinct(actor => actor)
+  prove every event in events {
+    every actor in event.needs() { cast.has(actor) }
+  }
+
+  walkers = cast.map(actor => Walker(actor, events))
+  prove walkers.size == cast.size and every i in 0..cast.size { walkers[i].actor == cast[i] }
+  Morning { events, walkers }
 }
 
 pub fn Morning.is_over(self) -> Bool { @tick == noon }
@@ -122,6 +123,9 @@ fn Morning.ring(edit self) {
 
 // Moves everyone on by a tick, and then holds any events that are ready.
 pub fn Morning.advance(edit self) {
+  // No event is kept waiting once everyone is there.
+  claim old @tick == noon or every event in @events { not is_due(@walkers, event, @tick) }
+
   if @is_over() { return }
   @tick += 1
   if @bicycle.following is some(actor) { @follow(actor) }
@@ -159,30 +163,56 @@ fn hold_events(
   edit walkers: List<Walker>,
   edit record: List<Happening>,
 ) {
-  claim nobody_moves(old walkers, walkers)
+  proved require is_chronicle(record, events, tick) and is_cast(walkers, events)
+  proved require every walker in walkers { has_errands_left(walker, events, record) }
+  claim is_chronicle(record, events, tick)
+  claim every walker in walkers { has_errands_left(walker, events, record) }
+  claim every event in events { not is_due(walkers, event, tick) }
+  claim walkers.size == old walkers.size
+  claim every i in 0..walkers.size { may_attend((old walkers)[i], walkers[i], tick) }
   claim old record.size <= record.size
   claim every i in 0..old record.size { record[i] == (old record)[i] }
   claim every i in old record.size..record.size {
     record[i].tick == tick and has_gathered(walkers, record[i].event)
   }
 
-  for event in events {
-    if not is_ready(walkers, event, tick) { continue }
-    record.push(Happening { event, tick, arrivals: arrivals(walkers, event, tick) })
-    for edit walker in walkers {
-      if event.needs().has(walker.actor) { walker.attend(event, tick) }
+  for done, event in events {
+    invariant is_chronicle(record, events, tick) and is_cast(walkers, events)
+    invariant every walker in walkers { has_errands_left(walker, events, record) }
+    invariant every earlier in events[..done] { not is_due(walkers, earlier, tick) }
+    invariant walkers.size == old walkers.size
+    invariant every i in 0..walkers.size { may_attend((old walkers)[i], walkers[i], tick) }
+    invariant old record.size <= record.size
+    invariant every i in 0..old record.size { record[i] == (old record)[i] }
+    invariant every i in old record.size..record.size {
+      record[i].tick == tick and has_gathered(walkers, record[i].event)
     }
+
+    if is_ready(walkers, event, tick) { hold(event, tick, edit walkers, edit record) }
   }
 }
 
-spec fn nobody_moves(before: [Walker], after: [Walker]) -> Bool {
-  before.size == after.size and every i in 0..after.size {
-    after[i].actor == before[i].actor and after[i].stone == before[i].stone
+fn hold(event: Event, tick: Int, edit walkers: List<Walker>, edit record: List<Happening>) {
+  claim record.size == old record.size + 1
+  claim every i in 0..old record.size { record[i] == (old record)[i] }
+  claim record[old record.size].event == event and record[old record.size].tick == tick
+  claim walkers.size == old walkers.size
+  claim every i in 0..walkers.size {
+    if event.needs().has((old walkers)[i].actor) {
+      attends_rightly((old walkers)[i], walkers[i], event, tick)
+    } else {
+      walkers[i] == (old walkers)[i]
+    }
+  }
+
+  record.push(Happening { event, tick, arrivals: arrivals(walkers, event, tick) })
+  for edit walker in walkers {
+    if event.needs().has(walker.actor) { walker.attend(event, tick) }
   }
 }
 
 fn is_ready(walkers: [Walker], event: Event, tick: Int) -> Bool {
-  claim if result { has_gathered(walkers, event) }
+  claim result == is_due(walkers, event, tick)
 
   event.needs().all(actor => {
     walkers.any(walker => walker.actor == actor and walker.is_waiting_for(event, tick))

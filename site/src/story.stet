@@ -34,6 +34,8 @@ pub table Event | title: Str  | place: Corner | minutes: Int {
 }
 
 pub fn Event.needs(self) -> List<Actor> {
+  claim not result.is_empty()
+
   match self {
     :ban | :writ => [:messenger]
     :charter => [:mayor]
