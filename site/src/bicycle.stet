@@ -18,6 +18,9 @@ pub type Bicycle {
   pub readonly faces_left: Bool = true,
   effort: Int = 0,
 }
+  // The barrier stays where it was put, and it's only carts that are towed.
+  claim if @stance == :blocking { @route.is_empty() and @following is none }
+  claim if @stance is :towing(cart) { cart.is_cart }
 
 pub fn Bicycle.new() -> Bicycle { Bicycle {} }
 
@@ -45,6 +48,8 @@ pub fn Bicycle.block(edit self) {
 
 // She can hitch a cart in passing, and rides on to where she was going.
 pub fn Bicycle.hitch(edit self, cart: Actor) {
+  proved require cart.is_cart
+
   if @following == cart { @ride_to(@stone) }
   @stance = :towing(cart)
 }

@@ -1,8 +1,48 @@
 // What a morning has to keep to, for the claims in morning.stet and trip.stet. These read only
 // fields and the story's tables, so that they can't share a slip with the code that they judge.
+import ./bicycle { Bicycle }
 import ./morning { Happening, Morning }
-import ./story { Event }
-import ./walker { Walker, attends_rightly, is_free }
+import ./routes { Stone }
+import ./story { Event, noon }
+import ./walker { Walker, attends_rightly, is_free, steps_fairly, trails_rightly, walks_rightly }
+
+// All that a tick does. Everyone moves, and then every event that's due is held.
+pub spec fn advances_rightly(before: Morning, after: Morning) -> Bool {
+  if before.tick == noon { return after == before }
+
+  after.tick == before.tick + 1
+    and barrier_of(after.bicycle) == barrier_of(before.bicycle)
+    and (after.bicycle.stance == before.bicycle.stance or after.bicycle.stance == :riding)
+    and after.walkers.size == before.walkers.size
+    and (every i in 0..after.walkers.size {
+      spends_tick(before.walkers[i], after.walkers[i], after.tick, before.bicycle)
+    })
+    and records_honestly(before, after)
+    and every event in after.events { not is_due(after.walkers, event, after.tick) }
+}
+
+pub spec fn spends_tick(before: Walker, after: Walker, tick: Int, bicycle: Bicycle) -> Bool {
+  any moved: Walker {
+    moves_rightly(before, moved, tick, bicycle) and may_attend(moved, after, tick)
+  }
+}
+
+pub spec fn moves_rightly(before: Walker, after: Walker, tick: Int, bicycle: Bicycle) -> Bool {
+  if bicycle.stance == :towing(before.actor) { return trails_rightly(before, after) }
+  walks_rightly(before, after, tick, barrier_of(bicycle))
+}
+
+pub spec fn barrier_of(bicycle: Bicycle) -> Stone? {
+  if bicycle.stance == :blocking { bicycle.stone } else { none }
+}
+
+// Nobody comes or goes, moves more than a step, or gets past the bicycle.
+pub spec fn nobody_jumps(before: Morning, after: Morning) -> Bool {
+  after.walkers.size == before.walkers.size and every i in 0..after.walkers.size {
+    after.walkers[i].actor == before.walkers[i].actor
+      and steps_fairly(before.walkers[i], after.walkers[i], barrier_of(before.bicycle))
+  }
+}
 
 // What's in the record stays there, and anything new has all that it needs standing in its square.
 pub spec fn records_honestly(before: Morning, after: Morning) -> Bool {

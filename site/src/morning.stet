@@ -1,13 +1,13 @@
 // The whole town at one moment, and how it gets to the next.
 import ./bicycle { Bicycle }
 import ./laws {
-  awaits, has_errands_left, has_gathered, is_cast, is_chronicle, is_due, may_attend,
-  records_honestly,
+  advances_rightly, has_errands_left, has_gathered, is_cast, is_chronicle, is_due, may_attend,
+  moves_rightly, nobody_jumps, records_honestly,
 }
 import ./routes { Stone }
 import ./story { Actor, Event, noon, ticks_per_minute }
 import ./town { is_square, points }
-import ./walker { Walker, attends_rightly, walks_rightly }
+import ./walker { Walker, attends_rightly }
 
 // How far the bell carries, and how near a cart has to be to hitch it, in the map's units.
 pub const earshot = 80.0
@@ -38,7 +38,7 @@ pub type Morning {
   claim is_chronicle(@record, @events, @tick)
   claim is_cast(@walkers, @events)
   claim every walker in @walkers { has_errands_left(walker, @events, @record) }
-  claim every method { @events == old @events }
+  claim every method { @events == old @events and nobody_jumps(old self, self) }
 
 // Nine o'clock, with just the actors that these events need.
 pub fn Morning.new(wanted: [Event]) -> Morning {
@@ -87,6 +87,8 @@ pub fn Morning.can_ring(self) -> Bool { @rang_at is not some(tick) or @tick >= t
 
 // The nearest cart within reach that's still wanted somewhere.
 pub fn Morning.cart_in_reach(self) -> Actor? {
+  claim if result is some(cart) { cart.is_cart }
+
   here = points[@bicycle.stone]
   carts = @walkers.filter(walker => walker.actor.is_cart and not walker.errands.is_empty())
   nearest = try carts.min_by(cart => points[cart.stone].distance(here))
@@ -123,8 +125,7 @@ fn Morning.ring(edit self) {
 
 // Moves everyone on by a tick, and then holds any events that are ready.
 pub fn Morning.advance(edit self) {
-  // No event is kept waiting once everyone is there.
-  claim old @tick == noon or every event in @events { not is_due(@walkers, event, @tick) }
+  claim advances_rightly(old self, self)
 
   if @is_over() { return }
   @tick += 1
@@ -143,10 +144,7 @@ fn Morning.has_delivered(self) -> Bool {
 
 fn move_everyone(edit walkers: List<Walker>, tick: Int, bicycle: Bicycle) {
   claim walkers.size == old walkers.size
-  claim every i in 0..walkers.size {
-    bicycle.cart() == (old walkers)[i].actor
-      or walks_rightly((old walkers)[i], walkers[i], tick, bicycle.barrier())
-  }
+  claim every i in 0..walkers.size { moves_rightly((old walkers)[i], walkers[i], tick, bicycle) }
 
   for edit walker in walkers {
     if bicycle.cart() == walker.actor {

@@ -70,6 +70,17 @@ test "blocking the bridge delays the Ban, and all that the Messenger does after 
   expect (morning.tick_of(:writ) else 0) > (left_alone([:ban, :writ]).tick_of(:writ) else noon)
 }
 
+test "a barrier turns a walker back at any hour" {
+  var morning = Morning([:salute])
+  morning.pass(each(100, 800, 1300))
+  ahead = morning.walker(:cannon)?.route[10] else panic("the Cannon is in the cast")
+  morning.ride(ahead)
+  morning.obey(:block)
+  morning.pass(150)
+  cannon = morning.walker(:cannon) else panic("the Cannon is in the cast")
+  expect cannon.turned_at is not none and not cannon.route.has(ahead)
+}
+
 test "riding off opens the street" {
   var morning = Morning([:ban])
   morning.obey(:block)

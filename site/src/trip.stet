@@ -1,6 +1,7 @@
 // The historian's trip to the morning: where she is in it, where she has been, and what's to come.
 import ./book { Erratum, errata, is_exact_slip }
 import ./editions { Edition }
+import ./laws { advances_rightly }
 import ./morning { Morning, Order }
 import ./story { noon, ticks_per_minute }
 
@@ -33,6 +34,8 @@ pub fn Trip.obey(edit self, order: Order) {
 }
 
 pub fn Trip.advance(edit self) {
+  claim advances_rightly(old @now, @now)
+
   if @now.is_over() { return }
   was_towing = @now.bicycle.cart() is not none
   @forget_future()
