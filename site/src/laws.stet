@@ -1,10 +1,13 @@
 // What a morning has to keep to, for the claims in morning.stet and trip.stet. These read only
 // fields and the story's tables, so that they can't share a slip with the code that they judge.
 import ./bicycle { Bicycle }
-import ./morning { Happening, Morning }
+import ./morning { Happening, Morning, Order, earshot }
 import ./routes { Stone }
 import ./story { Event, noon }
-import ./walker { Walker, attends_rightly, is_free, steps_fairly, trails_rightly, walks_rightly }
+import ./town { points }
+import ./walker {
+  Walker, attends_rightly, hurries_rightly, is_free, steps_fairly, trails_rightly, walks_rightly,
+}
 
 // All that a tick does. Everyone moves, and then every event that's due is held.
 pub spec fn advances_rightly(before: Morning, after: Morning) -> Bool {
@@ -30,6 +33,44 @@ pub spec fn spends_tick(before: Walker, after: Walker, tick: Int, bicycle: Bicyc
 pub spec fn moves_rightly(before: Walker, after: Walker, tick: Int, bicycle: Bicycle) -> Bool {
   if bicycle.stance == :towing(before.actor) { return trails_rightly(before, after) }
   walks_rightly(before, after, tick, barrier_of(bicycle))
+}
+
+// What an order does. Only the bell touches the townspeople, and no order moves the clock.
+pub spec fn obeys_rightly(before: Morning, after: Morning, order: Order) -> Bool {
+  (was, now) = (before.bicycle, after.bicycle)
+  after.tick == before.tick
+    and after.record == before.record
+    and now.stone == was.stone
+    and (order == :ring or after.walkers == before.walkers)
+    and match order {
+      :block => now.stance == :blocking
+      :let_go => now.stance == :riding
+      :tow => now.stance is :towing(_)
+      :ring => now == was and rings_rightly(before, after)
+      :ride_to(_) => rides_off(was, now)
+      :follow(actor) => if before.walkers.any(walker => walker.actor == actor) {
+        rides_off(was, now)
+      } else {
+        now == was
+      }
+    }
+}
+
+spec fn rides_off(before: Bicycle, after: Bicycle) -> Bool {
+  after.stance == if before.stance == :blocking { :riding } else { before.stance }
+}
+
+// The bell hurries the people who can hear it, and nobody else.
+pub spec fn rings_rightly(before: Morning, after: Morning) -> Bool {
+  after.walkers.size == before.walkers.size and every i in 0..after.walkers.size {
+    walker = before.walkers[i]
+    hears = points[walker.stone].distance(points[before.bicycle.stone]) <= earshot
+    if hears and not walker.actor.is_cart {
+      hurries_rightly(walker, after.walkers[i], before.tick)
+    } else {
+      after.walkers[i] == walker
+    }
+  }
 }
 
 pub spec fn barrier_of(bicycle: Bicycle) -> Stone? {

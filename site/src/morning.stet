@@ -2,7 +2,7 @@
 import ./bicycle { Bicycle }
 import ./laws {
   advances_rightly, has_errands_left, has_gathered, is_cast, is_chronicle, is_due, may_attend,
-  moves_rightly, nobody_jumps, records_honestly,
+  moves_rightly, nobody_jumps, obeys_rightly, records_honestly,
 }
 import ./routes { Stone }
 import ./story { Actor, Event, noon, ticks_per_minute }
@@ -96,7 +96,10 @@ pub fn Morning.cart_in_reach(self) -> Actor? {
 }
 
 pub fn Morning.obey(edit self, order: Order) {
-  claim if fails { identical(self, old self) }
+  claim if fails { identical(self, old self) } else { obeys_rightly(old self, self, order) }
+  claim if old @tick == noon { fails }
+  claim if old @tick < noon and order is :ride_to(_) | :follow(_) | :let_go { succeeds }
+  claim if old @tick < noon and order == :block { fails == is_square(old @bicycle.stone) }
 
   if @is_over() { fail Refusal.too_late }
   match order {

@@ -99,6 +99,24 @@ test "one ring gains a walker eight minutes, and a second can't come at once" {
   expect morning.tick_of(:wedding) == 1300 - 80
 }
 
+test "the bell can be rung again after two minutes, and not a tick sooner" {
+  var morning = Morning([:ban])
+  morning.obey(:ring)
+  morning.pass(19)
+  expect morning.obey(:ring) fails Refusal.still_ringing
+  morning.pass(1)
+  expect morning.obey(:ring) succeeds
+}
+
+// The Bishop stays at home until 9:10.
+test "the bell carries seven stones down a street, but not nine" {
+  (stones, is_heard) = each((7, true), (9, false))
+  var morning = Morning([:wedding])
+  morning.ride(morning.walker(:bishop)?.route[stones - 1] else panic("he's in the cast"))
+  morning.obey(:ring)
+  expect (morning.walker(:bishop)?.hurried_at == morning.tick) == is_heard
+}
+
 test "the bell gets the Bishop out early, and means nothing to a cart or to anyone far off" {
   var morning = Morning([:wedding, :salute])
   morning.ride(nearest_stone(at(210.0, 130.0)))

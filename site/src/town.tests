@@ -1,3 +1,5 @@
+import ./story { Event }
+
 // Routes are measured in stones, so this is what makes the shortest one look shortest on the map.
 test "neighboring stones are all about the same distance apart" {
   for stone, neighbors in network.links {
@@ -20,4 +22,7 @@ test "the nearest stone to a corner is that corner" {
   }
 }
 
-expect is_square(Corner.cross.stone()) and not is_square(Corner.toll.stone())
+test "the squares are the first nine corners, and every event is held in one" {
+  for stone in 0..points.size { expect is_square(stone) == (stone < 9) }
+  for event in Event.all { expect is_square(event.place.stone()) }
+}

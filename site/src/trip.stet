@@ -1,7 +1,7 @@
 // The historian's trip to the morning: where she is in it, where she has been, and what's to come.
 import ./book { Erratum, errata, is_exact_slip }
 import ./editions { Edition }
-import ./laws { advances_rightly }
+import ./laws { advances_rightly, obeys_rightly }
 import ./morning { Morning, Order }
 import ./story { noon, ticks_per_minute }
 
@@ -25,6 +25,8 @@ pub fn Trip.new(edition: Edition) -> Trip {
 }
 
 pub fn Trip.obey(edit self, order: Order) {
+  claim if fails { identical(self, old self) } else { obeys_rightly(old @now, @now, order) }
+
   was_only_riding = @now.bicycle.stance == :riding
   @now.obey(order)
   @forget_future()

@@ -154,7 +154,13 @@ pub fn Walker.walk(edit self, tick: Int, barrier: Stone?) {
 }
 
 // The bell also gets someone out of the house early, but it doesn't cut an event short.
+pub spec fn hurries_rightly(before: Walker, after: Walker, tick: Int) -> Bool {
+  after == Walker { ..before, hurried_at: tick, sets_out: min(before.sets_out, tick) }
+}
+
 pub fn Walker.hurry(edit self, tick: Int) {
+  claim hurries_rightly(old self, self, tick)
+
   @hurried_at = tick
   @sets_out = min(@sets_out, tick)
 }
