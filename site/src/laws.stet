@@ -102,6 +102,15 @@ pub spec fn has_gathered(walkers: [Walker], event: Event) -> Bool {
   }
 }
 
+// The earlier morning has recorded just what the later one says had happened by then.
+pub spec fn is_past_of(earlier: Morning, later: Morning) -> Bool {
+  earlier.events == later.events
+    and earlier.tick <= later.tick
+    and earlier.record.size <= later.record.size
+    and (every i in 0..earlier.record.size { later.record[i] == earlier.record[i] })
+    and every i in earlier.record.size..later.record.size { later.record[i].tick > earlier.tick }
+}
+
 // The record has only this morning's events, none of them twice, in the order of their times.
 pub spec fn is_chronicle(record: [Happening], events: [Event], now: Int) -> Bool {
   every j in 0..record.size {

@@ -1,9 +1,9 @@
 // The historian's trip to the morning: where she is in it, where she has been, and what's to come.
 import ./book { Erratum, errata, is_exact_slip }
 import ./editions { Edition }
-import ./laws { advances_rightly, obeys_rightly }
+import ./laws { advances_rightly, is_past_of, obeys_rightly }
 import ./morning { Morning, Order }
-import ./story { noon, ticks_per_minute }
+import ./story { Event, noon, ticks_per_minute }
 
 // The forecast supposes that she lets a cart go once she has stood still for this long.
 const patience = 2 * ticks_per_minute
@@ -18,8 +18,21 @@ pub type Trip {
   // The moment that she left, if she has gone back and done nothing since.
   departure: Morning? = none,
 }
+  // The slip is about this edition's morning, wherever she has been in it.
+  claim every event: Event { @now.events.has(event) == @edition.events().has(event) }
+  claim every method { @edition == old @edition }
+  claim is_past_of(@now, @departure else @now)
+  claim are_minutes_of(@minutes, @departure else @now)
+
+spec fn are_minutes_of(minutes: [Frozen<Morning>], latest: Morning) -> Bool {
+  minutes.size == latest.tick / ticks_per_minute + 1 and every minute in 0..minutes.size {
+    minutes[minute].tick == minute * ticks_per_minute and is_past_of(minutes[minute], latest)
+  }
+}
 
 pub fn Trip.new(edition: Edition) -> Trip {
+  claim result.edition == edition and result.now.tick == 0 and result.now.record.is_empty()
+
   now = Morning(edition.events())
   Trip { edition, forecast: foresee(now), minutes: [Frozen.of(now)], now }
 }
@@ -51,13 +64,31 @@ pub fn Trip.advance(edit self) {
 // Goes to the start of a minute that she has lived through. Any later minute takes her to the
 // moment that she left, which she can return to until she gives an order or the clock moves.
 pub fn Trip.travel_to(edit self, minute: Int) {
+  spec latest = old (@departure else @now)
+  claim @now.tick == min(max(minute, 0) * ticks_per_minute, latest.tick)
+  claim is_past_of(@now, latest) and @departure == latest
+
   departure = @departure else @now
   @departure = departure
   @now = if minute < @minutes.size { @minutes[max(minute, 0)] } else { departure }
   @forecast = foresee(@now)
 }
 
+// Of two moments on the way to a third, the earlier is on the way to the later.
+proof fn pasts_agree(first: Morning, second: Morning, latest: Morning) {
+  require is_past_of(first, latest) and is_past_of(second, latest) and first.tick <= second.tick
+  claim is_past_of(first, second)
+
+  prove if first.record.size > second.record.size {
+    first.record[second.record.size].tick > second.tick
+  }
+}
+
 fn Trip.forget_future(edit self) {
+  prove every minute in 0..=@now.tick / ticks_per_minute { is_past_of(@minutes[minute], @now) } by {
+    pasts_agree(@minutes[minute], @now, @departure else @now)
+  }
+
   @minutes.truncate(@now.tick / ticks_per_minute + 1)
   @departure = none
 }

@@ -104,3 +104,52 @@ test "an event on the stroke of noon counts, and one a tick later doesn't" {
   expect slip_if_the_fork_opens_at(1533) == (1800, [])
   expect slip_if_the_fork_opens_at(1534) == (none, [Erratum { line: 0, fault: :missing(:ban) }])
 }
+
+type Step = meddle(Meddling) | wait(ticks: u8) | travel(minutes_back: i8)
+type Steps = List<Step> where it.size <= 24
+
+// The model keeps no mornings. It notes each order with its tick, and lives them all through again.
+fn relive(orders: [(Int, Order)], until: Int) -> Morning {
+  var morning = Morning(Event.all)
+  for (tick, order) in orders {
+    while morning.tick < tick { morning.advance() }
+    morning.obey(order) catch _ { panic("it was obeyed the first time") }
+  }
+
+  while morning.tick < until { morning.advance() }
+  morning
+}
+
+test "however she goes back and forth, it's as if she had given only the orders that stand" (
+  steps: Steps,
+) {
+  var trip = Trip(:revised)
+  var orders = List<(Int, Order)>(), tick = 0
+  var latest_orders = List<(Int, Order)>(), latest_tick = 0
+  for step in steps {
+    match step {
+      :meddle(meddling) => {
+        trip.obey(order_for(meddling)) catch _ { continue }
+        orders.push((tick, order_for(meddling)))
+        (latest_orders, latest_tick) = (orders, tick)
+      }
+      :wait(ticks) => if ticks > 0 and tick < 1800 {
+        trip.pass(ticks)
+        tick = min(tick + ticks, 1800)
+        (latest_orders, latest_tick) = (orders, tick)
+      }
+      :travel(minutes_back) => {
+        minute = tick / 10 - minutes_back
+        trip.travel_to(minute)
+        start = max(minute, 0) * 10
+        tick = min(start, latest_tick)
+        orders = latest_orders.filter(((given_at, _)) => given_at < start)
+      }
+    }
+
+    expect trip.now == relive(orders, tick)
+
+    // Even while she tows, the forecast agrees with what has already happened.
+    expect trip.forecast.record.filter(happening => happening.tick <= tick) == trip.now.record
+  }
+}
