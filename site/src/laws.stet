@@ -112,12 +112,17 @@ pub spec fn is_past_of(earlier: Morning, later: Morning) -> Bool {
 }
 
 // The record has only this morning's events, none of them twice, in the order of their times.
+// Those of one tick are in the table's order.
 pub spec fn is_chronicle(record: [Happening], events: [Event], now: Int) -> Bool {
   every j in 0..record.size {
     events.has(record[j].event) and record[j].tick <= now and every i in 0..j {
-      record[i].event != record[j].event and record[i].tick <= record[j].tick
+      record[i].event != record[j].event and comes_first(record[i], record[j])
     }
   }
+}
+
+spec fn comes_first(a: Happening, b: Happening) -> Bool {
+  a.tick < b.tick or (a.tick == b.tick and Int(a.event) < Int(b.event))
 }
 
 // Everyone that an event needs is in town, and nobody has a double to stand in for them.
@@ -140,7 +145,7 @@ pub spec fn has_errands_left(walker: Walker, events: [Event], record: [Happening
   }
 }
 
-spec fn is_recorded(record: [Happening], event: Event) -> Bool {
+pub spec fn is_recorded(record: [Happening], event: Event) -> Bool {
   any i in 0..record.size { record[i].event == event }
 }
 
@@ -163,4 +168,17 @@ pub spec fn may_attend(before: Walker, after: Walker, tick: Int) -> Bool {
     or (before.errands.first() is some(event)
       and awaits(before, event, tick)
       and attends_rightly(before, after, event, tick))
+}
+
+// People never wait for each other in a circle. The first event that hasn't happened is the next
+// errand of everyone that it needs.
+pub proof fn nobody_waits_in_a_circle(morning: Morning, next: Event) {
+  require morning.events.has(next) and not is_recorded(morning.record, next)
+  require every event in morning.events {
+    Int(event) >= Int(next) or is_recorded(morning.record, event)
+  }
+
+  claim every walker in morning.walkers {
+    if next.needs().has(walker.actor) { walker.errands.first() == next }
+  }
 }

@@ -1,11 +1,11 @@
 // The whole town at one moment, and how it gets to the next.
 import ./bicycle { Bicycle }
 import ./laws {
-  advances_rightly, has_errands_left, has_gathered, is_cast, is_chronicle, is_due, may_attend,
-  moves_rightly, nobody_jumps, obeys_rightly, records_honestly,
+  advances_rightly, has_errands_left, has_gathered, is_cast, is_chronicle, is_due, is_recorded,
+  may_attend, moves_rightly, nobody_jumps, obeys_rightly, records_honestly,
 }
 import ./routes { Stone }
-import ./story { Actor, Event, noon, ticks_per_minute }
+import ./story { Actor, Event, is_in_table_order, noon, ticks_per_minute }
 import ./town { is_square, points }
 import ./walker { Walker, attends_rightly }
 
@@ -36,7 +36,7 @@ pub type Morning {
   // No event happens before the people and things that it needs have arrived.
   claim every method { records_honestly(old self, self) }
   claim is_chronicle(@record, @events, @tick)
-  claim is_cast(@walkers, @events)
+  claim is_in_table_order(@events) and is_cast(@walkers, @events)
   claim every walker in @walkers { has_errands_left(walker, @events, @record) }
   claim every method { @events == old @events and nobody_jumps(old self, self) }
 
@@ -47,8 +47,17 @@ pub fn Morning.new(wanted: [Event]) -> Morning {
   claim every walker in result.walkers { walker.stone == walker.actor.home.stone() }
 
   events = Event.all.filter(event => wanted.has(event))
+  Morning { events, walkers: cast_of(events) }
+}
+
+fn cast_of(events: [Event]) -> List<Walker> {
+  proved require is_in_table_order(events)
+  claim is_cast(result, events)
+  claim every walker in result {
+    walker.stone == walker.actor.home.stone() and has_errands_left(walker, events, [])
+  }
+
   cast = Actor.all.filter(actor => events.any(event => event.needs().has(actor)))
-  prove Actor.all.all_distinct(actor => actor)
   prove cast.all_distinct(actor => actor)
   prove every event in events {
     every actor in event.needs() { cast.has(actor) }
@@ -56,13 +65,20 @@ pub fn Morning.new(wanted: [Event]) -> Morning {
 
   walkers = cast.map(actor => Walker(actor, events))
   prove walkers.size == cast.size and every i in 0..cast.size { walkers[i].actor == cast[i] }
-  Morning { events, walkers }
+  walkers
 }
 
 pub fn Morning.is_over(self) -> Bool { @tick == noon }
 
 // Whether everything has happened that's going to.
-pub fn Morning.is_settled(self) -> Bool { @record.size == @events.size }
+pub fn Morning.is_settled(self) -> Bool {
+  claim if result {
+    every event in @events { is_recorded(@record, event) }
+  }
+
+  proof pigeonhole(@record, happening => happening.event, @events)
+  @record.size == @events.size
+}
 
 pub fn Morning.order(self) -> List<Event> {
   claim result.size == @record.size and every i in 0..result.size { result[i] == @record[i].event }
@@ -164,7 +180,8 @@ fn hold_events(
   edit walkers: List<Walker>,
   edit record: List<Happening>,
 ) {
-  proved require is_chronicle(record, events, tick) and is_cast(walkers, events)
+  proved require is_in_table_order(events) and is_cast(walkers, events)
+  proved require is_chronicle(record, events, tick - 1)
   proved require every walker in walkers { has_errands_left(walker, events, record) }
   claim is_chronicle(record, events, tick)
   claim every walker in walkers { has_errands_left(walker, events, record) }
@@ -188,6 +205,8 @@ fn hold_events(
     invariant every i in old record.size..record.size {
       record[i].tick == tick and has_gathered(walkers, record[i].event)
     }
+
+    invariant every i in old record.size..record.size { events[..done].has(record[i].event) }
 
     if is_ready(walkers, event, tick) { hold(event, tick, edit walkers, edit record) }
   }

@@ -33,6 +33,12 @@ pub table Event | title: Str  | place: Corner | minutes: Int {
   arrest        | "Arrest"    | :inn          | 5
 }
 
+pub spec fn is_in_table_order(events: [Event]) -> Bool {
+  every j in 0..events.size {
+    every i in 0..j { Int(events[i]) < Int(events[j]) }
+  }
+}
+
 pub fn Event.needs(self) -> List<Actor> {
   claim not result.is_empty()
 

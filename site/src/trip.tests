@@ -105,6 +105,11 @@ test "an event on the stroke of noon counts, and one a tick later doesn't" {
   expect slip_if_the_fork_opens_at(1534) == (none, [Erratum { line: 0, fault: :missing(:ban) }])
 }
 
+test "a Ban that's cried in the same tick as the Charter is signed comes first" {
+  expect slip_if_the_fork_opens_at(225) == (492, [Erratum { line: 0, fault: :reversed }])
+  expect slip_if_the_fork_opens_at(226) == (493, [])
+}
+
 type Step = meddle(Meddling) | wait(ticks: u8) | travel(minutes_back: i8)
 type Steps = List<Step> where it.size <= 24
 

@@ -1,6 +1,6 @@
 // One person or cart, on the way from errand to errand.
 import ./routes { Stone, is_cut_off, is_shortest_open_route, is_step, is_walk }
-import ./story { Actor, Event, ticks_per_minute }
+import ./story { Actor, Event, is_in_table_order, ticks_per_minute }
 import ./town { network, points }
 
 // The effort that it takes to get from one stone to the next.
@@ -42,10 +42,15 @@ pub type Walker {
     none => @route.is_empty()
   }
   claim 0 <= @effort < stride
+  claim is_in_table_order(@errands)
 
 pub fn Walker.new(actor: Actor, events: [Event]) -> Walker {
+  proved require is_in_table_order(events)
   claim result.actor == actor and result.stone == actor.home.stone()
-  claim result.errands == events.filter(event => event.needs().has(actor))
+  claim every event: Event {
+    result.errands.has(event) == (events.has(event) and event.needs().has(actor))
+  }
+
   claim result.sets_out == actor.sets_out * ticks_per_minute and result.busy_until == 0
   claim has_usual_route(result)
 
