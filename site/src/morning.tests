@@ -20,6 +20,40 @@ test "left alone, the morning goes like this" {
   ]
 }
 
+// The claims take the story's tables as given, so this is what holds those to the story.
+test "each event is held in its square, with those that it needs" {
+  var morning = Morning(Event.all), seen = List<Text>()
+  while not morning.is_over() {
+    morning.advance()
+    for happening in morning.record {
+      if happening.tick != morning.tick { continue }
+      names = happening.arrivals.map(arrival => arrival.actor.name)
+      stones = happening.arrivals.filter_map(arrival => morning.walker(arrival.actor)?.stone)
+      expect stones.all(stone => stone == stones[0])
+      seen.push("{happening.event.name} at {Corner.all[stones[0]].name}: {names.join(" ")}")
+    }
+  }
+
+  expect seen == [
+    "ban at cross: messenger",
+    "duel at meadow: captain poet",
+    "charter at hall: mayor",
+    "writ at palace: messenger",
+    "unveiling at cross: mayor poet statue",
+    "wedding at church: captain bishop bride",
+    "feast at hall: mayor bride cake",
+    "arrest at inn: messenger poet",
+    "salute at battery: captain cannon",
+  ]
+}
+
+test "someone whose first errand is at home has been there since nine" {
+  salute = left_alone([:salute]).record[0]
+  expect salute.arrivals
+    == [Arrival { actor: :captain, tick: 0 }, Arrival { actor: :cannon, tick: 1493 }]
+  expect salute.latecomer() == :cannon
+}
+
 // The Captain has 82 stones to go at 20 hundredths a tick, and the Poet 73 at 15.
 test "the duel waits for the later of the two, and no longer" {
   expect Morning([:duel]).walkers.map(walker => Int(walker.route.size)) == [82, 73]
@@ -183,6 +217,35 @@ test "however she meddles, nobody jumps, and no event that could happen is kept 
     expect happening.arrivals.map(arrival => arrival.actor)
       == Actor.all.filter(actor => happening.event.needs().has(actor))
     expect happening.arrivals.all(arrival => arrival.tick <= happening.tick)
+  }
+}
+
+test "however she meddles, the record says when each had really arrived" (
+  events: List<Event>,
+  meddlings: List<(Meddling, u8)>,
+) {
+  var morning = Morning(events), orders = meddlings.reversed(), next_order_at = 0
+  var moved_at = List.filled(Actor.all.size, 0), attended_at = List.filled(Actor.all.size, 0)
+  while not morning.is_over() {
+    while next_order_at == morning.tick and orders.pop() is some((meddling, ticks)) {
+      _ = morning.obey(order_for(meddling)) catch _ {}
+      next_order_at += ticks
+    }
+
+    before = morning.walkers.map(walker => walker.stone)
+    morning.advance()
+    for i, walker in morning.walkers {
+      if walker.stone != before[i] { moved_at[Int(walker.actor)] = morning.tick }
+    }
+
+    for happening in morning.record {
+      if happening.tick != morning.tick { continue }
+      for arrival in happening.arrivals {
+        actor = Int(arrival.actor)
+        expect arrival.tick == max(moved_at[actor], attended_at[actor])
+        attended_at[actor] = morning.tick
+      }
+    }
   }
 }
 

@@ -57,7 +57,8 @@ pub fn Walker.new(actor: Actor, events: [Event]) -> Walker {
   stone = actor.home.stone()
   errands = events.filter(event => event.needs().has(actor))
   route = usual_route(stone, errands)
-  Walker { actor, stone, errands, route, sets_out: actor.sets_out * ticks_per_minute }
+  arrived_at: Int? = if route.is_empty() { 0 } else { none }
+  Walker { actor, stone, errands, route, arrived_at, sets_out: actor.sets_out * ticks_per_minute }
 }
 
 // Someone with no errands left stays where they are.
