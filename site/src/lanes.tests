@@ -1,3 +1,5 @@
+import ./editions { Edition }
+import ./meddling { Meddling, order_for }
 import ./town { Corner }
 import ./trip { Trip }
 
@@ -24,4 +26,22 @@ test "when a cart never comes, the others wait until noon" {
   for _ in 0..noon { trip.advance() }
   expect summary(trip.forecast, :mayor).last() == "waiting 801-1800"
   expect summary(trip.forecast, :statue)[0] == "traveling 81-1800"
+}
+
+test "however she meddles, each lane runs forward without a gap, and stops by noon" (
+  edition: Edition,
+  meddlings: List<(Meddling, u8)>,
+) {
+  var trip = Trip(edition)
+  for (meddling, ticks) in meddlings[..min(12, meddlings.size)] {
+    _ = trip.obey(order_for(meddling)) catch _ {}
+    for _ in 0..ticks { trip.advance() }
+    for walker in trip.forecast.walkers {
+      var reached = walker.sets_out
+      for span in spans(trip.forecast, walker) {
+        expect span.from == reached and span.from <= span.to <= noon
+        reached = span.to
+      }
+    }
+  }
 }

@@ -7,6 +7,25 @@ test "neighboring stones are all about the same distance apart" {
   }
 }
 
+// The claims take the network as given, so this is what holds it to the streets that are drawn.
+test "the stones are joined along each street, both ways, and in no other way" {
+  var steps = 0
+  for way in streets {
+    row = [way.from.stone()] + paving(way).map(nearest_stone) + [way.to.stone()]
+    for i in 1..row.size {
+      expect network.links[row[i - 1]].has(row[i]) and network.links[row[i]].has(row[i - 1])
+      steps += 2
+    }
+  }
+
+  expect network.links.sum(neighbors => Int(neighbors.size)) == steps
+}
+
+// A walker or the bicycle would panic otherwise, which the claims don't rule out.
+test "every stone can be reached" {
+  for stone in 0..points.size { expect network.route(Corner.well.stone(), stone) is not none }
+}
+
 test "closing one stone never cuts a corner off, unless it's on the road from the West Gate" {
   for closed in Corner.all.size..points.size {
     is_gate_road = points[closed].x < Corner.fork.x and (points[closed].y - 333.0).abs() < 9.0
