@@ -1,6 +1,7 @@
 // What a morning has to keep to, for the claims in morning.stet and trip.stet. These read only
 // fields and the story's tables, so that they can't share a slip with the code that they judge.
 import ./bicycle { Bicycle }
+import ./book { Claim }
 import ./morning { Happening, Morning, Order, earshot }
 import ./routes { Stone }
 import ./story { Event, noon }
@@ -168,6 +169,20 @@ pub spec fn may_attend(before: Walker, after: Walker, tick: Int) -> Bool {
     or (before.errands.first() is some(event)
       and awaits(before, event, tick)
       and attends_rightly(before, after, event, tick))
+}
+
+// How a reader would check a claim, by the clock and without regard to the record's order.
+pub spec fn fits_times(statement: Claim, record: [Happening]) -> Bool {
+  match statement {
+    :before(first, second) => is_recorded(record, first)
+      and is_recorded(record, second)
+      and every a in record {
+        every b in record {
+          if a.event == first and b.event == second { a.tick <= b.tick }
+        }
+      }
+    :absent(event) => not is_recorded(record, event)
+  }
 }
 
 // People never wait for each other in a circle. The first event that hasn't happened is the next

@@ -125,3 +125,24 @@ test "the last edition's slip corrects each kind of claim in its own words" {
     "Page 44, line 6. For “never arrested” read “duly arrested”.",
   ]
 }
+
+test "the last edition's page has every claim, beside every event in the order that it happened" {
+  tab = open_game()
+  tab.click("Revised Edition")
+  skip_to_noon(tab)
+  expect tab.texts(css(".written li")) == [
+    "The Duel was fought before the Charter was signed.",
+    "The Charter was signed before the Ban was cried.",
+    "The Wedding was held before the Statue was unveiled.",
+    "The Statue was unveiled before the Writ was served.",
+    "The Salute was fired before the Cake was cut.",
+    "The Poet was never arrested.",
+  ]
+  expect tab.texts(css(".chronicle time"))
+    == ["9:31", "9:48", "9:49", "10:40", "11:07", "11:10", "11:35", "11:39", "11:50"]
+
+  reports = tab.texts(css(".chronicle .report"))
+  words = ["Ban", "Duel", "Charter", "Writ", "unveils", "marries", "Cake", "arrests", "Salute"]
+  expect reports.size == words.size
+  for i, word in words { expect reports[i].contains(word) }
+}

@@ -142,14 +142,14 @@ fn tick() {
   @trip.advance()
   if @now.record.last()?.tick == @now.tick { sound.play(:event) }
   if @now.walkers.any(walker => walker.turned_at == @now.tick) { sound.play(:grumble) }
-  if @trip.slip() is some(slip) { go_to_press(is_as_written: slip.is_empty()) }
+  if @now.is_over() { go_to_press() }
 }
 
-fn go_to_press(is_as_written: Bool) {
+fn go_to_press() {
   stop()
   @is_reading = true
   sound.play(:noon)
-  if is_as_written { progress.vindicate(@trip.edition) }
+  if @trip.slip() == some([]) { progress.vindicate(@trip) }
 }
 
 task keep_time {

@@ -2,6 +2,7 @@
 import json { Json }
 import storage
 import ./editions { Edition }
+import ./trip { Trip }
 
 // Editions are saved by name, so that one can be added or dropped without spoiling the rest.
 data Progress { vindicated: List<Text> = [] }
@@ -11,7 +12,11 @@ live saved = storage.slot("progress", Progress {})
 
 pub fn is_vindicated(edition: Edition) -> Bool { @saved.value.vindicated.has(edition.name) }
 
-pub fn vindicate(edition: Edition) {
+// It takes the whole trip, so that no caller can mark an edition that has errata.
+pub fn vindicate(trip: Trip) {
+  proved require trip.slip() == some([])
+
+  edition = trip.edition
   @saved.change(it => if not it.vindicated.has(edition.name) { it.vindicated.push(edition.name) })
 }
 

@@ -1,7 +1,7 @@
 // The historian's trip to the morning: where she is in it, where she has been, and what's to come.
 import ./book { Erratum, errata, is_exact_slip }
 import ./editions { Edition }
-import ./laws { advances_rightly, is_past_of, obeys_rightly }
+import ./laws { advances_rightly, fits_times, is_past_of, obeys_rightly }
 import ./morning { Morning, Order }
 import ./story { Event, noon, ticks_per_minute }
 
@@ -104,6 +104,11 @@ pub fn Trip.slip(self) -> List<Erratum>? {
   claim (result is none) == (@now.tick < noon)
   claim if result is some(slip) {
     is_exact_slip(slip, @edition.claims(), @now.record.map(entry => entry.event))
+  }
+
+  // An empty slip never passes a claim that the times printed beside it belie.
+  claim if result is some([]) {
+    every statement in @edition.claims() { fits_times(statement, @now.record) }
   }
 
   if @now.is_over() { errata(@edition.claims(), @now.order()) } else { none }
