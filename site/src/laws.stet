@@ -65,13 +65,16 @@ spec fn rides_off(before: Bicycle, after: Bicycle) -> Bool {
 pub spec fn rings_rightly(before: Morning, after: Morning) -> Bool {
   after.walkers.size == before.walkers.size and every i in 0..after.walkers.size {
     walker = before.walkers[i]
-    hears = points[walker.stone].distance(points[before.bicycle.stone]) <= earshot
-    if hears and not walker.actor.is_cart {
+    if is_in_earshot(walker.stone, before.bicycle.stone) and not walker.actor.is_cart {
       hurries_rightly(walker, after.walkers[i], before.tick)
     } else {
       after.walkers[i] == walker
     }
   }
+}
+
+spec fn is_in_earshot(stone: Stone, bell: Stone) -> Bool {
+  stone < points.size and bell < points.size and points[stone].distance(points[bell]) <= earshot
 }
 
 pub spec fn barrier_of(bicycle: Bicycle) -> Stone? {
