@@ -2,7 +2,7 @@
 import ./bicycle { Bicycle }
 import ./laws {
   advances_rightly, has_errands_left, has_gathered, is_cast, is_chronicle, is_due, is_recorded,
-  may_attend, moves_rightly, nobody_jumps, obeys_rightly, records_honestly,
+  may_attend, moves_rightly, nobody_jumps, obeys_rightly, records_honestly, rings_rightly,
 }
 import ./routes { Stone }
 import ./story { Actor, Event, is_in_table_order, noon, ticks_per_minute }
@@ -63,9 +63,7 @@ fn cast_of(events: [Event]) -> List<Walker> {
     every actor in event.needs() { cast.has(actor) }
   }
 
-  walkers = cast.map(actor => Walker(actor, events))
-  prove walkers.size == cast.size and every i in 0..cast.size { walkers[i].actor == cast[i] }
-  walkers
+  cast.map(actor => Walker(actor, events))
 }
 
 pub fn Morning.is_over(self) -> Bool { @tick == noon }
@@ -96,6 +94,11 @@ pub fn Morning.happening(self, event: Event) -> Happening? {
 }
 
 pub fn Morning.walker(self, actor: Actor) -> Walker? {
+  claim match result {
+    some(found) => found.actor == actor and @walkers.has(found)
+    none => every walker in @walkers { walker.actor != actor }
+  }
+
   @walkers.first_where(walker => walker.actor == actor)
 }
 
@@ -135,6 +138,8 @@ fn Morning.follow(edit self, actor: Actor) {
 }
 
 fn Morning.ring(edit self) {
+  claim rings_rightly(old self, self)
+
   @rang_at = @tick
   for edit walker in @walkers {
     hears = points[walker.stone].distance(points[@bicycle.stone]) <= earshot

@@ -78,10 +78,6 @@ pub fn Trip.travel_to(edit self, minute: Int) {
 proof fn pasts_agree(first: Morning, second: Morning, latest: Morning) {
   require is_past_of(first, latest) and is_past_of(second, latest) and first.tick <= second.tick
   claim is_past_of(first, second)
-
-  prove if first.record.size > second.record.size {
-    first.record[second.record.size].tick > second.tick
-  }
 }
 
 fn Trip.forget_future(edit self) {
