@@ -1,5 +1,5 @@
-// What a morning has to keep to, for the claims in morning.stet and trip.stet. These read only
-// fields and the story's tables, so that they can't share a slip with the code that they judge.
+// What a morning has to keep to, for the claims in morning.stet and trip.stet. These go by fields,
+// the story and the map, so that they don't share a mistake with the code that they judge.
 import ./bicycle { Bicycle }
 import ./book { Claim }
 import ./morning { Happening, Morning, Order, earshot }

@@ -1,7 +1,9 @@
 // The historian's trip to the morning: where she is in it, where she has been, and what's to come.
 import ./book { Erratum, errata, is_exact_slip }
 import ./editions { Edition }
-import ./laws { advances_rightly, fits_times, is_past_of, obeys_rightly }
+import ./laws {
+  advances_rightly, fits_times, is_past_of, nobody_jumps, obeys_rightly, records_honestly,
+}
 import ./morning { Morning, Order }
 import ./story { Event, noon, ticks_per_minute }
 
@@ -21,6 +23,10 @@ pub type Trip {
   // The slip is about this edition's morning, wherever she has been in it.
   claim every event: Event { @now.events.has(event) == @edition.events().has(event) }
   claim every method { @edition == old @edition }
+  // Only rewinding can take anything out of the record, or move anyone more than a step.
+  claim every method except [travel_to] {
+    records_honestly(old @now, @now) and nobody_jumps(old @now, @now)
+  }
   claim is_past_of(@now, @departure else @now)
   claim are_minutes_of(@minutes, @departure else @now)
 

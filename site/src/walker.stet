@@ -105,6 +105,7 @@ pub spec fn walks_rightly(before: Walker, after: Walker, tick: Int, barrier: Sto
   // Someone who's blocked turns onto the shortest route that's open, and only waits if none is.
   if is_blocked(before, barrier) {
     turns = after.stone == before.stone
+      and after.effort == 0
       and is_shortest_open_route(network, before.stone, goal, barrier, after.route)
     return turns or (stands and is_cut_off(network, before.stone, goal, barrier))
   }
@@ -171,7 +172,7 @@ pub fn Walker.hurry(edit self, tick: Int) {
   @sets_out = min(@sets_out, tick)
 }
 
-// Towing moves a cart no more than a step, and does nothing that would hold it up once it's let go.
+// Towing moves a cart no more than a step, and doesn't change its errands or put off its start.
 pub spec fn trails_rightly(before: Walker, after: Walker) -> Bool {
   has_same_plans(before, after)
     and after.sets_out <= before.sets_out
