@@ -24,17 +24,26 @@ The times beside the claims, and the timeline under them, show what will happen 
 
 ## The rules, and what's proved
 
-The proofs cover calls that return. They say nothing of a panic, or of what the page draws.
+The proofs reach as far as `Trip`, which is what the page calls for each tick, order, rewind and slip. They cover calls that return, so they say nothing of a panic. They take the story's tables and the network of streets as given, and don't cover what the page draws.
 
-1. **No event happens before the people and things it needs have arrived.** It's proved that whenever an event enters the record, every person and cart that it needs is standing in its square, and that a morning never alters what it has recorded. (Rewinding swaps in an earlier morning.) That an event does happen as soon as they're all there is only tested.
-2. **Blocked townspeople choose the shortest route still open to them.** It's proved that someone who finds the barrier within three steps ahead turns onto a route that no open route is shorter than, and waits only if there's none. It's also proved that they otherwise keep to their route, a step at a time, and never step onto the barrier. Length is counted in paving stones. That the stones are evenly spaced, that Block puts the barrier where the bicycle is, and that people keep walking at their pace are only tested.
-3. **The errata slip lists exactly the claims that the recorded order of events contradicts.** It's proved, for any claims and any order, that the list has each contradicted claim once and no other, and that the fault it gives for each is true. Its wording, and that the page hands it the morning's record, are only tested.
+1. **No event happens before the people and things it needs have arrived.**
+   - *Proved:* whenever an event enters the record, every person and cart that it needs is standing in its square. They start at home, and move at most a step in a tick. An event happens in the very tick that they're all there with nothing to do first, and never twice. People never wait for each other in a circle. Only rewinding takes anything out of the record, and it leaves just what had happened by the time that it goes back to.
+   - *Only tested:* who and where each event needs, when the record says that each arrived and who came last, and that rewinding also puts everyone back where they were.
+2. **Blocked townspeople choose the shortest route still open to them.**
+   - *Proved:* Block puts the barrier where the bicycle is, and is refused only in a square or at noon. The barrier stays until she lets go or rides off, and nobody steps onto it. Someone on their way who finds it within three steps ahead turns onto a route that no open route is shorter than, and waits only if there's none. Otherwise they go on along their route in every tick, at exactly their pace, or at twice that for eight minutes after hearing the bell. Unless they're blocked, they stand still only before they set out, for an event's minutes, or once they've arrived. A cart does the same unless it's being towed, and no person can be towed. Length is counted in paving stones.
+   - *Only tested:* that the stones are evenly spaced, joined as the streets are drawn and all reachable, and which of them are squares.
+3. **The errata slip lists exactly the claims that the recorded order of events contradicts.**
+   - *Proved:* there's a slip at noon and not before. It has each of the edition's claims that the morning's record contradicts, once, and no other, and the fault that it gives for each is true. The record is in the order of its times, noon included, so an empty slip never passes a claim that those times belie. An edition is saved as made true only if its slip is empty. That last proof relies on Stet's experimental model of a page.
+   - *Only tested:* the wording of the claims and the corrections, that the page prints the slip and the record that it's given, and that an empty slip does get its stamp and is saved.
 
-The rest is only tested: the bell, towing, steering, rewinding, the forecast, saved progress and what the page shows. Each edition has a test that it's wrong if left alone, and a walkthrough that makes it true. No test listens to the sound.
+It's also proved that the bell hurries just the people in earshot, that no other order changes the townspeople until the next tick, and that a refused order changes nothing.
+
+The rest is only tested: how far and how often the bell rings, where a towed cart goes, riding and steering, the clock's speed, the forecast, saved progress and what the page shows. Generated games, with rewinds, are compared with a replay of their orders. Each edition has a test that it's wrong if left alone, and a walkthrough that makes it true. No test listens to the sound. None of the three rules is left to a check at run time.
 
 Where the brief was silent, these were chosen:
 
 - "A was before B" says that both happened by noon, so keeping B from happening doesn't make it true.
+- An event on the stroke of noon counts as having happened by noon.
 - Nobody knows of a barrier until they come up to it. Once they've turned, they keep to the detour even if you ride off.
 - Events that fall in the same tick, a tenth of a minute, are recorded in the order of the table in story.stet.
 
@@ -45,6 +54,7 @@ It's all in site/src, with each file's tests and styles beside it.
 | Part | Files |
 |-|-|
 | The rules | routes, walker, bicycle, morning, book, and trip for the forecast and rewinding |
+| What the claims about a morning mean | laws |
 | The town and its story | town, story, editions, prose, commentary |
 | What to draw, and where a key leads | staging, lanes, steering, point |
 | The page's state | play, progress, sound |
