@@ -189,6 +189,19 @@ test "a cart that's towed away again no longer counts as having arrived" {
   expect morning.happening(:unveiling)?.latecomer() == :statue
 }
 
+// It has six stones to go, which take 15 ticks in tow.
+test "a cart that's turned back beside its errand and then hitched goes in, and not round" {
+  var morning = Morning([:unveiling])
+  route = morning.walker(:statue)?.route else panic("the Statue is in the cast")
+  morning.ride(route[route.size - 4])
+  morning.obey(:block)
+  while morning.walker(:statue)?.turned_at is none { morning.advance() }
+  morning.obey(:tow)
+  morning.pass(15)
+  expect morning.walker(:statue)?.stone == Corner.cross.stone()
+  expect morning.bicycle.stance == :riding
+}
+
 test "a square can't be blocked, and nothing can be done after noon" {
   var morning = Morning([:ban])
   morning.ride(Corner.cross.stone())
