@@ -19,20 +19,39 @@ pub spec fn advances_rightly(before: Morning, after: Morning) -> Bool {
     and (after.bicycle.stance == before.bicycle.stance or after.bicycle.stance == :riding)
     and after.walkers.size == before.walkers.size
     and (every i in 0..after.walkers.size {
-      spends_tick(before.walkers[i], after.walkers[i], after.tick, before.bicycle)
+      spends_tick(
+        before.walkers[i],
+        after.walkers[i],
+        after.tick,
+        before.bicycle,
+        after.bicycle.stone,
+      )
     })
     and records_honestly(before, after)
     and every event in after.events { not is_due(after.walkers, event, after.tick) }
 }
 
-pub spec fn spends_tick(before: Walker, after: Walker, tick: Int, bicycle: Bicycle) -> Bool {
+// The bicycle moves first, so a cart is drawn toward the stone that it has `ridden_to`.
+pub spec fn spends_tick(
+  before: Walker,
+  after: Walker,
+  tick: Int,
+  bicycle: Bicycle,
+  ridden_to: Stone,
+) -> Bool {
   any moved: Walker {
-    moves_rightly(before, moved, tick, bicycle) and may_attend(moved, after, tick)
+    moves_rightly(before, moved, tick, bicycle, ridden_to) and may_attend(moved, after, tick)
   }
 }
 
-pub spec fn moves_rightly(before: Walker, after: Walker, tick: Int, bicycle: Bicycle) -> Bool {
-  if bicycle.stance == :towing(before.actor) { return trails_rightly(before, after) }
+pub spec fn moves_rightly(
+  before: Walker,
+  after: Walker,
+  tick: Int,
+  bicycle: Bicycle,
+  ridden_to: Stone,
+) -> Bool {
+  if bicycle.stance == :towing(before.actor) { return trails_rightly(before, after, ridden_to) }
   walks_rightly(before, after, tick, barrier_of(bicycle))
 }
 

@@ -168,7 +168,9 @@ fn Morning.has_delivered(self) -> Bool {
 
 fn move_everyone(edit walkers: List<Walker>, tick: Int, bicycle: Bicycle) {
   claim walkers.size == old walkers.size
-  claim every i in 0..walkers.size { moves_rightly((old walkers)[i], walkers[i], tick, bicycle) }
+  claim every i in 0..walkers.size {
+    moves_rightly((old walkers)[i], walkers[i], tick, bicycle, bicycle.stone)
+  }
 
   for edit walker in walkers {
     if bicycle.cart() == walker.actor {

@@ -56,6 +56,13 @@ pub spec fn is_shortest_open_route(
   }
 }
 
+// `next` is the first stone of a shortest route.
+pub spec fn is_step_toward(network: Network, from: Stone, next: Stone, to: Stone) -> Bool {
+  any route: List<Stone> {
+    is_shortest_open_route(network, from, to, none, route) and route.first() == next
+  }
+}
+
 pub spec fn is_cut_off(network: Network, from: Stone, to: Stone, closed: Stone?) -> Bool {
   every route: List<Stone> { not is_open_route(network, from, to, closed, route) }
 }

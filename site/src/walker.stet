@@ -1,5 +1,5 @@
 // One person or cart, on the way from errand to errand.
-import ./routes { Stone, is_cut_off, is_shortest_open_route, is_step, is_walk }
+import ./routes { Stone, is_cut_off, is_shortest_open_route, is_step, is_step_toward, is_walk }
 import ./story { Actor, Event, is_in_table_order, ticks_per_minute }
 import ./town { network, points }
 
@@ -173,15 +173,23 @@ pub fn Walker.hurry(edit self, tick: Int) {
 }
 
 // Towing moves a cart no more than a step, and doesn't change its errands or put off its start.
-pub spec fn trails_rightly(before: Walker, after: Walker) -> Bool {
+// The step is on a shortest route to the bicycle, or to the errand if the bicycle is beside that.
+pub spec fn trails_rightly(before: Walker, after: Walker, bicycle: Stone) -> Bool {
+  goal = before.route.last() else before.stone
+  target = if is_beside(bicycle, goal) { goal } else { bicycle }
   has_same_plans(before, after)
     and after.sets_out <= before.sets_out
     and steps_fairly(before, after, none)
+    and (after.stone == before.stone or is_step_toward(network, before.stone, after.stone, target))
+}
+
+spec fn is_beside(a: Stone, b: Stone) -> Bool {
+  a < points.size and b < points.size and points[a].distance(points[b]) < delivery_range
 }
 
 // A towed cart follows the bicycle, and rolls the last of the way if that's at the cart's errand.
 pub fn Walker.trail(edit self, bicycle: Stone, tick: Int) {
-  claim trails_rightly(old self, self)
+  claim trails_rightly(old self, self, bicycle)
 
   @is_stuck = false
   @sets_out = min(@sets_out, tick)
