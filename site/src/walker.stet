@@ -193,17 +193,20 @@ pub fn Walker.trail(edit self, bicycle: Stone, tick: Int) {
 
   @is_stuck = false
   @sets_out = min(@sets_out, tick)
-  if points[bicycle].distance(points[@goal()]) < delivery_range {
-    if not @route.is_empty() and @strain(towing_pace) { @step(tick) }
-    return
-  }
-
-  rope = network.route(@stone, bicycle) else panic("the town's streets all join up")
-  if rope.size > rope_length and @strain(towing_pace) {
-    @stone = rope[0]
+  if @pulled_to(bicycle) is some(next) and @strain(towing_pace) {
+    @stone = next
     @route = usual_route(@stone, @errands)
     @arrived_at = if @route.is_empty() { tick } else { none }
   }
+}
+
+// A towed cart's next stone, or none if the rope is slack. Its own route is no guide, since that
+// may be a detour.
+fn Walker.pulled_to(self, bicycle: Stone) -> Stone? {
+  is_delivering = points[bicycle].distance(points[@goal()]) < delivery_range
+  (target, slack) = if is_delivering { (@goal(), 0) } else { (bicycle, rope_length) }
+  way = network.route(@stone, target) else panic("the town's streets all join up")
+  if way.size > slack { way[0] } else { none }
 }
 
 // An event keeps them where they are for its minutes and no longer, and is then off their list.
