@@ -58,6 +58,20 @@ test "the forecast follows a cart that she keeps hitched" {
   expect not trip.now.order().has(:unveiling) and trip.forecast.record == trip.now.record
 }
 
+// Let go at 10:02, the Statue reaches the Cross just in time to be unveiled before the Writ.
+test "while she stands with a cart, the marks are those that letting go would give" {
+  var trip = Trip(:proofs)
+  trip.obey(:follow(:statue))
+  trip.pass(80)
+  trip.obey(:tow)
+  trip.obey(:ride_to(Corner.pillory.stone()))
+  trip.pass(540)
+  foretold = trip.expected_errata()
+  trip.obey(:let_go)
+  trip.pass(noon)
+  expect trip.slip() == [Erratum { line: 1, fault: :reversed }] and trip.slip() == foretold
+}
+
 test "there's no slip before noon" {
   var trip = Trip(:notes)
   trip.pass(1799)
