@@ -1,5 +1,7 @@
 import ./meddling { Meddling, order_for }
 import ./point { at }
+import ./routes { Stone }
+import ./story { Actor }
 import ./town { Corner, nearest_stone }
 
 fn Trip.pass(edit self, ticks: Int) {
@@ -97,6 +99,43 @@ test "unless she's towing, the forecast is just what happens" (
 
   foretold = copy trip.forecast.record
   trip.pass(1800)
+  expect trip.now.record == foretold
+}
+
+fn places(trip: Trip, cart: Actor) -> (Stone, Stone?) {
+  (trip.now.bicycle.stone, trip.now.walker(cart)?.stone)
+}
+
+// Whether she and the cart have stopped, judged by watching them for longer than a step takes.
+fn have_stopped(trip: Trip, cart: Actor) -> Bool {
+  var later = copy trip
+  later.pass(3)
+  places(later, cart) == places(trip, cart)
+}
+
+type Haul = to_stone(u16) | short_of_errand(stones: u8)
+
+test "wherever she tows a cart, the forecast is what happens if she lets go once both stop" (
+  haul: Haul,
+  ticks: u8,
+) {
+  cart = each(Actor.statue, :cake, :cannon)
+  var trip = Trip(:revised)
+  trip.obey(:follow(cart))
+  trip.pass(80)
+  trip.obey(:tow)
+  route = trip.now.walker(cart)?.route else panic("every cart is in the cast")
+  trip.obey(match haul {
+    :to_stone(stone) => order_for(:ride(stone))
+    :short_of_errand(stones) => :ride_to(route[route.size - 1 - stones % 6])
+  })
+
+  trip.pass(ticks)
+
+  foretold = copy trip.forecast.record
+  while trip.now.bicycle.cart() == cart and not have_stopped(trip, cart) { trip.advance() }
+  trip.obey(:let_go)
+  trip.pass(noon)
   expect trip.now.record == foretold
 }
 
