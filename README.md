@@ -20,7 +20,7 @@ It's a web page written in Stet, whose pages are experimental. It has been tried
 | Rewind (Z) | Goes back ten minutes. You can also drag the timeline. |
 | Pause (P), Faster (F) | Any order sets the clock going again, at the usual speed. |
 
-The times beside the claims, and the timeline under them, show what will happen if you do nothing more but let go of any cart. The browser remembers which editions you've made true and whether the sound is off, but not a morning in progress.
+The times beside the claims, and the timeline under them, show what will happen if you do nothing more but let go of any cart, as soon as you and it have stopped. The browser remembers which editions you've made true and whether the sound is off, but not a morning in progress.
 
 ## The rules, and what's proved
 

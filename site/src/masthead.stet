@@ -79,7 +79,7 @@ view Help(on.close) {
       </li>
     </ul>
     <p>
-      "The times beside the book’s claims say what will happen if you do nothing more, except to let go of any cart. If you don’t like them, rewind."
+      "The times beside the book’s claims say what will happen if you do nothing more, except to let go of any cart once it stops. If you don’t like them, rewind."
     </p>
     <shortcuts.Sheet commands={commands}/>
     <footer><button class="primary" autofocus on.click={on.close()}>"Close"</button></footer>

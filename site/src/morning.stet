@@ -114,6 +114,12 @@ pub fn Morning.cart_in_reach(self) -> Actor? {
   if points[nearest.stone].distance(here) <= reach { nearest.actor } else { none }
 }
 
+// Whether a cart is hitched, and neither it nor the bicycle is going anywhere.
+pub fn Morning.is_holding_cart(self) -> Bool {
+  cart = @walker(@bicycle.cart() else return false) else return false
+  not @bicycle.is_moving() and cart.pulled_to(@bicycle.stone) is none
+}
+
 pub fn Morning.obey(edit self, order: Order) {
   claim if fails { identical(self, old self) } else { obeys_rightly(old self, self, order) }
   claim if old @tick == noon { fails }

@@ -7,13 +7,10 @@ import ./laws {
 import ./morning { Morning, Order }
 import ./story { Event, noon, ticks_per_minute }
 
-// The forecast supposes that she lets a cart go once she has stood still for this long.
-const patience = 2 * ticks_per_minute
-
 pub type Trip {
   pub readonly edition: Edition,
   pub readonly now: Morning,
-  // How the morning will end if she gives no more orders.
+  // How the morning will end if she gives no more orders, but lets a cart go once it has stopped.
   pub readonly forecast: Morning,
   // The morning as it was at the start of each minute, from nine o'clock on.
   minutes: List<Frozen<Morning>>,
@@ -58,13 +55,13 @@ pub fn Trip.advance(edit self) {
   claim advances_rightly(old @now, @now)
 
   if @now.is_over() { return }
-  was_towing = @now.bicycle.cart() is not none
+  was_holding_cart = @now.is_holding_cart()
   @forget_future()
   @now.advance()
   if @now.tick % ticks_per_minute == 0 { @minutes.push(Frozen.of(@now)) }
-  if was_towing and (@now.tick % ticks_per_minute == 0 or @now.bicycle.cart() is none) {
-    @forecast = foresee(@now)
-  }
+
+  // The forecast supposed that she would let it go.
+  if was_holding_cart { @forecast = foresee(@now) }
 }
 
 // Goes to the start of a minute that she has lived through. Any later minute takes her to the
@@ -117,10 +114,9 @@ pub fn Trip.slip(self) -> List<Erratum>? {
 }
 
 fn foresee(now: Morning) -> Morning {
-  var ahead = copy now, idle = 0
+  var ahead = copy now
   while not ahead.is_over() and not ahead.is_settled() {
-    idle = if ahead.bicycle.is_moving() { 0 } else { idle + 1 }
-    if idle > patience and ahead.bicycle.cart() is not none {
+    if ahead.is_holding_cart() {
       ahead.obey(:let_go) catch _ { panic("she can always let go before noon") }
     }
 

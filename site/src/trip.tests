@@ -102,15 +102,15 @@ test "unless she's towing, the forecast is just what happens" (
   expect trip.now.record == foretold
 }
 
-fn places(trip: Trip, cart: Actor) -> (Stone, Stone?) {
-  (trip.now.bicycle.stone, trip.now.walker(cart)?.stone)
+fn places(morning: Morning, cart: Actor) -> (Stone, Stone?) {
+  (morning.bicycle.stone, morning.walker(cart)?.stone)
 }
 
 // Whether she and the cart have stopped, judged by watching them for longer than a step takes.
-fn have_stopped(trip: Trip, cart: Actor) -> Bool {
-  var later = copy trip
-  later.pass(3)
-  places(later, cart) == places(trip, cart)
+fn have_stopped(morning: Morning, cart: Actor) -> Bool {
+  var later = copy morning
+  for _ in 0..3 { later.advance() }
+  places(later, cart) == places(morning, cart)
 }
 
 type Haul = to_stone(u16) | short_of_errand(stones: u8)
@@ -119,6 +119,7 @@ test "wherever she tows a cart, the forecast is what happens if she lets go once
   haul: Haul,
   ticks: u8,
 ) {
+  set_time_limit(120s)
   cart = each(Actor.statue, :cake, :cannon)
   var trip = Trip(:revised)
   trip.obey(:follow(cart))
@@ -133,7 +134,7 @@ test "wherever she tows a cart, the forecast is what happens if she lets go once
   trip.pass(ticks)
 
   foretold = copy trip.forecast.record
-  while trip.now.bicycle.cart() == cart and not have_stopped(trip, cart) { trip.advance() }
+  while trip.now.bicycle.cart() == cart and not have_stopped(trip.now, cart) { trip.advance() }
   trip.obey(:let_go)
   trip.pass(noon)
   expect trip.now.record == foretold
@@ -209,5 +210,8 @@ test "however she goes back and forth, it's as if she had given only the orders 
 
     // Even while she tows, the forecast agrees with what has already happened.
     expect trip.forecast.record.filter(happening => happening.tick <= tick) == trip.now.record
+
+    // Nor is it ever out of date.
+    expect trip.forecast.record == foresee(trip.now).record
   }
 }

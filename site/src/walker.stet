@@ -202,7 +202,7 @@ pub fn Walker.trail(edit self, bicycle: Stone, tick: Int) {
 
 // A towed cart's next stone, or none if the rope is slack. Its own route is no guide, since that
 // may be a detour.
-fn Walker.pulled_to(self, bicycle: Stone) -> Stone? {
+pub fn Walker.pulled_to(self, bicycle: Stone) -> Stone? {
   is_delivering = points[bicycle].distance(points[@goal()]) < delivery_range
   (target, slack) = if is_delivering { (@goal(), 0) } else { (bicycle, rope_length) }
   way = network.route(@stone, target) else panic("the town's streets all join up")
