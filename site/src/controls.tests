@@ -41,6 +41,15 @@ test "a refused order says why, and leaves the clock stopped" {
   expect caption(tab) == "A square is too wide to block. Try a street."
 }
 
+test "the Market Cross can't be blocked a little way from its middle either" {
+  tab = open_game()
+  click_map(tab, 592.0, 348.0)
+  wait(3s)
+  tab.click("Block")
+  expect caption(tab) == "A square is too wide to block. Try a street."
+  expect tab.count(css(".barrier")) == 0
+}
+
 test "a click on the Mayor follows him, and then the bell hurries him" {
   tab = open_game()
   click_map(tab, 600.0, 545.0)
