@@ -2,6 +2,9 @@ import test_tabs { BrowserTab, css, wait }
 import ./helpers {
   block_the_middle_bridge, caption, click_map, clock, open_game, wait_until, where_is,
 }
+import ./morning { Morning, Refusal }
+import ./point { at }
+import ./town { points }
 
 with test_tabs
 
@@ -48,6 +51,30 @@ test "the Market Cross can't be blocked a little way from its middle either" {
   tab.click("Block")
   expect caption(tab) == "A square is too wide to block. Try a street."
   expect tab.count(css(".barrier")) == 0
+}
+
+// The squares are read from the page, so that this shares no figure with the rule.
+test "Block is refused on just those stones that are drawn inside a square" {
+  tab = open_game()
+  squares = List.filled_by(tab.count(css(".square")), i => {
+    ["cx", "cy", "rx", "ry"].map(name => {
+      tab.attribute(css(":nth-child({i + 1} of .square)"), name)?.to_float()
+        else panic("a square is an ellipse")
+    })
+  })
+
+  expect squares.size == 9
+
+  for stone, point in points {
+    var morning = Morning([])
+    morning.obey(:ride_to(stone))
+    while morning.bicycle.is_moving() { morning.advance() }
+    if squares.any(it => at((point.x - it[0]) / it[2], (point.y - it[1]) / it[3]).length() <= 1.0) {
+      expect morning.obey(:block) fails Refusal.too_wide
+    } else {
+      expect morning.obey(:block) succeeds
+    }
+  }
 }
 
 test "a click on the Mayor follows him, and then the bell hurries him" {
