@@ -98,8 +98,16 @@ pub const network: Network = join_stones()
 pub fn Corner.point(self) -> Point { at(@x, @y) }
 pub fn Corner.stone(self) -> Stone { Stone(Int(self)) }
 
+// A square is an oval round its corner, and takes in the first stones of each street.
+pub const squares: List<Corner> = Corner.all.filter(corner => corner.title is not none)
+pub const square_radii = at(32.0, 20.0)
+
 pub fn is_square(stone: Stone) -> Bool {
-  Corner.all.any(corner => corner.title is not none and corner.stone() == stone)
+  point = points.get(stone) else return false
+  squares.any(square => {
+    offset = point - square.point()
+    at(offset.x / square_radii.x, offset.y / square_radii.y).length() <= 1.0
+  })
 }
 
 pub fn nearest_stone(point: Point) -> Stone {

@@ -41,7 +41,7 @@ test "the nearest stone to a corner is that corner" {
   }
 }
 
-test "the squares are the first nine corners, and every event is held in one" {
-  for stone in 0..points.size { expect is_square(stone) == (stone < 9) }
+test "of the corners, the first nine are in squares, and every event is held in one" {
+  for stone in 0..Corner.all.size { expect is_square(stone) == (stone < 9) }
   for event in Event.all { expect is_square(event.place.stone()) }
 }

@@ -1,5 +1,5 @@
 // The parts of the map that never move, drawn as a hand-colored plate from an old book.
-import ../town { Corner, Street, bridges, height, streets, width }
+import ../town { Corner, Street, bridges, height, square_radii, squares, streets, width }
 import ./landmarks { Building, landmarks }
 import ./scenery { Ornament, cartouche, compass, ornaments, river_path }
 
@@ -31,11 +31,15 @@ view River() {
 
 // All the edges are drawn before any paving, so that streets run into each other without a seam.
 view Streets() {
-  live squares = Corner.all.filter(corner => corner.title is not none)
-
   <path class="curb" d={street_paths}/>
-  for square in @squares {
-    <ellipse class="square-edge" cx={square.x} cy={square.y} rx="33" ry="21"/>
+  for square in squares {
+    <ellipse
+      class="square-edge"
+      cx={square.x}
+      cy={square.y}
+      rx={square_radii.x + 1.0}
+      ry={square_radii.y + 1.0}
+    />
   }
   for i, bridge in bridges key i {
     span = "M{bridge.point(0.27).pair()}L{bridge.point(0.7).pair()}"
@@ -43,8 +47,8 @@ view Streets() {
     <path class="coping" d={span}/>
   }
   <path class="paving" d={street_paths}/>
-  for square in @squares {
-    <ellipse class="square" cx={square.x} cy={square.y} rx="32" ry="20"/>
+  for square in squares {
+    <ellipse class="square" cx={square.x} cy={square.y} rx={square_radii.x} ry={square_radii.y}/>
   }
 }
 
