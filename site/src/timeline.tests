@@ -49,6 +49,20 @@ test "dragging goes back and forth through what has been, and stops when it's le
   expect clock(tab) == latest
 }
 
+test "after a Rewind too many, the keyboard comes forward again with her orders intact" {
+  tab = open_game()
+  tab.press("p")
+  wait_until(tab, "9:05")
+  tab.press("b")
+  wait_until(tab, "9:08")
+  tab.press("z")
+  expect clock(tab) == "9:00" and tab.count(css(".barrier")) == 0
+  tab.key_down(".")
+  for _ in 0..20 { tab.key_repeat(".") }
+  tab.key_up(".")
+  expect clock(tab) == "9:08" and tab.count(css(".barrier")) == 1
+}
+
 test "a name on the timeline follows that person, and any order ends the fast-forward" {
   tab = open_game()
   tab.click("Faster")
