@@ -63,6 +63,32 @@ test "after a Rewind too many, the keyboard comes forward again with her orders 
   expect clock(tab) == "9:08" and tab.count(css(".barrier")) == 1
 }
 
+test "the keys reach every moment that a drag does, in both directions" {
+  set_time_limit(120s)
+  tab = open_game()
+  block_the_middle_bridge(tab)
+  wait_until(tab, "9:08")
+  tab.click("Pause")
+
+  var dragged = List<Text>()
+  for minute in 0..=9 {
+    point_at_minute(tab, F64(minute) + 0.1)
+    tab.pointer_down()
+    tab.pointer_up()
+    dragged.push(tab.screen())
+  }
+
+  for minute in reverse 0..=7 {
+    tab.press(",")
+    expect tab.screen() == dragged[minute]
+  }
+
+  for minute in 1..=9 {
+    tab.press(".")
+    expect tab.screen() == dragged[minute]
+  }
+}
+
 test "a name on the timeline follows that person, and any order ends the fast-forward" {
   tab = open_game()
   tab.click("Faster")
