@@ -17,7 +17,7 @@ It's a web page written in Stet, whose pages are experimental. It has been tried
 | Block (B) | Closes the street until you leave. A square is too wide to block. |
 | Ring (R) | Doubles the pace of people nearby for eight minutes, and rouses those who haven't set out. Carts ignore it. |
 | Tow (T) | Hitches a cart that's beside you. It follows you anywhere, and comes loose where it's wanted. |
-| Rewind (Z) | Goes back ten minutes. You can also drag the timeline. |
+| Rewind (Z) | Goes back ten minutes. You can also drag the timeline, or go a minute at a time with the comma and the period. Until you give an order or press Play, you can come forward again. |
 | Pause (P), Faster (F) | Any order sets the clock going again, at the usual speed. |
 
 The times beside the claims, and the timeline under them, show what will happen if you do nothing more but let go of any cart, as soon as you and it have stopped. The browser remembers which editions you've made true and whether the sound is off, but not a morning in progress.

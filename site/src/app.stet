@@ -19,8 +19,8 @@ fn press(key: KeyEvent) {
   if direction_of(name) is not none {
     key.prevent_default()
     if not key.repeat { play.hold_key(name) }
-  } else if not key.repeat and @listener.press(key, commands) is some(command) {
-    controls.run(command)
+  } else if @listener.press(key, commands) is some(command) {
+    if command.repeats() or not key.repeat { controls.run(command) }
   }
 }
 

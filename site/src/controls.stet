@@ -11,7 +11,12 @@ pub table Command | keys: shortcuts.Keys | purpose: Str {
   pause           | "p"                  | "Pause, or play"
   hasten          | "f"                  | "Fast-forward"
   rewind          | "z"                  | "Go back ten minutes"
+  step_back       | ","                  | "Go back a minute"
+  step_forward    | "."                  | "Come forward a minute, after going back"
 }
+
+// Holding one of these keys does what dragging the timeline does.
+pub fn Command.repeats(self) -> Bool { self is :step_back | :step_forward }
 
 pub const commands: List<shortcuts.Command<Command>> = Command.all.map(command => {
   shortcuts.Command { id: command, label: command.purpose, keys: command.keys }
@@ -25,6 +30,8 @@ pub fn run(command: Command) {
     :pause => play.toggle_pause()
     :hasten => play.toggle_haste()
     :rewind => play.rewind()
+    :step_back => play.travel_by(-1)
+    :step_forward => play.travel_by(1)
   }
 }
 

@@ -33,6 +33,13 @@ test "a second press of Block opens the street, and so does riding off" {
   expect tab.count(css(".barrier")) == 0
 }
 
+test "holding a key down gives its order just once" {
+  tab = open_game()
+  tab.key_down("b")
+  tab.key_repeat("b")
+  expect tab.count(css(".barrier")) == 1
+}
+
 test "a refused order says why, and leaves the clock stopped" {
   tab = open_game()
   tab.click("Tow")

@@ -59,7 +59,9 @@ pub fn travel_to(minute: Int) {
   stop()
 }
 
-pub fn rewind() { travel_to(@now.tick / ticks_per_minute - minutes_to_rewind) }
+pub fn travel_by(minutes: Int) { travel_to(@now.tick / ticks_per_minute + minutes) }
+
+pub fn rewind() { travel_by(-minutes_to_rewind) }
 
 pub fn begin(edition: Edition) {
   @trip = Trip(edition)
