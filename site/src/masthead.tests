@@ -49,6 +49,14 @@ test "the instructions stop the clock, and keys don't reach the game through the
   expect clock(tab) == "9:00" and tab.count(css(".barrier")) == 0
 }
 
+test "on a small phone, the instructions open at their beginning" {
+  tab = open_game()
+  tab.resize(375, 667)
+  tab.click("How to play")
+  wait(1s)
+  expect tab.bounding_box(css(".help h2")).y >= 0.0
+}
+
 test "the pencil mark goes once she blocks the street" {
   tab = open_game()
   expect tab.is_visible("Block here!")
