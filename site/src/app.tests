@@ -1,5 +1,5 @@
 import test_tabs { css, wait }
-import ./helpers { caption, clock, open_game, wait_until, where_is }
+import ./helpers { caption, clock, open_game, skip_to_noon, wait_until, where_is }
 import ./point { at }
 
 with test_tabs
@@ -54,6 +54,20 @@ test "the page fits a phone, where the map scrolls to keep the bicycle in view" 
   rider = tab.bounding_box(css(".rider"))
   expect where_is(tab, ".rider").x > 850.0 and 0.0 < rider.x < 390.0 - rider.width
   expect not tab.overflows_horizontally(css("html"))
+}
+
+test "in any window, each dialog opens with its heading and its focused button in view" {
+  set_time_limit(120s)
+  tab = open_game()
+  (width, height) = each((375, 667), (800, 390), (1366, 650))
+  tab.resize(width, height)
+  tab.click("Revised Edition")
+  if each(true, false) { tab.click("How to play") } else { skip_to_noon(tab) }
+  wait(1s)
+  for part in ["dialog h2", "dialog button:focus"] {
+    box = tab.bounding_box(css(part))
+    expect 0.0 <= box.y and box.y + box.height <= F64(height)
+  }
 }
 
 test "clicking and typing at random breaks nothing" {
