@@ -13,8 +13,11 @@ nav button[aria-current="page"] { background: var(--paper); color: var(--ink) }
 .tools button:hover { background: rgb(255 255 255 / 0.12) }
 .tools :global(svg) { width: 20px; height: 20px }
 
-.help { width: min(560px, 100vw - 20px); background: var(--paper); color: var(--ink); font-size: 16px; line-height: 1.35 }
+.help { width: min(560px, 100vw - 20px); padding-bottom: 0; background: var(--paper); color: var(--ink); font-size: 16px; line-height: 1.35 }
 .help p, .help ul { margin-block: 10px; color: inherit }
+
+/* Close has the focus, and the browser would otherwise scroll down to it. */
+.help footer { position: sticky; bottom: 0; margin: 0; padding-block: 12px 16px; background: var(--paper) }
 
 @media (max-width: 1069px) {
   header { flex-wrap: wrap; padding-inline: 8px; column-gap: 0 }
