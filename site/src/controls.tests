@@ -117,3 +117,11 @@ test "Block holds even if the arrow key is let go afterward" {
   tab.key_up("down")
   expect tab.count(css(".barrier")) == 1
 }
+
+test "a refusal stays long enough to read while an arrow key is held" {
+  tab = open_game()
+  tab.key_down("down")
+  tab.press("t")
+  wait(1s)
+  expect caption(tab) == "There’s no cart within reach that needs a tow."
+}
