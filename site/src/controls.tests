@@ -1,4 +1,5 @@
 import test_tabs { BrowserTab, css, wait }
+import ./commentary { excuse }
 import ./helpers {
   block_the_middle_bridge, caption, click_map, clock, open_game, wait_until, where_is,
 }
@@ -124,4 +125,29 @@ test "a refusal stays long enough to read while an arrow key is held" {
   tab.press("t")
   wait(1s)
   expect caption(tab) == "There’s no cart within reach that needs a tow."
+}
+
+// She rings at the Market Cross and steers east, where Block, Ring and Tow are all refused.
+fn ride_east(tab: BrowserTab, pressing: [Str]) {
+  tab.reload()
+  click_map(tab, 610.0, 350.0)
+  wait(3s)
+  tab.press("r")
+  tab.key_down("right")
+  for key in pressing { tab.press(key) }
+  wait(1400ms)
+  tab.key_up("right")
+}
+
+test "whichever order is refused while she steers, it says why and she rides on the same" {
+  set_time_limit(120s)
+  tab = open_game()
+  ride_east(tab, [])
+  undisturbed = where_is(tab, ".rider")
+  expect undisturbed.x > 750.0
+
+  (key, refusal) = each(("b", Refusal.too_wide), ("r", :still_ringing), ("t", :no_cart))
+  ride_east(tab, [key])
+  expect where_is(tab, ".rider") == undisturbed
+  expect caption(tab) == excuse(refusal)
 }
