@@ -86,7 +86,12 @@ pub fn give(order: Order) {
   }
 
   if order == :ring { sound.play(:bicycle_bell) }
-  @refused = none
+
+  // A key that's still down would ride off from the barrier at once.
+  if order == :block { @held_keys.clear() }
+
+  // A held key gives an order in every tick, which would leave no time to read a refusal.
+  if order is not :ride_to(_) { @refused = none }
   @is_paused = false
   @is_hastened = false
 }
@@ -103,8 +108,6 @@ pub fn head_for(point: Point) {
 }
 
 pub fn toggle_block() {
-  // Otherwise a key that's still down would ride off again at once.
-  @held_keys.clear()
   give(if @now.bicycle.stance == :blocking { :let_go } else { :block })
 }
 
