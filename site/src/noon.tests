@@ -77,6 +77,14 @@ test "the page can be put down and read again, and rewinding takes it back" {
   expect tab.count(css(".errata li")) == 1
 }
 
+test "at noon, F doesn't light up the disabled Faster button" {
+  tab = open_game()
+  skip_to_noon(tab)
+  tab.press("escape")
+  tab.press("f")
+  expect tab.attribute("Faster", "aria-pressed") == "false" and tab.is_visible("Play")
+}
+
 // The Statue is there long before the Poet, who leaves the Meadow at 9:52 with 58 stones to go.
 test "towing the Statue mends one claim of the Proofs, and the slip lists only the other" {
   tab = open_game()
