@@ -1,4 +1,5 @@
 import test_tabs { css, wait }
+import ./controls { Command }
 import ./helpers { block_the_middle_bridge, caption, click_map, clock, open_game, skip_to_noon }
 
 with test_tabs
@@ -83,6 +84,21 @@ test "at noon, F doesn't light up the disabled Faster button" {
   tab.press("escape")
   tab.press("f")
   expect tab.attribute("Faster", "aria-pressed") == "false" and tab.is_visible("Play")
+}
+
+test "the key of a disabled button changes none of the buttons" {
+  tab = open_game()
+  skip_to_noon(tab)
+  tab.press("escape")
+  for command in Command.all {
+    if tab.count(css("button[aria-keyshortcuts='{command.keys}']:disabled")) == 0 { continue }
+    before = (tab.texts(css(".controls button")), tab.texts(css(".controls [aria-pressed=true]")))
+    tab.press(command.keys)
+    expect (tab.texts(css(".controls button")), tab.texts(css(".controls [aria-pressed=true]")))
+      == before
+  }
+
+  expect tab.count(css(".controls button:disabled")) == 5
 }
 
 // The Statue is there long before the Poet, who leaves the Meadow at 9:52 with 58 stones to go.
