@@ -22,7 +22,14 @@ pub const commands: List<shortcuts.Command<Command>> = Command.all.map(command =
   shortcuts.Command { id: command, label: command.purpose, keys: command.keys }
 })
 
+// At noon there's nothing left to do but go back.
+fn is_disabled(command: Command) -> Bool {
+  play.now.is_over() and command is not :rewind | :step_back
+}
+
 pub fn run(command: Command) {
+  if is_disabled(command) { return }
+
   match command {
     :block => play.toggle_block()
     :ring => play.give(:ring)
@@ -86,7 +93,7 @@ view Control(
     aria-pressed={is_on}
     aria-keyshortcuts={command.keys}
     class.inviting={is_inviting}
-    disabled={play.now.is_over() and command != :rewind}
+    disabled={is_disabled(command)}
     on.click={run(command)}
   >
     <Icon name={icon}/>

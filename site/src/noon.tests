@@ -99,6 +99,9 @@ test "the key of a disabled button changes none of the buttons" {
   }
 
   expect tab.count(css(".controls button:disabled")) == 5
+  tab.press(",")
+  tab.press("z")
+  expect clock(tab) == "11:49"
 }
 
 // The Statue is there long before the Poet, who leaves the Meadow at 9:52 with 58 stones to go.
