@@ -9,6 +9,8 @@ import ./sound
 import ./stage { Stage }
 import ./steering { direction_of }
 
+with sound.Speaker = sound.BrowserSpeaker {}
+
 var listener = shortcuts.Listener()
 
 fn press(key: KeyEvent) {

@@ -5,7 +5,7 @@ import storage
 pub type Cue = bicycle_bell | grumble | event | noon
 
 // `delay` and `length` are in seconds.
-data Note { pitch: F64, delay: F64, length: F64 }
+pub data Note { pitch: F64, delay: F64, length: F64 }
 
 fn note(pitch: F64, delay: F64, length: F64) -> Note { Note { pitch, delay, length } }
 
@@ -36,17 +36,26 @@ pub fn wake() {
 pub fn play(cue: Cue) {
   if @is_muted { return }
   context = @audio else return
-  for each_note in notes(cue) { strike(context, each_note) }
+  for each_note in notes(cue) { Speaker.strike(context, each_note) }
 }
 
-fn strike(context: AudioContext, struck: Note) {
-  start = context.current_time + struck.delay
-  tone = OscillatorNode(context, frequency: struck.pitch, type: :triangle)
-  volume = GainNode(context)
-  volume.gain.set_value_at_time(0.1, start)
-  volume.gain.exponential_ramp_to_value_at_time(0.001, start + struck.length)
-  tone.connect(volume)
-  volume.connect(context.destination)
-  tone.start(start)
-  tone.stop(start + struck.length)
+// It's a port so that a test can listen.
+pub port Speaker {
+  strike(context: AudioContext, struck: Note)
+}
+
+pub data BrowserSpeaker {}
+
+pub BrowserSpeaker is Speaker {
+  fn strike(self, context: AudioContext, struck: Note) {
+    start = context.current_time + struck.delay
+    tone = OscillatorNode(context, frequency: struck.pitch, type: :triangle)
+    volume = GainNode(context)
+    volume.gain.set_value_at_time(0.1, start)
+    volume.gain.exponential_ramp_to_value_at_time(0.001, start + struck.length)
+    tone.connect(volume)
+    volume.connect(context.destination)
+    tone.start(start)
+    tone.stop(start + struck.length)
+  }
 }
