@@ -1,5 +1,6 @@
 import test_tabs { open_tab }
 
+type Way = button | key | finger
 type Ear {}
 
 Ear is Speaker {
@@ -13,4 +14,18 @@ fn heard() -> List<Note> { Speaker.strike.calls.map(call => call.args.struck) }
 test "the bell is heard even if Ring is the first thing that's clicked" {
   open_tab("/").click("Ring")
   expect heard() == notes(:bicycle_bell)
+}
+
+test "however it's rung, the bell is heard once if the sound is on, and never if it's off" {
+  tab = open_tab("/")
+  (was_muted, is_toggled) = (each(false, true), each(false, true))
+  tab.store(:local, "muted", "{was_muted}")
+  if is_toggled { tab.click("Sound") }
+  match each(Way.button, :key, :finger) {
+    :button => tab.click("Ring")
+    :key => tab.press("r")
+    :finger => tab.tap("Ring")
+  }
+
+  expect heard() == if was_muted == is_toggled { notes(:bicycle_bell) } else { [] }
 }
