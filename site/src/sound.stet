@@ -35,6 +35,9 @@ pub fn wake() {
 
 pub fn play(cue: Cue) {
   if @is_muted { return }
+
+  // A button's own handler runs before the page hears the click.
+  wake()
   context = @audio else return
   for each_note in notes(cue) { Speaker.strike(context, each_note) }
 }

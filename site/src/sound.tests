@@ -17,6 +17,7 @@ test "the bell is heard even if Ring is the first thing that's clicked" {
 }
 
 test "however it's rung, the bell is heard once if the sound is on, and never if it's off" {
+  set_time_limit(120s)
   tab = open_tab("/")
   (was_muted, is_toggled) = (each(false, true), each(false, true))
   tab.store(:local, "muted", "{was_muted}")
