@@ -6,6 +6,7 @@ import ./laws {
 }
 import ./morning { Morning, Order }
 import ./story { Event, noon, ticks_per_minute }
+import ./town { is_square }
 
 pub type Trip {
   pub readonly edition: Edition,
@@ -35,6 +36,7 @@ spec fn are_minutes_of(minutes: [Frozen<Morning>], latest: Morning) -> Bool {
 
 pub fn Trip.new(edition: Edition) -> Trip {
   claim result.edition == edition and result.now.tick == 0 and result.now.record.is_empty()
+  claim every walker in result.now.walkers { walker.stone == walker.actor.home.stone() }
 
   now = Morning(edition.events())
   Trip { edition, forecast: foresee(now), minutes: [Frozen.of(now)], now }
@@ -42,6 +44,9 @@ pub fn Trip.new(edition: Edition) -> Trip {
 
 pub fn Trip.obey(edit self, order: Order) {
   claim if fails { identical(self, old self) } else { obeys_rightly(old @now, @now, order) }
+  claim if old @now.tick == noon { fails }
+  claim if old @now.tick < noon and order is :ride_to(_) | :follow(_) | :let_go { succeeds }
+  claim if old @now.tick < noon and order == :block { fails == is_square(old @now.bicycle.stone) }
 
   was_only_riding = @now.bicycle.stance == :riding
   @now.obey(order)
