@@ -9,16 +9,26 @@ It's a web page written in Stet, whose pages are experimental. It has been tried
     stet test           # runs the tests, some of them in Chromium
     stet release        # writes the site to site/dist
 
+## Questions for the owner
+
+The brief leaves these open. Each says what the game does today.
+
+1. **Should a morning in progress be kept?** It's lost without a warning on a reload, or on a click on another edition. The noon page also opens with the focus on a button that starts a new morning, so a stray Enter or Space puts the slip away unread. The game could save the morning, or ask first.
+2. **Is "A was before B" wrong if A happened and B never did?** The slip says so, and keeping B from happening doesn't make the claim true. Strictly, the recorded order doesn't contradict it. Passing it would let the Field Notes be won by keeping the Messenger at the gate.
+3. **Is one of two events in the same tick "before" the other?** A tick is a tenth of a minute, and its events are recorded in the order of the table in story.stet. So a tie passes some claims, and for others the slip says "read after". A tie could fail every claim, with a correction of its own.
+4. **Should people turn back when a street reopens?** Nobody knows of a barrier until they come up to it, and once they've turned they keep to the detour, even if you ride off and a shorter route is open again. They could choose again as soon as it opens, which would make blocking much weaker.
+5. **Should keys scroll the map?** In a window narrower than the map, the arrow keys steer, so someone with only a keyboard sees the rest of the town only by riding there. The names of the two icon buttons also show only under a mouse.
+
 ## How to play
 
 | To | Do this |
 |-|-|
 | Ride | Click a street, or hold the arrow keys or W, A, S and D. Click someone, or their name on the timeline, to follow them. |
-| Block (B) | Closes the street until you leave. A square is too wide to block. |
+| Block (B) | Closes the street until you leave. A square is too wide to block. Blocking lets go of any cart, and towing opens the street. |
 | Ring (R) | Doubles the pace of people nearby for eight minutes, and rouses those who haven't set out. Carts ignore it. |
 | Tow (T) | Hitches a cart that's beside you. It follows you anywhere, and comes loose where it's wanted. |
-| Rewind (Z) | Goes back ten minutes. You can also drag the timeline, or go a minute at a time with the comma and the period. Until you give an order or press Play, you can come forward again. |
-| Pause (P), Faster (F) | Any order sets the clock going again, at the usual speed. |
+| Rewind (Z) | Goes back ten minutes. You can also drag the timeline, or go a minute at a time with the comma and the period. Until you set the clock going, you can come forward again. |
+| Pause (P), Faster (F) | Any order sets the clock going again, at the usual speed. Once every event has happened, it races to noon. |
 
 The times beside the claims, and the timeline under them, show what will happen if you do nothing more but let go of any cart, as soon as you and it have stopped. The browser remembers which editions you've made true and whether the sound is off, but not a morning in progress.
 
@@ -30,22 +40,15 @@ The proofs reach as far as `Trip`, which is what the page calls for each tick, o
    - *Proved:* whenever an event enters the record, every person and cart that it needs is standing in its square. They start at home, and move at most a step in a tick. An event happens in the very tick that they're all there with nothing to do first, and never twice. People never wait for each other in a circle. Only rewinding takes anything out of the record, and it leaves just what had happened by the time that it goes back to.
    - *Only tested:* who and where each event needs, when the record says that each arrived and who came last, and that rewinding also puts everyone back where they were.
 2. **Blocked townspeople choose the shortest route still open to them.**
-   - *Proved:* Block puts the barrier where the bicycle is, and is refused only in a square or at noon. The barrier stays until she lets go or rides off, and nobody steps onto it. Someone on their way who finds it within three steps ahead turns onto a route that no open route is shorter than, and waits only if there's none. Otherwise they go on along their route in every tick, at exactly their pace, or at twice that for eight minutes after hearing the bell. Unless they're blocked, they stand still only before they set out, for an event's minutes, or once they've arrived. A cart does the same unless it's being towed, and no person can be towed. Length is counted in paving stones.
-   - *Only tested:* that the stones are evenly spaced, joined as the streets are drawn and all reachable, and which of them are squares.
+   - *Proved:* Block puts the barrier where the bicycle is, and is refused only in a square or at noon. The barrier stays until she lets go, rides off or hitches a cart, and nobody steps onto it. Someone on their way who finds it within three steps ahead turns onto a route that no open route is shorter than, and waits only if there's none. Otherwise they go on along their route in every tick, at exactly their pace, or at twice that for eight minutes after hearing the bell. Unless they're blocked, they stand still only before they set out, for an event's minutes, or once they've arrived. A cart does the same unless it's being towed, and no person can be towed. A towed cart steps only along a shortest route to the bicycle, or to its errand once the bicycle is beside that. Length is counted in paving stones.
+   - *Only tested:* that the stones are evenly spaced, joined as the streets are drawn and all reachable, and that the squares take in just the stones that are drawn inside them.
 3. **The errata slip lists exactly the claims that the recorded order of events contradicts.**
-   - *Proved:* there's a slip at noon and not before. It has each of the edition's claims that the morning's record contradicts, once, and no other, and the fault that it gives for each is true. The record is in the order of its times, noon included, so an empty slip never passes a claim that those times belie. An edition is saved as made true only if its slip is empty. That last proof relies on Stet's experimental model of a page.
-   - *Only tested:* the wording of the claims and the corrections, that the page prints the slip and the record that it's given, and that an empty slip does get its stamp and is saved.
+   - *Proved:* there's a slip at noon and not before. It has each of the edition's claims that the morning's record contradicts, once, and no other, and the fault that it gives for each is true. An event on the stroke of noon counts. The record is in the order of its times, so an empty slip never passes a claim that those times belie. An edition is saved as made true only if its slip is empty. That last proof relies on Stet's experimental model of a page.
+   - *Only tested:* the wording of the claims and the corrections, that the page prints the slip and the record that it's given, and that an empty slip does get its stamp and is saved under the right edition.
 
 It's also proved that the bell hurries just the people in earshot, that no other order changes the townspeople until the next tick, and that a refused order changes nothing.
 
-The rest is only tested: how far and how often the bell rings, where a towed cart goes, riding and steering, the clock's speed, the forecast, saved progress and what the page shows. Generated games, with rewinds, are compared with a replay of their orders. Each edition has a test that it's wrong if left alone, and a walkthrough that makes it true. No test listens to the sound. None of the three rules is left to a check at run time.
-
-Where the brief was silent, these were chosen:
-
-- "A was before B" says that both happened by noon, so keeping B from happening doesn't make it true.
-- An event on the stroke of noon counts as having happened by noon.
-- Nobody knows of a barrier until they come up to it. Once they've turned, they keep to the detour even if you ride off.
-- Events that fall in the same tick, a tenth of a minute, are recorded in the order of the table in story.stet.
+The rest is only tested: how far and how often the bell rings, which cart is hitched, that it keeps up and where it comes loose, riding and steering, the clock's speed, the forecast, saved progress and what the page shows. Generated games, with rewinds, are compared with a replay of their orders. Each edition has a test that it's wrong if left alone, and a walkthrough that makes it true. Of the sounds, only the bicycle's bell has a test that it's played. None of the three rules is left to a check at run time.
 
 ## The code
 
