@@ -14,10 +14,8 @@ It's a web page written in Stet, whose pages are experimental. It has been tried
 The brief leaves these open. Each says what the game does today.
 
 1. **Should a morning in progress be kept?** It's lost without a warning on a reload, or on a click on another edition. The noon page also opens with the focus on a button that starts a new morning, so a stray Enter or Space puts the slip away unread. The game could save the morning, or ask first.
-2. **Is "A was before B" wrong if A happened and B never did?** The slip says so, and keeping B from happening doesn't make the claim true. Strictly, the recorded order doesn't contradict it. Passing it would let the Field Notes be won by keeping the Messenger at the gate.
-3. **Is one of two events in the same tick "before" the other?** A tick is a tenth of a minute, and its events are recorded in the order of the table in story.stet. So a tie passes some claims, and for others the slip says "read after". A tie could fail every claim, with a correction of its own.
-4. **Should people turn back when a street reopens?** Nobody knows of a barrier until they come up to it, and once they've turned they keep to the detour, even if you ride off and a shorter route is open again. They could choose again as soon as it opens, which would make blocking much weaker.
-5. **Should keys scroll the map?** In a window narrower than the map, the arrow keys steer, so someone with only a keyboard sees the rest of the town only by riding there. The names of the two icon buttons also show only under a mouse.
+2. **Is one of two events in the same tick "before" the other?** A tick is a tenth of a minute, and its events are recorded in the order of the table in story.stet. So a tie passes some claims, and for others the slip says "read after". A tie could fail every claim, with a correction of its own.
+3. **Should keys scroll the map?** In a window narrower than the map, the arrow keys steer, so someone with only a keyboard sees the rest of the town only by riding there. The names of the two icon buttons also show only under a mouse.
 
 ## How to play
 
@@ -39,10 +37,10 @@ The proofs reach as far as `Trip`, which is what the page calls for each tick, o
 1. **No event happens before the people and things it needs have arrived.**
    - *Proved:* whenever an event enters the record, every person and cart that it needs is standing in its square. They start at home, and move at most a step in a tick. An event happens in the very tick that they're all there with nothing to do first, and never twice. People never wait for each other in a circle. Only rewinding takes anything out of the record, and it leaves just what had happened by the time that it goes back to.
    - *Only tested:* who and where each event needs, when the record says that each arrived and who came last, and that rewinding also puts everyone back where they were.
-2. **Blocked townspeople choose the shortest route still open to them.**
+2. **Blocked townspeople choose the shortest route still open to them.** Nobody knows of a barrier until they come up to it, and once they've turned they keep to the detour, even if the street reopens.
    - *Proved:* Block puts the barrier where the bicycle is, and is refused only in a square or at noon. The barrier stays until she lets go, rides off or hitches a cart, and nobody steps onto it. Someone on their way who finds it within three steps ahead turns onto a route that no open route is shorter than, and waits only if there's none. Otherwise they go on along their route in every tick, at exactly their pace, or at twice that for eight minutes after hearing the bell. Unless they're blocked, they stand still only before they set out, for an event's minutes, or once they've arrived. A cart does the same unless it's being towed, and no person can be towed. A towed cart steps only along a shortest route to the bicycle, or to its errand once the bicycle is beside that. Length is counted in paving stones.
    - *Only tested:* that the stones are evenly spaced, joined as the streets are drawn and all reachable, and that the squares take in just the stones that are drawn inside them.
-3. **The errata slip lists exactly the claims that the recorded order of events contradicts.**
+3. **The errata slip lists exactly the claims that the recorded order of events contradicts.** "A before B" is an erratum if either never happened.
    - *Proved:* there's a slip at noon and not before. It has each of the edition's claims that the morning's record contradicts, once, and no other, and the fault that it gives for each is true. An event on the stroke of noon counts. The record is in the order of its times, so an empty slip never passes a claim that those times belie. An edition is saved as made true only if its slip is empty. That last proof relies on Stet's experimental model of a page.
    - *Only tested:* the wording of the claims and the corrections, that the page prints the slip and the record that it's given, and that an empty slip does get its stamp and is saved under the right edition.
 

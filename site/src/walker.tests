@@ -23,6 +23,13 @@ test "he walks right up to a blocked bridge, and then goes by the nearer of the 
   expect messenger.route.has(Corner.lower_quay.stone())
 }
 
+test "he keeps to the detour when the bridge reopens behind him" {
+  var messenger = Walker(:messenger, [:ban])
+  walk_for(edit messenger, 180, nearest_stone(at(385.0, 328.0)))
+  for tick in 181..=600 { messenger.walk(tick, none) }
+  expect messenger.arrived_at == 547
+}
+
 test "with no way round he waits, and goes on when the street is clear" {
   var messenger = Walker(:messenger, [:ban])
   walk_for(edit messenger, 500, Corner.fork.stone())
