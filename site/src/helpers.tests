@@ -12,6 +12,9 @@ pub fn open_game() -> BrowserTab {
 
 pub fn clock(tab: BrowserTab) -> Text { tab.texts(css(".clock"))[0] }
 
+pub fn open_edition(tab: BrowserTab) -> List<Text> { tab.texts(css("nav [aria-current=page]")) }
+pub fn ticked(tab: BrowserTab) -> List<Text> { tab.texts(css("nav button:has(.done)")) }
+
 pub fn wait_until(tab: BrowserTab, time: Str) {
   for _ in 0..310 {
     if clock(tab) == time { return }

@@ -1,10 +1,7 @@
-import test_tabs { BrowserTab, css, open_tab, wait }
-import ./helpers { block_the_middle_bridge, clock, open_game, skip_to_noon }
+import test_tabs { css, open_tab, wait }
+import ./helpers { block_the_middle_bridge, clock, open_edition, open_game, skip_to_noon, ticked }
 
 with test_tabs
-
-fn open_edition(tab: BrowserTab) -> List<Text> { tab.texts(css("nav [aria-current=page]")) }
-fn ticked(tab: BrowserTab) -> List<Text> { tab.texts(css("nav button:has(.done)")) }
 
 test "an edition that's made true is ticked, and the next visit opens at the one after" {
   tab = open_game()
