@@ -3,8 +3,8 @@ import test_tabs { BrowserTab, css, open_tab, wait }
 import ./point { Point, at }
 
 // The sound is off, since a test that makes any has to run in Chromium.
-pub fn open_game() -> BrowserTab {
-  tab = open_tab("/")
+pub fn open_game(browser: Str = "tab") -> BrowserTab {
+  tab = open_tab("/", browser: browser)
   tab.store(:local, "muted", "true")
   tab.set_frame_rate(5)
   tab

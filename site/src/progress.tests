@@ -1,7 +1,10 @@
-import test_tabs { css, wait }
+import test_tabs { BrowserTab, css, wait }
+import ./controls { Command }
+import ./editions { Edition }
 import ./helpers {
   block_the_middle_bridge, clock, open_edition, open_game, skip_to_noon, wait_until,
 }
+import ./morning { Morning }
 
 with test_tabs
 
@@ -41,4 +44,76 @@ test "a morning that reached noon comes back at noon, until she rides it again" 
   tab.click("Ride it again")
   tab.reload()
   expect clock(tab) == "9:00" and open_edition(tab) == ["Field Notes"]
+}
+
+type Absence = reload | other_edition | other_edition_and_reload
+type Step = press(Command) | follow(u8) | steer(is_east: Bool) | pass(frames: u8) | leave(Absence)
+type Steps = List<Step> where it.size <= 12
+
+fn go_away(tab: BrowserTab, edition: Edition, absence: Absence) {
+  // Only a reload while the clock runs may lose anything.
+  if absence == :reload {
+    if tab.count(css("[aria-label=Pause]")) == 1 { tab.press("p") }
+    has_won = clock(tab) == "12:00" and tab.count(css(".claims .wrong")) == 0
+    tab.reload()
+    if has_won { tab.click(edition.title) }
+    return
+  }
+
+  tab.click((edition.next() else Edition.notes).title)
+  tab.press("b")
+  if absence == :other_edition_and_reload { tab.reload() }
+  tab.click(edition.title)
+}
+
+// All that shows after each step, and at noon. Someone who stays just stops the clock instead.
+fn seen(edition: Edition, steps: [Step], stays: Bool) -> List<(Text, Int, Int)> {
+  tab = open_game(browser: if stays { "stays" } else { "leaves" })
+  tab.click(edition.title)
+  cast = Morning(edition.events()).walkers
+  var sights = List<(Text, Int, Int)>()
+  for step in steps {
+    match step {
+      :press(command) => tab.press(command.keys)
+      :follow(who) => if clock(tab) != "12:00" {
+        tab.click("Follow the {cast[Int(who) % cast.size].actor.title}")
+        wait(3s)
+      }
+      :steer(is_east) => {
+        tab.key_down(if is_east { "d" } else { "a" })
+        wait(600ms)
+        tab.key_up(if is_east { "d" } else { "a" })
+      }
+      :pass(frames) => wait(200ms * (Int(frames) % 32))
+      :leave(absence) => if stays {
+        tab.click("How to play")
+        tab.click("Close")
+      } else {
+        go_away(tab, edition, absence)
+      }
+    }
+
+    if tab.count(css("dialog")) == 1 { tab.press("escape") }
+    sights.push((tab.screen(), tab.count(css(".barrier")), tab.count(css(".rope"))))
+  }
+
+  if clock(tab) != "12:00" {
+    if tab.attribute("Faster", "aria-pressed") == "true" { tab.press("f") }
+    skip_to_noon(tab)
+  }
+
+  sights.push((tab.screen(), 0, 0))
+  tab.close()
+  sights
+}
+
+test "whenever and however she leaves, the game goes on as if she had never gone" (
+  edition: Edition,
+  before: Steps,
+  absence: Absence,
+  after: Steps,
+) {
+  set_time_limit(120s)
+  steps = before + [Step.leave(absence)] + after
+  expect seen(edition, steps, false) == seen(edition, steps, true)
 }
