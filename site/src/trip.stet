@@ -1,18 +1,20 @@
 // The historian's trip to the morning: where she is in it, where she has been, and what's to come.
 import ./book { Erratum, errata, is_exact_slip }
+import ./diary { Diary, Given, blank_diary }
 import ./editions { Edition }
 import ./laws {
   advances_rightly, fits_times, is_past_of, nobody_jumps, obeys_rightly, records_honestly,
 }
 import ./morning { Morning, Order }
 import ./story { Event, noon, ticks_per_minute }
-import ./town { is_square }
+import ./town { is_square, points }
 
 pub type Trip {
   pub readonly edition: Edition,
   pub readonly now: Morning,
   // How the morning will end if she gives no more orders, but lets a cart go once it has stopped.
   pub readonly forecast: Morning,
+  pub readonly diary: Diary = blank_diary,
   // The morning as it was at the start of each minute, from nine o'clock on.
   minutes: List<Frozen<Morning>>,
   // The moment that she left, if she has gone back and done nothing since.
@@ -42,6 +44,21 @@ pub fn Trip.new(edition: Edition) -> Trip {
   Trip { edition, forecast: foresee(now), minutes: [Frozen.of(now)], now }
 }
 
+// Lives a kept morning again. It's none if no game could have written the diary.
+pub fn Trip.resume(edition: Edition, diary: Diary) -> Trip? {
+  var trip = Trip(edition)
+  for given in diary.orders {
+    if given.order is :ride_to(stone) and stone >= points.size { return none }
+    while trip.now.tick < given.tick { trip.live_tick() }
+    trip.carry_out(given.order) catch _ { return none }
+  }
+
+  while trip.now.tick < diary.until { trip.live_tick() }
+  trip.forecast = foresee(trip.now)
+  if diary.rewound_to is some(minute) { trip.travel_to(minute) }
+  if trip.diary == diary { trip } else { none }
+}
+
 pub fn Trip.obey(edit self, order: Order) {
   claim if fails { identical(self, old self) } else { obeys_rightly(old @now, @now, order) }
   claim if old @now.tick == noon { fails }
@@ -49,11 +66,16 @@ pub fn Trip.obey(edit self, order: Order) {
   claim if old @now.tick < noon and order == :block { fails == is_square(old @now.bicycle.stone) }
 
   was_only_riding = @now.bicycle.stance == :riding
-  @now.obey(order)
-  @forget_future()
+  @carry_out(order)
 
   // Merely riding about changes nothing for the town, and a held key does that many times a second.
   if not (was_only_riding and order is :ride_to(_) | :follow(_)) { @forecast = foresee(@now) }
+}
+
+fn Trip.carry_out(edit self, order: Order) {
+  @now.obey(order)
+  @forget_future()
+  @diary.orders.push(Given { tick: @now.tick, order })
 }
 
 pub fn Trip.advance(edit self) {
@@ -61,12 +83,19 @@ pub fn Trip.advance(edit self) {
 
   if @now.is_over() { return }
   was_holding_cart = @now.is_holding_cart()
-  @forget_future()
-  @now.advance()
-  if @now.tick % ticks_per_minute == 0 { @minutes.push(Frozen.of(@now)) }
+  @live_tick()
 
   // The forecast supposed that she would let it go.
   if was_holding_cart { @forecast = foresee(@now) }
+}
+
+fn Trip.live_tick(edit self) {
+  proved require @now.tick < noon
+
+  @forget_future()
+  @now.advance()
+  @diary.until = @now.tick
+  if @now.tick % ticks_per_minute == 0 { @minutes.push(Frozen.of(@now)) }
 }
 
 // Goes to the start of a minute that she has lived through. Any later minute takes her to the
@@ -78,7 +107,8 @@ pub fn Trip.travel_to(edit self, minute: Int) {
 
   departure = @departure else @now
   @departure = departure
-  @now = if minute < @minutes.size { @minutes[max(minute, 0)] } else { departure }
+  @diary.rewound_to = if minute < @minutes.size { max(minute, 0) } else { none }
+  @now = if @diary.rewound_to is some(start) { @minutes[start] } else { departure }
   @forecast = foresee(@now)
 }
 
@@ -95,6 +125,12 @@ fn Trip.forget_future(edit self) {
 
   @minutes.truncate(@now.tick / ticks_per_minute + 1)
   @departure = none
+
+  // A minute starts before any order that was given in its first tick.
+  tick = @now.tick
+  if @diary.rewound_to is not none { @diary.orders.retain(given => given.tick < tick) }
+  @diary.until = tick
+  @diary.rewound_to = none
 }
 
 pub fn Trip.expected_errata(self) -> List<Erratum> {

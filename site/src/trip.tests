@@ -1,3 +1,4 @@
+import json
 import ./meddling { Meddling, order_for }
 import ./point { at }
 import ./routes { Stone }
@@ -214,4 +215,63 @@ test "however she goes back and forth, it's as if she had given only the orders 
     // Nor is it ever out of date.
     expect trip.forecast.record == foresee(trip.now).record
   }
+}
+
+fn Trip.take_step(edit self, step: Step) {
+  match step {
+    :meddle(meddling) => _ = @obey(order_for(meddling)) catch _ {}
+    :wait(ticks) => @pass(ticks)
+    :travel(minutes_back) => @travel_to(@now.tick / 10 - minutes_back)
+  }
+}
+
+fn Trip.come_back(self) -> Trip {
+  diary = json.try_decode<Diary>(json.encode(@diary)) else panic("the diary can't be read")
+  Trip.resume(@edition, diary) else panic("the diary can't be lived again")
+}
+
+test "a trip that's resumed after every step is the same as one that she never left" (
+  edition: Edition,
+  steps: Steps,
+) {
+  set_time_limit(120s)
+  var stayed = Trip(edition), returned = Trip(edition)
+  for step in steps {
+    stayed.take_step(step)
+    returned.take_step(step)
+    returned = returned.come_back()
+    expect returned.now == stayed.now and returned.minutes == stayed.minutes
+    expect (returned.departure else returned.now) == (stayed.departure else stayed.now)
+    expect returned.forecast.record == stayed.forecast.record
+  }
+
+  stayed.pass(noon)
+  returned.pass(noon)
+  expect returned.now.record == stayed.now.record and returned.slip() == stayed.slip()
+}
+
+test "an order in a minute's first tick is still ahead of her, if she left from that minute's start" {
+  var trip = at_the_bridge()
+  trip.obey(:block)
+  trip.travel_to(5)
+  trip = trip.come_back()
+  expect trip.now.tick == 50 and trip.now.bicycle.stance == :riding
+  trip.travel_to(6)
+  expect trip.come_back().now.bicycle.stance == :blocking
+  trip.travel_to(5)
+  trip.advance()
+  expect trip.come_back().now.bicycle.stance == :riding
+}
+
+test "a cart comes back hitched" {
+  var trip = Trip(:proofs)
+  trip.obey(:follow(:statue))
+  trip.pass(80)
+  trip.obey(:tow)
+  trip.pass(33)
+  expect trip.come_back().now == trip.now and trip.now.bicycle.cart() == :statue
+}
+
+test "no diary can make resuming panic" (edition: Edition, diary: Diary) {
+  if Trip.resume(edition, diary) is some(trip) { expect trip.diary == diary }
 }

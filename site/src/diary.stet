@@ -1,0 +1,21 @@
+// A morning as it's kept between visits. Nothing in the town is left to chance, so her orders are
+// enough to live it all again.
+import json { Json }
+import ./morning { Order }
+import ./story { noon }
+
+pub type Tick = Int where 0 <= it <= noon
+
+pub data Given { tick: Tick, order: Order }
+
+pub data Diary {
+  // The orders that were obeyed and still stand, in turn.
+  orders: List<Given>,
+  // The latest moment that she can come forward to.
+  until: Tick,
+  // The minute at whose start she's standing, if she has gone back.
+  rewound_to: Int?,
+}
+pub Diary is Json
+
+pub const blank_diary = Diary { orders: [], until: 0, rewound_to: none }
