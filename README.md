@@ -13,9 +13,8 @@ It's a web page written in Stet, whose pages are experimental. It has been tried
 
 The brief leaves these open. Each says what the game does today.
 
-1. **Should a morning in progress be kept?** It's lost without a warning on a reload, or on a click on another edition. The noon page also opens with the focus on a button that starts a new morning, so a stray Enter or Space puts the slip away unread. The game could save the morning, or ask first.
-2. **Is one of two events in the same tick "before" the other?** A tick is a tenth of a minute, and its events are recorded in the order of the table in story.stet. So a tie passes some claims, and for others the slip says "read after". A tie could fail every claim, with a correction of its own.
-3. **Should keys scroll the map?** In a window narrower than the map, the arrow keys steer, so someone with only a keyboard sees the rest of the town only by riding there. The names of the two icon buttons also show only under a mouse.
+1. **Is one of two events in the same tick "before" the other?** A tick is a tenth of a minute, and its events are recorded in the order of the table in story.stet. So a tie passes some claims, and for others the slip says "read after". A tie could fail every claim, with a correction of its own.
+2. **Should keys scroll the map?** In a window narrower than the map, the arrow keys steer, so someone with only a keyboard sees the rest of the town only by riding there. The names of the two icon buttons also show only under a mouse.
 
 ## How to play
 
@@ -28,7 +27,17 @@ The brief leaves these open. Each says what the game does today.
 | Rewind (Z) | Goes back ten minutes. You can also drag the timeline, or go a minute at a time with the comma and the period. Until you set the clock going, you can come forward again. |
 | Pause (P), Faster (F) | Any order sets the clock going again, at the usual speed. Once every event has happened, it races to noon. |
 
-The times beside the claims, and the timeline under them, show what will happen if you do nothing more but let go of any cart, as soon as you and it have stopped. The browser remembers which editions you've made true and whether the sound is off, but not a morning in progress.
+The times beside the claims, and the timeline under them, show what will happen if you do nothing more but let go of any cart, as soon as you and it have stopped.
+
+## What the browser keeps
+
+It remembers which editions you've made true, whether the sound is off, and a morning for each edition.
+
+- A morning comes back paused and just as you left it, after a reload or a look at another edition. If you had rewound it, you can still come forward. A reload while the clock runs may lose up to a minute, but never an order.
+- One that reached noon comes back at noon, with "Read it". Only "Ride it again" discards a morning, and only that edition's.
+- A visit opens at the edition last open. If that morning was left at noon with an empty slip, it opens at the first edition that isn't ticked, or at the last if they all are.
+- A kept morning that can't be read starts at 9:00, and costs nothing else. If the browser won't save, the page says so, and the mornings last until it's closed or reloaded.
+- If two tabs play the same edition, the morning that's kept is the one that was played last.
 
 ## The rules, and what's proved
 
@@ -54,7 +63,7 @@ It's all in site/src, with each file's tests and styles beside it.
 
 | Part | Files |
 |-|-|
-| The rules | routes, walker, bicycle, morning, book, and trip for the forecast and rewinding |
+| The rules | routes, walker, bicycle, morning, book, trip for the forecast and rewinding, and diary for a morning that's kept |
 | What the claims about a morning mean | laws |
 | The town and its story | town, story, editions, prose, commentary |
 | What to draw, and where a key leads | staging, lanes, steering, point |

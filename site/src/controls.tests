@@ -128,8 +128,8 @@ test "a refusal stays long enough to read while an arrow key is held" {
 }
 
 // She rings at the Market Cross and steers east, where Block, Ring and Tow are all refused.
-fn ride_east(tab: BrowserTab, pressing: [Str]) {
-  tab.reload()
+fn ride_east(browser: Str, pressing: [Str]) -> BrowserTab {
+  tab = open_game(browser: browser)
   click_map(tab, 610.0, 350.0)
   wait(3s)
   tab.press("r")
@@ -137,17 +137,16 @@ fn ride_east(tab: BrowserTab, pressing: [Str]) {
   for key in pressing { tab.press(key) }
   wait(1400ms)
   tab.key_up("right")
+  tab
 }
 
 test "whichever order is refused while she steers, it says why and she rides on the same" {
   set_time_limit(120s)
-  tab = open_game()
-  ride_east(tab, [])
-  undisturbed = where_is(tab, ".rider")
+  undisturbed = where_is(ride_east("undisturbed", []), ".rider")
   expect undisturbed.x > 750.0
 
   (key, refusal) = each(("b", Refusal.too_wide), ("r", :still_ringing), ("t", :no_cart))
-  ride_east(tab, [key])
+  tab = ride_east("refused", [key])
   expect where_is(tab, ".rider") == undisturbed
   expect caption(tab) == excuse(refusal)
 }

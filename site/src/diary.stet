@@ -16,6 +16,7 @@ pub data Diary {
   // The minute at whose start she's standing, if she has gone back.
   rewound_to: Int?,
 }
+
 pub Diary is Json
 
 pub const blank_diary = Diary { orders: [], until: 0, rewound_to: none }

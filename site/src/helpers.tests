@@ -1,5 +1,6 @@
 // Ways for the page tests to play the game, and to read the map.
 import test_tabs { BrowserTab, css, open_tab, wait }
+import ./editions { Edition }
 import ./point { Point, at }
 
 // The sound is off, since a test that makes any has to run in Chromium.
@@ -14,6 +15,9 @@ pub fn clock(tab: BrowserTab) -> Text { tab.texts(css(".clock"))[0] }
 
 pub fn open_edition(tab: BrowserTab) -> List<Text> { tab.texts(css("nav [aria-current=page]")) }
 pub fn ticked(tab: BrowserTab) -> List<Text> { tab.texts(css("nav button:has(.done)")) }
+
+// A tab's name changes once it's ticked, but its text doesn't.
+pub fn turn_to(tab: BrowserTab, edition: Edition) { tab.click(css("nav button", text: edition.title)) }
 
 pub fn wait_until(tab: BrowserTab, time: Str) {
   for _ in 0..310 {

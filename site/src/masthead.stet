@@ -45,7 +45,7 @@ view Bookmark(edition: Edition) {
 
   <button
     aria-current={if @is_open { "page" } else { "false" }}
-    on.click={if not @is_open { play.begin(edition) }}
+    on.click={if not @is_open { play.open(edition) }}
   >
     {edition.title}
     if is_vindicated(edition) {

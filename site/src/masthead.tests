@@ -25,7 +25,7 @@ test "progress that can't be read starts at the beginning" {
   expect open_edition(tab) == ["Field Notes"]
 }
 
-test "another edition starts a new morning, but the one that's open doesn't" {
+test "another edition has a morning of its own, and a click on the open one does nothing" {
   tab = open_game()
   tab.click("Play")
   wait(2500ms)

@@ -35,12 +35,12 @@ pub view NoonPage(slip: List<Erratum>) {
       <button
         class.primary={not slip.is_empty()}
         autofocus={not slip.is_empty() or @edition.next() is none}
-        on.click={play.begin(@edition)}
+        on.click={play.start_again()}
       >
         "Ride it again"
       </button>
       if slip.is_empty() and @edition.next() is some(next) {
-        <button class="primary" autofocus on.click={play.begin(next)}>
+        <button class="primary" autofocus on.click={play.open(next)}>
           "On to the {next.title}"
         </button>
       }

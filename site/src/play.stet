@@ -17,7 +17,7 @@ const haste = 6.0
 
 const minutes_to_rewind = 10
 
-pub var trip = Trip(progress.first_unvindicated())
+pub var trip = progress.opening_trip()
 pub var is_paused = true
 pub var is_hastened = false
 
@@ -55,22 +55,32 @@ pub fn toggle_haste() {
 
 // The clock stops when she arrives, so that the player can get their bearings.
 pub fn travel_to(minute: Int) {
-  @trip.travel_to(minute)
   stop()
+  @trip.travel_to(minute)
+  progress.keep(@trip)
 }
 
 pub fn travel_by(minutes: Int) { travel_to(@now.tick / ticks_per_minute + minutes) }
 
 pub fn rewind() { travel_by(-minutes_to_rewind) }
 
-pub fn begin(edition: Edition) {
-  @trip = Trip(edition)
+pub fn open(edition: Edition) {
   stop()
+  @trip = progress.kept(edition)
+  progress.keep(@trip)
+}
+
+pub fn start_again() {
+  stop()
+  @trip = Trip(@trip.edition)
+  progress.keep(@trip)
 }
 
 pub fn set_reading(is_reading: Bool) { @is_reading = is_reading }
 
 pub fn stop() {
+  // A stopped morning has been kept already, and another tab may have gone on with it since.
+  if @is_running { progress.keep(@trip) }
   @is_reading = false
   @is_paused = true
   @is_hastened = false
@@ -85,6 +95,7 @@ pub fn give(order: Order) {
     return
   }
 
+  progress.keep(@trip)
   if order == :ring { sound.play(:bicycle_bell) }
 
   // A key that's still down would ride off from the barrier at once.
@@ -145,6 +156,7 @@ task release_keys_on_leaving {
 fn tick() {
   keep_steering()
   @trip.advance()
+  if @now.tick % ticks_per_minute == 0 { progress.keep(@trip) }
   if @now.record.last()?.tick == @now.tick { sound.play(:event) }
   if @now.walkers.any(walker => walker.turned_at == @now.tick) { sound.play(:grumble) }
   if @now.is_over() { go_to_press() }

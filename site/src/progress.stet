@@ -1,6 +1,7 @@
 // What the browser remembers between visits.
 import json { Json }
 import storage
+import ./diary { blank_diary }
 import ./editions { Edition }
 import ./trip { Trip }
 
@@ -9,6 +10,15 @@ data Progress { vindicated: List<Text> = [] }
 Progress is Json
 
 live saved = storage.slot("progress", Progress {})
+
+// Each morning has a slot to itself, so that one that's damaged can't spoil another.
+live notes_morning = storage.slot("morning/notes", blank_diary)
+live draft_morning = storage.slot("morning/draft", blank_diary)
+live proofs_morning = storage.slot("morning/proofs", blank_diary)
+live first_morning = storage.slot("morning/first", blank_diary)
+live revised_morning = storage.slot("morning/revised", blank_diary)
+
+live last_open = storage.slot("edition", Text(""))
 
 pub fn is_vindicated(edition: Edition) -> Bool { @saved.value.vindicated.has(edition.name) }
 
@@ -20,7 +30,38 @@ pub fn vindicate(trip: Trip) {
   @saved.change(it => if not it.vindicated.has(edition.name) { it.vindicated.push(edition.name) })
 }
 
-// The edition that a returning player would want to open at.
-pub fn first_unvindicated() -> Edition {
-  Edition.all.first_where(edition => not is_vindicated(edition)) else Edition.revised
+// Saves the trip as its edition's morning, and that edition as the one last open.
+pub fn keep(trip: Trip) {
+  match trip.edition {
+    :notes => @notes_morning.set(trip.diary)
+    :draft => @draft_morning.set(trip.diary)
+    :proofs => @proofs_morning.set(trip.diary)
+    :first => @first_morning.set(trip.diary)
+    :revised => @revised_morning.set(trip.diary)
+  }
+
+  if @last_open.value != trip.edition.name { @last_open.set(trip.edition.name) }
+}
+
+// The edition's morning as she left it, or at nine o'clock if there's none that can be read.
+pub fn kept(edition: Edition) -> Trip {
+  diary = match edition {
+    :notes => @notes_morning.value
+    :draft => @draft_morning.value
+    :proofs => @proofs_morning.value
+    :first => @first_morning.value
+    :revised => @revised_morning.value
+  }
+
+  Trip.resume(edition, diary) else Trip(edition)
+}
+
+// A visit opens where she left off, unless she had finished there.
+pub fn opening_trip() -> Trip {
+  if Edition.from_name(@last_open.value) is some(edition) {
+    trip = kept(edition)
+    if trip.slip() != some([]) { return trip }
+  }
+
+  kept(Edition.all.first_where(edition => not is_vindicated(edition)) else Edition.revised)
 }

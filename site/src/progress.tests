@@ -1,8 +1,10 @@
+import random
 import test_tabs { BrowserTab, css, wait }
 import ./controls { Command }
 import ./editions { Edition }
 import ./helpers {
-  block_the_middle_bridge, clock, open_edition, open_game, skip_to_noon, wait_until,
+  block_the_middle_bridge, clock, open_edition, open_game, skip_to_noon, ticked, turn_to,
+  wait_until,
 }
 import ./morning { Morning }
 
@@ -18,9 +20,9 @@ test "a morning outlasts a reload and a look at another edition, and can still b
   wait(2s)
   expect clock(tab) == "9:21" and tab.is_visible("Play") and tab.count(css(".barrier")) == 1
 
-  tab.click("Proofs")
+  turn_to(tab, :proofs)
   expect clock(tab) == "9:00"
-  tab.click("Field Notes")
+  turn_to(tab, :notes)
   expect clock(tab) == "9:21"
   tab.click("Rewind")
   expect clock(tab) == "9:11"
@@ -47,8 +49,7 @@ test "a morning that reached noon comes back at noon, until she rides it again" 
 }
 
 type Absence = reload | other_edition | other_edition_and_reload
-type Step = press(Command) | follow(u8) | steer(is_east: Bool) | pass(frames: u8) | leave(Absence)
-type Steps = List<Step> where it.size <= 12
+type Step = press(Command) | follow(Int) | steer(is_east: Bool) | pass(frames: Int) | leave(Absence)
 
 fn go_away(tab: BrowserTab, edition: Edition, absence: Absence) {
   // Only a reload while the clock runs may lose anything.
@@ -56,27 +57,32 @@ fn go_away(tab: BrowserTab, edition: Edition, absence: Absence) {
     if tab.count(css("[aria-label=Pause]")) == 1 { tab.press("p") }
     has_won = clock(tab) == "12:00" and tab.count(css(".claims .wrong")) == 0
     tab.reload()
-    if has_won { tab.click(edition.title) }
+    if has_won { turn_to(tab, edition) }
     return
   }
 
-  tab.click((edition.next() else Edition.notes).title)
+  turn_to(tab, edition.next() else Edition.notes)
   tab.press("b")
   if absence == :other_edition_and_reload { tab.reload() }
-  tab.click(edition.title)
+  turn_to(tab, edition)
 }
 
-// All that shows after each step, and at noon. Someone who stays just stops the clock instead.
-fn seen(edition: Edition, steps: [Step], stays: Bool) -> List<(Text, Int, Int)> {
+fn sight(tab: BrowserTab) -> List<Text> {
+  tab.texts(css("nav [aria-current=page], .clock, .caption, .timing, .remark, .errata li, .stamp"))
+    + [".barrier", ".rope", ".way", "[aria-label=Play]"].map(part => "{tab.count(css(part))}")
+}
+
+// What shows after each step, and at noon. Someone who stays just stops the clock instead.
+fn seen(edition: Edition, steps: [Step], stays: Bool) -> List<List<Text>> {
   tab = open_game(browser: if stays { "stays" } else { "leaves" })
-  tab.click(edition.title)
+  turn_to(tab, edition)
   cast = Morning(edition.events()).walkers
-  var sights = List<(Text, Int, Int)>()
+  var sights = List<List<Text>>()
   for step in steps {
     match step {
       :press(command) => tab.press(command.keys)
       :follow(who) => if clock(tab) != "12:00" {
-        tab.click("Follow the {cast[Int(who) % cast.size].actor.title}")
+        tab.click("Follow the {cast[who % cast.size].actor.title}")
         wait(3s)
       }
       :steer(is_east) => {
@@ -84,7 +90,7 @@ fn seen(edition: Edition, steps: [Step], stays: Bool) -> List<(Text, Int, Int)> 
         wait(600ms)
         tab.key_up(if is_east { "d" } else { "a" })
       }
-      :pass(frames) => wait(200ms * (Int(frames) % 32))
+      :pass(frames) => wait(200ms * frames)
       :leave(absence) => if stays {
         tab.click("How to play")
         tab.click("Close")
@@ -94,7 +100,7 @@ fn seen(edition: Edition, steps: [Step], stays: Bool) -> List<(Text, Int, Int)> 
     }
 
     if tab.count(css("dialog")) == 1 { tab.press("escape") }
-    sights.push((tab.screen(), tab.count(css(".barrier")), tab.count(css(".rope"))))
+    sights.push(sight(tab))
   }
 
   if clock(tab) != "12:00" {
@@ -102,18 +108,180 @@ fn seen(edition: Edition, steps: [Step], stays: Bool) -> List<(Text, Int, Int)> 
     skip_to_noon(tab)
   }
 
-  sights.push((tab.screen(), 0, 0))
+  sights.push(sight(tab))
   tab.close()
   sights
 }
 
-test "whenever and however she leaves, the game goes on as if she had never gone" (
-  edition: Edition,
-  before: Steps,
-  absence: Absence,
-  after: Steps,
-) {
+// A game takes seconds to play, so these are a few long ones. trip.tests draws many more.
+test "whenever and however she leaves, the game goes on as if she had never gone" {
   set_time_limit(120s)
-  steps = before + [Step.leave(absence)] + after
+  edition = each(Edition.all)
+  var dice = random.new(u64(Int(edition))), steps = List<Step>()
+  for _ in 0..30 {
+    steps.push(match dice.below(6) {
+      0 | 1 => :press(Command.all[dice.below(Command.all.size)])
+      2 => :follow(dice.below(9))
+      3 => :steer(dice.below(2) == 0)
+      4 => :pass(dice.below(32))
+      else => :leave(Absence.all[dice.below(Absence.all.size)])
+    })
+  }
+
   expect seen(edition, steps, false) == seen(edition, steps, true)
+}
+
+fn clocks(tab: BrowserTab) -> List<Text> {
+  Edition.all.map(edition => {
+    turn_to(tab, edition)
+    clock(tab)
+  })
+}
+
+// Leaves the editions at 9:03, 9:06, 9:09, 9:12 and 9:15, with the last one open.
+fn play_a_little_of_each(tab: BrowserTab) {
+  for i, edition in Edition.all {
+    turn_to(tab, edition)
+    tab.click("Play")
+    wait(2s * (i + 1) + 400ms)
+  }
+
+  tab.click("Pause")
+}
+
+test "a reload while the clock runs loses less than a minute, and no order" {
+  tab = open_game()
+  tab.click("Play")
+  wait(each(1s, 1200ms, 1400ms))
+  tab.press("b")
+  wait(each(0s, 200ms, 3s))
+  left_at = clock(tab)
+  tab.reload()
+  expect clock(tab) == left_at and tab.count(css(".barrier")) == 1
+}
+
+test "riding it again discards that edition's morning, and no other" {
+  set_time_limit(120s)
+  tab = open_game()
+  play_a_little_of_each(tab)
+  turn_to(tab, :proofs)
+  skip_to_noon(tab)
+  tab.click("Ride it again")
+  tab.reload()
+  expect open_edition(tab) == ["Proofs"]
+  expect clocks(tab) == ["9:03", "9:06", "9:00", "9:12", "9:15"]
+}
+
+test "going on to the next edition discards neither its morning nor the one that she won" {
+  set_time_limit(120s)
+  tab = open_game()
+  turn_to(tab, :draft)
+  tab.click("Play")
+  wait_until(tab, "9:03")
+  turn_to(tab, :notes)
+  block_the_middle_bridge(tab)
+  skip_to_noon(tab)
+  tab.click("On to the First Draft")
+  expect clock(tab) == "9:03"
+  turn_to(tab, :notes)
+  tab.click("Read it")
+  expect tab.count(css(".stamp")) == 1
+}
+
+test "a visit opens at the edition last open, even if she only looked at it" {
+  tab = open_game()
+  edition = each(Edition.all)
+  turn_to(tab, :proofs)
+  turn_to(tab, edition)
+  tab.reload()
+  expect open_edition(tab) == [edition.title]
+}
+
+test "a won morning is passed over by a visit, unless she has gone back into it, and stays ticked" {
+  set_time_limit(120s)
+  tab = open_game()
+  block_the_middle_bridge(tab)
+  skip_to_noon(tab)
+  tab.reload()
+  expect open_edition(tab) == ["First Draft"]
+  turn_to(tab, :notes)
+  tab.click("Rewind")
+  tab.reload()
+  expect open_edition(tab) == ["Field Notes"] and clock(tab) == "11:50"
+
+  for _ in 0..10 { tab.press(".") }
+  tab.click("Read it")
+  tab.click("Ride it again")
+  tab.reload()
+  expect open_edition(tab) == ["Field Notes"] and ticked(tab) == ["Field Notes"]
+}
+
+test "a morning that's only on course isn't ticked by coming back to it" {
+  tab = open_game()
+  block_the_middle_bridge(tab)
+  tab.reload()
+  expect tab.attribute(css(".mark"), "aria-label") == "On course" and ticked(tab) == []
+}
+
+test "what was saved before mornings were kept still opens" {
+  tab = open_game()
+  tab.store(:local, "progress", `{"vindicated":["notes","proofs"]}`)
+  tab.reload()
+  expect ticked(tab) == ["Field Notes", "Proofs"] and open_edition(tab) == ["First Draft"]
+}
+
+test "a kept morning that can't be read starts at nine, and costs nothing else" {
+  set_time_limit(120s)
+  tab = open_game()
+  tab.store(:local, "progress", `{"vindicated":["draft"]}`)
+  play_a_little_of_each(tab)
+  for damaged in [
+    "[not json",
+    `{"until":50}`,
+    `{"orders":[],"until":1801}`,
+    `{"orders":[],"until":50,"rewound_to":6}`,
+    `{"orders":[{"tick":60,"order":"block"}],"until":50}`,
+    `{"orders":[{"tick":9,"order":"block"},{"tick":8,"order":"ring"}],"until":50}`,
+    `{"orders":[{"tick":9,"order":"ring"},{"tick":9,"order":"ring"}],"until":50}`,
+    `{"orders":[{"tick":9,"order":{"ride_to":9999}}],"until":50}`,
+    `{"orders":[{"tick":9,"order":{"follow":"duke"}}],"until":50}`,
+  ] {
+    tab.store(:local, "morning/revised", damaged)
+    tab.reload()
+    expect open_edition(tab) == ["Revised Edition"] and clock(tab) == "9:00"
+  }
+
+  expect clocks(tab) == ["9:03", "9:06", "9:09", "9:12", "9:00"] and ticked(tab) == ["First Draft"]
+
+  // This one can be read, which shows that those are refused for their damage and not their form.
+  tab.store(
+    :local,
+    "morning/revised",
+    `{"orders":[{"tick":9,"order":{"ride_to":99}},{"tick":9,"order":{"follow":"poet"}},{"tick":9,"order":"ring"}],"until":50,"rewound_to":4}`,
+  )
+  tab.reload()
+  expect clock(tab) == "9:04"
+}
+
+test "if the browser won't save, the page says so, and each edition still has its own morning" {
+  set_time_limit(120s)
+  tab = open_game()
+  tab.set_storage_full(true)
+  play_a_little_of_each(tab)
+  expect tab.has_text(css("body"), "couldn't be saved")
+  expect clocks(tab) == ["9:03", "9:06", "9:09", "9:12", "9:15"]
+}
+
+test "two tabs can play at once, and one that's idle doesn't undo another's morning" {
+  (first, second, idle) = (open_game(), open_game(), open_game())
+  turn_to(second, :proofs)
+  first.click("Play")
+  second.click("Block")
+  wait(4400ms)
+  first.click("Pause")
+  second.click("Pause")
+  idle.click("How to play")
+  idle.click("Close")
+  turn_to(idle, :draft)
+  expect clocks(idle) == ["9:06", "9:00", "9:06", "9:00", "9:00"]
 }
