@@ -8,8 +8,12 @@ import ./play
 import ./sound
 import ./stage { Stage }
 import ./steering { direction_of }
+import ./trip { Trip }
 
 with sound.Speaker = sound.BrowserSpeaker {}
+
+// Every order goes through the function that saves it.
+claim never uses Trip.obey except [play.give]
 
 var listener = shortcuts.Listener()
 

@@ -17,7 +17,9 @@ pub fn open_edition(tab: BrowserTab) -> List<Text> { tab.texts(css("nav [aria-cu
 pub fn ticked(tab: BrowserTab) -> List<Text> { tab.texts(css("nav button:has(.done)")) }
 
 // A tab's name changes once it's ticked, but its text doesn't.
-pub fn turn_to(tab: BrowserTab, edition: Edition) { tab.click(css("nav button", text: edition.title)) }
+pub fn turn_to(tab: BrowserTab, edition: Edition) {
+  tab.click(css("nav button", text: edition.title))
+}
 
 pub fn wait_until(tab: BrowserTab, time: Str) {
   for _ in 0..310 {

@@ -90,6 +90,8 @@ pub fn stop() {
 
 // An order that's obeyed sets the clock going, at the usual speed.
 pub fn give(order: Order) {
+  claim after Trip.obey(_, _) returned _ { progress.keep called }
+
   @trip.obey(order) catch refusal {
     @refused = (refusal, @now.tick)
     return

@@ -29,11 +29,21 @@ pub type Trip {
   }
   claim is_past_of(@now, @departure else @now)
   claim are_minutes_of(@minutes, @departure else @now)
+  // The diary says where she is, and how far she can come forward.
+  claim @diary.until == (@departure else @now).tick
+  claim @now.tick
+    == if @diary.rewound_to is some(minute) { minute * ticks_per_minute } else { @diary.until }
 
 spec fn are_minutes_of(minutes: [Frozen<Morning>], latest: Morning) -> Bool {
   minutes.size == latest.tick / ticks_per_minute + 1 and every minute in 0..minutes.size {
     minutes[minute].tick == minute * ticks_per_minute and is_past_of(minutes[minute], latest)
   }
+}
+
+// The orders that she keeps by going on from where she is.
+spec fn standing(diary: Diary) -> [Given] {
+  minute = diary.rewound_to else return diary.orders
+  diary.orders.filter(given => given.tick < minute * ticks_per_minute)
 }
 
 pub fn Trip.new(edition: Edition) -> Trip {
@@ -46,6 +56,8 @@ pub fn Trip.new(edition: Edition) -> Trip {
 
 // Lives a kept morning again. It's none if no game could have written the diary.
 pub fn Trip.resume(edition: Edition, diary: Diary) -> Trip? {
+  claim if result is some(trip) { trip.edition == edition and trip.diary == diary }
+
   var trip = Trip(edition)
   for given in diary.orders {
     if given.order is :ride_to(stone) and stone >= points.size { return none }
@@ -61,6 +73,10 @@ pub fn Trip.resume(edition: Edition, diary: Diary) -> Trip? {
 
 pub fn Trip.obey(edit self, order: Order) {
   claim if fails { identical(self, old self) } else { obeys_rightly(old @now, @now, order) }
+  claim if succeeds {
+    @diary.orders == standing(old @diary) + [Given { tick: @now.tick, order }]
+  }
+
   claim if old @now.tick == noon { fails }
   claim if old @now.tick < noon and order is :ride_to(_) | :follow(_) | :let_go { succeeds }
   claim if old @now.tick < noon and order == :block { fails == is_square(old @now.bicycle.stone) }
@@ -80,6 +96,8 @@ fn Trip.carry_out(edit self, order: Order) {
 
 pub fn Trip.advance(edit self) {
   claim advances_rightly(old @now, @now)
+  claim @diary.orders
+    == if old @now.tick == noon { old @diary.orders } else { standing(old @diary) }
 
   if @now.is_over() { return }
   was_holding_cart = @now.is_holding_cart()
@@ -104,6 +122,7 @@ pub fn Trip.travel_to(edit self, minute: Int) {
   spec latest = old (@departure else @now)
   claim @now.tick == min(max(minute, 0) * ticks_per_minute, latest.tick)
   claim is_past_of(@now, latest) and @departure == latest
+  claim @diary.orders == old @diary.orders
 
   departure = @departure else @now
   @departure = departure
