@@ -78,6 +78,14 @@ test "the page can be put down and read again, and rewinding takes it back" {
   expect tab.count(css(".errata li")) == 1
 }
 
+test "a stray Enter and Space at noon leave the slip up" {
+  tab = open_game()
+  skip_to_noon(tab)
+  tab.press("enter")
+  tab.press("space")
+  expect clock(tab) == "12:00" and tab.count(css(".errata li")) == 1
+}
+
 test "at noon, F doesn't light up the disabled Faster button" {
   tab = open_game()
   skip_to_noon(tab)
