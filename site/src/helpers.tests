@@ -1,13 +1,24 @@
 // Ways for the page tests to play the game, and to read the map.
+import json
 import test_tabs { BrowserTab, css, open_tab, wait }
 import ./editions { Edition }
 import ./point { Point, at }
+import ./trip { Trip }
 
 // The sound is off, since a test that makes any has to run in Chromium.
 pub fn open_game(browser: Str = "tab") -> BrowserTab {
   tab = open_tab("/", browser: browser)
   tab.store(:local, "muted", "true")
   tab.set_frame_rate(5)
+  tab
+}
+
+// Opens the game at a morning that was played without the page.
+pub fn come_back_to(trip: Trip) -> BrowserTab {
+  tab = open_game()
+  tab.store(:local, "morning/{trip.edition.name}", json.encode(trip.diary))
+  tab.store(:local, "edition", json.encode(trip.edition.name))
+  tab.reload()
   tab
 }
 

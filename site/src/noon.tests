@@ -1,6 +1,10 @@
 import test_tabs { css, wait }
 import ./controls { Command }
-import ./helpers { block_the_middle_bridge, caption, click_map, clock, open_game, skip_to_noon }
+import ./editions { Edition }
+import ./helpers {
+  block_the_middle_bridge, caption, click_map, clock, come_back_to, open_game, skip_to_noon,
+}
+import ./walkthroughs { played, walkthrough }
 
 with test_tabs
 
@@ -84,6 +88,34 @@ test "a stray Enter and Space at noon leave the slip up" {
   tab.press("enter")
   tab.press("space")
   expect clock(tab) == "12:00" and tab.count(css(".errata li")) == 1
+}
+
+// These have each set of buttons: an erratum, an edition to go on to, and the last one won.
+test "however the noon page opens, Enter and Space do nothing until she has tabbed to a button" {
+  set_time_limit(120s)
+  (edition, is_won) = each((Edition.notes, false), (Edition.notes, true), (Edition.revised, true))
+  tab = come_back_to(played(edition, if is_won { walkthrough(edition) } else { [] }, until: 1799))
+  tab.resize(800, 390)
+  tab.press_in("Play", "enter")
+  for is_read_again in [false, true] {
+    if is_read_again { tab.press_in("Read it", "enter") }
+    wait(2s)
+    before = (tab.screen(), tab.bounding_box(css("dialog h2")))
+    for key in ["enter", "space", "shift+enter", "shift+space", "space", "enter"] {
+      tab.press(key)
+      wait(400ms)
+      expect tab.count(css("dialog")) == 1
+      expect (tab.screen(), tab.bounding_box(css("dialog h2"))) == before
+    }
+
+    if not is_read_again { tab.press("escape") }
+  }
+
+  tab.press("tab")
+  expect tab.is_focused("Back to the map")
+  tab.press("tab")
+  tab.press(if is_won { "space" } else { "enter" })
+  expect clock(tab) == "9:00" and tab.count(css("dialog")) == 0
 }
 
 test "at noon, F doesn't light up the disabled Faster button" {

@@ -1,0 +1,70 @@
+// A way to make each edition true.
+import ./editions { Edition }
+import ./morning { Order }
+import ./story { Actor, noon }
+import ./trip { Trip }
+
+// What a player sets out to do, as the walkthroughs below put it.
+pub type Move = turn_back(Actor, stones_ahead: Int) | hurry(Actor, rings: Int) | deliver(Actor)
+
+fn pass(edit trip: Trip, ticks: Int) {
+  for _ in 0..ticks { trip.advance() }
+}
+
+// Each order comes a game minute late, so that a walkthrough needs no superhuman timing.
+fn give(edit trip: Trip, order: Order) {
+  pass(edit trip, 10)
+  _ = trip.obey(order) catch _ {}
+  while trip.now.bicycle.is_moving() and not trip.now.is_over() { trip.advance() }
+}
+
+fn play(edit trip: Trip, move: Move) {
+  match move {
+    :turn_back(actor, stones_ahead) => {
+      route = trip.now.walker(actor)?.route else return
+      give(edit trip, :ride_to(route.get(stones_ahead) else return))
+      give(edit trip, :block)
+      while trip.now.walker(actor) is some(walker)
+          and walker.route.has(trip.now.bicycle.stone)
+          and not walker.is_stuck
+          and not trip.now.is_over() {
+        trip.advance()
+      }
+    }
+    :hurry(actor, rings) => {
+      give(edit trip, :follow(actor))
+      for ring in 0..rings {
+        if ring > 0 { pass(edit trip, 60) }
+        give(edit trip, :ring)
+      }
+    }
+    :deliver(cart) => {
+      goal = trip.now.walker(cart)?.goal() else return
+      give(edit trip, :follow(cart))
+      give(edit trip, :tow)
+      give(edit trip, :ride_to(goal))
+    }
+  }
+}
+
+pub fn walkthrough(edition: Edition) -> List<Move> {
+  match edition {
+    :notes => [:turn_back(:messenger, 35)]
+    :draft => [:hurry(:bishop, 4)]
+    :proofs => [:hurry(:mayor, 1), :deliver(:statue)]
+    :first => [:turn_back(:messenger, 30), :deliver(:cannon), :hurry(:bishop, 4)]
+    :revised => [
+      :hurry(:captain, 1), :turn_back(:messenger, 25), :hurry(:bishop, 4), :deliver(:cannon),
+      :turn_back(:messenger, 25),
+    ]
+  }
+}
+
+// She makes the moves, lets go, and then leaves the town alone.
+pub fn played(edition: Edition, moves: [Move], until: Int = noon) -> Trip {
+  var trip = Trip(edition)
+  for move in moves { play(edit trip, move) }
+  give(edit trip, :let_go)
+  pass(edit trip, until - trip.now.tick)
+  trip
+}
