@@ -29,6 +29,8 @@ The brief leaves these open. Each says what the game does today.
 
 The times beside the claims, and the timeline under them, show what will happen if you do nothing more but let go of any cart, as soon as you and it have stopped.
 
+When the noon page opens, Enter and Space do nothing until you've tabbed to a button. Escape closes it.
+
 ## What the browser keeps
 
 It remembers which editions you've made true, whether the sound is off, and a morning for each edition.

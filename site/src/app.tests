@@ -56,7 +56,7 @@ test "the page fits a phone, where the map scrolls to keep the bicycle in view" 
   expect not tab.overflows_horizontally(css("html"))
 }
 
-test "in any window, each dialog opens with its heading and its focused button in view" {
+test "in any window, each dialog opens with its heading and its main button in view" {
   set_time_limit(120s)
   tab = open_game()
   (width, height) = each((375, 667), (800, 390), (1366, 650))
@@ -64,7 +64,7 @@ test "in any window, each dialog opens with its heading and its focused button i
   tab.click("Revised Edition")
   if each(true, false) { tab.click("How to play") } else { skip_to_noon(tab) }
   wait(1s)
-  for part in ["dialog h2", "dialog button:focus"] {
+  for part in ["dialog h2", "dialog button.primary"] {
     box = tab.bounding_box(css(part))
     expect 0.0 <= box.y and box.y + box.height <= F64(height)
   }

@@ -14,7 +14,10 @@ pub view NoonPage(slip: List<Erratum>) {
   live edition = play.trip.edition
 
   <dialog.AlertDialog class="noon" aria-label="Noon" on.close={play.set_reading(false)}>
-    <h2>"Noon, the 3rd of June, 1687"</h2>
+    // The page opens by itself, so the focus starts where a key meant for the game does nothing.
+    <h2 tabindex="-1" autofocus on.keydown={if event.key == " " { event.prevent_default() }}>
+      "Noon, the 3rd of June, 1687"
+    </h2>
     <div class="facing">
       <section>
         <h3>"What she wrote"</h3>
@@ -32,17 +35,11 @@ pub view NoonPage(slip: List<Erratum>) {
     </div>
     <footer>
       <button class="ghost" on.click={play.set_reading(false)}>"Back to the map"</button>
-      <button
-        class.primary={not slip.is_empty()}
-        autofocus={not slip.is_empty() or @edition.next() is none}
-        on.click={play.start_again()}
-      >
+      <button class.primary={not slip.is_empty()} on.click={play.start_again()}>
         "Ride it again"
       </button>
       if slip.is_empty() and @edition.next() is some(next) {
-        <button class="primary" autofocus on.click={play.open(next)}>
-          "On to the {next.title}"
-        </button>
+        <button class="primary" on.click={play.open(next)}>"On to the {next.title}"</button>
       }
     </footer>
   </dialog.AlertDialog>
