@@ -4,7 +4,7 @@ import ./editions { Edition }
 import ./helpers {
   block_the_middle_bridge, caption, click_map, clock, come_back_to, open_game, skip_to_noon,
 }
-import ./walkthroughs { played, walkthrough }
+import ./walkthroughs { fork_opened_at, played, walkthrough }
 
 with test_tabs
 
@@ -66,6 +66,34 @@ test "a Ban that's cried on the stroke of noon is printed, and the book is stamp
   skip_to_noon(tab)
   expect tab.texts(css(".chronicle time")) == ["9:49", "12:00"]
   expect tab.count(css(".errata li")) == 0 and tab.count(css(".stamp")) == 1
+}
+
+test "a Charter that's signed in the same tick as the Ban is cried is neither before it nor after" {
+  (tick, slip) = each<(Int, List<Text>)>(
+    (224, ["Page 3, line 1. For “signed before” read “signed after”."]),
+    (225, ["Page 3, line 1. For “signed before” read “signed just as”."]),
+    (226, []),
+  )
+  tab = come_back_to(fork_opened_at(:notes, tick))
+  expect tab.count(css(".claims .wrong")) == slip.size
+  skip_to_noon(tab)
+  expect tab.texts(css(".errata li")) == slip and tab.count(css(".stamp")) == 1 - slip.size
+}
+
+test "the same dead heat fails the Proofs, which name the Ban first" {
+  is_tied = each(true, false)
+  tab = come_back_to(fork_opened_at(:proofs, if is_tied { 225 } else { 224 }))
+  expect tab.count(css(".claims .wrong")) == if is_tied { 3 } else { 2 }
+  skip_to_noon(tab)
+  var slip: List<Text> = [
+    "Page 38, line 2. For “signed before” read “signed after”.",
+    "Page 38, line 3. For “unveiled before” read “unveiled after”.",
+  ]
+  if is_tied {
+    slip.insert(0, "Page 38, line 1. For “cried before” read “cried just as”.")
+  }
+
+  expect tab.texts(css(".errata li")) == slip
 }
 
 test "the page can be put down and read again, and rewinding takes it back" {

@@ -1,7 +1,8 @@
-// A way to make each edition true.
+// A way to make each edition true, and other mornings that several tests play.
 import ./editions { Edition }
 import ./morning { Order }
 import ./story { Actor, noon }
+import ./town { Corner }
 import ./trip { Trip }
 
 // What a player sets out to do, as the walkthroughs below put it.
@@ -66,5 +67,17 @@ pub fn played(edition: Edition, moves: [Move], until: Int = noon) -> Trip {
   for move in moves { play(edit trip, move) }
   give(edit trip, :let_go)
   pass(edit trip, until - trip.now.tick)
+  trip
+}
+
+// The fork is the Messenger's only way in, and he needs 267 ticks from there to the Cross. The
+// Charter is signed at tick 492, so opening it at 225 makes a dead heat.
+pub fn fork_opened_at(edition: Edition, tick: Int) -> Trip {
+  var trip = Trip(edition)
+  trip.obey(:ride_to(Corner.fork.stone())) catch _ { panic("she wouldn't ride") }
+  pass(edit trip, 48)
+  trip.obey(:block) catch _ { panic("she wouldn't block") }
+  pass(edit trip, tick - 48)
+  trip.obey(:let_go) catch _ { panic("she wouldn't let go") }
   trip
 }
