@@ -200,7 +200,7 @@ pub spec fn fits_times(statement: Claim, record: [Happening]) -> Bool {
       and is_recorded(record, second)
       and every a in record {
         every b in record {
-          if a.event == first and b.event == second { a.tick <= b.tick }
+          if a.event == first and b.event == second { a.tick < b.tick }
         }
       }
     :absent(event) => not is_recorded(record, event)

@@ -165,9 +165,20 @@ pub fn Trip.slip(self) -> List<Erratum>? {
     is_exact_slip(slip, @edition.claims(), @now.record.map(entry => entry.event))
   }
 
-  // An empty slip never passes a claim that the times printed beside it belie.
-  claim if result is some([]) {
-    every statement in @edition.claims() { fits_times(statement, @now.record) }
+  // The slip never passes a claim that the clock belies.
+  claim if result is some(slip) {
+    every line in 0..@edition.claims().size {
+      slip.any(erratum => erratum.line == line) or fits_times(@edition.claims()[line], @now.record)
+    }
+  }
+
+  // Nor does it say to read "after" unless the clock agrees.
+  claim if result is some(slip) {
+    every erratum in slip {
+      if erratum.fault == :reversed and @edition.claims()[erratum.line] is :before(first, second) {
+        fits_times(:before(second, first), @now.record)
+      }
+    }
   }
 
   if @now.is_over() { errata(@edition.claims(), @now.order()) } else { none }
