@@ -13,8 +13,7 @@ It's a web page written in Stet, whose pages are experimental. It has been tried
 
 The brief leaves these open. Each says what the game does today.
 
-1. **Is one of two events in the same tick "before" the other?** A tick is a tenth of a minute, and its events are recorded in the order of the table in story.stet. So a tie passes some claims, and for others the slip says "read after". A tie could fail every claim, with a correction of its own.
-2. **Should keys scroll the map?** In a window narrower than the map, the arrow keys steer, so someone with only a keyboard sees the rest of the town only by riding there. The names of the two icon buttons also show only under a mouse.
+1. **Should keys scroll the map?** In a window narrower than the map, the arrow keys steer, so someone with only a keyboard sees the rest of the town only by riding there. The names of the two icon buttons also show only under a mouse.
 
 ## How to play
 
@@ -51,8 +50,8 @@ The proofs reach as far as `Trip`, which is what the page calls for each tick, o
 2. **Blocked townspeople choose the shortest route still open to them.** Nobody knows of a barrier until they come up to it, and once they've turned they keep to the detour, even if the street reopens.
    - *Proved:* Block puts the barrier where the bicycle is, and is refused only in a square or at noon. The barrier stays until she lets go, rides off or hitches a cart, and nobody steps onto it. Someone on their way who finds it within three steps ahead turns onto a route that no open route is shorter than, and waits only if there's none. Otherwise they go on along their route in every tick, at exactly their pace, or at twice that for eight minutes after hearing the bell. Unless they're blocked, they stand still only before they set out, for an event's minutes, or once they've arrived. A cart does the same unless it's being towed, and no person can be towed. A towed cart steps only along a shortest route to the bicycle, or to its errand once the bicycle is beside that. Length is counted in paving stones.
    - *Only tested:* that the stones are evenly spaced, joined as the streets are drawn and all reachable, and that the squares take in just the stones that are drawn inside them.
-3. **The errata slip lists exactly the claims that the recorded order of events contradicts.** "A before B" is an erratum if either never happened.
-   - *Proved:* there's a slip at noon and not before. It has each of the edition's claims that the morning's record contradicts, once, and no other, and the fault that it gives for each is true. An event on the stroke of noon counts. The record is in the order of its times, so an empty slip never passes a claim that those times belie. An edition is saved as made true only if its slip is empty. That last proof relies on Stet's experimental model of a page.
+3. **The errata slip lists exactly the claims that the recorded order of events contradicts.** "A before B" is an erratum if either never happened. Of two events in the same tick, which is six seconds, neither is before the other, and the slip says to read "just as".
+   - *Proved:* there's a slip at noon and not before. It has each of the edition's claims that the morning's record contradicts, once, and no other, and the fault that it gives for each is true. An event on the stroke of noon counts. It goes by the ticks in the record, so it never passes a claim that those belie, or says to read "after" of a tie. An edition is saved as made true only if its slip is empty. That last proof relies on Stet's experimental model of a page.
    - *Only tested:* the wording of the claims and the corrections, that the page prints the slip and the record that it's given, and that an empty slip does get its stamp and is saved under the right edition.
 
 It's also proved that the bell hurries just the people in earshot, that no other order changes the townspeople until the next tick, and that a refused order changes nothing.

@@ -1,64 +1,74 @@
 // What the book claims, and where a morning proves it wrong.
+import ./laws { is_recorded }
+import ./morning { Happening }
 import ./story { Event }
 
-// `before` says that both events happened that morning, and in that order. `absent` says that an
-// event didn't happen that morning at all.
+// `before` says that both events happened that morning, the first in an earlier tick. `absent` says
+// that an event didn't happen that morning at all.
 pub type Claim = before(Event, Event) | absent(Event)
 
-pub type Fault = reversed | missing(Event) | happened(Event)
+pub type Fault = reversed | tied | missing(Event) | happened(Event)
 
 // `line` counts the claims from 0.
 pub data Erratum { key line: Int, fault: Fault }
 
-spec fn is_borne_out(statement: Claim, order: [Event]) -> Bool {
+spec fn is_borne_out(statement: Claim, record: [Happening]) -> Bool {
   match statement {
-    :before(first, second) => any j in 0..order.size {
-      order[j] == second and any i in 0..j { order[i] == first }
+    :before(first, second) => any a in record {
+      any b in record { a.event == first and b.event == second and a.tick < b.tick }
     }
-    :absent(event) => every i in 0..order.size { order[i] != event }
+    :absent(event) => not is_recorded(record, event)
   }
 }
 
 // A correction must not be a new mistake.
-spec fn is_true_of(fault: Fault, statement: Claim, order: [Event]) -> Bool {
+spec fn is_true_of(fault: Fault, statement: Claim, record: [Happening]) -> Bool {
   match (fault, statement) {
-    (:reversed, :before(first, second)) =>
-      first == second or is_borne_out(:before(second, first), order)
+    (:reversed, :before(first, second)) => is_borne_out(:before(second, first), record)
+    (:tied, :before(first, second)) => any a in record {
+      any b in record { a.event == first and b.event == second and a.tick == b.tick }
+    }
     (:missing(event), :before(first, second)) =>
-      (event == first or event == second) and not order.has(event)
-    (:happened(event), :absent(denied)) => event == denied and order.has(event)
+      (event == first or event == second) and not is_recorded(record, event)
+    (:happened(event), :absent(denied)) => event == denied and is_recorded(record, event)
     else => false
   }
 }
 
-pub fn Claim.fault(self, order: [Event]) -> Fault? {
-  claim (result is none) == is_borne_out(self, order)
-  claim if result is some(fault) { is_true_of(fault, self, order) }
+pub fn Claim.fault(self, record: [Happening]) -> Fault? {
+  proved require record.all_distinct(happening => happening.event)
+  claim (result is none) == is_borne_out(self, record)
+  claim if result is some(fault) { is_true_of(fault, self, record) }
 
   match self {
     :before(first, second) => {
-      earliest = order.find(first) else return Fault.missing(first)
-      latest = order.find_last_where(event => event == second) else return Fault.missing(second)
-      if earliest < latest { none } else { Fault.reversed }
+      a = tick_of(first, record) else return Fault.missing(first)
+      b = tick_of(second, record) else return Fault.missing(second)
+      if a < b { none } else if a == b { Fault.tied } else { Fault.reversed }
     }
-    :absent(event) => if order.has(event) { Fault.happened(event) } else { none }
+    :absent(event) => if tick_of(event, record) is none { none } else { Fault.happened(event) }
   }
 }
 
-// The slip lists exactly the claims that the order of events contradicts, once each and in order.
-pub spec fn is_exact_slip(slip: [Erratum], claims: [Claim], order: [Event]) -> Bool {
-  wrong_lines = range_list(0, claims.size).filter(line => not is_borne_out(claims[line], order))
+fn tick_of(event: Event, record: [Happening]) -> Int? {
+  record.first_where(happening => happening.event == event)?.tick
+}
+
+// The slip lists exactly the claims that the record contradicts, once each and in order.
+pub spec fn is_exact_slip(slip: [Erratum], claims: [Claim], record: [Happening]) -> Bool {
+  wrong_lines = range_list(0, claims.size).filter(line => not is_borne_out(claims[line], record))
   slip.map(erratum => erratum.line) == wrong_lines and every erratum in slip {
-    0 <= erratum.line < claims.size and is_true_of(erratum.fault, claims[erratum.line], order)
+    0 <= erratum.line < claims.size and is_true_of(erratum.fault, claims[erratum.line], record)
   }
 }
 
-pub fn errata(claims: [Claim], order: [Event]) -> List<Erratum> {
-  claim is_exact_slip(result, claims, order)
+pub fn errata(claims: [Claim], record: [Happening]) -> List<Erratum> {
+  proved require record.all_distinct(happening => happening.event)
+  claim is_exact_slip(result, claims, record)
 
   var slip = List<Erratum>()
   for line, statement in claims {
-    if statement.fault(order) is some(fault) { slip.push(Erratum { line, fault }) }
+    if statement.fault(record) is some(fault) { slip.push(Erratum { line, fault }) }
   }
 
   slip

@@ -33,11 +33,10 @@ fn clause(event: Event) -> Text { "{subject(event)} was {participle(event)}" }
 
 // What the errata slip says about a claim.
 pub fn correction(statement: Claim, fault: Fault) -> Text {
+  verb = participle(statement.events()[0])
   match fault {
-    :reversed => {
-      verb = participle(statement.events()[0])
-      "For “{verb} before” read “{verb} after”."
-    }
+    :reversed => "For “{verb} before” read “{verb} after”."
+    :tied => "For “{verb} before” read “{verb} just as”."
     :missing(event) => "Delete. The {subject(event)} had not been {participle(event)} by noon."
     :happened(event) => "For “never {participle(event)}” read “duly {participle(event)}”."
   }

@@ -153,17 +153,15 @@ fn Trip.forget_future(edit self) {
 }
 
 pub fn Trip.expected_errata(self) -> List<Erratum> {
-  claim is_exact_slip(result, @edition.claims(), @forecast.record.map(entry => entry.event))
+  claim is_exact_slip(result, @edition.claims(), @forecast.record)
 
-  errata(@edition.claims(), @forecast.order())
+  errata(@edition.claims(), @forecast.record)
 }
 
 // There's no slip until noon, and then it goes by the record and not by the forecast.
 pub fn Trip.slip(self) -> List<Erratum>? {
   claim (result is none) == (@now.tick < noon)
-  claim if result is some(slip) {
-    is_exact_slip(slip, @edition.claims(), @now.record.map(entry => entry.event))
-  }
+  claim if result is some(slip) { is_exact_slip(slip, @edition.claims(), @now.record) }
 
   // The slip never passes a claim that the clock belies.
   claim if result is some(slip) {
@@ -181,7 +179,7 @@ pub fn Trip.slip(self) -> List<Erratum>? {
     }
   }
 
-  if @now.is_over() { errata(@edition.claims(), @now.order()) } else { none }
+  if @now.is_over() { errata(@edition.claims(), @now.record) } else { none }
 }
 
 fn foresee(now: Morning) -> Morning {

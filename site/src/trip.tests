@@ -4,6 +4,7 @@ import ./point { at }
 import ./routes { Stone }
 import ./story { Actor }
 import ./town { Corner, nearest_stone }
+import ./walkthroughs { fork_opened_at }
 
 fn Trip.pass(edit self, ticks: Int) {
   for _ in 0..ticks { @advance() }
@@ -141,14 +142,8 @@ test "wherever she tows a cart, the forecast is what happens if she lets go once
   expect trip.now.record == foretold
 }
 
-// The fork is the Messenger's only way in, and he needs 267 ticks from there to the Cross.
 fn slip_if_the_fork_opens_at(tick: Int) -> (Int?, List<Erratum>?) {
-  var trip = Trip(:notes)
-  trip.obey(:ride_to(Corner.fork.stone())) catch _ { panic("she wouldn't ride") }
-  trip.pass(50)
-  trip.obey(:block) catch _ { panic("she wouldn't block") }
-  trip.pass(tick - 50)
-  trip.obey(:let_go) catch _ { panic("she wouldn't let go") }
+  var trip = fork_opened_at(:notes, tick)
   foretold = trip.expected_errata()
   trip.pass(noon)
   expect trip.slip() == foretold
@@ -160,8 +155,9 @@ test "an event on the stroke of noon counts, and one a tick later doesn't" {
   expect slip_if_the_fork_opens_at(1534) == (none, [Erratum { line: 0, fault: :missing(:ban) }])
 }
 
-test "a Ban that's cried in the same tick as the Charter is signed comes first" {
-  expect slip_if_the_fork_opens_at(225) == (492, [Erratum { line: 0, fault: :reversed }])
+test "a Ban that's cried in the same tick as the Charter is signed ties with it" {
+  expect slip_if_the_fork_opens_at(224) == (491, [Erratum { line: 0, fault: :reversed }])
+  expect slip_if_the_fork_opens_at(225) == (492, [Erratum { line: 0, fault: :tied }])
   expect slip_if_the_fork_opens_at(226) == (493, [])
 }
 
