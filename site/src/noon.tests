@@ -96,6 +96,24 @@ test "the same dead heat fails the Proofs, which name the Ban first" {
   expect tab.texts(css(".errata li")) == slip
 }
 
+test "a claim's times show their seconds when they share a minute" {
+  (tick, ban) = each((224, "9:49:06"), (225, "9:49:12"), (226, "9:49:18"))
+  tab = come_back_to(fork_opened_at(:notes, tick))
+  expect tab.texts(css(".timing")) == ["Charter due 9:49:12", "Ban due {ban}"]
+  skip_to_noon(tab)
+  expect tab.texts(css(".timing")) == ["Charter at 9:49:12", "Ban at {ban}"]
+  expect tab.texts(css(".chronicle time"))
+    == if tick == 224 { [ban, "9:49:12"] } else { ["9:49:12", ban] }
+}
+
+test "the Proofs' other times have no seconds, not even the Charter's beside another claim" {
+  tab = come_back_to(fork_opened_at(:proofs, 225))
+  skip_to_noon(tab)
+  expect tab.texts(css(".timing"))[..4]
+    == ["Ban at 9:49:12", "Charter at 9:49:12", "Charter at 9:49", "Duel at 9:48"]
+  expect tab.texts(css(".chronicle time")) == ["9:48", "9:49:12", "9:49:12", "10:57", "11:07"]
+}
+
 test "the page can be put down and read again, and rewinding takes it back" {
   tab = open_game()
   skip_to_noon(tab)
