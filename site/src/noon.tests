@@ -3,7 +3,9 @@ import ./controls { Command }
 import ./editions { Edition }
 import ./helpers {
   block_the_middle_bridge, caption, click_map, clock, come_back_to, open_game, skip_to_noon,
+  turn_to,
 }
+import ./morning { Happening }
 import ./walkthroughs { fork_opened_at, played, walkthrough }
 
 with test_tabs
@@ -112,6 +114,37 @@ test "the Proofs' other times have no seconds, not even the Charter's beside ano
   expect tab.texts(css(".timing"))[..4]
     == ["Ban at 9:49:12", "Charter at 9:49:12", "Charter at 9:49", "Duel at 9:48"]
   expect tab.texts(css(".chronicle time")) == ["9:48", "9:49:12", "9:49:12", "10:57", "11:07"]
+}
+
+fn printed(happening: Happening, with_seconds: Bool) -> Text {
+  seconds = 9 * 3600 + happening.tick * 6
+  time = "{seconds / 3600}:{(seconds / 60 % 60).zero_pad(2)}"
+  if with_seconds { "{time}:{(seconds % 60).zero_pad(2)}" } else { time }
+}
+
+// These put the Ban at each end of the Duel's minute and of the Charter's, and just outside them.
+test "in any edition, seconds show for just those events that share a minute with their rival" {
+  set_time_limit(120s)
+  edition = each(Edition.all)
+  for tick in [212, 213, 222, 223, 232, 233] {
+    var trip = fork_opened_at(edition, tick)
+    while not trip.now.is_over() { trip.advance() }
+    var beside = List<Text>(), close = List<Happening>()
+    for statement in edition.claims() {
+      pair = statement.events().filter_map(event => trip.now.happening(event))
+      is_close = pair is [a, b] and printed(a, false) == printed(b, false)
+      if is_close { close.extend(pair) }
+      beside.append(pair.map(it => "{it.event.title} at {printed(it, is_close)}"))
+    }
+
+    tab = come_back_to(trip)
+    turn_to(tab, edition)
+    expect tab.texts(css(".timing.happened")) == beside
+    tab.click("Read it")
+    expect tab.texts(css(".chronicle time"))
+      == trip.now.record.map(it => printed(it, close.has(it)))
+    tab.close()
+  }
 }
 
 test "the page can be put down and read again, and rewinding takes it back" {
