@@ -26,7 +26,7 @@ The brief leaves these open. Each says what the game does today.
 | Rewind (Z) | Goes back ten minutes. You can also drag the timeline, or go a minute at a time with the comma and the period. Until you set the clock going, you can come forward again. |
 | Pause (P), Faster (F) | Any order sets the clock going again, at the usual speed. Once every event has happened, it races to noon. |
 
-The times beside the claims, and the timeline under them, show what will happen if you do nothing more but let go of any cart, as soon as you and it have stopped.
+The times beside the claims, and the timeline under them, show what will happen if you do nothing more but let go of any cart, as soon as you and it have stopped. When a claim's two events share a minute, their times show seconds, beside that claim and under "What happened".
 
 When the noon page opens, Enter and Space do nothing until you've tabbed to a button. Escape closes it.
 

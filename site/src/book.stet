@@ -1,7 +1,7 @@
 // What the book claims, and where a morning proves it wrong.
 import ./laws { is_recorded }
 import ./morning { Happening }
-import ./story { Event }
+import ./story { Event, ticks_per_minute }
 
 // `before` says that both events happened that morning, the first in an earlier tick. `absent` says
 // that an event didn't happen that morning at all.
@@ -48,6 +48,14 @@ pub fn Claim.fault(self, record: [Happening]) -> Fault? {
     }
     :absent(event) => if tick_of(event, record) is none { none } else { Fault.happened(event) }
   }
+}
+
+// Whether its two events share a minute, so that it takes their seconds to tell who won.
+pub fn Claim.is_close(self, record: [Happening]) -> Bool {
+  self is :before(first, second)
+    and tick_of(first, record) is some(a)
+    and tick_of(second, record) is some(b)
+    and a / ticks_per_minute == b / ticks_per_minute
 }
 
 fn tick_of(event: Event, record: [Happening]) -> Int? {

@@ -4,7 +4,7 @@ import ./art/figures { emblem }
 import ./book { Claim }
 import ./play
 import ./prose { marginal_note, opening, relief, sentence }
-import ./story { Event, clock_time }
+import ./story { Event, clock_time, exact_time }
 
 pub view Chapter() {
   live edition = play.trip.edition
@@ -26,21 +26,26 @@ pub view Chapter() {
 }
 
 view ClaimLine(statement: Claim, is_wrong: Bool) {
+  live is_close = statement.is_close(play.trip.forecast.record)
+
   <li class.wrong={is_wrong}>
     <span class="mark" role="img" aria-label={if is_wrong { "Off course" } else { "On course" }}>
       <Icon name={if is_wrong { icons.x } else { icons.check }}/>
     </span>
     <p class="sentence">{sentence(statement)}</p>
     <p class="times">
-      for event in statement.events() { <Timing event={event}/> }
+      for event in statement.events() { <Timing event={event} is_close={@is_close}/> }
     </p>
   </li>
 }
 
-view Timing(event: Event) {
+view Timing(event: Event, is_close: Bool) {
   live has_happened = play.now.happening(event) is not none
   live when = match play.trip.forecast.happening(event) {
-    some(happening) => "{if @has_happened { "at" } else { "due" }} {clock_time(happening.tick)}"
+    some(happening) => {
+      time = if is_close { exact_time(happening.tick) } else { clock_time(happening.tick) }
+      "{if @has_happened { "at" } else { "due" }} {time}"
+    }
     none => "not by noon"
   }
 

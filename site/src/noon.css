@@ -13,8 +13,8 @@ h3 { margin-bottom: 10px; font-size: 18px; font-variant: small-caps; font-weight
 .written li, .chronicle li, .errata li { margin: 0 }
 .written .wrong { color: var(--red-ink); text-decoration: line-through 1px }
 
-.chronicle { display: grid; gap: 7px; padding: 0; list-style: none }
-.chronicle li { display: grid; grid-template-columns: 2.6em 16px 1fr; gap: 8px }
+.chronicle { display: grid; grid-template-columns: minmax(2.6em, auto) 16px 1fr; gap: 7px 8px; padding: 0; list-style: none }
+.chronicle li { display: grid; grid-column: 1 / -1; grid-template-columns: subgrid }
 .chronicle time { font-weight: bold; font-variant-numeric: lining-nums; text-align: right }
 .chronicle :global(svg) { width: 16px; height: 16px; margin-top: 2px }
 .chronicle small { display: block; color: var(--faded-ink); font-size: 13.5px; font-style: italic }

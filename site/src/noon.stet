@@ -8,7 +8,7 @@ import ./editions { Edition }
 import ./morning { Happening, Morning }
 import ./play
 import ./prose { correction, sentence }
-import ./story { clock_time }
+import ./story { clock_time, exact_time }
 
 pub view NoonPage(slip: List<Erratum>) {
   live edition = play.trip.edition
@@ -30,7 +30,7 @@ pub view NoonPage(slip: List<Erratum>) {
       </section>
       <section>
         <h3>"What happened"</h3>
-        <Chronicle morning={play.now}/>
+        <Chronicle edition={@edition} morning={play.now}/>
       </section>
     </div>
     <footer>
@@ -69,11 +69,16 @@ view Slip(edition: Edition, slip: List<Erratum>) {
   </aside>
 }
 
-view Chronicle(morning: Morning) {
+view Chronicle(edition: Edition, morning: Morning) {
+  live close = edition.claims()
+    .filter(statement => statement.is_close(morning.record))
+    .flat_map(statement => statement.events())
   live unhappened = morning.events.filter(event => morning.happening(event) is none)
 
   <ol class="chronicle">
-    for i, happening in morning.record { <Entry happening={happening} position={i}/> }
+    for i, happening in morning.record {
+      <Entry happening={happening} position={i} is_close={@close.has(happening.event)}/>
+    }
   </ol>
   if not @unhappened.is_empty() {
     <p class="unhappened">
@@ -82,9 +87,11 @@ view Chronicle(morning: Morning) {
   }
 }
 
-view Entry(happening: Happening, position: Int) {
+view Entry(happening: Happening, position: Int, is_close: Bool) {
   <li style.animation-delay="{position * 110}ms">
-    <time>{clock_time(happening.tick)}</time>
+    <time>
+      {if is_close { exact_time(happening.tick) } else { clock_time(happening.tick) }}
+    </time>
     <Icon name={emblem(happening.event)}/>
     <span>
       <span class="report">{report(happening.event)}</span>

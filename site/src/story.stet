@@ -60,4 +60,10 @@ pub fn clock_time(tick: Int) -> Text {
   "{minutes / 60}:{(minutes % 60).zero_pad(2)}"
 }
 
+// The same with its seconds, such as "10:05:54".
+pub fn exact_time(tick: Int) -> Text {
+  "{clock_time(tick)}:{(tick % ticks_per_minute * 60 / ticks_per_minute).zero_pad(2)}"
+}
+
 expect [0, 659, noon].map(clock_time) == ["9:00", "10:05", "12:00"]
+expect [1, 659, noon].map(exact_time) == ["9:00:06", "10:05:54", "12:00:00"]
