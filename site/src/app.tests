@@ -1,5 +1,5 @@
 import test_tabs { css, wait }
-import ./helpers { caption, clock, open_game, skip_to_noon, wait_until, where_is }
+import ./helpers { caption, clock, is_in_view, open_game, skip_to_noon, wait_until, where_is }
 import ./point { at }
 
 with test_tabs
@@ -54,6 +54,17 @@ test "the page fits a phone, where the map scrolls to keep the bicycle in view" 
   rider = tab.bounding_box(css(".rider"))
   expect where_is(tab, ".rider").x > 850.0 and 0.0 < rider.x < 390.0 - rider.width
   expect not tab.overflows_horizontally(css("html"))
+}
+
+const needed_for_play = "#town, .caption-row > *, .controls button, .clock"
+
+test "the map, the caption, the buttons and the clock are all in view in a small window" {
+  tab = open_game()
+  (width, height) = each((1024, 640), (800, 600))
+  tab.resize(width, height)
+  tab.click("Revised Edition")
+  expect tab.count(css(".controls button")) == 6
+  expect is_in_view(tab, needed_for_play, width, height)
 }
 
 test "in any window, each dialog opens with its heading and its main button in view" {
