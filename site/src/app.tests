@@ -1,6 +1,10 @@
 import test_tabs { css, wait }
-import ./helpers { caption, clock, is_in_view, open_game, skip_to_noon, wait_until, where_is }
+import ./helpers {
+  caption, clock, come_back_to, is_in_view, open_game, skip_to_noon, tick_every_edition, wait_until,
+  where_is,
+}
 import ./point { at }
+import ./walkthroughs { played }
 
 with test_tabs
 
@@ -65,6 +69,20 @@ test "the map, the caption, the buttons and the clock are all in view in a small
   tab.click("Revised Edition")
   expect tab.count(css(".controls button")) == 6
   expect is_in_view(tab, needed_for_play, width, height)
+}
+
+// The book opens out at 1070 pixels. Ticks widen the masthead, and noon adds to the caption.
+test "all that's needed for play is in view together, in any window of 800 by 600 or more" {
+  set_time_limit(120s)
+  tab = come_back_to(played(each(:notes, :revised), [], until: each(330, 1800)))
+  tick_every_edition(tab)
+  for width in [800, 900, 1024, 1069, 1070, 1150, 1280, 1600, 1920, 3440] {
+    for height in [600, 640, 700, 768, 900, 1440] {
+      tab.resize(width, height)
+      expect is_in_view(tab, needed_for_play, width, height)
+      expect not tab.overflows_horizontally(css("#window, html"))
+    }
+  }
 }
 
 test "in any window, each dialog opens with its heading and its main button in view" {
