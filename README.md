@@ -30,6 +30,8 @@ The times beside the claims, and the timeline under them, show what will happen 
 
 When the noon page opens, Enter and Space do nothing until you've tabbed to a button. Escape closes it.
 
+In any window of at least 800 by 600, the whole map, the caption, the buttons and the clock are in view together.
+
 ## What the browser keeps
 
 It remembers which editions you've made true, whether the sound is off, and a morning for each edition.

@@ -1,7 +1,8 @@
 /* The page is a book lying open on a desk, with the map on its left leaf and the text on its right. */
 .desk {
   /* The map is as large as the window's height and width both allow. */
-  --map-width: min(max((100dvh - 172px) * 1000 / 620, 620px), max(100vw - 450px, 620px), 1400px);
+  --width-for-height: max((100dvh - 172px) * 1000 / 620, 620px);
+  --map-width: min(var(--width-for-height), max(100vw - 450px, 620px), 1400px);
   display: grid;
   place-content: center;
   gap: 6px;
@@ -41,6 +42,7 @@
   .desk { grid-template-columns: minmax(0, 1fr); place-content: start stretch }
   .spread { grid-template-columns: minmax(0, 1fr); border-radius: 0 }
   .map-leaf, .text-leaf { contain: none; padding: 8px; background: none }
+  .map-leaf { grid-template-columns: minmax(0, var(--width-for-height)); justify-content: center }
   .text-leaf { overflow: visible; padding-inline: 14px }
   .caption-row { font-size: 15.5px }
 }
