@@ -1,5 +1,7 @@
 import test_tabs { css, open_tab, wait }
-import ./helpers { block_the_middle_bridge, clock, open_edition, open_game, skip_to_noon, ticked }
+import ./helpers {
+  block_the_middle_bridge, clock, is_in_view, open_edition, open_game, skip_to_noon, ticked,
+}
 
 with test_tabs
 
@@ -52,6 +54,12 @@ test "on a small phone, the instructions open at their beginning" {
   tab.click("How to play")
   wait(1s)
   expect tab.bounding_box(css(".help h2")).y >= 0.0
+}
+
+test "all five editions' tabs are in view on a phone" {
+  tab = open_game()
+  tab.resize(390, 800)
+  expect tab.count(css("nav button")) == 5 and is_in_view(tab, "nav button", 390, 800)
 }
 
 test "the pencil mark goes once she blocks the street" {
