@@ -1,6 +1,7 @@
 import test_tabs { css, open_tab, wait }
 import ./helpers {
-  block_the_middle_bridge, clock, is_in_view, open_edition, open_game, skip_to_noon, ticked,
+  block_the_middle_bridge, clock, is_in_view, open_edition, open_game, skip_to_noon,
+  tick_every_edition, ticked,
 }
 
 with test_tabs
@@ -60,6 +61,17 @@ test "all five editions' tabs are in view on a phone" {
   tab = open_game()
   tab.resize(390, 800)
   expect tab.count(css("nav button")) == 5 and is_in_view(tab, "nav button", 390, 800)
+}
+
+test "at any width, ticked or not, all of the masthead is in view and no tab is cut short" {
+  set_time_limit(120s)
+  tab = open_game()
+  if each(true, false) { tick_every_edition(tab) }
+  for width in [320, 360, 390, 430, 480, 540, 600, 601, 700, 800, 1069, 1070, 1280] {
+    tab.resize(width, 800)
+    expect is_in_view(tab, "header h1, header button", width, 800)
+    expect not tab.overflows_horizontally(css("html, header, nav, nav button"))
+  }
 }
 
 test "the pencil mark goes once she blocks the street" {
