@@ -30,7 +30,7 @@ The times beside the claims, and the timeline under them, show what will happen 
 
 When the noon page opens, Enter and Space do nothing until you've tabbed to a button. Escape closes it.
 
-In any window of at least 800 by 600, the whole map, the caption, the buttons and the clock are in view together.
+In any window of at least 800 by 600, the whole map, the caption, the buttons and the clock are in view together. All five editions' tabs are in view on a phone too.
 
 ## What the browser keeps
 

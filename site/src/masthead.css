@@ -22,5 +22,10 @@ nav button[aria-current="page"] { background: var(--paper); color: var(--ink) }
 @media (max-width: 1069px) {
   header { flex-wrap: wrap; padding-inline: 8px; column-gap: 0 }
   h1 { font-size: 20px }
-  nav { order: 1; width: 100%; overflow-x: auto }
+  nav { order: 1; flex-wrap: wrap; width: 100% }
+}
+
+/* On a phone a tab's name takes two lines, so that the five fit in a row. */
+@media (max-width: 600px) {
+  nav button { flex: 1 1 min-content; gap: 2px; padding: 3px 4px; font-size: 14px; line-height: 1.1; white-space: normal }
 }
