@@ -60,6 +60,22 @@ test "the page fits a phone, where the map scrolls to keep the bicycle in view" 
   expect not tab.overflows_horizontally(css("html"))
 }
 
+test "on a phone, Shift and the right arrow bring the Bakery into view, and leave the clock alone" {
+  tab = open_game()
+  tab.resize(390, 800)
+  tab.click("Revised Edition")
+  bakery = css(".place-name", text: "Bakery")
+  expect tab.bounding_box(bakery).x > 390.0
+  for _ in 0..5 { tab.press("shift+right") }
+  wait(2s)
+  expect clock(tab) == "9:00" and tab.is_visible("Play")
+  box = tab.bounding_box(bakery)
+  expect 0.0 < box.x < 390.0 - box.width
+
+  tab.click("How to play")
+  expect tab.has_text(css(".help"), "Shift with the left or right arrow scrolls it")
+}
+
 const needed_for_play = "#town, .caption-row > *, .controls button, .clock"
 
 test "the map, the caption, the buttons and the clock are all in view in a small window" {
