@@ -76,6 +76,32 @@ test "on a phone, Shift and the right arrow bring the Bakery into view, and leav
   expect tab.has_text(css(".help"), "Shift with the left or right arrow scrolls it")
 }
 
+// The map is 620 pixels wide, and has 8 on each side.
+test "wherever the map doesn't fit, a held Shift and arrow reach either edge without riding" {
+  set_time_limit(120s)
+  tab = open_game()
+  tab.resize(each(320, 390, 630), 800)
+  (frame, rider) = (tab.bounding_box(css("#window")), where_is(tab, ".rider"))
+  tab.key_down("shift")
+  for arrow in ["right", "left"] {
+    tab.key_down(arrow)
+    for _ in 0..6 { tab.key_repeat(arrow) }
+    tab.key_up(arrow)
+    wait(1s)
+    expect clock(tab) == "9:00" and tab.is_visible("Play") and where_is(tab, ".rider") == rider
+    map = tab.bounding_box(css("#town"))
+    expect map.x == if arrow == "left" { frame.x } else { frame.x + frame.width - map.width }
+  }
+}
+
+test "an arrow still rides without Shift, and with it where the map fits" {
+  tab = open_game()
+  (width, key) = each((390, "right"), (636, "shift+right"), (1280, "shift+right"))
+  tab.resize(width, 800)
+  tab.press(key)
+  expect tab.is_visible("Pause")
+}
+
 const needed_for_play = "#town, .caption-row > *, .controls button, .clock"
 
 test "the map, the caption, the buttons and the clock are all in view in a small window" {
