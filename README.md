@@ -9,12 +9,6 @@ It's a web page written in Stet, whose pages are experimental. It has been tried
     stet test           # runs the tests, some of them in Chromium
     stet release        # writes the site to site/dist
 
-## Questions for the owner
-
-The brief leaves these open. Each says what the game does today.
-
-1. **Should keys scroll the map?** In a window narrower than the map, the arrow keys steer, so someone with only a keyboard sees the rest of the town only by riding there. The names of the two icon buttons also show only under a mouse.
-
 ## How to play
 
 | To | Do this |
@@ -30,7 +24,7 @@ The times beside the claims, and the timeline under them, show what will happen 
 
 When the noon page opens, Enter and Space do nothing until you've tabbed to a button. Escape closes it.
 
-In any window of at least 800 by 600, the whole map, the caption, the buttons and the clock are in view together. All five editions' tabs are in view on a phone too.
+In any window of at least 800 by 600, the whole map, the caption, the buttons and the clock are in view together. All five editions' tabs are in view on a phone too. Where the map is wider than the window, Shift with the left or right arrow scrolls it, and doesn't ride or start the clock. Where it fits, those keys ride as they do without Shift.
 
 ## What the browser keeps
 

@@ -6,7 +6,7 @@ import ./masthead { Masthead }
 import ./noon { NoonPage }
 import ./play
 import ./sound
-import ./stage { Stage }
+import ./stage { Stage, scroll_map }
 import ./steering { direction_of }
 import ./trip { Trip }
 
@@ -24,6 +24,10 @@ fn press(key: KeyEvent) {
   name = key.key.lower_ascii()
   if direction_of(name) is not none {
     key.prevent_default()
+    if key.shift and name is "arrowleft" | "arrowright" and scroll_map(name == "arrowleft") {
+      return
+    }
+
     if not key.repeat { play.hold_key(name) }
   } else if @listener.press(key, commands) is some(command) {
     if command.repeats() or not key.repeat { controls.run(command) }

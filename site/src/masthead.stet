@@ -63,7 +63,7 @@ view Help(on.close) {
     <ul>
       <li>
         <b>"Ride"</b>
-        " by clicking a street, or with the arrow keys or W, A, S and D. Click someone to follow them."
+        " by clicking a street, or with the arrow keys or W, A, S and D. Click someone to follow them. If the map is wider than the window, Shift with the left or right arrow scrolls it."
       </li>
       <li>
         <b>"Block"</b>

@@ -1,4 +1,5 @@
 // The map, with everything that moves on it.
+import browser
 import icons { Icon }
 import ./art/figures { Figure, Historian, color, emblem }
 import ./art/plate { Plate }
@@ -14,7 +15,20 @@ import ./town { height, points, width }
 const phone_map_width = 620.0
 const band_width = 100.0
 
+// How many pixels a key scrolls it by.
+const scroll_step = 60.0
+
 const fanfare_ticks = 4 * ticks_per_minute
+
+// Scrolls the map a step to the left or right. Returns false if all of it is in view already.
+pub fn scroll_map(is_leftward: Bool) -> Bool {
+  frame = document.get_element_by_id("window") else panic("the map is always drawn")
+  if frame.scroll_width <= frame.client_width { return false }
+
+  // A smooth scroll would start over at each repeat of the key.
+  frame.scroll_by(left: if is_leftward { -scroll_step } else { scroll_step }, behavior: :instant)
+  true
+}
 
 pub view Stage() {
   live band = (points[play.now.bicycle.stone].x / band_width).round()
