@@ -1,4 +1,4 @@
-import test_tabs { css, open_tab, wait }
+import test_tabs { css, open_tab, role, wait }
 import ./helpers {
   block_the_middle_bridge, clock, is_in_view, open_edition, open_game, skip_to_noon,
   tick_every_edition, ticked,
@@ -71,6 +71,17 @@ test "at any width, ticked or not, all of the masthead is in view and no tab is 
     tab.resize(width, 800)
     expect is_in_view(tab, "header h1, header button", width, 800)
     expect not tab.overflows_horizontally(css("html, header, nav, nav button"))
+  }
+}
+
+test "each icon button shows its name when she tabs to it, and under the mouse" {
+  tab = open_game()
+  uses_keys = each(true, false)
+  tab.focus("Revised Edition")
+  for name in ["Sound", "How to play"] {
+    if uses_keys { tab.press("tab") } else { tab.hover(css("[aria-label='{name}']")) }
+    wait(1s)
+    expect tab.texts(role(:tooltip)) == [name]
   }
 }
 
