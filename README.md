@@ -67,11 +67,10 @@ It's all in site/src, with each file's tests and styles beside it.
 | The page's state | play, progress, sound |
 | The views | app, masthead, stage, controls, chapter, timeline, noon, and art/ |
 
-The page uses Stet's look, icons, dialogs and shortcuts. It leaves these parts:
+The page uses Stet's look, icons, dialogs, shortcuts and tooltips. It leaves these parts:
 
 - **Tabs** take the arrow keys, which would change the edition when you meant to steer.
 - **Zoomable** takes the arrow keys too. On a phone the map scrolls.
 - **Toasts** go by the real clock, and the caption has to pause and rewind with the morning.
 - **Undo** goes a step at a time, and the timeline jumps to any minute.
 - **Data table** sorts and filters, and the noon page's lists mean something only in their own order.
-- **Tooltips** would serve just the two icon buttons, which have a `title`.

@@ -2,6 +2,7 @@
 import icons { Icon }
 import widgets/dialog
 import widgets/shortcuts
+import widgets/tooltips
 import ./sound
 import ./controls { commands }
 import ./editions { Edition }
@@ -19,7 +20,7 @@ pub view Masthead() {
     <div class="tools">
       <button
         aria-label="Sound"
-        title="Sound"
+        data-tip="Sound"
         aria-pressed={not sound.is_muted}
         on.click={sound.toggle_mute()}
       >
@@ -27,7 +28,7 @@ pub view Masthead() {
       </button>
       <button
         aria-label="How to play"
-        title="How to play"
+        data-tip="How to play"
         on.click={
           play.stop()
           @shows_help = true
@@ -37,6 +38,7 @@ pub view Masthead() {
       </button>
     </div>
   </header>
+  <tooltips.Tooltips/>
   if @shows_help { <Help on.close={@shows_help = false}/> }
 }
 
