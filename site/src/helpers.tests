@@ -72,7 +72,10 @@ pub fn skip_to_noon(tab: BrowserTab) {
 // Whether every match is wholly inside a window of this size, without scrolling.
 pub fn is_in_view(tab: BrowserTab, selector: Str, width: Int, height: Int) -> Bool {
   tab.bounding_boxes(css(selector)).all(box => {
-    0.0 <= box.x and box.x + box.width <= F64(width) and 0.0 <= box.y and box.y + box.height <= F64(height)
+    0.0 <= box.x
+      and box.x + box.width <= F64(width)
+      and 0.0 <= box.y
+      and box.y + box.height <= F64(height)
   })
 }
 

@@ -246,19 +246,6 @@ test "towing the Statue mends one claim of the Proofs, and the slip lists only t
     == ["Page 38, line 2. For “signed before” read “signed after”."]
 }
 
-test "the First Draft's note is enough to make it true" {
-  tab = open_game()
-  tab.click("First Draft")
-  tab.click("Follow the Bishop")
-  for _ in 0..5 {
-    wait(6s)
-    tab.click("Ring")
-  }
-
-  skip_to_noon(tab)
-  expect tab.count(css(".stamp")) == 1
-}
-
 test "the last edition's slip corrects each kind of claim in its own words" {
   tab = open_game()
   tab.click("Revised Edition")

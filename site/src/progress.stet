@@ -9,6 +9,16 @@ import ./trip { Trip }
 data Progress { vindicated: List<Text> = [] }
 Progress is Json
 
+// A win ticks the edition that was won, and no other.
+fn Progress.add(edit self, trip: Trip) {
+  proved require trip.slip() == some([])
+  claim every edition: Edition {
+    @vindicated.has(edition.name) == (edition == trip.edition or old @vindicated.has(edition.name))
+  }
+
+  if not @vindicated.has(trip.edition.name) { @vindicated.push(trip.edition.name) }
+}
+
 live saved = storage.slot("progress", Progress {})
 
 // Each morning has a slot to itself, so that one that's damaged can't spoil another.
@@ -26,8 +36,7 @@ pub fn is_vindicated(edition: Edition) -> Bool { @saved.value.vindicated.has(edi
 pub fn vindicate(trip: Trip) {
   proved require trip.slip() == some([])
 
-  edition = trip.edition
-  @saved.change(it => if not it.vindicated.has(edition.name) { it.vindicated.push(edition.name) })
+  @saved.change(it => it.add(trip))
 }
 
 // Saves the trip as its edition's morning, and that edition as the one last open.

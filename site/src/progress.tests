@@ -3,10 +3,11 @@ import test_tabs { BrowserTab, css, wait }
 import ./controls { Command }
 import ./editions { Edition }
 import ./helpers {
-  block_the_middle_bridge, clock, open_edition, open_game, skip_to_noon, ticked, turn_to,
-  wait_until,
+  block_the_middle_bridge, clock, come_back_to, open_edition, open_game, skip_to_noon, ticked,
+  turn_to, wait_until,
 }
 import ./morning { Morning }
+import ./walkthroughs { played, walkthrough }
 
 with test_tabs
 
@@ -214,6 +215,45 @@ test "a won morning is passed over by a visit, unless she has gone back into it,
   tab.click("Ride it again")
   tab.reload()
   expect open_edition(tab) == ["Field Notes"] and ticked(tab) == ["Field Notes"]
+}
+
+test "the First Draft's note is enough to make it true, which ticks it alone" {
+  tab = open_game()
+  turn_to(tab, :draft)
+  tab.click("Follow the Bishop")
+  for time in ["9:09", "9:18", "9:27", "9:36", "9:45"] {
+    wait_until(tab, time)
+    tab.click("Ring")
+  }
+
+  skip_to_noon(tab)
+  expect tab.count(css(".stamp")) == 1 and tab.count(css(".errata li")) == 0
+  tab.press("escape")
+  expect ticked(tab) == ["First Draft"]
+  tab.reload()
+  expect ticked(tab) == ["First Draft"]
+}
+
+test "noon ticks the edition that's played if it's won, and changes no other tick" {
+  set_time_limit(120s)
+  edition = each(Edition.all)
+  (is_won, is_another_ticked) = each((true, false), (true, true), (false, true))
+  another = edition.next() else Edition.notes
+  tab = come_back_to(played(edition, if is_won { walkthrough(edition) } else { [] }, until: 1799))
+  if is_another_ticked {
+    tab.store(:local, "progress", `{"vindicated":["` + another.name + `"]}`)
+  }
+
+  tab.click("Play")
+  wait(1s)
+  tab.click("Back to the map")
+
+  expected = Edition.all
+    .filter(it => (is_won and it == edition) or (is_another_ticked and it == another))
+    .map(it => Text(it.title))
+  expect ticked(tab) == expected
+  tab.reload()
+  expect clocks(tab).has("12:00") and ticked(tab) == expected
 }
 
 test "a morning that's only on course isn't ticked by coming back to it" {
