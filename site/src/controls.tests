@@ -1,11 +1,12 @@
 import test_tabs { BrowserTab, css, wait }
 import ./commentary { excuse }
 import ./helpers {
-  block_the_middle_bridge, caption, click_map, clock, open_game, wait_until, where_is,
+  block_the_middle_bridge, caption, click_map, clock, come_back_to, open_game, wait_until, where_is,
 }
 import ./morning { Morning, Refusal }
 import ./point { at }
-import ./town { points }
+import ./town { Corner, points }
+import ./trip { Trip }
 
 with test_tabs
 
@@ -149,4 +150,25 @@ test "whichever order is refused while she steers, it says why and she rides on 
   tab = ride_east("refused", [key])
   expect where_is(tab, ".rider") == undisturbed
   expect caption(tab) == excuse(refusal)
+}
+
+// She holds the Cannon back near the mill all morning, so that it's always wanted and within reach.
+test "at any hour before noon, the page passes on Ring, Tow and Block, by button and by key" {
+  set_time_limit(120s)
+  (tick, uses_keys) = (each(100, 700, 1210, 1799), each(false, true))
+  var trip = Trip(:first)
+  trip.obey(:ride_to(Corner.mill.stone()))
+  while trip.now.cart_in_reach() != :cannon { trip.advance() }
+  trip.obey(:tow)
+  while trip.now.tick < tick { trip.advance() }
+  trip.obey(:let_go)
+
+  tab = come_back_to(trip)
+  for (label, key, drawn) in [
+    ("Ring", "r", ".peal"), ("Tow", "t", ".rope"), ("Block", "b", ".barrier"),
+  ] {
+    expect tab.count(css(drawn)) == 0
+    if uses_keys { tab.press(key) } else { tab.click(label) }
+    expect tab.count(css(drawn)) == 1
+  }
 }

@@ -2,10 +2,10 @@
 // the story and the map, so that they don't share a mistake with the code that they judge.
 import ./bicycle { Bicycle }
 import ./book { Claim }
-import ./morning { Happening, Morning, Order, earshot }
+import ./morning { Happening, Morning, Order, earshot, reach }
 import ./routes { Stone }
-import ./story { Event, noon }
-import ./town { points }
+import ./story { Event, noon, ticks_per_minute }
+import ./town { is_square, points }
 import ./walker {
   Walker, attends_rightly, hurries_rightly, is_free, steps_fairly, trails_rightly, walks_rightly,
 }
@@ -15,6 +15,7 @@ pub spec fn advances_rightly(before: Morning, after: Morning) -> Bool {
   if before.tick == noon { return after == before }
 
   after.tick == before.tick + 1
+    and after.rang_at == before.rang_at
     and barrier_of(after.bicycle) == barrier_of(before.bicycle)
     and (after.bicycle.stance == before.bicycle.stance or after.bicycle.stance == :riding)
     and after.walkers.size == before.walkers.size
@@ -55,17 +56,35 @@ pub spec fn moves_rightly(
   walks_rightly(before, after, tick, barrier_of(bicycle))
 }
 
+// Just when an order is refused. Short of noon, the hour has nothing to do with it.
+pub spec fn is_refused(morning: Morning, order: Order) -> Bool {
+  morning.tick == noon or match order {
+    :block => is_square(morning.bicycle.stone)
+    :ring => morning.rang_at is some(then) and morning.tick - then < 2 * ticks_per_minute
+    :tow => every walker in morning.walkers { not can_be_hitched(walker, morning.bicycle.stone) }
+    :ride_to(_) | :follow(_) | :let_go => false
+  }
+}
+
+// It's a cart that's still wanted somewhere, and is within reach.
+pub spec fn can_be_hitched(walker: Walker, bicycle: Stone) -> Bool {
+  walker.actor.is_cart and not walker.errands.is_empty() and is_within(reach, walker.stone, bicycle)
+}
+
 // What an order does. Only the bell touches the townspeople, and no order moves the clock.
 pub spec fn obeys_rightly(before: Morning, after: Morning, order: Order) -> Bool {
   (was, now) = (before.bicycle, after.bicycle)
   after.tick == before.tick
     and after.record == before.record
+    and after.rang_at == (if order == :ring { some(before.tick) } else { before.rang_at })
     and now.stone == was.stone
     and (order == :ring or after.walkers == before.walkers)
     and match order {
       :block => now.stance == :blocking
       :let_go => now.stance == :riding
-      :tow => now.stance is :towing(_)
+      :tow => any walker in before.walkers {
+        now.stance == :towing(walker.actor) and can_be_hitched(walker, was.stone)
+      }
       :ring => now == was and rings_rightly(before, after)
       :ride_to(_) => rides_off(was, now)
       :follow(actor) => if before.walkers.any(walker => walker.actor == actor) {
@@ -84,7 +103,7 @@ spec fn rides_off(before: Bicycle, after: Bicycle) -> Bool {
 pub spec fn rings_rightly(before: Morning, after: Morning) -> Bool {
   after.walkers.size == before.walkers.size and every i in 0..after.walkers.size {
     walker = before.walkers[i]
-    if is_in_earshot(walker.stone, before.bicycle.stone) and not walker.actor.is_cart {
+    if is_within(earshot, walker.stone, before.bicycle.stone) and not walker.actor.is_cart {
       hurries_rightly(walker, after.walkers[i], before.tick)
     } else {
       after.walkers[i] == walker
@@ -92,8 +111,8 @@ pub spec fn rings_rightly(before: Morning, after: Morning) -> Bool {
   }
 }
 
-spec fn is_in_earshot(stone: Stone, bell: Stone) -> Bool {
-  stone < points.size and bell < points.size and points[stone].distance(points[bell]) <= earshot
+spec fn is_within(range: F64, stone: Stone, bicycle: Stone) -> Bool {
+  stone < points.size and bicycle < points.size and points[stone].distance(points[bicycle]) <= range
 }
 
 pub spec fn barrier_of(bicycle: Bicycle) -> Stone? {

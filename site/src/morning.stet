@@ -1,8 +1,9 @@
 // The whole town at one moment, and how it gets to the next.
 import ./bicycle { Bicycle }
 import ./laws {
-  advances_rightly, has_errands_left, has_gathered, is_cast, is_chronicle, is_due, is_recorded,
-  may_attend, moves_rightly, nobody_jumps, obeys_rightly, records_honestly, rings_rightly,
+  advances_rightly, can_be_hitched, has_errands_left, has_gathered, is_cast, is_chronicle, is_due,
+  is_recorded, is_refused, may_attend, moves_rightly, nobody_jumps, obeys_rightly, records_honestly,
+  rings_rightly,
 }
 import ./routes { Stone }
 import ./story { Actor, Event, is_in_table_order, noon, ticks_per_minute }
@@ -11,7 +12,7 @@ import ./walker { Walker, attends_rightly }
 
 // How far the bell carries, and how near a cart has to be to hitch it, in the map's units.
 pub const earshot = 80.0
-const reach = 48.0
+pub const reach = 48.0
 
 const bell_rest = 2 * ticks_per_minute
 
@@ -42,7 +43,7 @@ pub type Morning {
 
 // Nine o'clock, with just the actors that these events need.
 pub fn Morning.new(wanted: [Event]) -> Morning {
-  claim result.tick == 0 and result.record.is_empty()
+  claim result.tick == 0 and result.record.is_empty() and result.rang_at is none
   claim every event: Event { result.events.has(event) == wanted.has(event) }
   claim every walker in result.walkers { walker.stone == walker.actor.home.stone() }
 
@@ -106,12 +107,21 @@ pub fn Morning.can_ring(self) -> Bool { @rang_at is not some(tick) or @tick >= t
 
 // The nearest cart within reach that's still wanted somewhere.
 pub fn Morning.cart_in_reach(self) -> Actor? {
-  claim if result is some(cart) { cart.is_cart }
+  claim match result {
+    some(cart) => any walker in @walkers {
+      walker.actor == cart and can_be_hitched(walker, @bicycle.stone)
+    }
+    none => every walker in @walkers { not can_be_hitched(walker, @bicycle.stone) }
+  }
 
   here = points[@bicycle.stone]
-  carts = @walkers.filter(walker => walker.actor.is_cart and not walker.errands.is_empty())
-  nearest = try carts.min_by(cart => points[cart.stone].distance(here))
-  if points[nearest.stone].distance(here) <= reach { nearest.actor } else { none }
+  carts = @walkers.filter(walker => {
+    walker.actor.is_cart
+      and not walker.errands.is_empty()
+      and points[walker.stone].distance(here) <= reach
+  })
+
+  carts.min_by(cart => points[cart.stone].distance(here))?.actor
 }
 
 // Whether a cart is hitched, and neither it nor the bicycle is going anywhere.
@@ -122,9 +132,7 @@ pub fn Morning.is_holding_cart(self) -> Bool {
 
 pub fn Morning.obey(edit self, order: Order) {
   claim if fails { identical(self, old self) } else { obeys_rightly(old self, self, order) }
-  claim if old @tick == noon { fails }
-  claim if old @tick < noon and order is :ride_to(_) | :follow(_) | :let_go { succeeds }
-  claim if old @tick < noon and order == :block { fails == is_square(old @bicycle.stone) }
+  claim fails == is_refused(old self, order)
 
   if @is_over() { fail Refusal.too_late }
   match order {

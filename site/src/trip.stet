@@ -3,11 +3,12 @@ import ./book { Erratum, errata, is_exact_slip }
 import ./diary { Diary, Given, blank_diary }
 import ./editions { Edition }
 import ./laws {
-  advances_rightly, fits_times, is_past_of, nobody_jumps, obeys_rightly, records_honestly,
+  advances_rightly, fits_times, is_past_of, is_refused, nobody_jumps, obeys_rightly,
+  records_honestly,
 }
 import ./morning { Morning, Order }
 import ./story { Event, noon, ticks_per_minute }
-import ./town { is_square, points }
+import ./town { points }
 
 pub type Trip {
   pub readonly edition: Edition,
@@ -48,6 +49,7 @@ spec fn standing(diary: Diary) -> [Given] {
 
 pub fn Trip.new(edition: Edition) -> Trip {
   claim result.edition == edition and result.now.tick == 0 and result.now.record.is_empty()
+  claim result.now.rang_at is none
   claim every walker in result.now.walkers { walker.stone == walker.actor.home.stone() }
 
   now = Morning(edition.events())
@@ -77,9 +79,7 @@ pub fn Trip.obey(edit self, order: Order) {
     @diary.orders == standing(old @diary) + [Given { tick: @now.tick, order }]
   }
 
-  claim if old @now.tick == noon { fails }
-  claim if old @now.tick < noon and order is :ride_to(_) | :follow(_) | :let_go { succeeds }
-  claim if old @now.tick < noon and order == :block { fails == is_square(old @now.bicycle.stone) }
+  claim fails == is_refused(old @now, order)
 
   was_only_riding = @now.bicycle.stance == :riding
   @carry_out(order)

@@ -2,7 +2,7 @@ import json
 import ./meddling { Meddling, order_for }
 import ./point { at }
 import ./routes { Stone }
-import ./story { Actor }
+import ./story { Actor, clock_time }
 import ./town { Corner, nearest_stone }
 import ./walkthroughs { fork_opened_at }
 
@@ -74,6 +74,46 @@ test "while she stands with a cart, the marks are those that letting go would gi
   trip.obey(:let_go)
   trip.pass(noon)
   expect trip.slip() == [Erratum { line: 1, fault: :reversed }] and trip.slip() == foretold
+}
+
+test "one ring at 11:01 brings the Wedding forward from 11:10 to 11:05" {
+  var trip = Trip(:draft)
+  trip.obey(:follow(:bishop))
+  trip.pass(1210)
+  expect trip.forecast.happening(:wedding).map(it => clock_time(it.tick)) == "11:10"
+  trip.obey(:ring)
+  trip.pass(noon)
+  expect trip.now.happening(:wedding).map(it => clock_time(it.tick)) == "11:05"
+}
+
+test "the Cannon, hitched at 11:05, comes loose at the Battery at 11:11 in place of 11:29" {
+  var trip = Trip(:first)
+  trip.obey(:follow(:cannon))
+  trip.pass(1250)
+  salute = trip.forecast.happening(:salute) else panic("it's due before noon")
+  expect salute.arrivals[1].actor == :cannon and clock_time(salute.arrivals[1].tick) == "11:29"
+
+  trip.obey(:tow)
+  trip.obey(:ride_to(Corner.battery.stone()))
+  expect trip.now.bicycle.cart() == :cannon
+  while trip.now.bicycle.cart() == :cannon and not trip.now.is_over() { trip.advance() }
+  expect clock_time(trip.now.tick) == "11:11"
+  expect trip.now.walker(:cannon)?.stone == Corner.battery.stone()
+}
+
+test "at any hour, a cart that's hitched follows her, and comes loose at its errand" {
+  cart = each(Actor.statue, :cake, :cannon)
+  var trip = Trip(:revised)
+  trip.obey(:follow(cart))
+  trip.pass(each(100, 500, 900, 1250))
+  goal = trip.now.walker(cart)?.goal() else panic("every cart is in the cast")
+  stones = trip.now.walker(cart)?.route.size else panic("every cart is in the cast")
+  trip.obey(:tow)
+  trip.obey(:ride_to(goal))
+
+  // A stone takes two and a half ticks. She starts up to four behind, and the rope draws at five.
+  trip.pass(((stones + 4 + 5) * 5).ceil_div(2))
+  expect trip.now.walker(cart)?.stone == goal and trip.now.bicycle.cart() is none
 }
 
 test "there's no slip before noon" {
