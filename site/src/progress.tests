@@ -4,9 +4,11 @@ import ./controls { Command }
 import ./editions { Edition }
 import ./helpers {
   block_the_middle_bridge, clock, come_back_to, open_edition, open_game, skip_to_noon, ticked,
-  turn_to, wait_until,
+  turn_to, wait_until, where_is,
 }
 import ./morning { Morning }
+import ./town { Corner, points }
+import ./trip { Trip }
 import ./walkthroughs { played, walkthrough }
 
 with test_tabs
@@ -159,6 +161,30 @@ test "a reload while the clock runs loses less than a minute, and no order" {
   left_at = clock(tab)
   tab.reload()
   expect clock(tab) == left_at and tab.count(css(".barrier")) == 1
+}
+
+// A held key gives an order in every tick. She hauls the Cannon to and fro, far from its errand.
+fn busiest_morning() -> Trip {
+  var trip = Trip(:revised)
+  while trip.now.tick < 1795 {
+    corner = if trip.now.tick / 100 % 2 == 0 { Corner.mill } else { Corner.gate }
+    trip.obey(:ride_to(corner.stone())) catch _ { panic("she wouldn't ride") }
+    if trip.now.bicycle.cart() is none and trip.now.cart_in_reach() == :cannon {
+      trip.obey(:tow) catch _ { panic("she wouldn't tow") }
+    }
+
+    trip.advance()
+  }
+
+  trip
+}
+
+test "a morning with an order in every tick comes back, with its cart hitched" {
+  set_time_limit(120s)
+  trip = busiest_morning()
+  tab = come_back_to(trip)
+  expect clock(tab) == "11:59" and tab.count(css(".rope")) == 1
+  expect where_is(tab, ".rider").distance(points[trip.now.bicycle.stone]) < 0.1
 }
 
 test "riding it again discards that edition's morning, and no other" {
