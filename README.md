@@ -15,8 +15,8 @@ It's a web page written in Stet, whose pages are experimental. It has been tried
 |-|-|
 | Ride | Click a street, or hold the arrow keys or W, A, S and D. Click someone, or their name on the timeline, to follow them. |
 | Block (B) | Closes the street until you leave. A square is too wide to block. Blocking lets go of any cart, and towing opens the street. |
-| Ring (R) | Doubles the pace of people nearby for eight minutes, and rouses those who haven't set out. Carts ignore it. |
-| Tow (T) | Hitches a cart that's beside you. It follows you anywhere, and comes loose where it's wanted. |
+| Ring (R) | Doubles the pace of people nearby for eight minutes, and rouses those who haven't set out. Carts ignore it. It can be rung again after two minutes. |
+| Tow (T) | Hitches a cart that's beside you and is still wanted. It follows you anywhere, and comes loose where it's wanted. |
 | Rewind (Z) | Goes back ten minutes. You can also drag the timeline, or go a minute at a time with the comma and the period. Until you set the clock going, you can come forward again. |
 | Pause (P), Faster (F) | Any order sets the clock going again, at the usual speed. Once every event has happened, it races to noon. |
 
@@ -24,7 +24,7 @@ The times beside the claims, and the timeline under them, show what will happen 
 
 When the noon page opens, Enter and Space do nothing until you've tabbed to a button. Escape closes it.
 
-In any window of at least 800 by 600, the whole map, the caption, the buttons and the clock are in view together. All five editions' tabs are in view on a phone too. Where the map is wider than the window, Shift with the left or right arrow scrolls it, and doesn't ride or start the clock. Where it fits, those keys ride as they do without Shift.
+In any window of at least 800 by 600, the whole map, the caption, the buttons and the clock are in view together. All five editions' tabs are in view on a phone too. Where the map is wider than the window, Shift with the left or right arrow scrolls it, and doesn't ride or start the clock. Where it fits, those keys ride as they do without Shift. The two icon buttons show their names under the mouse and on keyboard focus.
 
 ## What the browser keeps
 
@@ -47,12 +47,14 @@ The proofs reach as far as `Trip`, which is what the page calls for each tick, o
    - *Proved:* Block puts the barrier where the bicycle is, and is refused only in a square or at noon. The barrier stays until she lets go, rides off or hitches a cart, and nobody steps onto it. Someone on their way who finds it within three steps ahead turns onto a route that no open route is shorter than, and waits only if there's none. Otherwise they go on along their route in every tick, at exactly their pace, or at twice that for eight minutes after hearing the bell. Unless they're blocked, they stand still only before they set out, for an event's minutes, or once they've arrived. A cart does the same unless it's being towed, and no person can be towed. A towed cart steps only along a shortest route to the bicycle, or to its errand once the bicycle is beside that. Length is counted in paving stones.
    - *Only tested:* that the stones are evenly spaced, joined as the streets are drawn and all reachable, and that the squares take in just the stones that are drawn inside them.
 3. **The errata slip lists exactly the claims that the recorded order of events contradicts.** "A before B" is an erratum if either never happened. Of two events in the same tick, which is six seconds, neither is before the other, and the slip says to read "just as".
-   - *Proved:* there's a slip at noon and not before. It has each of the edition's claims that the morning's record contradicts, once, and no other, and the fault that it gives for each is true. An event on the stroke of noon counts. It goes by the ticks in the record, so it never passes a claim that those belie, or says to read "after" of a tie. An edition is saved as made true only if its slip is empty. That last proof relies on Stet's experimental model of a page.
-   - *Only tested:* the wording of the claims and the corrections, that the page prints the slip and the record that it's given, and that an empty slip does get its stamp and is saved under the right edition.
+   - *Proved:* there's a slip at noon and not before. It has each of the edition's claims that the morning's record contradicts, once, and no other, and the fault that it gives for each is true. An event on the stroke of noon counts. It goes by the ticks in the record, so it never passes a claim that those belie, or says to read "after" of a tie. The function that ticks an edition is given only a morning whose slip is empty, and adds that edition's tick without changing another's. That last proof relies on Stet's experimental model of a page.
+   - *Only tested:* the wording of the claims and the corrections, which times show seconds, that the page prints the slip and the record that it's given, that an empty slip does get its stamp and its tick, and that nothing else ticks or unticks an edition.
 
-It's also proved that the bell hurries just the people in earshot, that no other order changes the townspeople until the next tick, and that a refused order changes nothing.
+It's also proved that the bell hurries just the people in earshot, that no other order changes the townspeople until the next tick, and that a refused order changes nothing. Before noon, Ring is refused only within two minutes of the last ring, and Tow only when no cart that's still wanted is within reach. Otherwise Tow hitches such a cart. That a rewind goes back to the right last ring, and that the buttons and keys pass these orders on, is only tested.
 
-The rest is only tested: how far and how often the bell rings, which cart is hitched, that it keeps up and where it comes loose, riding and steering, the clock's speed, the forecast, saved progress and what the page shows. Generated games, with rewinds, are compared with a replay of their orders. Each edition has a test that it's wrong if left alone, and a walkthrough that makes it true. Of the sounds, only the bicycle's bell has a test that it's played. None of the three rules is left to a check at run time.
+A morning is kept as a diary of its orders, and comes back by being lived again. It's proved that each order that's obeyed goes in the diary with its tick, that the page then calls the function that saves it, and that an order leaves the diary only when she goes on from before it. The three rules' proofs cover a morning that comes back as they do any other, and that it has the diary that was read is checked on every call. That it's the very morning that she left is only tested, by comparing generated games with and without leaving. So is the rest of "What the browser keeps".
+
+The rest is only tested: how far the bell carries and a cart can be reached, that the nearest cart is the one hitched, that it keeps up and where it comes loose, riding and steering, the clock's speed, the forecast, and what the page shows and where. Generated games, with rewinds, are compared with a replay of their orders. Each edition has a test that it's wrong if left alone, and a walkthrough that makes it true. Of the sounds, only the bicycle's bell has a test that it's played. None of the three rules is left to a check at run time.
 
 ## The code
 
