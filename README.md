@@ -1,6 +1,6 @@
 # As Written in Chapter Three
 
-A historian has cycled back to Nether Tarrying on the 3rd of June, 1687, and found that her book is wrong. It's too late to change the book, so you change the morning. At noon the page prints what happened beside what she wrote, with an errata slip. There are five editions of the chapter to make true, and a morning takes two minutes.
+A historian has cycled back to Nether Tarrying on the 3rd of June, 1687, and found that her book is wrong. It's too late to change the book, so you change the morning. At noon the page prints what happened beside what she wrote, with an errata slip. There are five editions of the chapter to make true, and then sixty reprints. A morning takes two minutes.
 
 It's a web page written in Stet, whose pages are experimental. It has been tried only in Chromium.
 
@@ -24,15 +24,34 @@ The times beside the claims, and the timeline under them, show what will happen 
 
 When the noon page opens, Enter and Space do nothing until you've tabbed to a button. Escape closes it.
 
-In any window of at least 800 by 600, the whole map, the caption, the buttons and the clock are in view together. All five editions' tabs are in view on a phone too. Where the map is wider than the window, Shift with the left or right arrow scrolls it, and doesn't ride or start the clock. Where it fits, those keys ride as they do without Shift. The two icon buttons show their names under the mouse and on keyboard focus.
+In any window of at least 800 by 600, the six tabs, the whole map, the caption, the buttons, the clock and the counts under it are in view together. The counts are of meddles and of claims on course. All six tabs are in view on a phone too. Where the map is wider than the window, a line under it says that it can be swiped, and Shift with the left or right arrow scrolls it, and doesn't ride or start the clock. Where it fits, those keys ride as they do without Shift. The two icon buttons show their names under the mouse and on keyboard focus.
+
+Everyone on the map is named, in company too, and no name covers another, there or on the timeline. In the Revised Edition and the reprints, while any claim is off course, the marginal note is about one that is.
+
+### Meddles and par
+
+- A meddle is a Block, Ring or Tow that's obeyed. Riding, following, letting go and refused orders are free. The count is of the morning as it now stands, so rewinding takes meddles back and coming forward restores them.
+- The editions' pars are 1, 1, 2, 2 and 3. The reprints' are 2, 3, 4 and 5, fifteen of each, in that order.
+- Your best is the fewest meddles with which you've reached noon with an empty slip. It never gets worse, and at or under par it earns a star beside the tick.
+
+### Reprints
+
+The sixth tab lists them, and opening it pauses the morning. A reprint has the Revised Edition's town, cast and nine events, and three to six claims of its own, which are the same for everyone. Left alone, each has at least two errata, and no two get the same set of claims wrong. They follow the Revised Edition in order, and all that this page says of an edition goes for a reprint too.
+
+### Show me
+
+Every edition has a par morning, which empties the slip by ordinary orders with exactly par meddles. Fewer may be possible. In a reprint's, each "before" holds by at least a minute, and leaving out any one meddle leaves an erratum. Block, Ring and Tow are each used in at least fifteen reprints, and at least fifteen have a meddle after 10:30.
+
+"Show me", on any noon page of yours, plays the par morning from 9:00 as a demonstration, and the caption tells each meddle. You can pause, hasten and rewind it, but give no orders. It earns nothing, and changes nothing that's kept. "Back to my morning" returns you to your noon, and so does a reload, even if you had won.
 
 ## What the browser keeps
 
-It remembers which editions you've made true, whether the sound is off, and a morning for each edition.
+It remembers which editions you've made true, your best in each, whether the sound is off, and a morning for each edition.
 
 - A morning comes back paused and just as you left it, after a reload or a look at another edition. If you had rewound it, you can still come forward. A reload while the clock runs may lose up to a minute, but never an order.
 - One that reached noon comes back at noon, with "Read it". Only "Ride it again" discards a morning, and only that edition's.
 - A visit opens at the edition last open. If that morning was left at noon with an empty slip, it opens at the first edition that isn't ticked, or at the last if they all are.
+- A tick from before there were pars has no best until you win again.
 - A kept morning that can't be read starts at 9:00, and costs nothing else. If the browser won't save, the page says so, and the mornings last until it's closed or reloaded.
 - If two tabs play the same edition, the morning that's kept is the one that was played last.
 
