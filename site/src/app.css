@@ -1,7 +1,7 @@
 /* The page is a book lying open on a desk, with the map on its left leaf and the text on its right. */
 .desk {
   /* The map is as large as the window's height and width both allow. */
-  --width-for-height: max((100dvh - 172px) * 1000 / 620, 620px);
+  --width-for-height: max((100dvh - 182px) * 1000 / 620, 620px);
   --map-width: min(var(--width-for-height), max(100vw - 450px, 620px), 1400px);
   display: grid;
   place-content: center;
@@ -21,7 +21,7 @@
   background: var(--paper);
 }
 
-.map-leaf { display: grid; grid-template-columns: minmax(0, 1fr); align-content: center; padding: 12px 16px 10px 12px; background: linear-gradient(to left, rgb(90 60 20 / 0.22), transparent 16px) }
+.map-leaf { display: grid; grid-template-columns: minmax(0, 1fr); align-content: center; padding: 10px 16px 4px 12px; background: linear-gradient(to left, rgb(90 60 20 / 0.22), transparent 16px) }
 .caption-row { display: flex; justify-content: center; align-items: center; gap: 10px; height: 36px; font-size: 17px }
 .caption-row button { font-size: inherit }
 .caption { margin: 0; font-style: italic; line-height: 1.05; text-align: center }

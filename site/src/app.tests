@@ -102,14 +102,15 @@ test "an arrow still rides without Shift, and with it where the map fits" {
   expect tab.is_visible("Pause")
 }
 
-const needed_for_play = "#town, .caption-row > *, .controls button, .clock"
+const needed_for_play = "#town, .caption-row > *, .controls button, .clock, .tally > *, nav button"
 
-test "the map, the caption, the buttons and the clock are all in view in a small window" {
+test "the map, the caption, the buttons, the clock and the counts are all in view in a small window" {
   tab = open_game()
   (width, height) = each((1024, 640), (800, 600))
   tab.resize(width, height)
   tab.click("Revised Edition")
   expect tab.count(css(".controls button")) == 6
+  expect tab.texts(css(".tally > *")) == ["0 meddles, par 3", "1 of 6 claims on course"]
   expect is_in_view(tab, needed_for_play, width, height)
 }
 

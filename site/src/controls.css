@@ -1,7 +1,10 @@
-.controls { display: grid; grid-template-columns: 1fr auto 1fr; align-items: center; gap: 12px; container-type: inline-size }
+.controls { display: grid; grid-template-columns: 1fr auto 1fr; align-items: center; gap: 2px 12px; container-type: inline-size }
 .group { display: flex; gap: 6px }
 .of-time { justify-content: end }
 .clock { min-width: 2.6em; font-size: 30px; line-height: 1; text-align: center; font-variant-numeric: lining-nums tabular-nums }
+.tally { display: flex; grid-column: 1 / -1; justify-content: center; gap: 14px; margin: 0; font-size: 14px; line-height: 16px; font-variant-numeric: lining-nums; white-space: nowrap }
+.course { color: var(--red-ink) }
+.course.all { color: var(--green-ink) }
 
 button { gap: 6px; min-height: 40px; padding-inline: 10px; border: 1px solid var(--ink); background: #fffdf5; color: var(--ink); font-size: 16px }
 button:hover { background: #fdf0c2 }

@@ -2,6 +2,7 @@
 import icons { Icon }
 import widgets/shortcuts
 import ./play
+import ./prose { score }
 import ./story { clock_time }
 
 pub table Command | keys: shortcuts.Keys | purpose: Str {
@@ -78,7 +79,21 @@ pub view Controls() {
         is_inviting={play.is_running and play.is_on_course}
       />
     </div>
+    <Tally/>
   </div>
+}
+
+// In a small window the claims are out of sight, and this is all that she sees of them.
+view Tally() {
+  live claims = play.trip.edition.claims().size
+  live on_course = @claims - play.trip.expected_errata().size
+
+  <p class="tally">
+    <span class="meddles">{score(play.trip.meddles(), play.trip.edition.par())}</span>
+    <span class="course" class.all={@on_course == @claims}>
+      "{@on_course} of {@claims.with_noun("claim", "claims")} on course"
+    </span>
+  </p>
 }
 
 view Control(

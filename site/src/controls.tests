@@ -1,12 +1,15 @@
 import test_tabs { BrowserTab, css, wait }
 import ./commentary { excuse }
 import ./helpers {
-  block_the_middle_bridge, caption, click_map, clock, come_back_to, open_game, wait_until, where_is,
+  block_the_middle_bridge, caption, click_map, clock, come_back_to, course, meddles, open_game,
+  skip_to_noon, turn_to, wait_until, where_is,
 }
+import ./editions { Edition }
 import ./morning { Morning, Refusal }
 import ./point { at }
 import ./town { Corner, points }
 import ./trip { Trip }
+import ./walkthroughs { ridden }
 
 with test_tabs
 
@@ -171,4 +174,60 @@ test "at any hour before noon, the page passes on Ring, Tow and Block, by button
     if uses_keys { tab.press(key) } else { tab.click(label) }
     expect tab.count(css(drawn)) == 1
   }
+}
+
+test "each edition opens with no meddles, its par, and the claims that are on course" {
+  tab = open_game()
+  expect Edition.all.map(edition => {
+    turn_to(tab, edition)
+    "{meddles(tab)}; {course(tab)}"
+  })
+    == [
+      "0 meddles, par 1; 0 of 1 claim on course",
+      "0 meddles, par 1; 1 of 2 claims on course",
+      "0 meddles, par 2; 1 of 3 claims on course",
+      "0 meddles, par 2; 0 of 4 claims on course",
+      "0 meddles, par 3; 1 of 6 claims on course",
+    ]
+}
+
+test "riding, letting go and refused orders are free, and the count shows at noon too" {
+  tab = open_game()
+  tab.click("Ring")
+  click_map(tab, 385.0, 328.0)
+  wait_until(tab, "9:01")
+  tab.click("Ring")
+  wait_until(tab, "9:02")
+  tab.click("Tow")
+  expect meddles(tab) == "1 meddle, par 1"
+  wait_until(tab, "9:03")
+  tab.click("Block")
+  expect meddles(tab) == "2 meddles, par 1" and course(tab) == "1 of 1 claim on course"
+  wait_until(tab, "9:20")
+  tab.click("Block")
+  skip_to_noon(tab)
+  expect tab.texts(css(".noon .meddles")) == ["2 meddles, par 1"] and tab.count(css(".stamp")) == 1
+}
+
+test "rewinding takes back meddles, and coming forward restores them" {
+  set_time_limit(120s)
+  tab = come_back_to(
+    ridden(
+      :draft,
+      [(0, :follow(:bishop)), (90, :ring), (180, :ring), (270, :ring), (360, :ring), (450, :ring)],
+      until: 500,
+    )
+  )
+  expect clock(tab) == "9:50" and meddles(tab) == "5 meddles, par 1"
+  tab.click("Rewind")
+  expect clock(tab) == "9:40" and meddles(tab) == "4 meddles, par 1"
+  for _ in 0..13 { tab.press(",") }
+  expect clock(tab) == "9:27" and meddles(tab) == "2 meddles, par 1"
+  tab.reload()
+  expect clock(tab) == "9:27" and meddles(tab) == "2 meddles, par 1"
+  for _ in 0..23 { tab.press(".") }
+  expect clock(tab) == "9:50" and meddles(tab) == "5 meddles, par 1"
+  for _ in 0..2 { tab.click("Rewind") }
+  skip_to_noon(tab)
+  expect meddles(tab) == "3 meddles, par 1"
 }

@@ -10,6 +10,14 @@ pub table Edition | title: Str        | page: Int {
   revised         | "Revised Edition" | 44
 }
 
+pub fn Edition.par(self) -> Int {
+  match self {
+    :notes | :draft => 1
+    :proofs | :first => 2
+    :revised => 3
+  }
+}
+
 pub fn Edition.events(self) -> List<Event> {
   match self {
     :notes => [:ban, :charter]

@@ -24,6 +24,9 @@ pub fn come_back_to(trip: Trip) -> BrowserTab {
 
 pub fn clock(tab: BrowserTab) -> Text { tab.texts(css(".clock"))[0] }
 
+pub fn meddles(tab: BrowserTab) -> Text { tab.texts(css(".tally .meddles"))[0] }
+pub fn course(tab: BrowserTab) -> Text { tab.texts(css(".tally .course"))[0] }
+
 pub fn open_edition(tab: BrowserTab) -> List<Text> { tab.texts(css("nav [aria-current=page]")) }
 pub fn ticked(tab: BrowserTab) -> List<Text> { tab.texts(css("nav button:has(.done)")) }
 

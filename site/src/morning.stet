@@ -20,6 +20,9 @@ const bell_rest = 2 * ticks_per_minute
 pub type Order = ride_to(Stone) | follow(Actor) | block | ring | tow | let_go
 pub type Refusal = too_wide | still_ringing | no_cart | too_late
 
+// These are the orders that count against par.
+pub fn Order.is_meddle(self) -> Bool { self is :block | :ring | :tow }
+
 // An event that has happened, with when each of those it needed had got there.
 pub data Happening { key event: Event, tick: Int, arrivals: List<Arrival> }
 pub data Arrival { actor: Actor, tick: Int }

@@ -7,7 +7,7 @@ import ./commentary { report }
 import ./editions { Edition }
 import ./morning { Happening, Morning }
 import ./play
-import ./prose { correction, sentence }
+import ./prose { correction, score, sentence }
 import ./story { clock_time, exact_time }
 
 pub view NoonPage(slip: List<Erratum>) {
@@ -18,6 +18,7 @@ pub view NoonPage(slip: List<Erratum>) {
     <h2 tabindex="-1" autofocus on.keydown={if event.key == " " { event.prevent_default() }}>
       "Noon, the 3rd of June, 1687"
     </h2>
+    <p class="score"><span class="meddles">{score(play.trip.meddles(), @edition.par())}</span></p>
     <div class="facing">
       <section>
         <h3>"What she wrote"</h3>

@@ -42,6 +42,8 @@ pub fn correction(statement: Claim, fault: Fault) -> Text {
   }
 }
 
+pub fn score(meddles: Int, par: Int) -> Text { "{meddles.with_noun("meddle", "meddles")}, par {par}" }
+
 // The later editions have so many claims that there's no room for an opening paragraph.
 pub table opening(edition: Edition) -> Str? {
   :notes => "Every child knows that Nether Tarrying won its freedom one morning in June, a few minutes ahead of the Duke’s orders to the contrary. The sources admit of no doubt."

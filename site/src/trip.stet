@@ -47,9 +47,13 @@ spec fn standing(diary: Diary) -> [Given] {
   diary.orders.filter(given => given.tick < minute * ticks_per_minute)
 }
 
+spec fn meddles_in(orders: [Given]) -> Int {
+  orders.count(given => given.order is :block | :ring | :tow)
+}
+
 pub fn Trip.new(edition: Edition) -> Trip {
   claim result.edition == edition and result.now.tick == 0 and result.now.record.is_empty()
-  claim result.now.rang_at is none
+  claim result.now.rang_at is none and result.meddles() == 0
   claim every walker in result.now.walkers { walker.stone == walker.actor.home.stone() }
 
   now = Morning(edition.events())
@@ -80,6 +84,8 @@ pub fn Trip.obey(edit self, order: Order) {
   }
 
   claim fails == is_refused(old @now, order)
+  claim @meddles()
+    == old @meddles() + if succeeds and order is :block | :ring | :tow { 1 } else { 0 }
 
   was_only_riding = @now.bicycle.stance == :riding
   @carry_out(order)
@@ -98,6 +104,7 @@ pub fn Trip.advance(edit self) {
   claim advances_rightly(old @now, @now)
   claim @diary.orders
     == if old @now.tick == noon { old @diary.orders } else { standing(old @diary) }
+  claim @meddles() == old @meddles()
 
   if @now.is_over() { return }
   was_holding_cart = @now.is_holding_cart()
@@ -150,6 +157,15 @@ fn Trip.forget_future(edit self) {
   if @diary.rewound_to is not none { @diary.orders.retain(given => given.tick < tick) }
   @diary.until = tick
   @diary.rewound_to = none
+}
+
+// The meddles in the morning as it now stands, which leaves out any that she has rewound.
+pub fn Trip.meddles(self) -> Int {
+  claim result == meddles_in(standing(@diary))
+
+  @diary.orders.count(given => {
+    given.order.is_meddle() and (@diary.rewound_to is none or given.tick < @now.tick)
+  })
 }
 
 pub fn Trip.expected_errata(self) -> List<Erratum> {

@@ -244,6 +244,7 @@ test "however she goes back and forth, it's as if she had given only the orders 
     }
 
     expect trip.now == relive(orders, tick)
+    expect trip.meddles() == orders.count(((_, order)) => order is :block | :ring | :tow)
 
     // Even while she tows, the forecast agrees with what has already happened.
     expect trip.forecast.record.filter(happening => happening.tick <= tick) == trip.now.record
@@ -279,6 +280,7 @@ test "a trip that's resumed after every step is the same as one that she never l
     expect returned.now == stayed.now and returned.minutes == stayed.minutes
     expect (returned.departure else returned.now) == (stayed.departure else stayed.now)
     expect returned.forecast.record == stayed.forecast.record
+    expect returned.meddles() == stayed.meddles()
   }
 
   stayed.pass(noon)

@@ -1,8 +1,9 @@
 // A way to make each edition true, and other mornings that several tests play.
 import ./editions { Edition }
 import ./morning { Order }
+import ./point { at }
 import ./story { Actor, noon }
-import ./town { Corner }
+import ./town { Corner, nearest_stone }
 import ./trip { Trip }
 
 // What a player sets out to do, as the walkthroughs below put it.
@@ -79,5 +80,19 @@ pub fn fork_opened_at(edition: Edition, tick: Int) -> Trip {
   trip.obey(:block) catch _ { panic("she wouldn't block") }
   pass(edit trip, tick - 48)
   trip.obey(:let_go) catch _ { panic("she wouldn't let go") }
+  trip
+}
+
+pub fn ride_to(x: F64, y: F64) -> Order { :ride_to(nearest_stone(at(x, y))) }
+
+// She gives each order at its tick, whether or not it's refused.
+pub fn ridden(edition: Edition, orders: [(Int, Order)], until: Int = noon) -> Trip {
+  var trip = Trip(edition)
+  for (tick, order) in orders {
+    pass(edit trip, tick - trip.now.tick)
+    _ = trip.obey(order) catch _ {}
+  }
+
+  pass(edit trip, until - trip.now.tick)
   trip
 }
