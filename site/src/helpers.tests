@@ -2,8 +2,10 @@
 import json
 import test_tabs { BrowserTab, css, open_tab, wait }
 import ./editions { Edition }
+import ./morning { Order }
 import ./point { Point, at }
 import ./trip { Trip }
+import ./walkthroughs { ridden }
 
 // The sound is off, since a test that makes any has to run in Chromium.
 pub fn open_game(browser: Str = "tab") -> BrowserTab {
@@ -16,10 +18,22 @@ pub fn open_game(browser: Str = "tab") -> BrowserTab {
 // Opens the game at a morning that was played without the page.
 pub fn come_back_to(trip: Trip) -> BrowserTab {
   tab = open_game()
+  reload_at(tab, trip)
+  tab
+}
+
+pub fn reload_at(tab: BrowserTab, trip: Trip) {
   tab.store(:local, "morning/{trip.edition.name}", json.encode(trip.diary))
   tab.store(:local, "edition", json.encode(trip.edition.name))
   tab.reload()
-  tab
+}
+
+// Lives the last tick of a morning on the page, which opens the noon page.
+pub fn finish(tab: BrowserTab, edition: Edition, orders: [(Int, Order)]) {
+  reload_at(tab, ridden(edition, orders, until: 1799))
+  tab.press("p")
+  wait(1s)
+  expect clock(tab) == "12:00"
 }
 
 pub fn clock(tab: BrowserTab) -> Text { tab.texts(css(".clock"))[0] }
@@ -29,6 +43,7 @@ pub fn course(tab: BrowserTab) -> Text { tab.texts(css(".tally .course"))[0] }
 
 pub fn open_edition(tab: BrowserTab) -> List<Text> { tab.texts(css("nav [aria-current=page]")) }
 pub fn ticked(tab: BrowserTab) -> List<Text> { tab.texts(css("nav button:has(.done)")) }
+pub fn starred(tab: BrowserTab) -> List<Text> { tab.texts(css("nav button:has(.star)")) }
 
 // A tab's name changes once it's ticked, but its text doesn't.
 pub fn turn_to(tab: BrowserTab, edition: Edition) {
@@ -84,4 +99,5 @@ pub fn is_in_view(tab: BrowserTab, selector: Str, width: Int, height: Int) -> Bo
 
 pub fn tick_every_edition(tab: BrowserTab) {
   tab.store(:local, "progress", `{"vindicated":["notes","draft","proofs","first","revised"]}`)
+  tab.store(:local, "bests", `{"meddles":{"notes":1,"draft":1,"proofs":2,"first":2,"revised":3}}`)
 }

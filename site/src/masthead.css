@@ -6,7 +6,6 @@ nav { display: flex; gap: 3px }
 nav button { flex: none; gap: 4px; min-height: 30px; padding: 0 11px; border: 0; border-radius: 5px 5px 0 0; background: #5d221b; color: #f0dfbd; font-size: 15px }
 nav button:hover { background: #7c2f25 }
 nav button[aria-current="page"] { background: var(--paper); color: var(--ink) }
-.done { display: flex }
 
 .tools { display: flex }
 .tools button { min-height: 32px; padding: 0 8px; border: 0; background: none; box-shadow: none; color: var(--paper) }
@@ -25,7 +24,7 @@ nav button[aria-current="page"] { background: var(--paper); color: var(--ink) }
   nav { order: 1; flex-wrap: wrap; width: 100% }
 }
 
-/* On a phone a tab's name takes two lines, so that the five fit in a row. */
+/* On a phone a tab's name takes two lines, so that they all fit in a row. */
 @media (max-width: 600px) {
-  nav button { flex: 1 1 min-content; gap: 2px; padding: 3px 4px; font-size: 14px; line-height: 1.1; white-space: normal }
+  nav button { flex: 1 1 min-content; flex-wrap: wrap; gap: 0 2px; padding: 3px 4px; font-size: 14px; line-height: 1.1; white-space: normal }
 }

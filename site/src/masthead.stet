@@ -6,8 +6,8 @@ import widgets/tooltips
 import ./sound
 import ./controls { commands }
 import ./editions { Edition }
+import ./honors { Honors }
 import ./play
-import ./progress { is_vindicated }
 
 pub view Masthead() {
   var shows_help = false
@@ -50,9 +50,7 @@ view Bookmark(edition: Edition) {
     on.click={if not @is_open { play.open(edition) }}
   >
     {edition.title}
-    if is_vindicated(edition) {
-      <span class="done" role="img" aria-label="made true"><Icon name={icons.check}/></span>
-    }
+    <Honors edition={edition}/>
   </button>
 }
 

@@ -5,6 +5,7 @@ import ./art/figures { emblem }
 import ./book { Erratum }
 import ./commentary { report }
 import ./editions { Edition }
+import ./honors { Best, Honors }
 import ./morning { Happening, Morning }
 import ./play
 import ./prose { correction, score, sentence }
@@ -18,7 +19,11 @@ pub view NoonPage(slip: List<Erratum>) {
     <h2 tabindex="-1" autofocus on.keydown={if event.key == " " { event.prevent_default() }}>
       "Noon, the 3rd of June, 1687"
     </h2>
-    <p class="score"><span class="meddles">{score(play.trip.meddles(), @edition.par())}</span></p>
+    <p class="score">
+      <span>{@edition.title}<Honors edition={@edition}/></span>
+      <span class="meddles">{score(play.trip.meddles(), @edition.par())}</span>
+      <Best edition={@edition}/>
+    </p>
     <div class="facing">
       <section>
         <h3>"What she wrote"</h3>

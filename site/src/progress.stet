@@ -19,7 +19,30 @@ fn Progress.add(edit self, trip: Trip) {
   if not @vindicated.has(trip.edition.name) { @vindicated.push(trip.edition.name) }
 }
 
+// The fewest meddles with which she has won each edition, by its name.
+type Bests { meddles: Map<Text, Int> = Map() }
+  // A best is never lost, and never gets worse.
+  claim every method {
+    every name, was in old @meddles { @meddles.get(name) is some(now) and now <= was }
+  }
+Bests is Json
+
+fn Bests.add(edit self, trip: Trip) {
+  proved require trip.slip() == some([])
+  spec was = (old @meddles).get(trip.edition.name)
+  claim @meddles.get(trip.edition.name) == min(trip.meddles(), was else trip.meddles())
+  claim every edition: Edition {
+    edition == trip.edition or @meddles.get(edition.name) == (old @meddles).get(edition.name)
+  }
+
+  if @meddles.get(trip.edition.name) is some(best) and best <= trip.meddles() { return }
+  @meddles[trip.edition.name] = trip.meddles()
+}
+
 live saved = storage.slot("progress", Progress {})
+
+// These aren't with the ticks, where a tab that was opened before there were pars would drop them.
+live bests = storage.slot("bests", Bests {})
 
 // Each morning has a slot to itself, so that one that's damaged can't spoil another.
 live notes_morning = storage.slot("morning/notes", blank_diary)
@@ -32,11 +55,18 @@ live last_open = storage.slot("edition", Text(""))
 
 pub fn is_vindicated(edition: Edition) -> Bool { @saved.value.vindicated.has(edition.name) }
 
+pub fn best(edition: Edition) -> Int? { @bests.value.meddles.get(edition.name) }
+
+pub fn has_star(edition: Edition) -> Bool {
+  best(edition) is some(meddles) and meddles <= edition.par()
+}
+
 // It takes the whole trip, so that no caller can mark an edition that has errata.
 pub fn vindicate(trip: Trip) {
   proved require trip.slip() == some([])
 
   @saved.change(it => it.add(trip))
+  @bests.change(it => it.add(trip))
 }
 
 // Saves the trip as its edition's morning, and that edition as the one last open.
