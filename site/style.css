@@ -7,6 +7,7 @@
   --faded-ink: #6b5a47;
   --red-ink: #9c2f24;
   --green-ink: #2f6238;
+  --blue-ink: #2b4a8b;
   --paper: #f8f0da;
   --rule: #cdbd99;
   --cloth: #22332e;

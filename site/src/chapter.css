@@ -18,7 +18,7 @@ li.wrong { color: var(--red-ink) }
 .timing.happened { font-style: normal; font-weight: bold }
 .timing :global(svg) { width: 13px; height: 13px }
 
-.marginal-note { padding: 5px 10px; border-left: 2px solid #2b4a8b; background: rgb(43 74 139 / 0.06); color: #2b4a8b; font-size: 15.5px; font-style: italic; line-height: 1.25 }
+.marginal-note { padding: 5px 10px; border-left: 2px solid var(--blue-ink); background: rgb(43 74 139 / 0.06); color: var(--blue-ink); font-size: 15.5px; font-style: italic; line-height: 1.25 }
 
 /* In a short window the timeline matters more than the heading, and in a tall one there's room to breathe. */
 @media (max-height: 790px) and (min-width: 1070px) {

@@ -1,6 +1,7 @@
 // The line under the map, which says what's going on.
 import ./morning { Morning, Refusal }
 import ./story { Event, clock_time, ticks_per_minute }
+import ./trip { Trip }
 
 // How long something is worth remarking on.
 pub const news_ticks = 6 * ticks_per_minute
@@ -24,9 +25,42 @@ pub table excuse(refusal: Refusal) -> Str {
   :too_late      => "It’s noon, and the page has gone to press."
 }
 
-pub fn commentary(morning: Morning) -> Text {
-  if morning.is_over() { return "Noon. The page has gone to press." }
-  news(morning) else occupation(morning)
+pub fn commentary(trip: Trip) -> Text {
+  if trip.is_demonstration { return narration(trip) }
+  if trip.now.is_over() { return "Noon. The page has gone to press." }
+  news(trip.now)
+    else occupation(trip.now, "You’re")
+    else if trip.now.tick == 0 {
+      "Click a street to ride there, or steer with the arrow keys."
+    } else {
+      lull
+    }
+}
+
+const lull = "The town goes about its business."
+
+// What she does in a demonstration comes ahead of any other news.
+fn narration(trip: Trip) -> Text {
+  if trip.now.tick == 0 { return "Watch the historian do it in par." }
+  if trip.now.is_over() { return "Noon. That’s the end of the demonstration." }
+  latest_deed(trip) else news(trip.now) else occupation(trip.now, "She’s") else lull
+}
+
+fn latest_deed(trip: Trip) -> Text? {
+  morning = trip.now
+  given = try trip.diary.orders.last_where(it => {
+    it.tick < morning.tick and (it.order.is_meddle() or it.order == :let_go)
+  })
+
+  if morning.tick - given.tick > news_ticks { return none }
+  time = clock_time(given.tick)
+  lead = "{time}. Meddle {trip.meddles()} of {trip.edition.par()}:"
+  match given.order {
+    :block => "{lead} she blocks the street."
+    :ring => "{lead} she rings at {hearers(morning, given.tick).join(" and ")}."
+    :tow => "{lead} she tows the {(try morning.bicycle.cart()).title}."
+    else => "{time}. She lets go."
+  }
 }
 
 // The latest thing to have happened, if it's fresh.
@@ -47,27 +81,28 @@ fn news(morning: Morning) -> Text? {
   if morning.tick - tick < news_ticks { words } else { none }
 }
 
+fn hearers(morning: Morning, tick: Int) -> List<Text> {
+  morning.walkers
+    .filter(walker => walker.hurried_at == tick)
+    .map(walker => "the {walker.actor.title}")
+}
+
 fn ringing(morning: Morning, tick: Int) -> Text {
-  hearers = morning.walkers.filter(walker => walker.hurried_at == tick)
-  names = hearers.map(walker => "the {walker.actor.title}")
+  names = hearers(morning, tick)
   if names.is_empty() { return "Nobody is near enough to be hurried by the bell." }
   "The bell startles {names.join(" and ")}."
 }
 
-fn occupation(morning: Morning) -> Text {
+fn occupation(morning: Morning, rider_is: Str) -> Text? {
   if morning.bicycle.cart() is some(cart) and morning.walker(cart)?.errands is some([errand, ..]) {
-    return "You’re towing the {cart.title}, which is wanted for the {errand.title}."
+    return "{rider_is} towing the {cart.title}, which is wanted for the {errand.title}."
   }
 
   if morning.walkers.first_where(walker => walker.is_stuck) is some(walker) {
     return "The {walker.actor.title} has no way round, and waits."
   }
 
-  if morning.bicycle.stance == :blocking { return "You’re blocking the street." }
-  if morning.bicycle.following is some(actor) { return "You’re following the {actor.title}." }
-  if morning.tick == 0 {
-    return "Click a street to ride there, or steer with the arrow keys."
-  }
-
-  "The town goes about its business."
+  if morning.bicycle.stance == :blocking { return "{rider_is} blocking the street." }
+  if morning.bicycle.following is some(actor) { return "{rider_is} following the {actor.title}." }
+  none
 }

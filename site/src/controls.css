@@ -12,6 +12,7 @@ button:hover { background: #fdf0c2 }
 .of-time button:hover { background: #efe3c4 }
 .group button.inviting { background: #ffd640 }
 .controls .group button[aria-pressed="true"] { background: var(--ink); color: var(--paper) }
+.group .back { border-color: var(--blue-ink); background: var(--blue-ink); color: #fffdf5; line-height: 1.1; white-space: normal }
 kbd { padding: 0 4px; border: 1px solid; border-radius: 3px; background: none; box-shadow: none; color: inherit; font: 11px/1.4 var(--font-sans); opacity: 0.7 }
 
 @container (max-width: 830px) {

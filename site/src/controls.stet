@@ -44,25 +44,14 @@ pub fn run(command: Command) {
 }
 
 pub view Controls() {
-  live is_towing = play.now.bicycle.cart() is not none
-
   <div class="controls">
-    <div class="group" role="group" aria-label="The bicycle">
-      <Control
-        command={:block}
-        label="Block"
-        icon={icons.construction}
-        is_on={play.now.bicycle.stance == :blocking}
-      />
-      <Control command={:ring} label="Ring" icon={icons.bell_ring}/>
-      <Control
-        command={:tow}
-        label="Tow"
-        icon={icons.link}
-        is_on={@is_towing}
-        is_inviting={not @is_towing and play.now.cart_in_reach() is not none}
-      />
-    </div>
+    if play.trip.is_demonstration {
+      <div class="group">
+        <button class="back" on.click={play.end_demonstration()}>"Back to my morning"</button>
+      </div>
+    } else {
+      <Meddles/>
+    }
     <time class="clock">{clock_time(play.now.tick)}</time>
     <div class="group of-time" role="group" aria-label="Time">
       <Control command={:rewind} label="Rewind" icon={icons.rewind}/>
@@ -80,6 +69,27 @@ pub view Controls() {
       />
     </div>
     <Tally/>
+  </div>
+}
+
+view Meddles() {
+  live is_towing = play.now.bicycle.cart() is not none
+
+  <div class="group" role="group" aria-label="The bicycle">
+    <Control
+      command={:block}
+      label="Block"
+      icon={icons.construction}
+      is_on={play.now.bicycle.stance == :blocking}
+    />
+    <Control command={:ring} label="Ring" icon={icons.bell_ring}/>
+    <Control
+      command={:tow}
+      label="Tow"
+      icon={icons.link}
+      is_on={@is_towing}
+      is_inviting={not @is_towing and play.now.cart_in_reach() is not none}
+    />
   </div>
 }
 

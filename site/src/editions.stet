@@ -1,6 +1,9 @@
 // The versions of Chapter Three. They all tell of the same morning, and each tells more of it.
 import ./book { Claim }
+import ./morning { Order }
+import ./point { at }
 import ./story { Event }
+import ./town { nearest_stone }
 
 pub table Edition | title: Str        | page: Int {
   notes           | "Field Notes"     | 3
@@ -49,5 +52,26 @@ pub fn Edition.claims(self) -> List<Claim> {
     ]
   }
 }
+
+// The orders that empty the slip with just par meddles, each with its tick. "Show me" plays them.
+pub fn Edition.par_morning(self) -> List<(Int, Order)> {
+  match self {
+    :notes => [(0, ride_to(385.0, 328.0)), (30, :block)]
+    :draft => [(0, ride_to(305.0, 330.0)), (40, :block)]
+    :proofs => [
+      (0, :follow(:mayor)), (50, :ring), (60, :follow(:statue)), (110, :tow),
+      (120, ride_to(628.0, 346.0)),
+    ]
+    :first => [
+      (0, ride_to(405.0, 327.0)), (30, :block), (300, ride_to(481.0, 501.0)), (340, :block),
+    ]
+    :revised => [
+      (0, :follow(:bishop)), (50, :ring), (51, ride_to(445.0, 326.0)), (110, :block),
+      (550, ride_to(933.0, 179.0)), (620, :block),
+    ]
+  }
+}
+
+fn ride_to(x: F64, y: F64) -> Order { :ride_to(nearest_stone(at(x, y))) }
 
 pub fn Edition.next(self) -> Edition? { Edition.all.get(Int(self) + 1) }

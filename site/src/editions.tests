@@ -1,3 +1,7 @@
+import ./staging { actor_at }
+import ./story { noon }
+import ./town { points }
+import ./trip { Trip }
 import ./walkthroughs { Move, played, walkthrough }
 
 fn wrong_lines(edition: Edition, moves: [Move]) -> List<Int> {
@@ -34,4 +38,36 @@ test "the First Edition can be made true" { expect wrong_lines(:first, walkthrou
 
 test "the Revised Edition can be made true" {
   expect wrong_lines(:revised, walkthrough(:revised)) == []
+}
+
+// Block and Tow let go if they're pressed a second time, and a click on someone follows them.
+fn can_be_given_on_the_page(trip: Trip, order: Order) -> Bool {
+  stance = trip.now.bicycle.stance
+  match order {
+    :ride_to(stone) => actor_at(trip.now, points[stone]) is none
+    :block => stance != :blocking
+    :tow => stance is not :towing(_)
+    :let_go => stance != :riding
+    :follow(_) | :ring => true
+  }
+}
+
+test "a player who gives the par morning's orders wins in just par, as the demonstration does" {
+  edition = each(Edition.all)
+  var own = Trip(edition), shown = Trip(edition, is_demonstration: true)
+  for (tick, order) in edition.par_morning() {
+    while own.now.tick < tick { own.advance() }
+    expect can_be_given_on_the_page(own, order)
+    own.obey(order)
+  }
+
+  while not own.now.is_over() { own.advance() }
+  expect own.slip() == some([]) and own.meddles() == edition.par()
+
+  for _ in 0..noon {
+    _ = shown.take_cue()
+    shown.advance()
+  }
+
+  expect shown.now == own.now and shown.diary == own.diary
 }

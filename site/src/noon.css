@@ -5,6 +5,7 @@ h2 { font-size: 27px; font-weight: normal; text-align: center }
 h2:focus { outline: none }
 .score { display: flex; flex-wrap: wrap; justify-content: center; gap: 0 18px; margin-bottom: 14px; padding-bottom: 8px; border-bottom: 3px double var(--rule); font-size: 17px; font-variant-numeric: lining-nums }
 .score > span { display: flex; align-items: center; gap: 4px }
+.demonstration { padding-inline: 10px; border-radius: 4px; background: var(--blue-ink); color: #fffdf5 }
 h3 { margin-bottom: 10px; font-size: 18px; font-variant: small-caps; font-weight: normal; letter-spacing: 0.08em; text-align: center }
 
 .facing { display: grid; grid-template-columns: 1fr 1fr; font-size: 16px; line-height: 1.3 }

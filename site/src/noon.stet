@@ -19,11 +19,7 @@ pub view NoonPage(slip: List<Erratum>) {
     <h2 tabindex="-1" autofocus on.keydown={if event.key == " " { event.prevent_default() }}>
       "Noon, the 3rd of June, 1687"
     </h2>
-    <p class="score">
-      <span>{@edition.title}<Honors edition={@edition}/></span>
-      <span class="meddles">{score(play.trip.meddles(), @edition.par())}</span>
-      <Best edition={@edition}/>
-    </p>
+    <Score/>
     <div class="facing">
       <section>
         <h3>"What she wrote"</h3>
@@ -41,14 +37,36 @@ pub view NoonPage(slip: List<Erratum>) {
     </div>
     <footer>
       <button class="ghost" on.click={play.set_reading(false)}>"Back to the map"</button>
-      <button class.primary={not slip.is_empty()} on.click={play.start_again()}>
-        "Ride it again"
-      </button>
-      if slip.is_empty() and @edition.next() is some(next) {
-        <button class="primary" on.click={play.open(next)}>"On to the {next.title}"</button>
+      if play.trip.is_demonstration {
+        <button class="primary" on.click={play.end_demonstration()}>"Back to my morning"</button>
+      } else {
+        <WaysOn edition={@edition} is_won={slip.is_empty()}/>
       }
     </footer>
   </dialog.AlertDialog>
+}
+
+view Score() {
+  live edition = play.trip.edition
+  live is_hers = not play.trip.is_demonstration
+
+  <p class="score">
+    if not @is_hers { <b class="demonstration">"Demonstration"</b> }
+    <span>
+      {@edition.title}
+      if @is_hers { <Honors edition={@edition}/> }
+    </span>
+    <span class="meddles">{score(play.trip.meddles(), @edition.par())}</span>
+    if @is_hers { <Best edition={@edition}/> }
+  </p>
+}
+
+view WaysOn(edition: Edition, is_won: Bool) {
+  <button class.primary={not is_won} on.click={play.start_again()}>"Ride it again"</button>
+  <button on.click={play.start_demonstration()}>"Show me"</button>
+  if is_won and edition.next() is some(next) {
+    <button class="primary" on.click={play.open(next)}>"On to the {next.title}"</button>
+  }
 }
 
 view Slip(edition: Edition, slip: List<Erratum>) {
@@ -59,7 +77,7 @@ view Slip(edition: Edition, slip: List<Erratum>) {
     if slip.is_empty() {
       <p class="none">"None. The author regrets nothing."</p>
       <p class="stamp">"As written"</p>
-      if edition.next() is none {
+      if edition.next() is none and not play.trip.is_demonstration {
         <p class="none">"That was the last edition. History is now correct."</p>
       }
     } else {

@@ -24,6 +24,9 @@ pub var is_hastened = false
 // Whether the page that's printed at noon is open.
 pub var is_reading = false
 
+// Her own morning, while a demonstration has its place.
+var set_aside: Trip? = none
+
 // The steering keys that are down.
 var held_keys = Set<Text>()
 
@@ -31,6 +34,7 @@ var held_keys = Set<Text>()
 var refused: (Refusal, Int)? = none
 
 pub live now = @trip.now
+pub live takes_orders = not @trip.is_demonstration and not @now.is_over()
 pub live is_running = not @is_paused and not @now.is_over()
 
 // The forecast supposes that a cart will be let go, so it promises nothing while one is hitched.
@@ -41,7 +45,11 @@ live speed = if @now.is_settled() { 2.0 * haste } else if @is_hastened { haste }
 
 pub live caption = match @refused {
   some((refusal, then)) if @now.tick - then < news_ticks / 2 => Text(excuse(refusal))
-  else => commentary(@now)
+  else => commentary(@trip)
+}
+
+fn keep() {
+  if not @trip.is_demonstration { progress.keep(@trip) }
 }
 
 pub fn toggle_pause() {
@@ -57,7 +65,7 @@ pub fn toggle_haste() {
 pub fn travel_to(minute: Int) {
   stop()
   @trip.travel_to(minute)
-  progress.keep(@trip)
+  keep()
 }
 
 pub fn travel_by(minutes: Int) { travel_to(@now.tick / ticks_per_minute + minutes) }
@@ -66,21 +74,37 @@ pub fn rewind() { travel_by(-minutes_to_rewind) }
 
 pub fn open(edition: Edition) {
   stop()
+  @set_aside = none
   @trip = progress.kept(edition)
-  progress.keep(@trip)
+  keep()
 }
 
 pub fn start_again() {
   stop()
   @trip = Trip(@trip.edition)
-  progress.keep(@trip)
+  keep()
+}
+
+pub fn start_demonstration() {
+  stop()
+  @set_aside = @trip
+  @trip = Trip(@trip.edition, is_demonstration: true)
+  progress.hold_place(@trip.edition)
+  @is_paused = false
+}
+
+pub fn end_demonstration() {
+  stop()
+  @trip = @set_aside.take() else return
+  progress.hold_place(none)
+  @is_reading = true
 }
 
 pub fn set_reading(is_reading: Bool) { @is_reading = is_reading }
 
 pub fn stop() {
   // A stopped morning has been kept already, and another tab may have gone on with it since.
-  if @is_running { progress.keep(@trip) }
+  if @is_running { keep() }
   @is_reading = false
   @is_paused = true
   @is_hastened = false
@@ -92,6 +116,7 @@ pub fn stop() {
 pub fn give(order: Order) {
   claim after Trip.obey(_, _) returned _ { progress.keep called }
 
+  if @trip.is_demonstration { return }
   @trip.obey(order) catch refusal {
     @refused = (refusal, @now.tick)
     return
@@ -157,8 +182,9 @@ task release_keys_on_leaving {
 
 fn tick() {
   keep_steering()
+  if @trip.is_demonstration and @trip.take_cue() == :ring { sound.play(:bicycle_bell) }
   @trip.advance()
-  if @now.tick % ticks_per_minute == 0 { progress.keep(@trip) }
+  if @now.tick % ticks_per_minute == 0 { keep() }
   if @now.record.last()?.tick == @now.tick { sound.play(:event) }
   if @now.walkers.any(walker => walker.turned_at == @now.tick) { sound.play(:grumble) }
   if @now.is_over() { go_to_press() }
@@ -168,7 +194,7 @@ fn go_to_press() {
   stop()
   @is_reading = true
   sound.play(:noon)
-  if @trip.slip() == some([]) { progress.vindicate(@trip) }
+  if not @trip.is_demonstration and @trip.slip() == some([]) { progress.vindicate(@trip) }
 }
 
 task keep_time {

@@ -5,13 +5,16 @@ import ./diary { blank_diary }
 import ./editions { Edition }
 import ./trip { Trip }
 
+// Only her own mornings earn anything.
+spec fn is_her_win(trip: Trip) -> Bool { not trip.is_demonstration and trip.slip() == some([]) }
+
 // Editions are saved by name, so that one can be added or dropped without spoiling the rest.
 data Progress { vindicated: List<Text> = [] }
 Progress is Json
 
 // A win ticks the edition that was won, and no other.
 fn Progress.add(edit self, trip: Trip) {
-  proved require trip.slip() == some([])
+  proved require is_her_win(trip)
   claim every edition: Edition {
     @vindicated.has(edition.name) == (edition == trip.edition or old @vindicated.has(edition.name))
   }
@@ -28,7 +31,7 @@ type Bests { meddles: Map<Text, Int> = Map() }
 Bests is Json
 
 fn Bests.add(edit self, trip: Trip) {
-  proved require trip.slip() == some([])
+  proved require is_her_win(trip)
   spec was = (old @meddles).get(trip.edition.name)
   claim @meddles.get(trip.edition.name) == min(trip.meddles(), was else trip.meddles())
   claim every edition: Edition {
@@ -53,6 +56,9 @@ live revised_morning = storage.slot("morning/revised", blank_diary)
 
 live last_open = storage.slot("edition", Text(""))
 
+// The edition that this tab is demonstrating. It outlasts a reload, and goes with the tab.
+live held_place = storage.slot("demonstration", Text(""), area: :session)
+
 pub fn is_vindicated(edition: Edition) -> Bool { @saved.value.vindicated.has(edition.name) }
 
 pub fn best(edition: Edition) -> Int? { @bests.value.meddles.get(edition.name) }
@@ -63,7 +69,7 @@ pub fn has_star(edition: Edition) -> Bool {
 
 // It takes the whole trip, so that no caller can mark an edition that has errata.
 pub fn vindicate(trip: Trip) {
-  proved require trip.slip() == some([])
+  proved require is_her_win(trip)
 
   @saved.change(it => it.add(trip))
   @bests.change(it => it.add(trip))
@@ -71,6 +77,8 @@ pub fn vindicate(trip: Trip) {
 
 // Saves the trip as its edition's morning, and that edition as the one last open.
 pub fn keep(trip: Trip) {
+  proved require not trip.is_demonstration
+
   match trip.edition {
     :notes => @notes_morning.set(trip.diary)
     :draft => @draft_morning.set(trip.diary)
@@ -80,6 +88,13 @@ pub fn keep(trip: Trip) {
   }
 
   if @last_open.value != trip.edition.name { @last_open.set(trip.edition.name) }
+  hold_place(none)
+}
+
+// Has a reload of this tab open at the edition, even if she has won it.
+pub fn hold_place(edition: Edition?) {
+  name = edition?.name else ""
+  if @held_place.value != name { @held_place.set(name) }
 }
 
 // The edition's morning as she left it, or at nine o'clock if there's none that can be read.
@@ -97,6 +112,7 @@ pub fn kept(edition: Edition) -> Trip {
 
 // A visit opens where she left off, unless she had finished there.
 pub fn opening_trip() -> Trip {
+  if Edition.from_name(@held_place.value) is some(edition) { return kept(edition) }
   if Edition.from_name(@last_open.value) is some(edition) {
     trip = kept(edition)
     if trip.slip() != some([]) { return trip }

@@ -1,7 +1,12 @@
+.frame { position: relative }
 #window { overflow: auto hidden; scrollbar-width: none; outline: 1.5px solid var(--ink) }
 .stage { position: relative; user-select: none }
 #town { position: absolute; inset: 0; width: 100%; cursor: pointer; touch-action: manipulation; -webkit-tap-highlight-color: transparent; will-change: transform }
 text { text-anchor: middle }
+
+.demonstration #window { outline: 4px solid var(--blue-ink) }
+.demonstration #town { cursor: default }
+.ribbon { position: absolute; z-index: 1; top: -8px; left: 50%; margin: 0; padding: 0 14px; border-radius: 0 0 5px 5px; background: var(--blue-ink); color: #fffdf5; font-size: 14px; font-weight: bold; letter-spacing: 0.08em; line-height: 20px; translate: -50% }
 
 .trail { fill: none; stroke-width: 3; stroke-linecap: round; stroke-dasharray: 0.1 7; opacity: 0.85 }
 
@@ -43,8 +48,8 @@ text { text-anchor: middle }
 
 @keyframes peal { from { scale: 0.1 } 25% { scale: 1; opacity: 1 } to { opacity: 0 } }
 
-.pencil path { fill: none; stroke: #2b4a8b; stroke-width: 2.2; stroke-linecap: round }
-.pencil text { fill: #2b4a8b; font-size: 18px; font-style: italic; font-weight: bold; paint-order: stroke; stroke: #fffdf5; stroke-width: 4; stroke-linejoin: round }
+.pencil path { fill: none; stroke: var(--blue-ink); stroke-width: 2.2; stroke-linecap: round }
+.pencil text { fill: var(--blue-ink); font-size: 18px; font-style: italic; font-weight: bold; paint-order: stroke; stroke: #fffdf5; stroke-width: 4; stroke-linejoin: round }
 
 .fanfare { color: var(--ink) }
 .medal { fill: #ffd640; stroke: var(--ink); stroke-width: 1.5 }

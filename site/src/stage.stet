@@ -43,22 +43,30 @@ pub view Stage() {
     Window.scroll("window", max(middle - window_width / 2, 0), 0)
   }
 
-  <div id="window" role="img" aria-label="The town">
-    <div class="stage" class.running={play.is_running} style.min-width="{phone_map_width}px">
-      <Plate/>
-      <svg
-        id="town"
-        viewBox="0 0 {width} {height}"
-        role="presentation"
-        on.click={play.head_for(at(event.x, event.y) * (width / event.width))}
-      >
-        <Scene morning={play.now}/>
-      </svg>
+  <div class="frame" class.demonstration={play.trip.is_demonstration}>
+    if play.trip.is_demonstration { <p class="ribbon">"Demonstration"</p> }
+    <div id="window" role="img" aria-label="The town">
+      <div class="stage" class.running={play.is_running} style.min-width="{phone_map_width}px">
+        <Plate/>
+        <svg
+          id="town"
+          viewBox="0 0 {width} {height}"
+          role="presentation"
+          on.click={play.head_for(at(event.x, event.y) * (width / event.width))}
+        >
+          <Scene morning={play.now}/>
+        </svg>
+      </div>
     </div>
   </div>
 }
 
 view Scene(morning: Morning) {
+  live shows_pencil_mark = play.trip.edition == :notes
+    and play.takes_orders
+    and morning.tick < 150
+    and morning.bicycle.stance == :riding
+
   for walker in morning.walkers key walker.actor {
     <Trail actor={walker.actor} route={walker.route}/>
   }
@@ -69,9 +77,7 @@ view Scene(morning: Morning) {
       has_happened={morning.happening(event) is not none}
     />
   }
-  if play.trip.edition == :notes and morning.tick < 150 and morning.bicycle.stance == :riding {
-    <PencilMark/>
-  }
+  if @shows_pencil_mark { <PencilMark/> }
   <Workings/>
   for pose in poses(morning) { <Townsfolk pose={pose}/> }
   <Rider/>

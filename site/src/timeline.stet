@@ -32,7 +32,7 @@ pub view Timeline() {
           class="plain"
           style.height="{@lane_height}px"
           aria-label="Follow the {walker.actor.title}"
-          disabled={play.now.is_over()}
+          disabled={not play.takes_orders}
           on.click={play.give(:follow(walker.actor))}
         >
           <Portrait actor={walker.actor}/>

@@ -12,6 +12,8 @@ import ./town { points }
 
 pub type Trip {
   pub readonly edition: Edition,
+  // A demonstration takes its orders from the edition's par morning, and isn't the player's own.
+  pub readonly is_demonstration: Bool,
   pub readonly now: Morning,
   // How the morning will end if she gives no more orders, but lets a cart go once it has stopped.
   pub readonly forecast: Morning,
@@ -23,7 +25,7 @@ pub type Trip {
 }
   // The slip is about this edition's morning, wherever she has been in it.
   claim every event: Event { @now.events.has(event) == @edition.events().has(event) }
-  claim every method { @edition == old @edition }
+  claim every method { @edition == old @edition and @is_demonstration == old @is_demonstration }
   // Only rewinding can take anything out of the record, or move anyone more than a step.
   claim every method except [travel_to] {
     records_honestly(old @now, @now) and nobody_jumps(old @now, @now)
@@ -51,18 +53,20 @@ spec fn meddles_in(orders: [Given]) -> Int {
   orders.count(given => given.order is :block | :ring | :tow)
 }
 
-pub fn Trip.new(edition: Edition) -> Trip {
+pub fn Trip.new(edition: Edition, is_demonstration: Bool = false) -> Trip {
+  claim result.is_demonstration == is_demonstration
   claim result.edition == edition and result.now.tick == 0 and result.now.record.is_empty()
   claim result.now.rang_at is none and result.meddles() == 0
   claim every walker in result.now.walkers { walker.stone == walker.actor.home.stone() }
 
   now = Morning(edition.events())
-  Trip { edition, forecast: foresee(now), minutes: [Frozen.of(now)], now }
+  Trip { edition, is_demonstration, forecast: foresee(now), minutes: [Frozen.of(now)], now }
 }
 
 // Lives a kept morning again. It's none if no game could have written the diary.
 pub fn Trip.resume(edition: Edition, diary: Diary) -> Trip? {
   claim if result is some(trip) { trip.edition == edition and trip.diary == diary }
+  claim if result is some(trip) { not trip.is_demonstration }
 
   var trip = Trip(edition)
   for given in diary.orders {
@@ -78,6 +82,7 @@ pub fn Trip.resume(edition: Edition, diary: Diary) -> Trip? {
 }
 
 pub fn Trip.obey(edit self, order: Order) {
+  proved require not @is_demonstration
   claim if fails { identical(self, old self) } else { obeys_rightly(old @now, @now, order) }
   claim if succeeds {
     @diary.orders == standing(old @diary) + [Given { tick: @now.tick, order }]
@@ -92,6 +97,18 @@ pub fn Trip.obey(edit self, order: Order) {
 
   // Merely riding about changes nothing for the town, and a held key does that many times a second.
   if not (was_only_riding and order is :ride_to(_) | :follow(_)) { @forecast = foresee(@now) }
+}
+
+// Gives the par morning's order for this tick, if it has one. It's called just before the clock
+// moves, so a demonstration that has been rewound gives its orders again.
+pub fn Trip.take_cue(edit self) -> Order? {
+  proved require @is_demonstration
+
+  tick = @now.tick
+  (_, order) = try @edition.par_morning().first_where(cue => cue.0 == tick)
+  @carry_out(order) catch _ { panic("no order of a par morning is refused") }
+  @forecast = foresee(@now)
+  order
 }
 
 fn Trip.carry_out(edit self, order: Order) {

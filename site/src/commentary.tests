@@ -1,0 +1,24 @@
+import ./editions { Edition }
+
+test "a demonstration's caption tells each meddle as it's made, for three minutes or more" {
+  edition = each(Edition.all)
+  var trip = Trip(edition, is_demonstration: true), captions = List<Text>()
+  while not trip.now.is_over() {
+    captions.push(commentary(trip))
+    _ = trip.take_cue()
+    trip.advance()
+  }
+
+  for i, (tick, order) in edition.par_morning().filter(cue => cue.1.is_meddle()) {
+    deed = match order {
+      :block => "blocks the street."
+      :ring => "rings at the "
+      else => "tows the "
+    }
+
+    lead = "{clock_time(tick)}. Meddle {i + 1} of {edition.par()}: she {deed}"
+    expect captions[tick + 1..=tick + 30].all(caption => caption.starts_with(lead))
+  }
+
+  expect not captions.any(caption => caption.contains("You") or caption.contains("Click"))
+}
