@@ -1,0 +1,75 @@
+import ./book { errata }
+import ./morning { Happening, Morning }
+import ./story { Event }
+
+// An order that's refused is passed over, as it is on the page.
+fn record_of(orders: [(Int, Order)]) -> List<Happening> {
+  var morning = Morning(Event.all)
+  for (tick, order) in orders {
+    while morning.tick < tick { morning.advance() }
+    _ = morning.obey(order) catch _ {}
+  }
+
+  while not morning.is_over() { morning.advance() }
+  morning.record
+}
+
+fn meddles_of(printing: Reprint) -> List<(Int, Order)> {
+  printing.par_morning.filter(cue => cue.1 is :block | :ring | :tow)
+}
+
+test "there are fifteen reprints at each par from 2 to 5, whose mornings have just that many meddles" {
+  pars = [2, 3, 4, 5].flat_map(par => List.filled(15, par))
+  expect reprints.map(it => meddles_of(it).size) == pars
+  for i, par in pars { expect par_of_reprint(i + 1) == par }
+}
+
+test "each has three to six different claims" {
+  expect reprints.all(it => 3 <= it.claims.size <= 6 and Set.of(it.claims).size == it.claims.size)
+}
+
+test "left alone, each has at least two errata, and no two get the same set of claims wrong" {
+  record = record_of([])
+  wrong = reprints.map(it => errata(it.claims, record).map(erratum => it.claims[erratum.line]))
+  for i, claims in wrong {
+    expect claims.size >= 2
+    expect not wrong[..i].any(
+      other => other.size == claims.size and other.all(it => claims.has(it))
+    )
+  }
+}
+
+test "a par morning bears out every claim, each 'before' by a minute or more" {
+  printing = reprint(each(1..=60))
+  ticks = Map.of(record_of(printing.par_morning), it => (it.event, it.tick))
+  for statement in printing.claims {
+    match statement {
+      :before(first, second) => expect ticks[second] - ticks[first] >= 10
+      :absent(event) => expect not ticks.has(event)
+    }
+  }
+}
+
+test "leaving any one meddle out of a par morning leaves an erratum" {
+  printing = reprint(each(1..=60))
+  for meddle in meddles_of(printing) {
+    others = printing.par_morning.filter(cue => cue != meddle)
+    expect others.size == printing.par_morning.size - 1
+    expect not errata(printing.claims, record_of(others)).is_empty()
+  }
+}
+
+test "a par morning still wins if every order comes as its minute ends" {
+  printing = reprint(each(1..=60))
+  late = printing.par_morning.map(((tick, order)) => (tick + 9, order))
+  expect errata(printing.claims, record_of(late)).is_empty()
+}
+
+// 10:31 is tick 910.
+test "Block, Ring and Tow are each used in at least fifteen, and so is a meddle after 10:30" {
+  for order in [Order.block, :ring, :tow] {
+    expect reprints.count(it => meddles_of(it).any(cue => cue.1 == order)) >= 15
+  }
+
+  expect reprints.count(it => meddles_of(it).any(cue => cue.0 >= 910)) >= 15
+}
