@@ -2,8 +2,9 @@
 import icons { Icon }
 import ./art/figures { emblem }
 import ./book { Claim }
+import ./margin { marginal_note }
 import ./play
-import ./prose { marginal_note, opening, relief, sentence }
+import ./prose { opening, sentence }
 import ./story { Event, clock_time, exact_time }
 
 pub view Chapter() {
@@ -20,9 +21,7 @@ pub view Chapter() {
       <ClaimLine statement={statement} is_wrong={@errata.any(erratum => erratum.line == line)}/>
     }
   </ol>
-  <p class="marginal-note">
-    if play.is_on_course { {relief} } else { {marginal_note(@edition)} }
-  </p>
+  <p class="marginal-note">{marginal_note(play.trip)}</p>
 }
 
 view ClaimLine(statement: Claim, is_wrong: Bool) {

@@ -37,8 +37,7 @@ pub live now = @trip.now
 pub live takes_orders = not @trip.is_demonstration and not @now.is_over()
 pub live is_running = not @is_paused and not @now.is_over()
 
-// The forecast supposes that a cart will be let go, so it promises nothing while one is hitched.
-pub live is_on_course = @trip.expected_errata().is_empty() and @now.bicycle.cart() is none
+pub live is_on_course = @trip.is_on_course()
 
 // Once everything has happened, there's no reason to sit through the rest of the morning.
 live speed = if @now.is_settled() { 2.0 * haste } else if @is_hastened { haste } else { 1.0 }

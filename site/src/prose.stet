@@ -51,17 +51,6 @@ pub table opening(edition: Edition) -> Str? {
   else   => none
 }
 
-// What the historian has penciled under her claims, which is how the game teaches its moves.
-pub table marginal_note(edition: Edition) -> Str {
-  :notes   => "I have cycled back to 1687 to check, and it’s wrong: the Messenger gets there first. The book is at the printer’s, so the morning will have to change. Ride onto the bridge ahead of him, and press Block."
-  :draft   => "They’re all waiting on the Bishop. Click him to follow him, and Ring whenever he slackens."
-  :proofs  => "That Statue will take all morning. Ride up to it, press Tow, and lead it to the Market Cross."
-  :first   => "The Captain can’t fire the Salute until he’s married. And where has the Cannon got to?"
-  :revised => "The Arrest needs the Messenger, and the page goes to press at noon. He only has to be late."
-}
-
-pub const relief = "That’s more like it. If I change nothing, the book will be right at noon."
-
 expect sentence(:before(:feast, :salute)) == "The Cake was cut before the Salute was fired."
 expect sentence(:absent(:arrest)) == "The Poet was never arrested."
 

@@ -191,6 +191,11 @@ pub fn Trip.expected_errata(self) -> List<Erratum> {
   errata(@edition.claims(), @forecast.record)
 }
 
+// The forecast supposes that a cart will be let go, so it promises nothing while one is hitched.
+pub fn Trip.is_on_course(self) -> Bool {
+  @expected_errata().is_empty() and @now.bicycle.cart() is none
+}
+
 // There's no slip until noon, and then it goes by the record and not by the forecast.
 pub fn Trip.slip(self) -> List<Erratum>? {
   claim (result is none) == (@now.tick < noon)
