@@ -1,4 +1,5 @@
 import widgets/shortcuts
+import widgets/toasts
 import ./timeline { Timeline }
 import ./chapter { Chapter }
 import ./controls { Controls, commands }
@@ -60,5 +61,6 @@ view Page() {
       </section>
     </main>
     if play.is_reading and play.trip.slip() is some(slip) { <NoonPage slip={slip}/> }
+    <toasts.ToastList/>
   </div>
 }

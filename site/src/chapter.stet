@@ -12,7 +12,10 @@ pub view Chapter() {
   live errata = play.trip.expected_errata()
 
   <p class="running-head">
-    <span>"A History of Nether Tarrying"</span><span>{@edition.page}</span>
+    <span>"A History of Nether Tarrying"</span>
+    <span>
+      if @edition.page() is some(page) { {page} } else { {@edition.title()} }
+    </span>
   </p>
   <h2>"III. The Famous Morning"</h2>
   if opening(@edition) is some(words) { <p class="opening">{words}</p> }

@@ -1,7 +1,7 @@
-import ./editions { Edition }
+import ./editions { editions }
 
 test "a demonstration's caption tells each meddle as it's made, for three minutes or more" {
-  edition = each(Edition.all)
+  edition = each(editions)
   var trip = Trip(edition, is_demonstration: true), captions = List<Text>()
   while not trip.now.is_over() {
     captions.push(commentary(trip))

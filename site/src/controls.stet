@@ -99,6 +99,8 @@ view Tally() {
   live on_course = @claims - play.trip.expected_errata().size
 
   <p class="tally">
+    // Its tab says only "Reprints".
+    if play.trip.edition is :reprint(_) { <b>{play.trip.edition.title()}</b> }
     <span class="meddles">{score(play.trip.meddles(), play.trip.edition.par())}</span>
     <span class="course" class.all={@on_course == @claims}>
       "{@on_course} of {@claims.with_noun("claim", "claims")} on course"

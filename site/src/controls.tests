@@ -4,7 +4,7 @@ import ./helpers {
   block_the_middle_bridge, caption, click_map, clock, come_back_to, course, meddles, open_game,
   skip_to_noon, turn_to, wait_until, where_is,
 }
-import ./editions { Edition }
+import ./editions { Edition, originals }
 import ./morning { Morning, Refusal }
 import ./point { at }
 import ./town { Corner, points }
@@ -178,7 +178,7 @@ test "at any hour before noon, the page passes on Ring, Tow and Block, by button
 
 test "each edition opens with no meddles, its par, and the claims that are on course" {
   tab = open_game()
-  expect Edition.all.map(edition => {
+  expect originals.map(edition => {
     turn_to(tab, edition)
     "{meddles(tab)}; {course(tab)}"
   })

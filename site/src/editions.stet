@@ -1,16 +1,58 @@
-// The versions of Chapter Three. They all tell of the same morning, and each tells more of it.
+// The versions of Chapter Three. They all tell of the same morning, and each tells more of it,
+// up to the Revised Edition. Its reprints differ only in their claims.
 import ./book { Claim }
 import ./morning { Order }
 import ./point { at }
+import ./reprints { ReprintNumber, par_of_reprint, reprint, reprint_count }
 import ./story { Event }
 import ./town { nearest_stone }
 
-pub table Edition | title: Str        | page: Int {
-  notes           | "Field Notes"     | 3
-  draft           | "First Draft"     | 17
-  proofs          | "Proofs"          | 38
-  first           | "First Edition"   | 41
-  revised         | "Revised Edition" | 44
+pub type Edition = notes | draft | proofs | first | revised | reprint(ReprintNumber)
+
+// The five that have a tab each.
+pub const originals: List<Edition> = [:notes, :draft, :proofs, :first, :revised]
+
+// Every edition, in the order that they're played.
+pub const editions: List<Edition> =
+  originals + List.filled_by(reprint_count, i => Edition.reprint(i + 1))
+
+// What it's saved under.
+pub fn Edition.name(self) -> Text {
+  match self {
+    :notes => "notes"
+    :draft => "draft"
+    :proofs => "proofs"
+    :first => "first"
+    :revised => "revised"
+    :reprint(number) => "reprint-{number}"
+  }
+}
+
+pub fn edition_named(name: Str) -> Edition? {
+  editions.first_where(edition => edition.name() == name)
+}
+
+pub fn Edition.title(self) -> Text {
+  match self {
+    :notes => "Field Notes"
+    :draft => "First Draft"
+    :proofs => "Proofs"
+    :first => "First Edition"
+    :revised => "Revised Edition"
+    :reprint(number) => "Reprint {number}"
+  }
+}
+
+// A reprint is known by its title instead.
+pub fn Edition.page(self) -> Int? {
+  match self {
+    :notes => 3
+    :draft => 17
+    :proofs => 38
+    :first => 41
+    :revised => 44
+    :reprint(_) => none
+  }
 }
 
 pub fn Edition.par(self) -> Int {
@@ -18,6 +60,7 @@ pub fn Edition.par(self) -> Int {
     :notes | :draft => 1
     :proofs | :first => 2
     :revised => 3
+    :reprint(number) => par_of_reprint(number)
   }
 }
 
@@ -27,7 +70,7 @@ pub fn Edition.events(self) -> List<Event> {
     :draft => [:ban, :duel, :writ, :wedding]
     :proofs => [:ban, :charter, :duel, :writ, :unveiling]
     :first => Event.all.filter(event => event != :arrest)
-    :revised => Event.all
+    :revised | :reprint(_) => Event.all
   }
 }
 
@@ -50,6 +93,7 @@ pub fn Edition.claims(self) -> List<Claim> {
       :before(:salute, :feast),
       :absent(:arrest),
     ]
+    :reprint(number) => reprint(number).claims
   }
 }
 
@@ -69,9 +113,10 @@ pub fn Edition.par_morning(self) -> List<(Int, Order)> {
       (0, :follow(:bishop)), (50, :ring), (51, ride_to(445.0, 326.0)), (110, :block),
       (550, ride_to(933.0, 179.0)), (620, :block),
     ]
+    :reprint(number) => reprint(number).par_morning
   }
 }
 
 fn ride_to(x: F64, y: F64) -> Order { :ride_to(nearest_stone(at(x, y))) }
 
-pub fn Edition.next(self) -> Edition? { Edition.all.get(Int(self) + 1) }
+pub fn Edition.next(self) -> Edition? { editions.get((try editions.find(self)) + 1) }

@@ -10,12 +10,12 @@ fn wrong_lines(edition: Edition, moves: [Move]) -> List<Int> {
 }
 
 test "left alone, the morning contradicts every edition" {
-  expect Edition.all.map(edition => wrong_lines(edition, []))
+  expect originals.map(edition => wrong_lines(edition, []))
     == [[0], [1], [1, 2], [0, 1, 2, 3], [1, 2, 3, 4, 5]]
 }
 
 test "an edition makes claims only about its own events" {
-  for edition in Edition.all {
+  for edition in editions {
     expect edition.claims()
       .flat_map(statement => statement.events())
       .all(event => edition.events().has(event))
@@ -53,7 +53,7 @@ fn can_be_given_on_the_page(trip: Trip, order: Order) -> Bool {
 }
 
 test "a player who gives the par morning's orders wins in just par, as the demonstration does" {
-  edition = each(Edition.all)
+  edition = each(editions)
   var own = Trip(edition), shown = Trip(edition, is_demonstration: true)
   for (tick, order) in edition.par_morning() {
     while own.now.tick < tick { own.advance() }
@@ -70,4 +70,15 @@ test "a player who gives the par morning's orders wins in just par, as the demon
   }
 
   expect shown.now == own.now and shown.diary == own.diary
+}
+
+test "the reprints follow the Revised Edition in order, each with its events and a name of its own" {
+  expect editions.size == 65 and Edition.revised.next() == :reprint(1)
+  for number in 1..=60 {
+    edition = Edition.reprint(number)
+    expect edition.next()?.title() == if number < 60 { some("Reprint {number + 1}") } else { none }
+    expect edition.events() == Edition.revised.events()
+  }
+
+  for edition in editions { expect edition_named(edition.name()) == edition }
 }

@@ -23,8 +23,8 @@ pub fn come_back_to(trip: Trip) -> BrowserTab {
 }
 
 pub fn reload_at(tab: BrowserTab, trip: Trip) {
-  tab.store(:local, "morning/{trip.edition.name}", json.encode(trip.diary))
-  tab.store(:local, "edition", json.encode(trip.edition.name))
+  tab.store(:local, "morning/{trip.edition.name()}", json.encode(trip.diary))
+  tab.store(:local, "edition", json.encode(trip.edition.name()))
   tab.reload()
 }
 
@@ -47,7 +47,12 @@ pub fn starred(tab: BrowserTab) -> List<Text> { tab.texts(css("nav button:has(.s
 
 // A tab's name changes once it's ticked, but its text doesn't.
 pub fn turn_to(tab: BrowserTab, edition: Edition) {
-  tab.click(css("nav button", text: edition.title))
+  tab.click(css("nav button", text: edition.title()))
+}
+
+// Another of the five that have a tab each.
+pub fn other_than(edition: Edition) -> Edition {
+  if edition.next() is some(next) and next is not :reprint(_) { next } else { :notes }
 }
 
 pub fn wait_until(tab: BrowserTab, time: Str) {

@@ -75,7 +75,7 @@ test "the First Draft, the Proofs and the First Edition can each be won in par, 
   finish(tab, edition, orders)
   expect times.all(time => tab.texts(css(".timing")).has(time))
   expect tab.count(css(".errata li")) == 0 and verdict(tab)[1] == "Best {edition.par()}"
-  expect ticked(tab) == [edition.title] and starred(tab) == [edition.title]
+  expect ticked(tab) == [edition.title()] and starred(tab) == [edition.title()]
 }
 
 // These are the very texts that the game saved before it had pars.

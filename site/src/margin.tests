@@ -1,4 +1,5 @@
 import ./meddling { Meddling, order_for }
+import ./reprints { ReprintNumber }
 import ./walkthroughs { ridden }
 
 // Whether the note names just the events of some claim that's off course, if there is one.
@@ -25,13 +26,23 @@ test "the Revised Edition's note talks of the Arrest only while that claim is of
 }
 
 test "however she meddles, the note is about a claim that's off course" (
+  printing: ReprintNumber?,
   meddlings: List<(Meddling, u8)>,
 ) {
   set_time_limit(120s)
-  var trip = Trip(:revised)
+  var trip = Trip(if printing is some(number) { :reprint(number) } else { :revised })
   for (meddling, ticks) in meddlings[..min(12, meddlings.size)] {
     _ = trip.obey(order_for(meddling)) catch _ {}
     for _ in 0..ticks { trip.advance() }
     expect is_to_the_point(trip)
+  }
+}
+
+test "all through each reprint's par morning, the note is about a claim that's off course" {
+  var trip = Trip(:reprint(each(1..=60)), is_demonstration: true)
+  while not trip.now.is_over() {
+    if trip.now.tick % 10 == 0 { expect is_to_the_point(trip) }
+    _ = trip.take_cue()
+    trip.advance()
   }
 }

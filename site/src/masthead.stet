@@ -5,7 +5,7 @@ import widgets/shortcuts
 import widgets/tooltips
 import ./sound
 import ./controls { commands }
-import ./editions { Edition }
+import ./editions { Edition, originals }
 import ./honors { Honors }
 import ./play
 
@@ -15,7 +15,7 @@ pub view Masthead() {
   <header>
     <h1>"As Written in Chapter Three"</h1>
     <nav aria-label="Editions">
-      for edition in Edition.all { <Bookmark edition={edition}/> }
+      for i, edition in originals key i { <Bookmark edition={edition}/> }
     </nav>
     <div class="tools">
       <button
@@ -49,7 +49,7 @@ view Bookmark(edition: Edition) {
     aria-current={if @is_open { "page" } else { "false" }}
     on.click={if not @is_open { play.open(edition) }}
   >
-    {edition.title}
+    {edition.title()}
     <Honors edition={edition}/>
   </button>
 }

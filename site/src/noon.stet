@@ -8,7 +8,7 @@ import ./editions { Edition }
 import ./honors { Best, Honors }
 import ./morning { Happening, Morning }
 import ./play
-import ./prose { correction, score, sentence }
+import ./prose { citation, correction, in_a_sentence, score, sentence }
 import ./story { clock_time, exact_time }
 
 pub view NoonPage(slip: List<Erratum>) {
@@ -53,7 +53,7 @@ view Score() {
   <p class="score">
     if not @is_hers { <b class="demonstration">"Demonstration"</b> }
     <span>
-      {@edition.title}
+      {@edition.title()}
       if @is_hers { <Honors edition={@edition}/> }
     </span>
     <span class="meddles">{score(play.trip.meddles(), @edition.par())}</span>
@@ -65,7 +65,7 @@ view WaysOn(edition: Edition, is_won: Bool) {
   <button class.primary={not is_won} on.click={play.start_again()}>"Ride it again"</button>
   <button on.click={play.start_demonstration()}>"Show me"</button>
   if is_won and edition.next() is some(next) {
-    <button class="primary" on.click={play.open(next)}>"On to the {next.title}"</button>
+    <button class="primary" on.click={play.open(next)}>"On to {in_a_sentence(next)}"</button>
   }
 }
 
@@ -78,13 +78,13 @@ view Slip(edition: Edition, slip: List<Erratum>) {
       <p class="none">"None. The author regrets nothing."</p>
       <p class="stamp">"As written"</p>
       if edition.next() is none and not play.trip.is_demonstration {
-        <p class="none">"That was the last edition. History is now correct."</p>
+        <p class="none">"That was the last reprint. History is now correct."</p>
       }
     } else {
       <ul class="errata">
         for erratum in slip {
           <li>
-            <i>"Page {edition.page}, line {erratum.line + 1}. "</i>
+            <i>"{citation(edition)}, line {erratum.line + 1}. "</i>
             {correction(edition.claims()[erratum.line], erratum.fault)}
           </li>
         }

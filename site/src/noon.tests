@@ -1,12 +1,12 @@
 import test_tabs { css, wait }
 import ./controls { Command }
-import ./editions { Edition }
+import ./editions { Edition, originals }
 import ./helpers {
-  block_the_middle_bridge, caption, click_map, clock, come_back_to, open_game, skip_to_noon,
+  block_the_middle_bridge, caption, click_map, clock, come_back_to, finish, open_game, skip_to_noon,
   turn_to,
 }
 import ./morning { Happening }
-import ./walkthroughs { fork_opened_at, played, walkthrough }
+import ./walkthroughs { fork_opened_at, ridden, ride_to }
 
 with test_tabs
 
@@ -125,7 +125,7 @@ fn printed(happening: Happening, with_seconds: Bool) -> Text {
 // These put the Ban at each end of the Duel's minute and of the Charter's, and just outside them.
 test "in any edition, seconds show for just those events that share a minute with their rival" {
   set_time_limit(120s)
-  edition = each(Edition.all)
+  edition = each(originals)
   for tick in [212, 213, 222, 223, 232, 233] {
     var trip = fork_opened_at(edition, tick)
     while not trip.now.is_over() { trip.advance() }
@@ -172,8 +172,13 @@ test "a stray Enter and Space at noon leave the slip up" {
 // These have each set of buttons: an erratum, an edition to go on to, and the last one won.
 test "however the noon page opens, Enter and Space do nothing until she has tabbed to a button" {
   set_time_limit(120s)
-  (edition, is_won) = each((Edition.notes, false), (Edition.notes, true), (Edition.revised, true))
-  tab = come_back_to(played(edition, if is_won { walkthrough(edition) } else { [] }, until: 1799))
+  (edition, is_won) = each(
+    (Edition.notes, false),
+    (Edition.notes, true),
+    (Edition.revised, true),
+    (Edition.reprint(60), true),
+  )
+  tab = come_back_to(ridden(edition, if is_won { edition.par_morning() } else { [] }, until: 1799))
   tab.resize(800, 390)
   tab.press_in("Play", "enter")
   for is_read_again in [false, true] {
@@ -278,4 +283,40 @@ test "the last edition's page has every claim, beside every event in the order t
   words = ["Ban", "Duel", "Charter", "Writ", "unveils", "marries", "Cake", "arrests", "Salute"]
   expect reports.size == words.size
   for i, word in words { expect reports[i].contains(word) }
+}
+
+test "the Revised Edition can be won in par, and leads on to the first reprint" {
+  tab = open_game()
+  finish(tab, :revised, [
+    (0, :follow(:bishop)), (50, :ring), (50, ride_to(445.0, 326.0)), (110, :block),
+    (550, ride_to(933.0, 179.0)), (620, :block),
+  ])
+  for time in ["Wedding at 10:57", "Writ at 11:09", "Feast at 11:52", "Arrest not by noon"] {
+    expect tab.texts(css(".timing")).has(time)
+  }
+
+  expect tab.texts(css(".noon .meddles")) == ["3 meddles, par 3"]
+  expect tab.texts(css(".none")) == ["None. The author regrets nothing."]
+  tab.click("On to Reprint 1")
+  expect clock(tab) == "9:00"
+    and tab.texts(css(".tally > *"))[..2] == ["Reprint 1", "0 meddles, par 2"]
+}
+
+test "a reprint's slip cites it by its number" {
+  tab = open_game()
+  finish(tab, :reprint(16), [])
+  expect tab.texts(css(".chronicle time"))
+    == ["9:31", "9:48", "9:49", "10:40", "11:07", "11:10", "11:35", "11:39", "11:50"]
+  expect tab.texts(css(".errata li")) == [
+    "Reprint 16, line 1. For “served before” read “served after”.",
+    "Reprint 16, line 4. For “never fired” read “duly fired”.",
+  ]
+}
+
+test "a reprint that's won leads on to the next, unless it's the last" {
+  (number, ways_on) = each<(Int, List<Text>)>((59, ["On to Reprint 60"]), (60, []))
+  tab = open_game()
+  finish(tab, :reprint(number), Edition.reprint(number).par_morning())
+  expect tab.count(css(".stamp")) == 1 and tab.texts(css(".noon .primary")) == ways_on
+  expect tab.has_text(css(".slip"), "History is now correct") == (number == 60)
 }

@@ -1,8 +1,10 @@
 // What the browser remembers between visits.
 import json { Json }
 import storage
-import ./diary { blank_diary }
-import ./editions { Edition }
+import widgets/toasts
+import ./diary { Diary, blank_diary }
+import ./editions { Edition, edition_named, editions }
+import ./reprints { reprint_count }
 import ./trip { Trip }
 
 // Only her own mornings earn anything.
@@ -16,10 +18,11 @@ Progress is Json
 fn Progress.add(edit self, trip: Trip) {
   proved require is_her_win(trip)
   claim every edition: Edition {
-    @vindicated.has(edition.name) == (edition == trip.edition or old @vindicated.has(edition.name))
+    @vindicated.has(edition.name())
+      == (edition == trip.edition or old @vindicated.has(edition.name()))
   }
 
-  if not @vindicated.has(trip.edition.name) { @vindicated.push(trip.edition.name) }
+  if not @vindicated.has(trip.edition.name()) { @vindicated.push(trip.edition.name()) }
 }
 
 // The fewest meddles with which she has won each edition, by its name.
@@ -28,18 +31,19 @@ type Bests { meddles: Map<Text, Int> = Map() }
   claim every method {
     every name, was in old @meddles { @meddles.get(name) is some(now) and now <= was }
   }
+
 Bests is Json
 
 fn Bests.add(edit self, trip: Trip) {
   proved require is_her_win(trip)
-  spec was = (old @meddles).get(trip.edition.name)
-  claim @meddles.get(trip.edition.name) == min(trip.meddles(), was else trip.meddles())
+  spec was = (old @meddles).get(trip.edition.name())
+  claim @meddles.get(trip.edition.name()) == min(trip.meddles(), was else trip.meddles())
   claim every edition: Edition {
-    edition == trip.edition or @meddles.get(edition.name) == (old @meddles).get(edition.name)
+    edition == trip.edition or @meddles.get(edition.name()) == (old @meddles).get(edition.name())
   }
 
-  if @meddles.get(trip.edition.name) is some(best) and best <= trip.meddles() { return }
-  @meddles[trip.edition.name] = trip.meddles()
+  if @meddles.get(trip.edition.name()) is some(best) and best <= trip.meddles() { return }
+  @meddles[trip.edition.name()] = trip.meddles()
 }
 
 live saved = storage.slot("progress", Progress {})
@@ -54,14 +58,18 @@ live proofs_morning = storage.slot("morning/proofs", blank_diary)
 live first_morning = storage.slot("morning/first", blank_diary)
 live revised_morning = storage.slot("morning/revised", blank_diary)
 
+// A slot's key is fixed, so the reprints' mornings go straight to storage, each under its own key.
+// These are the ones that the browser wouldn't take, which last until the page is closed.
+var unsaved = Map<Edition, Diary>()
+
 live last_open = storage.slot("edition", Text(""))
 
 // The edition that this tab is demonstrating. It outlasts a reload, and goes with the tab.
 live held_place = storage.slot("demonstration", Text(""), area: :session)
 
-pub fn is_vindicated(edition: Edition) -> Bool { @saved.value.vindicated.has(edition.name) }
+pub fn is_vindicated(edition: Edition) -> Bool { @saved.value.vindicated.has(edition.name()) }
 
-pub fn best(edition: Edition) -> Int? { @bests.value.meddles.get(edition.name) }
+pub fn best(edition: Edition) -> Int? { @bests.value.meddles.get(edition.name()) }
 
 pub fn has_star(edition: Edition) -> Bool {
   best(edition) is some(meddles) and meddles <= edition.par()
@@ -85,15 +93,33 @@ pub fn keep(trip: Trip) {
     :proofs => @proofs_morning.set(trip.diary)
     :first => @first_morning.set(trip.diary)
     :revised => @revised_morning.set(trip.diary)
+    :reprint(_) => store_reprint(trip.edition, trip.diary)
   }
 
-  if @last_open.value != trip.edition.name { @last_open.set(trip.edition.name) }
+  if @last_open.value != trip.edition.name() { @last_open.set(trip.edition.name()) }
   hold_place(none)
+}
+
+fn store_reprint(edition: Edition, diary: Diary) {
+  if Storage.set(:local, "morning/{edition.name()}", json.encode(diary)) {
+    _ = @unsaved.swap_remove(edition)
+    return
+  }
+
+  if @unsaved.is_empty() {
+    toasts.show("This morning couldn’t be saved on this device.", kind: :error, duration: 0s)
+  }
+
+  @unsaved[edition] = diary
+}
+
+fn stored_reprint(edition: Edition) -> Diary? {
+  json.try_decode<Diary>(try Storage.get(:local, "morning/{edition.name()}"))
 }
 
 // Has a reload of this tab open at the edition, even if she has won it.
 pub fn hold_place(edition: Edition?) {
-  name = edition?.name else ""
+  name = edition?.name() else ""
   if @held_place.value != name { @held_place.set(name) }
 }
 
@@ -105,6 +131,7 @@ pub fn kept(edition: Edition) -> Trip {
     :proofs => @proofs_morning.value
     :first => @first_morning.value
     :revised => @revised_morning.value
+    :reprint(_) => @unsaved.get(edition) else stored_reprint(edition) else blank_diary
   }
 
   Trip.resume(edition, diary) else Trip(edition)
@@ -112,11 +139,13 @@ pub fn kept(edition: Edition) -> Trip {
 
 // A visit opens where she left off, unless she had finished there.
 pub fn opening_trip() -> Trip {
-  if Edition.from_name(@held_place.value) is some(edition) { return kept(edition) }
-  if Edition.from_name(@last_open.value) is some(edition) {
+  if edition_named(@held_place.value) is some(edition) { return kept(edition) }
+  if edition_named(@last_open.value) is some(edition) {
     trip = kept(edition)
     if trip.slip() != some([]) { return trip }
   }
 
-  kept(Edition.all.first_where(edition => not is_vindicated(edition)) else Edition.revised)
+  kept(
+    editions.first_where(edition => not is_vindicated(edition)) else Edition.reprint(reprint_count)
+  )
 }

@@ -1,15 +1,16 @@
+import json
 import random
 import test_tabs { BrowserTab, css, wait }
 import ./controls { Command }
-import ./editions { Edition }
+import ./editions { Edition, editions, originals }
 import ./helpers {
-  block_the_middle_bridge, clock, come_back_to, open_edition, open_game, skip_to_noon, ticked,
-  turn_to, wait_until, where_is,
+  block_the_middle_bridge, clock, come_back_to, finish, open_edition, open_game, other_than,
+  skip_to_noon, ticked, turn_to, wait_until, where_is,
 }
 import ./morning { Morning }
 import ./town { Corner, points }
 import ./trip { Trip }
-import ./walkthroughs { played, walkthrough }
+import ./walkthroughs { played, ridden, walkthrough }
 
 with test_tabs
 
@@ -64,7 +65,7 @@ fn go_away(tab: BrowserTab, edition: Edition, absence: Absence) {
     return
   }
 
-  turn_to(tab, edition.next() else Edition.notes)
+  turn_to(tab, other_than(edition))
   tab.press("b")
   if absence == :other_edition_and_reload { tab.reload() }
   turn_to(tab, edition)
@@ -119,8 +120,8 @@ fn seen(edition: Edition, steps: [Step], stays: Bool) -> List<List<Text>> {
 // A game takes seconds to play, so these are a few long ones. trip.tests draws many more.
 test "whenever and however she leaves, the game goes on as if she had never gone" {
   set_time_limit(120s)
-  edition = each(Edition.all)
-  var dice = random.new(u64(Int(edition))), steps = List<Step>()
+  edition = each(originals)
+  var dice = random.new(u64(originals.find(edition) else 5)), steps = List<Step>()
   for _ in 0..30 {
     steps.push(match dice.below(6) {
       0 | 1 => :press(Command.all[dice.below(Command.all.size)])
@@ -135,7 +136,7 @@ test "whenever and however she leaves, the game goes on as if she had never gone
 }
 
 fn clocks(tab: BrowserTab) -> List<Text> {
-  Edition.all.map(edition => {
+  originals.map(edition => {
     turn_to(tab, edition)
     clock(tab)
   })
@@ -143,7 +144,7 @@ fn clocks(tab: BrowserTab) -> List<Text> {
 
 // Leaves the editions at 9:03, 9:06, 9:09, 9:12 and 9:15, with the last one open.
 fn play_a_little_of_each(tab: BrowserTab) {
-  for i, edition in Edition.all {
+  for i, edition in originals {
     turn_to(tab, edition)
     tab.click("Play")
     wait(2s * (i + 1) + 400ms)
@@ -217,11 +218,11 @@ test "going on to the next edition discards neither its morning nor the one that
 
 test "a visit opens at the edition last open, even if she only looked at it" {
   tab = open_game()
-  edition = each(Edition.all)
+  edition = each(originals)
   turn_to(tab, :proofs)
   turn_to(tab, edition)
   tab.reload()
-  expect open_edition(tab) == [edition.title]
+  expect open_edition(tab) == [edition.title()]
 }
 
 test "a won morning is passed over by a visit, unless she has gone back into it, and stays ticked" {
@@ -262,21 +263,21 @@ test "the First Draft's note is enough to make it true, which ticks it alone" {
 
 test "noon ticks the edition that's played if it's won, and changes no other tick" {
   set_time_limit(120s)
-  edition = each(Edition.all)
+  edition = each(originals)
   (is_won, is_another_ticked) = each((true, false), (true, true), (false, true))
-  another = edition.next() else Edition.notes
+  another = other_than(edition)
   tab = come_back_to(played(edition, if is_won { walkthrough(edition) } else { [] }, until: 1799))
   if is_another_ticked {
-    tab.store(:local, "progress", `{"vindicated":["` + another.name + `"]}`)
+    tab.store(:local, "progress", `{"vindicated":["` + another.name() + `"]}`)
   }
 
   tab.click("Play")
   wait(1s)
   tab.click("Back to the map")
 
-  expected = Edition.all
+  expected = originals
     .filter(it => (is_won and it == edition) or (is_another_ticked and it == another))
-    .map(it => Text(it.title))
+    .map(it => it.title())
   expect ticked(tab) == expected
   tab.reload()
   expect clocks(tab).has("12:00") and ticked(tab) == expected
@@ -350,4 +351,29 @@ test "two tabs can play at once, and one that's idle doesn't undo another's morn
   idle.click("Close")
   turn_to(idle, :draft)
   expect clocks(idle) == ["9:06", "9:00", "9:06", "9:00", "9:00"]
+}
+
+fn open_reprint(tab: BrowserTab) -> List<Text> { tab.texts(css(".tally b")) }
+
+test "after a win, a visit opens at the first reprint that isn't ticked, or at the last" {
+  (unticked, opened) =
+    each<(List<Int>, Text)>(([1, 9], "Reprint 1"), ([9, 30], "Reprint 9"), ([], "Reprint 60"))
+  tab = open_game()
+  won = editions.filter(it => it is not :reprint(number) or not unticked.has(number))
+  tab.store(:local, "progress", `{"vindicated":` + json.encode(won.map(it => it.name())) + "}")
+  finish(tab, :reprint(7), Edition.reprint(7).par_morning())
+  tab.reload()
+  expect open_reprint(tab) == [opened]
+}
+
+test "a reprint's morning that can't be read starts at nine" {
+  tab = come_back_to(ridden(:reprint(7), [], until: 210))
+  expect open_reprint(tab) == ["Reprint 7"] and clock(tab) == "9:21"
+  tab.store(
+    :local,
+    "morning/reprint-7",
+    each("[not json", `{"orders":[],"until":50,"rewound_to":6}`),
+  )
+  tab.reload()
+  expect open_reprint(tab) == ["Reprint 7"] and clock(tab) == "9:00"
 }

@@ -42,7 +42,17 @@ pub fn correction(statement: Claim, fault: Fault) -> Text {
   }
 }
 
-pub fn score(meddles: Int, par: Int) -> Text { "{meddles.with_noun("meddle", "meddles")}, par {par}" }
+pub fn citation(edition: Edition) -> Text {
+  if edition.page() is some(page) { "Page {page}" } else { edition.title() }
+}
+
+pub fn in_a_sentence(edition: Edition) -> Text {
+  if edition is :reprint(_) { edition.title() } else { "the {edition.title()}" }
+}
+
+pub fn score(meddles: Int, par: Int) -> Text {
+  "{meddles.with_noun("meddle", "meddles")}, par {par}"
+}
 
 // The later editions have so many claims that there's no room for an opening paragraph.
 pub table opening(edition: Edition) -> Str? {

@@ -25,7 +25,9 @@ pub type Trip {
 }
   // The slip is about this edition's morning, wherever she has been in it.
   claim every event: Event { @now.events.has(event) == @edition.events().has(event) }
-  claim every method { @edition == old @edition and @is_demonstration == old @is_demonstration }
+  claim every method {
+    @edition == old @edition and @is_demonstration == old @is_demonstration
+  }
   // Only rewinding can take anything out of the record, or move anyone more than a step.
   claim every method except [travel_to] {
     records_honestly(old @now, @now) and nobody_jumps(old @now, @now)

@@ -59,6 +59,7 @@ pub fn walkthrough(edition: Edition) -> List<Move> {
       :hurry(:captain, 1), :turn_back(:messenger, 25), :hurry(:bishop, 4), :deliver(:cannon),
       :turn_back(:messenger, 25),
     ]
+    :reprint(_) => panic("a reprint has only its par morning")
   }
 }
 
