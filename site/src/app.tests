@@ -117,7 +117,7 @@ test "the map, the caption, the buttons, the clock and the counts are all in vie
 // The book opens out at 1070 pixels. Ticks widen the masthead, and noon adds to the caption.
 test "all that's needed for play is in view together, in any window of 800 by 600 or more" {
   set_time_limit(120s)
-  tab = come_back_to(played(each(:notes, :revised), [], until: each(330, 1800)))
+  tab = come_back_to(played(each(:notes, :revised, :reprint(60)), [], until: each(330, 1800)))
   tick_every_edition(tab)
   for width in [800, 900, 1024, 1069, 1070, 1150, 1280, 1600, 1920, 3440] {
     for height in [600, 640, 700, 768, 900, 1440] {

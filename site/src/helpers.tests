@@ -42,12 +42,18 @@ pub fn meddles(tab: BrowserTab) -> Text { tab.texts(css(".tally .meddles"))[0] }
 pub fn course(tab: BrowserTab) -> Text { tab.texts(css(".tally .course"))[0] }
 
 pub fn open_edition(tab: BrowserTab) -> List<Text> { tab.texts(css("nav [aria-current=page]")) }
+pub fn open_reprint(tab: BrowserTab) -> List<Text> { tab.texts(css(".tally b")) }
 pub fn ticked(tab: BrowserTab) -> List<Text> { tab.texts(css("nav button:has(.done)")) }
 pub fn starred(tab: BrowserTab) -> List<Text> { tab.texts(css("nav button:has(.star)")) }
 
 // A tab's name changes once it's ticked, but its text doesn't.
 pub fn turn_to(tab: BrowserTab, edition: Edition) {
-  tab.click(css("nav button", text: edition.title()))
+  if edition is :reprint(number) {
+    tab.click("Reprints")
+    tab.click(css("#reprint-{number}"))
+  } else {
+    tab.click(css("nav button", text: edition.title()))
+  }
 }
 
 // Another of the five that have a tab each.

@@ -18,9 +18,15 @@ nav button[aria-current="page"] { background: var(--paper); color: var(--ink) }
 /* Close has the focus, and the browser would otherwise scroll down to it. */
 .help footer { position: sticky; bottom: 0; margin: 0; padding-block: 12px 16px; background: var(--paper) }
 
+/* Beside the title, six tabs and their ticks and stars have only just room. */
+@media (max-width: 1199px) {
+  header { column-gap: 8px }
+  h1 { font-size: 20px }
+  nav button { gap: 2px; padding-inline: 8px }
+}
+
 @media (max-width: 1069px) {
   header { flex-wrap: wrap; padding-inline: 8px; column-gap: 0 }
-  h1 { font-size: 20px }
   nav { order: 1; flex-wrap: wrap; width: 100% }
 }
 

@@ -8,14 +8,26 @@ import ./controls { commands }
 import ./editions { Edition, originals }
 import ./honors { Honors }
 import ./play
+import ./shelf { Shelf }
 
 pub view Masthead() {
   var shows_help = false
+  var shows_reprints = false
 
   <header>
     <h1>"As Written in Chapter Three"</h1>
     <nav aria-label="Editions">
       for i, edition in originals key i { <Bookmark edition={edition}/> }
+      <button
+        aria-haspopup="dialog"
+        aria-current={if play.trip.edition is :reprint(_) { "page" } else { "false" }}
+        on.click={
+          play.stop()
+          @shows_reprints = true
+        }
+      >
+        "Reprints"
+      </button>
     </nav>
     <div class="tools">
       <button
@@ -39,6 +51,7 @@ pub view Masthead() {
     </div>
   </header>
   <tooltips.Tooltips/>
+  if @shows_reprints { <Shelf on.close={@shows_reprints = false}/> }
   if @shows_help { <Help on.close={@shows_help = false}/> }
 }
 

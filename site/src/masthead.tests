@@ -57,17 +57,17 @@ test "on a small phone, the instructions open at their beginning" {
   expect tab.bounding_box(css(".help h2")).y >= 0.0
 }
 
-test "all five editions' tabs are in view on a phone" {
+test "all six tabs are in view on a phone" {
   tab = open_game()
   tab.resize(390, 800)
-  expect tab.count(css("nav button")) == 5 and is_in_view(tab, "nav button", 390, 800)
+  expect tab.count(css("nav button")) == 6 and is_in_view(tab, "nav button", 390, 800)
 }
 
 test "at any width, ticked or not, all of the masthead is in view and no tab is cut short" {
   set_time_limit(120s)
   tab = open_game()
   if each(true, false) { tick_every_edition(tab) }
-  for width in [320, 360, 390, 430, 480, 540, 600, 601, 700, 800, 1069, 1070, 1280] {
+  for width in [320, 360, 390, 430, 480, 540, 600, 601, 700, 800, 1069, 1070, 1199, 1200, 1280] {
     tab.resize(width, 800)
     expect is_in_view(tab, "header h1, header button", width, 800)
     expect not tab.overflows_horizontally(css("html, header, nav, nav button"))
@@ -77,7 +77,7 @@ test "at any width, ticked or not, all of the masthead is in view and no tab is 
 test "each icon button shows its name when she tabs to it, and under the mouse" {
   tab = open_game()
   uses_keys = each(true, false)
-  tab.focus("Revised Edition")
+  tab.focus("Reprints")
   for name in ["Sound", "How to play"] {
     if uses_keys { tab.press("tab") } else { tab.hover(css("[aria-label='{name}']")) }
     wait(1s)

@@ -4,7 +4,7 @@ import test_tabs { BrowserTab, css, wait }
 import ./controls { Command }
 import ./editions { Edition, editions, originals }
 import ./helpers {
-  block_the_middle_bridge, clock, come_back_to, finish, open_edition, open_game, other_than,
+  block_the_middle_bridge, clock, come_back_to, finish, open_edition, open_game, open_reprint, other_than,
   skip_to_noon, ticked, turn_to, wait_until, where_is,
 }
 import ./morning { Morning }
@@ -120,7 +120,7 @@ fn seen(edition: Edition, steps: [Step], stays: Bool) -> List<List<Text>> {
 // A game takes seconds to play, so these are a few long ones. trip.tests draws many more.
 test "whenever and however she leaves, the game goes on as if she had never gone" {
   set_time_limit(120s)
-  edition = each(originals)
+  edition = each(originals + [Edition.reprint(7)])
   var dice = random.new(u64(originals.find(edition) else 5)), steps = List<Step>()
   for _ in 0..30 {
     steps.push(match dice.below(6) {
@@ -352,8 +352,6 @@ test "two tabs can play at once, and one that's idle doesn't undo another's morn
   turn_to(idle, :draft)
   expect clocks(idle) == ["9:06", "9:00", "9:06", "9:00", "9:00"]
 }
-
-fn open_reprint(tab: BrowserTab) -> List<Text> { tab.texts(css(".tally b")) }
 
 test "after a win, a visit opens at the first reprint that isn't ticked, or at the last" {
   (unticked, opened) =
