@@ -1,7 +1,7 @@
 import test_tabs { css, wait }
 import ./helpers {
-  caption, clock, come_back_to, is_in_view, open_game, skip_to_noon, tick_every_edition, wait_until,
-  where_is,
+  are_legible, caption, clock, come_back_to, is_in_view, open_game, skip_to_noon,
+  tick_every_edition, wait_until, where_is,
 }
 import ./point { at }
 import ./walkthroughs { played }
@@ -47,6 +47,22 @@ test "an event gets a fanfare and a caption, for a few minutes" {
   expect caption(tab) == "9:31. The Messenger cries the Duke’s Ban, all forty clauses of it."
   wait_until(tab, "9:39")
   expect tab.count(css(".fanfare")) == 0 and caption(tab) == "The town goes about its business."
+}
+
+// The Bishop's name used to hide the Captain's at 10:20.
+test "all nine are named on the map, and no name covers another or a sign" {
+  set_time_limit(120s)
+  tab = come_back_to(played(:revised, [], until: each(490, 800, 1000, 1280, 1310, 1560, 1710)))
+  for (width, height) in [(1280, 720), (800, 600)] {
+    tab.resize(width, height)
+    expect tab.texts(css(".name"))
+      == ["Messenger", "Mayor", "Captain", "Poet", "Bishop", "Bride", "Statue", "Cake", "Cannon"]
+    expect are_legible(
+      tab,
+      ".name",
+      ".signboard rect, .place-name, .river-name, .remark path, .medal",
+    )
+  }
 }
 
 test "the page fits a phone, where the map scrolls to keep the bicycle in view" {

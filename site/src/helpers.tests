@@ -112,3 +112,11 @@ pub fn tick_every_edition(tab: BrowserTab) {
   tab.store(:local, "progress", `{"vindicated":["notes","draft","proofs","first","revised"]}`)
   tab.store(:local, "bests", `{"meddles":{"notes":1,"draft":1,"proofs":2,"first":2,"revised":3}}`)
 }
+
+// Whether each of the names is clear of the rest, and of all the other things, as they're drawn.
+pub fn are_legible(tab: BrowserTab, names: Str, others: Str) -> Bool {
+  (boxes, obstacles) = (tab.bounding_boxes(css(names)), tab.bounding_boxes(css(others)))
+  boxes.all(box => {
+    boxes.count(other => box.overlaps(other)) == 1 and not obstacles.any(other => box.overlaps(other))
+  })
+}

@@ -16,7 +16,7 @@ text { text-anchor: middle }
 .signboard.happened { color: var(--paper) }
 .signboard.happened rect { fill: var(--ink) }
 
-.townsfolk, .rider { transition: translate 0.14s linear }
+.townsfolk, .name-tag, .rider { transition: translate 0.14s linear }
 .running .moving { --gait: running }
 .body { transform: translateY(4px) scale(1.15) }
 .body.left { transform: translateY(4px) scale(-1.15, 1.15) }
@@ -24,6 +24,7 @@ text { text-anchor: middle }
 .shadow { fill: rgb(51 39 30 / 0.2) }
 .halo { fill: rgb(255 214 64 / 0.6); stroke: #b8860b }
 .dash { stroke: var(--ink); stroke-linecap: round }
+.name-tag path { stroke-width: 1.3 }
 .name { font-size: 13px; font-weight: bold; paint-order: stroke; stroke: #fffdf5; stroke-width: 3.5; stroke-linejoin: round }
 
 .remark path { fill: #fffdf5; stroke: var(--ink) }

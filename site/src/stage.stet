@@ -7,8 +7,9 @@ import ./morning { Morning, earshot }
 import ./play
 import ./point { Point, at }
 import ./routes { Stone }
-import ./staging { Mood, Pose, poses }
-import ./story { Actor, Event, ticks_per_minute }
+import ./signs { NameTag, fanfare_point, fanfares, name_tags, sign_point, sign_width }
+import ./staging { Pose, remark }
+import ./story { Actor, Event }
 import ./town { height, points, width }
 
 // The map is never drawn narrower than this many pixels.
@@ -17,8 +18,6 @@ const band_width = 100.0
 
 // How many pixels a key scrolls it by.
 const scroll_step = 60.0
-
-const fanfare_ticks = 4 * ticks_per_minute
 
 // Scrolls the map a step to the left or right. Returns false if all of it is in view already.
 pub fn scroll_map(is_leftward: Bool) -> Bool {
@@ -62,6 +61,8 @@ pub view Stage() {
 }
 
 view Scene(morning: Morning) {
+  live poses = staging.poses(morning)
+  live tags = name_tags(morning, @poses)
   live shows_pencil_mark = play.trip.edition == :notes
     and play.takes_orders
     and morning.tick < 150
@@ -79,11 +80,13 @@ view Scene(morning: Morning) {
   }
   if @shows_pencil_mark { <PencilMark/> }
   <Workings/>
-  for pose in poses(morning) { <Townsfolk pose={pose}/> }
+  for pose in @poses { <Townsfolk pose={pose}/> }
   <Rider/>
-  for happening in morning.record {
-    if morning.tick - happening.tick < fanfare_ticks { <Fanfare event={happening.event}/> }
+  for event in fanfares(morning) { <Fanfare event={event}/> }
+  for tag in @tags {
+    if tag.tether() is some(end) { <Tether tag={tag} end={end}/> }
   }
+  for tag in @tags { <Name tag={tag}/> }
 }
 
 fn path_along(route: [Stone]) -> Text {
@@ -106,20 +109,12 @@ view Trail(actor: Actor, route: List<Stone>) {
 
 // Names an event under the square where it's to be held.
 view Signboard(event: Event, events: List<Event>, has_happened: Bool) {
-  live here = events.filter(other => other.place == event.place)
-  live half_width = 15.0 + F64(event.title.size) * 3.5
-  live shift = if @here.size == 1 {
-    0.0
-  } else if @here[0] == event {
-    -@half_width - 1.5
-  } else {
-    @half_width + 1.5
-  }
+  live half_width = sign_width(event) / 2.0
 
   <g
     class="signboard"
     class.happened={has_happened}
-    transform="translate({(event.place.point() + at(@shift, 25.0)).pair()})"
+    transform="translate({sign_point(event, events).pair()})"
   >
     <rect x={-@half_width} y="-10" width={@half_width * 2.0} height="20" rx="10"/>
     <Icon name={emblem(event)} x={6.0 - @half_width} y="-6.5" width="13" height="13"/>
@@ -129,22 +124,13 @@ view Signboard(event: Event, events: List<Event>, has_happened: Bool) {
 
 // Marks an event that has just happened, since the player is usually looking somewhere else.
 view Fanfare(event: Event) {
-  <g transform="translate({(event.place.point() - at(0.0, 72.0)).pair()})">
+  <g transform="translate({fanfare_point(event).pair()})">
     <g class="fanfare">
       <circle class="rays" r="31"/>
       <circle class="medal" r="21"/>
       <Icon name={emblem(event)} x="-13" y="-13" width="26" height="26"/>
     </g>
   </g>
-}
-
-table remark(mood: Mood) -> Str? {
-  :dawdling  => "z z"
-  :hurrying  => "»»"
-  :surprised => "!"
-  :stuck     => "!?"
-  :waiting   => "…"
-  else       => none
 }
 
 view Townsfolk(pose: Pose) {
@@ -159,15 +145,27 @@ view Townsfolk(pose: Pose) {
       if pose.mood == :hurrying { <path class="dash" d="M-12-20h-9M-12-14h-13M-12-8h-8"/> }
       <Figure actor={pose.actor}/>
     </g>
-    if not pose.is_in_company {
-      <text class="name" y="-46" fill={color(pose.actor)}>{pose.actor.title}</text>
-    }
     if remark(pose.mood) is some(words) {
       <g class="remark" transform="translate(10 17)">
         <path d="M8-58h14q5 0 5 5v6q0 5-5 5h-7l-6 5v-5q-6 0-6-5v-6q0-5 5-5z"/>
         <text x="15" y="-45.5">{words}</text>
       </g>
     }
+  </Placed>
+}
+
+// A name that has had to move far is tied to its owner's head.
+view Tether(tag: NameTag, end: Point) {
+  <Placed point={tag.owner} class="name-tag">
+    <path stroke={color(tag.actor)} d="M0-36L{end.pair()}"/>
+  </Placed>
+}
+
+view Name(tag: NameTag) {
+  <Placed point={tag.owner} class="name-tag">
+    <text class="name" x={tag.offset.x} y={tag.offset.y + 4.0} fill={color(tag.actor)}>
+      {tag.actor.title}
+    </text>
   </Placed>
 }
 

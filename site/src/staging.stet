@@ -11,7 +11,7 @@ const surprise_ticks = 3 * ticks_per_minute
 
 pub type Mood = dawdling | walking | hurrying | surprised | stuck | waiting | engaged | towed | done
 
-pub data Pose { key actor: Actor, point: Point, faces_left: Bool, mood: Mood, is_in_company: Bool }
+pub data Pose { key actor: Actor, point: Point, faces_left: Bool, mood: Mood }
 
 pub fn poses(morning: Morning) -> List<Pose> {
   morning.walkers.map(walker => Pose {
@@ -19,8 +19,6 @@ pub fn poses(morning: Morning) -> List<Pose> {
     point: position(morning, walker),
     faces_left: looks_at(morning, walker).x < points[walker.stone].x,
     mood: mood(morning, walker),
-    is_in_company: is_square(walker.stone)
-      and morning.walkers.count(other => other.stone == walker.stone) > 1,
   })
 }
 
@@ -56,6 +54,15 @@ fn mood(morning: Morning, walker: Walker) -> Mood {
   if walker.is_stuck { return :stuck }
   if walker.turned_at is some(then) and tick - then < surprise_ticks { return :surprised }
   if walker.is_hurried(tick) { :hurrying } else { :walking }
+}
+
+pub table remark(mood: Mood) -> Str? {
+  :dawdling  => "z z"
+  :hurrying  => "»»"
+  :surprised => "!"
+  :stuck     => "!?"
+  :waiting   => "…"
+  else       => none
 }
 
 pub fn Mood.is_moving(self) -> Bool { self is :walking | :hurrying | :surprised | :towed }
