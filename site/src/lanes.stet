@@ -1,6 +1,8 @@
 // Each actor's morning as a row of spans, for the timeline.
+import ./labels { Patch, patch, width_of }
 import ./morning { Happening, Morning }
-import ./story { Actor, noon, ticks_per_minute }
+import ./point { Point, at }
+import ./story { Actor, Event, noon, ticks_per_minute }
 import ./walker { Walker }
 
 pub type Activity = traveling | waiting | engaged
@@ -45,3 +47,96 @@ fn lane_of(morning: Morning, actor: Actor) -> Int {
   morning.walkers.find_where(walker => walker.actor == actor)
     else panic("an event's actors are all in the cast")
 }
+
+// The size of the chart in pixels. The hours are written along its top.
+pub data Chart { width: F64, lanes: Int }
+
+pub const hours_height = 21
+
+// A small cast gets roomier lanes.
+pub fn Chart.lane_height(self) -> Int { (200 / @lanes - 1).clamp(21, 44) }
+
+pub fn Chart.middle_of(self, lane: Int) -> Int {
+  hours_height + lane * @lane_height() + @lane_height() / 2
+}
+
+fn Chart.x_of(self, tick: Int) -> F64 { F64(tick) * @width / F64(noon) }
+
+// Where an event's name goes. `offset` is from its mark to the nearer end of the name, halfway up.
+pub data Legend { key event: Event, offset: Point }
+
+const beside = 11.0
+const name_height = 14.0
+
+// Names are written between the lanes, as near their marks as they can be without covering a mark,
+// the line that ties its guests together, or another name.
+pub fn legends(morning: Morning, chart: Chart) -> List<Legend> {
+  var taken = List<Patch>(), ties = List<Patch>(), found = List<Legend>()
+  for happening in morning.record {
+    tied = knot(morning, happening)
+    (top, bottom) = (F64(chart.middle_of(tied.top)), F64(chart.middle_of(tied.bottom)))
+    taken.push(patch(mark_of(morning, happening, chart), 19.0, 19.0))
+    ties.push(patch(at(chart.x_of(happening.tick), (top + bottom) / 2.0), 6.0, bottom - top + 6.0))
+  }
+
+  sheet = Patch {
+    left: 0.0,
+    top: 13.0,
+    right: chart.width + 12.0,
+    bottom: F64(chart.middle_of(chart.lanes - 1)) + 10.0,
+  }
+
+  for happening in morning.record {
+    mark = mark_of(morning, happening, chart)
+    offset = nearest_room(happening.event, mark, chart, sheet, taken, ties)
+      else nearest_room(happening.event, mark, chart, sheet, taken, [])
+      else panic("there's room for every name between the lanes")
+    taken.push(name_patch(happening.event, mark, offset))
+    found.push(Legend { event: happening.event, offset })
+  }
+
+  found
+}
+
+fn mark_of(morning: Morning, happening: Happening, chart: Chart) -> Point {
+  at(chart.x_of(happening.tick), F64(chart.middle_of(knot(morning, happening).lane)))
+}
+
+fn name_patch(event: Event, mark: Point, offset: Point) -> Patch {
+  width = width_of(event.title, 6.0)
+  patch(
+    mark + offset + at(if offset.x < 0.0 { -width / 2.0 } else { width / 2.0 }, 0.0),
+    width,
+    name_height,
+  )
+}
+
+// A name would rather slide a long way along its own lane than move to another.
+fn nearest_room(
+  event: Event,
+  mark: Point,
+  chart: Chart,
+  sheet: Patch,
+  taken: [Patch],
+  ties: [Patch],
+) -> Point? {
+  var best: Point? = none, least = 9999.0
+  for lanes_down in [0, 1, -1, 2, -2, 3, -3, 4, -4, 5, -5, 6, -6, 7, -7, 8, -8] {
+    for step in 0..40 {
+      cost = F64(step) * 4.0 + (F64(lanes_down) - 0.4).abs() * 80.0
+      if cost >= least { break }
+      for side in [1.0, -1.0] {
+        offset = at(side * (beside + F64(step) * 4.0), F64(lanes_down * chart.lane_height()) - 10.0)
+        room = name_patch(event, mark, offset)
+        if cost < least and room.is_clear(sheet, taken) and room.is_clear(sheet, ties) {
+          (best, least) = (offset, cost)
+        }
+      }
+    }
+  }
+
+  best
+}
+
+// Whether the name is so far from its mark that it needs a line to it.
+pub fn Legend.is_adrift(self) -> Bool { @offset.x.abs() > beside + 4.0 or @offset.y.abs() > 12.0 }

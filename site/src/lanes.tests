@@ -1,7 +1,8 @@
-import ./editions { Edition }
+import ./editions { Edition, editions }
 import ./meddling { Meddling, order_for }
 import ./town { Corner }
 import ./trip { Trip }
+import ./walkthroughs { ridden }
 
 fn summary(morning: Morning, actor: Actor) -> List<Text> {
   walker = morning.walker(actor) else panic("not in the cast")
@@ -43,5 +44,39 @@ test "however she meddles, each lane runs forward without a gap, and stops by no
         reached = span.to
       }
     }
+  }
+}
+
+// The narrowest chart is that of a window 320 pixels wide.
+fn are_names_clear(forecast: Morning, width: F64) -> Bool {
+  chart = Chart { width, lanes: forecast.walkers.size }
+  marks = forecast.record.map(it => mark_of(forecast, it, chart))
+  placed = legends(forecast, chart)
+  names = List.filled_by(marks.size, i => name_patch(placed[i].event, marks[i], placed[i].offset))
+  placed.map(it => it.event) == forecast.order() and names.all(name => {
+    names.count(other => name.overlaps(other)) == 1
+      and not marks.any(mark => name.overlaps(patch(mark, 18.0, 18.0)))
+  })
+}
+
+test "at each stage of each par morning, every event's name is clear of the others and the marks" {
+  edition = each(editions)
+  orders = edition.par_morning()
+  for i, (tick, _) in orders {
+    forecast = ridden(edition, orders[..=i], until: tick).forecast
+    expect [170.0, 225.0, 650.0].all(width => are_names_clear(forecast, width))
+  }
+}
+
+test "however she meddles, there's room for every event's name on the narrowest chart" (
+  edition: Edition,
+  meddlings: List<(Meddling, u8)>,
+) {
+  set_time_limit(120s)
+  var trip = Trip(edition)
+  for (meddling, ticks) in meddlings[..min(12, meddlings.size)] {
+    _ = trip.obey(order_for(meddling)) catch _ {}
+    for _ in 0..ticks { trip.advance() }
+    expect are_names_clear(trip.forecast, 170.0)
   }
 }

@@ -11,11 +11,13 @@
 
 .span { transition: x 0.35s, width 0.35s }
 .span.engaged { opacity: 0.3 }
-.meeting { color: var(--ink); transition: translate 0.35s }
-.meeting path, .meeting circle { fill: #fffdf5; stroke: var(--ink) }
+.meeting, .ties { color: var(--ink); transition: translate 0.35s }
+.ties { fill: var(--ink); stroke: var(--ink) }
+.leader { stroke-dasharray: 1 2; stroke-linecap: round }
+.meeting circle { fill: #fffdf5; stroke: var(--ink) }
 .meeting.happened { color: var(--paper) }
-.meeting.happened circle, .meeting .guest { fill: var(--ink) }
-.meeting text { fill: var(--ink); font-size: 12px; paint-order: stroke; stroke: var(--paper); stroke-width: 2.5; stroke-linejoin: round }
+.meeting.happened circle { fill: var(--ink) }
+.meeting text { fill: var(--ink); font-size: 12px; paint-order: stroke; stroke: var(--paper); stroke-width: 3.5; stroke-linejoin: round }
 .meeting .before { text-anchor: end }
 
 figcaption { display: flex; grid-column: 1 / -1; gap: 14px; margin: 3px 0 0; color: var(--faded-ink); font-size: 13px; font-style: italic }

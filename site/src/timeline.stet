@@ -1,17 +1,32 @@
 // A chart of who waits for whom. Dragging across it goes back in time.
 import icons { Icon }
 import ./art/figures { Portrait, color, emblem }
-import ./lanes { knot, spans }
+import ./lanes { Chart, Legend, hours_height, knot, legends, spans }
 import ./morning { Happening, Morning }
 import ./play
 import ./story { clock_time, noon, ticks_per_minute }
 import ./walker { Walker }
 
-// These are in pixels. A small cast gets roomier lanes.
-const hours_height = 21
-live lane_height = (200 / play.trip.forecast.walkers.size - 1).clamp(21, 44)
+var window_width = Window.size().0
 
-fn middle_of(lane: Int) -> Int { hours_height + lane * @lane_height + @lane_height / 2 }
+task follow_window {
+  loop {
+    await Window.wait_for(["resize"])
+    @window_width = Window.size().0
+  }
+}
+
+// The chart isn't measured. Its names are placed for the least width that app.css can leave it, and
+// spread out with their marks if it's wider.
+live chart = Chart {
+  width: if @window_width < 1070 { F64(max(@window_width - 150, 170)) } else { 225.0 },
+  lanes: play.trip.forecast.walkers.size,
+}
+
+live lane_height = @chart.lane_height()
+
+fn middle_of(lane: Int) -> Int { @chart.middle_of(lane) }
+fn spread(pixels: F64) -> F64 { (pixels * 100.0 / @chart.width).round_to(2) }
 fn percent(tick: Int) -> F64 { (F64(tick) * 100.0 / F64(noon)).round_to(2) }
 
 pub view Timeline() {
@@ -57,6 +72,7 @@ pub view Timeline() {
       <Hours/>
       <Lanes forecast={@forecast}/>
       <rect class="now" x="{percent(play.now.tick)}%" y="15" width="2" height="100%"/>
+      <Meetings forecast={@forecast}/>
     </svg>
     <figcaption>
       <span class="key traveling">"on the way"</span>
@@ -80,12 +96,20 @@ view Lanes(forecast: Morning) {
   for lane, walker in forecast.walkers key walker.actor {
     <Lane forecast={forecast} walker={walker} lane={lane}/>
   }
+}
 
+// All the lines are drawn first, so that none runs over a mark or a name.
+view Meetings(forecast: Morning) {
   // These keep one order, so that a change in the forecast slides them along.
-  for event in forecast.events {
-    if forecast.happening(event) is some(happening) {
-      <Meeting forecast={forecast} happening={happening}/>
-    }
+  live placed = legends(forecast, @chart).sorted_by(legend => Int(legend.event))
+
+  for legend in @placed {
+    happening = forecast.happening(legend.event) else continue
+    <Ties forecast={forecast} happening={happening} legend={legend}/>
+  }
+  for legend in @placed {
+    happening = forecast.happening(legend.event) else continue
+    <Meeting forecast={forecast} happening={happening} legend={legend}/>
   }
 }
 
@@ -112,25 +136,37 @@ view Lane(forecast: Morning, walker: Walker, lane: Int) {
   </g>
 }
 
-view Meeting(forecast: Morning, happening: Happening) {
+view Ties(forecast: Morning, happening: Happening, legend: Legend) {
   live tied = knot(forecast, happening)
-  live is_late = percent(happening.tick) > 66.0
 
-  <g
-    class="meeting"
-    class.happened={happening.tick <= play.now.tick}
-    style.translate="{percent(happening.tick)}% 0"
-  >
+  <g class="ties" style.translate="{percent(happening.tick)}% 0">
     <path d="M0 {middle_of(@tied.top)}V{middle_of(@tied.bottom)}"/>
     for lane, walker in forecast.walkers key lane {
       if happening.event.needs().has(walker.actor) {
         <circle class="guest" cy={middle_of(lane)} r="2.5"/>
       }
     }
-    <g transform="translate(0 {middle_of(@tied.lane)})">
+    if legend.is_adrift() {
+      y = F64(middle_of(@tied.lane))
+      <line class="leader" y1={y} x2="{spread(legend.offset.x)}%" y2={y + legend.offset.y}/>
+    }
+  </g>
+}
+
+view Meeting(forecast: Morning, happening: Happening, legend: Legend) {
+  <g
+    class="meeting"
+    class.happened={happening.tick <= play.now.tick}
+    style.translate="{percent(happening.tick)}% 0"
+  >
+    <g transform="translate(0 {middle_of(knot(forecast, happening).lane)})">
       <circle r="9"/>
       <Icon name={emblem(happening.event)} x="-6" y="-6" width="12" height="12"/>
-      <text class.before={@is_late} x={if @is_late { -11 } else { 11 }} y="-5">
+      <text
+        class.before={legend.offset.x < 0.0}
+        x="{spread(legend.offset.x)}%"
+        y={legend.offset.y + 4.0}
+      >
         {happening.event.title}
       </text>
     </g>

@@ -1,5 +1,9 @@
 import test_tabs { BrowserTab, css, wait }
-import ./helpers { block_the_middle_bridge, caption, clock, open_game, wait_until }
+import ./editions { Edition }
+import ./helpers {
+  are_legible, block_the_middle_bridge, caption, clock, come_back_to, open_game, wait_until,
+}
+import ./walkthroughs { ridden }
 
 with test_tabs
 
@@ -126,4 +130,26 @@ test "a wait is drawn from the arrival to the event, and the red line is at the 
   wait_until(tab, "9:28")
   tab.click("Rewind")
   expect tab.attribute(css("#lanes .now"), "x") == "10%"
+}
+
+test "at any width, no event's name covers another, a mark, a line or an hour" {
+  set_time_limit(120s)
+  (edition, is_ridden) = each(
+    (Edition.revised, false),
+    (Edition.revised, true),
+    (Edition.proofs, false),
+    (Edition.reprint(60), true),
+  )
+  trip = ridden(edition, if is_ridden { edition.par_morning() } else { [] }, until: 1700)
+  tab = come_back_to(trip)
+  for width in [320, 390, 800, 1069, 1070, 1280, 1920] {
+    tab.resize(width, 800)
+    wait(1s)
+    expect tab.count(css(".meeting text")) == trip.forecast.record.size
+    expect are_legible(
+      tab,
+      ".meeting text",
+      ".meeting circle, .ties path, .guest, .hour-name, .cast button",
+    )
+  }
 }
