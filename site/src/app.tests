@@ -92,6 +92,15 @@ test "on a phone, Shift and the right arrow bring the Bakery into view, and leav
   expect tab.has_text(css(".help"), "Shift with the left or right arrow scrolls it")
 }
 
+test "the page says that the map can be swiped, just where it doesn't fit" {
+  tab = open_game()
+  for width in [320, 390, 635, 636, 800, 1280] {
+    tab.resize(width, 800)
+    expect tab.overflows_horizontally(css("#window")) == (width < 636)
+    expect tab.is_visible("Swipe the map to see the rest") == (width < 636)
+  }
+}
+
 // The map is 620 pixels wide, and has 8 on each side.
 test "wherever the map doesn't fit, a held Shift and arrow reach either edge without riding" {
   set_time_limit(120s)

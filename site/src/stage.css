@@ -4,6 +4,13 @@
 #town { position: absolute; inset: 0; width: 100%; cursor: pointer; touch-action: manipulation; -webkit-tap-highlight-color: transparent; will-change: transform }
 text { text-anchor: middle }
 
+/* The map is at least 620 pixels wide, and has 8 on each side. */
+.swipe-hint { display: none; align-items: center; justify-content: space-between; margin: 0 -1.5px; padding: 1px 4px; background: var(--ink); color: var(--paper); font-size: 14px; font-style: italic }
+
+@media (width < 636px) {
+  .swipe-hint { display: flex }
+}
+
 .demonstration #window { outline: 4px solid var(--blue-ink) }
 .demonstration #town { cursor: default }
 .ribbon { position: absolute; z-index: 1; top: -8px; left: 50%; margin: 0; padding: 0 14px; border-radius: 0 0 5px 5px; background: var(--blue-ink); color: #fffdf5; font-size: 14px; font-weight: bold; letter-spacing: 0.08em; line-height: 20px; translate: -50% }

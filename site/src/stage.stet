@@ -57,6 +57,9 @@ pub view Stage() {
         </svg>
       </div>
     </div>
+    <p class="swipe-hint">
+      <Icon name={icons.chevrons_left}/>"Swipe the map to see the rest"<Icon name={icons.chevrons_right}/>
+    </p>
   </div>
 }
 
