@@ -76,7 +76,7 @@ view Help(on.close) {
     <ul>
       <li>
         <b>"Ride"</b>
-        " by clicking a street, or with the arrow keys or W, A, S and D. Click someone to follow them. If the map is wider than the window, Shift with the left or right arrow scrolls it."
+        " by clicking a street, or with the arrow keys or W, A, S and D. Click someone to follow them. If the map is wider than the window, a swipe or Shift with the left or right arrow scrolls it."
       </li>
       <li>
         <b>"Block"</b>
@@ -94,6 +94,20 @@ view Help(on.close) {
     <p>
       "The times beside the book’s claims say what will happen if you do nothing more, except to let go of any cart once it stops. If you don’t like them, rewind."
     </p>
+    <ul>
+      <li>
+        <b>"Par"</b>
+        " is how many meddles it should take. Each Block, Ring or Tow that’s obeyed is one, and rewinding takes it back. Your best is the fewest that you’ve won with, and at or under par it earns a star."
+      </li>
+      <li>
+        <b>"Show me"</b>
+        ", on the noon page, plays a morning that wins in par. You can pause, hasten and rewind it, but give no orders, and it earns nothing. “Back to my morning” ends it."
+      </li>
+      <li>
+        <b>"Reprints"</b>
+        " lists sixty more printings to make true, each with its own claims and par."
+      </li>
+    </ul>
     <shortcuts.Sheet commands={commands}/>
     <footer><button class="primary" autofocus on.click={on.close()}>"Close"</button></footer>
   </dialog.Dialog>
