@@ -60,7 +60,10 @@ view Page() {
         <Timeline/>
       </section>
     </main>
-    if play.is_reading and play.trip.slip() is some(slip) { <NoonPage slip={slip}/> }
+    if play.is_reading and play.trip.slip() is some(slip) {
+      // Her own page opens afresh after a demonstration's, so that the focus starts at its heading.
+      <NoonPage key={play.trip.is_demonstration} slip={slip}/>
+    }
     <toasts.ToastList/>
   </div>
 }

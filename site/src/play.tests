@@ -44,6 +44,7 @@ test "a demonstration takes no orders, wins in par, earns nothing and leads back
 
   tab.click(css(".noon button", text: "Back to my morning"))
   expect clock(tab) == "12:00" and not tab.is_visible("Demonstration")
+  expect tab.is_focused(css(".noon h2"))
   expect tab.texts(css(".score > *")) == ["Field Notes", "0 meddles, par 1"]
   expect tab.texts(css(".errata li")) == [her_erratum] and all_that_is_kept(tab) == before
 }
