@@ -4,8 +4,8 @@ import test_tabs { BrowserTab, css, wait }
 import ./controls { Command }
 import ./editions { Edition, editions, originals }
 import ./helpers {
-  block_the_middle_bridge, clock, come_back_to, finish, open_edition, open_game, open_reprint, other_than,
-  skip_to_noon, ticked, turn_to, wait_until, where_is,
+  block_the_middle_bridge, clock, come_back_to, finish, open_edition, open_game, open_reprint,
+  other_than, skip_to_noon, ticked, turn_to, wait_until, where_is,
 }
 import ./morning { Morning }
 import ./town { Corner, points }
@@ -165,8 +165,8 @@ test "a reload while the clock runs loses less than a minute, and no order" {
 }
 
 // A held key gives an order in every tick. She hauls the Cannon to and fro, far from its errand.
-fn busiest_morning() -> Trip {
-  var trip = Trip(:revised)
+fn busiest_morning(edition: Edition) -> Trip {
+  var trip = Trip(edition)
   while trip.now.tick < 1795 {
     corner = if trip.now.tick / 100 % 2 == 0 { Corner.mill } else { Corner.gate }
     trip.obey(:ride_to(corner.stone())) catch _ { panic("she wouldn't ride") }
@@ -182,7 +182,7 @@ fn busiest_morning() -> Trip {
 
 test "a morning with an order in every tick comes back, with its cart hitched" {
   set_time_limit(120s)
-  trip = busiest_morning()
+  trip = busiest_morning(each(Edition.revised, Edition.reprint(60)))
   tab = come_back_to(trip)
   expect clock(tab) == "11:59" and tab.count(css(".rope")) == 1
   expect where_is(tab, ".rider").distance(points[trip.now.bicycle.stone]) < 0.1
