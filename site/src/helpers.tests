@@ -117,6 +117,7 @@ pub fn tick_every_edition(tab: BrowserTab) {
 pub fn are_legible(tab: BrowserTab, names: Str, others: Str) -> Bool {
   (boxes, obstacles) = (tab.bounding_boxes(css(names)), tab.bounding_boxes(css(others)))
   boxes.all(box => {
-    boxes.count(other => box.overlaps(other)) == 1 and not obstacles.any(other => box.overlaps(other))
+    boxes.count(other => box.overlaps(other)) == 1
+      and not obstacles.any(other => box.overlaps(other))
   })
 }

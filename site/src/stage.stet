@@ -58,7 +58,9 @@ pub view Stage() {
       </div>
     </div>
     <p class="swipe-hint">
-      <Icon name={icons.chevrons_left}/>"Swipe the map to see the rest"<Icon name={icons.chevrons_right}/>
+      <Icon name={icons.chevrons_left}/>
+      "Swipe the map to see the rest"
+      <Icon name={icons.chevrons_right}/>
     </p>
   </div>
 }
