@@ -24,9 +24,9 @@ The times beside the claims, and the timeline under them, show what will happen 
 
 When the noon page opens, Enter and Space do nothing until you've tabbed to a button. Escape closes it.
 
-In any window of at least 800 by 600, the six tabs, the whole map, the caption, the buttons, the clock and the counts under it are in view together. The counts are of meddles and of claims on course. All six tabs are in view on a phone too. Where the map is wider than the window, a line under it says that it can be swiped, and Shift with the left or right arrow scrolls it, and doesn't ride or start the clock. Where it fits, those keys ride as they do without Shift. The two icon buttons show their names under the mouse and on keyboard focus.
+In any window of at least 800 by 600, the six tabs, the whole map, the caption, the buttons, the clock and the counts under it are in view together. The counts are of meddles and of claims on course. All six tabs are in view on a phone too. There a line under the map says that it can be swiped. Where the map is wider than the window, Shift with the left or right arrow scrolls it, and doesn't ride or start the clock. Where it fits, those keys ride as they do without Shift. The two icon buttons show their names under the mouse and on keyboard focus.
 
-Everyone on the map is named, in company too, and no name covers another, there or on the timeline. In the Revised Edition and the reprints, while any claim is off course, the marginal note is about one that is.
+Everyone on the map is named, in company too, and no name covers another, there or on the timeline. A name that has had to move has a line to its owner. In the Revised Edition and the reprints, while any claim is off course, the marginal note is about one that is.
 
 ### Meddles and par
 
@@ -36,13 +36,13 @@ Everyone on the map is named, in company too, and no name covers another, there 
 
 ### Reprints
 
-The sixth tab lists them, and opening it pauses the morning. A reprint has the Revised Edition's town, cast and nine events, and three to six claims of its own, which are the same for everyone. Left alone, each has at least two errata, and no two get the same set of claims wrong. They follow the Revised Edition in order, and all that this page says of an edition goes for a reprint too.
+The sixth tab lists them, and opening it pauses the morning. Tab or the arrow keys move through the list. A reprint has the Revised Edition's town, cast and nine events, and three to six claims of its own, which are the same for everyone. Left alone, each has at least two errata, and no two get the same set of claims wrong. They follow the Revised Edition in order, and all that this page says of an edition goes for a reprint too.
 
 ### Show me
 
 Every edition has a par morning, which empties the slip by ordinary orders with exactly par meddles. Fewer may be possible. In a reprint's, each "before" holds by at least a minute, and leaving out any one meddle leaves an erratum. Block, Ring and Tow are each used in at least fifteen reprints, and at least fifteen have a meddle after 10:30.
 
-"Show me", on any noon page of yours, plays the par morning from 9:00 as a demonstration, and the caption tells each meddle. You can pause, hasten and rewind it, but give no orders. It earns nothing, and changes nothing that's kept. "Back to my morning" returns you to your noon, and so does a reload, even if you had won.
+"Show me", on any noon page of yours, plays the par morning from 9:00 as a demonstration, and the caption tells each meddle. You can pause, hasten and rewind it, but give no orders. It earns nothing, and changes nothing that's kept. "Back to my morning" returns you to your noon, and so does a reload of that tab, even if you had won. Opening another edition ends it too.
 
 ## What the browser keeps
 
@@ -51,7 +51,7 @@ It remembers which editions you've made true, your best in each, whether the sou
 - A morning comes back paused and just as you left it, after a reload or a look at another edition. If you had rewound it, you can still come forward. A reload while the clock runs may lose up to a minute, but never an order.
 - One that reached noon comes back at noon, with "Read it". Only "Ride it again" discards a morning, and only that edition's.
 - A visit opens at the edition last open. If that morning was left at noon with an empty slip, it opens at the first edition that isn't ticked, or at the last if they all are.
-- A tick from before there were pars has no best until you win again.
+- A tick from before there were pars has no best until you win again. Looking at the old win doesn't count, but rewinding it and riding to noon does.
 - A kept morning that can't be read starts at 9:00, and costs nothing else. If the browser won't save, the page says so, and the mornings last until it's closed or reloaded.
 - If two tabs play the same edition, the morning that's kept is the one that was played last.
 
@@ -66,14 +66,21 @@ The proofs reach as far as `Trip`, which is what the page calls for each tick, o
    - *Proved:* Block puts the barrier where the bicycle is, and is refused only in a square or at noon. The barrier stays until she lets go, rides off or hitches a cart, and nobody steps onto it. Someone on their way who finds it within three steps ahead turns onto a route that no open route is shorter than, and waits only if there's none. Otherwise they go on along their route in every tick, at exactly their pace, or at twice that for eight minutes after hearing the bell. Unless they're blocked, they stand still only before they set out, for an event's minutes, or once they've arrived. A cart does the same unless it's being towed, and no person can be towed. A towed cart steps only along a shortest route to the bicycle, or to its errand once the bicycle is beside that. Length is counted in paving stones.
    - *Only tested:* that the stones are evenly spaced, joined as the streets are drawn and all reachable, and that the squares take in just the stones that are drawn inside them.
 3. **The errata slip lists exactly the claims that the recorded order of events contradicts.** "A before B" is an erratum if either never happened. Of two events in the same tick, which is six seconds, neither is before the other, and the slip says to read "just as".
-   - *Proved:* there's a slip at noon and not before. It has each of the edition's claims that the morning's record contradicts, once, and no other, and the fault that it gives for each is true. An event on the stroke of noon counts. It goes by the ticks in the record, so it never passes a claim that those belie, or says to read "after" of a tie. The function that ticks an edition is given only a morning whose slip is empty, and adds that edition's tick without changing another's. That last proof relies on Stet's experimental model of a page.
+   - *Proved:* there's a slip at noon and not before. It has each of the edition's claims that the morning's record contradicts, once, and no other, and the fault that it gives for each is true. An event on the stroke of noon counts. It goes by the ticks in the record, so it never passes a claim that those belie, or says to read "after" of a tie. The function that ticks an edition is given only a morning of the player's own whose slip is empty, and adds that edition's tick without changing another's. That last proof relies on Stet's experimental model of a page.
    - *Only tested:* the wording of the claims and the corrections, which times show seconds, that the page prints the slip and the record that it's given, that an empty slip does get its stamp and its tick, and that nothing else ticks or unticks an edition.
+4. **The count is exactly the meddles in the morning as it now stands.**
+   - *Proved:* it's the number of Blocks, Rings and Tows among the orders that stand. It starts at 0 and goes up by one for each of those that's obeyed, and no other order, refusal or tick changes it. After a rewind it takes in just the orders given before that minute.
+   - *Only tested:* that the page prints it, and the pars.
+5. **Only your own mornings earn a tick, a best or a star, and your best never gets worse. A demonstration changes nothing that's kept.**
+   - *Proved:* a demonstration is never given a player's order, or passed to the functions that save a morning, a tick or a best. The function that records a best is given only a win, sets that edition's best to the lesser of the old one and the count, and changes no other. These rely on Stet's experimental model of a page.
+   - *Only tested:* that a win does reach that function, that nothing else writes what's kept, who gets a star, and the way back to your noon.
+6. **Every reprint is wrong if left alone, and the orders that "Show me" gives make it true in par.** This is only tested, but on all sixty, as is each condition under "Reprints" and "Show me". So is that a reprint's par morning still wins with every order nine ticks late. That none of its orders is refused is also checked as it plays.
 
 It's also proved that the bell hurries just the people in earshot, that no other order changes the townspeople until the next tick, and that a refused order changes nothing. Before noon, Ring is refused only within two minutes of the last ring, and Tow only when no cart that's still wanted is within reach. Otherwise Tow hitches such a cart. That a rewind goes back to the right last ring, and that the buttons and keys pass these orders on, is only tested.
 
-A morning is kept as a diary of its orders, and comes back by being lived again. It's proved that each order that's obeyed goes in the diary with its tick, that the page then calls the function that saves it, and that an order leaves the diary only when she goes on from before it. The three rules' proofs cover a morning that comes back as they do any other, and that it has the diary that was read is checked on every call. That it's the very morning that she left is only tested, by comparing generated games with and without leaving. So is the rest of "What the browser keeps".
+A morning is kept as a diary of its orders, and comes back by being lived again. It's proved that each order that's obeyed goes in the diary with its tick, that the page then calls the function that saves it, and that an order leaves the diary only when she goes on from before it. The first three rules' proofs cover a morning that comes back as they do any other, and that it has the diary that was read is checked on every call. That it's the very morning that she left is only tested, by comparing generated games with and without leaving. So is the rest of "What the browser keeps".
 
-The rest is only tested: how far the bell carries and a cart can be reached, that the nearest cart is the one hitched, that it keeps up and where it comes loose, riding and steering, the clock's speed, the forecast, and what the page shows and where. Generated games, with rewinds, are compared with a replay of their orders. Each edition has a test that it's wrong if left alone, and a walkthrough that makes it true. Of the sounds, only the bicycle's bell has a test that it's played. None of the three rules is left to a check at run time.
+The rest is only tested: how far the bell carries and a cart can be reached, that the nearest cart is the one hitched, that it keeps up and where it comes loose, riding and steering, the clock's speed, the forecast, the marginal note, where names go, and what the page shows and where. Generated games, with rewinds, are compared with a replay of their orders. Each of the five editions has a test that it's wrong if left alone, and a walkthrough and a par morning that make it true. Of the sounds, only the bicycle's bell has a test that it's played. None of the first three rules is left to a check at run time.
 
 ## The code
 
@@ -83,15 +90,17 @@ It's all in site/src, with each file's tests and styles beside it.
 |-|-|
 | The rules | routes, walker, bicycle, morning, book, trip for the forecast and rewinding, and diary for a morning that's kept |
 | What the claims about a morning mean | laws |
-| The town and its story | town, story, editions, prose, commentary |
-| What to draw, and where a key leads | staging, lanes, steering, point |
+| The town and its story | town, story, editions, reprints, prose, commentary, and margin for the note |
+| What to draw, and where a key leads | staging, signs, lanes, labels, steering, point |
 | The page's state | play, progress, sound |
-| The views | app, masthead, stage, controls, chapter, timeline, noon, and art/ |
+| The views | app, masthead, shelf for the list of reprints, honors, stage, controls, chapter, timeline, noon, and art/ |
 
-The page uses Stet's look, icons, dialogs, shortcuts and tooltips. It leaves these parts:
+The reprints are plain data, found by a one-off search that isn't kept. Their orders name stones by number, as kept mornings do, so a change to the map or the paces needs new ones, and reprints.tests will say which.
+
+The page uses Stet's look, icons, dialogs, shortcuts, tooltips and list keys, and a toast for a reprint that can't be saved. It leaves these parts:
 
 - **Tabs** take the arrow keys, which would change the edition when you meant to steer.
 - **Zoomable** takes the arrow keys too. On a phone the map scrolls.
-- **Toasts** go by the real clock, and the caption has to pause and rewind with the morning.
+- **Toasts** aren't used for the caption, since they go by the real clock, and the caption has to pause and rewind with the morning.
 - **Undo** goes a step at a time, and the timeline jumps to any minute.
-- **Data table** sorts and filters, and the noon page's lists mean something only in their own order.
+- **Data table** sorts and filters, and the noon page's lists mean something only in their own order. The reprints are a grid of sixty buttons, which fits a phone's screen, where the table would make a long column of cards.
