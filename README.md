@@ -69,8 +69,8 @@ The proofs reach as far as `Trip`, which is what the page calls for each tick, o
    - *Proved:* there's a slip at noon and not before. It has each of the edition's claims that the morning's record contradicts, once, and no other, and the fault that it gives for each is true. An event on the stroke of noon counts. It goes by the ticks in the record, so it never passes a claim that those belie, or says to read "after" of a tie. The function that ticks an edition is given only a morning of the player's own whose slip is empty, and adds that edition's tick without changing another's. That last proof relies on Stet's experimental model of a page.
    - *Only tested:* the wording of the claims and the corrections, which times show seconds, that the page prints the slip and the record that it's given, that an empty slip does get its stamp and its tick, and that nothing else ticks or unticks an edition.
 4. **The count is exactly the meddles in the morning as it now stands.**
-   - *Proved:* it's the number of Blocks, Rings and Tows among the orders that stand. It starts at 0 and goes up by one for each of those that's obeyed, and no other order, refusal or tick changes it. After a rewind it takes in just the orders given before that minute.
-   - *Only tested:* that the page prints it, and the pars.
+   - *Proved:* it's the number of Blocks, Rings and Tows among the orders that stand. It starts at 0 and goes up by one for each of those that's obeyed, and no other order, refusal or tick changes it.
+   - *Only tested:* that rewinding and coming forward leave the right orders standing, that the page prints the count, and the pars.
 5. **Only your own mornings earn a tick, a best or a star, and your best never gets worse. A demonstration changes nothing that's kept.**
    - *Proved:* a demonstration is never given a player's order, or passed to the functions that save a morning, a tick or a best. The function that records a best is given only a win, sets that edition's best to the lesser of the old one and the count, and changes no other. These rely on Stet's experimental model of a page.
    - *Only tested:* that a win does reach that function, that nothing else writes what's kept, who gets a star, and the way back to your noon.
