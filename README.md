@@ -32,7 +32,7 @@ Everyone on the map is named, in company too, and no name covers another, there 
 
 - A meddle is a Block, Ring or Tow that's obeyed. Riding, following, letting go and refused orders are free. The count is of the morning as it now stands, so rewinding takes meddles back and coming forward restores them.
 - The editions' pars are 1, 1, 2, 2 and 3. The reprints' are 2, 3, 4 and 5, fifteen of each, in that order.
-- Your best is the fewest meddles with which you've reached noon with an empty slip. It never gets worse, and at or under par it earns a star beside the tick.
+- Your best is the fewest meddles with which a morning of your own has reached noon with an empty slip. It never gets worse, and at or under par it earns a star beside the tick.
 
 ### Reprints
 
@@ -44,13 +44,23 @@ Every edition has a par morning, which empties the slip by ordinary orders with 
 
 "Show me", on any noon page of yours, plays the par morning from 9:00 as a demonstration, and the caption tells each meddle. You can pause, hasten and rewind it, but give no orders. It earns nothing, and changes nothing that's kept. "Back to my morning" returns you to your noon, and so does a reload of that tab, even if you had won. Opening another edition ends it too.
 
+### Take over
+
+"Take over", beside "Back to my morning", can be pressed at any moment of a demonstration before noon, whether it's running, paused or rewound. Both buttons are in view in a small window and on a phone.
+
+- It pauses the clock where it is, and hands you the bicycle. Nobody moves: a barrier stays up, a cart stays hitched, a ride or a following goes on, and the bell is still ringing if it was.
+- The par morning gives no more orders, even after a rewind or a reload. The count goes on from the meddles already made.
+- You can rewind as far as 9:00, but can't come forward into a part of the demonstration that you'd rewound before taking over.
+- It replaces the morning that you'd left at noon, in that edition alone, and is kept like any other. Your tick and your best stay.
+- **It earns no tick, best or star while any order of the demonstration's stands,** even a ride, since only your own mornings do. If its slip is empty, the noon page says so, and offers "Ride it again" and "Show me" but no "On to". Take over before the first order, or rewind to before it and go on from there, and the morning is your own.
+
 ## What the browser keeps
 
 It remembers which editions you've made true, your best in each, whether the sound is off, and a morning for each edition.
 
 - A morning comes back paused and just as you left it, after a reload or a look at another edition. If you had rewound it, you can still come forward. A reload while the clock runs may lose up to a minute, but never an order.
-- One that reached noon comes back at noon, with "Read it". Only "Ride it again" discards a morning, and only that edition's.
-- A visit opens at the edition last open. If that morning was left at noon with an empty slip, it opens at the first edition that isn't ticked, or at the last if they all are.
+- One that reached noon comes back at noon, with "Read it". Only "Ride it again" and "Take over" discard a morning, and only that edition's.
+- A visit opens at the edition last open. If that morning was your own, and was left at noon with an empty slip, it opens at the first edition that isn't ticked, or at the last if they all are.
 - A tick from before there were pars has no best until you win again. Looking at the old win doesn't count, but rewinding it and riding to noon does.
 - A kept morning that can't be read starts at 9:00, and costs nothing else. If the browser won't save, the page says so, and the mornings last until it's closed or reloaded.
 - If two tabs play the same edition, the morning that's kept is the one that was played last.
