@@ -6,7 +6,11 @@ import ./story { noon }
 
 pub type Tick = Int where 0 <= it <= noon
 
-pub data Given { tick: Tick, order: Order }
+// A cue is an order that a demonstration gave. Any other is hers.
+pub data Given { tick: Tick, order: Order, is_cue: Bool = false }
+
+// A held key gives an order in every tick, and the browser has only so much room.
+pub Given is Json { omits_defaults = true }
 
 pub data Diary {
   // The orders that were obeyed and still stand, in turn.

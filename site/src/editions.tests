@@ -1,3 +1,4 @@
+import ./diary { Diary, Given }
 import ./staging { actor_at }
 import ./story { noon }
 import ./town { points }
@@ -69,7 +70,9 @@ test "a player who gives the par morning's orders wins in just par, as the demon
     shown.advance()
   }
 
-  expect shown.now == own.now and shown.diary == own.diary
+  cues = own.diary.orders.map(given => Given { ..given, is_cue: true })
+  expect shown.now == own.now and shown.diary == Diary { ..own.diary, orders: cues }
+  expect own.is_won() and not shown.is_won()
 }
 
 test "the reprints follow the Revised Edition in order, each with its events and a name of its own" {

@@ -193,7 +193,7 @@ fn go_to_press() {
   stop()
   @is_reading = true
   sound.play(:noon)
-  if not @trip.is_demonstration and @trip.slip() == some([]) { progress.vindicate(@trip) }
+  if @trip.is_won() { progress.vindicate(@trip) }
 }
 
 task keep_time {

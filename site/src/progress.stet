@@ -7,8 +7,12 @@ import ./editions { Edition, edition_named, editions }
 import ./reprints { reprint_count }
 import ./trip { Trip }
 
-// Only her own mornings earn anything.
-spec fn is_her_win(trip: Trip) -> Bool { not trip.is_demonstration and trip.slip() == some([]) }
+// Only her own mornings earn anything, and one that has a demonstration's order in it isn't hers.
+spec fn is_her_win(trip: Trip) -> Bool {
+  not trip.is_demonstration and trip.slip() == some([]) and every given in trip.diary.orders {
+    not given.is_cue
+  }
+}
 
 // Editions are saved by name, so that one can be added or dropped without spoiling the rest.
 data Progress { vindicated: List<Text> = [] }
@@ -142,7 +146,7 @@ pub fn opening_trip() -> Trip {
   if edition_named(@held_place.value) is some(edition) { return kept(edition) }
   if edition_named(@last_open.value) is some(edition) {
     trip = kept(edition)
-    if trip.slip() != some([]) { return trip }
+    if not trip.is_won() { return trip }
   }
 
   kept(

@@ -74,7 +74,7 @@ pub fn Trip.resume(edition: Edition, diary: Diary) -> Trip? {
   for given in diary.orders {
     if given.order is :ride_to(stone) and stone >= points.size { return none }
     while trip.now.tick < given.tick { trip.live_tick() }
-    trip.carry_out(given.order) catch _ { return none }
+    trip.carry_out(given.order, given.is_cue) catch _ { return none }
   }
 
   while trip.now.tick < diary.until { trip.live_tick() }
@@ -87,7 +87,7 @@ pub fn Trip.obey(edit self, order: Order) {
   proved require not @is_demonstration
   claim if fails { identical(self, old self) } else { obeys_rightly(old @now, @now, order) }
   claim if succeeds {
-    @diary.orders == standing(old @diary) + [Given { tick: @now.tick, order }]
+    @diary.orders == standing(old @diary) + [Given { tick: @now.tick, order, is_cue: false }]
   }
 
   claim fails == is_refused(old @now, order)
@@ -95,7 +95,7 @@ pub fn Trip.obey(edit self, order: Order) {
     == old @meddles() + if succeeds and order is :block | :ring | :tow { 1 } else { 0 }
 
   was_only_riding = @now.bicycle.stance == :riding
-  @carry_out(order)
+  @carry_out(order, is_cue: false)
 
   // Merely riding about changes nothing for the town, and a held key does that many times a second.
   if not (was_only_riding and order is :ride_to(_) | :follow(_)) { @forecast = foresee(@now) }
@@ -105,18 +105,22 @@ pub fn Trip.obey(edit self, order: Order) {
 // moves, so a demonstration that has been rewound gives its orders again.
 pub fn Trip.take_cue(edit self) -> Order? {
   proved require @is_demonstration
+  claim @diary.orders == match result {
+    some(order) => standing(old @diary) + [Given { tick: @now.tick, order, is_cue: true }]
+    none => old @diary.orders
+  }
 
   tick = @now.tick
   (_, order) = try @edition.par_morning().first_where(cue => cue.0 == tick)
-  @carry_out(order) catch _ { panic("no order of a par morning is refused") }
+  @carry_out(order, is_cue: true) catch _ { panic("no order of a par morning is refused") }
   @forecast = foresee(@now)
   order
 }
 
-fn Trip.carry_out(edit self, order: Order) {
+fn Trip.carry_out(edit self, order: Order, is_cue: Bool) {
   @now.obey(order)
   @forget_future()
-  @diary.orders.push(Given { tick: @now.tick, order })
+  @diary.orders.push(Given { tick: @now.tick, order, is_cue })
 }
 
 pub fn Trip.advance(edit self) {
@@ -185,6 +189,11 @@ pub fn Trip.meddles(self) -> Int {
   @diary.orders.count(given => {
     given.order.is_meddle() and (@diary.rewound_to is none or given.tick < @now.tick)
   })
+}
+
+// Whether she has reached noon with an empty slip, by no orders but her own.
+pub fn Trip.is_won(self) -> Bool {
+  not @is_demonstration and @slip() == some([]) and not @diary.orders.any(given => given.is_cue)
 }
 
 pub fn Trip.expected_errata(self) -> List<Erratum> {

@@ -310,6 +310,17 @@ test "a cart comes back hitched" {
   expect trip.come_back().now == trip.now and trip.now.bicycle.cart() == :statue
 }
 
+test "a diary marks just the cues, and one that has any is no win of hers" {
+  is_cue = each(false, true)
+  (stone, mark) = (nearest_stone(at(385.0, 328.0)), if is_cue { `,"is_cue":true` } else { "" })
+  text = `{"orders":[{"tick":0,"order":{"ride_to":`
+    + "{stone}}{mark}"
+    + `},{"tick":30,"order":"block"}],"until":1800}`
+  trip = Trip.resume(:notes, json.decode<Diary>(text)) else panic("the diary can't be lived again")
+  expect trip.slip() == some([]) and trip.is_won() == not is_cue
+  expect json.encode(trip.diary) == text
+}
+
 test "no diary can make resuming panic" (edition: Edition, diary: Diary) {
   if Trip.resume(edition, diary) is some(trip) { expect trip.diary == diary }
 }
