@@ -25,8 +25,13 @@ pub type Trip {
 }
   // The slip is about this edition's morning, wherever she has been in it.
   claim every event: Event { @now.events.has(event) == @edition.events().has(event) }
+  claim every method { @edition == old @edition }
+  // Taking over ends a demonstration, and nothing turns her morning into one.
+  claim every method except [take_over] { @is_demonstration == old @is_demonstration }
+  // In her morning, any order that's new is hers.
   claim every method {
-    @edition == old @edition and @is_demonstration == old @is_demonstration
+    old @is_demonstration
+      or every given in @diary.orders { not given.is_cue or (old @diary.orders).has(given) }
   }
   // Only rewinding can take anything out of the record, or move anyone more than a step.
   claim every method except [travel_to] {
@@ -115,6 +120,18 @@ pub fn Trip.take_cue(edit self) -> Order? {
   @carry_out(order, is_cue: true) catch _ { panic("no order of a par morning is refused") }
   @forecast = foresee(@now)
   order
+}
+
+// Hands her the bicycle. The cues so far stay in the diary, and any that she has rewound are gone.
+pub fn Trip.take_over(edit self) {
+  proved require @is_demonstration and @now.tick < noon
+  claim not @is_demonstration
+  claim identical(@now, old @now) and identical(@forecast, old @forecast)
+  claim @diary.orders == standing(old @diary) and @meddles() == old @meddles()
+  claim @diary.until == @now.tick
+
+  @forget_future()
+  @is_demonstration = false
 }
 
 fn Trip.carry_out(edit self, order: Order, is_cue: Bool) {

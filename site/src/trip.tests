@@ -1,10 +1,11 @@
 import json
+import ./editions { editions }
 import ./meddling { Meddling, order_for }
 import ./point { at }
 import ./routes { Stone }
 import ./story { Actor, clock_time }
 import ./town { Corner, nearest_stone }
-import ./walkthroughs { fork_opened_at }
+import ./walkthroughs { fork_opened_at, ridden, watched }
 
 fn Trip.pass(edit self, ticks: Int) {
   for _ in 0..ticks { @advance() }
@@ -323,4 +324,66 @@ test "a diary marks just the cues, and one that has any is no win of hers" {
 
 test "no diary can make resuming panic" (edition: Edition, diary: Diary) {
   if Trip.resume(edition, diary) is some(trip) { expect trip.diary == diary }
+}
+
+// The model is a player who gave the par morning's orders herself, as far as the same tick.
+fn imitated(edition: Edition, until: Int) -> Trip {
+  ridden(edition, edition.par_morning().filter(cue => cue.0 < until), until: until)
+}
+
+fn Trip.cues(self) -> List<(Int, Order)> {
+  @diary.orders.filter(given => given.is_cue).map(given => (given.tick, given.order))
+}
+
+test "a morning that's taken over goes on just as if she had given its orders, and gets no more" (
+  edition: Edition,
+  ticks: u16,
+  minutes_back: u8?,
+  steps: Steps,
+) {
+  set_time_limit(120s)
+  var taken = watched(edition, Int(ticks) % noon)
+  if minutes_back is some(back) { taken.travel_to(taken.now.tick / 10 - back) }
+  var own = imitated(edition, taken.now.tick), cued_until = taken.now.tick
+  taken.take_over()
+
+  for step in [Step.travel(-99)] + steps + [Step.wait(255)] {
+    before = copy own
+    own.take_step(step)
+    taken.take_step(step)
+    taken = taken.come_back()
+    if step is not :travel(_) and own.diary != before.diary {
+      cued_until = min(cued_until, before.now.tick)
+    }
+
+    expect taken.now == own.now and taken.forecast.record == own.forecast.record
+    expect taken.meddles() == own.meddles()
+    expect taken.cues() == edition.par_morning().filter(cue => cue.0 < cued_until)
+  }
+}
+
+test "a demonstration that's taken over after its last order empties the slip, but isn't her win" {
+  edition = each(editions)
+  var trip = watched(edition, noon - 1)
+  trip.take_over()
+  trip.advance()
+  expect trip.slip() == some([]) and trip.meddles() == edition.par()
+  expect not trip.is_won() and not trip.come_back().is_won()
+}
+
+// The first order of Reprint 1 is at 9:58.
+test "it's her own morning again if she goes on from before its first order" {
+  (minute, is_won) = each((0, true), (58, true), (59, false))
+  var trip = watched(:reprint(1), 1200)
+  rewinds_first = each(true, false)
+  if rewinds_first { trip.travel_to(minute) }
+  trip.take_over()
+  if not rewinds_first { trip.travel_to(minute) }
+  for (tick, order) in trip.edition.par_morning().filter(cue => cue.0 >= minute * 10) {
+    trip.pass(tick - trip.now.tick)
+    trip.obey(order)
+  }
+
+  trip.pass(noon)
+  expect trip.slip() == some([]) and trip.is_won() == is_won
 }

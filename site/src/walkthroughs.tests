@@ -97,3 +97,14 @@ pub fn ridden(edition: Edition, orders: [(Int, Order)], until: Int = noon) -> Tr
   pass(edit trip, until - trip.now.tick)
   trip
 }
+
+// The demonstration, as it is when the clock gets to this tick.
+pub fn watched(edition: Edition, until: Int) -> Trip {
+  var trip = Trip(edition, is_demonstration: true)
+  while trip.now.tick < until {
+    _ = trip.take_cue()
+    trip.advance()
+  }
+
+  trip
+}
