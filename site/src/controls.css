@@ -12,7 +12,8 @@ button:hover { background: #fdf0c2 }
 .of-time button:hover { background: #efe3c4 }
 .group button.inviting { background: #ffd640 }
 .controls .group button[aria-pressed="true"] { background: var(--ink); color: var(--paper) }
-.group .back { border-color: var(--blue-ink); background: var(--blue-ink); color: #fffdf5; line-height: 1.1; white-space: normal }
+.group .back { border-color: var(--blue-ink); background: var(--blue-ink); color: #fffdf5 }
+.ways-out button { line-height: 1.1; white-space: normal }
 kbd { padding: 0 4px; border: 1px solid; border-radius: 3px; background: none; box-shadow: none; color: inherit; font: 11px/1.4 var(--font-sans); opacity: 0.7 }
 
 @container (max-width: 830px) {
@@ -28,4 +29,5 @@ kbd { padding: 0 4px; border: 1px solid; border-radius: 3px; background: none; b
   .clock { font-size: 22px }
   button { flex-direction: column; gap: 0; min-width: 34px; min-height: 48px; padding: 0; font-size: 14px }
   .group button { flex: 1 }
+  .group .back { flex: 1.6 }
 }

@@ -46,8 +46,9 @@ pub fn run(command: Command) {
 pub view Controls() {
   <div class="controls">
     if play.trip.is_demonstration {
-      <div class="group">
+      <div class="group ways-out">
         <button class="back" on.click={play.end_demonstration()}>"Back to my morning"</button>
+        <button disabled={play.now.is_over()} on.click={play.take_over()}>"Take over"</button>
       </div>
     } else {
       <Meddles/>

@@ -36,6 +36,12 @@ pub fn finish(tab: BrowserTab, edition: Edition, orders: [(Int, Order)]) {
   expect clock(tab) == "12:00"
 }
 
+// She loses with no meddles, and asks to be shown.
+pub fn ask_to_be_shown(tab: BrowserTab, edition: Edition) {
+  finish(tab, edition, [])
+  tab.click("Show me")
+}
+
 pub fn clock(tab: BrowserTab) -> Text { tab.texts(css(".clock"))[0] }
 
 pub fn meddles(tab: BrowserTab) -> Text { tab.texts(css(".tally .meddles"))[0] }

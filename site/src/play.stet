@@ -99,6 +99,17 @@ pub fn end_demonstration() {
   @is_reading = true
 }
 
+// The demonstration becomes her morning in this edition, in place of the one that she set aside.
+pub fn take_over() {
+  claim after Trip.take_over(_) returned _ { progress.keep called }
+
+  stop()
+  if not @trip.is_demonstration or @trip.now.is_over() { return }
+  @trip.take_over()
+  @set_aside = none
+  progress.keep(@trip)
+}
+
 pub fn set_reading(is_reading: Bool) { @is_reading = is_reading }
 
 pub fn stop() {

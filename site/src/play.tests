@@ -1,8 +1,8 @@
 import test_tabs { BrowserTab, css, wait }
 import ./editions { Edition }
 import ./helpers {
-  caption, click_map, clock, finish, is_in_view, meddles, open_edition, open_game, skip_to_noon,
-  starred, ticked, turn_to, wait_until,
+  ask_to_be_shown, caption, click_map, clock, finish, is_in_view, meddles, open_edition, open_game,
+  skip_to_noon, starred, ticked, turn_to, wait_until,
 }
 
 with test_tabs
@@ -11,11 +11,9 @@ fn all_that_is_kept(tab: BrowserTab) -> List<(Text, Text?)> {
   tab.stored_keys(:local).map(key => (key, tab.stored(:local, key)))
 }
 
-// She loses with no meddles, and asks to be shown.
 fn watching(edition: Edition) -> BrowserTab {
   tab = open_game()
-  finish(tab, edition, [])
-  tab.click("Show me")
+  ask_to_be_shown(tab, edition)
   tab
 }
 

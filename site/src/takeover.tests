@@ -1,0 +1,201 @@
+// Taking over from a demonstration, as the page does it.
+import test_tabs { BrowserTab, css, role, wait }
+import ./editions { Edition }
+import ./helpers {
+  ask_to_be_shown, caption, clock, come_back_to, course, is_in_view, meddles, open_game,
+  skip_to_noon, turn_to, wait_until, where_is,
+}
+import ./point { at }
+import ./walkthroughs { ridden }
+
+with test_tabs
+
+fn go_back_to(tab: BrowserTab, time: Str) {
+  for _ in 0..30 {
+    tab.press(",")
+    if clock(tab) == time { return }
+  }
+
+  panic("the clock never went back to {time}")
+}
+
+// She watches a little beyond the time, and rewinds to the start of that minute.
+fn take_over_at(tab: BrowserTab, time: Str) {
+  wait_until(tab, time)
+  wait(2s)
+  go_back_to(tab, time)
+  tab.click("Take over")
+}
+
+fn watching(edition: Edition) -> BrowserTab {
+  tab = open_game()
+  ask_to_be_shown(tab, edition)
+  tab
+}
+
+fn is_paused_at(tab: BrowserTab, time: Str) -> Bool {
+  wait(2s)
+  clock(tab) == time and tab.is_visible("Play")
+}
+
+fn has_times(tab: BrowserTab, times: [Str]) -> Bool {
+  times.all(time => tab.texts(css(".timing")).has(time))
+}
+
+fn citations(tab: BrowserTab) -> List<Text> { tab.texts(css(".errata i")) }
+
+test "taken over at 9:01, the bicycle finishes its ride to the bridge, and no barrier goes up" {
+  set_time_limit(120s)
+  tab = watching(:notes)
+  expect tab.is_visible("Demonstration") and tab.count(role(:button, "Block")) == 0
+  take_over_at(tab, "9:01")
+  expect is_paused_at(tab, "9:01") and meddles(tab) == "0 meddles, par 1"
+  expect tab.count(css(".demonstration")) == 0 and not tab.is_visible("Demonstration")
+  expect tab.texts(css(".controls .label"))[..3] == ["Block", "Ring", "Tow"]
+  expect not tab.is_visible("Take over") and not tab.is_visible("Back to my morning")
+  expect where_is(tab, ".rider").distance(at(385.0, 328.0)) > 50.0
+
+  skip_to_noon(tab)
+  expect where_is(tab, ".rider").distance(at(385.0, 328.0)) < 5.0
+  expect tab.count(css(".barrier")) == 0 and meddles(tab) == "0 meddles, par 1"
+  expect has_times(tab, ["Ban at 9:31", "Charter at 9:49"]) and citations(tab).size == 1
+  expect tab.texts(css(".noon footer button")) == ["Back to the map", "Ride it again", "Show me"]
+}
+
+test "taken over at 9:04, the barrier is hers to open, and Show me then starts from nine" {
+  set_time_limit(120s)
+  tab = watching(:notes)
+  take_over_at(tab, "9:04")
+  expect tab.count(css(".barrier")) == 1 and meddles(tab) == "1 meddle, par 1"
+  tab.press("b")
+  expect tab.count(css(".barrier")) == 0 and tab.is_visible("Pause")
+  skip_to_noon(tab)
+  expect has_times(tab, ["Ban at 9:31", "Charter at 9:49"]) and citations(tab).size == 1
+  expect tab.texts(css(".score > *")) == ["Field Notes", "1 meddle, par 1"]
+
+  tab.click("Show me")
+  expect clock(tab) == "9:00" and meddles(tab) == "0 meddles, par 1"
+  skip_to_noon(tab)
+  expect has_times(tab, ["Charter at 9:49", "Ban at 9:54"]) and tab.count(css(".stamp")) == 1
+  tab.click(css(".noon button", text: "Back to my morning"))
+  expect meddles(tab) == "1 meddle, par 1" and citations(tab).size == 1
+}
+
+test "what she had watched and rewound is gone, and the bell is still ringing" {
+  set_time_limit(120s)
+  tab = watching(:proofs)
+  wait_until(tab, "9:15")
+  expect meddles(tab) == "2 meddles, par 2"
+  go_back_to(tab, "9:06")
+  tab.click("Take over")
+  expect meddles(tab) == "1 meddle, par 2" and tab.count(css(".peal")) == 1
+  if each(false, true) { tab.reload() }
+  tab.press(".")
+  expect clock(tab) == "9:06"
+  tab.click("Ring")
+  expect caption(tab) == "The bell is still ringing." and meddles(tab) == "1 meddle, par 2"
+
+  tab.click("Play")
+  wait_until(tab, "9:13")
+  expect caption(tab) == "You’re following the Mayor." and tab.count(css(".rope")) == 0
+  skip_to_noon(tab)
+  expect has_times(tab, ["Charter at 9:41", "Writ at 10:40", "Unveiling at 11:07"])
+  expect citations(tab) == ["Page 38, line 3."] and meddles(tab) == "1 meddle, par 2"
+}
+
+test "in a reprint, a cart stays hitched, and is never let go for her" {
+  set_time_limit(120s)
+  tab = watching(:reprint(16))
+  take_over_at(tab, "10:00")
+  if each(false, true) { tab.reload() }
+  expect tab.attribute("Tow", "aria-pressed") == "true" and tab.count(css(".rope")) == 1
+  expect meddles(tab) == "2 meddles, par 3" and course(tab) == "3 of 4 claims on course"
+  skip_to_noon(tab)
+  expect tab.count(css(".rope")) == 1 and meddles(tab) == "2 meddles, par 3"
+  expect has_times(tab, ["Charter at 10:38", "Writ at 10:40", "Salute not by noon"])
+  expect citations(tab) == ["Reprint 16, line 1."]
+}
+
+test "it's kept as that edition's morning alone, and gets no order after a reload or a rewind" {
+  set_time_limit(120s)
+  tab = come_back_to(ridden(:proofs, [], until: 210))
+  ask_to_be_shown(tab, :revised)
+  take_over_at(tab, "9:30")
+  for is_reload in [true, false] {
+    if is_reload {
+      tab.reload()
+    } else {
+      turn_to(tab, :proofs)
+      expect clock(tab) == "9:21"
+      turn_to(tab, :revised)
+    }
+
+    expect is_paused_at(tab, "9:30") and tab.count(css(".barrier")) == 1
+    expect meddles(tab) == "2 meddles, par 3" and course(tab) == "5 of 6 claims on course"
+  }
+
+  for _ in 0..2 { tab.click("Rewind") }
+  expect clock(tab) == "9:10" and meddles(tab) == "1 meddle, par 3"
+  skip_to_noon(tab)
+  expect tab.count(css(".barrier")) == 0 and meddles(tab) == "1 meddle, par 3"
+  expect has_times(tab, ["Ban at 9:31", "Wedding at 10:57"])
+  expect citations(tab) == [2, 4, 5, 6].map(line => "Page 44, line {line}.")
+}
+
+test "by mouse or keyboard, it stops a hastened clock, which then goes on at the usual speed" {
+  tab = watching(:notes)
+  tab.click("Faster")
+  wait(1400ms)
+  expect clock(tab) == "9:12" and tab.is_visible("Pause")
+  match each("mouse", "enter", "space") {
+    "mouse" => tab.click("Take over")
+    key => {
+      tab.focus("Back to my morning")
+      tab.press("tab")
+      tab.press(key)
+    }
+  }
+
+  expect is_paused_at(tab, "9:12") and tab.attribute("Faster", "aria-pressed") == "false"
+  tab.press("b")
+  wait(4200ms)
+  expect clock(tab) == "9:18" and tab.count(css(".barrier")) == 0
+}
+
+test "an arrow key that was down during the demonstration doesn't ride off from its barrier" {
+  tab = watching(:notes)
+  wait_until(tab, "9:05")
+  tab.key_down("right")
+  tab.click("Take over")
+  tab.key_repeat("right")
+  tab.click("Play")
+  wait(1s)
+  tab.key_up("right")
+  expect tab.count(css(".barrier")) == 1
+}
+
+test "both buttons are in view in a small window, with all that was before" {
+  set_time_limit(120s)
+  tab = watching(:revised)
+  parts = ".ribbon, #window, .caption, .controls button, .clock, .tally > *, nav button"
+  for (width, height) in [(800, 600), (1070, 600), (390, 800), (320, 640)] {
+    tab.resize(width, height)
+    expect tab.is_visible("Take over") and tab.count(css(".controls button")) == 5
+    expect is_in_view(tab, parts, width, height)
+    expect not tab.overflows_horizontally(css("html, .controls, .controls button"))
+  }
+}
+
+test "a demonstration can't be taken over at noon, but can once it's rewound" {
+  set_time_limit(120s)
+  tab = watching(:revised)
+  skip_to_noon(tab)
+  tab.click("Back to the map")
+  expect tab.is_disabled("Take over")
+  tab.click("Rewind")
+  expect not tab.is_disabled("Take over")
+  for _ in 0..10 { tab.press(".") }
+  expect tab.is_disabled("Take over")
+  tab.click("Back to my morning")
+  expect clock(tab) == "12:00" and meddles(tab) == "0 meddles, par 3" and citations(tab).size == 5
+}
