@@ -40,7 +40,7 @@ pub view NoonPage(slip: List<Erratum>) {
       if play.trip.is_demonstration {
         <button class="primary" on.click={play.end_demonstration()}>"Back to my morning"</button>
       } else {
-        <WaysOn edition={@edition} is_won={slip.is_empty()}/>
+        <WaysOn edition={@edition} is_won={play.trip.is_won()}/>
       }
     </footer>
   </dialog.AlertDialog>
@@ -77,8 +77,14 @@ view Slip(edition: Edition, slip: List<Erratum>) {
     if slip.is_empty() {
       <p class="none">"None. The author regrets nothing."</p>
       <p class="stamp">"As written"</p>
-      if edition.next() is none and not play.trip.is_demonstration {
-        <p class="none">"That was the last reprint. History is now correct."</p>
+      if play.trip.is_won() {
+        if edition.next() is none {
+          <p class="none">"That was the last reprint. History is now correct."</p>
+        }
+      } else if not play.trip.is_demonstration {
+        <p class="none unearned">
+          "You took this morning over, so it earns nothing. To be credited, give every order yourself."
+        </p>
       }
     } else {
       <ul class="errata">

@@ -2,8 +2,8 @@
 import test_tabs { BrowserTab, css, role, wait }
 import ./editions { Edition }
 import ./helpers {
-  ask_to_be_shown, caption, clock, come_back_to, course, is_in_view, meddles, open_game,
-  skip_to_noon, turn_to, wait_until, where_is,
+  ask_to_be_shown, block_the_middle_bridge, finish, open_edition, starred, ticked, caption, clock,
+  come_back_to, course, is_in_view, meddles, open_game, skip_to_noon, turn_to, wait_until, where_is,
 }
 import ./point { at }
 import ./walkthroughs { ridden }
@@ -198,4 +198,72 @@ test "a demonstration can't be taken over at noon, but can once it's rewound" {
   expect tab.is_disabled("Take over")
   tab.click("Back to my morning")
   expect clock(tab) == "12:00" and meddles(tab) == "0 meddles, par 3" and citations(tab).size == 5
+}
+
+fn honors(tab: BrowserTab) -> List<Text?> {
+  ["progress", "bests"].map(key => tab.stored(:local, key))
+}
+
+test "an empty slip earns nothing while an order of the demonstration's stands, and says so" {
+  set_time_limit(120s)
+  tab = watching(each(Edition.notes, Edition.reprint(60)))
+  skip_to_noon(tab)
+  expect tab.texts(css(".none")) == ["None. The author regrets nothing."]
+  for button in ["Back to the map", "Rewind", "Take over"] { tab.click(button) }
+  if each(false, true) { tab.reload() }
+  skip_to_noon(tab)
+  expect tab.count(css(".stamp")) == 1 and honors(tab) == [none, none]
+  expect tab.texts(css(".none")) == [
+    "None. The author regrets nothing.",
+    "You took this morning over, so it earns nothing. To be credited, give every order yourself.",
+  ]
+  expect tab.texts(css(".noon footer button")) == ["Back to the map", "Ride it again", "Show me"]
+}
+
+// A visit would pass over a win of her own.
+test "a par that she took over leaves her tick and her best alone, and a reload comes back to it" {
+  set_time_limit(120s)
+  tab = open_game()
+  finish(tab, :notes, [(0, :ring)] + Edition.notes.par_morning())
+  tab.click("Show me")
+  take_over_at(tab, "9:01")
+  tab.click("Play")
+  wait_until(tab, "9:05")
+  tab.click("Block")
+  skip_to_noon(tab)
+  tab.reload()
+  expect open_edition(tab) == ["Field Notes"] and ticked(tab) == ["Field Notes"]
+  tab.click("Read it")
+  expect tab.texts(css(".score > *")) == ["Field Notes", "1 meddle, par 1", "Best 2"]
+  expect tab.count(css(".unearned")) == 1 and starred(tab) == []
+}
+
+test "with none of the demonstration's orders left, she can earn a star" {
+  set_time_limit(120s)
+  tab = watching(:notes)
+  wait_until(tab, "9:05")
+  match each("rewinds first", "rewinds after", "rides it again") {
+    "rewinds first" => for button in ["Rewind", "Take over"] { tab.click(button) }
+    "rewinds after" => for button in ["Take over", "Rewind"] { tab.click(button) }
+    else => {
+      tab.click("Take over")
+      skip_to_noon(tab)
+      tab.click("Ride it again")
+    }
+  }
+
+  block_the_middle_bridge(tab)
+  skip_to_noon(tab)
+  expect starred(tab) == ["Field Notes"] and tab.count(css(".unearned")) == 0
+  expect tab.is_visible("On to the First Draft")
+}
+
+test "of two tabs that watch together, one can take over while the other watches on" {
+  set_time_limit(120s)
+  (rider, watcher) = (watching(:notes), watching(:notes))
+  take_over_at(rider, "9:04")
+  skip_to_noon(watcher)
+  expect watcher.texts(css(".score > *")) == ["Demonstration", "Field Notes", "1 meddle, par 1"]
+  rider.reload()
+  expect is_paused_at(rider, "9:04") and meddles(rider) == "1 meddle, par 1"
 }
