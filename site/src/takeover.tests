@@ -267,3 +267,16 @@ test "of two tabs that watch together, one can take over while the other watches
   rider.reload()
   expect is_paused_at(rider, "9:04") and meddles(rider) == "1 meddle, par 1"
 }
+
+test "a double click on Take over doesn't press the button that takes its place" {
+  set_time_limit(120s)
+  tab = watching(:proofs)
+  wait_until(tab, "9:13")
+  tab.resize(each(390, 1280), 800)
+  tab.double_click("Take over")
+  expect is_paused_at(tab, "9:13") and tab.count(css(".rope")) == 1
+
+  // Both clicks still count if they're on one button.
+  tab.double_click("Tow")
+  expect tab.count(css(".rope")) == 1 and meddles(tab) == "3 meddles, par 2"
+}
