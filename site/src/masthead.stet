@@ -104,6 +104,10 @@ view Help(on.close) {
         ", on the noon page, plays a morning that wins in par. You can pause, hasten and rewind it, but give no orders, and it earns nothing. “Back to my morning” ends it."
       </li>
       <li>
+        <b>"Take over"</b>
+        " pauses a demonstration before noon and hands you the bicycle, with the town as it stands. That replaces the morning that you’d left. It earns no tick, best or star unless you go on from before the demonstration’s first order."
+      </li>
+      <li>
         <b>"Reprints"</b>
         " lists sixty more printings to make true, each with its own claims and par."
       </li>

@@ -49,11 +49,11 @@ test "the instructions stop the clock, and keys don't reach the game through the
   expect clock(tab) == "9:00" and tab.count(css(".barrier")) == 0
 }
 
-test "the instructions tell of par, Show me and the reprints" {
+test "the instructions tell of par, Show me, Take over and the reprints" {
   tab = open_game()
   tab.click("How to play")
   expect tab.texts(css(".help li b"))
-    == ["Ride", "Block", "Ring", "Tow", "Par", "Show me", "Reprints"]
+    == ["Ride", "Block", "Ring", "Tow", "Par", "Show me", "Take over", "Reprints"]
 }
 
 test "on a small phone, the instructions open at their beginning" {
