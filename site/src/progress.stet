@@ -9,9 +9,9 @@ import ./trip { Trip }
 
 // Only her own mornings earn anything, and one that has a demonstration's order in it isn't hers.
 spec fn is_her_win(trip: Trip) -> Bool {
-  not trip.is_demonstration and trip.slip() == some([]) and every given in trip.diary.orders {
-    not given.is_cue
-  }
+  not trip.is_demonstration
+    and trip.slip() == some([])
+    and every given in trip.diary.orders { not given.is_cue }
 }
 
 // Editions are saved by name, so that one can be added or dropped without spoiling the rest.

@@ -28,8 +28,8 @@ pub type Trip {
   claim every method { @edition == old @edition }
   // Taking over ends a demonstration, and nothing turns her morning into one.
   claim every method except [take_over] { @is_demonstration == old @is_demonstration }
-  // In her morning, any order that's new is hers.
-  claim every method {
+  // In her morning, any order that's new is hers. `resume` has carry_out give the old cues again.
+  claim every method except [carry_out] {
     old @is_demonstration
       or every given in @diary.orders { not given.is_cue or (old @diary.orders).has(given) }
   }
@@ -135,6 +135,10 @@ pub fn Trip.take_over(edit self) {
 }
 
 fn Trip.carry_out(edit self, order: Order, is_cue: Bool) {
+  claim if succeeds {
+    @diary.orders == standing(old @diary) + [Given { tick: @now.tick, order, is_cue }]
+  }
+
   @now.obey(order)
   @forget_future()
   @diary.orders.push(Given { tick: @now.tick, order, is_cue })
