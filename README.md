@@ -42,7 +42,7 @@ The sixth tab lists them, and opening it pauses the morning. Tab or the arrow ke
 
 Every edition has a par morning, which empties the slip by ordinary orders with exactly par meddles. Fewer may be possible. In a reprint's, each "before" holds by at least a minute, and leaving out any one meddle leaves an erratum. Block, Ring and Tow are each used in at least fifteen reprints, and at least fifteen have a meddle after 10:30.
 
-"Show me", on any noon page of yours, plays the par morning from 9:00 as a demonstration, and the caption tells each meddle. You can pause, hasten and rewind it, but give no orders. It earns nothing, and changes nothing that's kept. "Back to my morning" returns you to your noon, and so does a reload of that tab, even if you had won. Opening another edition ends it too.
+"Show me", on any noon page of yours, plays the par morning from 9:00 as a demonstration, and the caption tells each meddle. You can pause, hasten and rewind it, but give no orders. It earns nothing, and changes nothing that's kept unless you take it over. "Back to my morning" returns you to your noon, and so does a reload of that tab, even if you had won. Opening another edition ends it too.
 
 ### Take over
 
@@ -81,14 +81,17 @@ The proofs reach as far as `Trip`, which is what the page calls for each tick, o
 4. **The count is exactly the meddles in the morning as it now stands.**
    - *Proved:* it's the number of Blocks, Rings and Tows among the orders that stand. It starts at 0 and goes up by one for each of those that's obeyed, and no other order, refusal or tick changes it.
    - *Only tested:* that rewinding and coming forward leave the right orders standing, that the page prints the count, and the pars.
-5. **Only your own mornings earn a tick, a best or a star, and your best never gets worse. A demonstration changes nothing that's kept.**
-   - *Proved:* a demonstration is never given a player's order, or passed to the functions that save a morning, a tick or a best. The function that records a best is given only a win, sets that edition's best to the lesser of the old one and the count, and changes no other. These rely on Stet's experimental model of a page.
-   - *Only tested:* that a win does reach that function, that nothing else writes what's kept, who gets a star, and the way back to your noon.
+5. **Only your own mornings earn a tick, a best or a star, and your best never gets worse. A demonstration changes nothing that's kept, until you take it over.**
+   - *Proved:* a demonstration is never given a player's order, or passed to the functions that save a morning, a tick or a best. Each order that it gives is marked in the diary, and keeps its mark when you take over. The functions that record a tick and a best are given only an empty slip with no marked order. The second sets that edition's best to the lesser of the old one and the count, and changes no other. These rely on Stet's experimental model of a page.
+   - *Only tested:* that a win does reach those functions, that the marks are saved and read back, that nothing else writes what's kept, who gets a star, and the way back to your noon.
 6. **Every reprint is wrong if left alone, and the orders that "Show me" gives make it true in par.** This is only tested, but on all sixty, as is each condition under "Reprints" and "Show me". So is that a reprint's par morning still wins with every order nine ticks late. That none of its orders is refused is also checked as it plays.
+7. **Taking over changes nothing in the town, and after it no new order is given but yours.**
+   - *Proved:* it leaves the clock, the town, the bicycle, the forecast and the count just as they were. The diary keeps just the orders that stood, and ends at that tick, so there's nothing to come forward into. The page then calls the function that saves it. Only a demonstration takes orders from the par morning. No tick, order or rewind turns your morning into one, and a kept morning never comes back as one.
+   - *Only tested:* that the same orders at the same ticks give the same events whoever gave them, by comparing generated games with a player's who gave them all. So are the button, the pause, and that a key held during the demonstration gives no order afterward.
 
 It's also proved that the bell hurries just the people in earshot, that no other order changes the townspeople until the next tick, and that a refused order changes nothing. Before noon, Ring is refused only within two minutes of the last ring, and Tow only when no cart that's still wanted is within reach. Otherwise Tow hitches such a cart. That a rewind goes back to the right last ring, and that the buttons and keys pass these orders on, is only tested.
 
-A morning is kept as a diary of its orders, and comes back by being lived again. It's proved that each order that's obeyed goes in the diary with its tick, that the page then calls the function that saves it, and that an order leaves the diary only when she goes on from before it. The first three rules' proofs cover a morning that comes back as they do any other, and that it has the diary that was read is checked on every call. That it's the very morning that she left is only tested, by comparing generated games with and without leaving. So is the rest of "What the browser keeps".
+A morning is kept as a diary of its orders, and comes back by being lived again. It's proved that each order that's obeyed goes in the diary with its tick, that the page then calls the function that saves it, and that an order leaves the diary only when she goes on, or takes over, from before it. The first three rules' proofs cover a morning that comes back as they do any other, and that it has the diary that was read is checked on every call. That it's the very morning that she left is only tested, by comparing generated games with and without leaving. So is the rest of "What the browser keeps".
 
 The rest is only tested: how far the bell carries and a cart can be reached, that the nearest cart is the one hitched, that it keeps up and where it comes loose, riding and steering, the clock's speed, the forecast, the marginal note, where names go, and what the page shows and where. Generated games, with rewinds, are compared with a replay of their orders. Each of the five editions has a test that it's wrong if left alone, and a walkthrough and a par morning that make it true. Of the sounds, only the bicycle's bell has a test that it's played. None of the first three rules is left to a check at run time.
 
