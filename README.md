@@ -67,33 +67,38 @@ It remembers which editions you've made true, your best in each, whether the sou
 
 ## The rules, and what's proved
 
-The proofs reach as far as `Trip`, which is what the page calls for each tick, order, rewind and slip. They cover calls that return, so they say nothing of a panic. They take the story's tables and the network of streets as given, and don't cover what the page draws.
+The proofs are about the game behind the page: its clock, orders, rewinds and slip. They take the story and the streets as given, and don't rule out a crash. What the page draws, what its buttons and keys do, and what the browser stores are only tested. The few proofs about when the page records a win, saves, or gives a demonstration's order rely on Stet's experimental model of a page.
+
+Below, a *beat* is the clock's smallest step, which is six seconds in the town. (The code calls it a tick.) The *record* lists the events that have happened, and the *diary* lists the orders that were obeyed, each with its beat.
 
 1. **No event happens before the people and things it needs have arrived.**
-   - *Proved:* whenever an event enters the record, every person and cart that it needs is standing in its square. They start at home, and move at most a step in a tick. An event happens in the very tick that they're all there with nothing to do first, and never twice. People never wait for each other in a circle. Only rewinding takes anything out of the record, and it leaves just what had happened by the time that it goes back to.
-   - *Only tested:* who and where each event needs, when the record says that each arrived and who came last, and that rewinding also puts everyone back where they were.
-2. **Blocked townspeople choose the shortest route still open to them.** Nobody knows of a barrier until they come up to it, and once they've turned they keep to the detour, even if the street reopens.
-   - *Proved:* Block puts the barrier where the bicycle is, and is refused only in a square or at noon. The barrier stays until she lets go, rides off or hitches a cart, and nobody steps onto it. Someone on their way who finds it within three steps ahead turns onto a route that no open route is shorter than, and waits only if there's none. Otherwise they go on along their route in every tick, at exactly their pace, or at twice that for eight minutes after hearing the bell. Unless they're blocked, they stand still only before they set out, for an event's minutes, or once they've arrived. A cart does the same unless it's being towed, and no person can be towed. A towed cart steps only along a shortest route to the bicycle, or to its errand once the bicycle is beside that. Length is counted in paving stones.
+   - *Proved:* when an event happens, every person and cart that it needs is standing in its square. They start at home, and move at most a step in a beat. An event happens as soon as they're all there with nothing to do first, and never twice. People never wait for each other in a circle. Only rewinding takes anything out of the record, and it leaves just what had happened by the time that you go back to.
+   - *Only tested:* whom each event needs and where, the record's times of arrival and who came last, and that rewinding puts everyone back where they were.
+2. **Blocked townspeople choose the shortest route still open to them.** Nobody knows of a barrier until they come up to it, and once they've turned they keep to the detour, even if the street reopens. Length is counted in paving stones, and a step is one stone.
+   - *Proved:* Block puts the barrier where the bicycle is, and is refused only in a square or at noon. The barrier stays until you let go, ride off or hitch a cart, and nobody steps onto it. Someone on their way who finds it within three steps ahead turns onto a shortest open route, and waits only if there's none. Otherwise they keep going at exactly their pace, or at twice that for eight minutes after hearing the bell. They stop only before they set out, during an event, or once they've arrived. A cart does the same unless it's being towed, and no person can be towed. A towed cart steps only along a shortest route to the bicycle, or to the square where it's wanted once the bicycle is beside that.
    - *Only tested:* that the stones are evenly spaced, joined as the streets are drawn and all reachable, and that the squares take in just the stones that are drawn inside them.
-3. **The errata slip lists exactly the claims that the recorded order of events contradicts.** "A before B" is an erratum if either never happened. Of two events in the same tick, which is six seconds, neither is before the other, and the slip says to read "just as".
-   - *Proved:* there's a slip at noon and not before. It has each of the edition's claims that the morning's record contradicts, once, and no other, and the fault that it gives for each is true. An event on the stroke of noon counts. It goes by the ticks in the record, so it never passes a claim that those belie, or says to read "after" of a tie. The function that ticks an edition is given only a morning of the player's own whose slip is empty, and adds that edition's tick without changing another's. That last proof relies on Stet's experimental model of a page.
-   - *Only tested:* the wording of the claims and the corrections, which times show seconds, that the page prints the slip and the record that it's given, that an empty slip does get its stamp and its tick, and that nothing else ticks or unticks an edition.
+3. **The errata slip lists exactly the claims that the recorded order of events contradicts.** "A before B" is an erratum if either never happened. Of two events in the same beat, neither is before the other, and the slip says to read "just as".
+   - *Proved:* there's a slip at noon and not before. It has each of the edition's claims that the record contradicts, once, and no other. The fault that it gives for each is true, so it never says to read "after" of a tie. An event on the stroke of noon counts.
+   - *Only tested:* the wording of the claims and the corrections, which times show seconds, and that an empty slip gets its stamp.
 4. **The count is exactly the meddles in the morning as it now stands.**
-   - *Proved:* it's the number of Blocks, Rings and Tows among the orders that stand. It starts at 0 and goes up by one for each of those that's obeyed, and no other order, refusal or tick changes it.
-   - *Only tested:* that rewinding and coming forward leave the right orders standing, that the page prints the count, and the pars.
+   - *Proved:* it's the number of Blocks, Rings and Tows among the orders that stand. It starts at 0 and goes up by one for each of yours that's obeyed. No other order or refusal changes it, and nor does the running clock.
+   - *Only tested:* that rewinding and coming forward leave the right orders standing, and the pars.
 5. **Only your own mornings earn a tick, a best or a star, and your best never gets worse. A demonstration changes nothing that's kept, until you take it over.**
-   - *Proved:* a demonstration is never given a player's order, or passed to the functions that save a morning, a tick or a best. Each order that it gives is marked in the diary, and keeps its mark when you take over. The functions that record a tick and a best are given only an empty slip with no marked order. The second sets that edition's best to the lesser of the old one and the count, and changes no other. These rely on Stet's experimental model of a page.
-   - *Only tested:* that a win does reach those functions, that the marks are saved and read back, that nothing else writes what's kept, who gets a star, and the way back to your noon.
-6. **Every reprint is wrong if left alone, and the orders that "Show me" gives make it true in par.** This is only tested, but on all sixty, as is each condition under "Reprints" and "Show me". So is that a reprint's par morning still wins with every order nine ticks late. That none of its orders is refused is also checked as it plays.
+   - *Proved:* a demonstration takes no order of yours, and is never handed over to be saved. The diary marks each order that it gives as the demonstration's, and the mark stays when you take over. A tick or a best is recorded only for an empty slip with no marked order, and only for that edition. The new best is the lesser of the old one and the count.
+   - *Only tested:* that every win does get its tick and its best, that the marks outlast a reload, that nothing else changes a tick, a best or a kept morning, who gets a star, and the way back to your noon. If the saved ticks or bests can't be read, that whole list starts afresh.
+6. **Every reprint is wrong if left alone, and the orders that "Show me" gives make it true in par.** This is only tested, but on all sixty, as is each condition under "Reprints" and "Show me". So is that a reprint's par morning still wins with every order nine beats late. That none of its orders is refused is also checked as it plays.
 7. **Taking over changes nothing in the town, and after it no new order is given but yours.**
-   - *Proved:* it leaves the clock, the town, the bicycle, the forecast and the count just as they were. The diary keeps just the orders that stood, and ends at that tick, so there's nothing to come forward into. The page then calls the function that saves it. Only a demonstration takes orders from the par morning. No tick, order or rewind turns your morning into one, and a kept morning never comes back as one.
-   - *Only tested:* that the same orders at the same ticks give the same events whoever gave them, by comparing generated games with a player's who gave them all. So are the button, the pause, and that a key held during the demonstration gives no order afterward.
+   - *Proved:* it leaves the clock, the town, the bicycle, the forecast and the count just as they were. The diary keeps just the orders that stood and ends at that beat, so there's nothing to come forward into. After that, no new order is marked as the demonstration's, and neither the running clock nor a rewind adds an order. Playing or rewinding your morning never turns it into a demonstration, and a kept morning never comes back as one.
+   - *Only tested:* that the same orders at the same beats give the same events whoever gave them, and that the page gives no order in your name that you didn't ask for, even with a key that was held during the demonstration.
+8. **Ring and Tow do as "How to play" says.**
+   - *Proved:* the bell hurries just the people in earshot, and no other order changes the townspeople until the next beat. Before noon, Ring is refused only within two minutes of the last ring, and Tow only when no cart that's still wanted is within reach. Otherwise Tow hitches such a cart. A refused order changes nothing.
+   - *Only tested:* how far the bell carries and a cart can be reached, that the nearest cart is the one hitched, that it keeps up and where it comes loose, and that a rewind goes back to the right last ring.
+9. **A morning comes back as you left it.** What's kept is its diary, and the game plays that again.
+   - *Proved:* each order that's obeyed goes in the diary, and leaves it only when you go on, or take over, from before it. The page asks for a save whenever an order of yours is obeyed, and when you take over. The first three rules' proofs also cover a morning that has come back.
+   - *Checked every time:* a morning that comes back has the very diary that was read. If not, it starts at 9:00.
+   - *Only tested:* that a save stores the right morning under the right edition, that playing the diary again gives the very morning that you left, and the rest of "What the browser keeps".
 
-It's also proved that the bell hurries just the people in earshot, that no other order changes the townspeople until the next tick, and that a refused order changes nothing. Before noon, Ring is refused only within two minutes of the last ring, and Tow only when no cart that's still wanted is within reach. Otherwise Tow hitches such a cart. That a rewind goes back to the right last ring, and that the buttons and keys pass these orders on, is only tested.
-
-A morning is kept as a diary of its orders, and comes back by being lived again. It's proved that each order that's obeyed goes in the diary with its tick, that the page then calls the function that saves it, and that an order leaves the diary only when she goes on, or takes over, from before it. The first three rules' proofs cover a morning that comes back as they do any other, and that it has the diary that was read is checked on every call. That it's the very morning that she left is only tested, by comparing generated games with and without leaving. So is the rest of "What the browser keeps".
-
-The rest is only tested: how far the bell carries and a cart can be reached, that the nearest cart is the one hitched, that it keeps up and where it comes loose, riding and steering, the clock's speed, the forecast, the marginal note, where names go, and what the page shows and where. Generated games, with rewinds, are compared with a replay of their orders. Each of the five editions has a test that it's wrong if left alone, and a walkthrough and a par morning that make it true. Of the sounds, only the bicycle's bell has a test that it's played. None of the first three rules is left to a check at run time.
+The rest is only tested: riding and steering, the clock's speed, the forecast, the marginal note, and where names go. Generated games, with rewinds, reloads and taking over, are compared with a plain replay of their orders. Each of the five editions has a test that it's wrong if left alone, and a walkthrough and a par morning that make it true. Of the sounds, only the bicycle's bell has a test that it's played. None of the first three rules is left to a check at run time.
 
 ## The code
 
