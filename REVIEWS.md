@@ -31,3 +31,35 @@ I saw each of these. README.md or the ticket allows the first three.
 - **The proved rules,** in 600 random games that were taken over, meddled with, rewound and resumed, in a test that isn't committed. Each event had all that it needed in its square, each slip matched the record, and each kept morning came back the same. All 170 detours were the shortest by distance on the map, as well as by stones. Nothing panicked.
 
 I didn't try another browser or a real phone, or listen to the sounds.
+
+## 2027-01-09, a second look, of de5c5a4
+
+The code is the same as above, so I looked where that review didn't. One more small bug, in the page. I found none in the rules.
+
+### Bug: a press meant for Pause or Rewind as noon comes can discard the whole morning
+
+- **Input.** On a touch screen of 390 by 664, open the Revised Edition. Ride to the middle bridge, Block, open the street at once, and Ring. Let the clock run. After the Salute at 11:50 it races, and noon comes 0.6 seconds later. Put a finger on the middle of "Pause" at 11:57, and lift it just after noon.
+- **Right answer.** The morning is kept with its 2 meddles, paused or at noon, and can be rewound. The finger went down on Pause, before there was a noon page. README.md has only "Ride it again" and "Take over" discard a morning, and the player chose neither. It already promises that a stray Enter or Space does nothing there.
+- **What it did.** The tap counted as "Ride it again", which the noon page had put in that place. The page closed before its slip could be read, and the clock was at 9:00 with 0 meddles. The period key and a reload brought nothing back.
+- **Also seen,** with one tap or click that came 0.02 to 0.6 seconds after noon:
+  - on "Pause" or "Rewind" at 390 by 664
+  - with the mouse, on "Pause" at 800 by 600 and at 1024 by 640
+- **Where.** At 390 by 664, "Ride it again" covers the middles of Rewind, Pause and Faster in five of the six editions that I measured. At 390 by 800 the same tap did no harm, and at the eight sizes from 1280 wide up it covers the middle of none of them.
+
+### For the owner to decide
+
+I saw each of these, and README.md rules out none.
+
+1. **With a cart hitched, the count can promise a win that never comes.** In the Proofs, ring at the Mayor at 9:05, tow the Statue at 9:11, ride to the corner southwest of the Market Cross, and stay there. It shows "3 of 3 claims on course" and "Unveiling due 10:31", but at noon the Statue hasn't been unveiled. The forecast supposes that you'll let go, as How to play says. The Proofs' marginal note doesn't, and still says to press Tow.
+2. **A pinch on the timeline rewinds, and doesn't zoom.** At 390 by 800, spreading two fingers on it took 11:00 with 2 meddles back to 9:22 with 1. Any order then loses the rest. The same pinch on the claims zooms.
+3. **The down arrow doesn't scroll to the claims, and costs what you had rewound.** At 800 by 600 they're below the window. Rewind from 11:00 to 10:00, click the book's text, and tap the down arrow. It counts as a ride, so the clock starts and the later hour is gone.
+4. **Winning Reprint 60 says "History is now correct",** even when no other edition is ticked.
+
+### What I tried
+
+- **All 65 editions on the built page, in Chromium,** with its frames sped up. Each demonstration won in par. Taken over at 11:59 and reloaded, each gave the same events and earned no best. The ticket's cases 5 to 7 gave its figures, in real time.
+- **Input.** Touch scrolling over the timeline, quick double taps on "Read it", Caps Lock, a period that needs Shift, and keys after a click in a dialog or behind it all behaved. Clicks reached the right stone at six sizes and pixel densities.
+- **The browser.** A tab that came back by the Back button, or had been frozen, picked up another tab's mornings. Dark mode, forced colors and a larger font were readable. The audio started with the bell, even when Escape was the first key.
+- **The rules,** in tests that aren't committed. The arrow keys can take every street from both ends, and a held key never rides in circles. In 1,500 games that aimed their meddles at people and carts, every name found room and nothing panicked. In the 150 that were also replayed from the diary, the forecast was never stale. Seven times, someone "came last" who had arrived in the same beat as another, which changes no slip.
+
+Touch was emulated. I didn't try a real phone, another browser or a screen reader, or listen to the sounds.
