@@ -1,6 +1,6 @@
 // Ways for the page tests to play the game, and to read the map.
 import json
-import test_tabs { BrowserTab, css, open_tab, wait }
+import test_tabs { BrowserTab, css, open_blank_tab, wait }
 import ./editions { Edition }
 import ./morning { Order }
 import ./point { Point, at }
@@ -8,8 +8,10 @@ import ./trip { Trip }
 import ./walkthroughs { ridden }
 
 // The sound is off, since a test that makes any has to run in Chromium.
-pub fn open_game(browser: Str = "tab") -> BrowserTab {
-  tab = open_tab("/", browser: browser)
+pub fn open_game(browser: Str = "tab", has_touch_screen: Bool = false) -> BrowserTab {
+  tab = open_blank_tab(browser: browser)
+  if has_touch_screen { tab.add_touch_screen() }
+  tab.visit("/")
   tab.store(:local, "muted", "true")
   tab.set_frame_rate(5)
   tab
