@@ -30,6 +30,10 @@ pub fn reload_at(tab: BrowserTab, trip: Trip) {
   tab.reload()
 }
 
+pub fn all_that_is_kept(tab: BrowserTab) -> List<(Text, Text?)> {
+  tab.stored_keys(:local).map(key => (key, tab.stored(:local, key)))
+}
+
 // Lives the last tick of a morning on the page, which opens the noon page.
 pub fn finish(tab: BrowserTab, edition: Edition, orders: [(Int, Order)]) {
   reload_at(tab, ridden(edition, orders, until: 1799))

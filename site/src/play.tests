@@ -1,15 +1,11 @@
 import test_tabs { BrowserTab, css, wait }
 import ./editions { Edition }
 import ./helpers {
-  ask_to_be_shown, caption, click_map, clock, finish, is_in_view, meddles, open_edition, open_game,
+  all_that_is_kept, ask_to_be_shown, caption, click_map, clock, finish, is_in_view, meddles, open_edition, open_game,
   skip_to_noon, starred, ticked, turn_to, wait_until,
 }
 
 with test_tabs
-
-fn all_that_is_kept(tab: BrowserTab) -> List<(Text, Text?)> {
-  tab.stored_keys(:local).map(key => (key, tab.stored(:local, key)))
-}
 
 fn watching(edition: Edition) -> BrowserTab {
   tab = open_game()

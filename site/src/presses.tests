@@ -1,6 +1,7 @@
 // Clicks and taps that land on something other than what they were meant for.
 import test_tabs { BrowserTab, css, wait }
-import ./helpers { clock, meddles, open_game, reload_at }
+import ./editions { Edition }
+import ./helpers { all_that_is_kept, clock, meddles, open_game, reload_at }
 import ./morning { Order }
 import ./point { Point, at }
 import ./walkthroughs { ridden, ride_to }
@@ -12,7 +13,6 @@ type Pointer = mouse | finger
 fn open_window(width: Int, height: Int, pointer: Pointer) -> BrowserTab {
   tab = open_game(has_touch_screen: pointer == :finger)
   tab.resize(width, height)
-  tab.set_frame_rate(20)
   tab
 }
 
@@ -21,14 +21,19 @@ fn middle_of(tab: BrowserTab, target: Str) -> Point {
   at(box.x + box.width / 2.0, box.y + box.height / 2.0)
 }
 
-// These go by a place in the window, whatever has come to be there.
-fn put_down(tab: BrowserTab, pointer: Pointer, place: Point) {
+// A step needs a target, so a place in the window is measured from whatever is in front.
+fn aim(tab: BrowserTab, place: Point) -> (Text, F64, F64) {
   front = css(if tab.count(css("dialog")) == 0 { "html" } else { "dialog" })
   box = tab.bounding_box(front)
+  (front, place.x - box.x, place.y - box.y)
+}
+
+fn put_down(tab: BrowserTab, pointer: Pointer, place: Point) {
+  (front, x, y) = aim(tab, place)
   if pointer == :finger {
-    tab.finger_down(front, place.x - box.x, place.y - box.y)
+    tab.finger_down(front, x, y)
   } else {
-    tab.point_at(front, place.x - box.x, place.y - box.y)
+    tab.point_at(front, x, y)
     tab.pointer_down()
   }
 }
@@ -46,14 +51,14 @@ fn two_idle_meddles() -> List<(Int, Order)> {
   [(0, ride_to(385.0, 328.0)), (30, :block), (31, :let_go), (32, :ring)]
 }
 
-// Every event has happened by 11:57, so noon is a sixth of a second away.
-fn race_to_noon(tab: BrowserTab) {
-  reload_at(tab, ridden(:revised, two_idle_meddles(), until: 1770))
+// Every event has happened by 11:57, so the clock races, and noon is a moment away.
+fn race_to_noon(tab: BrowserTab, orders: List<(Int, Order)> = two_idle_meddles()) {
+  reload_at(tab, ridden(:revised, orders, until: 1770))
   tab.press("p")
 }
 
 fn wait_for_noon(tab: BrowserTab) {
-  for _ in 0..20 {
+  for _ in 0..50 {
     if clock(tab) == "12:00" { return }
     wait(50ms)
   }
@@ -89,6 +94,7 @@ test "a click on Pause half a second after noon leaves the noon page open" {
 
 test "a finger that goes down on Pause at 11:57 and lifts after noon leaves the noon page open" {
   tab = open_window(390, 664, :finger)
+  tab.set_frame_rate(30)
   race_to_noon(tab)
   expect clock(tab) == "11:57"
   put_down(tab, :finger, middle_of(tab, "Pause"))
@@ -98,4 +104,98 @@ test "a finger that goes down on Pause at 11:57 and lifts after noon leaves the 
   expect is_reading_her_noon(tab)
   tab.reload()
   expect clock(tab) == "12:00" and meddles(tab) == "2 meddles, par 3"
+}
+
+fn sight(tab: BrowserTab) -> (List<Text>, List<(Text, Text?)>) {
+  (tab.texts(css("dialog h2, .score, .ribbon, .clock, .tally, .of-time")), all_that_is_kept(tab))
+}
+
+fn race_to_noon_again(tab: BrowserTab) {
+  for key in ["escape", ",", "p"] { tab.press(key) }
+}
+
+// A win has the most buttons. Enter would press one that had been given the focus.
+test "none of the noon page's buttons takes a press that began before it had been open a second" {
+  set_time_limit(120s)
+  (pointer, width, height) = each((Pointer.mouse, 800, 600), (Pointer.finger, 390, 664))
+  tab = open_window(width, height, pointer)
+  race_to_noon(tab, Edition.revised.par_morning())
+  wait_for_noon(tab)
+  left_alone = sight(tab)
+  places = ["Back to the map", "Ride it again", "Show me", "On to Reprint 1"].map(
+    button => middle_of(tab, button)
+  )
+
+  for delay in [0s, 950ms] {
+    wait(delay)
+    for place in places { press_at(tab, pointer, place) }
+    tab.press("enter")
+    expect sight(tab) == left_alone
+  }
+
+  // Each of these is held until the second is over. The first begins in it, and the rest before it.
+  for i, place in [places[1]] + places {
+    if i > 0 { race_to_noon_again(tab) }
+    put_down(tab, pointer, place)
+    wait(2s)
+    lift(tab, pointer)
+    expect sight(tab) == left_alone
+  }
+
+  race_to_noon_again(tab)
+  wait_for_noon(tab)
+  wait(1s)
+  press_at(tab, pointer, places[1])
+  expect clock(tab) == "9:00"
+}
+
+fn slide_to(tab: BrowserTab, pointer: Pointer, place: Point) {
+  (front, x, y) = aim(tab, place)
+  if pointer == :finger { tab.finger_move(front, x, y) } else { tab.point_at(front, x, y) }
+}
+
+test "a press that's under way when any dialog opens does nothing more, wherever it goes" {
+  set_time_limit(120s)
+  (pointer, opener) = (each(Pointer.all), each("Play", "Reprints", "How to play"))
+  tab = open_window(1280, 800, pointer)
+  for (target, slides) in [(css("#town"), false), (css("#lanes"), true), ("Rewind", false)] {
+    reload_at(tab, ridden(:revised, two_idle_meddles(), until: 1770))
+
+    // The timeline's far end is still to come, so a mouse that goes down there moves nothing.
+    box = tab.bounding_box(target)
+    place = at(box.x + box.width - 2.0, box.y + box.height / 2.0)
+    put_down(tab, pointer, place)
+    tab.press_in(opener, "enter")
+    wait(2s)
+    before = sight(tab)
+    expect tab.count(css("dialog")) == 1
+    if slides { slide_to(tab, pointer, place - at(60.0, 0.0)) }
+    lift(tab, pointer)
+    expect sight(tab) == before
+
+    // Nor is the timeline left holding on to a mouse that has let go.
+    tab.press("escape")
+    time = clock(tab)
+    tab.hover(css("#lanes"))
+    expect clock(tab) == time
+  }
+}
+
+test "once the noon page is closed, or if she opened it herself, a press counts at once" {
+  tab = open_window(800, 600, :mouse)
+  race_to_noon(tab)
+  wait_for_noon(tab)
+  tab.press("escape")
+  tab.click("Read it")
+  tab.click("Ride it again")
+  expect clock(tab) == "9:00"
+}
+
+test "the keys work in the noon page's first second, even after a click that it ignored" {
+  tab = open_window(800, 600, :mouse)
+  race_to_noon(tab)
+  wait_for_noon(tab)
+  tab.click("Show me")
+  for key in ["tab", "tab", each("enter", "space")] { tab.press(key) }
+  expect clock(tab) == "9:00" and not tab.is_visible("Demonstration")
 }
