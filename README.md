@@ -22,11 +22,17 @@ It's a web page written in Stet, whose pages are experimental. It has been tried
 
 The times beside the claims, and the timeline under them, show what will happen if you do nothing more but let go of any cart, as soon as you and it have stopped. When a claim's two events share a minute, their times show seconds, beside that claim and under "What happened".
 
-When the noon page opens, Enter and Space do nothing until you've tabbed to a button. Escape closes it.
-
 In any window of at least 800 by 600, the six tabs, the whole map, the caption, the buttons, the clock and the counts under it are in view together. The counts are of meddles and of claims on course. All six tabs are in view on a phone too. There a line under the map says that it can be swiped. Where the map is wider than the window, Shift with the left or right arrow scrolls it, and doesn't ride or start the clock. Where it fits, those keys ride as they do without Shift. The two icon buttons show their names under the mouse and on keyboard focus.
 
 Everyone on the map is named, in company too, and no name covers another, there or on the timeline. A name that has had to move has a line to its owner. In the Revised Edition and the reprints, while any claim is off course, the marginal note is about one that is.
+
+### Stray presses
+
+The *dialogs* are the noon page, the list of reprints and How to play.
+
+- When the noon page opens, Enter and Space do nothing until you've tabbed to a button. Escape closes it.
+- When it opens by itself, it ignores any click or tap that begins in its first second, however long that's held. The keys work in that second, and closing the page ends it. There's no such wait after "Read it" or "Back to my morning".
+- A click, a tap or a drag on the timeline that's under way when a dialog opens or closes does nothing more.
 
 ### Meddles and par
 
@@ -110,7 +116,7 @@ It's all in site/src, with each file's tests and styles beside it.
 | What the claims about a morning mean | laws |
 | The town and its story | town, story, editions, reprints, prose, commentary, and margin for the note |
 | What to draw, and where a key leads | staging, signs, lanes, labels, steering, point |
-| The page's state | play, progress, sound |
+| The page's state | play, progress, sound, and presses for stray clicks and taps |
 | The views | app, masthead, shelf for the list of reprints, honors, stage, controls, chapter, timeline, noon, and art/ |
 
 The reprints are plain data, found by a one-off search that isn't kept. Their orders name stones by number, as kept mornings do, so a change to the map or the paces needs new ones, and reprints.tests will say which.

@@ -34,11 +34,12 @@ pub fn all_that_is_kept(tab: BrowserTab) -> List<(Text, Text?)> {
   tab.stored_keys(:local).map(key => (key, tab.stored(:local, key)))
 }
 
-// Lives the last tick of a morning on the page, which opens the noon page.
+// Lives the last tick of a morning on the page, which opens the noon page, and waits out its first
+// second.
 pub fn finish(tab: BrowserTab, edition: Edition, orders: [(Int, Order)]) {
   reload_at(tab, ridden(edition, orders, until: 1799))
   tab.press("p")
-  wait(1s)
+  wait(2s)
   expect clock(tab) == "12:00"
 }
 
@@ -108,6 +109,9 @@ pub fn skip_to_noon(tab: BrowserTab) {
   tab.click("Faster")
   wait(21s)
   expect clock(tab) == "12:00"
+
+  // The noon page takes no click in its first second.
+  wait(1s)
 }
 
 // Whether every match is wholly inside a window of this size, without scrolling.

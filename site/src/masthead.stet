@@ -8,6 +8,7 @@ import ./controls { commands }
 import ./editions { Edition, originals }
 import ./honors { Honors }
 import ./play
+import ./presses { Threshold }
 import ./shelf { Shelf }
 
 pub view Masthead() {
@@ -69,6 +70,7 @@ view Bookmark(edition: Edition) {
 
 view Help(on.close) {
   <dialog.Dialog class="help" aria-label="How to play" on.close={on.close()}>
+    <Threshold/>
     <h2>"How to play"</h2>
     <p>
       "Make the morning happen in the order that your book claims, by noon. An event waits until everyone and everything that it needs has arrived, so each small delay spreads."

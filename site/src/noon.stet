@@ -8,6 +8,7 @@ import ./editions { Edition }
 import ./honors { Best, Honors }
 import ./morning { Happening, Morning }
 import ./play
+import ./presses { Threshold }
 import ./prose { citation, correction, in_a_sentence, score, sentence }
 import ./story { clock_time, exact_time }
 
@@ -15,6 +16,7 @@ pub view NoonPage(slip: List<Erratum>) {
   live edition = play.trip.edition
 
   <dialog.AlertDialog class="noon" aria-label="Noon" on.close={play.set_reading(false)}>
+    <Threshold/>
     // The page opens by itself, so the focus starts where a key meant for the game does nothing.
     <h2 tabindex="-1" autofocus on.keydown={if event.key == " " { event.prevent_default() }}>
       "Noon, the 3rd of June, 1687"

@@ -3,6 +3,7 @@ import ./commentary { commentary, excuse, news_ticks }
 import ./editions { Edition }
 import ./morning { Order, Refusal }
 import ./point { Point }
+import ./presses
 import ./progress
 import ./sound
 import ./staging { actor_at }
@@ -203,6 +204,7 @@ fn tick() {
 fn go_to_press() {
   stop()
   @is_reading = true
+  presses.give_time_to_notice()
   sound.play(:noon)
   if @trip.is_won() { progress.vindicate(@trip) }
 }

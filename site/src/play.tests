@@ -1,8 +1,8 @@
 import test_tabs { BrowserTab, css, wait }
 import ./editions { Edition }
 import ./helpers {
-  all_that_is_kept, ask_to_be_shown, caption, click_map, clock, finish, is_in_view, meddles, open_edition, open_game,
-  skip_to_noon, starred, ticked, turn_to, wait_until,
+  all_that_is_kept, ask_to_be_shown, caption, click_map, clock, finish, is_in_view, meddles,
+  open_edition, open_game, skip_to_noon, starred, ticked, turn_to, wait_until,
 }
 
 with test_tabs

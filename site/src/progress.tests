@@ -272,7 +272,7 @@ test "noon ticks the edition that's played if it's won, and changes no other tic
   }
 
   tab.click("Play")
-  wait(1s)
+  wait(2s)
   tab.click("Back to the map")
 
   expected = originals

@@ -4,6 +4,7 @@ import widgets/list_keys
 import ./editions { Edition }
 import ./honors { Best, Honors }
 import ./play
+import ./presses { Threshold }
 import ./reprints { ReprintNumber, reprint_count }
 
 // Three rows of these make up each par.
@@ -18,6 +19,7 @@ pub view Shelf(on.close) {
   }
 
   <dialog.Dialog class="shelf" aria-label="Reprints" on.close={on.close()}>
+    <Threshold/>
     <h2>"Reprints"</h2>
     <p>"It’s the same morning every time, and every printing gets it wrong in a new way."</p>
     <ol style.grid-template-columns="repeat({columns}, minmax(0, 1fr))">

@@ -4,6 +4,7 @@ import ./art/figures { Portrait, color, emblem }
 import ./lanes { Chart, Legend, hours_height, knot, legends, spans }
 import ./morning { Happening, Morning }
 import ./play
+import ./presses
 import ./story { clock_time, noon, ticks_per_minute }
 import ./walker { Walker }
 
@@ -32,6 +33,13 @@ fn percent(tick: Int) -> F64 { (F64(tick) * 100.0 / F64(noon)).round_to(2) }
 pub view Timeline() {
   live forecast = play.trip.forecast
   var is_dragging = false
+
+  // A drag would otherwise go on behind a dialog.
+  task let_go {
+    restart on presses.dialog_changes
+
+    @is_dragging = false
+  }
 
   // A finger may be here only to scroll the page, so the handlers wait for it to move sideways.
   fn scrub(event: PointerEvent) {
