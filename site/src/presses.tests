@@ -1,7 +1,9 @@
 // Clicks and taps that land on something other than what they were meant for.
 import test_tabs { BrowserTab, css, wait }
 import ./editions { Edition }
-import ./helpers { all_that_is_kept, clock, meddles, open_game, reload_at }
+import ./helpers {
+  all_that_is_kept, clock, meddles, open_game, open_reprint, reload_at, skip_to_noon, turn_to,
+}
 import ./morning { Order }
 import ./point { Point, at }
 import ./walkthroughs { ridden, ride_to }
@@ -198,4 +200,55 @@ test "the keys work in the noon page's first second, even after a click that it 
   tab.click("Show me")
   for key in ["tab", "tab", each("enter", "space")] { tab.press(key) }
   expect clock(tab) == "9:00" and not tab.is_visible("Demonstration")
+}
+
+fn press_twice(tab: BrowserTab, pointer: Pointer, target: Str) {
+  place = middle_of(tab, target)
+  press_at(tab, pointer, place)
+  wait(150ms)
+  press_at(tab, pointer, place)
+  wait(1s)
+}
+
+fn is_paused_at(tab: BrowserTab, time: Str) -> Bool {
+  clock(tab) == time and tab.count(css("dialog, [aria-label=Pause]")) == 0
+}
+
+test "a double click on Close leaves the morning alone, and two on Rewind count as two" {
+  tab = open_window(1366, 650, :mouse)
+  reload_at(tab, ridden(:revised, [(600, :ring)], until: 1200))
+  tab.click("Reprints")
+  press_twice(tab, :mouse, "Close")
+  expect is_paused_at(tab, "11:00") and meddles(tab) == "1 meddle, par 3"
+  tab.reload()
+  expect is_paused_at(tab, "11:00") and meddles(tab) == "1 meddle, par 3"
+  press_twice(tab, :mouse, "Rewind")
+  expect is_paused_at(tab, "10:40")
+}
+
+test "a double click opens the list, and another opens a reprint as it was left" {
+  tab = open_window(1280, 800, :mouse)
+  reload_at(tab, ridden(:reprint(22), [], until: 900))
+  for _ in 0..3 { tab.click("Rewind") }
+  turn_to(tab, :notes)
+  press_twice(tab, :mouse, "Reprints")
+  expect tab.count(css(".shelf")) == 1
+  press_twice(tab, :mouse, css("#reprint-22"))
+  expect open_reprint(tab) == ["Reprint 22"] and is_paused_at(tab, "10:00")
+  tab.press(".")
+  expect clock(tab) == "10:01"
+}
+
+test "a double click starts a demonstration, and another goes back to her noon" {
+  set_time_limit(120s)
+  tab = open_window(1280, 800, :mouse)
+  race_to_noon(tab, [])
+  wait_for_noon(tab)
+  wait(2s)
+  press_twice(tab, :mouse, "Show me")
+  expect tab.is_visible("Demonstration") and tab.is_visible("Pause")
+  skip_to_noon(tab)
+  press_twice(tab, :mouse, css(".noon button", text: "Back to my morning"))
+  expect clock(tab) == "12:00"
+  expect tab.texts(css(".score > *")) == ["Revised Edition", "0 meddles, par 3"]
 }
