@@ -252,3 +252,63 @@ test "a double click starts a demonstration, and another goes back to her noon" 
   expect clock(tab) == "12:00"
   expect tab.texts(css(".score > *")) == ["Revised Edition", "0 meddles, par 3"]
 }
+
+// Each step opens or closes a dialog, and between them they have every way to do so.
+const tours: List<List<Text>> = [
+  ["How to play", "Close", "How to play", "outside", "Reprints", "Close", "Reprints", "outside"],
+  ["Read it", "Back to the map", "Read it", "Show me", "Back to my morning", "Ride it again"],
+  ["Read it", "On to Reprint 1", "Reprints", "#reprint-45"],
+]
+
+// A hand isn't quite still. Outside either dialog, this place is on the map.
+test "whichever click or tap opens or closes a dialog, a second one there does nothing" {
+  set_time_limit(120s)
+  (pointer, tour) = (each(Pointer.all), each(tours))
+  tab = open_window(1366, 650, pointer)
+  race_to_noon(tab, Edition.revised.par_morning())
+  wait_for_noon(tab)
+  tab.press("escape")
+  if tour.has("outside") { tab.press("z") }
+
+  for step in tour {
+    place = if step == "outside" {
+      at(150.0, 300.0)
+    } else {
+      middle_of(tab, if step.starts_with("#") { css(step) } else { step })
+    }
+
+    dialogs = tab.count(css("dialog"))
+    press_at(tab, pointer, place)
+    expect tab.count(css("dialog")) == 1 - dialogs
+    for (delay, drift) in [(100ms, at(0.0, 0.0)), (390ms, at(-8.0, 6.0))] {
+      wait(delay)
+      before = sight(tab)
+      press_at(tab, pointer, place + drift)
+      expect sight(tab) == before
+    }
+
+    wait(1s)
+  }
+}
+
+test "a press counts if it's elsewhere, or half a second later, or if a key closed the dialog" {
+  pointer = each(Pointer.all)
+  tab = open_window(1280, 800, pointer)
+  on_the_map = at(100.0, 300.0)
+  for way in ["elsewhere", "later", "key"] {
+    tab.press_in("How to play", "enter")
+    expect tab.count(css("[aria-label=Play]")) == 1
+    if way == "key" {
+      put_down(tab, pointer, on_the_map)
+      tab.press("escape")
+      lift(tab, pointer)
+    } else {
+      press_at(tab, pointer, on_the_map)
+    }
+
+    if way == "later" { wait(500ms) }
+    press_at(tab, pointer, on_the_map + at(0.0, if way == "elsewhere" { 40.0 } else { 0.0 }))
+    expect tab.is_visible("Pause")
+    wait(1s)
+  }
+}
