@@ -33,6 +33,7 @@ The *dialogs* are the noon page, the list of reprints and How to play.
 - When the noon page opens, Enter and Space do nothing until you've tabbed to a button. Escape closes it.
 - When it opens by itself, it ignores any click or tap that begins in its first second, however long that's held. The keys work in that second, and closing the page ends it. There's no such wait after "Read it" or "Back to my morning".
 - A click, a tap or a drag on the timeline that's under way when a dialog opens or closes does nothing more.
+- When a click or tap opens or closes a dialog, even from outside it, another that begins within half a second and 24 pixels of it does nothing. One that's further off counts at once, and two quick presses on Rewind count as two.
 
 ### Meddles and par
 

@@ -96,8 +96,8 @@ fn seen(edition: Edition, steps: [Step], stays: Bool) -> List<List<Text>> {
       }
       :pass(frames) => wait(200ms * frames)
       :leave(absence) => if stays {
-        tab.click("How to play")
-        tab.click("Close")
+        tab.press_in("How to play", "enter")
+        tab.press("escape")
       } else {
         go_away(tab, edition, absence)
       }
