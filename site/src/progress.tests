@@ -4,8 +4,8 @@ import test_tabs { BrowserTab, css, wait }
 import ./controls { Command }
 import ./editions { Edition, editions, originals }
 import ./helpers {
-  block_the_middle_bridge, clock, come_back_to, finish, open_edition, open_game, open_reprint,
-  other_than, skip_to_noon, ticked, turn_to, wait_until, where_is,
+  block_the_middle_bridge, clock, come_back_to, finish, meddles, open_edition, open_game,
+  open_reprint, other_than, skip_to_noon, ticked, turn_to, wait_until, where_is,
 }
 import ./morning { Morning }
 import ./town { Corner, points }
@@ -351,6 +351,20 @@ test "two tabs can play at once, and one that's idle doesn't undo another's morn
   idle.click("Close")
   turn_to(idle, :draft)
   expect clocks(idle) == ["9:06", "9:00", "9:06", "9:00", "9:00"]
+}
+
+test "an old tab's rewind or period replaces a newer morning only if it moves the clock" {
+  set_time_limit(120s)
+  (left_at, key, kept) =
+    each((50, ".", "10:30, 1 meddle"), (0, "z", "10:30, 1 meddle"), (50, ",", "9:04, 0 meddles"))
+  first = come_back_to(ridden(:proofs, [], until: left_at))
+  second = open_game()
+  second.click("Ring")
+  wait_until(second, "10:30")
+  second.click("Pause")
+  first.press(key)
+  second.reload()
+  expect "{clock(second)}, {meddles(second)}" == "{kept}, par 2"
 }
 
 test "after a win, a visit opens at the first reprint that isn't ticked, or at the last" {
