@@ -4,8 +4,9 @@ import test_tabs { BrowserTab, css, wait }
 import ./controls { Command }
 import ./editions { Edition, editions, originals }
 import ./helpers {
-  block_the_middle_bridge, clock, come_back_to, finish, meddles, open_edition, open_game,
-  open_reprint, other_than, skip_to_noon, ticked, turn_to, wait_until, where_is,
+  all_that_is_kept, block_the_middle_bridge, clock, come_back_to, finish, meddles, open_edition,
+  open_game, open_reprint, other_than, reload_at, skip_to_noon, ticked, turn_to, wait_until,
+  where_is,
 }
 import ./morning { Morning }
 import ./town { Corner, points }
@@ -365,6 +366,60 @@ test "an old tab's rewind or period replaces a newer morning only if it moves th
   first.press(key)
   second.reload()
   expect "{clock(second)}, {meddles(second)}" == "{kept}, par 2"
+}
+
+// The red line shows the very tick, where the clock shows only the minute.
+fn moment(tab: BrowserTab) -> (Text?, Text) {
+  (tab.attribute(css("#lanes .now"), "x"), meddles(tab))
+}
+
+// The tab hasn't even heard of the newer morning, as a frozen one wouldn't have.
+test "whatever she presses, her morning replaces the kept one just if the presses changed it" {
+  set_time_limit(120s)
+  edition = each(Edition.proofs, Edition.reprint(7))
+  (rings_at, until, rewound_to) = each<(Int?, Int, Int?)>(
+    (none, 0, none),
+    (0, 0, none),
+    (20, 53, none),
+    (20, 53, 0),
+    (50, 50, 5),
+    (20, 1800, none),
+  )
+  var trip =
+    ridden(edition, if rings_at is some(tick) { [(tick, :ring)] } else { [] }, until: until)
+  if rewound_to is some(minute) { trip.travel_to(minute) }
+  (key, newer) = ("morning/{edition.name()}", json.encode(ridden(edition, [], until: 900).diary))
+
+  tab = open_game()
+  for presses in ["z", ",", ".", "r", "t", "p p", "f p", "p .", "p z", "help", "away"] {
+    reload_at(tab, trip)
+    tab.store(:local, key, newer, is_heard: false)
+    tab.store(:local, "edition", `"draft"`)
+    (left_at, kept) = (moment(tab), all_that_is_kept(tab))
+    for press in presses.words() {
+      match press {
+        "help" => {
+          tab.press_in("How to play", "enter")
+          tab.press("escape")
+        }
+        "away" => {
+          turn_to(tab, :draft)
+          turn_to(tab, edition)
+        }
+        else => tab.press(press)
+      }
+    }
+
+    if presses == "away" {
+      expect tab.stored(:local, key) == newer
+    } else if moment(tab) == left_at {
+      expect all_that_is_kept(tab) == kept
+    } else {
+      moved_to = moment(tab)
+      tab.reload()
+      expect moment(tab) == moved_to
+    }
+  }
 }
 
 test "after a win, a visit opens at the first reprint that isn't ticked, or at the last" {
