@@ -70,7 +70,7 @@ It remembers which editions you've made true, your best in each, whether the sou
 - A visit opens at the edition last open. If that morning was your own, and was left at noon with an empty slip, it opens at the first edition that isn't ticked, or at the last if they all are.
 - A tick from before there were pars has no best until you win again. Looking at the old win doesn't count, but rewinding it and riding to noon does.
 - A kept morning that can't be read starts at 9:00, and costs nothing else. If the browser won't save, the page says so, and the mornings last until it's closed or reloaded.
-- If two tabs play the same edition, the morning that's kept is the one that was played last.
+- If two tabs play the same edition, the morning that's kept is the one that was played last. It isn't playing to open an edition, or to rewind or come forward in a way that leaves a stopped morning where it was, and neither replaces a kept morning. "Where it was" goes by six-second steps and by your orders, so it is playing to rewind a Ring that you gave on the stroke of 9:00, though the clock shows 9:00 throughout.
 
 ## The rules, and what's proved
 

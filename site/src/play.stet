@@ -28,6 +28,9 @@ pub var is_reading = false
 // Her own morning, while a demonstration has its place.
 var set_aside: Trip? = none
 
+// Whether the clock has run on since the morning was kept.
+var has_run_on = false
+
 // The steering keys that are down.
 var held_keys = Set<Text>()
 
@@ -48,8 +51,10 @@ pub live caption = match @refused {
   else => commentary(@trip)
 }
 
+// This is only for a morning that has changed, since another tab may have kept a newer one.
 fn keep() {
   if not @trip.is_demonstration { progress.keep(@trip) }
+  @has_run_on = false
 }
 
 pub fn toggle_pause() {
@@ -64,8 +69,7 @@ pub fn toggle_haste() {
 // The clock stops when she arrives, so that the player can get their bearings.
 pub fn travel_to(minute: Int) {
   stop()
-  @trip.travel_to(minute)
-  keep()
+  if @trip.travel_to(minute) { keep() }
 }
 
 pub fn travel_by(minutes: Int) { travel_to(@now.tick / ticks_per_minute + minutes) }
@@ -76,7 +80,7 @@ pub fn open(edition: Edition) {
   stop()
   @set_aside = none
   @trip = progress.kept(edition)
-  keep()
+  progress.mark_open(edition)
 }
 
 pub fn start_again() {
@@ -114,8 +118,7 @@ pub fn take_over() {
 pub fn set_reading(is_reading: Bool) { @is_reading = is_reading }
 
 pub fn stop() {
-  // A stopped morning has been kept already, and another tab may have gone on with it since.
-  if @is_running { keep() }
+  if @has_run_on { keep() }
   @is_reading = false
   @is_paused = true
   @is_hastened = false
@@ -195,6 +198,7 @@ fn tick() {
   keep_steering()
   if @trip.is_demonstration and @trip.take_cue() == :ring { sound.play(:bicycle_bell) }
   @trip.advance()
+  @has_run_on = true
   if @now.tick % ticks_per_minute == 0 { keep() }
   if @now.record.last()?.tick == @now.tick { sound.play(:event) }
   if @now.walkers.any(walker => walker.turned_at == @now.tick) { sound.play(:grumble) }

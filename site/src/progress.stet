@@ -100,7 +100,11 @@ pub fn keep(trip: Trip) {
     :reprint(_) => store_reprint(trip.edition, trip.diary)
   }
 
-  if @last_open.value != trip.edition.name() { @last_open.set(trip.edition.name()) }
+  mark_open(trip.edition)
+}
+
+pub fn mark_open(edition: Edition) {
+  if @last_open.value != edition.name() { @last_open.set(edition.name()) }
   hold_place(none)
 }
 

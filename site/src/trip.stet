@@ -169,17 +169,21 @@ fn Trip.live_tick(edit self) {
 
 // Goes to the start of a minute that she has lived through. Any later minute takes her to the
 // moment that she left, which she can return to until she gives an order or the clock moves.
-pub fn Trip.travel_to(edit self, minute: Int) {
+// Returns whether the morning has changed. It can in the same tick, if she gave an order in that.
+pub fn Trip.travel_to(edit self, minute: Int) -> ignorable Bool {
   spec latest = old (@departure else @now)
   claim @now.tick == min(max(minute, 0) * ticks_per_minute, latest.tick)
   claim is_past_of(@now, latest) and @departure == latest
   claim @diary.orders == old @diary.orders
+  claim result == (@now.tick != old @now.tick or standing(@diary) != standing(old @diary))
 
+  (tick, orders) = (@now.tick, @standing_orders())
   departure = @departure else @now
   @departure = departure
   @diary.rewound_to = if minute < @minutes.size { max(minute, 0) } else { none }
   @now = if @diary.rewound_to is some(start) { @minutes[start] } else { departure }
   @forecast = foresee(@now)
+  @now.tick != tick or @standing_orders() != orders
 }
 
 // Of two moments on the way to a third, the earlier is on the way to the later.
@@ -203,13 +207,17 @@ fn Trip.forget_future(edit self) {
   @diary.rewound_to = none
 }
 
-// The meddles in the morning as it now stands, which leaves out any that she has rewound.
+// The orders in the morning as it now stands, which leaves out any that she has rewound.
+fn Trip.standing_orders(self) -> List<Given> {
+  claim result == standing(@diary)
+
+  @diary.orders.filter(given => @diary.rewound_to is none or given.tick < @now.tick)
+}
+
 pub fn Trip.meddles(self) -> Int {
   claim result == meddles_in(standing(@diary))
 
-  @diary.orders.count(given => {
-    given.order.is_meddle() and (@diary.rewound_to is none or given.tick < @now.tick)
-  })
+  @standing_orders().count(given => given.order.is_meddle())
 }
 
 // Whether she has reached noon with an empty slip, by no orders but her own.
