@@ -1,5 +1,11 @@
 import test_tabs { css, wait }
-import ./helpers { block_the_middle_bridge, click_map, open_game, wait_until }
+import ./editions { Edition }
+import ./helpers {
+  block_the_middle_bridge, click_map, come_back_to, course, meddles, open_game, skip_to_noon,
+  wait_until,
+}
+import ./town { Corner }
+import ./walkthroughs { ridden }
 
 with test_tabs
 
@@ -42,6 +48,22 @@ test "the note doesn't promise a true book while a cart is still hitched" {
   expect not tab.has_text(css(".marginal-note"), "the book will be right")
   tab.click("Tow")
   expect tab.has_text(css(".marginal-note"), "the book will be right")
+}
+
+test "with the Statue held short of the Cross, the count and the note both say to let go" {
+  set_time_limit(120s)
+  orders = Edition.proofs.par_morning()[..4] + [(120, :ride_to(Corner.pillory.stone()))]
+  tab = come_back_to(ridden(:proofs, orders, until: 400))
+  expect course(tab) == "3 of 3 claims on course if you let go"
+  expect tab.texts(css(".marginal-note"))
+    == ["Every claim is on course, so long as I let go of this cart once it stops."]
+
+  if each(true, false) { tab.click("Tow") } else { click_map(tab, 610.0, 350.0) }
+  expect course(tab) == "3 of 3 claims on course"
+  expect tab.has_text(css(".marginal-note"), "the book will be right")
+  skip_to_noon(tab)
+  expect tab.texts(css(".timing"))[4..] == ["Unveiling at 10:31", "Writ at 10:40"]
+  expect tab.count(css(".stamp")) == 1 and meddles(tab) == "2 meddles, par 2"
 }
 
 test "only the claims that are off course are marked, wherever they come on the page" {
