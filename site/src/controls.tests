@@ -2,14 +2,15 @@ import test_tabs { BrowserTab, css, wait }
 import ./commentary { excuse }
 import ./helpers {
   block_the_middle_bridge, caption, click_map, clock, come_back_to, course, meddles, open_game,
-  skip_to_noon, turn_to, wait_until, where_is,
+  reload_at, skip_to_noon, turn_to, wait_until, where_is,
 }
 import ./editions { Edition, originals }
 import ./morning { Morning, Refusal }
 import ./point { at }
 import ./town { Corner, points }
 import ./trip { Trip }
-import ./walkthroughs { ridden }
+import ./story { Actor }
+import ./walkthroughs { hauling, left_alone, ridden }
 
 with test_tabs
 
@@ -230,4 +231,20 @@ test "rewinding takes back meddles, and coming forward restores them" {
   for _ in 0..2 { tab.click("Rewind") }
   skip_to_noon(tab)
   expect meddles(tab) == "3 meddles, par 1"
+}
+
+// The Cross, the Hall and the Battery are each where one of the carts is wanted.
+test "wherever she tows a cart, the count says to let go unless its forecast comes true anyway" {
+  set_time_limit(120s)
+  cart = each(Actor.statue, :cake, :cannon)
+  tab = open_game()
+  for corner in [Corner.cross, :hall, :battery, :pillory] {
+    var trip = hauling(Trip(:revised), cart, corner)
+    for ticks in [0, 400] {
+      for _ in 0..ticks { trip.advance() }
+      reload_at(tab, trip)
+      ending = if left_alone(trip).record == trip.forecast.record { "" } else { " if you let go" }
+      expect course(tab) == "{6 - trip.expected_errata().size} of 6 claims on course{ending}"
+    }
+  }
 }

@@ -1,6 +1,9 @@
+import ./book
+import ./editions { editions }
 import ./meddling { Meddling, order_for }
 import ./reprints { ReprintNumber }
-import ./walkthroughs { ridden }
+import ./town { Corner }
+import ./walkthroughs { hauling, left_alone, played, ridden, walkthrough }
 
 // Whether the note names just the events of some claim that's off course, if there is one.
 fn is_to_the_point(trip: Trip) -> Bool {
@@ -45,4 +48,45 @@ test "all through each reprint's par morning, the note is about a claim that's o
     _ = trip.take_cue()
     trip.advance()
   }
+}
+
+test "in any edition, no note tells her to tow the cart that she's towing" {
+  set_time_limit(120s)
+  edition = each(editions)
+  for walker in Trip(edition).now.walkers.filter(it => it.actor.is_cart) {
+    cart = walker.actor
+    for corner in [Corner.gate, :cross] {
+      trip = hauling(Trip(edition), cart, corner)
+      note = marginal_note(trip)
+      expect trip.now.bicycle.cart() == cart
+      expect not note.contains("press Tow") and not note.contains("tow the {cart.title}")
+    }
+  }
+}
+
+// She has all but won, and then hitches a cart.
+test "with every claim on course, the note promises no win that needs her to let go, and says so" {
+  set_time_limit(120s)
+  (edition, moves, cart) = each(
+    (Edition.proofs, 1, Actor.statue),
+    (:first, 3, :cake),
+    (:first, 3, :cannon),
+    (:revised, 5, :statue),
+  )
+  var warnings = 0
+  for corner in Corner.all {
+    trip = hauling(played(edition, walkthrough(edition)[..moves], until: 0), cart, corner)
+    if not trip.expected_errata().is_empty() { continue }
+    note = marginal_note(trip)
+    if not book.errata(edition.claims(), left_alone(trip).record).is_empty() {
+      expect note.contains("let go")
+      warnings += 1
+    }
+
+    if corner.stone() == trip.now.walker(cart)?.goal() {
+      expect note.contains("the book will be right")
+    }
+  }
+
+  expect warnings > 0
 }

@@ -1,7 +1,7 @@
 import test_tabs { BrowserTab, css, wait }
 import ./editions { Edition }
 import ./helpers {
-  all_that_is_kept, ask_to_be_shown, caption, click_map, clock, finish, is_in_view, meddles,
+  all_that_is_kept, ask_to_be_shown, caption, click_map, clock, course, finish, is_in_view, meddles,
   open_edition, open_game, skip_to_noon, starred, ticked, turn_to, wait_until,
 }
 
@@ -69,6 +69,14 @@ test "a demonstration that's rewound, even to the tick of a meddle, makes that m
   skip_to_noon(tab)
   expect meddles(tab) == "2 meddles, par 2" and tab.count(css(".stamp")) == 1
   expect all_that_is_kept(tab) == before
+}
+
+// The par morning holds the Cannon back, as the forecast supposes that she won't.
+test "a demonstration's count never asks her to let go" {
+  set_time_limit(120s)
+  tab = watching(:reprint(16))
+  wait_until(tab, "10:00")
+  expect tab.count(css(".rope")) == 1 and course(tab) == "3 of 4 claims on course"
 }
 
 test "halfway through, the button, a reload and another tab all leave her noon as it was" {

@@ -1,6 +1,6 @@
 // A way to make each edition true, and other mornings that several tests play.
 import ./editions { Edition }
-import ./morning { Order }
+import ./morning { Morning, Order }
 import ./point { at }
 import ./story { Actor, noon }
 import ./town { Corner, nearest_stone }
@@ -107,4 +107,19 @@ pub fn watched(edition: Edition, until: Int) -> Trip {
   }
 
   trip
+}
+
+// She catches up with the cart and hitches it, if it's still wanted, and then makes for a corner.
+pub fn hauling(take trip: Trip, cart: Actor, to: Corner) -> Trip {
+  give(edit trip, :follow(cart))
+  _ = trip.obey(:tow) catch _ {}
+  _ = trip.obey(:ride_to(to.stone())) catch _ {}
+  trip
+}
+
+// How the morning really ends if she does nothing more, and doesn't even let go.
+pub fn left_alone(trip: Trip) -> Morning {
+  var morning = copy trip.now
+  while not morning.is_over() { morning.advance() }
+  morning
 }
