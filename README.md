@@ -22,6 +22,8 @@ It's a web page written in Stet, whose pages are experimental. It has been tried
 
 The times beside the claims, and the timeline under them, show what will happen if you do nothing more but let go of any cart, as soon as you and it have stopped. When a claim's two events share a minute, their times show seconds, beside that claim and under "What happened".
 
+Whenever that forecast has you let go, the count of claims ends "on course if you let go", except in a demonstration. If every claim is then on course, the marginal note says to let go, in any edition. Neither says so while you're leading the cart to where it's wanted, since it comes loose there. Both do if it would stay hitched, even where letting go would mend no claim. No note tells you to tow the cart that's hitched.
+
 In any window of at least 800 by 600, the six tabs, the whole map, the caption, the buttons, the clock and the counts under it are in view together. The counts are of meddles and of claims on course. All six tabs are in view on a phone too. There a line under the map says that it can be swiped. Where the map is wider than the window, Shift with the left or right arrow scrolls it, and doesn't ride or start the clock. Where it fits, those keys ride as they do without Shift. The two icon buttons show their names under the mouse and on keyboard focus.
 
 Everyone on the map is named, in company too, and no name covers another, there or on the timeline. A name that has had to move has a line to its owner. In the Revised Edition and the reprints, while any claim is off course, the marginal note is about one that is.

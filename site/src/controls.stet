@@ -98,6 +98,7 @@ view Meddles() {
 view Tally() {
   live claims = play.trip.edition.claims().size
   live on_course = @claims - play.trip.expected_errata().size
+  live must_let_go = play.trip.counts_on_letting_go and not play.trip.is_demonstration
 
   <p class="tally">
     // Its tab says only "Reprints".
@@ -105,6 +106,7 @@ view Tally() {
     <span class="meddles">{score(play.trip.meddles(), play.trip.edition.par())}</span>
     <span class="course" class.all={@on_course == @claims}>
       "{@on_course} of {@claims.with_noun("claim", "claims")} on course"
+      if @must_let_go { " if you let go" }
     </span>
   </p>
 }

@@ -7,23 +7,25 @@ import ./story { Actor, Event }
 import ./trip { Trip }
 
 pub fn marginal_note(trip: Trip) -> Text {
-  if trip.is_on_course() {
-    return "That’s more like it. If I change nothing, the book will be right at noon."
-  }
-
-  if lesson(trip.edition) is some(words) { return words }
-  erratum = worry(trip.edition, trip.expected_errata())
-    else return "Every claim is on course, so long as I let go of this cart once it stops."
+  erratum =
+    worry(trip.edition, trip.expected_errata()) else return reassurance(trip.counts_on_letting_go)
+  if lesson(trip.edition, trip.now.bicycle.cart()) is some(words) { return words }
   advice(trip, trip.edition.claims()[erratum.line], erratum.fault)
 }
 
+table reassurance(counts_on_letting_go: Bool) -> Str {
+  true  => "Every claim is on course, so long as I let go of this cart once it stops."
+  false => "That’s more like it. If I change nothing, the book will be right at noon."
+}
+
 // These are how the game teaches its moves.
-table lesson(edition: Edition) -> Str? {
-  :notes  => "I have cycled back to 1687 to check, and it’s wrong: the Messenger gets there first. The book is at the printer’s, so the morning will have to change. Ride onto the bridge ahead of him, and press Block."
-  :draft  => "They’re all waiting on the Bishop. Click him to follow him, and Ring whenever he slackens."
-  :proofs => "That Statue will take all morning. Ride up to it, press Tow, and lead it to the Market Cross."
-  :first  => "The Captain can’t fire the Salute until he’s married. And where has the Cannon got to?"
-  else    => none
+table lesson(edition: Edition, hitched: Actor?) -> Str? {
+  :notes  | _             => "I have cycled back to 1687 to check, and it’s wrong: the Messenger gets there first. The book is at the printer’s, so the morning will have to change. Ride onto the bridge ahead of him, and press Block."
+  :draft  | _             => "They’re all waiting on the Bishop. Click him to follow him, and Ring whenever he slackens."
+  :proofs | some(:statue) => "The Statue will follow me now. It’s wanted at the Market Cross."
+  :proofs | _             => "That Statue will take all morning. Ride up to it, press Tow, and lead it to the Market Cross."
+  :first  | _             => "The Captain can’t fire the Salute until he’s married. And where has the Cannon got to?"
+  else                    => none
 }
 
 // The erratum that the note is about. It's the first, except that the Revised Edition has a new
@@ -45,8 +47,7 @@ fn advice(trip: Trip, statement: Claim, fault: Fault) -> Text {
       "The {first.title} had to come before the {second.title}. I shall have to rewind."
     } else {
       (early, late) = (awaited(trip.forecast, first), awaited(trip.forecast, second))
-      verb = if early.is_cart { "tow" } else { "hurry" }
-      "The {first.title} has to come before the {second.title}. I could {verb} the {early.title}, or hold up the {late.title}."
+      "The {first.title} has to come before the {second.title}. I could {hastening(early, trip.now)}, or hold up the {late.title}."
     }
     (:absent(event), _) => if trip.now.happening(event) is not none {
       "The {event.title} was never meant to happen. I shall have to rewind."
@@ -56,6 +57,11 @@ fn advice(trip: Trip, statement: Claim, fault: Fault) -> Text {
       "The {event.title} needs the {awaited(trip.forecast, event).title}, and the page goes to press at noon. A long delay would do it."
     }
   }
+}
+
+fn hastening(actor: Actor, now: Morning) -> Text {
+  if now.bicycle.cart() == actor { return "lead the {actor.title} straight there" }
+  "{if actor.is_cart { "tow" } else { "hurry" }} the {actor.title}"
 }
 
 // Who decides an event's time, by being the last to get there.

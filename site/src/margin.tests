@@ -83,7 +83,9 @@ test "with every claim on course, the note promises no win that needs her to let
       warnings += 1
     }
 
-    if corner.stone() == trip.now.walker(cart)?.goal() {
+    // A cart comes loose as it arrives, so one that's hitched at its errand stays hitched.
+    walker = trip.now.walker(cart) else panic("the cart is in the cast")
+    if corner.stone() == walker.goal() and walker.stone != walker.goal() {
       expect note.contains("the book will be right")
     }
   }

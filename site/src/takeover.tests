@@ -109,7 +109,7 @@ test "in a reprint, a cart stays hitched, and is never let go for her" {
   take_over_at(tab, "10:00")
   if each(false, true) { tab.reload() }
   expect tab.attribute("Tow", "aria-pressed") == "true" and tab.count(css(".rope")) == 1
-  expect meddles(tab) == "2 meddles, par 3" and course(tab) == "3 of 4 claims on course"
+  expect meddles(tab) == "2 meddles, par 3" and course(tab) == "3 of 4 claims on course if you let go"
   skip_to_noon(tab)
   expect tab.count(css(".rope")) == 1 and meddles(tab) == "2 meddles, par 3"
   expect has_times(tab, ["Charter at 10:38", "Writ at 10:40", "Salute not by noon"])

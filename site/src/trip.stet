@@ -17,6 +17,9 @@ pub type Trip {
   pub readonly now: Morning,
   // How the morning will end if she gives no more orders, but lets a cart go once it has stopped.
   pub readonly forecast: Morning,
+  // Whether the forecast has her let a cart go. One that she leads to its errand comes loose
+  // itself.
+  pub readonly counts_on_letting_go: Bool,
   pub readonly diary: Diary = blank_diary,
   // The morning as it was at the start of each minute, from nine o'clock on.
   minutes: List<Frozen<Morning>>,
@@ -67,7 +70,8 @@ pub fn Trip.new(edition: Edition, is_demonstration: Bool = false) -> Trip {
   claim every walker in result.now.walkers { walker.stone == walker.actor.home.stone() }
 
   now = Morning(edition.events())
-  Trip { edition, is_demonstration, forecast: foresee(now), minutes: [Frozen.of(now)], now }
+  (forecast, counts_on_letting_go) = foresee(now)
+  Trip { edition, is_demonstration, forecast, counts_on_letting_go, minutes: [Frozen.of(now)], now }
 }
 
 // Lives a kept morning again. It's none if no game could have written the diary.
@@ -83,7 +87,7 @@ pub fn Trip.resume(edition: Edition, diary: Diary) -> Trip? {
   }
 
   while trip.now.tick < diary.until { trip.live_tick() }
-  trip.forecast = foresee(trip.now)
+  trip.look_ahead()
   if diary.rewound_to is some(minute) { trip.travel_to(minute) }
   if trip.diary == diary { trip } else { none }
 }
@@ -103,7 +107,7 @@ pub fn Trip.obey(edit self, order: Order) {
   @carry_out(order, is_cue: false)
 
   // Merely riding about changes nothing for the town, and a held key does that many times a second.
-  if not (was_only_riding and order is :ride_to(_) | :follow(_)) { @forecast = foresee(@now) }
+  if not (was_only_riding and order is :ride_to(_) | :follow(_)) { @look_ahead() }
 }
 
 // Gives the par morning's order for this tick, if it has one. It's called just before the clock
@@ -118,7 +122,7 @@ pub fn Trip.take_cue(edit self) -> Order? {
   tick = @now.tick
   (_, order) = try @edition.par_morning().first_where(cue => cue.0 == tick)
   @carry_out(order, is_cue: true) catch _ { panic("no order of a par morning is refused") }
-  @forecast = foresee(@now)
+  @look_ahead()
   order
 }
 
@@ -155,7 +159,7 @@ pub fn Trip.advance(edit self) {
   @live_tick()
 
   // The forecast supposed that she would let it go.
-  if was_holding_cart { @forecast = foresee(@now) }
+  if was_holding_cart { @look_ahead() }
 }
 
 fn Trip.live_tick(edit self) {
@@ -182,7 +186,7 @@ pub fn Trip.travel_to(edit self, minute: Int) -> ignorable Bool {
   @departure = departure
   @diary.rewound_to = if minute < @minutes.size { max(minute, 0) } else { none }
   @now = if @diary.rewound_to is some(start) { @minutes[start] } else { departure }
-  @forecast = foresee(@now)
+  @look_ahead()
   @now.tick != tick or @standing_orders() != orders
 }
 
@@ -231,7 +235,7 @@ pub fn Trip.expected_errata(self) -> List<Erratum> {
   errata(@edition.claims(), @forecast.record)
 }
 
-// The forecast supposes that a cart will be let go, so it promises nothing while one is hitched.
+// Whether she can sit back until noon, which she can't while she has a cart to see to.
 pub fn Trip.is_on_course(self) -> Bool {
   @expected_errata().is_empty() and @now.bicycle.cart() is none
 }
@@ -260,15 +264,19 @@ pub fn Trip.slip(self) -> List<Erratum>? {
   if @now.is_over() { errata(@edition.claims(), @now.record) } else { none }
 }
 
-fn foresee(now: Morning) -> Morning {
-  var ahead = copy now
+fn Trip.look_ahead(edit self) { (@forecast, @counts_on_letting_go) = foresee(@now) }
+
+// How the morning ends, and whether she lets a cart go on the way.
+fn foresee(now: Morning) -> (Morning, Bool) {
+  var ahead = copy now, lets_go = false
   while not ahead.is_over() and not ahead.is_settled() {
     if ahead.is_holding_cart() {
       ahead.obey(:let_go) catch _ { panic("she can always let go before noon") }
+      lets_go = true
     }
 
     ahead.advance()
   }
 
-  ahead
+  (ahead, lets_go)
 }

@@ -176,8 +176,9 @@ test "wherever she tows a cart, the forecast is what happens if she lets go once
 
   trip.pass(ticks)
 
-  foretold = copy trip.forecast.record
+  (foretold, counted_on_it) = (copy trip.forecast.record, trip.counts_on_letting_go)
   while trip.now.bicycle.cart() == cart and not have_stopped(trip.now, cart) { trip.advance() }
+  expect counted_on_it == (trip.now.bicycle.cart() == cart)
   trip.obey(:let_go)
   trip.pass(noon)
   expect trip.now.record == foretold
@@ -251,7 +252,8 @@ test "however she goes back and forth, it's as if she had given only the orders 
     expect trip.forecast.record.filter(happening => happening.tick <= tick) == trip.now.record
 
     // Nor is it ever out of date.
-    expect trip.forecast.record == foresee(trip.now).record
+    (fresh, lets_go) = foresee(trip.now)
+    expect trip.forecast.record == fresh.record and trip.counts_on_letting_go == lets_go
   }
 }
 
