@@ -6,7 +6,8 @@ import ./helpers {
   come_back_to, course, is_in_view, meddles, open_game, skip_to_noon, turn_to, wait_until, where_is,
 }
 import ./point { at }
-import ./walkthroughs { ridden }
+import ./trip { Trip }
+import ./walkthroughs { ridden, watched }
 
 with test_tabs
 
@@ -109,7 +110,8 @@ test "in a reprint, a cart stays hitched, and is never let go for her" {
   take_over_at(tab, "10:00")
   if each(false, true) { tab.reload() }
   expect tab.attribute("Tow", "aria-pressed") == "true" and tab.count(css(".rope")) == 1
-  expect meddles(tab) == "2 meddles, par 3" and course(tab) == "3 of 4 claims on course if you let go"
+  expect meddles(tab) == "2 meddles, par 3"
+    and course(tab) == "3 of 4 claims on course if you let go"
   skip_to_noon(tab)
   expect tab.count(css(".rope")) == 1 and meddles(tab) == "2 meddles, par 3"
   expect has_times(tab, ["Charter at 10:38", "Writ at 10:40", "Salute not by noon"])
@@ -256,6 +258,59 @@ test "with none of the demonstration's orders left, she can earn a star" {
   skip_to_noon(tab)
   expect starred(tab) == ["Field Notes"] and tab.count(css(".unearned")) == 0
   expect tab.is_visible("On to the First Draft")
+}
+
+fn is_warned(tab: BrowserTab) -> Bool { tab.texts(css(".tally > *")).has("earns nothing") }
+
+test "the counts say that it earns nothing until she goes back before the demonstration's ride" {
+  set_time_limit(120s)
+  tab = watching(:notes)
+  wait(2s)
+  expect not is_warned(tab)
+  go_back_to(tab, "9:01")
+  tab.click("Take over")
+  expect is_warned(tab)
+  tab.reload()
+  expect is_warned(tab)
+  tab.click("Rewind")
+  expect clock(tab) == "9:00" and not is_warned(tab)
+  tab.press(".")
+  expect is_warned(tab)
+  tab.click("Rewind")
+  block_the_middle_bridge(tab)
+  expect not is_warned(tab)
+  skip_to_noon(tab)
+  expect ticked(tab) == ["Field Notes"] and starred(tab) == ["Field Notes"]
+}
+
+fn taken_over(edition: Edition, tick: Int) -> Trip {
+  var trip = watched(edition, tick)
+  trip.take_over()
+  trip
+}
+
+// What's under the noon page's buttons is out of sight too.
+fn is_told_at_noon(tab: BrowserTab, width: Int, height: Int) -> Bool {
+  notice = tab.bounding_box(css(".noon .unearned"))
+  is_in_view(tab, ".noon .unearned", width, height)
+    and notice.y + notice.height <= tab.bounding_box(css(".noon footer")).y
+}
+
+test "in a small window, she can see all morning and at noon that it earns nothing" {
+  set_time_limit(120s)
+  (width, height) = each((800, 600), (390, 800))
+  tab = come_back_to(taken_over(:revised, 700))
+  tab.resize(width, height)
+  expect clock(tab) == "10:10"
+  tab.click("Faster")
+  while clock(tab) != "12:00" {
+    expect is_warned(tab) and is_in_view(tab, ".clock, .tally > *", width, height)
+    wait(2s)
+  }
+
+  wait(2s)
+  expect tab.count(css(".stamp")) == 1 and tab.texts(css(".noon .meddles")) == ["3 meddles, par 3"]
+  expect is_told_at_noon(tab, width, height)
 }
 
 test "of two tabs that watch together, one can take over while the other watches on" {
