@@ -1,13 +1,16 @@
 // Taking over from a demonstration, as the page does it.
+import random
 import test_tabs { BrowserTab, css, role, wait }
-import ./editions { Edition }
+import ./editions { Edition, editions }
 import ./helpers {
   ask_to_be_shown, block_the_middle_bridge, finish, open_edition, starred, ticked, caption, clock,
-  come_back_to, course, is_in_view, meddles, open_game, skip_to_noon, turn_to, wait_until, where_is,
+  come_back_to, course, is_in_view, meddles, open_game, skip_to_noon, tick_every_edition, turn_to,
+  wait_until, where_is,
 }
 import ./point { at }
+import ./prose { sentence }
 import ./trip { Trip }
-import ./walkthroughs { ridden, watched }
+import ./walkthroughs { hauling, ridden, watched }
 
 with test_tabs
 
@@ -311,6 +314,67 @@ test "in a small window, she can see all morning and at noon that it earns nothi
   wait(2s)
   expect tab.count(css(".stamp")) == 1 and tab.texts(css(".noon .meddles")) == ["3 meddles, par 3"]
   expect is_told_at_noon(tab, width, height)
+}
+
+// The model reads the minute off the timeline, and notes if she goes on from before the first
+// order.
+test "however she goes back and forth, she's warned just while a demonstration's order stands" {
+  set_time_limit(120s)
+  (edition, seed) = (each(Edition.proofs, Edition.reprint(1)), each(0..3))
+  first_order = edition.par_morning()[0].0 / 10
+  tab = come_back_to(taken_over(edition, (first_order + 2) * 10))
+  var dice = random.new(u64(seed)), is_her_own = false
+  for _ in 0..25 {
+    is_before_it = tab.attribute(css("#lanes .now"), "x")
+        ?.replace("%", "")
+        .to_float()
+        .map(percent => (percent * 1.8).round() <= F64(first_order))
+      else panic("the line has a place")
+    expect is_warned(tab) == not (is_her_own or is_before_it)
+    match dice.below(10) {
+      0..=3 => tab.press(",")
+      4..=6 => tab.press(".")
+      7 => tab.press("z")
+      8 => tab.reload()
+      else => {
+        is_her_own = is_her_own or is_before_it
+        tab.press("p")
+        wait(1s)
+        tab.press("p")
+      }
+    }
+  }
+}
+
+test "whatever the edition's claims, its noon says without scrolling that it earns nothing" {
+  set_time_limit(120s)
+  longest = editions.max_by(it => it.claims().sum(statement => sentence(statement).size))
+    else panic("there are editions")
+  tab = come_back_to(taken_over(each(Edition.notes, Edition.reprint(60), longest), 1799))
+  tab.press("p")
+  wait(3s)
+  for (width, height) in [(800, 600), (390, 800), (390, 664), (1366, 650)] {
+    tab.resize(width, height)
+    expect is_told_at_noon(tab, width, height)
+  }
+}
+
+test "with both warnings in the counts, all that was in view in a small window still is" {
+  set_time_limit(120s)
+  tab = come_back_to(
+    hauling(taken_over(each(Edition.revised, Edition.reprint(60)), 700), :cake, :well)
+  )
+  tick_every_edition(tab)
+  expect is_warned(tab) and course(tab).ends_with("on course if you let go")
+  parts = "#window, .caption, .controls button, .clock, .tally > *, nav button"
+  for (width, height) in [
+    (800, 600), (1024, 640), (1069, 600), (1070, 600), (1366, 650), (390, 800), (390, 664),
+    (320, 640),
+  ] {
+    tab.resize(width, height)
+    expect is_in_view(tab, parts, width, height)
+    expect not tab.overflows_horizontally(css("html, .controls"))
+  }
 }
 
 test "of two tabs that watch together, one can take over while the other watches on" {
