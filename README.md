@@ -24,7 +24,7 @@ The times beside the claims, and the timeline under them, show what will happen 
 
 Whenever that forecast has you let go, the count of claims ends "on course if you let go", except in a demonstration. If every claim is then on course, the marginal note says to let go, in any edition. Neither says so while you're leading the cart to where it's wanted, since it comes loose there. Both do if it would stay hitched, even where letting go would mend no claim. No note tells you to tow the cart that's hitched.
 
-In any window of at least 800 by 600, the six tabs, the whole map, the caption, the buttons, the clock and the counts under it are in view together. The counts are of meddles and of claims on course. All six tabs are in view on a phone too. There a line under the map says that it can be swiped. Where the map is wider than the window, Shift with the left or right arrow scrolls it, and doesn't ride or start the clock. Where it fits, those keys ride as they do without Shift. The two icon buttons show their names under the mouse and on keyboard focus.
+In any window of at least 800 by 600, the six tabs, the whole map, the caption, the buttons, the clock and the counts under it are in view together. The counts are of meddles and of claims on course, and stay in view with "if you let go" and "earns nothing" among them. All six tabs are in view on a phone too. There a line under the map says that it can be swiped. Where the map is wider than the window, Shift with the left or right arrow scrolls it, and doesn't ride or start the clock. Where it fits, those keys ride as they do without Shift. The two icon buttons show their names under the mouse and on keyboard focus.
 
 Everyone on the map is named, in company too, and no name covers another, there or on the timeline. A name that has had to move has a line to its owner. In the Revised Edition and the reprints, while any claim is off course, the marginal note is about one that is.
 
@@ -61,7 +61,8 @@ Every edition has a par morning, which empties the slip by ordinary orders with 
 - The par morning gives no more orders, even after a rewind or a reload. The count goes on from the meddles already made.
 - You can rewind as far as 9:00, but can't come forward into a part of the demonstration that you'd rewound before taking over.
 - It replaces the morning that you'd left at noon, in that edition alone, and is kept like any other. Your tick and your best stay.
-- **It earns no tick, best or star while any order of the demonstration's stands,** even a ride, since only your own mornings do. If its slip is empty, the noon page says so, and offers "Ride it again" and "Show me" but no "On to". Take over before the first order, or rewind to before it and go on from there, and the morning is your own.
+- **It earns no tick, best or star while any order of the demonstration's stands,** even a ride, since only your own mornings do. Take over before the first order, or rewind to before it and go on from there, and the morning is your own.
+- For just as long as such an order stands, the counts under the clock say "earns nothing". Rewinding to before it takes that away, and coming forward brings it back. If the slip is empty, the noon page says so above the claims, where it needs no scrolling at 800 by 600 or on a phone, and offers "Ride it again" and "Show me" but no "On to".
 
 ## What the browser keeps
 
@@ -93,8 +94,8 @@ Below, a *beat* is the clock's smallest step, which is six seconds in the town. 
    - *Proved:* it's the number of Blocks, Rings and Tows among the orders that stand. It starts at 0 and goes up by one for each of yours that's obeyed. No other order or refusal changes it, and nor does the running clock.
    - *Only tested:* that rewinding and coming forward leave the right orders standing, and the pars.
 5. **Only your own mornings earn a tick, a best or a star, and your best never gets worse. A demonstration changes nothing that's kept, until you take it over.**
-   - *Proved:* a demonstration takes no order of yours, and is never handed over to be saved. The diary marks each order that it gives as the demonstration's, and the mark stays when you take over. A tick or a best is recorded only for an empty slip with no marked order, and only for that edition. The new best is the lesser of the old one and the count.
-   - *Only tested:* that every win does get its tick and its best, that the marks outlast a reload, that nothing else changes a tick, a best or a kept morning, who gets a star, and the way back to your noon. If the saved ticks or bests can't be read, that whole list starts afresh.
+   - *Proved:* a demonstration takes no order of yours, and is never handed over to be saved. The diary marks each order that it gives as the demonstration's, and the mark stays when you take over. A tick or a best is recorded only for an empty slip with no marked order, and only for that edition. The new best is the lesser of the old one and the count. The game finds that your morning earns nothing just when a marked order stands, and an empty slip of yours is a win just when it doesn't find that.
+   - *Only tested:* that the page then says "earns nothing", that every win does get its tick and its best, that the marks outlast a reload, that nothing else changes a tick, a best or a kept morning, who gets a star, and the way back to your noon. If the saved ticks or bests can't be read, that whole list starts afresh.
 6. **Every reprint is wrong if left alone, and the orders that "Show me" gives make it true in par.** This is only tested, but on all sixty, as is each condition under "Reprints" and "Show me". So is that a reprint's par morning still wins with every order nine beats late. That none of its orders is refused is also checked as it plays.
 7. **Taking over changes nothing in the town, and after it no new order is given but yours.**
    - *Proved:* it leaves the clock, the town, the bicycle, the forecast and the count just as they were. The diary keeps just the orders that stood and ends at that beat, so there's nothing to come forward into. After that, no new order is marked as the demonstration's, and neither the running clock nor a rewind adds an order. Playing or rewinding your morning never turns it into a demonstration, and a kept morning never comes back as one.
@@ -103,11 +104,11 @@ Below, a *beat* is the clock's smallest step, which is six seconds in the town. 
    - *Proved:* the bell hurries just the people in earshot, and no other order changes the townspeople until the next beat. Before noon, Ring is refused only within two minutes of the last ring, and Tow only when no cart that's still wanted is within reach. Otherwise Tow hitches such a cart. A refused order changes nothing.
    - *Only tested:* how far the bell carries and a cart can be reached, that the nearest cart is the one hitched, that it keeps up and where it comes loose, and that a rewind goes back to the right last ring.
 9. **A morning comes back as you left it.** What's kept is its diary, and the game plays that again.
-   - *Proved:* each order that's obeyed goes in the diary, and leaves it only when you go on, or take over, from before it. The page asks for a save whenever an order of yours is obeyed, and when you take over. The first three rules' proofs also cover a morning that has come back.
+   - *Proved:* each order that's obeyed goes in the diary, and leaves it only when you go on, or take over, from before it. The page asks for a save whenever an order of yours is obeyed, and when you take over. A rewind reports a change just when it changes the beat or the orders that stand. The first three rules' proofs also cover a morning that has come back.
    - *Checked every time:* a morning that comes back has the very diary that was read. If not, it starts at 9:00.
-   - *Only tested:* that a save stores the right morning under the right edition, that playing the diary again gives the very morning that you left, and the rest of "What the browser keeps".
+   - *Only tested:* that a save stores the right morning under the right edition, that a press which changes nothing saves no morning, that playing the diary again gives the very morning that you left, and the rest of "What the browser keeps".
 
-The rest is only tested: riding and steering, the clock's speed, the forecast, the marginal note, and where names go. Generated games, with rewinds, reloads and taking over, are compared with a plain replay of their orders. Each of the five editions has a test that it's wrong if left alone, and a walkthrough and a par morning that make it true. Of the sounds, only the bicycle's bell has a test that it's played. None of the first three rules is left to a check at run time.
+The rest is only tested: riding and steering, the clock's speed, the forecast and when it counts on your letting go, the marginal note, which presses are ignored, and where names go. Touch has only been emulated. Generated games, with rewinds, reloads and taking over, are compared with a plain replay of their orders. Each of the five editions has a test that it's wrong if left alone, and a walkthrough and a par morning that make it true. Of the sounds, only the bicycle's bell has a test that it's played. None of the first three rules is left to a check at run time.
 
 ## The code
 

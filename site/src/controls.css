@@ -3,6 +3,7 @@
 .of-time { justify-content: end }
 .clock { min-width: 2.6em; font-size: 30px; line-height: 1; text-align: center; font-variant-numeric: lining-nums tabular-nums }
 .tally { display: flex; grid-column: 1 / -1; flex-wrap: wrap; justify-content: center; gap: 0 14px; margin: 0; font-size: 14px; line-height: 16px; font-variant-numeric: lining-nums; white-space: nowrap }
+.warning { color: var(--blue-ink); font-weight: bold }
 .course { color: var(--red-ink) }
 .course.all { color: var(--green-ink) }
 

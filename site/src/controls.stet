@@ -104,6 +104,7 @@ view Tally() {
     // Its tab says only "Reprints".
     if play.trip.edition is :reprint(_) { <b>{play.trip.edition.title()}</b> }
     <span class="meddles">{score(play.trip.meddles(), play.trip.edition.par())}</span>
+    if play.trip.earns_nothing() { <span class="warning">"earns nothing"</span> }
     <span class="course" class.all={@on_course == @claims}>
       "{@on_course} of {@claims.with_noun("claim", "claims")} on course"
       if @must_let_go { " if you let go" }

@@ -27,7 +27,7 @@ h3 { margin-bottom: 10px; font-size: 18px; font-variant: small-caps; font-weight
 .slip::before { content: ""; position: absolute; top: -10px; left: calc(50% - 45px); width: 90px; height: 20px; background: rgb(214 190 130 / 0.6); rotate: 2deg }
 .errata { display: grid; gap: 5px; padding: 0; list-style: none }
 .none { text-align: center }
-.unearned { margin-top: 12px; font-style: italic }
+.unearned { margin-bottom: 14px; color: var(--blue-ink); font-size: 16px; font-style: italic; line-height: 1.3 }
 .stamp { width: fit-content; margin: 14px auto 4px; padding: 2px 14px; border: 4px double; color: var(--green-ink); font-size: 25px; font-weight: bold; letter-spacing: 0.1em; text-transform: uppercase; rotate: -5deg }
 
 footer { position: sticky; bottom: 0; display: flex; flex-wrap: wrap; justify-content: end; gap: 8px; margin: 0; padding: 12px 0 16px; background: var(--paper) }

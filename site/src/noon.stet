@@ -22,6 +22,12 @@ pub view NoonPage(slip: List<Erratum>) {
       "Noon, the 3rd of June, 1687"
     </h2>
     <Score/>
+    // In a small window the slip is out of sight, so this goes above the claims.
+    if slip.is_empty() and play.trip.earns_nothing() {
+      <p class="none unearned">
+        "You took this morning over, so it earns nothing. To be credited, give every order yourself."
+      </p>
+    }
     <div class="facing">
       <section>
         <h3>"What she wrote"</h3>
@@ -79,14 +85,8 @@ view Slip(edition: Edition, slip: List<Erratum>) {
     if slip.is_empty() {
       <p class="none">"None. The author regrets nothing."</p>
       <p class="stamp">"As written"</p>
-      if play.trip.is_won() {
-        if edition.next() is none {
-          <p class="none">"That was the last reprint. History is now correct."</p>
-        }
-      } else if not play.trip.is_demonstration {
-        <p class="none unearned">
-          "You took this morning over, so it earns nothing. To be credited, give every order yourself."
-        </p>
+      if play.trip.is_won() and edition.next() is none {
+        <p class="none">"That was the last reprint. History is now correct."</p>
       }
     } else {
       <ul class="errata">

@@ -219,8 +219,8 @@ test "an empty slip earns nothing while an order of the demonstration's stands, 
   skip_to_noon(tab)
   expect tab.count(css(".stamp")) == 1 and honors(tab) == [none, none]
   expect tab.texts(css(".none")) == [
-    "None. The author regrets nothing.",
     "You took this morning over, so it earns nothing. To be credited, give every order yourself.",
+    "None. The author regrets nothing.",
   ]
   expect tab.texts(css(".noon footer button")) == ["Back to the map", "Ride it again", "Show me"]
 }
@@ -362,7 +362,7 @@ test "whatever the edition's claims, its noon says without scrolling that it ear
 test "with both warnings in the counts, all that was in view in a small window still is" {
   set_time_limit(120s)
   tab = come_back_to(
-    hauling(taken_over(each(Edition.revised, Edition.reprint(60)), 700), :cake, :well)
+    hauling(taken_over(each(Edition.revised, Edition.reprint(60)), 700), :cake, :bakery)
   )
   tick_every_edition(tab)
   expect is_warned(tab) and course(tab).ends_with("on course if you let go")

@@ -42,6 +42,7 @@ pub type Trip {
   }
   claim is_past_of(@now, @departure else @now)
   claim are_minutes_of(@minutes, @departure else @now)
+  claim every given in @diary.orders { given.tick < noon }
   // The diary says where she is, and how far she can come forward.
   claim @diary.until == (@departure else @now).tick
   claim @now.tick
@@ -224,8 +225,18 @@ pub fn Trip.meddles(self) -> Int {
   @standing_orders().count(given => given.order.is_meddle())
 }
 
+// Whether it's a morning that she has taken over, in which an order of the demonstration's stands.
+pub fn Trip.earns_nothing(self) -> Bool {
+  claim result == (not @is_demonstration and any given in standing(@diary) { given.is_cue })
+
+  not @is_demonstration and @standing_orders().any(given => given.is_cue)
+}
+
 // Whether she has reached noon with an empty slip, by no orders but her own.
 pub fn Trip.is_won(self) -> Bool {
+  // Her empty slip is never refused without that warning, and never credited in spite of it.
+  claim if not @is_demonstration and @slip() == some([]) { result == not @earns_nothing() }
+
   not @is_demonstration and @slip() == some([]) and not @diary.orders.any(given => given.is_cue)
 }
 
