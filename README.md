@@ -73,7 +73,8 @@ It remembers which editions you've made true, your best in each, whether the sou
 - A visit opens at the edition last open. If that morning was your own, and was left at noon with an empty slip, it opens at the first edition that isn't ticked, or at the last if they all are.
 - A tick from before there were pars has no best until you win again. Looking at the old win doesn't count, but rewinding it and riding to noon does.
 - A kept morning that can't be read starts at 9:00, and costs nothing else. If the browser won't save, the page says so, and the mornings last until it's closed or reloaded.
-- If two tabs play the same edition, the morning that's kept is the one that was played last. It isn't playing to open an edition, or to rewind or come forward in a way that leaves a stopped morning where it was, and neither replaces a kept morning. "Where it was" goes by six-second steps and by your orders, so it is playing to rewind a Ring that you gave on the stroke of 9:00, though the clock shows 9:00 throughout.
+- If two tabs play the same edition, the morning that's kept is the one that was played last.
+- A press that changes nothing in your morning isn't playing, and never replaces the kept one. That covers opening an edition, and a rewind or a step forward that leaves a stopped clock where it was. But a move of a few seconds counts, though the clock shows only minutes. So does taking back or restoring an order from that very moment, such as a Ring on the stroke of 9:00.
 
 ## The rules, and what's proved
 
@@ -94,8 +95,8 @@ Below, a *beat* is the clock's smallest step, which is six seconds in the town. 
    - *Proved:* it's the number of Blocks, Rings and Tows among the orders that stand. It starts at 0 and goes up by one for each of yours that's obeyed. No other order or refusal changes it, and nor does the running clock.
    - *Only tested:* that rewinding and coming forward leave the right orders standing, and the pars.
 5. **Only your own mornings earn a tick, a best or a star, and your best never gets worse. A demonstration changes nothing that's kept, until you take it over.**
-   - *Proved:* a demonstration takes no order of yours, and is never handed over to be saved. The diary marks each order that it gives as the demonstration's, and the mark stays when you take over. A tick or a best is recorded only for an empty slip with no marked order, and only for that edition. The new best is the lesser of the old one and the count. The game finds that your morning earns nothing just when a marked order stands, and an empty slip of yours is a win just when it doesn't find that.
-   - *Only tested:* that the page then says "earns nothing", that every win does get its tick and its best, that the marks outlast a reload, that nothing else changes a tick, a best or a kept morning, who gets a star, and the way back to your noon. If the saved ticks or bests can't be read, that whole list starts afresh.
+   - *Proved:* a demonstration takes no order of yours, and is never handed over to be saved. The diary marks each order that it gives as the demonstration's, and the mark stays when you take over. A tick or a best is recorded only for an empty slip with no marked order, and only for that edition. The new best is the lesser of the old one and the count. Your morning is flagged as earning nothing exactly while a marked order stands, and with an empty slip it counts as a win exactly when it isn't flagged.
+   - *Only tested:* that the page shows that flag as "earns nothing", that every win does get its tick and its best, that the marks outlast a reload, that nothing else changes a tick, a best or a kept morning, who gets a star, and the way back to your noon. If the saved ticks or bests can't be read, that whole list starts afresh.
 6. **Every reprint is wrong if left alone, and the orders that "Show me" gives make it true in par.** This is only tested, but on all sixty, as is each condition under "Reprints" and "Show me". So is that a reprint's par morning still wins with every order nine beats late. That none of its orders is refused is also checked as it plays.
 7. **Taking over changes nothing in the town, and after it no new order is given but yours.**
    - *Proved:* it leaves the clock, the town, the bicycle, the forecast and the count just as they were. The diary keeps just the orders that stood and ends at that beat, so there's nothing to come forward into. After that, no new order is marked as the demonstration's, and neither the running clock nor a rewind adds an order. Playing or rewinding your morning never turns it into a demonstration, and a kept morning never comes back as one.
