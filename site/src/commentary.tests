@@ -1,13 +1,11 @@
 import ./editions { editions }
+import ./story { noon }
+import ./walkthroughs { watch }
 
 test "a demonstration's caption tells each meddle as it's made, for three minutes or more" {
   edition = each(editions)
-  var trip = Trip(edition, is_demonstration: true), captions = List<Text>()
-  while not trip.now.is_over() {
-    captions.push(commentary(trip))
-    _ = trip.take_cue()
-    trip.advance()
-  }
+  var captions = List<Text>()
+  watch(edition, noon, trip => captions.push(commentary(trip)))
 
   for i, (tick, order) in edition.par_morning().filter(cue => cue.1.is_meddle()) {
     deed = match order {

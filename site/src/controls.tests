@@ -10,7 +10,7 @@ import ./point { at }
 import ./town { Corner, points }
 import ./trip { Trip }
 import ./story { Actor }
-import ./walkthroughs { hauling, left_alone, ridden }
+import ./walkthroughs { hauling, left_alone, pass, ridden }
 
 with test_tabs
 
@@ -164,7 +164,7 @@ test "at any hour before noon, the page passes on Ring, Tow and Block, by button
   trip.obey(:ride_to(Corner.mill.stone()))
   while trip.now.cart_in_reach() != :cannon { trip.advance() }
   trip.obey(:tow)
-  while trip.now.tick < tick { trip.advance() }
+  pass(edit trip, tick - trip.now.tick)
   trip.obey(:let_go)
 
   tab = come_back_to(trip)
@@ -241,9 +241,14 @@ test "wherever she tows a cart, the count says to let go unless its forecast com
   for corner in [Corner.cross, :hall, :battery, :pillory] {
     var trip = hauling(Trip(:revised), cart, corner)
     for ticks in [0, 400] {
-      for _ in 0..ticks { trip.advance() }
+      pass(edit trip, ticks)
       reload_at(tab, trip)
-      ending = if left_alone(trip).record == trip.forecast.record { "" } else { " if you let go" }
+      ending = if left_alone(trip.now).record == trip.forecast.record {
+        ""
+      } else {
+        " if you let go"
+      }
+
       expect course(tab) == "{6 - trip.expected_errata().size} of 6 claims on course{ending}"
     }
   }

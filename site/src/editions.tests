@@ -3,7 +3,7 @@ import ./staging { actor_at }
 import ./story { noon }
 import ./town { points }
 import ./trip { Trip }
-import ./walkthroughs { Move, played, walkthrough }
+import ./walkthroughs { Move, pass, played, walkthrough, watched }
 
 fn wrong_lines(edition: Edition, moves: [Move]) -> List<Int> {
   slip = played(edition, moves).slip() else panic("it's noon")
@@ -55,21 +55,17 @@ fn can_be_given_on_the_page(trip: Trip, order: Order) -> Bool {
 
 test "a player who gives the par morning's orders wins in just par, as the demonstration does" {
   edition = each(editions)
-  var own = Trip(edition), shown = Trip(edition, is_demonstration: true)
+  var own = Trip(edition)
   for (tick, order) in edition.par_morning() {
-    while own.now.tick < tick { own.advance() }
+    pass(edit own, tick - own.now.tick)
     expect can_be_given_on_the_page(own, order)
     own.obey(order)
   }
 
-  while not own.now.is_over() { own.advance() }
+  pass(edit own, noon)
   expect own.slip() == some([]) and own.meddles() == edition.par()
 
-  for _ in 0..noon {
-    _ = shown.take_cue()
-    shown.advance()
-  }
-
+  shown = watched(edition, noon)
   cues = own.diary.orders.map(given => Given { ..given, is_cue: true })
   expect shown.now == own.now and shown.diary == Diary { ..own.diary, orders: cues }
   expect own.is_won() and not shown.is_won()

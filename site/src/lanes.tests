@@ -2,7 +2,7 @@ import ./editions { Edition, editions }
 import ./meddling { Meddling, order_for }
 import ./town { Corner }
 import ./trip { Trip }
-import ./walkthroughs { ridden }
+import ./walkthroughs { pass, ridden }
 
 fn summary(morning: Morning, actor: Actor) -> List<Text> {
   walker = morning.walker(actor) else panic("not in the cast")
@@ -22,9 +22,9 @@ test "the Captain waits for the Poet, and then for the Bishop" {
 test "when a cart never comes, the others wait until noon" {
   var trip = Trip(:proofs)
   trip.obey(:ride_to(Corner.tannery.stone()))
-  for _ in 0..80 { trip.advance() }
+  pass(edit trip, 80)
   trip.obey(:tow)
-  for _ in 0..noon { trip.advance() }
+  pass(edit trip, noon)
   expect summary(trip.forecast, :mayor).last() == "waiting 801-1800"
   expect summary(trip.forecast, :statue)[0] == "traveling 81-1800"
 }
@@ -36,7 +36,7 @@ test "however she meddles, each lane runs forward without a gap, and stops by no
   var trip = Trip(edition)
   for (meddling, ticks) in meddlings[..min(12, meddlings.size)] {
     _ = trip.obey(order_for(meddling)) catch _ {}
-    for _ in 0..ticks { trip.advance() }
+    pass(edit trip, ticks)
     for walker in trip.forecast.walkers {
       var reached = walker.sets_out
       for span in spans(trip.forecast, walker) {
@@ -76,7 +76,7 @@ test "however she meddles, there's room for every event's name on the narrowest 
   var trip = Trip(edition)
   for (meddling, ticks) in meddlings[..min(12, meddlings.size)] {
     _ = trip.obey(order_for(meddling)) catch _ {}
-    for _ in 0..ticks { trip.advance() }
+    pass(edit trip, ticks)
     expect are_names_clear(trip.forecast, 170.0)
   }
 }

@@ -2,8 +2,9 @@ import ./book
 import ./editions { editions }
 import ./meddling { Meddling, order_for }
 import ./reprints { ReprintNumber }
+import ./story { noon }
 import ./town { Corner }
-import ./walkthroughs { hauling, left_alone, played, ridden, walkthrough }
+import ./walkthroughs { hauling, left_alone, pass, played, ridden, walkthrough, watch }
 
 // Whether the note names just the events of some claim that's off course, if there is one.
 fn is_to_the_point(trip: Trip) -> Bool {
@@ -36,18 +37,15 @@ test "however she meddles, the note is about a claim that's off course" (
   var trip = Trip(if printing is some(number) { :reprint(number) } else { :revised })
   for (meddling, ticks) in meddlings[..min(12, meddlings.size)] {
     _ = trip.obey(order_for(meddling)) catch _ {}
-    for _ in 0..ticks { trip.advance() }
+    pass(edit trip, ticks)
     expect is_to_the_point(trip)
   }
 }
 
 test "all through each reprint's par morning, the note is about a claim that's off course" {
-  var trip = Trip(:reprint(each(1..=60)), is_demonstration: true)
-  while not trip.now.is_over() {
+  watch(:reprint(each(1..=60)), noon, trip => {
     if trip.now.tick % 10 == 0 { expect is_to_the_point(trip) }
-    _ = trip.take_cue()
-    trip.advance()
-  }
+  })
 }
 
 test "in any edition, no note tells her to tow the cart that she's towing" {
@@ -78,7 +76,7 @@ test "with every claim on course, the note promises no win that needs her to let
     trip = hauling(played(edition, walkthrough(edition)[..moves], until: 0), cart, corner)
     if not trip.expected_errata().is_empty() { continue }
     note = marginal_note(trip)
-    if not book.errata(edition.claims(), left_alone(trip).record).is_empty() {
+    if not book.errata(edition.claims(), left_alone(trip.now).record).is_empty() {
       expect note.contains("let go")
       warnings += 1
     }

@@ -2,19 +2,14 @@ import ./meddling { Meddling, order_for }
 import ./point { at }
 import ./story { clock_time }
 import ./town { Corner, nearest_stone, network }
-
-fn left_alone(events: [Event]) -> Morning {
-  var morning = Morning(events)
-  while not morning.is_over() { morning.advance() }
-  morning
-}
+import ./walkthroughs { left_alone, pass }
 
 fn times(morning: Morning) -> List<Text> {
   morning.record.map(happening => "{clock_time(happening.tick)} {happening.event.name}")
 }
 
 test "left alone, the morning goes like this" {
-  expect times(left_alone(Event.all)) == [
+  expect times(left_alone(Morning(Event.all))) == [
     "9:31 ban", "9:48 duel", "9:49 charter", "10:40 writ", "11:07 unveiling", "11:10 wedding",
     "11:35 feast", "11:39 arrest", "11:50 salute",
   ]
@@ -48,7 +43,7 @@ test "each event is held in its square, with those that it needs" {
 }
 
 test "someone whose first errand is at home has been there since nine" {
-  salute = left_alone([:salute]).record[0]
+  salute = left_alone(Morning([:salute])).record[0]
   expect salute.arrivals
     == [Arrival { actor: :captain, tick: 0 }, Arrival { actor: :cannon, tick: 1493 }]
   expect salute.latecomer() == :cannon
@@ -57,27 +52,23 @@ test "someone whose first errand is at home has been there since nine" {
 // The Captain has 82 stones to go at 20 hundredths a tick, and the Poet 73 at 15.
 test "the duel waits for the later of the two, and no longer" {
   expect Morning([:duel]).walkers.map(walker => Int(walker.route.size)) == [82, 73]
-  duel = left_alone([:duel]).record[0]
+  duel = left_alone(Morning([:duel])).record[0]
   expect duel.arrivals
     == [Arrival { actor: :captain, tick: 410 }, Arrival { actor: :poet, tick: 487 }]
   expect duel.tick == 487 and duel.latecomer() == :poet
 }
 
 test "any choice of events all happen, once each" (events: List<Event>) {
-  order = left_alone(events).order()
+  order = left_alone(Morning(events)).order()
   for event in Event.all {
     expect order.count(other => other == event) == if events.has(event) { 1 } else { 0 }
   }
 }
 
 test "nothing moves after noon" {
-  var morning = left_alone([:ban])
+  var morning = left_alone(Morning([:ban]))
   morning.advance()
   expect morning.tick == noon
-}
-
-fn Morning.pass(edit self, ticks: Int) {
-  for _ in 0..ticks { @advance() }
 }
 
 fn Morning.ride(edit self, stone: Stone) {
@@ -90,7 +81,7 @@ fn Morning.tick_of(self, event: Event) -> Int? { @happening(event)?.tick }
 test "a bicycle that's only standing on the bridge is in nobody's way" {
   var morning = Morning([:ban])
   morning.ride(nearest_stone(at(385.0, 328.0)))
-  morning.pass(noon)
+  pass(edit morning, noon)
   expect morning.tick_of(:ban) == 317
 }
 
@@ -98,19 +89,20 @@ test "blocking the bridge delays the Ban, and all that the Messenger does after 
   var morning = Morning([:ban, :charter, :writ])
   morning.ride(nearest_stone(at(385.0, 328.0)))
   morning.obey(:block)
-  morning.pass(noon)
+  pass(edit morning, noon)
   expect morning.order() == [:charter, :ban, :writ]
-  expect morning.tick_of(:charter) == left_alone([:charter]).tick_of(:charter)
-  expect (morning.tick_of(:writ) else 0) > (left_alone([:ban, :writ]).tick_of(:writ) else noon)
+  expect morning.tick_of(:charter) == left_alone(Morning([:charter])).tick_of(:charter)
+  expect (morning.tick_of(:writ) else 0)
+    > (left_alone(Morning([:ban, :writ])).tick_of(:writ) else noon)
 }
 
 test "a barrier turns a walker back at any hour" {
   var morning = Morning([:salute])
-  morning.pass(each(100, 800, 1300))
+  pass(edit morning, each(100, 800, 1300))
   ahead = morning.walker(:cannon)?.route[10] else panic("the Cannon is in the cast")
   morning.ride(ahead)
   morning.obey(:block)
-  morning.pass(150)
+  pass(edit morning, 150)
   cannon = morning.walker(:cannon) else panic("the Cannon is in the cast")
   expect cannon.turned_at is not none and not cannon.route.has(ahead)
 }
@@ -126,19 +118,19 @@ test "riding off opens the street" {
 test "one ring gains a walker eight minutes, and a second can't come at once" {
   var morning = Morning([:duel, :wedding])
   morning.obey(:follow(:bishop))
-  morning.pass(200)
+  pass(edit morning, 200)
   morning.obey(:ring)
   expect morning.obey(:ring) fails Refusal.still_ringing
-  morning.pass(noon)
+  pass(edit morning, noon)
   expect morning.tick_of(:wedding) == 1300 - 80
 }
 
 test "the bell can be rung again after two minutes, and not a tick sooner" {
   var morning = Morning([:ban])
   morning.obey(:ring)
-  morning.pass(19)
+  pass(edit morning, 19)
   expect morning.obey(:ring) fails Refusal.still_ringing
-  morning.pass(1)
+  pass(edit morning, 1)
   expect morning.obey(:ring) succeeds
 }
 
@@ -166,11 +158,11 @@ test "a cart that's towed to its errand is unhitched there, and waits for the ot
   morning.ride(Corner.tannery.stone())
   morning.obey(:tow)
   morning.ride(Corner.cross.stone())
-  morning.pass(15)
+  pass(edit morning, 15)
   expect morning.bicycle.stance == :riding
     and morning.walker(:statue)?.stone == Corner.cross.stone()
   expect morning.record.is_empty()
-  morning.pass(noon)
+  pass(edit morning, noon)
   expect morning.happening(:unveiling)?.latecomer() == :mayor
 }
 
@@ -179,13 +171,13 @@ test "a cart that's towed away again no longer counts as having arrived" {
   morning.ride(Corner.tannery.stone())
   morning.obey(:tow)
   morning.ride(Corner.cross.stone())
-  morning.pass(15)
+  pass(edit morning, 15)
   morning.obey(:tow)
   morning.ride(Corner.hall.stone())
-  morning.pass(600)
+  pass(edit morning, 600)
   expect morning.record.is_empty() and morning.walker(:statue)?.arrived_at is none
   morning.obey(:let_go)
-  morning.pass(noon)
+  pass(edit morning, noon)
   expect morning.happening(:unveiling)?.latecomer() == :statue
 }
 
@@ -197,7 +189,7 @@ test "a cart that's turned back beside its errand and then hitched goes in, and 
   morning.obey(:block)
   while morning.walker(:statue)?.turned_at is none { morning.advance() }
   morning.obey(:tow)
-  morning.pass(15)
+  pass(edit morning, 15)
   expect morning.walker(:statue)?.stone == Corner.cross.stone()
   expect morning.bicycle.stance == :riding
 }
@@ -206,7 +198,7 @@ test "a square can't be blocked, and nothing can be done after noon" {
   var morning = Morning([:ban])
   morning.ride(Corner.cross.stone())
   expect morning.obey(:block) fails Refusal.too_wide
-  morning.pass(noon)
+  pass(edit morning, noon)
   expect morning.obey(:ring) fails Refusal.too_late
 }
 

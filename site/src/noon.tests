@@ -6,7 +6,8 @@ import ./helpers {
   turn_to,
 }
 import ./morning { Happening }
-import ./walkthroughs { fork_opened_at, ridden, ride_to }
+import ./story { noon }
+import ./walkthroughs { fork_opened_at, pass, ridden, ride_to }
 
 with test_tabs
 
@@ -128,7 +129,7 @@ test "in any edition, seconds show for just those events that share a minute wit
   edition = each(originals)
   for tick in [212, 213, 222, 223, 232, 233] {
     var trip = fork_opened_at(edition, tick)
-    while not trip.now.is_over() { trip.advance() }
+    pass(edit trip, noon)
     var beside = List<Text>(), close = List<Happening>()
     for statement in edition.claims() {
       pair = statement.events().filter_map(event => trip.now.happening(event))

@@ -1,17 +1,17 @@
 import ./book { errata }
 import ./morning { Happening, Morning }
 import ./story { Event }
+import ./walkthroughs { left_alone, pass }
 
 // An order that's refused is passed over, as it is on the page.
 fn record_of(orders: [(Int, Order)]) -> List<Happening> {
   var morning = Morning(Event.all)
   for (tick, order) in orders {
-    while morning.tick < tick { morning.advance() }
+    pass(edit morning, tick - morning.tick)
     _ = morning.obey(order) catch _ {}
   }
 
-  while not morning.is_over() { morning.advance() }
-  morning.record
+  left_alone(morning).record
 }
 
 fn meddles_of(printing: Reprint) -> List<(Int, Order)> {

@@ -1,7 +1,8 @@
 import ./editions { editions }
 import ./staging { poses }
+import ./story { noon }
 import ./town { points }
-import ./trip { Trip }
+import ./walkthroughs { watch }
 
 fn are_apart(tags: [NameTag]) -> Bool {
   patches = tags.map(tag => name_patch(tag.actor, tag.owner + tag.offset))
@@ -24,14 +25,10 @@ test "there's room for every name, even if all nine stand on one stone as an eve
 }
 
 test "everyone is named all through each par morning" {
-  var trip = Trip(each(editions), is_demonstration: true)
-  while not trip.now.is_over() {
+  watch(each(editions), noon, trip => {
     if trip.now.tick % 10 == 0 {
       tags = name_tags(trip.now, poses(trip.now))
       expect tags.map(tag => tag.actor) == trip.now.walkers.map(it => it.actor) and are_apart(tags)
     }
-
-    _ = trip.take_cue()
-    trip.advance()
-  }
+  })
 }

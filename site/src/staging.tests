@@ -1,6 +1,8 @@
+import ./walkthroughs { pass }
+
 fn at_minute(minute: Int) -> Morning {
   var morning = Morning([:duel, :wedding])
-  for _ in 0..minute * ticks_per_minute { morning.advance() }
+  pass(edit morning, minute * ticks_per_minute)
   morning
 }
 

@@ -5,16 +5,12 @@ import ./point { at }
 import ./routes { Stone }
 import ./story { Actor, clock_time }
 import ./town { Corner, nearest_stone }
-import ./walkthroughs { fork_opened_at, ridden, watched }
-
-fn Trip.pass(edit self, ticks: Int) {
-  for _ in 0..ticks { @advance() }
-}
+import ./walkthroughs { fork_opened_at, pass, ridden, watched }
 
 fn at_the_bridge() -> Trip {
   var trip = Trip(:notes)
   trip.obey(:ride_to(nearest_stone(at(385.0, 328.0)))) catch _ { panic("she wouldn't ride") }
-  trip.pass(50)
+  pass(edit trip, 50)
   trip
 }
 
@@ -30,7 +26,7 @@ test "the forecast changes as soon as she blocks the bridge, and again if she ri
 test "going back undoes what she did since, and she can come forward until she acts" {
   var trip = at_the_bridge()
   trip.obey(:block)
-  trip.pass(255)
+  pass(edit trip, 255)
   trip.travel_to(3)
   expect trip.now.tick == 30 and trip.forecast.order() == [:ban, :charter]
   trip.travel_to(99)
@@ -46,7 +42,7 @@ test "going back undoes what she did since, and she can come forward until she a
 
 test "reaching into the future loses nothing, not even an order from this minute" {
   var trip = at_the_bridge()
-  trip.pass(3)
+  pass(edit trip, 3)
   trip.obey(:block)
   before = copy trip.now
   trip.travel_to(150)
@@ -56,10 +52,10 @@ test "reaching into the future loses nothing, not even an order from this minute
 test "the forecast follows a cart that she keeps hitched" {
   var trip = Trip(:proofs)
   trip.obey(:follow(:statue))
-  trip.pass(80)
+  pass(edit trip, 80)
   trip.obey(:tow)
   expect trip.forecast.order().has(:unveiling)
-  trip.pass(1800)
+  pass(edit trip, 1800)
   expect not trip.now.order().has(:unveiling) and trip.forecast.record == trip.now.record
 }
 
@@ -67,30 +63,30 @@ test "the forecast follows a cart that she keeps hitched" {
 test "while she stands with a cart, the marks are those that letting go would give" {
   var trip = Trip(:proofs)
   trip.obey(:follow(:statue))
-  trip.pass(80)
+  pass(edit trip, 80)
   trip.obey(:tow)
   trip.obey(:ride_to(Corner.pillory.stone()))
-  trip.pass(540)
+  pass(edit trip, 540)
   foretold = trip.expected_errata()
   trip.obey(:let_go)
-  trip.pass(noon)
+  pass(edit trip, noon)
   expect trip.slip() == [Erratum { line: 1, fault: :reversed }] and trip.slip() == foretold
 }
 
 test "one ring at 11:01 brings the Wedding forward from 11:10 to 11:05" {
   var trip = Trip(:draft)
   trip.obey(:follow(:bishop))
-  trip.pass(1210)
+  pass(edit trip, 1210)
   expect trip.forecast.happening(:wedding).map(it => clock_time(it.tick)) == "11:10"
   trip.obey(:ring)
-  trip.pass(noon)
+  pass(edit trip, noon)
   expect trip.now.happening(:wedding).map(it => clock_time(it.tick)) == "11:05"
 }
 
 test "the Cannon, hitched at 11:05, comes loose at the Battery at 11:11 in place of 11:29" {
   var trip = Trip(:first)
   trip.obey(:follow(:cannon))
-  trip.pass(1250)
+  pass(edit trip, 1250)
   salute = trip.forecast.happening(:salute) else panic("it's due before noon")
   expect salute.arrivals[1].actor == :cannon and clock_time(salute.arrivals[1].tick) == "11:29"
 
@@ -106,22 +102,22 @@ test "at any hour, a cart that's hitched follows her, and comes loose at its err
   cart = each(Actor.statue, :cake, :cannon)
   var trip = Trip(:revised)
   trip.obey(:follow(cart))
-  trip.pass(each(100, 500, 900, 1250))
+  pass(edit trip, each(100, 500, 900, 1250))
   goal = trip.now.walker(cart)?.goal() else panic("every cart is in the cast")
   stones = trip.now.walker(cart)?.route.size else panic("every cart is in the cast")
   trip.obey(:tow)
   trip.obey(:ride_to(goal))
 
   // A stone takes two and a half ticks. She starts up to four behind, and the rope draws at five.
-  trip.pass(((stones + 4 + 5) * 5).ceil_div(2))
+  pass(edit trip, ((stones + 4 + 5) * 5).ceil_div(2))
   expect trip.now.walker(cart)?.stone == goal and trip.now.bicycle.cart() is none
 }
 
 test "there's no slip before noon" {
   var trip = Trip(:notes)
-  trip.pass(1799)
+  pass(edit trip, 1799)
   expect trip.slip() is none
-  trip.pass(1)
+  pass(edit trip, 1)
   expect trip.slip() == [Erratum { line: 0, fault: :reversed }]
 }
 
@@ -132,7 +128,7 @@ test "unless she's towing, the forecast is just what happens" (
   var trip = Trip(:revised)
   for (meddling, ticks) in steps[..min(8, steps.size)] {
     _ = trip.obey(order_for(meddling)) catch _ {}
-    trip.pass(ticks)
+    pass(edit trip, ticks)
   }
 
   if back < 128 { trip.travel_to(back) }
@@ -141,7 +137,7 @@ test "unless she's towing, the forecast is just what happens" (
   }
 
   foretold = copy trip.forecast.record
-  trip.pass(1800)
+  pass(edit trip, 1800)
   expect trip.now.record == foretold
 }
 
@@ -152,7 +148,7 @@ fn places(morning: Morning, cart: Actor) -> (Stone, Stone?) {
 // Whether she and the cart have stopped, judged by watching them for longer than a step takes.
 fn have_stopped(morning: Morning, cart: Actor) -> Bool {
   var later = copy morning
-  for _ in 0..3 { later.advance() }
+  pass(edit later, 3)
   places(later, cart) == places(morning, cart)
 }
 
@@ -166,7 +162,7 @@ test "wherever she tows a cart, the forecast is what happens if she lets go once
   cart = each(Actor.statue, :cake, :cannon)
   var trip = Trip(:revised)
   trip.obey(:follow(cart))
-  trip.pass(80)
+  pass(edit trip, 80)
   trip.obey(:tow)
   route = trip.now.walker(cart)?.route else panic("every cart is in the cast")
   trip.obey(match haul {
@@ -174,20 +170,20 @@ test "wherever she tows a cart, the forecast is what happens if she lets go once
     :short_of_errand(stones) => :ride_to(route[route.size - 1 - stones % 6])
   })
 
-  trip.pass(ticks)
+  pass(edit trip, ticks)
 
   (foretold, counted_on_it) = (copy trip.forecast.record, trip.counts_on_letting_go)
   while trip.now.bicycle.cart() == cart and not have_stopped(trip.now, cart) { trip.advance() }
   expect counted_on_it == (trip.now.bicycle.cart() == cart)
   trip.obey(:let_go)
-  trip.pass(noon)
+  pass(edit trip, noon)
   expect trip.now.record == foretold
 }
 
 fn slip_if_the_fork_opens_at(tick: Int) -> (Int?, List<Erratum>?) {
   var trip = fork_opened_at(:notes, tick)
   foretold = trip.expected_errata()
-  trip.pass(noon)
+  pass(edit trip, noon)
   expect trip.slip() == foretold
   (trip.now.happening(:ban)?.tick, trip.slip())
 }
@@ -232,7 +228,7 @@ test "however she goes back and forth, it's as if she had given only the orders 
         (latest_orders, latest_tick) = (orders, tick)
       }
       :wait(ticks) => if ticks > 0 and tick < 1800 {
-        trip.pass(ticks)
+        pass(edit trip, ticks)
         tick = min(tick + ticks, 1800)
         (latest_orders, latest_tick) = (orders, tick)
       }
@@ -260,7 +256,7 @@ test "however she goes back and forth, it's as if she had given only the orders 
 fn Trip.take_step(edit self, step: Step) {
   match step {
     :meddle(meddling) => _ = @obey(order_for(meddling)) catch _ {}
-    :wait(ticks) => @pass(ticks)
+    :wait(ticks) => pass(edit self, ticks)
     :travel(minutes_back) => @travel_to(@now.tick / 10 - minutes_back)
   }
 }
@@ -286,8 +282,8 @@ test "a trip that's resumed after every step is the same as one that she never l
     expect returned.meddles() == stayed.meddles()
   }
 
-  stayed.pass(noon)
-  returned.pass(noon)
+  pass(edit stayed, noon)
+  pass(edit returned, noon)
   expect returned.now.record == stayed.now.record and returned.slip() == stayed.slip()
 }
 
@@ -307,9 +303,9 @@ test "an order in a minute's first tick is still ahead of her, if she left from 
 test "a cart comes back hitched" {
   var trip = Trip(:proofs)
   trip.obey(:follow(:statue))
-  trip.pass(80)
+  pass(edit trip, 80)
   trip.obey(:tow)
-  trip.pass(33)
+  pass(edit trip, 33)
   expect trip.come_back().now == trip.now and trip.now.bicycle.cart() == :statue
 }
 
@@ -382,10 +378,10 @@ test "it's her own morning again if she goes on from before its first order" {
   trip.take_over()
   if not rewinds_first { trip.travel_to(minute) }
   for (tick, order) in trip.edition.par_morning().filter(cue => cue.0 >= minute * 10) {
-    trip.pass(tick - trip.now.tick)
+    pass(edit trip, tick - trip.now.tick)
     trip.obey(order)
   }
 
-  trip.pass(noon)
+  pass(edit trip, noon)
   expect trip.slip() == some([]) and trip.is_won() == is_won
 }

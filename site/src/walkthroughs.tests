@@ -1,4 +1,5 @@
-// A way to make each edition true, and other mornings that several tests play.
+// Ways to play without the page: letting time pass, making each edition true, and other mornings
+// that several tests need.
 import ./editions { Edition }
 import ./morning { Morning, Order }
 import ./point { at }
@@ -6,12 +7,24 @@ import ./story { Actor, noon }
 import ./town { Corner, nearest_stone }
 import ./trip { Trip }
 
+// A test may run the town by itself, or a whole trip to it.
+pub trait Clocked { move_on(edit self) }
+
+pub Morning is Clocked {
+  fn move_on(edit self) { @advance() }
+}
+
+pub Trip is Clocked {
+  fn move_on(edit self) { @advance() }
+}
+
+// Any ticks beyond noon change nothing.
+pub fn pass<T: Clocked>(edit clocked: T, ticks: Int) {
+  for _ in 0..ticks { clocked.move_on() }
+}
+
 // What a player sets out to do, as the walkthroughs below put it.
 pub type Move = turn_back(Actor, stones_ahead: Int) | hurry(Actor, rings: Int) | deliver(Actor)
-
-fn pass(edit trip: Trip, ticks: Int) {
-  for _ in 0..ticks { trip.advance() }
-}
 
 // Each order comes a game minute late, so that a walkthrough needs no superhuman timing.
 fn give(edit trip: Trip, order: Order) {
@@ -98,15 +111,21 @@ pub fn ridden(edition: Edition, orders: [(Int, Order)], until: Int = noon) -> Tr
   trip
 }
 
-// The demonstration, as it is when the clock gets to this tick.
-pub fn watched(edition: Edition, until: Int) -> Trip {
+// Plays the demonstration as the page does, and has `look` see it before each tick.
+pub fn watch(edition: Edition, until: Int, look: fn(Trip)) -> ignorable Trip {
   var trip = Trip(edition, is_demonstration: true)
   while trip.now.tick < until {
+    look(trip)
     _ = trip.take_cue()
     trip.advance()
   }
 
   trip
+}
+
+// The demonstration, as it is when the clock gets to this tick.
+pub fn watched(edition: Edition, until: Int) -> Trip {
+  watch(edition, until, _ => {})
 }
 
 // She catches up with the cart and hitches it, if it's still wanted, and then makes for a corner.
@@ -118,8 +137,7 @@ pub fn hauling(take trip: Trip, cart: Actor, to: Corner) -> Trip {
 }
 
 // How the morning really ends if she does nothing more, and doesn't even let go.
-pub fn left_alone(trip: Trip) -> Morning {
-  var morning = copy trip.now
-  while not morning.is_over() { morning.advance() }
+pub fn left_alone(take morning: Morning) -> Morning {
+  pass(edit morning, noon - morning.tick)
   morning
 }
