@@ -1,7 +1,7 @@
 import test_tabs { css, wait }
 import ./helpers {
-  are_legible, caption, clock, come_back_to, is_in_view, open_game, skip_to_noon,
-  tick_every_edition, wait_until, where_is,
+  are_legible, caption, clock, come_back_to, is_all_for_play_in_view, is_in_view, open_game,
+  skip_to_noon, tick_every_edition, wait_until, where_is,
 }
 import ./point { at }
 import ./walkthroughs { played }
@@ -127,8 +127,6 @@ test "an arrow still rides without Shift, and with it where the map fits" {
   expect tab.is_visible("Pause")
 }
 
-const needed_for_play = "#town, .caption-row > *, .controls button, .clock, .tally > *, nav button"
-
 test "the map, the caption, the buttons, the clock and the counts are all in view in a small window" {
   tab = open_game()
   (width, height) = each((1024, 640), (800, 600))
@@ -136,7 +134,7 @@ test "the map, the caption, the buttons, the clock and the counts are all in vie
   tab.click("Revised Edition")
   expect tab.count(css(".controls button")) == 6
   expect tab.texts(css(".tally > *")) == ["0 meddles, par 3", "1 of 6 claims on course"]
-  expect is_in_view(tab, needed_for_play, width, height)
+  expect is_all_for_play_in_view(tab, width, height)
 }
 
 // The book opens out at 1070 pixels. Ticks widen the masthead, and noon adds to the caption.
@@ -147,7 +145,7 @@ test "all that's needed for play is in view together, in any window of 800 by 60
   for width in [800, 900, 1024, 1069, 1070, 1150, 1280, 1600, 1920, 3440] {
     for height in [600, 640, 700, 768, 900, 1440] {
       tab.resize(width, height)
-      expect is_in_view(tab, needed_for_play, width, height)
+      expect is_all_for_play_in_view(tab, width, height)
       expect not tab.overflows_horizontally(css("#window, html"))
     }
   }

@@ -49,6 +49,12 @@ pub fn ask_to_be_shown(tab: BrowserTab, edition: Edition) {
   tab.click("Show me")
 }
 
+pub fn watching(edition: Edition) -> BrowserTab {
+  tab = open_game()
+  ask_to_be_shown(tab, edition)
+  tab
+}
+
 pub fn clock(tab: BrowserTab) -> Text { tab.texts(css(".clock"))[0] }
 
 pub fn meddles(tab: BrowserTab) -> Text { tab.texts(css(".tally .meddles"))[0] }
@@ -81,6 +87,12 @@ pub fn wait_until(tab: BrowserTab, time: Str) {
   }
 
   panic("the clock never said {time}")
+}
+
+// Whether the clock still says this two seconds from now, with no dialog over the game.
+pub fn stays_paused_at(tab: BrowserTab, time: Str) -> Bool {
+  wait(2s)
+  clock(tab) == time and tab.is_visible("Play") and tab.count(css("dialog, [aria-label=Pause]")) == 0
 }
 
 // A figure's style is "translate: Xpx Ypx".
@@ -122,6 +134,12 @@ pub fn is_in_view(tab: BrowserTab, selector: Str, width: Int, height: Int) -> Bo
       and 0.0 <= box.y
       and box.y + box.height <= F64(height)
   })
+}
+
+// Only a demonstration has the ribbon, and a phone shows just the part of the map that's in #window.
+pub fn is_all_for_play_in_view(tab: BrowserTab, width: Int, height: Int) -> Bool {
+  parts = "nav button, .ribbon, #window, .caption-row > *, .controls button, .clock, .tally > *"
+  is_in_view(tab, parts, width, height) and (width < 800 or is_in_view(tab, "#town", width, height))
 }
 
 pub fn tick_every_edition(tab: BrowserTab) {

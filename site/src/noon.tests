@@ -170,7 +170,7 @@ test "a stray Enter and Space at noon leave the slip up" {
   expect clock(tab) == "12:00" and tab.count(css(".errata li")) == 1
 }
 
-// These have each set of buttons: an erratum, an edition to go on to, and the last one won.
+// These have each set of buttons: an erratum, an edition to go on to, and the last reprint won.
 test "however the noon page opens, Enter and Space do nothing until she has tabbed to a button" {
   set_time_limit(120s)
   (edition, is_won) = each(
@@ -252,7 +252,7 @@ test "towing the Statue mends one claim of the Proofs, and the slip lists only t
     == ["Page 38, line 2. For “signed before” read “signed after”."]
 }
 
-test "the last edition's slip corrects each kind of claim in its own words" {
+test "the Revised Edition's slip corrects each kind of claim in its own words" {
   tab = open_game()
   tab.click("Revised Edition")
   skip_to_noon(tab)
@@ -265,7 +265,7 @@ test "the last edition's slip corrects each kind of claim in its own words" {
   ]
 }
 
-test "the last edition's page has every claim, beside every event in the order that it happened" {
+test "the Revised Edition's page has every claim, beside every event in the order that it happened" {
   tab = open_game()
   tab.click("Revised Edition")
   skip_to_noon(tab)

@@ -2,16 +2,10 @@ import test_tabs { BrowserTab, css, wait }
 import ./editions { Edition }
 import ./helpers {
   all_that_is_kept, ask_to_be_shown, caption, click_map, clock, course, finish, is_in_view, meddles,
-  open_edition, open_game, skip_to_noon, starred, ticked, turn_to, wait_until,
+  open_edition, open_game, skip_to_noon, starred, ticked, turn_to, wait_until, watching,
 }
 
 with test_tabs
-
-fn watching(edition: Edition) -> BrowserTab {
-  tab = open_game()
-  ask_to_be_shown(tab, edition)
-  tab
-}
 
 const her_erratum = "Page 3, line 1. For “signed before” read “signed after”."
 
@@ -118,11 +112,4 @@ test "a reload of a demonstration returns to a noon that she won, and her best i
   tab.click("Back to my morning")
   tab.reload()
   expect open_edition(tab) == ["First Draft"]
-}
-
-test "the mark of a demonstration and the way back are in view in a small window" {
-  tab = watching(:revised)
-  (width, height) = each((800, 600), (1070, 600), (390, 800), (320, 640))
-  tab.resize(width, height)
-  expect is_in_view(tab, ".ribbon, .caption, .controls button, .clock, .tally > *", width, height)
 }

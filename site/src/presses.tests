@@ -2,7 +2,8 @@
 import test_tabs { BrowserTab, css, wait }
 import ./editions { Edition }
 import ./helpers {
-  all_that_is_kept, clock, meddles, open_game, open_reprint, reload_at, skip_to_noon, turn_to,
+  all_that_is_kept, clock, meddles, open_game, open_reprint, reload_at, skip_to_noon,
+  stays_paused_at, turn_to,
 }
 import ./morning { Order }
 import ./point { Point, at }
@@ -108,7 +109,7 @@ test "a finger that goes down on Pause at 11:57 and lifts after noon leaves the 
   expect clock(tab) == "12:00" and meddles(tab) == "2 meddles, par 3"
 }
 
-fn sight(tab: BrowserTab) -> (List<Text>, List<(Text, Text?)>) {
+fn shown_and_kept(tab: BrowserTab) -> (List<Text>, List<(Text, Text?)>) {
   (tab.texts(css("dialog h2, .score, .ribbon, .clock, .tally, .of-time")), all_that_is_kept(tab))
 }
 
@@ -123,7 +124,7 @@ test "none of the noon page's buttons takes a press that began before it had bee
   tab = open_window(width, height, pointer)
   race_to_noon(tab, Edition.revised.par_morning())
   wait_for_noon(tab)
-  left_alone = sight(tab)
+  untouched = shown_and_kept(tab)
   places = ["Back to the map", "Ride it again", "Show me", "On to Reprint 1"].map(
     button => middle_of(tab, button)
   )
@@ -132,7 +133,7 @@ test "none of the noon page's buttons takes a press that began before it had bee
     wait(delay)
     for place in places { press_at(tab, pointer, place) }
     tab.press("enter")
-    expect sight(tab) == left_alone
+    expect shown_and_kept(tab) == untouched
   }
 
   // Each of these is held until the second is over. The first begins in it, and the rest before it.
@@ -141,7 +142,7 @@ test "none of the noon page's buttons takes a press that began before it had bee
     put_down(tab, pointer, place)
     wait(2s)
     lift(tab, pointer)
-    expect sight(tab) == left_alone
+    expect shown_and_kept(tab) == untouched
   }
 
   race_to_noon_again(tab)
@@ -169,11 +170,11 @@ test "a press that's under way when any dialog opens does nothing more, wherever
     put_down(tab, pointer, place)
     tab.press_in(opener, "enter")
     wait(2s)
-    before = sight(tab)
+    before = shown_and_kept(tab)
     expect tab.count(css("dialog")) == 1
     if slides { slide_to(tab, pointer, place - at(60.0, 0.0)) }
     lift(tab, pointer)
-    expect sight(tab) == before
+    expect shown_and_kept(tab) == before
 
     // Nor is the timeline left holding on to a mouse that has let go.
     tab.press("escape")
@@ -210,20 +211,16 @@ fn press_twice(tab: BrowserTab, pointer: Pointer, target: Str) {
   wait(1s)
 }
 
-fn is_paused_at(tab: BrowserTab, time: Str) -> Bool {
-  clock(tab) == time and tab.count(css("dialog, [aria-label=Pause]")) == 0
-}
-
 test "a double click on Close leaves the morning alone, and two on Rewind count as two" {
   tab = open_window(1366, 650, :mouse)
   reload_at(tab, ridden(:revised, [(600, :ring)], until: 1200))
   tab.click("Reprints")
   press_twice(tab, :mouse, "Close")
-  expect is_paused_at(tab, "11:00") and meddles(tab) == "1 meddle, par 3"
+  expect stays_paused_at(tab, "11:00") and meddles(tab) == "1 meddle, par 3"
   tab.reload()
-  expect is_paused_at(tab, "11:00") and meddles(tab) == "1 meddle, par 3"
+  expect stays_paused_at(tab, "11:00") and meddles(tab) == "1 meddle, par 3"
   press_twice(tab, :mouse, "Rewind")
-  expect is_paused_at(tab, "10:40")
+  expect stays_paused_at(tab, "10:40")
 }
 
 test "a double click opens the list, and another opens a reprint as it was left" {
@@ -234,7 +231,7 @@ test "a double click opens the list, and another opens a reprint as it was left"
   press_twice(tab, :mouse, "Reprints")
   expect tab.count(css(".shelf")) == 1
   press_twice(tab, :mouse, css("#reprint-22"))
-  expect open_reprint(tab) == ["Reprint 22"] and is_paused_at(tab, "10:00")
+  expect open_reprint(tab) == ["Reprint 22"] and stays_paused_at(tab, "10:00")
   tab.press(".")
   expect clock(tab) == "10:01"
 }
@@ -282,9 +279,9 @@ test "whichever click or tap opens or closes a dialog, a second one there does n
     expect tab.count(css("dialog")) == 1 - dialogs
     for (delay, drift) in [(100ms, at(0.0, 0.0)), (390ms, at(-8.0, 6.0))] {
       wait(delay)
-      before = sight(tab)
+      before = shown_and_kept(tab)
       press_at(tab, pointer, place + drift)
-      expect sight(tab) == before
+      expect shown_and_kept(tab) == before
     }
 
     wait(1s)

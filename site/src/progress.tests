@@ -72,7 +72,7 @@ fn go_away(tab: BrowserTab, edition: Edition, absence: Absence) {
   turn_to(tab, edition)
 }
 
-fn sight(tab: BrowserTab) -> List<Text> {
+fn game_as_shown(tab: BrowserTab) -> List<Text> {
   tab.texts(css("nav [aria-current=page], .clock, .caption, .timing, .remark, .errata li, .stamp"))
     + [".barrier", ".rope", ".way", "[aria-label=Play]"].map(part => "{tab.count(css(part))}")
 }
@@ -82,7 +82,7 @@ fn seen(edition: Edition, steps: [Step], stays: Bool) -> List<List<Text>> {
   tab = open_game(browser: if stays { "stays" } else { "leaves" })
   turn_to(tab, edition)
   cast = Morning(edition.events()).walkers
-  var sights = List<List<Text>>()
+  var shown = List<List<Text>>()
   for step in steps {
     match step {
       :press(command) => tab.press(command.keys)
@@ -105,7 +105,7 @@ fn seen(edition: Edition, steps: [Step], stays: Bool) -> List<List<Text>> {
     }
 
     if tab.count(css("dialog")) == 1 { tab.press("escape") }
-    sights.push(sight(tab))
+    shown.push(game_as_shown(tab))
   }
 
   if clock(tab) != "12:00" {
@@ -113,9 +113,9 @@ fn seen(edition: Edition, steps: [Step], stays: Bool) -> List<List<Text>> {
     skip_to_noon(tab)
   }
 
-  sights.push(sight(tab))
+  shown.push(game_as_shown(tab))
   tab.close()
-  sights
+  shown
 }
 
 // A game takes seconds to play, so these are a few long ones. trip.tests draws many more.

@@ -3,9 +3,9 @@ import random
 import test_tabs { BrowserTab, css, role, wait }
 import ./editions { Edition, editions }
 import ./helpers {
-  ask_to_be_shown, block_the_middle_bridge, finish, open_edition, starred, ticked, caption, clock,
-  come_back_to, course, is_in_view, meddles, open_game, skip_to_noon, tick_every_edition, turn_to,
-  wait_until, where_is,
+  ask_to_be_shown, block_the_middle_bridge, caption, clock, come_back_to, course, finish,
+  is_all_for_play_in_view, is_in_view, meddles, open_edition, open_game, skip_to_noon, starred,
+  stays_paused_at, tick_every_edition, ticked, turn_to, wait_until, watching, where_is,
 }
 import ./point { at }
 import ./prose { sentence }
@@ -31,17 +31,6 @@ fn take_over_at(tab: BrowserTab, time: Str) {
   tab.click("Take over")
 }
 
-fn watching(edition: Edition) -> BrowserTab {
-  tab = open_game()
-  ask_to_be_shown(tab, edition)
-  tab
-}
-
-fn is_paused_at(tab: BrowserTab, time: Str) -> Bool {
-  wait(2s)
-  clock(tab) == time and tab.is_visible("Play")
-}
-
 fn has_times(tab: BrowserTab, times: [Str]) -> Bool {
   times.all(time => tab.texts(css(".timing")).has(time))
 }
@@ -53,7 +42,7 @@ test "taken over at 9:01, the bicycle finishes its ride to the bridge, and no ba
   tab = watching(:notes)
   expect tab.is_visible("Demonstration") and tab.count(role(:button, "Block")) == 0
   take_over_at(tab, "9:01")
-  expect is_paused_at(tab, "9:01") and meddles(tab) == "0 meddles, par 1"
+  expect stays_paused_at(tab, "9:01") and meddles(tab) == "0 meddles, par 1"
   expect tab.count(css(".demonstration")) == 0 and not tab.is_visible("Demonstration")
   expect tab.texts(css(".controls .label"))[..3] == ["Block", "Ring", "Tow"]
   expect not tab.is_visible("Take over") and not tab.is_visible("Back to my morning")
@@ -135,7 +124,7 @@ test "it's kept as that edition's morning alone, and gets no order after a reloa
       turn_to(tab, :revised)
     }
 
-    expect is_paused_at(tab, "9:30") and tab.count(css(".barrier")) == 1
+    expect stays_paused_at(tab, "9:30") and tab.count(css(".barrier")) == 1
     expect meddles(tab) == "2 meddles, par 3" and course(tab) == "5 of 6 claims on course"
   }
 
@@ -161,7 +150,7 @@ test "by mouse or keyboard, it stops a hastened clock, which then goes on at the
     }
   }
 
-  expect is_paused_at(tab, "9:12") and tab.attribute("Faster", "aria-pressed") == "false"
+  expect stays_paused_at(tab, "9:12") and tab.attribute("Faster", "aria-pressed") == "false"
   tab.press("b")
   wait(4200ms)
   expect clock(tab) == "9:18" and tab.count(css(".barrier")) == 0
@@ -179,14 +168,13 @@ test "an arrow key that was down during the demonstration doesn't ride off from 
   expect tab.count(css(".barrier")) == 1
 }
 
-test "both buttons are in view in a small window, with all that was before" {
+test "a demonstration's ribbon and both ways out are in view in a small window, with all else for play" {
   set_time_limit(120s)
   tab = watching(:revised)
-  parts = ".ribbon, #window, .caption, .controls button, .clock, .tally > *, nav button"
   for (width, height) in [(800, 600), (1070, 600), (390, 800), (320, 640)] {
     tab.resize(width, height)
     expect tab.is_visible("Take over") and tab.count(css(".controls button")) == 5
-    expect is_in_view(tab, parts, width, height)
+    expect is_all_for_play_in_view(tab, width, height)
     expect not tab.overflows_horizontally(css("html, .controls, .controls button"))
   }
 }
@@ -366,13 +354,12 @@ test "with both warnings in the counts, all that was in view in a small window s
   )
   tick_every_edition(tab)
   expect is_warned(tab) and course(tab).ends_with("on course if you let go")
-  parts = "#window, .caption, .controls button, .clock, .tally > *, nav button"
   for (width, height) in [
     (800, 600), (1024, 640), (1069, 600), (1070, 600), (1366, 650), (390, 800), (390, 664),
     (320, 640),
   ] {
     tab.resize(width, height)
-    expect is_in_view(tab, parts, width, height)
+    expect is_all_for_play_in_view(tab, width, height)
     expect not tab.overflows_horizontally(css("html, .controls"))
   }
 }
@@ -384,7 +371,7 @@ test "of two tabs that watch together, one can take over while the other watches
   skip_to_noon(watcher)
   expect watcher.texts(css(".score > *")) == ["Demonstration", "Field Notes", "1 meddle, par 1"]
   rider.reload()
-  expect is_paused_at(rider, "9:04") and meddles(rider) == "1 meddle, par 1"
+  expect stays_paused_at(rider, "9:04") and meddles(rider) == "1 meddle, par 1"
 }
 
 test "a double click on Take over doesn't press the button that takes its place" {
@@ -393,7 +380,7 @@ test "a double click on Take over doesn't press the button that takes its place"
   wait_until(tab, "9:13")
   tab.resize(each(390, 1280), 800)
   tab.double_click("Take over")
-  expect is_paused_at(tab, "9:13") and tab.count(css(".rope")) == 1
+  expect stays_paused_at(tab, "9:13") and tab.count(css(".rope")) == 1
 
   // Both clicks still count if they're on one button.
   tab.double_click("Tow")
