@@ -1,8 +1,5 @@
 import test_tabs { css, wait }
-import ./helpers {
-  are_legible, caption, clock, come_back_to, is_all_for_play_in_view, is_in_view, open_game,
-  skip_to_noon, tick_every_edition, wait_until, where_is,
-}
+import ./helpers { are_legible, caption, clock, come_back_to, is_all_for_play_in_view, open_game, skip_to_noon, tick_every_edition, wait_until, where_is }
 import ./point { at }
 import ./walkthroughs { played }
 

@@ -4,7 +4,7 @@ import ./helpers {
   block_the_middle_bridge, caption, click_map, clock, come_back_to, course, meddles, open_game,
   reload_at, skip_to_noon, turn_to, wait_until, where_is,
 }
-import ./editions { Edition, originals }
+import ./editions { originals }
 import ./morning { Morning, Refusal }
 import ./point { at }
 import ./town { Corner, points }

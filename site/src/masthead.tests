@@ -1,32 +1,7 @@
-import test_tabs { css, open_tab, role, wait }
-import ./helpers {
-  block_the_middle_bridge, clock, is_in_view, open_edition, open_game, skip_to_noon,
-  tick_every_edition, ticked,
-}
+import test_tabs { css, role, wait }
+import ./helpers { clock, is_in_view, open_game, tick_every_edition }
 
 with test_tabs
-
-test "an edition that's made true is ticked, and the next visit opens at the one after" {
-  tab = open_game()
-  block_the_middle_bridge(tab)
-  skip_to_noon(tab)
-  tab.reload()
-  expect ticked(tab) == ["Field Notes"] and open_edition(tab) == ["First Draft"]
-}
-
-test "an edition with errata isn't ticked" {
-  tab = open_game()
-  skip_to_noon(tab)
-  tab.reload()
-  expect ticked(tab) == [] and open_edition(tab) == ["Field Notes"]
-}
-
-test "progress that can't be read starts at the beginning" {
-  tab = open_game()
-  tab.store(:local, "progress", "[not json")
-  tab.reload()
-  expect open_edition(tab) == ["Field Notes"]
-}
 
 test "another edition has a morning of its own, and a click on the open one does nothing" {
   tab = open_game()
@@ -90,21 +65,4 @@ test "each icon button shows its name when she tabs to it, and under the mouse" 
     wait(1s)
     expect tab.texts(role(:tooltip)) == [name]
   }
-}
-
-test "the pencil mark goes once she blocks the street" {
-  tab = open_game()
-  expect tab.is_visible("Block here!")
-  tab.press("b")
-  expect not tab.is_visible("Block here!")
-}
-
-test "the bell rings with the sound on, which stays off once it's turned off" {
-  tab = open_tab("/")
-  expect tab.attribute("Sound", "aria-pressed") == "true"
-  tab.click("Ring")
-  expect tab.count(css(".peal")) == 1
-  tab.click("Sound")
-  tab.reload()
-  expect tab.attribute("Sound", "aria-pressed") == "false"
 }

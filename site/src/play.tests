@@ -1,9 +1,6 @@
-import test_tabs { BrowserTab, css, wait }
+import test_tabs { css, wait }
 import ./editions { Edition }
-import ./helpers {
-  all_that_is_kept, ask_to_be_shown, caption, click_map, clock, course, finish, is_in_view, meddles,
-  open_edition, open_game, skip_to_noon, starred, ticked, turn_to, wait_until, watching,
-}
+import ./helpers { all_that_is_kept, caption, click_map, clock, course, finish, meddles, open_edition, open_game, skip_to_noon, starred, ticked, turn_to, wait_until, watching }
 
 with test_tabs
 

@@ -245,6 +245,28 @@ test "a won morning is passed over by a visit, unless she has gone back into it,
   expect open_edition(tab) == ["Field Notes"] and ticked(tab) == ["Field Notes"]
 }
 
+test "an edition that's made true is ticked, and the next visit opens at the one after" {
+  tab = open_game()
+  block_the_middle_bridge(tab)
+  skip_to_noon(tab)
+  tab.reload()
+  expect ticked(tab) == ["Field Notes"] and open_edition(tab) == ["First Draft"]
+}
+
+test "an edition with errata isn't ticked" {
+  tab = open_game()
+  skip_to_noon(tab)
+  tab.reload()
+  expect ticked(tab) == [] and open_edition(tab) == ["Field Notes"]
+}
+
+test "progress that can't be read starts at the beginning" {
+  tab = open_game()
+  tab.store(:local, "progress", "[not json")
+  tab.reload()
+  expect open_edition(tab) == ["Field Notes"]
+}
+
 test "the First Draft's note is enough to make it true, which ticks it alone" {
   tab = open_game()
   turn_to(tab, :draft)

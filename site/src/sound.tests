@@ -1,4 +1,4 @@
-import test_tabs { open_tab }
+import test_tabs { css, open_tab }
 
 type Way = button | key | finger
 type Ear {}
@@ -7,16 +7,17 @@ Ear is Speaker {
   fn strike(self, _context: AudioContext, _struck: Note) {}
 }
 
-with test_tabs, Speaker = Ear {}
+with test_tabs
 
 fn heard() -> List<Note> { Speaker.strike.calls.map(call => call.args.struck) }
 
-test "the bell is heard even if Ring is the first thing that's clicked" {
+test "the bell is heard even if Ring is the first thing that's clicked" with Speaker = Ear {} {
   open_tab("/").click("Ring")
   expect heard() == notes(:bicycle_bell)
 }
 
-test "however it's rung, the bell is heard once if the sound is on, and never if it's off" {
+test "however it's rung, the bell is heard once if the sound is on, and never if it's off"
+    with Speaker = Ear {} {
   set_time_limit(120s)
   tab = open_tab("/")
   (was_muted, is_toggled) = (each(false, true), each(false, true))
@@ -29,4 +30,15 @@ test "however it's rung, the bell is heard once if the sound is on, and never if
   }
 
   expect heard() == if was_muted == is_toggled { notes(:bicycle_bell) } else { [] }
+}
+
+// This one leaves the page its real speaker.
+test "the bell rings with the sound on, which stays off once it's turned off" {
+  tab = open_tab("/")
+  expect tab.attribute("Sound", "aria-pressed") == "true"
+  tab.click("Ring")
+  expect tab.count(css(".peal")) == 1
+  tab.click("Sound")
+  tab.reload()
+  expect tab.attribute("Sound", "aria-pressed") == "false"
 }
