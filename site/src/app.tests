@@ -1,5 +1,8 @@
 import test_tabs { css, wait }
-import ./helpers { are_legible, caption, clock, come_back_to, is_all_for_play_in_view, open_game, skip_to_noon, tick_every_edition, wait_until, where_is }
+import ./helpers {
+  are_legible, caption, clock, come_back_to, is_all_for_play_in_view, open_game, skip_to_noon,
+  tick_every_edition, wait_until, where_is,
+}
 import ./point { at }
 import ./walkthroughs { played }
 
@@ -21,6 +24,21 @@ test "the clock runs at a minute and a half a second, and only when it isn't pau
   tab.click("Pause")
   wait(2s)
   expect clock(tab) == "9:06"
+}
+
+// The last event of the Field Notes is the Charter, at 9:49:12, which takes 32.8 seconds to reach.
+test "once everything has happened, the clock runs at eighteen minutes a second" {
+  set_time_limit(120s)
+  tab = open_game()
+  tab.click("Play")
+  wait(34s)
+  expect clock(tab) == "10:10"
+  wait(1s)
+  expect clock(tab) == "10:28"
+  wait(4s)
+  expect clock(tab) != "12:00"
+  wait(3s)
+  expect clock(tab) == "12:00"
 }
 
 test "the Messenger is drawn from the gate to the Cross, where the Ban's sign then turns dark" {

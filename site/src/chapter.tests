@@ -1,8 +1,8 @@
 import test_tabs { css, wait }
 import ./editions { Edition }
 import ./helpers {
-  block_the_middle_bridge, click_map, come_back_to, course, meddles, open_game, skip_to_noon,
-  wait_until,
+  block_the_middle_bridge, click_map, clock, come_back_to, course, meddles, note_in_margin,
+  open_game, skip_to_noon, wait_until,
 }
 import ./town { Corner }
 import ./walkthroughs { ridden }
@@ -70,4 +70,24 @@ test "only the claims that are off course are marked, wherever they come on the 
   tab = open_game()
   tab.click("First Draft")
   expect tab.texts(css(".wrong .sentence")) == ["The Wedding was held before the Writ was served."]
+}
+
+test "the Proofs' lesson changes while the Statue is hitched" {
+  tab = open_game()
+  tab.click("Proofs")
+  tab.click("Follow the Statue")
+  wait_until(tab, "9:08")
+  tab.click("Tow")
+  expect course(tab) == "1 of 3 claims on course if you let go"
+  expect note_in_margin(tab) == "The Statue will follow me now. It’s wanted at the Market Cross."
+  tab.click("Tow")
+  expect note_in_margin(tab).starts_with("That Statue will take all morning.")
+}
+
+test "the note says to rewind once the Arrest has happened, and not before" {
+  tab = come_back_to(ridden(:revised, [], until: 1600))
+  expect clock(tab) == "11:40"
+  expect note_in_margin(tab) == "The Arrest was never meant to happen. I shall have to rewind."
+  for _ in 0..2 { tab.press(",") }
+  expect clock(tab) == "11:38" and note_in_margin(tab).starts_with("The Arrest needs the Messenger")
 }

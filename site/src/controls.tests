@@ -2,7 +2,7 @@ import test_tabs { BrowserTab, css, wait }
 import ./commentary { excuse }
 import ./helpers {
   block_the_middle_bridge, caption, click_map, clock, come_back_to, course, meddles, open_game,
-  reload_at, skip_to_noon, turn_to, wait_until, where_is,
+  reload_at, skip_to_noon, stays_paused_at, turn_to, wait_until, where_is,
 }
 import ./editions { originals }
 import ./morning { Morning, Refusal }
@@ -112,6 +112,25 @@ test "an arrow key rides while it's held" {
   expect stopped.y > 300.0
   wait(1s)
   expect where_is(tab, ".rider") == stopped
+}
+
+test "holding S rides just as far as holding the down arrow" {
+  ends = ["s", "down"].map(key => {
+    tab = open_game(browser: key)
+    tab.key_down(key)
+    wait(1s)
+    tab.key_up(key)
+    where_is(tab, ".rider")
+  })
+
+  expect ends[0] == ends[1] and ends[0].y > 300.0
+}
+
+test "a key that's pressed with Ctrl or Alt is left to the browser" {
+  tab = open_game()
+  for key in ["ctrl+r", "alt+b", "ctrl+s"] { tab.press(key) }
+  expect stays_paused_at(tab, "9:00") and meddles(tab) == "0 meddles, par 1"
+  expect tab.stored(:local, "morning/notes") is none
 }
 
 test "Block holds even if the arrow key is let go afterward" {
@@ -252,4 +271,28 @@ test "wherever she tows a cart, the count says to let go unless its forecast com
       expect course(tab) == "{6 - trip.expected_errata().size} of 6 claims on course{ending}"
     }
   }
+}
+
+fn is_faster_yellow(tab: BrowserTab) -> Bool { tab.texts(css(".inviting .label")).has("Faster") }
+
+test "Faster is yellow while the clock runs with every claim on course, and no cart hitched" {
+  set_time_limit(120s)
+  tab = open_game()
+  turn_to(tab, :proofs)
+  tab.click("Follow the Mayor")
+  for (time, button) in [("9:05", "Ring"), ("9:06", "Follow the Statue"), ("9:11", "Tow")] {
+    expect not is_faster_yellow(tab)
+    wait_until(tab, time)
+    tab.click(button)
+  }
+
+  wait_until(tab, "9:15")
+  click_map(tab, 610.0, 350.0)
+  expect course(tab) == "3 of 3 claims on course"
+  wait_until(tab, "9:20")
+  expect tab.count(css(".rope")) == 1 and not is_faster_yellow(tab)
+  wait_until(tab, "9:30")
+  expect tab.count(css(".rope")) == 0 and is_faster_yellow(tab)
+  tab.click("Pause")
+  expect not is_faster_yellow(tab)
 }

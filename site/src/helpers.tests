@@ -57,6 +57,7 @@ pub fn watching(edition: Edition) -> BrowserTab {
 
 pub fn clock(tab: BrowserTab) -> Text { tab.texts(css(".clock"))[0] }
 
+pub fn counts(tab: BrowserTab) -> List<Text> { tab.texts(css(".tally > span")) }
 pub fn meddles(tab: BrowserTab) -> Text { tab.texts(css(".tally .meddles"))[0] }
 pub fn course(tab: BrowserTab) -> Text { tab.texts(css(".tally .course"))[0] }
 
@@ -103,6 +104,7 @@ pub fn where_is(tab: BrowserTab, selector: Str) -> Point {
 }
 
 pub fn caption(tab: BrowserTab) -> Text { tab.texts(css(".caption"))[0] }
+pub fn note_in_margin(tab: BrowserTab) -> Text { tab.texts(css(".marginal-note"))[0] }
 
 // Clicks the map, at a point in its own units.
 pub fn click_map(tab: BrowserTab, x: F64, y: F64) {

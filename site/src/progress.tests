@@ -4,9 +4,9 @@ import test_tabs { BrowserTab, css, wait }
 import ./controls { Command }
 import ./editions { Edition, editions, originals }
 import ./helpers {
-  all_that_is_kept, block_the_middle_bridge, clock, come_back_to, finish, meddles, open_edition,
-  open_game, open_reprint, other_than, reload_at, skip_to_noon, ticked, turn_to, wait_until,
-  where_is,
+  all_that_is_kept, block_the_middle_bridge, click_map, clock, come_back_to, counts, finish,
+  meddles, open_edition, open_game, open_reprint, other_than, reload_at, skip_to_noon,
+  stays_paused_at, ticked, turn_to, wait_until, where_is,
 }
 import ./morning { Morning }
 import ./town { Corner, points }
@@ -465,4 +465,57 @@ test "a reprint's morning that can't be read starts at nine" {
   )
   tab.reload()
   expect open_reprint(tab) == ["Reprint 7"] and clock(tab) == "9:00"
+}
+
+test "a first win is kept under these keys, in these very words" {
+  tab = open_game()
+  click_map(tab, 385.0, 328.0)
+  wait_until(tab, "9:03")
+  tab.click("Block")
+  skip_to_noon(tab)
+  expect tab.stored(:local, "progress") == `{"vindicated":["notes"]}`
+  expect tab.stored(:local, "bests") == `{"meddles":{"notes":1}}`
+  expect tab.stored(:local, "edition") == `"notes"`
+}
+
+test "a morning is kept under its edition's key, in these very words" {
+  (edition, key) = each((Edition.reprint(7), "morning/reprint-7"), (:proofs, "morning/proofs"))
+  tab = open_game()
+  turn_to(tab, edition)
+  tab.click("Ring")
+  tab.click("Pause")
+  expect tab.stored(:local, key) == `{"orders":[{"tick":0,"order":"ring"}],"until":0}`
+}
+
+test "a morning that was taken over and rewound comes back from these very words" {
+  tab = open_game()
+  for key in ["morning/notes", "morning/reprint-7"] {
+    tab.store(
+      :local,
+      key,
+      `{"orders":[{"tick":0,"order":{"ride_to":50},"is_cue":true},{"tick":30,"order":"block"}],"until":210,"rewound_to":10}`,
+    )
+  }
+
+  tab.reload()
+  expect stays_paused_at(tab, "9:10") and tab.count(css(".barrier")) == 1
+  expect counts(tab) == ["1 meddle, par 1", "earns nothing", "1 of 1 claim on course"]
+  for _ in 0..15 { tab.press(".") }
+  expect clock(tab) == "9:21"
+
+  turn_to(tab, :reprint(7))
+  expect stays_paused_at(tab, "9:10") and tab.count(css(".barrier")) == 1
+  expect counts(tab) == ["1 meddle, par 2", "earns nothing", "2 of 4 claims on course"]
+}
+
+test "an original and a reprint each have their own words for a morning that can't be saved" {
+  tab = open_game()
+  is_reprint = each(false, true)
+  turn_to(tab, if is_reprint { :reprint(7) } else { :proofs })
+  tab.set_storage_full(true)
+  tab.click("Ring")
+  wait(1s)
+  expect tab.has_text(css("body"), "Your changes couldn't be saved on this device.")
+    == not is_reprint
+  expect tab.has_text(css("body"), "This morning couldn’t be saved on this device.") == is_reprint
 }

@@ -1,4 +1,5 @@
 import test_tabs { css, open_tab }
+import ./helpers { click_map, open_game, skip_to_noon, wait_until }
 
 type Way = button | key | finger
 type Ear {}
@@ -30,6 +31,18 @@ test "however it's rung, the bell is heard once if the sound is on, and never if
   }
 
   expect heard() == if was_muted == is_toggled { notes(:bicycle_bell) } else { [] }
+}
+
+test "a first morning has the Messenger's grumble, a chime for each event, and noon's"
+    with Speaker = Ear {} {
+  set_time_limit(120s)
+  tab = open_game()
+  tab.click("Sound")
+  click_map(tab, 385.0, 328.0)
+  wait_until(tab, "9:03")
+  tab.click("Block")
+  skip_to_noon(tab)
+  expect heard() == notes(:grumble) + notes(:event) + notes(:event) + notes(:noon)
 }
 
 // This one leaves the page its real speaker.

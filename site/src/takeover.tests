@@ -3,7 +3,7 @@ import random
 import test_tabs { BrowserTab, css, role, wait }
 import ./editions { Edition, editions }
 import ./helpers {
-  ask_to_be_shown, block_the_middle_bridge, caption, clock, come_back_to, course, finish,
+  ask_to_be_shown, block_the_middle_bridge, caption, clock, come_back_to, counts, course, finish,
   is_all_for_play_in_view, is_in_view, meddles, open_edition, open_game, skip_to_noon, starred,
   stays_paused_at, tick_every_edition, ticked, turn_to, wait_until, watching, where_is,
 }
@@ -108,6 +108,21 @@ test "in a reprint, a cart stays hitched, and is never let go for her" {
   expect tab.count(css(".rope")) == 1 and meddles(tab) == "2 meddles, par 3"
   expect has_times(tab, ["Charter at 10:38", "Writ at 10:40", "Salute not by noon"])
   expect citations(tab) == ["Reprint 16, line 1."]
+}
+
+test "taken over just before she lets go, the caption and the counts are about the cart" {
+  set_time_limit(120s)
+  tab = watching(:reprint(1))
+  wait_until(tab, "10:17")
+  expect caption(tab) == "10:16. She lets go."
+  tab.click("Pause")
+  tab.press(",")
+  expect clock(tab) == "10:16"
+  expect caption(tab) == "She’s towing the Cake, which is wanted for the Feast."
+  tab.click("Take over")
+  expect caption(tab).starts_with("You’re towing the Cake")
+  expect counts(tab)
+    == ["1 meddle, par 2", "earns nothing", "2 of 3 claims on course if you let go"]
 }
 
 test "it's kept as that edition's morning alone, and gets no order after a reload or a rewind" {
