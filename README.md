@@ -80,7 +80,7 @@ It remembers which editions you've made true, your best in each, whether the sou
 
 The proofs are about the game behind the page: its clock, orders, rewinds and slip. They take the story and the streets as given, and don't rule out a crash. What the page draws, what its buttons and keys do, and what the browser stores are only tested. The few proofs about when the page records a win, saves, or gives a demonstration's order rely on Stet's experimental model of a page.
 
-Below, a *beat* is the clock's smallest step, which is six seconds in the town. (The code calls it a tick.) The *record* lists the events that have happened, and the *diary* lists the orders that were obeyed, each with its beat.
+Below, a *beat* is the clock's smallest step, which is six seconds in the town. The *record* lists the events that have happened, and the *diary* lists the orders that were obeyed, each with its beat.
 
 1. **No event happens before the people and things it needs have arrived.**
    - *Proved:* when an event happens, every person and cart that it needs is standing in its square. They start at home, and move at most a step in a beat. An event happens as soon as they're all there with nothing to do first, and never twice. People never wait for each other in a circle. Only rewinding takes anything out of the record, and it leaves just what had happened by the time that you go back to.

@@ -1,9 +1,9 @@
 // What the book claims, and where a morning proves it wrong.
 import ./laws { is_recorded }
 import ./morning { Happening }
-import ./story { Event, ticks_per_minute }
+import ./story { Event, beats_per_minute }
 
-// `before` says that both events happened that morning, the first in an earlier tick. `absent` says
+// `before` says that both events happened that morning, the first in an earlier beat. `absent` says
 // that an event didn't happen that morning at all.
 pub type Claim = before(Event, Event) | absent(Event)
 
@@ -15,7 +15,7 @@ pub data Erratum { key line: Int, fault: Fault }
 spec fn is_borne_out(statement: Claim, record: [Happening]) -> Bool {
   match statement {
     :before(first, second) => any a in record {
-      any b in record { a.event == first and b.event == second and a.tick < b.tick }
+      any b in record { a.event == first and b.event == second and a.beat < b.beat }
     }
     :absent(event) => not is_recorded(record, event)
   }
@@ -26,7 +26,7 @@ spec fn is_true_of(fault: Fault, statement: Claim, record: [Happening]) -> Bool 
   match (fault, statement) {
     (:reversed, :before(first, second)) => is_borne_out(:before(second, first), record)
     (:tied, :before(first, second)) => any a in record {
-      any b in record { a.event == first and b.event == second and a.tick == b.tick }
+      any b in record { a.event == first and b.event == second and a.beat == b.beat }
     }
     (:missing(event), :before(first, second)) =>
       (event == first or event == second) and not is_recorded(record, event)
@@ -42,24 +42,24 @@ pub fn Claim.fault(self, record: [Happening]) -> Fault? {
 
   match self {
     :before(first, second) => {
-      a = tick_of(first, record) else return Fault.missing(first)
-      b = tick_of(second, record) else return Fault.missing(second)
+      a = beat_of(first, record) else return Fault.missing(first)
+      b = beat_of(second, record) else return Fault.missing(second)
       if a < b { none } else if a == b { Fault.tied } else { Fault.reversed }
     }
-    :absent(event) => if tick_of(event, record) is none { none } else { Fault.happened(event) }
+    :absent(event) => if beat_of(event, record) is none { none } else { Fault.happened(event) }
   }
 }
 
 // Whether its two events share a minute, so that it takes their seconds to tell who won.
 pub fn Claim.is_close(self, record: [Happening]) -> Bool {
   self is :before(first, second)
-    and tick_of(first, record) is some(a)
-    and tick_of(second, record) is some(b)
-    and a / ticks_per_minute == b / ticks_per_minute
+    and beat_of(first, record) is some(a)
+    and beat_of(second, record) is some(b)
+    and a / beats_per_minute == b / beats_per_minute
 }
 
-fn tick_of(event: Event, record: [Happening]) -> Int? {
-  record.first_where(happening => happening.event == event)?.tick
+fn beat_of(event: Event, record: [Happening]) -> Int? {
+  record.first_where(happening => happening.event == event)?.beat
 }
 
 // The slip lists exactly the claims that the record contradicts, once each and in order.

@@ -1,7 +1,7 @@
 const claims: List<Claim> = [:before(:charter, :ban), :before(:duel, :wedding), :absent(:arrest)]
 
 fn in_turn(order: [Event]) -> List<Happening> {
-  List.filled_by(order.size, tick => Happening { event: order[tick], tick, arrivals: [] })
+  List.filled_by(order.size, beat => Happening { event: order[beat], beat, arrivals: [] })
 }
 
 test "a morning that goes as written needs no slip, whatever comes in between" {
@@ -23,8 +23,8 @@ test "an empty morning bears out only what never happened" {
   expect errata([], in_turn([:ban])) == []
 }
 
-test "of two events in one tick, neither is before the other" {
-  record = [Event.ban, :charter].map(event => Happening { event, tick: 492, arrivals: [] })
+test "of two events in one beat, neither is before the other" {
+  record = [Event.ban, :charter].map(event => Happening { event, beat: 492, arrivals: [] })
   expect errata([:before(:ban, :charter), :before(:charter, :ban)], record)
     == [Erratum { line: 0, fault: :tied }, Erratum { line: 1, fault: :tied }]
 }

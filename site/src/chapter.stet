@@ -45,7 +45,7 @@ view Timing(event: Event, is_close: Bool) {
   live has_happened = play.now.happening(event) is not none
   live when = match play.trip.forecast.happening(event) {
     some(happening) => {
-      time = if is_close { exact_time(happening.tick) } else { clock_time(happening.tick) }
+      time = if is_close { exact_time(happening.beat) } else { clock_time(happening.beat) }
       "{if @has_happened { "at" } else { "due" }} {time}"
     }
     none => "not by noon"

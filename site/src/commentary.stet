@@ -1,10 +1,10 @@
 // The line under the map, which says what's going on.
 import ./morning { Morning, Refusal }
-import ./story { Event, clock_time, ticks_per_minute }
+import ./story { Event, clock_time, beats_per_minute }
 import ./trip { Trip }
 
 // How long something is worth remarking on.
-pub const news_ticks = 6 * ticks_per_minute
+pub const news_beats = 6 * beats_per_minute
 
 pub table report(event: Event) -> Str {
   :ban       => "The Messenger cries the Duke’s Ban, all forty clauses of it."
@@ -30,7 +30,7 @@ pub fn commentary(trip: Trip) -> Text {
   if trip.now.is_over() { return "Noon. The page has gone to press." }
   news(trip.now)
     else occupation(trip.now, "You’re")
-    else if trip.now.tick == 0 {
+    else if trip.now.beat == 0 {
       "Click a street to ride there, or steer with the arrow keys."
     } else {
       lull
@@ -41,7 +41,7 @@ const lull = "The town goes about its business."
 
 // What she does in a demonstration comes ahead of any other news.
 fn narration(trip: Trip) -> Text {
-  if trip.now.tick == 0 { return "Watch the historian do it in par." }
+  if trip.now.beat == 0 { return "Watch the historian do it in par." }
   if trip.now.is_over() { return "Noon. That’s the end of the demonstration." }
   latest_deed(trip) else news(trip.now) else occupation(trip.now, "She’s") else lull
 }
@@ -49,15 +49,15 @@ fn narration(trip: Trip) -> Text {
 fn latest_deed(trip: Trip) -> Text? {
   morning = trip.now
   given = try trip.diary.orders.last_where(it => {
-    it.tick < morning.tick and (it.order.is_meddle() or it.order == :let_go)
+    it.beat < morning.beat and (it.order.is_meddle() or it.order == :let_go)
   })
 
-  if morning.tick - given.tick > news_ticks { return none }
-  time = clock_time(given.tick)
+  if morning.beat - given.beat > news_beats { return none }
+  time = clock_time(given.beat)
   lead = "{time}. Meddle {trip.meddles()} of {trip.edition.par()}:"
   match given.order {
     :block => "{lead} she blocks the street."
-    :ring => "{lead} she rings at {hearers(morning, given.tick).join(" and ")}."
+    :ring => "{lead} she rings at {hearers(morning, given.beat).join(" and ")}."
     :tow => "{lead} she tows the {(try morning.bicycle.cart()).title}."
     else => "{time}. She lets go."
   }
@@ -66,29 +66,29 @@ fn latest_deed(trip: Trip) -> Text? {
 // The latest thing to have happened, if it's fresh.
 fn news(morning: Morning) -> Text? {
   var items = List<(Int, Text)>()
-  if morning.rang_at is some(tick) { items.push((tick, ringing(morning, tick))) }
+  if morning.rang_at is some(beat) { items.push((beat, ringing(morning, beat))) }
   for happening in morning.record {
-    items.push((happening.tick, "{clock_time(happening.tick)}. {report(happening.event)}"))
+    items.push((happening.beat, "{clock_time(happening.beat)}. {report(happening.event)}"))
   }
 
   for walker in morning.walkers {
-    if walker.turned_at is some(tick) {
-      items.push((tick, "The {walker.actor.title} turns back to find another way."))
+    if walker.turned_at is some(beat) {
+      items.push((beat, "The {walker.actor.title} turns back to find another way."))
     }
   }
 
-  (tick, words) = try items.max_by(item => item.0)
-  if morning.tick - tick < news_ticks { words } else { none }
+  (beat, words) = try items.max_by(item => item.0)
+  if morning.beat - beat < news_beats { words } else { none }
 }
 
-fn hearers(morning: Morning, tick: Int) -> List<Text> {
+fn hearers(morning: Morning, beat: Int) -> List<Text> {
   morning.walkers
-    .filter(walker => walker.hurried_at == tick)
+    .filter(walker => walker.hurried_at == beat)
     .map(walker => "the {walker.actor.title}")
 }
 
-fn ringing(morning: Morning, tick: Int) -> Text {
-  names = hearers(morning, tick)
+fn ringing(morning: Morning, beat: Int) -> Text {
+  names = hearers(morning, beat)
   if names.is_empty() { return "Nobody is near enough to be hurried by the bell." }
   "The bell startles {names.join(" and ")}."
 }

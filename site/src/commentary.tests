@@ -7,15 +7,15 @@ test "a demonstration's caption tells each meddle as it's made, for three minute
   var captions = List<Text>()
   watch(edition, noon, trip => captions.push(commentary(trip)))
 
-  for i, (tick, order) in edition.par_morning().filter(cue => cue.1.is_meddle()) {
+  for i, (beat, order) in edition.par_morning().filter(cue => cue.1.is_meddle()) {
     deed = match order {
       :block => "blocks the street."
       :ring => "rings at the "
       else => "tows the "
     }
 
-    lead = "{clock_time(tick)}. Meddle {i + 1} of {edition.par()}: she {deed}"
-    expect captions[tick + 1..=tick + 30].all(caption => caption.starts_with(lead))
+    lead = "{clock_time(beat)}. Meddle {i + 1} of {edition.par()}: she {deed}"
+    expect captions[beat + 1..=beat + 30].all(caption => caption.starts_with(lead))
   }
 
   expect not captions.any(caption => caption.contains("You") or caption.contains("Click"))

@@ -53,7 +53,7 @@ pub view Controls() {
     } else {
       <Meddles/>
     }
-    <time class="clock">{clock_time(play.now.tick)}</time>
+    <time class="clock">{clock_time(play.now.beat)}</time>
     <div class="group of-time" role="group" aria-label="Time">
       <Control command={:rewind} label="Rewind" icon={icons.rewind}/>
       <Control

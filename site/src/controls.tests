@@ -178,12 +178,12 @@ test "whichever order is refused while she steers, it says why and she rides on 
 // She holds the Cannon back near the mill all morning, so that it's always wanted and within reach.
 test "at any hour before noon, the page passes on Ring, Tow and Block, by button and by key" {
   set_time_limit(120s)
-  (tick, uses_keys) = (each(100, 700, 1210, 1799), each(false, true))
+  (beat, uses_keys) = (each(100, 700, 1210, 1799), each(false, true))
   var trip = Trip(:first)
   trip.obey(:ride_to(Corner.mill.stone()))
   while trip.now.cart_in_reach() != :cannon { trip.advance() }
   trip.obey(:tow)
-  pass(edit trip, tick - trip.now.tick)
+  pass(edit trip, beat - trip.now.beat)
   trip.obey(:let_go)
 
   tab = come_back_to(trip)
@@ -259,8 +259,8 @@ test "wherever she tows a cart, the count says to let go unless its forecast com
   tab = open_game()
   for corner in [Corner.cross, :hall, :battery, :pillory] {
     var trip = hauling(Trip(:revised), cart, corner)
-    for ticks in [0, 400] {
-      pass(edit trip, ticks)
+    for beats in [0, 400] {
+      pass(edit trip, beats)
       reload_at(tab, trip)
       ending = if left_alone(trip.now).record == trip.forecast.record {
         ""

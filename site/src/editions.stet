@@ -97,7 +97,7 @@ pub fn Edition.claims(self) -> List<Claim> {
   }
 }
 
-// The orders that empty the slip with just par meddles, each with its tick. "Show me" plays them.
+// The orders that empty the slip with just par meddles, each with its beat. "Show me" plays them.
 pub fn Edition.par_morning(self) -> List<(Int, Order)> {
   match self {
     :notes => [(0, ride_to(385.0, 328.0)), (30, :block)]

@@ -34,7 +34,7 @@ pub fn all_that_is_kept(tab: BrowserTab) -> List<(Text, Text?)> {
   tab.stored_keys(:local).map(key => (key, tab.stored(:local, key)))
 }
 
-// Lives the last tick of a morning on the page, which opens the noon page, and waits out its first
+// Lives the last beat of a morning on the page, which opens the noon page, and waits out its first
 // second.
 pub fn finish(tab: BrowserTab, edition: Edition, orders: [(Int, Order)]) {
   reload_at(tab, ridden(edition, orders, until: 1799))
@@ -93,7 +93,9 @@ pub fn wait_until(tab: BrowserTab, time: Str) {
 // Whether the clock still says this two seconds from now, with no dialog over the game.
 pub fn stays_paused_at(tab: BrowserTab, time: Str) -> Bool {
   wait(2s)
-  clock(tab) == time and tab.is_visible("Play") and tab.count(css("dialog, [aria-label=Pause]")) == 0
+  clock(tab) == time
+    and tab.is_visible("Play")
+    and tab.count(css("dialog, [aria-label=Pause]")) == 0
 }
 
 // A figure's style is "translate: Xpx Ypx".
@@ -138,7 +140,8 @@ pub fn is_in_view(tab: BrowserTab, selector: Str, width: Int, height: Int) -> Bo
   })
 }
 
-// Only a demonstration has the ribbon, and a phone shows just the part of the map that's in #window.
+// Only a demonstration has the ribbon, and a phone shows just the part of the map that's
+// in #window.
 pub fn is_all_for_play_in_view(tab: BrowserTab, width: Int, height: Int) -> Bool {
   parts = "nav button, .ribbon, #window, .caption-row > *, .controls button, .clock, .tally > *"
   is_in_view(tab, parts, width, height) and (width < 800 or is_in_view(tab, "#town", width, height))

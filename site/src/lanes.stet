@@ -2,7 +2,7 @@
 import ./labels { Patch, patch, width_of }
 import ./morning { Happening, Morning }
 import ./point { Point, at }
-import ./story { Actor, Event, noon, ticks_per_minute }
+import ./story { Actor, Event, noon, beats_per_minute }
 import ./walker { Walker }
 
 pub type Activity = traveling | waiting | engaged
@@ -13,10 +13,10 @@ pub fn spans(morning: Morning, walker: Walker) -> List<Span> {
   var found = List<Span>(), free_at = walker.sets_out
   for happening in morning.record {
     arrival = happening.arrivals.first_where(it => it.actor == walker.actor) else continue
-    ends_at = min(happening.tick + happening.event.minutes * ticks_per_minute, noon)
-    found.push(Span { activity: :traveling, from: free_at, to: arrival.tick })
-    found.push(Span { activity: :waiting, from: arrival.tick, to: happening.tick })
-    found.push(Span { activity: :engaged, from: happening.tick, to: ends_at })
+    ends_at = min(happening.beat + happening.event.minutes * beats_per_minute, noon)
+    found.push(Span { activity: :traveling, from: free_at, to: arrival.beat })
+    found.push(Span { activity: :waiting, from: arrival.beat, to: happening.beat })
+    found.push(Span { activity: :engaged, from: happening.beat, to: ends_at })
     free_at = ends_at
   }
 
@@ -60,7 +60,7 @@ pub fn Chart.middle_of(self, lane: Int) -> Int {
   hours_height + lane * @lane_height() + @lane_height() / 2
 }
 
-fn Chart.x_of(self, tick: Int) -> F64 { F64(tick) * @width / F64(noon) }
+fn Chart.x_of(self, beat: Int) -> F64 { F64(beat) * @width / F64(noon) }
 
 // Where an event's name goes. `offset` is from its mark to the nearer end of the name, halfway up.
 pub data Legend { key event: Event, offset: Point }
@@ -76,7 +76,7 @@ pub fn legends(morning: Morning, chart: Chart) -> List<Legend> {
     tied = knot(morning, happening)
     (top, bottom) = (F64(chart.middle_of(tied.top)), F64(chart.middle_of(tied.bottom)))
     taken.push(patch(mark_of(morning, happening, chart), 19.0, 19.0))
-    ties.push(patch(at(chart.x_of(happening.tick), (top + bottom) / 2.0), 6.0, bottom - top + 6.0))
+    ties.push(patch(at(chart.x_of(happening.beat), (top + bottom) / 2.0), 6.0, bottom - top + 6.0))
   }
 
   sheet = Patch {
@@ -99,7 +99,7 @@ pub fn legends(morning: Morning, chart: Chart) -> List<Legend> {
 }
 
 fn mark_of(morning: Morning, happening: Happening, chart: Chart) -> Point {
-  at(chart.x_of(happening.tick), F64(chart.middle_of(knot(morning, happening).lane)))
+  at(chart.x_of(happening.beat), F64(chart.middle_of(knot(morning, happening).lane)))
 }
 
 fn name_patch(event: Event, mark: Point, offset: Point) -> Patch {

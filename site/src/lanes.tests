@@ -34,9 +34,9 @@ test "however she meddles, each lane runs forward without a gap, and stops by no
   meddlings: List<(Meddling, u8)>,
 ) {
   var trip = Trip(edition)
-  for (meddling, ticks) in meddlings[..min(12, meddlings.size)] {
+  for (meddling, beats) in meddlings[..min(12, meddlings.size)] {
     _ = trip.obey(order_for(meddling)) catch _ {}
-    pass(edit trip, ticks)
+    pass(edit trip, beats)
     for walker in trip.forecast.walkers {
       var reached = walker.sets_out
       for span in spans(trip.forecast, walker) {
@@ -62,8 +62,8 @@ fn are_names_clear(forecast: Morning, width: F64) -> Bool {
 test "at each stage of each par morning, every event's name is clear of the others and the marks" {
   edition = each(editions)
   orders = edition.par_morning()
-  for i, (tick, _) in orders {
-    forecast = ridden(edition, orders[..=i], until: tick).forecast
+  for i, (beat, _) in orders {
+    forecast = ridden(edition, orders[..=i], until: beat).forecast
     expect [170.0, 225.0, 650.0].all(width => are_names_clear(forecast, width))
   }
 }
@@ -74,9 +74,9 @@ test "however she meddles, there's room for every event's name on the narrowest 
 ) {
   set_time_limit(120s)
   var trip = Trip(edition)
-  for (meddling, ticks) in meddlings[..min(12, meddlings.size)] {
+  for (meddling, beats) in meddlings[..min(12, meddlings.size)] {
     _ = trip.obey(order_for(meddling)) catch _ {}
-    pass(edit trip, ticks)
+    pass(edit trip, beats)
     expect are_names_clear(trip.forecast, 170.0)
   }
 }

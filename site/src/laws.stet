@@ -4,63 +4,63 @@ import ./bicycle { Bicycle }
 import ./book { Claim }
 import ./morning { Happening, Morning, Order, earshot, reach }
 import ./routes { Stone }
-import ./story { Event, noon, ticks_per_minute }
+import ./story { Event, noon, beats_per_minute }
 import ./town { is_square, points }
 import ./walker {
   Walker, attends_rightly, hurries_rightly, is_free, steps_fairly, trails_rightly, walks_rightly,
 }
 
-// All that a tick does. Everyone moves, and then every event that's due is held.
+// All that a beat does. Everyone moves, and then every event that's due is held.
 pub spec fn advances_rightly(before: Morning, after: Morning) -> Bool {
-  if before.tick == noon { return after == before }
+  if before.beat == noon { return after == before }
 
-  after.tick == before.tick + 1
+  after.beat == before.beat + 1
     and after.rang_at == before.rang_at
     and barrier_of(after.bicycle) == barrier_of(before.bicycle)
     and (after.bicycle.stance == before.bicycle.stance or after.bicycle.stance == :riding)
     and after.walkers.size == before.walkers.size
     and (every i in 0..after.walkers.size {
-      spends_tick(
+      spends_beat(
         before.walkers[i],
         after.walkers[i],
-        after.tick,
+        after.beat,
         before.bicycle,
         after.bicycle.stone,
       )
     })
     and records_honestly(before, after)
-    and every event in after.events { not is_due(after.walkers, event, after.tick) }
+    and every event in after.events { not is_due(after.walkers, event, after.beat) }
 }
 
 // The bicycle moves first, so a cart is drawn toward the stone that it has `ridden_to`.
-pub spec fn spends_tick(
+pub spec fn spends_beat(
   before: Walker,
   after: Walker,
-  tick: Int,
+  beat: Int,
   bicycle: Bicycle,
   ridden_to: Stone,
 ) -> Bool {
   any moved: Walker {
-    moves_rightly(before, moved, tick, bicycle, ridden_to) and may_attend(moved, after, tick)
+    moves_rightly(before, moved, beat, bicycle, ridden_to) and may_attend(moved, after, beat)
   }
 }
 
 pub spec fn moves_rightly(
   before: Walker,
   after: Walker,
-  tick: Int,
+  beat: Int,
   bicycle: Bicycle,
   ridden_to: Stone,
 ) -> Bool {
   if bicycle.stance == :towing(before.actor) { return trails_rightly(before, after, ridden_to) }
-  walks_rightly(before, after, tick, barrier_of(bicycle))
+  walks_rightly(before, after, beat, barrier_of(bicycle))
 }
 
 // Just when an order is refused. Short of noon, the hour has nothing to do with it.
 pub spec fn is_refused(morning: Morning, order: Order) -> Bool {
-  morning.tick == noon or match order {
+  morning.beat == noon or match order {
     :block => is_square(morning.bicycle.stone)
-    :ring => morning.rang_at is some(then) and morning.tick - then < 2 * ticks_per_minute
+    :ring => morning.rang_at is some(then) and morning.beat - then < 2 * beats_per_minute
     :tow => every walker in morning.walkers { not can_be_hitched(walker, morning.bicycle.stone) }
     :ride_to(_) | :follow(_) | :let_go => false
   }
@@ -74,9 +74,9 @@ pub spec fn can_be_hitched(walker: Walker, bicycle: Stone) -> Bool {
 // What an order does. Only the bell touches the townspeople, and no order moves the clock.
 pub spec fn obeys_rightly(before: Morning, after: Morning, order: Order) -> Bool {
   (was, now) = (before.bicycle, after.bicycle)
-  after.tick == before.tick
+  after.beat == before.beat
     and after.record == before.record
-    and after.rang_at == (if order == :ring { some(before.tick) } else { before.rang_at })
+    and after.rang_at == (if order == :ring { some(before.beat) } else { before.rang_at })
     and now.stone == was.stone
     and (order == :ring or after.walkers == before.walkers)
     and match order {
@@ -104,7 +104,7 @@ pub spec fn rings_rightly(before: Morning, after: Morning) -> Bool {
   after.walkers.size == before.walkers.size and every i in 0..after.walkers.size {
     walker = before.walkers[i]
     if is_within(earshot, walker.stone, before.bicycle.stone) and not walker.actor.is_cart {
-      hurries_rightly(walker, after.walkers[i], before.tick)
+      hurries_rightly(walker, after.walkers[i], before.beat)
     } else {
       after.walkers[i] == walker
     }
@@ -132,7 +132,7 @@ pub spec fn records_honestly(before: Morning, after: Morning) -> Bool {
   before.record.size <= after.record.size
     and (every i in 0..before.record.size { after.record[i] == before.record[i] })
     and every i in before.record.size..after.record.size {
-      after.record[i].tick == after.tick and has_gathered(after.walkers, after.record[i].event)
+      after.record[i].beat == after.beat and has_gathered(after.walkers, after.record[i].event)
     }
 }
 
@@ -147,24 +147,24 @@ pub spec fn has_gathered(walkers: [Walker], event: Event) -> Bool {
 // The earlier morning has recorded just what the later one says had happened by then.
 pub spec fn is_past_of(earlier: Morning, later: Morning) -> Bool {
   earlier.events == later.events
-    and earlier.tick <= later.tick
+    and earlier.beat <= later.beat
     and earlier.record.size <= later.record.size
     and (every i in 0..earlier.record.size { later.record[i] == earlier.record[i] })
-    and every i in earlier.record.size..later.record.size { later.record[i].tick > earlier.tick }
+    and every i in earlier.record.size..later.record.size { later.record[i].beat > earlier.beat }
 }
 
 // The record has only this morning's events, none of them twice, in the order of their times.
-// Those of one tick are in the table's order.
+// Those of one beat are in the table's order.
 pub spec fn is_chronicle(record: [Happening], events: [Event], now: Int) -> Bool {
   every j in 0..record.size {
-    events.has(record[j].event) and record[j].tick <= now and every i in 0..j {
+    events.has(record[j].event) and record[j].beat <= now and every i in 0..j {
       record[i].event != record[j].event and comes_first(record[i], record[j])
     }
   }
 }
 
 spec fn comes_first(a: Happening, b: Happening) -> Bool {
-  a.tick < b.tick or (a.tick == b.tick and Int(a.event) < Int(b.event))
+  a.beat < b.beat or (a.beat == b.beat and Int(a.event) < Int(b.event))
 }
 
 // Everyone that an event needs is in town, and nobody has a double to stand in for them.
@@ -192,24 +192,24 @@ pub spec fn is_recorded(record: [Happening], event: Event) -> Bool {
 }
 
 // Everyone that it needs is standing in its square, with nothing to do first.
-pub spec fn is_due(walkers: [Walker], event: Event, tick: Int) -> Bool {
+pub spec fn is_due(walkers: [Walker], event: Event, beat: Int) -> Bool {
   every actor in event.needs() {
     any i in 0..walkers.size {
-      walkers[i].actor == actor and awaits(walkers[i], event, tick)
+      walkers[i].actor == actor and awaits(walkers[i], event, beat)
     }
   }
 }
 
-pub spec fn awaits(walker: Walker, event: Event, tick: Int) -> Bool {
-  walker.errands.first() == event and walker.stone == event.place.stone() and is_free(walker, tick)
+pub spec fn awaits(walker: Walker, event: Event, beat: Int) -> Bool {
+  walker.errands.first() == event and walker.stone == event.place.stone() and is_free(walker, beat)
 }
 
 // Once everyone has moved, each is either left alone or takes part in the event that they awaited.
-pub spec fn may_attend(before: Walker, after: Walker, tick: Int) -> Bool {
+pub spec fn may_attend(before: Walker, after: Walker, beat: Int) -> Bool {
   after == before
     or (before.errands.first() is some(event)
-      and awaits(before, event, tick)
-      and attends_rightly(before, after, event, tick))
+      and awaits(before, event, beat)
+      and attends_rightly(before, after, event, beat))
 }
 
 // How a reader would check a claim, by the clock and without regard to the record's order.
@@ -219,7 +219,7 @@ pub spec fn fits_times(statement: Claim, record: [Happening]) -> Bool {
       and is_recorded(record, second)
       and every a in record {
         every b in record {
-          if a.event == first and b.event == second { a.tick < b.tick }
+          if a.event == first and b.event == second { a.beat < b.beat }
         }
       }
     :absent(event) => not is_recorded(record, event)

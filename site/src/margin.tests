@@ -35,16 +35,16 @@ test "however she meddles, the note is about a claim that's off course" (
 ) {
   set_time_limit(120s)
   var trip = Trip(if printing is some(number) { :reprint(number) } else { :revised })
-  for (meddling, ticks) in meddlings[..min(12, meddlings.size)] {
+  for (meddling, beats) in meddlings[..min(12, meddlings.size)] {
     _ = trip.obey(order_for(meddling)) catch _ {}
-    pass(edit trip, ticks)
+    pass(edit trip, beats)
     expect is_to_the_point(trip)
   }
 }
 
 test "all through each reprint's par morning, the note is about a claim that's off course" {
   watch(:reprint(each(1..=60)), noon, trip => {
-    if trip.now.tick % 10 == 0 { expect is_to_the_point(trip) }
+    if trip.now.beat % 10 == 0 { expect is_to_the_point(trip) }
   })
 }
 

@@ -6,7 +6,7 @@ import ./laws {
   rings_rightly,
 }
 import ./routes { Stone }
-import ./story { Actor, Event, is_in_table_order, noon, ticks_per_minute }
+import ./story { Actor, Event, is_in_table_order, noon, beats_per_minute }
 import ./town { is_square, points }
 import ./walker { Walker, attends_rightly }
 
@@ -14,7 +14,7 @@ import ./walker { Walker, attends_rightly }
 pub const earshot = 80.0
 pub const reach = 48.0
 
-const bell_rest = 2 * ticks_per_minute
+const bell_rest = 2 * beats_per_minute
 
 // All that the player can do. `let_go` opens a blocked street, or unhitches a cart.
 pub type Order = ride_to(Stone) | follow(Actor) | block | ring | tow | let_go
@@ -24,29 +24,29 @@ pub type Refusal = too_wide | still_ringing | no_cart | too_late
 pub fn Order.is_meddle(self) -> Bool { self is :block | :ring | :tow }
 
 // An event that has happened, with when each of those it needed had got there.
-pub data Happening { key event: Event, tick: Int, arrivals: List<Arrival> }
-pub data Arrival { actor: Actor, tick: Int }
+pub data Happening { key event: Event, beat: Int, arrivals: List<Arrival> }
+pub data Arrival { actor: Actor, beat: Int }
 
 pub type Morning {
   pub readonly events: List<Event>,
   pub readonly walkers: List<Walker>,
   pub readonly bicycle: Bicycle = Bicycle(),
   pub readonly rang_at: Int? = none,
-  pub readonly tick: Int = 0,
+  pub readonly beat: Int = 0,
   // What has happened so far, in order.
   pub readonly record: List<Happening> = [],
 }
-  claim 0 <= @tick <= noon
+  claim 0 <= @beat <= noon
   // No event happens before the people and things that it needs have arrived.
   claim every method { records_honestly(old self, self) }
-  claim is_chronicle(@record, @events, @tick)
+  claim is_chronicle(@record, @events, @beat)
   claim is_in_table_order(@events) and is_cast(@walkers, @events)
   claim every walker in @walkers { has_errands_left(walker, @events, @record) }
   claim every method { @events == old @events and nobody_jumps(old self, self) }
 
 // Nine o'clock, with just the actors that these events need.
 pub fn Morning.new(wanted: [Event]) -> Morning {
-  claim result.tick == 0 and result.record.is_empty() and result.rang_at is none
+  claim result.beat == 0 and result.record.is_empty() and result.rang_at is none
   claim every event: Event { result.events.has(event) == wanted.has(event) }
   claim every walker in result.walkers { walker.stone == walker.actor.home.stone() }
 
@@ -70,7 +70,7 @@ fn cast_of(events: [Event]) -> List<Walker> {
   cast.map(actor => Walker(actor, events))
 }
 
-pub fn Morning.is_over(self) -> Bool { @tick == noon }
+pub fn Morning.is_over(self) -> Bool { @beat == noon }
 
 // Whether everything has happened that's going to.
 pub fn Morning.is_settled(self) -> Bool {
@@ -106,7 +106,7 @@ pub fn Morning.walker(self, actor: Actor) -> Walker? {
   @walkers.first_where(walker => walker.actor == actor)
 }
 
-pub fn Morning.can_ring(self) -> Bool { @rang_at is not some(tick) or @tick >= tick + bell_rest }
+pub fn Morning.can_ring(self) -> Bool { @rang_at is not some(beat) or @beat >= beat + bell_rest }
 
 // The nearest cart within reach that's still wanted somewhere.
 pub fn Morning.cart_in_reach(self) -> Actor? {
@@ -157,120 +157,120 @@ fn Morning.follow(edit self, actor: Actor) {
 fn Morning.ring(edit self) {
   claim rings_rightly(old self, self)
 
-  @rang_at = @tick
+  @rang_at = @beat
   for edit walker in @walkers {
     hears = points[walker.stone].distance(points[@bicycle.stone]) <= earshot
-    if hears and not walker.actor.is_cart { walker.hurry(@tick) }
+    if hears and not walker.actor.is_cart { walker.hurry(@beat) }
   }
 }
 
-// Moves everyone on by a tick, and then holds any events that are ready.
+// Moves everyone on by a beat, and then holds any events that are ready.
 pub fn Morning.advance(edit self) {
   claim advances_rightly(old self, self)
 
   if @is_over() { return }
-  @tick += 1
+  @beat += 1
   if @bicycle.following is some(actor) { @follow(actor) }
   @bicycle.roll()
-  move_everyone(edit @walkers, @tick, @bicycle)
-  hold_events(@events, @tick, edit @walkers, edit @record)
+  move_everyone(edit @walkers, @beat, @bicycle)
+  hold_events(@events, @beat, edit @walkers, edit @record)
   if @has_delivered() { @bicycle.let_go() }
 }
 
 // Whether the towed cart has just reached its errand, or is done with it.
 fn Morning.has_delivered(self) -> Bool {
   cart = @walker(@bicycle.cart() else return false) else return false
-  cart.arrived_at == @tick or cart.errands.is_empty()
+  cart.arrived_at == @beat or cart.errands.is_empty()
 }
 
-fn move_everyone(edit walkers: List<Walker>, tick: Int, bicycle: Bicycle) {
+fn move_everyone(edit walkers: List<Walker>, beat: Int, bicycle: Bicycle) {
   claim walkers.size == old walkers.size
   claim every i in 0..walkers.size {
-    moves_rightly((old walkers)[i], walkers[i], tick, bicycle, bicycle.stone)
+    moves_rightly((old walkers)[i], walkers[i], beat, bicycle, bicycle.stone)
   }
 
   for edit walker in walkers {
     if bicycle.cart() == walker.actor {
-      walker.trail(bicycle.stone, tick)
+      walker.trail(bicycle.stone, beat)
     } else {
-      walker.walk(tick, bicycle.barrier())
+      walker.walk(beat, bicycle.barrier())
     }
   }
 }
 
 fn hold_events(
   events: [Event],
-  tick: Int,
+  beat: Int,
   edit walkers: List<Walker>,
   edit record: List<Happening>,
 ) {
   proved require is_in_table_order(events) and is_cast(walkers, events)
-  proved require is_chronicle(record, events, tick - 1)
+  proved require is_chronicle(record, events, beat - 1)
   proved require every walker in walkers { has_errands_left(walker, events, record) }
-  claim is_chronicle(record, events, tick)
+  claim is_chronicle(record, events, beat)
   claim every walker in walkers { has_errands_left(walker, events, record) }
-  claim every event in events { not is_due(walkers, event, tick) }
+  claim every event in events { not is_due(walkers, event, beat) }
   claim walkers.size == old walkers.size
-  claim every i in 0..walkers.size { may_attend((old walkers)[i], walkers[i], tick) }
+  claim every i in 0..walkers.size { may_attend((old walkers)[i], walkers[i], beat) }
   claim old record.size <= record.size
   claim every i in 0..old record.size { record[i] == (old record)[i] }
   claim every i in old record.size..record.size {
-    record[i].tick == tick and has_gathered(walkers, record[i].event)
+    record[i].beat == beat and has_gathered(walkers, record[i].event)
   }
 
   for done, event in events {
-    invariant is_chronicle(record, events, tick) and is_cast(walkers, events)
+    invariant is_chronicle(record, events, beat) and is_cast(walkers, events)
     invariant every walker in walkers { has_errands_left(walker, events, record) }
-    invariant every earlier in events[..done] { not is_due(walkers, earlier, tick) }
+    invariant every earlier in events[..done] { not is_due(walkers, earlier, beat) }
     invariant walkers.size == old walkers.size
-    invariant every i in 0..walkers.size { may_attend((old walkers)[i], walkers[i], tick) }
+    invariant every i in 0..walkers.size { may_attend((old walkers)[i], walkers[i], beat) }
     invariant old record.size <= record.size
     invariant every i in 0..old record.size { record[i] == (old record)[i] }
     invariant every i in old record.size..record.size {
-      record[i].tick == tick and has_gathered(walkers, record[i].event)
+      record[i].beat == beat and has_gathered(walkers, record[i].event)
     }
 
     invariant every i in old record.size..record.size { events[..done].has(record[i].event) }
 
-    if is_ready(walkers, event, tick) { hold(event, tick, edit walkers, edit record) }
+    if is_ready(walkers, event, beat) { hold(event, beat, edit walkers, edit record) }
   }
 }
 
-fn hold(event: Event, tick: Int, edit walkers: List<Walker>, edit record: List<Happening>) {
+fn hold(event: Event, beat: Int, edit walkers: List<Walker>, edit record: List<Happening>) {
   claim record.size == old record.size + 1
   claim every i in 0..old record.size { record[i] == (old record)[i] }
-  claim record[old record.size].event == event and record[old record.size].tick == tick
+  claim record[old record.size].event == event and record[old record.size].beat == beat
   claim walkers.size == old walkers.size
   claim every i in 0..walkers.size {
     if event.needs().has((old walkers)[i].actor) {
-      attends_rightly((old walkers)[i], walkers[i], event, tick)
+      attends_rightly((old walkers)[i], walkers[i], event, beat)
     } else {
       walkers[i] == (old walkers)[i]
     }
   }
 
-  record.push(Happening { event, tick, arrivals: arrivals(walkers, event, tick) })
+  record.push(Happening { event, beat, arrivals: arrivals(walkers, event, beat) })
   for edit walker in walkers {
-    if event.needs().has(walker.actor) { walker.attend(event, tick) }
+    if event.needs().has(walker.actor) { walker.attend(event, beat) }
   }
 }
 
-fn is_ready(walkers: [Walker], event: Event, tick: Int) -> Bool {
-  claim result == is_due(walkers, event, tick)
+fn is_ready(walkers: [Walker], event: Event, beat: Int) -> Bool {
+  claim result == is_due(walkers, event, beat)
 
   event.needs().all(actor => {
-    walkers.any(walker => walker.actor == actor and walker.is_waiting_for(event, tick))
+    walkers.any(walker => walker.actor == actor and walker.is_waiting_for(event, beat))
   })
 }
 
-fn arrivals(walkers: [Walker], event: Event, tick: Int) -> List<Arrival> {
+fn arrivals(walkers: [Walker], event: Event, beat: Int) -> List<Arrival> {
   walkers
     .filter(walker => event.needs().has(walker.actor))
-    .map(walker => Arrival { actor: walker.actor, tick: walker.arrived_at else tick })
+    .map(walker => Arrival { actor: walker.actor, beat: walker.arrived_at else beat })
 }
 
 // Who kept the others waiting, unless the event needs only one.
 pub fn Happening.latecomer(self) -> Actor? {
   if @arrivals.size < 2 { return none }
-  @arrivals.max_by(arrival => arrival.tick)?.actor
+  @arrivals.max_by(arrival => arrival.beat)?.actor
 }

@@ -5,7 +5,7 @@ import ./town { Corner, nearest_stone, network }
 import ./walkthroughs { left_alone, pass }
 
 fn times(morning: Morning) -> List<Text> {
-  morning.record.map(happening => "{clock_time(happening.tick)} {happening.event.name}")
+  morning.record.map(happening => "{clock_time(happening.beat)} {happening.event.name}")
 }
 
 test "left alone, the morning goes like this" {
@@ -21,7 +21,7 @@ test "each event is held in its square, with those that it needs" {
   while not morning.is_over() {
     morning.advance()
     for happening in morning.record {
-      if happening.tick != morning.tick { continue }
+      if happening.beat != morning.beat { continue }
       names = happening.arrivals.map(arrival => arrival.actor.name)
       stones = happening.arrivals.filter_map(arrival => morning.walker(arrival.actor)?.stone)
       expect stones.all(stone => stone == stones[0])
@@ -45,17 +45,17 @@ test "each event is held in its square, with those that it needs" {
 test "someone whose first errand is at home has been there since nine" {
   salute = left_alone(Morning([:salute])).record[0]
   expect salute.arrivals
-    == [Arrival { actor: :captain, tick: 0 }, Arrival { actor: :cannon, tick: 1493 }]
+    == [Arrival { actor: :captain, beat: 0 }, Arrival { actor: :cannon, beat: 1493 }]
   expect salute.latecomer() == :cannon
 }
 
-// The Captain has 82 stones to go at 20 hundredths a tick, and the Poet 73 at 15.
+// The Captain has 82 stones to go at 20 hundredths a beat, and the Poet 73 at 15.
 test "the duel waits for the later of the two, and no longer" {
   expect Morning([:duel]).walkers.map(walker => Int(walker.route.size)) == [82, 73]
   duel = left_alone(Morning([:duel])).record[0]
   expect duel.arrivals
-    == [Arrival { actor: :captain, tick: 410 }, Arrival { actor: :poet, tick: 487 }]
-  expect duel.tick == 487 and duel.latecomer() == :poet
+    == [Arrival { actor: :captain, beat: 410 }, Arrival { actor: :poet, beat: 487 }]
+  expect duel.beat == 487 and duel.latecomer() == :poet
 }
 
 test "any choice of events all happen, once each" (events: List<Event>) {
@@ -68,7 +68,7 @@ test "any choice of events all happen, once each" (events: List<Event>) {
 test "nothing moves after noon" {
   var morning = left_alone(Morning([:ban]))
   morning.advance()
-  expect morning.tick == noon
+  expect morning.beat == noon
 }
 
 fn Morning.ride(edit self, stone: Stone) {
@@ -76,13 +76,13 @@ fn Morning.ride(edit self, stone: Stone) {
   while @bicycle.is_moving() and not @is_over() { @advance() }
 }
 
-fn Morning.tick_of(self, event: Event) -> Int? { @happening(event)?.tick }
+fn Morning.beat_of(self, event: Event) -> Int? { @happening(event)?.beat }
 
 test "a bicycle that's only standing on the bridge is in nobody's way" {
   var morning = Morning([:ban])
   morning.ride(nearest_stone(at(385.0, 328.0)))
   pass(edit morning, noon)
-  expect morning.tick_of(:ban) == 317
+  expect morning.beat_of(:ban) == 317
 }
 
 test "blocking the bridge delays the Ban, and all that the Messenger does after it" {
@@ -91,9 +91,9 @@ test "blocking the bridge delays the Ban, and all that the Messenger does after 
   morning.obey(:block)
   pass(edit morning, noon)
   expect morning.order() == [:charter, :ban, :writ]
-  expect morning.tick_of(:charter) == left_alone(Morning([:charter])).tick_of(:charter)
-  expect (morning.tick_of(:writ) else 0)
-    > (left_alone(Morning([:ban, :writ])).tick_of(:writ) else noon)
+  expect morning.beat_of(:charter) == left_alone(Morning([:charter])).beat_of(:charter)
+  expect (morning.beat_of(:writ) else 0)
+    > (left_alone(Morning([:ban, :writ])).beat_of(:writ) else noon)
 }
 
 test "a barrier turns a walker back at any hour" {
@@ -122,10 +122,10 @@ test "one ring gains a walker eight minutes, and a second can't come at once" {
   morning.obey(:ring)
   expect morning.obey(:ring) fails Refusal.still_ringing
   pass(edit morning, noon)
-  expect morning.tick_of(:wedding) == 1300 - 80
+  expect morning.beat_of(:wedding) == 1300 - 80
 }
 
-test "the bell can be rung again after two minutes, and not a tick sooner" {
+test "the bell can be rung again after two minutes, and not a beat sooner" {
   var morning = Morning([:ban])
   morning.obey(:ring)
   pass(edit morning, 19)
@@ -140,7 +140,7 @@ test "the bell carries seven stones down a street, but not nine" {
   var morning = Morning([:wedding])
   morning.ride(morning.walker(:bishop)?.route[stones - 1] else panic("he's in the cast"))
   morning.obey(:ring)
-  expect (morning.walker(:bishop)?.hurried_at == morning.tick) == is_heard
+  expect (morning.walker(:bishop)?.hurried_at == morning.beat) == is_heard
 }
 
 test "the bell gets the Bishop out early, and means nothing to a cart or to anyone far off" {
@@ -149,7 +149,7 @@ test "the bell gets the Bishop out early, and means nothing to a cart or to anyo
   morning.obey(:ring)
   expect morning.walkers.filter(walker => walker.is_hurried(50)).map(walker => walker.actor)
     == [:bishop]
-  expect morning.walker(:bishop)?.sets_out == morning.tick
+  expect morning.walker(:bishop)?.sets_out == morning.beat
 }
 
 test "a cart that's towed to its errand is unhitched there, and waits for the others" {
@@ -181,7 +181,7 @@ test "a cart that's towed away again no longer counts as having arrived" {
   expect morning.happening(:unveiling)?.latecomer() == :statue
 }
 
-// It has six stones to go, which take 15 ticks in tow.
+// It has six stones to go, which take 15 beats in tow.
 test "a cart that's turned back beside its errand and then hitched goes in, and not round" {
   var morning = Morning([:unveiling])
   route = morning.walker(:statue)?.route else panic("the Statue is in the cast")
@@ -206,14 +206,14 @@ test "however she meddles, nobody jumps, and no event that could happen is kept 
   meddlings: List<(Meddling, u8)>,
 ) {
   var morning = Morning(Event.all)
-  for (meddling, ticks) in meddlings {
+  for (meddling, beats) in meddlings {
     _ = morning.obey(order_for(meddling)) catch _ {}
-    for _ in 0..Int(ticks) / 2 {
+    for _ in 0..Int(beats) / 2 {
       before = morning.walkers.map(walker => walker.stone)
       morning.advance()
       for i, walker in morning.walkers {
         expect walker.stone == before[i] or network.links[before[i]].has(walker.stone)
-        expect not walker.errands.any(event => is_ready(morning.walkers, event, morning.tick))
+        expect not walker.errands.any(event => is_ready(morning.walkers, event, morning.beat))
       }
     }
   }
@@ -221,7 +221,7 @@ test "however she meddles, nobody jumps, and no event that could happen is kept 
   for happening in morning.record {
     expect happening.arrivals.map(arrival => arrival.actor)
       == Actor.all.filter(actor => happening.event.needs().has(actor))
-    expect happening.arrivals.all(arrival => arrival.tick <= happening.tick)
+    expect happening.arrivals.all(arrival => arrival.beat <= happening.beat)
   }
 }
 
@@ -232,23 +232,23 @@ test "however she meddles, the record says when each had really arrived" (
   var morning = Morning(events), orders = meddlings.reversed(), next_order_at = 0
   var moved_at = List.filled(Actor.all.size, 0), attended_at = List.filled(Actor.all.size, 0)
   while not morning.is_over() {
-    while next_order_at == morning.tick and orders.pop() is some((meddling, ticks)) {
+    while next_order_at == morning.beat and orders.pop() is some((meddling, beats)) {
       _ = morning.obey(order_for(meddling)) catch _ {}
-      next_order_at += ticks
+      next_order_at += beats
     }
 
     before = morning.walkers.map(walker => walker.stone)
     morning.advance()
     for i, walker in morning.walkers {
-      if walker.stone != before[i] { moved_at[Int(walker.actor)] = morning.tick }
+      if walker.stone != before[i] { moved_at[Int(walker.actor)] = morning.beat }
     }
 
     for happening in morning.record {
-      if happening.tick != morning.tick { continue }
+      if happening.beat != morning.beat { continue }
       for arrival in happening.arrivals {
         actor = Int(arrival.actor)
-        expect arrival.tick == max(moved_at[actor], attended_at[actor])
-        attended_at[actor] = morning.tick
+        expect arrival.beat == max(moved_at[actor], attended_at[actor])
+        attended_at[actor] = morning.beat
       }
     }
   }

@@ -122,7 +122,7 @@ view Chronicle(edition: Edition, morning: Morning) {
 view Entry(happening: Happening, position: Int, is_close: Bool) {
   <li style.animation-delay="{position * 110}ms">
     <time>
-      {if is_close { exact_time(happening.tick) } else { clock_time(happening.tick) }}
+      {if is_close { exact_time(happening.beat) } else { clock_time(happening.beat) }}
     </time>
     <Icon name={emblem(happening.event)}/>
     <span>

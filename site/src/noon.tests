@@ -51,7 +51,7 @@ test "keeping the Messenger at the gate until noon doesn't make the claim true" 
   expect tab.texts(css(".timing")) == ["Charter at 9:49", "Ban not by noon"]
 }
 
-// A frame is 200 ms and three ticks, so the street closes at tick 48 and opens at 1533.
+// A frame is 200 ms and three beats, so the street closes at beat 48 and opens at 1533.
 test "a Ban that's cried on the stroke of noon is printed, and the book is stamped" {
   tab = open_game()
   click_map(tab, 170.0, 325.0)
@@ -71,13 +71,13 @@ test "a Ban that's cried on the stroke of noon is printed, and the book is stamp
   expect tab.count(css(".errata li")) == 0 and tab.count(css(".stamp")) == 1
 }
 
-test "a Charter that's signed in the same tick as the Ban is cried is neither before it nor after" {
-  (tick, slip) = each<(Int, List<Text>)>(
+test "a Charter that's signed in the same beat as the Ban is cried is neither before it nor after" {
+  (beat, slip) = each<(Int, List<Text>)>(
     (224, ["Page 3, line 1. For “signed before” read “signed after”."]),
     (225, ["Page 3, line 1. For “signed before” read “signed just as”."]),
     (226, []),
   )
-  tab = come_back_to(fork_opened_at(:notes, tick))
+  tab = come_back_to(fork_opened_at(:notes, beat))
   expect tab.count(css(".claims .wrong")) == slip.size
   skip_to_noon(tab)
   expect tab.texts(css(".errata li")) == slip and tab.count(css(".stamp")) == 1 - slip.size
@@ -100,13 +100,13 @@ test "the same dead heat fails the Proofs, which name the Ban first" {
 }
 
 test "a claim's times show their seconds when they share a minute" {
-  (tick, ban) = each((224, "9:49:06"), (225, "9:49:12"), (226, "9:49:18"))
-  tab = come_back_to(fork_opened_at(:notes, tick))
+  (beat, ban) = each((224, "9:49:06"), (225, "9:49:12"), (226, "9:49:18"))
+  tab = come_back_to(fork_opened_at(:notes, beat))
   expect tab.texts(css(".timing")) == ["Charter due 9:49:12", "Ban due {ban}"]
   skip_to_noon(tab)
   expect tab.texts(css(".timing")) == ["Charter at 9:49:12", "Ban at {ban}"]
   expect tab.texts(css(".chronicle time"))
-    == if tick == 224 { [ban, "9:49:12"] } else { ["9:49:12", ban] }
+    == if beat == 224 { [ban, "9:49:12"] } else { ["9:49:12", ban] }
 }
 
 test "the Proofs' other times have no seconds, not even the Charter's beside another claim" {
@@ -118,7 +118,7 @@ test "the Proofs' other times have no seconds, not even the Charter's beside ano
 }
 
 fn printed(happening: Happening, with_seconds: Bool) -> Text {
-  seconds = 9 * 3600 + happening.tick * 6
+  seconds = 9 * 3600 + happening.beat * 6
   time = "{seconds / 3600}:{(seconds / 60 % 60).zero_pad(2)}"
   if with_seconds { "{time}:{(seconds % 60).zero_pad(2)}" } else { time }
 }
@@ -127,8 +127,8 @@ fn printed(happening: Happening, with_seconds: Bool) -> Text {
 test "in any edition, seconds show for just those events that share a minute with their rival" {
   set_time_limit(120s)
   edition = each(originals)
-  for tick in [212, 213, 222, 223, 232, 233] {
-    var trip = fork_opened_at(edition, tick)
+  for beat in [212, 213, 222, 223, 232, 233] {
+    var trip = fork_opened_at(edition, beat)
     pass(edit trip, noon)
     var beside = List<Text>(), close = List<Happening>()
     for statement in edition.claims() {

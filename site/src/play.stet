@@ -1,5 +1,5 @@
 // The game that's being played, and the clock that drives it.
-import ./commentary { commentary, excuse, news_ticks }
+import ./commentary { commentary, excuse, news_beats }
 import ./editions { Edition }
 import ./morning { Order, Refusal }
 import ./point { Point }
@@ -8,12 +8,12 @@ import ./progress
 import ./sound
 import ./staging { actor_at }
 import ./steering { direction_of, steer }
-import ./story { ticks_per_minute }
+import ./story { beats_per_minute }
 import ./town { nearest_stone }
 import ./trip { Trip }
 
 // At the usual speed, the three hours take two minutes.
-const ticks_per_second = 15.0
+const beats_per_second = 15.0
 const haste = 6.0
 
 const minutes_to_rewind = 10
@@ -34,7 +34,7 @@ var has_run_on = false
 // The steering keys that are down.
 var held_keys = Set<Text>()
 
-// Why the last order was refused, and at which tick.
+// Why the last order was refused, and at which beat.
 var refused: (Refusal, Int)? = none
 
 pub live now = @trip.now
@@ -47,7 +47,7 @@ pub live is_on_course = @trip.is_on_course()
 live speed = if @now.is_settled() { 2.0 * haste } else if @is_hastened { haste } else { 1.0 }
 
 pub live caption = match @refused {
-  some((refusal, then)) if @now.tick - then < news_ticks / 2 => Text(excuse(refusal))
+  some((refusal, then)) if @now.beat - then < news_beats / 2 => Text(excuse(refusal))
   else => commentary(@trip)
 }
 
@@ -72,7 +72,7 @@ pub fn travel_to(minute: Int) {
   if @trip.travel_to(minute) { keep() }
 }
 
-pub fn travel_by(minutes: Int) { travel_to(@now.tick / ticks_per_minute + minutes) }
+pub fn travel_by(minutes: Int) { travel_to(@now.beat / beats_per_minute + minutes) }
 
 pub fn rewind() { travel_by(-minutes_to_rewind) }
 
@@ -132,7 +132,7 @@ pub fn give(order: Order) {
 
   if @trip.is_demonstration { return }
   @trip.obey(order) catch refusal {
-    @refused = (refusal, @now.tick)
+    @refused = (refusal, @now.beat)
     return
   }
 
@@ -142,7 +142,7 @@ pub fn give(order: Order) {
   // A key that's still down would ride off from the barrier at once.
   if order == :block { @held_keys.clear() }
 
-  // A held key gives an order in every tick, which would leave no time to read a refusal.
+  // A held key gives an order in every beat, which would leave no time to read a refusal.
   if order is not :ride_to(_) { @refused = none }
   @is_paused = false
   @is_hastened = false
@@ -194,14 +194,14 @@ task release_keys_on_leaving {
   }
 }
 
-fn tick() {
+fn live_beat() {
   keep_steering()
   if @trip.is_demonstration and @trip.take_cue() == :ring { sound.play(:bicycle_bell) }
   @trip.advance()
   @has_run_on = true
-  if @now.tick % ticks_per_minute == 0 { keep() }
-  if @now.record.last()?.tick == @now.tick { sound.play(:event) }
-  if @now.walkers.any(walker => walker.turned_at == @now.tick) { sound.play(:grumble) }
+  if @now.beat % beats_per_minute == 0 { keep() }
+  if @now.record.last()?.beat == @now.beat { sound.play(:event) }
+  if @now.walkers.any(walker => walker.turned_at == @now.beat) { sound.play(:grumble) }
   if @now.is_over() { go_to_press() }
 }
 
@@ -221,11 +221,11 @@ task keep_time {
     frame = await Window.next_frame()
 
     // A hidden tab gets no frames, so a long gap counts as a short one.
-    owed += min(frame - last_frame, 250.0) / 1000.0 * ticks_per_second * @speed
+    owed += min(frame - last_frame, 250.0) / 1000.0 * beats_per_second * @speed
     last_frame = frame
     while owed >= 1.0 and @is_running {
       owed -= 1.0
-      tick()
+      live_beat()
     }
   }
 }

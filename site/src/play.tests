@@ -1,6 +1,9 @@
 import test_tabs { css, wait }
 import ./editions { Edition }
-import ./helpers { all_that_is_kept, caption, click_map, clock, course, finish, meddles, open_edition, open_game, skip_to_noon, starred, ticked, turn_to, wait_until, watching }
+import ./helpers {
+  all_that_is_kept, caption, click_map, clock, course, finish, meddles, open_edition, open_game,
+  skip_to_noon, starred, ticked, turn_to, wait_until, watching,
+}
 
 with test_tabs
 
@@ -45,7 +48,7 @@ test "no order starts a paused demonstration, or changes what it shows" {
   expect tab.screen() == before
 }
 
-test "a demonstration that's rewound, even to the tick of a meddle, makes that meddle just once" {
+test "a demonstration that's rewound, even to the beat of a meddle, makes that meddle just once" {
   set_time_limit(120s)
   tab = watching(:proofs)
   before = all_that_is_kept(tab)

@@ -165,11 +165,11 @@ test "a reload while the clock runs loses less than a minute, and no order" {
   expect clock(tab) == left_at and tab.count(css(".barrier")) == 1
 }
 
-// A held key gives an order in every tick. She hauls the Cannon to and fro, far from its errand.
+// A held key gives an order in every beat. She hauls the Cannon to and fro, far from its errand.
 fn busiest_morning(edition: Edition) -> Trip {
   var trip = Trip(edition)
-  while trip.now.tick < 1795 {
-    corner = if trip.now.tick / 100 % 2 == 0 { Corner.mill } else { Corner.gate }
+  while trip.now.beat < 1795 {
+    corner = if trip.now.beat / 100 % 2 == 0 { Corner.mill } else { Corner.gate }
     trip.obey(:ride_to(corner.stone())) catch _ { panic("she wouldn't ride") }
     if trip.now.bicycle.cart() is none and trip.now.cart_in_reach() == :cannon {
       trip.obey(:tow) catch _ { panic("she wouldn't tow") }
@@ -181,7 +181,7 @@ fn busiest_morning(edition: Edition) -> Trip {
   trip
 }
 
-test "a morning with an order in every tick comes back, with its cart hitched" {
+test "a morning with an order in every beat comes back, with its cart hitched" {
   set_time_limit(120s)
   trip = busiest_morning(each(Edition.revised, Edition.reprint(60)))
   tab = come_back_to(trip)
@@ -390,7 +390,7 @@ test "an old tab's rewind or period replaces a newer morning only if it moves th
   expect "{clock(second)}, {meddles(second)}" == "{kept}, par 2"
 }
 
-// The red line shows the very tick, where the clock shows only the minute.
+// The red line shows the very beat, where the clock shows only the minute.
 fn moment(tab: BrowserTab) -> (Text?, Text) {
   (tab.attribute(css("#lanes .now"), "x"), meddles(tab))
 }
@@ -408,7 +408,7 @@ test "whatever she presses, her morning replaces the kept one just if the presse
     (20, 1800, none),
   )
   var trip =
-    ridden(edition, if rings_at is some(tick) { [(tick, :ring)] } else { [] }, until: until)
+    ridden(edition, if rings_at is some(beat) { [(beat, :ring)] } else { [] }, until: until)
   if rewound_to is some(minute) { trip.travel_to(minute) }
   (key, newer) = ("morning/{edition.name()}", json.encode(ridden(edition, [], until: 900).diary))
 

@@ -7,7 +7,7 @@ import ./morning { Order }
 pub const reprint_count = 60
 pub type ReprintNumber = Int where 1 <= it <= reprint_count
 
-// Each order has its tick, which is always the start of a minute, since a player can rewind to
+// Each order has its beat, which is always the start of a minute, since a player can rewind to
 // that.
 pub data Reprint { claims: List<Claim>, par_morning: List<(Int, Order)> }
 

@@ -6,8 +6,8 @@ import ./walkthroughs { left_alone, pass }
 // An order that's refused is passed over, as it is on the page.
 fn record_of(orders: [(Int, Order)]) -> List<Happening> {
   var morning = Morning(Event.all)
-  for (tick, order) in orders {
-    pass(edit morning, tick - morning.tick)
+  for (beat, order) in orders {
+    pass(edit morning, beat - morning.beat)
     _ = morning.obey(order) catch _ {}
   }
 
@@ -41,11 +41,11 @@ test "left alone, each has at least two errata, and no two get the same set of c
 
 test "a par morning bears out every claim, each 'before' by a minute or more" {
   printing = reprint(each(1..=60))
-  ticks = Map.of(record_of(printing.par_morning), it => (it.event, it.tick))
+  beats = Map.of(record_of(printing.par_morning), it => (it.event, it.beat))
   for statement in printing.claims {
     match statement {
-      :before(first, second) => expect ticks[second] - ticks[first] >= 10
-      :absent(event) => expect not ticks.has(event)
+      :before(first, second) => expect beats[second] - beats[first] >= 10
+      :absent(event) => expect not beats.has(event)
     }
   }
 }
@@ -61,11 +61,11 @@ test "leaving any one meddle out of a par morning leaves an erratum" {
 
 test "a par morning still wins if every order comes as its minute ends" {
   printing = reprint(each(1..=60))
-  late = printing.par_morning.map(((tick, order)) => (tick + 9, order))
+  late = printing.par_morning.map(((beat, order)) => (beat + 9, order))
   expect errata(printing.claims, record_of(late)).is_empty()
 }
 
-// 10:31 is tick 910.
+// 10:31 is beat 910.
 test "Block, Ring and Tow are each used in at least fifteen, and so is a meddle after 10:30" {
   for order in [Order.block, :ring, :tow] {
     expect reprints.count(it => meddles_of(it).any(cue => cue.1 == order)) >= 15

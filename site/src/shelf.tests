@@ -123,9 +123,9 @@ test "giving Reprint 16's par orders by hand earns it a tick, a best and a star,
   tab = come_back_to(ridden(edition, []))
   tab.click("Read it")
   tab.click("Ride it again")
-  for (tick, order) in edition.par_morning() {
-    if tick > 0 {
-      wait_until(tab, clock_time(tick + 10))
+  for (beat, order) in edition.par_morning() {
+    if beat > 0 {
+      wait_until(tab, clock_time(beat + 10))
       tab.press(",")
     }
 

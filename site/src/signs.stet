@@ -4,10 +4,10 @@ import ./labels { Patch, patch, width_of }
 import ./morning { Morning }
 import ./point { Point, at }
 import ./staging { Pose, remark }
-import ./story { Actor, Event, ticks_per_minute }
+import ./story { Actor, Event, beats_per_minute }
 import ./town { height, squares, width }
 
-const fanfare_ticks = 4 * ticks_per_minute
+const fanfare_beats = 4 * beats_per_minute
 
 pub fn sign_width(event: Event) -> F64 { 30.0 + F64(event.title.size) * 7.0 }
 
@@ -20,7 +20,7 @@ pub fn sign_point(event: Event, events: [Event]) -> Point {
 
 // The events that have only just happened.
 pub fn fanfares(morning: Morning) -> List<Event> {
-  morning.record.filter(it => morning.tick - it.tick < fanfare_ticks).map(it => it.event)
+  morning.record.filter(it => morning.beat - it.beat < fanfare_beats).map(it => it.event)
 }
 
 pub fn fanfare_point(event: Event) -> Point { event.place.point() - at(0.0, 72.0) }

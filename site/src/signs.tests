@@ -26,7 +26,7 @@ test "there's room for every name, even if all nine stand on one stone as an eve
 
 test "everyone is named all through each par morning" {
   watch(each(editions), noon, trip => {
-    if trip.now.tick % 10 == 0 {
+    if trip.now.beat % 10 == 0 {
       tags = name_tags(trip.now, poses(trip.now))
       expect tags.map(tag => tag.actor) == trip.now.walkers.map(it => it.actor) and are_apart(tags)
     }

@@ -70,7 +70,7 @@ view Scene(morning: Morning) {
   live tags = name_tags(morning, @poses)
   live shows_pencil_mark = play.trip.edition == :notes
     and play.takes_orders
-    and morning.tick < 150
+    and morning.beat < 150
     and morning.bicycle.stance == :riding
 
   for walker in morning.walkers key walker.actor {
@@ -218,7 +218,7 @@ view Rider() {
   </Placed>
 }
 
-// Its place is a style, so that the browser smooths the way from each tick to the next.
+// Its place is a style, so that the browser smooths the way from each beat to the next.
 view Placed(point: Point, children: view(), ...g) {
   <g style.translate="{point.x.round_to(1)}px {point.y.round_to(1)}px" ...>children()</g>
 }

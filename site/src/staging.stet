@@ -1,13 +1,13 @@
 // Where each walker is drawn, and in what attitude.
 import ./morning { Morning }
 import ./point { Point, at }
-import ./story { Actor, ticks_per_minute }
+import ./story { Actor, beats_per_minute }
 import ./town { is_square, points }
 import ./walker { Walker, stride }
 
 const elbow_room = 27.0
 const figure_radius = 22.0
-const surprise_ticks = 3 * ticks_per_minute
+const surprise_beats = 3 * beats_per_minute
 
 pub type Mood = dawdling | walking | hurrying | surprised | stuck | waiting | engaged | towed | done
 
@@ -33,7 +33,7 @@ fn position(morning: Morning, walker: Walker) -> Point {
   row = morning.walkers.filter(
     other => other.stone == walker.stone
       and is_square(other.stone)
-      and (other.route.is_empty() or other.is_busy(morning.tick))
+      and (other.route.is_empty() or other.is_busy(morning.beat))
   )
   place = row.find_where(other => other.actor == walker.actor) else return here
   here + at((F64(place) - F64(row.size - 1) / 2.0) * elbow_room, 0.0)
@@ -45,15 +45,15 @@ fn looks_at(morning: Morning, walker: Walker) -> Point {
 }
 
 fn mood(morning: Morning, walker: Walker) -> Mood {
-  tick = morning.tick
+  beat = morning.beat
   if morning.bicycle.cart() == walker.actor { return :towed }
-  if tick < walker.sets_out { return :dawdling }
-  if tick < walker.busy_until { return :engaged }
+  if beat < walker.sets_out { return :dawdling }
+  if beat < walker.busy_until { return :engaged }
   if walker.errands.is_empty() { return :done }
   if walker.route.is_empty() { return :waiting }
   if walker.is_stuck { return :stuck }
-  if walker.turned_at is some(then) and tick - then < surprise_ticks { return :surprised }
-  if walker.is_hurried(tick) { :hurrying } else { :walking }
+  if walker.turned_at is some(then) and beat - then < surprise_beats { return :surprised }
+  if walker.is_hurried(beat) { :hurrying } else { :walking }
 }
 
 pub table remark(mood: Mood) -> Str? {

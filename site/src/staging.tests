@@ -2,7 +2,7 @@ import ./walkthroughs { pass }
 
 fn at_minute(minute: Int) -> Morning {
   var morning = Morning([:duel, :wedding])
-  pass(edit morning, minute * ticks_per_minute)
+  pass(edit morning, minute * beats_per_minute)
   morning
 }
 

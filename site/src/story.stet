@@ -1,11 +1,11 @@
 // Who was about on the famous morning, and what they had to get done.
 import ./town { Corner }
 
-// The morning runs from nine until noon, and is counted in ticks.
-pub const ticks_per_minute = 10
-pub const noon = 180 * ticks_per_minute
+// The morning runs from nine until noon, and is counted in beats, the clock's smallest step.
+pub const beats_per_minute = 10
+pub const noon = 180 * beats_per_minute
 
-// An actor is a person or a cart. `pace` is in hundredths of a stone a tick, and `sets_out` is in
+// An actor is a person or a cart. `pace` is in hundredths of a stone a beat, and `sets_out` is in
 // minutes after nine.
 pub table Actor | title: Str  | is_cart: Bool | home: Corner | pace: Int | sets_out: Int {
   messenger     | "Messenger" | false         | :gate        | 18        | 0
@@ -54,15 +54,15 @@ pub fn Event.needs(self) -> List<Actor> {
   }
 }
 
-// The time of day at a tick, such as "10:05".
-pub fn clock_time(tick: Int) -> Text {
-  minutes = 9 * 60 + tick / ticks_per_minute
+// The time of day at a beat, such as "10:05".
+pub fn clock_time(beat: Int) -> Text {
+  minutes = 9 * 60 + beat / beats_per_minute
   "{minutes / 60}:{(minutes % 60).zero_pad(2)}"
 }
 
 // The same with its seconds, such as "10:05:54".
-pub fn exact_time(tick: Int) -> Text {
-  "{clock_time(tick)}:{(tick % ticks_per_minute * 60 / ticks_per_minute).zero_pad(2)}"
+pub fn exact_time(beat: Int) -> Text {
+  "{clock_time(beat)}:{(beat % beats_per_minute * 60 / beats_per_minute).zero_pad(2)}"
 }
 
 expect [0, 659, noon].map(clock_time) == ["9:00", "10:05", "12:00"]

@@ -289,8 +289,8 @@ test "the counts say that it earns nothing until she goes back before the demons
   expect ticked(tab) == ["Field Notes"] and starred(tab) == ["Field Notes"]
 }
 
-fn taken_over(edition: Edition, tick: Int) -> Trip {
-  var trip = watched(edition, tick)
+fn taken_over(edition: Edition, beat: Int) -> Trip {
+  var trip = watched(edition, beat)
   trip.take_over()
   trip
 }

@@ -5,7 +5,7 @@ import ./lanes { Chart, Legend, hours_height, knot, legends, spans }
 import ./morning { Happening, Morning }
 import ./play
 import ./presses
-import ./story { clock_time, noon, ticks_per_minute }
+import ./story { clock_time, noon, beats_per_minute }
 import ./walker { Walker }
 
 var window_width = Window.size().0
@@ -28,7 +28,7 @@ live lane_height = @chart.lane_height()
 
 fn middle_of(lane: Int) -> Int { @chart.middle_of(lane) }
 fn spread(pixels: F64) -> F64 { (pixels * 100.0 / @chart.width).round_to(2) }
-fn percent(tick: Int) -> F64 { (F64(tick) * 100.0 / F64(noon)).round_to(2) }
+fn percent(beat: Int) -> F64 { (F64(beat) * 100.0 / F64(noon)).round_to(2) }
 
 pub view Timeline() {
   live forecast = play.trip.forecast
@@ -44,8 +44,8 @@ pub view Timeline() {
   // A finger may be here only to scroll the page, so the handlers wait for it to move sideways.
   fn scrub(event: PointerEvent) {
     if not @is_dragging { return }
-    minute = event.x / event.width * F64(noon / ticks_per_minute)
-    play.travel_to(minute.round().to_int_clamped(0, noon / ticks_per_minute))
+    minute = event.x / event.width * F64(noon / beats_per_minute)
+    play.travel_to(minute.round().to_int_clamped(0, noon / beats_per_minute))
   }
 
   <figure class="timeline">
@@ -76,10 +76,10 @@ pub view Timeline() {
       on.pointerup={@is_dragging = false}
       on.pointercancel={@is_dragging = false}
     >
-      <rect class="past" y="17" width="{percent(play.now.tick)}%" height="100%"/>
+      <rect class="past" y="17" width="{percent(play.now.beat)}%" height="100%"/>
       <Hours/>
       <Lanes forecast={@forecast}/>
-      <rect class="now" x="{percent(play.now.tick)}%" y="15" width="2" height="100%"/>
+      <rect class="now" x="{percent(play.now.beat)}%" y="15" width="2" height="100%"/>
       <Meetings forecast={@forecast}/>
     </svg>
     <figcaption>
@@ -92,10 +92,10 @@ pub view Timeline() {
 
 view Hours() {
   for hour in 0..=3 {
-    tick = hour * 60 * ticks_per_minute
-    <rect class="hour" x="{percent(tick)}%" y="15" width="1" height="100%"/>
-    <text class="hour-name" x="{percent(tick)}%" y="11">
-      if hour == 3 { "noon" } else { {clock_time(tick)} }
+    beat = hour * 60 * beats_per_minute
+    <rect class="hour" x="{percent(beat)}%" y="15" width="1" height="100%"/>
+    <text class="hour-name" x="{percent(beat)}%" y="11">
+      if hour == 3 { "noon" } else { {clock_time(beat)} }
     </text>
   }
 }
@@ -147,7 +147,7 @@ view Lane(forecast: Morning, walker: Walker, lane: Int) {
 view Ties(forecast: Morning, happening: Happening, legend: Legend) {
   live tied = knot(forecast, happening)
 
-  <g class="ties" style.translate="{percent(happening.tick)}% 0">
+  <g class="ties" style.translate="{percent(happening.beat)}% 0">
     <path d="M0 {middle_of(@tied.top)}V{middle_of(@tied.bottom)}"/>
     for lane, walker in forecast.walkers key lane {
       if happening.event.needs().has(walker.actor) {
@@ -164,8 +164,8 @@ view Ties(forecast: Morning, happening: Happening, legend: Legend) {
 view Meeting(forecast: Morning, happening: Happening, legend: Legend) {
   <g
     class="meeting"
-    class.happened={happening.tick <= play.now.tick}
-    style.translate="{percent(happening.tick)}% 0"
+    class.happened={happening.beat <= play.now.beat}
+    style.translate="{percent(happening.beat)}% 0"
   >
     <g transform="translate(0 {middle_of(knot(forecast, happening).lane)})">
       <circle r="9"/>

@@ -15,7 +15,7 @@ fn point_at_minute(tab: BrowserTab, minute: F64) {
   tab.point_at(css("#lanes"), tab.bounding_box(css("#lanes")).width * minute / 180.0, 30.0)
 }
 
-// Of the morning's 1,800 ticks, the Messenger's walk takes 317, or 547 if he's turned back.
+// Of the morning's 1,800 beats, the Messenger's walk takes 317, or 547 if he's turned back.
 test "a detour lengthens the Messenger's lane and not the Mayor's, and moves the Ban along" {
   tab = open_game()
   expect first_walk(tab, "messenger") == "17.61%" and first_walk(tab, "mayor") == "27.33%"
@@ -118,7 +118,7 @@ test "a finger rewinds by sliding sideways, but not by scrolling past" {
   expect clock(tab) == "9:00"
 }
 
-// The Captain waits at the Meadow from tick 410 to 487, and 9:18 is a tenth of the morning.
+// The Captain waits at the Meadow from beat 410 to 487, and 9:18 is a tenth of the morning.
 test "a wait is drawn from the arrival to the event, and the red line is at the present" {
   tab = open_game()
   tab.click("First Draft")

@@ -7,7 +7,7 @@ import ./laws {
   records_honestly,
 }
 import ./morning { Morning, Order }
-import ./story { Event, noon, ticks_per_minute }
+import ./story { Event, noon, beats_per_minute }
 import ./town { points }
 
 pub type Trip {
@@ -42,22 +42,22 @@ pub type Trip {
   }
   claim is_past_of(@now, @departure else @now)
   claim are_minutes_of(@minutes, @departure else @now)
-  claim every given in @diary.orders { given.tick < noon }
+  claim every given in @diary.orders { given.beat < noon }
   // The diary says where she is, and how far she can come forward.
-  claim @diary.until == (@departure else @now).tick
-  claim @now.tick
-    == if @diary.rewound_to is some(minute) { minute * ticks_per_minute } else { @diary.until }
+  claim @diary.until == (@departure else @now).beat
+  claim @now.beat
+    == if @diary.rewound_to is some(minute) { minute * beats_per_minute } else { @diary.until }
 
 spec fn are_minutes_of(minutes: [Frozen<Morning>], latest: Morning) -> Bool {
-  minutes.size == latest.tick / ticks_per_minute + 1 and every minute in 0..minutes.size {
-    minutes[minute].tick == minute * ticks_per_minute and is_past_of(minutes[minute], latest)
+  minutes.size == latest.beat / beats_per_minute + 1 and every minute in 0..minutes.size {
+    minutes[minute].beat == minute * beats_per_minute and is_past_of(minutes[minute], latest)
   }
 }
 
 // The orders that she keeps by going on from where she is.
 spec fn standing(diary: Diary) -> [Given] {
   minute = diary.rewound_to else return diary.orders
-  diary.orders.filter(given => given.tick < minute * ticks_per_minute)
+  diary.orders.filter(given => given.beat < minute * beats_per_minute)
 }
 
 spec fn meddles_in(orders: [Given]) -> Int {
@@ -66,7 +66,7 @@ spec fn meddles_in(orders: [Given]) -> Int {
 
 pub fn Trip.new(edition: Edition, is_demonstration: Bool = false) -> Trip {
   claim result.is_demonstration == is_demonstration
-  claim result.edition == edition and result.now.tick == 0 and result.now.record.is_empty()
+  claim result.edition == edition and result.now.beat == 0 and result.now.record.is_empty()
   claim result.now.rang_at is none and result.meddles() == 0
   claim every walker in result.now.walkers { walker.stone == walker.actor.home.stone() }
 
@@ -83,11 +83,11 @@ pub fn Trip.resume(edition: Edition, diary: Diary) -> Trip? {
   var trip = Trip(edition)
   for given in diary.orders {
     if given.order is :ride_to(stone) and stone >= points.size { return none }
-    while trip.now.tick < given.tick { trip.live_tick() }
+    while trip.now.beat < given.beat { trip.live_beat() }
     trip.carry_out(given.order, given.is_cue) catch _ { return none }
   }
 
-  while trip.now.tick < diary.until { trip.live_tick() }
+  while trip.now.beat < diary.until { trip.live_beat() }
   trip.look_ahead()
   if diary.rewound_to is some(minute) { trip.travel_to(minute) }
   if trip.diary == diary { trip } else { none }
@@ -97,7 +97,7 @@ pub fn Trip.obey(edit self, order: Order) {
   proved require not @is_demonstration
   claim if fails { identical(self, old self) } else { obeys_rightly(old @now, @now, order) }
   claim if succeeds {
-    @diary.orders == standing(old @diary) + [Given { tick: @now.tick, order, is_cue: false }]
+    @diary.orders == standing(old @diary) + [Given { beat: @now.beat, order, is_cue: false }]
   }
 
   claim fails == is_refused(old @now, order)
@@ -111,17 +111,17 @@ pub fn Trip.obey(edit self, order: Order) {
   if not (was_only_riding and order is :ride_to(_) | :follow(_)) { @look_ahead() }
 }
 
-// Gives the par morning's order for this tick, if it has one. It's called just before the clock
+// Gives the par morning's order for this beat, if it has one. It's called just before the clock
 // moves, so a demonstration that has been rewound gives its orders again.
 pub fn Trip.take_cue(edit self) -> Order? {
   proved require @is_demonstration
   claim @diary.orders == match result {
-    some(order) => standing(old @diary) + [Given { tick: @now.tick, order, is_cue: true }]
+    some(order) => standing(old @diary) + [Given { beat: @now.beat, order, is_cue: true }]
     none => old @diary.orders
   }
 
-  tick = @now.tick
-  (_, order) = try @edition.par_morning().first_where(cue => cue.0 == tick)
+  beat = @now.beat
+  (_, order) = try @edition.par_morning().first_where(cue => cue.0 == beat)
   @carry_out(order, is_cue: true) catch _ { panic("no order of a par morning is refused") }
   @look_ahead()
   order
@@ -129,11 +129,11 @@ pub fn Trip.take_cue(edit self) -> Order? {
 
 // Hands her the bicycle. The cues so far stay in the diary, and any that she has rewound are gone.
 pub fn Trip.take_over(edit self) {
-  proved require @is_demonstration and @now.tick < noon
+  proved require @is_demonstration and @now.beat < noon
   claim not @is_demonstration
   claim identical(@now, old @now) and identical(@forecast, old @forecast)
   claim @diary.orders == standing(old @diary) and @meddles() == old @meddles()
-  claim @diary.until == @now.tick
+  claim @diary.until == @now.beat
 
   @forget_future()
   @is_demonstration = false
@@ -141,74 +141,74 @@ pub fn Trip.take_over(edit self) {
 
 fn Trip.carry_out(edit self, order: Order, is_cue: Bool) {
   claim if succeeds {
-    @diary.orders == standing(old @diary) + [Given { tick: @now.tick, order, is_cue }]
+    @diary.orders == standing(old @diary) + [Given { beat: @now.beat, order, is_cue }]
   }
 
   @now.obey(order)
   @forget_future()
-  @diary.orders.push(Given { tick: @now.tick, order, is_cue })
+  @diary.orders.push(Given { beat: @now.beat, order, is_cue })
 }
 
 pub fn Trip.advance(edit self) {
   claim advances_rightly(old @now, @now)
   claim @diary.orders
-    == if old @now.tick == noon { old @diary.orders } else { standing(old @diary) }
+    == if old @now.beat == noon { old @diary.orders } else { standing(old @diary) }
   claim @meddles() == old @meddles()
 
   if @now.is_over() { return }
   was_holding_cart = @now.is_holding_cart()
-  @live_tick()
+  @live_beat()
 
   // The forecast supposed that she would let it go.
   if was_holding_cart { @look_ahead() }
 }
 
-fn Trip.live_tick(edit self) {
-  proved require @now.tick < noon
+fn Trip.live_beat(edit self) {
+  proved require @now.beat < noon
 
   @forget_future()
   @now.advance()
-  @diary.until = @now.tick
-  if @now.tick % ticks_per_minute == 0 { @minutes.push(Frozen.of(@now)) }
+  @diary.until = @now.beat
+  if @now.beat % beats_per_minute == 0 { @minutes.push(Frozen.of(@now)) }
 }
 
 // Goes to the start of a minute that she has lived through. Any later minute takes her to the
 // moment that she left, which she can return to until she gives an order or the clock moves.
-// Returns whether the morning has changed. It can in the same tick, if she gave an order in that.
+// Returns whether the morning has changed. It can in the same beat, if she gave an order in that.
 pub fn Trip.travel_to(edit self, minute: Int) -> ignorable Bool {
   spec latest = old (@departure else @now)
-  claim @now.tick == min(max(minute, 0) * ticks_per_minute, latest.tick)
+  claim @now.beat == min(max(minute, 0) * beats_per_minute, latest.beat)
   claim is_past_of(@now, latest) and @departure == latest
   claim @diary.orders == old @diary.orders
-  claim result == (@now.tick != old @now.tick or standing(@diary) != standing(old @diary))
+  claim result == (@now.beat != old @now.beat or standing(@diary) != standing(old @diary))
 
-  (tick, orders) = (@now.tick, @standing_orders())
+  (beat, orders) = (@now.beat, @standing_orders())
   departure = @departure else @now
   @departure = departure
   @diary.rewound_to = if minute < @minutes.size { max(minute, 0) } else { none }
   @now = if @diary.rewound_to is some(start) { @minutes[start] } else { departure }
   @look_ahead()
-  @now.tick != tick or @standing_orders() != orders
+  @now.beat != beat or @standing_orders() != orders
 }
 
 // Of two moments on the way to a third, the earlier is on the way to the later.
 proof fn pasts_agree(first: Morning, second: Morning, latest: Morning) {
-  require is_past_of(first, latest) and is_past_of(second, latest) and first.tick <= second.tick
+  require is_past_of(first, latest) and is_past_of(second, latest) and first.beat <= second.beat
   claim is_past_of(first, second)
 }
 
 fn Trip.forget_future(edit self) {
-  prove every minute in 0..=@now.tick / ticks_per_minute { is_past_of(@minutes[minute], @now) } by {
+  prove every minute in 0..=@now.beat / beats_per_minute { is_past_of(@minutes[minute], @now) } by {
     pasts_agree(@minutes[minute], @now, @departure else @now)
   }
 
-  @minutes.truncate(@now.tick / ticks_per_minute + 1)
+  @minutes.truncate(@now.beat / beats_per_minute + 1)
   @departure = none
 
-  // A minute starts before any order that was given in its first tick.
-  tick = @now.tick
-  if @diary.rewound_to is not none { @diary.orders.retain(given => given.tick < tick) }
-  @diary.until = tick
+  // A minute starts before any order that was given in its first beat.
+  beat = @now.beat
+  if @diary.rewound_to is not none { @diary.orders.retain(given => given.beat < beat) }
+  @diary.until = beat
   @diary.rewound_to = none
 }
 
@@ -216,7 +216,7 @@ fn Trip.forget_future(edit self) {
 fn Trip.standing_orders(self) -> List<Given> {
   claim result == standing(@diary)
 
-  @diary.orders.filter(given => @diary.rewound_to is none or given.tick < @now.tick)
+  @diary.orders.filter(given => @diary.rewound_to is none or given.beat < @now.beat)
 }
 
 pub fn Trip.meddles(self) -> Int {
@@ -253,7 +253,7 @@ pub fn Trip.is_on_course(self) -> Bool {
 
 // There's no slip until noon, and then it goes by the record and not by the forecast.
 pub fn Trip.slip(self) -> List<Erratum>? {
-  claim (result is none) == (@now.tick < noon)
+  claim (result is none) == (@now.beat < noon)
   claim if result is some(slip) { is_exact_slip(slip, @edition.claims(), @now.record) }
 
   // The slip never passes a claim that the clock belies.

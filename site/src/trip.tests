@@ -28,14 +28,14 @@ test "going back undoes what she did since, and she can come forward until she a
   trip.obey(:block)
   pass(edit trip, 255)
   trip.travel_to(3)
-  expect trip.now.tick == 30 and trip.forecast.order() == [:ban, :charter]
+  expect trip.now.beat == 30 and trip.forecast.order() == [:ban, :charter]
   trip.travel_to(99)
-  expect trip.now.tick == 305 and trip.forecast.order() == [:charter, :ban]
+  expect trip.now.beat == 305 and trip.forecast.order() == [:charter, :ban]
 
   trip.travel_to(10)
   trip.obey(:let_go)
   trip.travel_to(99)
-  expect trip.now.tick == 100
+  expect trip.now.beat == 100
   trip.travel_to(-5)
   expect trip.now == Trip(:notes).now
 }
@@ -77,10 +77,10 @@ test "one ring at 11:01 brings the Wedding forward from 11:10 to 11:05" {
   var trip = Trip(:draft)
   trip.obey(:follow(:bishop))
   pass(edit trip, 1210)
-  expect trip.forecast.happening(:wedding).map(it => clock_time(it.tick)) == "11:10"
+  expect trip.forecast.happening(:wedding).map(it => clock_time(it.beat)) == "11:10"
   trip.obey(:ring)
   pass(edit trip, noon)
-  expect trip.now.happening(:wedding).map(it => clock_time(it.tick)) == "11:05"
+  expect trip.now.happening(:wedding).map(it => clock_time(it.beat)) == "11:05"
 }
 
 test "the Cannon, hitched at 11:05, comes loose at the Battery at 11:11 in place of 11:29" {
@@ -88,13 +88,13 @@ test "the Cannon, hitched at 11:05, comes loose at the Battery at 11:11 in place
   trip.obey(:follow(:cannon))
   pass(edit trip, 1250)
   salute = trip.forecast.happening(:salute) else panic("it's due before noon")
-  expect salute.arrivals[1].actor == :cannon and clock_time(salute.arrivals[1].tick) == "11:29"
+  expect salute.arrivals[1].actor == :cannon and clock_time(salute.arrivals[1].beat) == "11:29"
 
   trip.obey(:tow)
   trip.obey(:ride_to(Corner.battery.stone()))
   expect trip.now.bicycle.cart() == :cannon
   while trip.now.bicycle.cart() == :cannon and not trip.now.is_over() { trip.advance() }
-  expect clock_time(trip.now.tick) == "11:11"
+  expect clock_time(trip.now.beat) == "11:11"
   expect trip.now.walker(:cannon)?.stone == Corner.battery.stone()
 }
 
@@ -108,7 +108,7 @@ test "at any hour, a cart that's hitched follows her, and comes loose at its err
   trip.obey(:tow)
   trip.obey(:ride_to(goal))
 
-  // A stone takes two and a half ticks. She starts up to four behind, and the rope draws at five.
+  // A stone takes two and a half beats. She starts up to four behind, and the rope draws at five.
   pass(edit trip, ((stones + 4 + 5) * 5).ceil_div(2))
   expect trip.now.walker(cart)?.stone == goal and trip.now.bicycle.cart() is none
 }
@@ -126,9 +126,9 @@ test "unless she's towing, the forecast is just what happens" (
   back: u8,
 ) {
   var trip = Trip(:revised)
-  for (meddling, ticks) in steps[..min(8, steps.size)] {
+  for (meddling, beats) in steps[..min(8, steps.size)] {
     _ = trip.obey(order_for(meddling)) catch _ {}
-    pass(edit trip, ticks)
+    pass(edit trip, beats)
   }
 
   if back < 128 { trip.travel_to(back) }
@@ -156,7 +156,7 @@ type Haul = to_stone(u16) | short_of_errand(stones: u8)
 
 test "wherever she tows a cart, the forecast is what happens if she lets go once both stop" (
   haul: Haul,
-  ticks: u8,
+  beats: u8,
 ) {
   set_time_limit(120s)
   cart = each(Actor.statue, :cake, :cannon)
@@ -170,7 +170,7 @@ test "wherever she tows a cart, the forecast is what happens if she lets go once
     :short_of_errand(stones) => :ride_to(route[route.size - 1 - stones % 6])
   })
 
-  pass(edit trip, ticks)
+  pass(edit trip, beats)
 
   (foretold, counted_on_it) = (copy trip.forecast.record, trip.counts_on_letting_go)
   while trip.now.bicycle.cart() == cart and not have_stopped(trip.now, cart) { trip.advance() }
@@ -180,37 +180,37 @@ test "wherever she tows a cart, the forecast is what happens if she lets go once
   expect trip.now.record == foretold
 }
 
-fn slip_if_the_fork_opens_at(tick: Int) -> (Int?, List<Erratum>?) {
-  var trip = fork_opened_at(:notes, tick)
+fn slip_if_the_fork_opens_at(beat: Int) -> (Int?, List<Erratum>?) {
+  var trip = fork_opened_at(:notes, beat)
   foretold = trip.expected_errata()
   pass(edit trip, noon)
   expect trip.slip() == foretold
-  (trip.now.happening(:ban)?.tick, trip.slip())
+  (trip.now.happening(:ban)?.beat, trip.slip())
 }
 
-test "an event on the stroke of noon counts, and one a tick later doesn't" {
+test "an event on the stroke of noon counts, and one a beat later doesn't" {
   expect slip_if_the_fork_opens_at(1533) == (1800, [])
   expect slip_if_the_fork_opens_at(1534) == (none, [Erratum { line: 0, fault: :missing(:ban) }])
 }
 
-test "a Ban that's cried in the same tick as the Charter is signed ties with it" {
+test "a Ban that's cried in the same beat as the Charter is signed ties with it" {
   expect slip_if_the_fork_opens_at(224) == (491, [Erratum { line: 0, fault: :reversed }])
   expect slip_if_the_fork_opens_at(225) == (492, [Erratum { line: 0, fault: :tied }])
   expect slip_if_the_fork_opens_at(226) == (493, [])
 }
 
-type Step = meddle(Meddling) | wait(ticks: u8) | travel(minutes_back: i8)
+type Step = meddle(Meddling) | wait(beats: u8) | travel(minutes_back: i8)
 type Steps = List<Step> where it.size <= 24
 
-// The model keeps no mornings. It notes each order with its tick, and lives them all through again.
+// The model keeps no mornings. It notes each order with its beat, and lives them all through again.
 fn relive(orders: [(Int, Order)], until: Int) -> Morning {
   var morning = Morning(Event.all)
-  for (tick, order) in orders {
-    while morning.tick < tick { morning.advance() }
+  for (beat, order) in orders {
+    while morning.beat < beat { morning.advance() }
     morning.obey(order) catch _ { panic("it was obeyed the first time") }
   }
 
-  while morning.tick < until { morning.advance() }
+  while morning.beat < until { morning.advance() }
   morning
 }
 
@@ -218,34 +218,34 @@ test "however she goes back and forth, it's as if she had given only the orders 
   steps: Steps,
 ) {
   var trip = Trip(:revised)
-  var orders = List<(Int, Order)>(), tick = 0
-  var latest_orders = List<(Int, Order)>(), latest_tick = 0
+  var orders = List<(Int, Order)>(), beat = 0
+  var latest_orders = List<(Int, Order)>(), latest_beat = 0
   for step in steps {
     match step {
       :meddle(meddling) => {
         trip.obey(order_for(meddling)) catch _ { continue }
-        orders.push((tick, order_for(meddling)))
-        (latest_orders, latest_tick) = (orders, tick)
+        orders.push((beat, order_for(meddling)))
+        (latest_orders, latest_beat) = (orders, beat)
       }
-      :wait(ticks) => if ticks > 0 and tick < 1800 {
-        pass(edit trip, ticks)
-        tick = min(tick + ticks, 1800)
-        (latest_orders, latest_tick) = (orders, tick)
+      :wait(beats) => if beats > 0 and beat < 1800 {
+        pass(edit trip, beats)
+        beat = min(beat + beats, 1800)
+        (latest_orders, latest_beat) = (orders, beat)
       }
       :travel(minutes_back) => {
-        minute = tick / 10 - minutes_back
+        minute = beat / 10 - minutes_back
         trip.travel_to(minute)
         start = max(minute, 0) * 10
-        tick = min(start, latest_tick)
+        beat = min(start, latest_beat)
         orders = latest_orders.filter(((given_at, _)) => given_at < start)
       }
     }
 
-    expect trip.now == relive(orders, tick)
+    expect trip.now == relive(orders, beat)
     expect trip.meddles() == orders.count(((_, order)) => order is :block | :ring | :tow)
 
     // Even while she tows, the forecast agrees with what has already happened.
-    expect trip.forecast.record.filter(happening => happening.tick <= tick) == trip.now.record
+    expect trip.forecast.record.filter(happening => happening.beat <= beat) == trip.now.record
 
     // Nor is it ever out of date.
     (fresh, lets_go) = foresee(trip.now)
@@ -256,8 +256,8 @@ test "however she goes back and forth, it's as if she had given only the orders 
 fn Trip.take_step(edit self, step: Step) {
   match step {
     :meddle(meddling) => _ = @obey(order_for(meddling)) catch _ {}
-    :wait(ticks) => pass(edit self, ticks)
-    :travel(minutes_back) => @travel_to(@now.tick / 10 - minutes_back)
+    :wait(beats) => pass(edit self, beats)
+    :travel(minutes_back) => @travel_to(@now.beat / 10 - minutes_back)
   }
 }
 
@@ -287,12 +287,12 @@ test "a trip that's resumed after every step is the same as one that she never l
   expect returned.now.record == stayed.now.record and returned.slip() == stayed.slip()
 }
 
-test "an order in a minute's first tick is still ahead of her, if she left from that minute's start" {
+test "an order in a minute's first beat is still ahead of her, if she left from that minute's start" {
   var trip = at_the_bridge()
   trip.obey(:block)
   trip.travel_to(5)
   trip = trip.come_back()
-  expect trip.now.tick == 50 and trip.now.bicycle.stance == :riding
+  expect trip.now.beat == 50 and trip.now.bicycle.stance == :riding
   trip.travel_to(6)
   expect trip.come_back().now.bicycle.stance == :blocking
   trip.travel_to(5)
@@ -324,25 +324,25 @@ test "no diary can make resuming panic" (edition: Edition, diary: Diary) {
   if Trip.resume(edition, diary) is some(trip) { expect trip.diary == diary }
 }
 
-// The model is a player who gave the par morning's orders herself, as far as the same tick.
+// The model is a player who gave the par morning's orders herself, as far as the same beat.
 fn imitated(edition: Edition, until: Int) -> Trip {
   ridden(edition, edition.par_morning().filter(cue => cue.0 < until), until: until)
 }
 
 fn Trip.cues(self) -> List<(Int, Order)> {
-  @diary.orders.filter(given => given.is_cue).map(given => (given.tick, given.order))
+  @diary.orders.filter(given => given.is_cue).map(given => (given.beat, given.order))
 }
 
 test "a morning that's taken over goes on just as if she had given its orders, and gets no more" (
   edition: Edition,
-  ticks: u16,
+  beats: u16,
   minutes_back: u8?,
   steps: Steps,
 ) {
   set_time_limit(120s)
-  var taken = watched(edition, Int(ticks) % noon)
-  if minutes_back is some(back) { taken.travel_to(taken.now.tick / 10 - back) }
-  var own = imitated(edition, taken.now.tick), cued_until = taken.now.tick
+  var taken = watched(edition, Int(beats) % noon)
+  if minutes_back is some(back) { taken.travel_to(taken.now.beat / 10 - back) }
+  var own = imitated(edition, taken.now.beat), cued_until = taken.now.beat
   taken.take_over()
 
   for step in [Step.travel(-99)] + steps + [Step.wait(255)] {
@@ -351,7 +351,7 @@ test "a morning that's taken over goes on just as if she had given its orders, a
     taken.take_step(step)
     taken = taken.come_back()
     if step is not :travel(_) and own.diary != before.diary {
-      cued_until = min(cued_until, before.now.tick)
+      cued_until = min(cued_until, before.now.beat)
     }
 
     expect taken.now == own.now and taken.forecast.record == own.forecast.record
@@ -377,8 +377,8 @@ test "it's her own morning again if she goes on from before its first order" {
   if rewinds_first { trip.travel_to(minute) }
   trip.take_over()
   if not rewinds_first { trip.travel_to(minute) }
-  for (tick, order) in trip.edition.par_morning().filter(cue => cue.0 >= minute * 10) {
-    pass(edit trip, tick - trip.now.tick)
+  for (beat, order) in trip.edition.par_morning().filter(cue => cue.0 >= minute * 10) {
+    pass(edit trip, beat - trip.now.beat)
     trip.obey(order)
   }
 

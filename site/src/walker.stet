@@ -1,6 +1,6 @@
 // One person or cart, on the way from errand to errand.
 import ./routes { Stone, is_cut_off, is_shortest_open_route, is_step, is_step_toward, is_walk }
-import ./story { Actor, Event, is_in_table_order, ticks_per_minute }
+import ./story { Actor, Event, is_in_table_order, beats_per_minute }
 import ./town { network, points }
 
 // The effort that it takes to get from one stone to the next.
@@ -10,7 +10,7 @@ pub const stride = 100
 const sight = 3
 
 // The bell doubles a person's pace for this long.
-pub const hurry_ticks = 8 * ticks_per_minute
+pub const hurry_beats = 8 * beats_per_minute
 
 pub const towing_pace = 40
 
@@ -51,14 +51,14 @@ pub fn Walker.new(actor: Actor, events: [Event]) -> Walker {
     result.errands.has(event) == (events.has(event) and event.needs().has(actor))
   }
 
-  claim result.sets_out == actor.sets_out * ticks_per_minute and result.busy_until == 0
+  claim result.sets_out == actor.sets_out * beats_per_minute and result.busy_until == 0
   claim has_usual_route(result)
 
   stone = actor.home.stone()
   errands = events.filter(event => event.needs().has(actor))
   route = usual_route(stone, errands)
   arrived_at: Int? = if route.is_empty() { 0 } else { none }
-  Walker { actor, stone, errands, route, arrived_at, sets_out: actor.sets_out * ticks_per_minute }
+  Walker { actor, stone, errands, route, arrived_at, sets_out: actor.sets_out * beats_per_minute }
 }
 
 // Someone with no errands left stays where they are.
@@ -78,28 +78,28 @@ spec fn has_usual_route(walker: Walker) -> Bool {
 
 pub fn Walker.goal(self) -> Stone { goal_of(@errands, @stone) }
 
-pub fn Walker.is_busy(self, tick: Int) -> Bool { tick <= max(@sets_out, @busy_until) }
+pub fn Walker.is_busy(self, beat: Int) -> Bool { beat <= max(@sets_out, @busy_until) }
 
-pub fn Walker.is_hurried(self, tick: Int) -> Bool {
-  @hurried_at is some(then) and tick <= then + hurry_ticks
+pub fn Walker.is_hurried(self, beat: Int) -> Bool {
+  @hurried_at is some(then) and beat <= then + hurry_beats
 }
 
-pub fn Walker.is_waiting_for(self, event: Event, tick: Int) -> Bool {
-  @errands.first() == event and @stone == event.place.stone() and not @is_busy(tick)
+pub fn Walker.is_waiting_for(self, event: Event, beat: Int) -> Bool {
+  @errands.first() == event and @stone == event.place.stone() and not @is_busy(beat)
 }
 
 pub fn Walker.sees(self, barrier: Stone?) -> Bool {
   barrier is some(stone) and @route[..min(sight, @route.size)].has(stone)
 }
 
-// What a tick does to someone who's walking by themselves. This is the README's rule, with its own
+// What a beat does to someone who's walking by themselves. This is the README's rule, with its own
 // figures, and calls none of the code that it judges.
-pub spec fn walks_rightly(before: Walker, after: Walker, tick: Int, barrier: Stone?) -> Bool {
+pub spec fn walks_rightly(before: Walker, after: Walker, beat: Int, barrier: Stone?) -> Bool {
   if not has_same_plans(before, after) or after.sets_out != before.sets_out { return false }
 
   stays = after.stone == before.stone and after.route == before.route
   stands = stays and after.effort == before.effort
-  if not is_free(before, tick) { return stands }
+  if not is_free(before, beat) { return stands }
   goal = before.route.last() else return stands
 
   // Someone who's blocked turns onto the shortest route that's open, and only waits if none is.
@@ -111,14 +111,14 @@ pub spec fn walks_rightly(before: Walker, after: Walker, tick: Int, barrier: Sto
   }
 
   // Anyone else goes on along the route that they chose, at their pace.
-  is_hurried = before.hurried_at is some(then) and tick <= then + 8 * ticks_per_minute
+  is_hurried = before.hurried_at is some(then) and beat <= then + 8 * beats_per_minute
   (stays or before.route == [after.stone] + after.route)
     and way_left(after) == way_left(before) - before.actor.pace * if is_hurried { 2 } else { 1 }
 }
 
 // They've set out, and no event is keeping them.
-pub spec fn is_free(walker: Walker, tick: Int) -> Bool {
-  walker.sets_out < tick and walker.busy_until < tick
+pub spec fn is_free(walker: Walker, beat: Int) -> Bool {
+  walker.sets_out < beat and walker.busy_until < beat
 }
 
 spec fn is_blocked(walker: Walker, barrier: Stone?) -> Bool {
@@ -141,35 +141,35 @@ pub spec fn steps_fairly(before: Walker, after: Walker, barrier: Stone?) -> Bool
     or (is_step(network, before.stone, after.stone) and barrier != after.stone)
 }
 
-pub fn Walker.walk(edit self, tick: Int, barrier: Stone?) {
-  claim walks_rightly(old self, self, tick, barrier)
+pub fn Walker.walk(edit self, beat: Int, barrier: Stone?) {
+  claim walks_rightly(old self, self, beat, barrier)
   claim steps_fairly(old self, self, barrier)
 
   // Nobody with somewhere to go stands idle in an open street.
-  claim if is_free(old self, tick) and not old @route.is_empty() {
+  claim if is_free(old self, beat) and not old @route.is_empty() {
     way_left(self) < way_left(old self) or (barrier is some(stone) and old @route.has(stone))
   }
 
   @is_stuck = false
-  if @is_busy(tick) or @route.is_empty() { return }
+  if @is_busy(beat) or @route.is_empty() { return }
   if @sees(barrier) {
-    @turn_from(barrier, tick)
+    @turn_from(barrier, beat)
     return
   }
 
-  if @strain(@actor.pace * if @is_hurried(tick) { 2 } else { 1 }) { @step(tick) }
+  if @strain(@actor.pace * if @is_hurried(beat) { 2 } else { 1 }) { @step(beat) }
 }
 
 // The bell also gets someone out of the house early, but it doesn't cut an event short.
-pub spec fn hurries_rightly(before: Walker, after: Walker, tick: Int) -> Bool {
-  after == Walker { ..before, hurried_at: tick, sets_out: min(before.sets_out, tick) }
+pub spec fn hurries_rightly(before: Walker, after: Walker, beat: Int) -> Bool {
+  after == Walker { ..before, hurried_at: beat, sets_out: min(before.sets_out, beat) }
 }
 
-pub fn Walker.hurry(edit self, tick: Int) {
-  claim hurries_rightly(old self, self, tick)
+pub fn Walker.hurry(edit self, beat: Int) {
+  claim hurries_rightly(old self, self, beat)
 
-  @hurried_at = tick
-  @sets_out = min(@sets_out, tick)
+  @hurried_at = beat
+  @sets_out = min(@sets_out, beat)
 }
 
 // Towing moves a cart no more than a step, and doesn't change its errands or put off its start.
@@ -188,15 +188,15 @@ spec fn is_beside(a: Stone, b: Stone) -> Bool {
 }
 
 // A towed cart follows the bicycle, and rolls the last of the way if that's at the cart's errand.
-pub fn Walker.trail(edit self, bicycle: Stone, tick: Int) {
+pub fn Walker.trail(edit self, bicycle: Stone, beat: Int) {
   claim trails_rightly(old self, self, bicycle)
 
   @is_stuck = false
-  @sets_out = min(@sets_out, tick)
+  @sets_out = min(@sets_out, beat)
   if @pulled_to(bicycle) is some(next) and @strain(towing_pace) {
     @stone = next
     @route = usual_route(@stone, @errands)
-    @arrived_at = if @route.is_empty() { tick } else { none }
+    @arrived_at = if @route.is_empty() { beat } else { none }
   }
 }
 
@@ -210,31 +210,31 @@ pub fn Walker.pulled_to(self, bicycle: Stone) -> Stone? {
 }
 
 // An event keeps them where they are for its minutes and no longer, and is then off their list.
-pub spec fn attends_rightly(before: Walker, after: Walker, event: Event, tick: Int) -> Bool {
+pub spec fn attends_rightly(before: Walker, after: Walker, event: Event, beat: Int) -> Bool {
   after.actor == before.actor
     and after.stone == before.stone
     and after.errands == before.errands.filter(errand => errand != event)
     and after.sets_out == before.sets_out
     and after.hurried_at == before.hurried_at
-    and after.busy_until == tick + event.minutes * ticks_per_minute
+    and after.busy_until == beat + event.minutes * beats_per_minute
     and has_usual_route(after)
 }
 
 // Takes part in the event that they were waiting for, and then thinks of the next.
-pub fn Walker.attend(edit self, event: Event, tick: Int) {
-  claim attends_rightly(old self, self, event, tick)
+pub fn Walker.attend(edit self, event: Event, beat: Int) {
+  claim attends_rightly(old self, self, event, beat)
 
   @errands.retain(errand => errand != event)
-  @busy_until = tick + event.minutes * ticks_per_minute
+  @busy_until = beat + event.minutes * beats_per_minute
   @route = usual_route(@stone, @errands)
   @effort = 0
-  @arrived_at = if @route.is_empty() { tick } else { none }
+  @arrived_at = if @route.is_empty() { beat } else { none }
 }
 
-fn Walker.turn_from(edit self, barrier: Stone?, tick: Int) {
+fn Walker.turn_from(edit self, barrier: Stone?, beat: Int) {
   if network.route(@stone, @goal(), closed: barrier) is some(detour) {
     @route = detour
-    @turned_at = tick
+    @turned_at = beat
     @effort = 0
   } else {
     @is_stuck = true
@@ -251,7 +251,7 @@ fn Walker.strain(edit self, pace: Int) -> Bool {
   true
 }
 
-fn Walker.step(edit self, tick: Int) {
+fn Walker.step(edit self, beat: Int) {
   @stone = @route.remove(0)
-  if @route.is_empty() { @arrived_at = tick }
+  if @route.is_empty() { @arrived_at = beat }
 }

@@ -1,11 +1,11 @@
 import ./point { at }
 import ./town { Corner, nearest_stone }
 
-fn walk_for(edit walker: Walker, ticks: Int, barrier: Stone?) {
-  for tick in 1..=ticks { walker.walk(tick, barrier) }
+fn walk_for(edit walker: Walker, beats: Int, barrier: Stone?) {
+  for beat in 1..=beats { walker.walk(beat, barrier) }
 }
 
-test "the Messenger covers the 57 stones to the Cross at 18 hundredths of a stone a tick" {
+test "the Messenger covers the 57 stones to the Cross at 18 hundredths of a stone a beat" {
   var messenger = Walker(:messenger, [:ban, :charter])
   expect messenger.errands == [:ban] and messenger.route.size == 57
   walk_for(edit messenger, 400, none)
@@ -26,7 +26,7 @@ test "he walks right up to a blocked bridge, and then goes by the nearer of the 
 test "he keeps to the detour when the bridge reopens behind him" {
   var messenger = Walker(:messenger, [:ban])
   walk_for(edit messenger, 180, nearest_stone(at(385.0, 328.0)))
-  for tick in 181..=600 { messenger.walk(tick, none) }
+  for beat in 181..=600 { messenger.walk(beat, none) }
   expect messenger.arrived_at == 547
 }
 
@@ -49,18 +49,18 @@ test "the Bishop doesn't stir until 9:10" {
 
 test "left alone, everyone reaches each errand in the time that their pace gives" {
   for actor in Actor.all {
-    var walker = Walker(actor, Event.all), tick = walker.sets_out
+    var walker = Walker(actor, Event.all), beat = walker.sets_out
     for errand in copy walker.errands {
-      due = tick + (walker.route.size * 100).ceil_div(actor.pace)
-      while tick < due {
+      due = beat + (walker.route.size * 100).ceil_div(actor.pace)
+      while beat < due {
         expect walker.stone != errand.place.stone()
-        tick += 1
-        walker.walk(tick, none)
+        beat += 1
+        walker.walk(beat, none)
       }
 
       expect walker.stone == errand.place.stone() and walker.arrived_at == due
-      walker.attend(errand, tick)
-      tick += errand.minutes * ticks_per_minute
+      walker.attend(errand, beat)
+      beat += errand.minutes * beats_per_minute
     }
 
     expect walker.errands.is_empty()

@@ -18,9 +18,9 @@ pub Trip is Clocked {
   fn move_on(edit self) { @advance() }
 }
 
-// Any ticks beyond noon change nothing.
-pub fn pass<T: Clocked>(edit clocked: T, ticks: Int) {
-  for _ in 0..ticks { clocked.move_on() }
+// Any beats beyond noon change nothing.
+pub fn pass<T: Clocked>(edit clocked: T, beats: Int) {
+  for _ in 0..beats { clocked.move_on() }
 }
 
 // What a player sets out to do, as the walkthroughs below put it.
@@ -81,40 +81,40 @@ pub fn played(edition: Edition, moves: [Move], until: Int = noon) -> Trip {
   var trip = Trip(edition)
   for move in moves { play(edit trip, move) }
   give(edit trip, :let_go)
-  pass(edit trip, until - trip.now.tick)
+  pass(edit trip, until - trip.now.beat)
   trip
 }
 
-// The fork is the Messenger's only way in, and he needs 267 ticks from there to the Cross. The
-// Charter is signed at tick 492, so opening it at 225 makes a dead heat.
-pub fn fork_opened_at(edition: Edition, tick: Int) -> Trip {
+// The fork is the Messenger's only way in, and he needs 267 beats from there to the Cross. The
+// Charter is signed at beat 492, so opening it at 225 makes a dead heat.
+pub fn fork_opened_at(edition: Edition, beat: Int) -> Trip {
   var trip = Trip(edition)
   trip.obey(:ride_to(Corner.fork.stone())) catch _ { panic("she wouldn't ride") }
   pass(edit trip, 48)
   trip.obey(:block) catch _ { panic("she wouldn't block") }
-  pass(edit trip, tick - 48)
+  pass(edit trip, beat - 48)
   trip.obey(:let_go) catch _ { panic("she wouldn't let go") }
   trip
 }
 
 pub fn ride_to(x: F64, y: F64) -> Order { :ride_to(nearest_stone(at(x, y))) }
 
-// She gives each order at its tick, whether or not it's refused.
+// She gives each order at its beat, whether or not it's refused.
 pub fn ridden(edition: Edition, orders: [(Int, Order)], until: Int = noon) -> Trip {
   var trip = Trip(edition)
-  for (tick, order) in orders {
-    pass(edit trip, tick - trip.now.tick)
+  for (beat, order) in orders {
+    pass(edit trip, beat - trip.now.beat)
     _ = trip.obey(order) catch _ {}
   }
 
-  pass(edit trip, until - trip.now.tick)
+  pass(edit trip, until - trip.now.beat)
   trip
 }
 
-// Plays the demonstration as the page does, and has `look` see it before each tick.
+// Plays the demonstration as the page does, and has `look` see it before each beat.
 pub fn watch(edition: Edition, until: Int, look: fn(Trip)) -> ignorable Trip {
   var trip = Trip(edition, is_demonstration: true)
-  while trip.now.tick < until {
+  while trip.now.beat < until {
     look(trip)
     _ = trip.take_cue()
     trip.advance()
@@ -123,7 +123,7 @@ pub fn watch(edition: Edition, until: Int, look: fn(Trip)) -> ignorable Trip {
   trip
 }
 
-// The demonstration, as it is when the clock gets to this tick.
+// The demonstration, as it is when the clock gets to this beat.
 pub fn watched(edition: Edition, until: Int) -> Trip {
   watch(edition, until, _ => {})
 }
@@ -138,6 +138,6 @@ pub fn hauling(take trip: Trip, cart: Actor, to: Corner) -> Trip {
 
 // How the morning really ends if she does nothing more, and doesn't even let go.
 pub fn left_alone(take morning: Morning) -> Morning {
-  pass(edit morning, noon - morning.tick)
+  pass(edit morning, noon - morning.beat)
   morning
 }
