@@ -6,12 +6,13 @@ import ./story { noon }
 
 pub type Beat = Int where 0 <= it <= noon
 
-// A cue is an order that a demonstration gave. Any other is hers.
-pub data Given { beat: Beat, order: Order, is_cue: Bool = false }
+// An order that was obeyed. It's hers, unless a demonstration gave it.
+pub data Given { beat: Beat, order: Order, is_demonstrated: Bool = false }
 
 pub Given is Json {
-  // Kept mornings have this older name.
+  // Kept mornings have these older names.
   beat as "tick"
+  is_demonstrated as "is_cue"
 
   // A held key gives an order in every beat, and the browser has only so much room.
   omits_defaults = true

@@ -66,8 +66,8 @@ test "a player who gives the par morning's orders wins in just par, as the demon
   expect own.slip() == some([]) and own.meddles() == edition.par()
 
   shown = watched(edition, noon)
-  cues = own.diary.orders.map(given => Given { ..given, is_cue: true })
-  expect shown.now == own.now and shown.diary == Diary { ..own.diary, orders: cues }
+  marked = own.diary.orders.map(given => Given { ..given, is_demonstrated: true })
+  expect shown.now == own.now and shown.diary == Diary { ..own.diary, orders: marked }
   expect own.is_won() and not shown.is_won()
 }
 

@@ -63,7 +63,7 @@ pub fn course(tab: BrowserTab) -> Text { tab.texts(css(".tally .course"))[0] }
 
 pub fn open_edition(tab: BrowserTab) -> List<Text> { tab.texts(css("nav [aria-current=page]")) }
 pub fn open_reprint(tab: BrowserTab) -> List<Text> { tab.texts(css(".tally b")) }
-pub fn ticked(tab: BrowserTab) -> List<Text> { tab.texts(css("nav button:has(.done)")) }
+pub fn ticked(tab: BrowserTab) -> List<Text> { tab.texts(css("nav button:has(.tick)")) }
 pub fn starred(tab: BrowserTab) -> List<Text> { tab.texts(css("nav button:has(.star)")) }
 
 // A tab's name changes once it's ticked, but its text doesn't.

@@ -2,7 +2,7 @@ import ./editions { Edition, editions }
 import ./meddling { Meddling, order_for }
 import ./town { Corner }
 import ./trip { Trip }
-import ./walkthroughs { pass, ridden }
+import ./walkthroughs { events_in_turn, pass, ridden }
 
 fn summary(morning: Morning, actor: Actor) -> List<Text> {
   walker = morning.walker(actor) else panic("not in the cast")
@@ -53,7 +53,7 @@ fn are_names_clear(forecast: Morning, width: F64) -> Bool {
   marks = forecast.record.map(it => mark_of(forecast, it, chart))
   placed = legends(forecast, chart)
   names = List.filled_by(marks.size, i => name_patch(placed[i].event, marks[i], placed[i].offset))
-  placed.map(it => it.event) == forecast.order() and names.all(name => {
+  placed.map(it => it.event) == events_in_turn(forecast) and names.all(name => {
     names.count(other => name.overlaps(other)) == 1
       and not marks.any(mark => name.overlaps(patch(mark, 18.0, 18.0)))
   })

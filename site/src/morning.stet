@@ -82,12 +82,6 @@ pub fn Morning.is_settled(self) -> Bool {
   @record.size == @events.size
 }
 
-pub fn Morning.order(self) -> List<Event> {
-  claim result.size == @record.size and every i in 0..result.size { result[i] == @record[i].event }
-
-  @record.map(happening => happening.event)
-}
-
 pub fn Morning.happening(self, event: Event) -> Happening? {
   claim match result {
     some(found) => found.event == event and @record.has(found)

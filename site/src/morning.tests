@@ -2,7 +2,7 @@ import ./meddling { Meddling, order_for }
 import ./point { at }
 import ./story { clock_time }
 import ./town { Corner, nearest_stone, network }
-import ./walkthroughs { left_alone, pass }
+import ./walkthroughs { events_in_turn, left_alone, pass }
 
 fn times(morning: Morning) -> List<Text> {
   morning.record.map(happening => "{clock_time(happening.beat)} {happening.event.name}")
@@ -59,9 +59,9 @@ test "the duel waits for the later of the two, and no longer" {
 }
 
 test "any choice of events all happen, once each" (events: List<Event>) {
-  order = left_alone(Morning(events)).order()
+  happened = events_in_turn(left_alone(Morning(events)))
   for event in Event.all {
-    expect order.count(other => other == event) == if events.has(event) { 1 } else { 0 }
+    expect happened.count(other => other == event) == if events.has(event) { 1 } else { 0 }
   }
 }
 
@@ -90,7 +90,7 @@ test "blocking the bridge delays the Ban, and all that the Messenger does after 
   morning.ride(nearest_stone(at(385.0, 328.0)))
   morning.obey(:block)
   pass(edit morning, noon)
-  expect morning.order() == [:charter, :ban, :writ]
+  expect events_in_turn(morning) == [:charter, :ban, :writ]
   expect morning.beat_of(:charter) == left_alone(Morning([:charter])).beat_of(:charter)
   expect (morning.beat_of(:writ) else 0)
     > (left_alone(Morning([:ban, :writ])).beat_of(:writ) else noon)

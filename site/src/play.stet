@@ -210,7 +210,7 @@ fn go_to_press() {
   @is_reading = true
   presses.give_time_to_notice()
   sound.play(:noon)
-  if @trip.is_won() { progress.vindicate(@trip) }
+  if @trip.is_won() { progress.record_win(@trip) }
 }
 
 task keep_time {

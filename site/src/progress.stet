@@ -11,22 +11,23 @@ import ./trip { Trip }
 spec fn is_her_win(trip: Trip) -> Bool {
   not trip.is_demonstration
     and trip.slip() == some([])
-    and every given in trip.diary.orders { not given.is_cue }
+    and every given in trip.diary.orders { not given.is_demonstrated }
 }
 
 // Editions are saved by name, so that one can be added or dropped without spoiling the rest.
-data Progress { vindicated: List<Text> = [] }
-Progress is Json
+data Progress { ticked: List<Text> = [] }
+
+// Browsers have the list under this older name.
+Progress is Json { ticked as "vindicated" }
 
 // A win ticks the edition that was won, and no other.
 fn Progress.add(edit self, trip: Trip) {
   proved require is_her_win(trip)
   claim every edition: Edition {
-    @vindicated.has(edition.name())
-      == (edition == trip.edition or old @vindicated.has(edition.name()))
+    @ticked.has(edition.name()) == (edition == trip.edition or old @ticked.has(edition.name()))
   }
 
-  if not @vindicated.has(trip.edition.name()) { @vindicated.push(trip.edition.name()) }
+  if not @ticked.has(trip.edition.name()) { @ticked.push(trip.edition.name()) }
 }
 
 // The fewest meddles with which she has won each edition, by its name.
@@ -71,7 +72,7 @@ live last_open = storage.slot("edition", Text(""))
 // The edition that this tab is demonstrating. It outlasts a reload, and goes with the tab.
 live held_place = storage.slot("demonstration", Text(""), area: :session)
 
-pub fn is_vindicated(edition: Edition) -> Bool { @saved.value.vindicated.has(edition.name()) }
+pub fn is_ticked(edition: Edition) -> Bool { @saved.value.ticked.has(edition.name()) }
 
 pub fn best(edition: Edition) -> Int? { @bests.value.meddles.get(edition.name()) }
 
@@ -79,8 +80,8 @@ pub fn has_star(edition: Edition) -> Bool {
   best(edition) is some(meddles) and meddles <= edition.par()
 }
 
-// It takes the whole trip, so that no caller can mark an edition that has errata.
-pub fn vindicate(trip: Trip) {
+// It takes the whole trip, so that no caller can tick an edition that has errata.
+pub fn record_win(trip: Trip) {
   proved require is_her_win(trip)
 
   @saved.change(it => it.add(trip))
@@ -153,7 +154,5 @@ pub fn opening_trip() -> Trip {
     if not trip.is_won() { return trip }
   }
 
-  kept(
-    editions.first_where(edition => not is_vindicated(edition)) else Edition.reprint(reprint_count)
-  )
+  kept(editions.first_where(edition => not is_ticked(edition)) else Edition.reprint(reprint_count))
 }

@@ -136,7 +136,7 @@ test "giving Reprint 16's par orders by hand earns it a tick, a best and a star,
   expect tab.count(css(".stamp")) == 1 and tab.texts(css(".noon .meddles")) == ["3 meddles, par 3"]
   tab.reload()
   tab.click("Reprints")
-  for honor in [".done", ".star", ".best"] {
+  for honor in [".tick", ".star", ".best"] {
     expect tab.texts(css(".shelf button:has({honor}) .title")) == ["Reprint 16"]
   }
 

@@ -2,15 +2,15 @@
 import browser
 import storage
 
-pub type Cue = bicycle_bell | grumble | event | noon
+pub type Sound = bicycle_bell | grumble | event | noon
 
 // `delay` and `length` are in seconds.
 pub data Note { pitch: F64, delay: F64, length: F64 }
 
 fn note(pitch: F64, delay: F64, length: F64) -> Note { Note { pitch, delay, length } }
 
-fn notes(cue: Cue) -> List<Note> {
-  match cue {
+fn notes(sound: Sound) -> List<Note> {
+  match sound {
     :bicycle_bell => [note(2093.0, 0.0, 0.2), note(2217.0, 0.06, 0.2), note(2093.0, 0.16, 0.7)]
     :grumble => [note(196.0, 0.0, 0.15), note(147.0, 0.13, 0.3)]
     :event => [note(523.3, 0.0, 0.5), note(659.3, 0.1, 0.5), note(784.0, 0.2, 0.9)]
@@ -33,13 +33,13 @@ pub fn wake() {
   if window.supports("AudioContext") { @audio = AudioContext() }
 }
 
-pub fn play(cue: Cue) {
+pub fn play(sound: Sound) {
   if @is_muted { return }
 
   // A button's own handler runs before the page hears the click.
   wake()
   context = @audio else return
-  for each_note in notes(cue) { Speaker.strike(context, each_note) }
+  for each_note in notes(sound) { Speaker.strike(context, each_note) }
 }
 
 // It's a port so that a test can listen.

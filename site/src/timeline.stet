@@ -35,7 +35,7 @@ pub view Timeline() {
   var is_dragging = false
 
   // A drag would otherwise go on behind a dialog.
-  task let_go {
+  task end_drag {
     restart on presses.dialog_changes
 
     @is_dragging = false

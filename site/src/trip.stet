@@ -31,10 +31,11 @@ pub type Trip {
   claim every method { @edition == old @edition }
   // Taking over ends a demonstration, and nothing turns her morning into one.
   claim every method except [take_over] { @is_demonstration == old @is_demonstration }
-  // In her morning, any order that's new is hers. `resume` has carry_out give the old cues again.
+  // In her morning, any order that's new is hers. `resume` has carry_out give the old ones again.
   claim every method except [carry_out] {
-    old @is_demonstration
-      or every given in @diary.orders { not given.is_cue or (old @diary.orders).has(given) }
+    old @is_demonstration or every given in @diary.orders {
+      not given.is_demonstrated or (old @diary.orders).has(given)
+    }
   }
   // Only rewinding can take anything out of the record, or move anyone more than a step.
   claim every method except [travel_to] {
@@ -84,7 +85,7 @@ pub fn Trip.resume(edition: Edition, diary: Diary) -> Trip? {
   for given in diary.orders {
     if given.order is :ride_to(stone) and stone >= points.size { return none }
     while trip.now.beat < given.beat { trip.live_beat() }
-    trip.carry_out(given.order, given.is_cue) catch _ { return none }
+    trip.carry_out(given.order, given.is_demonstrated) catch _ { return none }
   }
 
   while trip.now.beat < diary.until { trip.live_beat() }
@@ -97,7 +98,8 @@ pub fn Trip.obey(edit self, order: Order) {
   proved require not @is_demonstration
   claim if fails { identical(self, old self) } else { obeys_rightly(old @now, @now, order) }
   claim if succeeds {
-    @diary.orders == standing(old @diary) + [Given { beat: @now.beat, order, is_cue: false }]
+    @diary.orders
+      == standing(old @diary) + [Given { beat: @now.beat, order, is_demonstrated: false }]
   }
 
   claim fails == is_refused(old @now, order)
@@ -105,7 +107,7 @@ pub fn Trip.obey(edit self, order: Order) {
     == old @meddles() + if succeeds and order is :block | :ring | :tow { 1 } else { 0 }
 
   was_only_riding = @now.bicycle.stance == :riding
-  @carry_out(order, is_cue: false)
+  @carry_out(order, is_demonstrated: false)
 
   // Merely riding about changes nothing for the town, and a held key does that many times a second.
   if not (was_only_riding and order is :ride_to(_) | :follow(_)) { @look_ahead() }
@@ -116,18 +118,18 @@ pub fn Trip.obey(edit self, order: Order) {
 pub fn Trip.take_cue(edit self) -> Order? {
   proved require @is_demonstration
   claim @diary.orders == match result {
-    some(order) => standing(old @diary) + [Given { beat: @now.beat, order, is_cue: true }]
+    some(order) => standing(old @diary) + [Given { beat: @now.beat, order, is_demonstrated: true }]
     none => old @diary.orders
   }
 
   beat = @now.beat
   (_, order) = try @edition.par_morning().first_where(cue => cue.0 == beat)
-  @carry_out(order, is_cue: true) catch _ { panic("no order of a par morning is refused") }
+  @carry_out(order, is_demonstrated: true) catch _ { panic("no order of a par morning is refused") }
   @look_ahead()
   order
 }
 
-// Hands her the bicycle. The cues so far stay in the diary, and any that she has rewound are gone.
+// Hands her the bicycle. The orders so far stay in the diary, but for any that she has rewound.
 pub fn Trip.take_over(edit self) {
   proved require @is_demonstration and @now.beat < noon
   claim not @is_demonstration
@@ -139,14 +141,14 @@ pub fn Trip.take_over(edit self) {
   @is_demonstration = false
 }
 
-fn Trip.carry_out(edit self, order: Order, is_cue: Bool) {
+fn Trip.carry_out(edit self, order: Order, is_demonstrated: Bool) {
   claim if succeeds {
-    @diary.orders == standing(old @diary) + [Given { beat: @now.beat, order, is_cue }]
+    @diary.orders == standing(old @diary) + [Given { beat: @now.beat, order, is_demonstrated }]
   }
 
   @now.obey(order)
   @forget_future()
-  @diary.orders.push(Given { beat: @now.beat, order, is_cue })
+  @diary.orders.push(Given { beat: @now.beat, order, is_demonstrated })
 }
 
 pub fn Trip.advance(edit self) {
@@ -227,9 +229,10 @@ pub fn Trip.meddles(self) -> Int {
 
 // Whether it's a morning that she has taken over, in which an order of the demonstration's stands.
 pub fn Trip.earns_nothing(self) -> Bool {
-  claim result == (not @is_demonstration and any given in standing(@diary) { given.is_cue })
+  claim result
+    == (not @is_demonstration and any given in standing(@diary) { given.is_demonstrated })
 
-  not @is_demonstration and @standing_orders().any(given => given.is_cue)
+  not @is_demonstration and @standing_orders().any(given => given.is_demonstrated)
 }
 
 // Whether she has reached noon with an empty slip, by no orders but her own.
@@ -237,7 +240,9 @@ pub fn Trip.is_won(self) -> Bool {
   // Her empty slip is never refused without that warning, and never credited in spite of it.
   claim if not @is_demonstration and @slip() == some([]) { result == not @earns_nothing() }
 
-  not @is_demonstration and @slip() == some([]) and not @diary.orders.any(given => given.is_cue)
+  not @is_demonstration
+    and @slip() == some([])
+    and not @diary.orders.any(given => given.is_demonstrated)
 }
 
 pub fn Trip.expected_errata(self) -> List<Erratum> {

@@ -5,7 +5,7 @@ import ./point { at }
 import ./routes { Stone }
 import ./story { Actor, clock_time }
 import ./town { Corner, nearest_stone }
-import ./walkthroughs { fork_opened_at, pass, ridden, watched }
+import ./walkthroughs { events_in_turn, fork_opened_at, pass, ridden, watched }
 
 fn at_the_bridge() -> Trip {
   var trip = Trip(:notes)
@@ -16,11 +16,11 @@ fn at_the_bridge() -> Trip {
 
 test "the forecast changes as soon as she blocks the bridge, and again if she rides off" {
   var trip = at_the_bridge()
-  expect trip.forecast.order() == [:ban, :charter]
+  expect events_in_turn(trip.forecast) == [:ban, :charter]
   trip.obey(:block)
-  expect trip.forecast.order() == [:charter, :ban] and trip.expected_errata() == []
+  expect events_in_turn(trip.forecast) == [:charter, :ban] and trip.expected_errata() == []
   trip.obey(:ride_to(Corner.well.stone()))
-  expect trip.forecast.order() == [:ban, :charter]
+  expect events_in_turn(trip.forecast) == [:ban, :charter]
 }
 
 test "going back undoes what she did since, and she can come forward until she acts" {
@@ -28,9 +28,9 @@ test "going back undoes what she did since, and she can come forward until she a
   trip.obey(:block)
   pass(edit trip, 255)
   trip.travel_to(3)
-  expect trip.now.beat == 30 and trip.forecast.order() == [:ban, :charter]
+  expect trip.now.beat == 30 and events_in_turn(trip.forecast) == [:ban, :charter]
   trip.travel_to(99)
-  expect trip.now.beat == 305 and trip.forecast.order() == [:charter, :ban]
+  expect trip.now.beat == 305 and events_in_turn(trip.forecast) == [:charter, :ban]
 
   trip.travel_to(10)
   trip.obey(:let_go)
@@ -54,9 +54,9 @@ test "the forecast follows a cart that she keeps hitched" {
   trip.obey(:follow(:statue))
   pass(edit trip, 80)
   trip.obey(:tow)
-  expect trip.forecast.order().has(:unveiling)
+  expect events_in_turn(trip.forecast).has(:unveiling)
   pass(edit trip, 1800)
-  expect not trip.now.order().has(:unveiling) and trip.forecast.record == trip.now.record
+  expect not events_in_turn(trip.now).has(:unveiling) and trip.forecast.record == trip.now.record
 }
 
 // Let go at 10:02, the Statue reaches the Cross just in time to be unveiled before the Writ.
@@ -309,14 +309,15 @@ test "a cart comes back hitched" {
   expect trip.come_back().now == trip.now and trip.now.bicycle.cart() == :statue
 }
 
-test "a diary marks just the cues, and one that has any is no win of hers" {
-  is_cue = each(false, true)
-  (stone, mark) = (nearest_stone(at(385.0, 328.0)), if is_cue { `,"is_cue":true` } else { "" })
+test "a diary marks just a demonstration's orders, and one that has any is no win of hers" {
+  is_demonstrated = each(false, true)
+  (stone, mark) =
+    (nearest_stone(at(385.0, 328.0)), if is_demonstrated { `,"is_cue":true` } else { "" })
   text = `{"orders":[{"tick":0,"order":{"ride_to":`
     + "{stone}}{mark}"
     + `},{"tick":30,"order":"block"}],"until":1800}`
   trip = Trip.resume(:notes, json.decode<Diary>(text)) else panic("the diary can't be lived again")
-  expect trip.slip() == some([]) and trip.is_won() == not is_cue
+  expect trip.slip() == some([]) and trip.is_won() == not is_demonstrated
   expect json.encode(trip.diary) == text
 }
 
@@ -330,7 +331,7 @@ fn imitated(edition: Edition, until: Int) -> Trip {
 }
 
 fn Trip.cues(self) -> List<(Int, Order)> {
-  @diary.orders.filter(given => given.is_cue).map(given => (given.beat, given.order))
+  @diary.orders.filter(given => given.is_demonstrated).map(given => (given.beat, given.order))
 }
 
 test "a morning that's taken over goes on just as if she had given its orders, and gets no more" (

@@ -3,7 +3,7 @@
 import ./editions { Edition }
 import ./morning { Morning, Order }
 import ./point { at }
-import ./story { Actor, noon }
+import ./story { Actor, Event, noon }
 import ./town { Corner, nearest_stone }
 import ./trip { Trip }
 
@@ -140,4 +140,8 @@ pub fn hauling(take trip: Trip, cart: Actor, to: Corner) -> Trip {
 pub fn left_alone(take morning: Morning) -> Morning {
   pass(edit morning, noon - morning.beat)
   morning
+}
+
+pub fn events_in_turn(morning: Morning) -> List<Event> {
+  morning.record.map(happening => happening.event)
 }
