@@ -4,6 +4,7 @@ import ./helpers {
   block_the_middle_bridge, click_map, clock, come_back_to, course, meddles, note_in_margin,
   open_game, skip_to_noon, wait_until,
 }
+import ./morning { Cue }
 import ./town { Corner }
 import ./walkthroughs { ridden }
 
@@ -52,7 +53,7 @@ test "the note doesn't promise a true book while a cart is still hitched" {
 
 test "with the Statue held short of the Cross, the count and the note both say to let go" {
   set_time_limit(120s)
-  orders = Edition.proofs.par_morning()[..4] + [(120, :ride_to(Corner.pillory.stone()))]
+  orders = Edition.proofs.par_morning()[..4] + [Cue(120, :ride_to(Corner.pillory.stone()))]
   tab = come_back_to(ridden(:proofs, orders, until: 400))
   expect course(tab) == "3 of 3 claims on course if you let go"
   expect tab.texts(css(".marginal-note"))

@@ -7,15 +7,15 @@ test "a demonstration's caption tells each meddle as it's made, for three minute
   var captions = List<Text>()
   watch(edition, noon, trip => captions.push(commentary(trip)))
 
-  for i, (beat, order) in edition.par_morning().filter(cue => cue.1.is_meddle()) {
-    deed = match order {
+  for i, cue in edition.par_morning().filter(it => it.order.is_meddle()) {
+    deed = match cue.order {
       :block => "blocks the street."
       :ring => "rings at the "
       else => "tows the "
     }
 
-    lead = "{clock_time(beat)}. Meddle {i + 1} of {edition.par()}: she {deed}"
-    expect captions[beat + 1..=beat + 30].all(caption => caption.starts_with(lead))
+    lead = "{clock_time(cue.beat)}. Meddle {i + 1} of {edition.par()}: she {deed}"
+    expect captions[cue.beat + 1..=cue.beat + 30].all(caption => caption.starts_with(lead))
   }
 
   expect not captions.any(caption => caption.contains("You") or caption.contains("Click"))

@@ -5,7 +5,7 @@ import ./helpers {
   reload_at, skip_to_noon, stays_paused_at, turn_to, wait_until, where_is,
 }
 import ./editions { originals }
-import ./morning { Morning, Refusal }
+import ./morning { Cue, Morning, Refusal }
 import ./point { at }
 import ./town { Corner, points }
 import ./trip { Trip }
@@ -234,7 +234,10 @@ test "rewinding takes back meddles, and coming forward restores them" {
   tab = come_back_to(
     ridden(
       :draft,
-      [(0, :follow(:bishop)), (90, :ring), (180, :ring), (270, :ring), (360, :ring), (450, :ring)],
+      [
+        Cue(0, :follow(:bishop)), Cue(90, :ring), Cue(180, :ring), Cue(270, :ring), Cue(360, :ring),
+        Cue(450, :ring),
+      ],
       until: 500,
     )
   )

@@ -1,7 +1,7 @@
 // The versions of Chapter Three. They all tell of the same morning, and each tells more of it,
 // up to the Revised Edition. Its reprints differ only in their claims.
 import ./book { Claim }
-import ./morning { Order }
+import ./morning { Cue, Order }
 import ./point { at }
 import ./reprints { ReprintNumber, par_of_reprint, reprint, reprint_count }
 import ./story { Event }
@@ -97,21 +97,22 @@ pub fn Edition.claims(self) -> List<Claim> {
   }
 }
 
-// The orders that empty the slip with just par meddles, each with its beat. "Show me" plays them.
-pub fn Edition.par_morning(self) -> List<(Int, Order)> {
+// The orders that empty the slip with just par meddles. "Show me" plays them.
+pub fn Edition.par_morning(self) -> List<Cue> {
   match self {
-    :notes => [(0, ride_to(385.0, 328.0)), (30, :block)]
-    :draft => [(0, ride_to(305.0, 330.0)), (40, :block)]
+    :notes => [Cue(0, ride_to(385.0, 328.0)), Cue(30, :block)]
+    :draft => [Cue(0, ride_to(305.0, 330.0)), Cue(40, :block)]
     :proofs => [
-      (0, :follow(:mayor)), (50, :ring), (60, :follow(:statue)), (110, :tow),
-      (120, ride_to(628.0, 346.0)),
+      Cue(0, :follow(:mayor)), Cue(50, :ring), Cue(60, :follow(:statue)), Cue(110, :tow),
+      Cue(120, ride_to(628.0, 346.0)),
     ]
     :first => [
-      (0, ride_to(405.0, 327.0)), (30, :block), (300, ride_to(481.0, 501.0)), (340, :block),
+      Cue(0, ride_to(405.0, 327.0)), Cue(30, :block), Cue(300, ride_to(481.0, 501.0)),
+      Cue(340, :block),
     ]
     :revised => [
-      (0, :follow(:bishop)), (50, :ring), (51, ride_to(445.0, 326.0)), (110, :block),
-      (550, ride_to(933.0, 179.0)), (620, :block),
+      Cue(0, :follow(:bishop)), Cue(50, :ring), Cue(51, ride_to(445.0, 326.0)), Cue(110, :block),
+      Cue(550, ride_to(933.0, 179.0)), Cue(620, :block),
     ]
     :reprint(number) => reprint(number).par_morning
   }

@@ -56,10 +56,10 @@ fn can_be_given_on_the_page(trip: Trip, order: Order) -> Bool {
 test "a player who gives the par morning's orders wins in just par, as the demonstration does" {
   edition = each(editions)
   var own = Trip(edition)
-  for (beat, order) in edition.par_morning() {
-    pass(edit own, beat - own.now.beat)
-    expect can_be_given_on_the_page(own, order)
-    own.obey(order)
+  for cue in edition.par_morning() {
+    pass(edit own, cue.beat - own.now.beat)
+    expect can_be_given_on_the_page(own, cue.order)
+    own.obey(cue.order)
   }
 
   pass(edit own, noon)

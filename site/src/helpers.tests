@@ -2,7 +2,7 @@
 import json
 import test_tabs { BrowserTab, css, open_blank_tab, wait }
 import ./editions { Edition }
-import ./morning { Order }
+import ./morning { Cue }
 import ./point { Point, at }
 import ./trip { Trip }
 import ./walkthroughs { ridden }
@@ -36,8 +36,8 @@ pub fn all_that_is_kept(tab: BrowserTab) -> List<(Text, Text?)> {
 
 // Lives the last beat of a morning on the page, which opens the noon page, and waits out its first
 // second.
-pub fn finish(tab: BrowserTab, edition: Edition, orders: [(Int, Order)]) {
-  reload_at(tab, ridden(edition, orders, until: 1799))
+pub fn finish(tab: BrowserTab, edition: Edition, cues: [Cue]) {
+  reload_at(tab, ridden(edition, cues, until: 1799))
   tab.press("p")
   wait(2s)
   expect clock(tab) == "12:00"

@@ -4,16 +4,16 @@ import ./helpers {
   clock, come_back_to, finish, meddles, open_edition, open_game, reload_at, skip_to_noon, starred,
   ticked, turn_to,
 }
-import ./morning { Order }
+import ./morning { Cue }
 import ./walkthroughs { ridden, ride_to }
 
 with test_tabs
 
-fn one_block() -> List<(Int, Order)> { [(0, ride_to(385.0, 328.0)), (30, :block)] }
+fn one_block() -> List<Cue> { [Cue(0, ride_to(385.0, 328.0)), Cue(30, :block)] }
 
 // The second ring and the tow are refused.
-fn two_meddles() -> List<(Int, Order)> {
-  [(0, :ring), (0, ride_to(385.0, 328.0)), (10, :ring), (20, :tow), (30, :block)]
+fn two_meddles() -> List<Cue> {
+  [Cue(0, :ring), Cue(0, ride_to(385.0, 328.0)), Cue(10, :ring), Cue(20, :tow), Cue(30, :block)]
 }
 
 fn verdict(tab: BrowserTab) -> List<Text> { tab.texts(css(".noon .meddles, .noon .best")) }
@@ -51,23 +51,26 @@ test "a best under par earns a star too" {
 
 test "the First Draft, the Proofs and the First Edition can each be won in par, for its own star" {
   set_time_limit(120s)
-  (edition, orders, times) = each<(Edition, List<(Int, Order)>, List<Text>)>(
+  (edition, orders, times) = each<(Edition, List<Cue>, List<Text>)>(
     (
       :draft,
-      [(0, ride_to(305.0, 330.0)), (40, :block)],
+      [Cue(0, ride_to(305.0, 330.0)), Cue(40, :block)],
       ["Ban at 9:47", "Duel at 9:48", "Wedding at 11:10", "Writ at 11:13"],
     ),
     (
       :proofs,
       [
-        (0, :follow(:mayor)), (50, :ring), (50, :follow(:statue)), (100, :tow),
-        (100, ride_to(610.0, 350.0)),
+        Cue(0, :follow(:mayor)), Cue(50, :ring), Cue(50, :follow(:statue)), Cue(100, :tow),
+        Cue(100, ride_to(610.0, 350.0)),
       ],
       ["Charter at 9:41", "Unveiling at 10:31"],
     ),
     (
       :first,
-      [(0, ride_to(405.0, 327.0)), (30, :block), (300, ride_to(481.0, 501.0)), (340, :block)],
+      [
+        Cue(0, ride_to(405.0, 327.0)), Cue(30, :block), Cue(300, ride_to(481.0, 501.0)),
+        Cue(340, :block),
+      ],
       ["Writ at 11:12", "Unveiling at 11:37", "Feast at 11:58"],
     ),
   )

@@ -61,9 +61,9 @@ fn are_names_clear(forecast: Morning, width: F64) -> Bool {
 
 test "at each stage of each par morning, every event's name is clear of the others and the marks" {
   edition = each(editions)
-  orders = edition.par_morning()
-  for i, (beat, _) in orders {
-    forecast = ridden(edition, orders[..=i], until: beat).forecast
+  cues = edition.par_morning()
+  for i, cue in cues {
+    forecast = ridden(edition, cues[..=i], until: cue.beat).forecast
     expect [170.0, 225.0, 650.0].all(width => are_names_clear(forecast, width))
   }
 }

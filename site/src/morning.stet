@@ -23,6 +23,11 @@ pub type Refusal = too_wide | still_ringing | no_cart | too_late
 // These are the orders that count against par.
 pub fn Order.is_meddle(self) -> Bool { self is :block | :ring | :tow }
 
+// An order that's planned for a certain beat, as each of a par morning's is.
+pub data Cue { beat: Int, order: Order }
+
+pub fn Cue.new(beat: Int, order: Order) -> Cue { Cue { beat, order } }
+
 // An event that has happened, with when each of those it needed had got there.
 pub data Happening { key event: Event, beat: Int, arrivals: List<Arrival> }
 pub data Arrival { actor: Actor, beat: Int }

@@ -5,7 +5,7 @@ import ./helpers {
   block_the_middle_bridge, caption, click_map, clock, come_back_to, finish, open_game, skip_to_noon,
   turn_to,
 }
-import ./morning { Happening }
+import ./morning { Cue, Happening }
 import ./story { noon }
 import ./walkthroughs { fork_opened_at, pass, ridden, ride_to }
 
@@ -289,8 +289,8 @@ test "the Revised Edition's page has every claim, beside every event in the orde
 test "the Revised Edition can be won in par, and leads on to the first reprint" {
   tab = open_game()
   finish(tab, :revised, [
-    (0, :follow(:bishop)), (50, :ring), (50, ride_to(445.0, 326.0)), (110, :block),
-    (550, ride_to(933.0, 179.0)), (620, :block),
+    Cue(0, :follow(:bishop)), Cue(50, :ring), Cue(50, ride_to(445.0, 326.0)), Cue(110, :block),
+    Cue(550, ride_to(933.0, 179.0)), Cue(620, :block),
   ])
   for time in ["Wedding at 10:57", "Writ at 11:09", "Feast at 11:52", "Arrest not by noon"] {
     expect tab.texts(css(".timing")).has(time)

@@ -4,6 +4,7 @@ import ./helpers {
   all_that_is_kept, caption, click_map, clock, course, finish, meddles, open_edition, open_game,
   skip_to_noon, starred, ticked, turn_to, wait_until, watching,
 }
+import ./morning { Cue }
 
 with test_tabs
 
@@ -99,7 +100,7 @@ test "halfway through, the button, a reload and another tab all leave her noon a
 test "a reload of a demonstration returns to a noon that she won, and her best is still her own" {
   set_time_limit(120s)
   tab = open_game()
-  finish(tab, :notes, [(0, :ring)] + Edition.notes.par_morning())
+  finish(tab, :notes, [Cue(0, :ring)] + Edition.notes.par_morning())
   tab.click("Show me")
   skip_to_noon(tab)
   expect open_edition(open_game()) == ["First Draft"]

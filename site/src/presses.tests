@@ -5,7 +5,7 @@ import ./helpers {
   all_that_is_kept, clock, meddles, open_game, open_reprint, reload_at, skip_to_noon,
   stays_paused_at, turn_to,
 }
-import ./morning { Order }
+import ./morning { Cue }
 import ./point { Point, at }
 import ./walkthroughs { ridden, ride_to }
 
@@ -50,12 +50,12 @@ fn press_at(tab: BrowserTab, pointer: Pointer, place: Point) {
   lift(tab, pointer)
 }
 
-fn two_idle_meddles() -> List<(Int, Order)> {
-  [(0, ride_to(385.0, 328.0)), (30, :block), (31, :let_go), (32, :ring)]
+fn two_idle_meddles() -> List<Cue> {
+  [Cue(0, ride_to(385.0, 328.0)), Cue(30, :block), Cue(31, :let_go), Cue(32, :ring)]
 }
 
 // Every event has happened by 11:57, so the clock races, and noon is a moment away.
-fn race_to_noon(tab: BrowserTab, orders: List<(Int, Order)> = two_idle_meddles()) {
+fn race_to_noon(tab: BrowserTab, orders: List<Cue> = two_idle_meddles()) {
   reload_at(tab, ridden(:revised, orders, until: 1770))
   tab.press("p")
 }
@@ -213,7 +213,7 @@ fn press_twice(tab: BrowserTab, pointer: Pointer, target: Str) {
 
 test "a double click on Close leaves the morning alone, and two on Rewind count as two" {
   tab = open_window(1366, 650, :mouse)
-  reload_at(tab, ridden(:revised, [(600, :ring)], until: 1200))
+  reload_at(tab, ridden(:revised, [Cue(600, :ring)], until: 1200))
   tab.click("Reprints")
   press_twice(tab, :mouse, "Close")
   expect stays_paused_at(tab, "11:00") and meddles(tab) == "1 meddle, par 3"

@@ -8,7 +8,7 @@ import ./helpers {
   meddles, open_edition, open_game, open_reprint, other_than, reload_at, skip_to_noon,
   stays_paused_at, ticked, turn_to, wait_until, where_is,
 }
-import ./morning { Morning }
+import ./morning { Cue, Morning }
 import ./town { Corner, points }
 import ./trip { Trip }
 import ./walkthroughs { played, ridden, walkthrough }
@@ -408,7 +408,7 @@ test "whatever she presses, her morning replaces the kept one just if the presse
     (20, 1800, none),
   )
   var trip =
-    ridden(edition, if rings_at is some(beat) { [(beat, :ring)] } else { [] }, until: until)
+    ridden(edition, if rings_at is some(beat) { [Cue(beat, :ring)] } else { [] }, until: until)
   if rewound_to is some(minute) { trip.travel_to(minute) }
   (key, newer) = ("morning/{edition.name()}", json.encode(ridden(edition, [], until: 900).diary))
 

@@ -2,14 +2,13 @@
 // were picked from what its morning bore out. reprints.tests checks every rule that they have to
 // keep.
 import ./book { Claim }
-import ./morning { Order }
+import ./morning { Cue }
 
 pub const reprint_count = 60
 pub type ReprintNumber = Int where 1 <= it <= reprint_count
 
-// Each order has its beat, which is always the start of a minute, since a player can rewind to
-// that.
-pub data Reprint { claims: List<Claim>, par_morning: List<(Int, Order)> }
+// Each cue is at the start of a minute, since a player can rewind to that.
+pub data Reprint { claims: List<Claim>, par_morning: List<Cue> }
 
 pub fn reprint(number: ReprintNumber) -> Reprint { reprints[number - 1] }
 
@@ -21,33 +20,38 @@ const reprints: List<Reprint> = [
   Reprint {
     claims: [:before(:wedding, :unveiling), :before(:arrest, :salute), :before(:salute, :feast)],
     par_morning: [
-      (580, :follow(:cake)), (630, :tow), (640, :ride_to(22)), (760, :let_go),
-      (1000, :follow(:bishop)), (1060, :ring),
+      Cue(580, :follow(:cake)), Cue(630, :tow), Cue(640, :ride_to(22)), Cue(760, :let_go),
+      Cue(1000, :follow(:bishop)), Cue(1060, :ring),
     ],
   },
   // 2
   Reprint {
     claims: [:before(:charter, :ban), :before(:charter, :duel), :before(:feast, :arrest)],
-    par_morning: [(0, :ride_to(42)), (40, :block), (140, :follow(:captain)), (190, :ring)],
+    par_morning: [
+      Cue(0, :ride_to(42)), Cue(40, :block), Cue(140, :follow(:captain)), Cue(190, :ring),
+    ],
   },
   // 3
   Reprint {
     claims: [:before(:ban, :duel), :before(:wedding, :writ), :before(:salute, :arrest)],
-    par_morning: [(480, :ride_to(15)), (500, :block), (790, :follow(:captain)), (830, :ring)],
+    par_morning: [
+      Cue(480, :ride_to(15)), Cue(500, :block), Cue(790, :follow(:captain)), Cue(830, :ring),
+    ],
   },
   // 4
   Reprint {
     claims: [:before(:ban, :charter), :before(:unveiling, :writ), :before(:arrest, :wedding)],
     par_morning: [
-      (0, :ride_to(138)), (50, :block), (220, :follow(:statue)), (290, :tow), (300, :ride_to(4)),
+      Cue(0, :ride_to(138)), Cue(50, :block), Cue(220, :follow(:statue)), Cue(290, :tow),
+      Cue(300, :ride_to(4)),
     ],
   },
   // 5
   Reprint {
     claims: [:before(:duel, :ban), :before(:writ, :wedding), :before(:salute, :unveiling)],
     par_morning: [
-      (50, :ride_to(345)), (80, :block), (270, :follow(:statue)), (320, :tow), (330, :ride_to(10)),
-      (460, :let_go),
+      Cue(50, :ride_to(345)), Cue(80, :block), Cue(270, :follow(:statue)), Cue(320, :tow),
+      Cue(330, :ride_to(10)), Cue(460, :let_go),
     ],
   },
   // 6
@@ -56,7 +60,9 @@ const reprints: List<Reprint> = [
       :before(:ban, :charter), :before(:wedding, :unveiling), :before(:wedding, :writ),
       :before(:writ, :feast),
     ],
-    par_morning: [(460, :ride_to(102)), (510, :block), (1100, :follow(:messenger)), (1160, :ring)],
+    par_morning: [
+      Cue(460, :ride_to(102)), Cue(510, :block), Cue(1100, :follow(:messenger)), Cue(1160, :ring),
+    ],
   },
   // 7
   Reprint {
@@ -64,7 +70,9 @@ const reprints: List<Reprint> = [
       :before(:ban, :duel), :before(:wedding, :unveiling), :before(:unveiling, :writ),
       :before(:unveiling, :salute),
     ],
-    par_morning: [(360, :ride_to(88)), (410, :block), (1000, :follow(:bride)), (1060, :ring)],
+    par_morning: [
+      Cue(360, :ride_to(88)), Cue(410, :block), Cue(1000, :follow(:bride)), Cue(1060, :ring),
+    ],
   },
   // 8
   Reprint {
@@ -73,8 +81,8 @@ const reprints: List<Reprint> = [
       :before(:feast, :salute),
     ],
     par_morning: [
-      (240, :follow(:mayor)), (280, :ring), (940, :follow(:statue)), (960, :tow),
-      (970, :ride_to(350)),
+      Cue(240, :follow(:mayor)), Cue(280, :ring), Cue(940, :follow(:statue)), Cue(960, :tow),
+      Cue(970, :ride_to(350)),
     ],
   },
   // 9
@@ -83,7 +91,9 @@ const reprints: List<Reprint> = [
       :before(:writ, :wedding), :before(:unveiling, :salute), :before(:salute, :feast),
       :before(:salute, :arrest),
     ],
-    par_morning: [(90, :ride_to(61)), (150, :block), (320, :follow(:bishop)), (390, :ring)],
+    par_morning: [
+      Cue(90, :ride_to(61)), Cue(150, :block), Cue(320, :follow(:bishop)), Cue(390, :ring),
+    ],
   },
   // 10
   Reprint {
@@ -91,7 +101,9 @@ const reprints: List<Reprint> = [
       :before(:duel, :ban), :before(:charter, :ban), :before(:unveiling, :wedding),
       :before(:arrest, :salute),
     ],
-    par_morning: [(0, :ride_to(92)), (50, :block), (780, :follow(:mayor)), (830, :ring)],
+    par_morning: [
+      Cue(0, :ride_to(92)), Cue(50, :block), Cue(780, :follow(:mayor)), Cue(830, :ring),
+    ],
   },
   // 11
   Reprint {
@@ -99,7 +111,9 @@ const reprints: List<Reprint> = [
       :before(:duel, :ban), :before(:writ, :unveiling), :before(:wedding, :unveiling),
       :before(:feast, :arrest),
     ],
-    par_morning: [(100, :ride_to(47)), (130, :block), (200, :follow(:bishop)), (250, :ring)],
+    par_morning: [
+      Cue(100, :ride_to(47)), Cue(130, :block), Cue(200, :follow(:bishop)), Cue(250, :ring),
+    ],
   },
   // 12
   Reprint {
@@ -107,7 +121,9 @@ const reprints: List<Reprint> = [
       :before(:charter, :duel), :before(:unveiling, :wedding), :before(:unveiling, :writ),
       :before(:writ, :feast),
     ],
-    par_morning: [(10, :follow(:mayor)), (60, :ring), (650, :ride_to(89)), (710, :block)],
+    par_morning: [
+      Cue(10, :follow(:mayor)), Cue(60, :ring), Cue(650, :ride_to(89)), Cue(710, :block),
+    ],
   },
   // 13
   Reprint {
@@ -116,8 +132,8 @@ const reprints: List<Reprint> = [
       :before(:salute, :feast),
     ],
     par_morning: [
-      (70, :follow(:statue)), (120, :tow), (130, :ride_to(0)), (240, :let_go),
-      (820, :ride_to(101)), (840, :block),
+      Cue(70, :follow(:statue)), Cue(120, :tow), Cue(130, :ride_to(0)), Cue(240, :let_go),
+      Cue(820, :ride_to(101)), Cue(840, :block),
     ],
   },
   // 14
@@ -126,7 +142,9 @@ const reprints: List<Reprint> = [
       :before(:charter, :duel), :before(:duel, :ban), :before(:feast, :writ),
       :before(:writ, :salute),
     ],
-    par_morning: [(90, :follow(:mayor)), (130, :ring), (140, :ride_to(15)), (180, :block)],
+    par_morning: [
+      Cue(90, :follow(:mayor)), Cue(130, :ring), Cue(140, :ride_to(15)), Cue(180, :block),
+    ],
   },
   // 15
   Reprint {
@@ -134,7 +152,9 @@ const reprints: List<Reprint> = [
       :before(:charter, :ban), :before(:wedding, :unveiling), :before(:feast, :writ),
       :before(:feast, :salute),
     ],
-    par_morning: [(10, :follow(:bishop)), (60, :ring), (70, :ride_to(15)), (130, :block)],
+    par_morning: [
+      Cue(10, :follow(:bishop)), Cue(60, :ring), Cue(70, :ride_to(15)), Cue(130, :block),
+    ],
   },
   // 16
   Reprint {
@@ -143,8 +163,8 @@ const reprints: List<Reprint> = [
       :absent(:salute),
     ],
     par_morning: [
-      (0, :ride_to(368)), (40, :block), (520, :follow(:cannon)), (550, :tow), (560, :ride_to(10)),
-      (690, :let_go), (700, :follow(:messenger)), (740, :ring),
+      Cue(0, :ride_to(368)), Cue(40, :block), Cue(520, :follow(:cannon)), Cue(550, :tow),
+      Cue(560, :ride_to(10)), Cue(690, :let_go), Cue(700, :follow(:messenger)), Cue(740, :ring),
     ],
   },
   // 17
@@ -154,8 +174,9 @@ const reprints: List<Reprint> = [
       :before(:arrest, :feast),
     ],
     par_morning: [
-      (50, :ride_to(48)), (80, :block), (240, :follow(:cake)), (310, :tow), (320, :ride_to(11)),
-      (480, :let_go), (690, :follow(:statue)), (760, :tow), (770, :ride_to(350)),
+      Cue(50, :ride_to(48)), Cue(80, :block), Cue(240, :follow(:cake)), Cue(310, :tow),
+      Cue(320, :ride_to(11)), Cue(480, :let_go), Cue(690, :follow(:statue)), Cue(760, :tow),
+      Cue(770, :ride_to(350)),
     ],
   },
   // 18
@@ -165,8 +186,8 @@ const reprints: List<Reprint> = [
       :before(:writ, :feast), :before(:feast, :arrest),
     ],
     par_morning: [
-      (50, :ride_to(51)), (80, :block), (300, :follow(:bishop)), (360, :ring),
-      (890, :follow(:statue)), (950, :tow), (960, :ride_to(350)),
+      Cue(50, :ride_to(51)), Cue(80, :block), Cue(300, :follow(:bishop)), Cue(360, :ring),
+      Cue(890, :follow(:statue)), Cue(950, :tow), Cue(960, :ride_to(350)),
     ],
   },
   // 19
@@ -176,8 +197,8 @@ const reprints: List<Reprint> = [
       :before(:feast, :salute), :before(:arrest, :salute),
     ],
     par_morning: [
-      (40, :ride_to(344)), (70, :block), (810, :follow(:messenger)), (820, :ring),
-      (830, :follow(:statue)), (870, :tow), (880, :ride_to(14)),
+      Cue(40, :ride_to(344)), Cue(70, :block), Cue(810, :follow(:messenger)), Cue(820, :ring),
+      Cue(830, :follow(:statue)), Cue(870, :tow), Cue(880, :ride_to(14)),
     ],
   },
   // 20
@@ -187,8 +208,8 @@ const reprints: List<Reprint> = [
       :before(:feast, :arrest), :before(:arrest, :salute),
     ],
     par_morning: [
-      (0, :ride_to(48)), (30, :block), (300, :follow(:messenger)), (340, :ring),
-      (350, :follow(:statue)), (390, :tow), (400, :ride_to(4)),
+      Cue(0, :ride_to(48)), Cue(30, :block), Cue(300, :follow(:messenger)), Cue(340, :ring),
+      Cue(350, :follow(:statue)), Cue(390, :tow), Cue(400, :ride_to(4)),
     ],
   },
   // 21
@@ -198,8 +219,8 @@ const reprints: List<Reprint> = [
       :before(:feast, :writ), :before(:writ, :salute),
     ],
     par_morning: [
-      (630, :ride_to(10)), (680, :block), (1050, :follow(:captain)), (1100, :ring),
-      (1180, :ride_to(145)), (1220, :block),
+      Cue(630, :ride_to(10)), Cue(680, :block), Cue(1050, :follow(:captain)), Cue(1100, :ring),
+      Cue(1180, :ride_to(145)), Cue(1220, :block),
     ],
   },
   // 22
@@ -209,8 +230,8 @@ const reprints: List<Reprint> = [
       :before(:feast, :arrest), :absent(:salute),
     ],
     par_morning: [
-      (0, :follow(:statue)), (50, :tow), (60, :ride_to(4)), (460, :ride_to(487)), (500, :block),
-      (1230, :follow(:bishop)), (1280, :ring),
+      Cue(0, :follow(:statue)), Cue(50, :tow), Cue(60, :ride_to(4)), Cue(460, :ride_to(487)),
+      Cue(500, :block), Cue(1230, :follow(:bishop)), Cue(1280, :ring),
     ],
   },
   // 23
@@ -220,8 +241,8 @@ const reprints: List<Reprint> = [
       :before(:wedding, :arrest), :absent(:feast),
     ],
     par_morning: [
-      (300, :ride_to(366)), (340, :block), (490, :follow(:cake)), (530, :tow), (540, :ride_to(10)),
-      (750, :let_go), (760, :follow(:messenger)), (790, :ring),
+      Cue(300, :ride_to(366)), Cue(340, :block), Cue(490, :follow(:cake)), Cue(530, :tow),
+      Cue(540, :ride_to(10)), Cue(750, :let_go), Cue(760, :follow(:messenger)), Cue(790, :ring),
     ],
   },
   // 24
@@ -231,8 +252,8 @@ const reprints: List<Reprint> = [
       :before(:feast, :arrest), :absent(:salute),
     ],
     par_morning: [
-      (480, :ride_to(15)), (500, :block), (790, :follow(:captain)), (830, :ring),
-      (860, :ride_to(498)), (930, :block),
+      Cue(480, :ride_to(15)), Cue(500, :block), Cue(790, :follow(:captain)), Cue(830, :ring),
+      Cue(860, :ride_to(498)), Cue(930, :block),
     ],
   },
   // 25
@@ -242,8 +263,8 @@ const reprints: List<Reprint> = [
       :before(:feast, :writ), :before(:salute, :writ),
     ],
     par_morning: [
-      (320, :follow(:mayor)), (350, :ring), (400, :ride_to(102)), (470, :block),
-      (960, :ride_to(28)), (990, :block),
+      Cue(320, :follow(:mayor)), Cue(350, :ring), Cue(400, :ride_to(102)), Cue(470, :block),
+      Cue(960, :ride_to(28)), Cue(990, :block),
     ],
   },
   // 26
@@ -253,8 +274,8 @@ const reprints: List<Reprint> = [
       :before(:wedding, :arrest), :before(:salute, :feast),
     ],
     par_morning: [
-      (100, :follow(:mayor)), (140, :ring), (150, :ride_to(315)), (230, :block),
-      (700, :follow(:statue)), (770, :tow), (780, :ride_to(350)),
+      Cue(100, :follow(:mayor)), Cue(140, :ring), Cue(150, :ride_to(315)), Cue(230, :block),
+      Cue(700, :follow(:statue)), Cue(770, :tow), Cue(780, :ride_to(350)),
     ],
   },
   // 27
@@ -264,8 +285,8 @@ const reprints: List<Reprint> = [
       :before(:wedding, :writ), :absent(:feast),
     ],
     par_morning: [
-      (250, :follow(:mayor)), (290, :ring), (760, :ride_to(103)), (820, :block),
-      (880, :follow(:cake)), (970, :tow), (980, :ride_to(8)), (1140, :let_go),
+      Cue(250, :follow(:mayor)), Cue(290, :ring), Cue(760, :ride_to(103)), Cue(820, :block),
+      Cue(880, :follow(:cake)), Cue(970, :tow), Cue(980, :ride_to(8)), Cue(1140, :let_go),
     ],
   },
   // 28
@@ -275,8 +296,8 @@ const reprints: List<Reprint> = [
       :before(:salute, :writ), :absent(:arrest),
     ],
     par_morning: [
-      (620, :follow(:bishop)), (650, :ring), (700, :ride_to(107)), (730, :block),
-      (1100, :ride_to(41)), (1140, :block),
+      Cue(620, :follow(:bishop)), Cue(650, :ring), Cue(700, :ride_to(107)), Cue(730, :block),
+      Cue(1100, :ride_to(41)), Cue(1140, :block),
     ],
   },
   // 29
@@ -286,8 +307,8 @@ const reprints: List<Reprint> = [
       :before(:salute, :feast), :before(:salute, :arrest),
     ],
     par_morning: [
-      (0, :follow(:mayor)), (50, :ring), (70, :ride_to(347)), (120, :block), (480, :follow(:cake)),
-      (540, :tow), (550, :ride_to(23)), (700, :let_go),
+      Cue(0, :follow(:mayor)), Cue(50, :ring), Cue(70, :ride_to(347)), Cue(120, :block),
+      Cue(480, :follow(:cake)), Cue(540, :tow), Cue(550, :ride_to(23)), Cue(700, :let_go),
     ],
   },
   // 30
@@ -297,8 +318,8 @@ const reprints: List<Reprint> = [
       :before(:unveiling, :writ), :absent(:feast),
     ],
     par_morning: [
-      (170, :ride_to(15)), (190, :block), (870, :follow(:bishop)), (900, :ring),
-      (1360, :follow(:cake)), (1390, :tow), (1400, :ride_to(8)), (1570, :let_go),
+      Cue(170, :ride_to(15)), Cue(190, :block), Cue(870, :follow(:bishop)), Cue(900, :ring),
+      Cue(1360, :follow(:cake)), Cue(1390, :tow), Cue(1400, :ride_to(8)), Cue(1570, :let_go),
     ],
   },
   // 31
@@ -308,9 +329,9 @@ const reprints: List<Reprint> = [
       :before(:feast, :salute),
     ],
     par_morning: [
-      (60, :follow(:messenger)), (100, :ring), (110, :ride_to(363)), (170, :block),
-      (500, :follow(:messenger)), (520, :ring), (530, :follow(:statue)), (570, :tow),
-      (580, :ride_to(4)),
+      Cue(60, :follow(:messenger)), Cue(100, :ring), Cue(110, :ride_to(363)), Cue(170, :block),
+      Cue(500, :follow(:messenger)), Cue(520, :ring), Cue(530, :follow(:statue)), Cue(570, :tow),
+      Cue(580, :ride_to(4)),
     ],
   },
   // 32
@@ -320,8 +341,8 @@ const reprints: List<Reprint> = [
       :absent(:writ),
     ],
     par_morning: [
-      (0, :ride_to(97)), (40, :block), (480, :follow(:messenger)), (510, :ring),
-      (580, :ride_to(347)), (590, :block), (880, :ride_to(25)), (940, :block),
+      Cue(0, :ride_to(97)), Cue(40, :block), Cue(480, :follow(:messenger)), Cue(510, :ring),
+      Cue(580, :ride_to(347)), Cue(590, :block), Cue(880, :ride_to(25)), Cue(940, :block),
     ],
   },
   // 33
@@ -331,9 +352,9 @@ const reprints: List<Reprint> = [
       :before(:salute, :feast), :before(:feast, :arrest),
     ],
     par_morning: [
-      (20, :ride_to(50)), (50, :block), (190, :follow(:bishop)), (250, :ring),
-      (260, :follow(:poet)), (350, :ring), (360, :follow(:statue)), (400, :tow),
-      (410, :ride_to(14)), (570, :let_go),
+      Cue(20, :ride_to(50)), Cue(50, :block), Cue(190, :follow(:bishop)), Cue(250, :ring),
+      Cue(260, :follow(:poet)), Cue(350, :ring), Cue(360, :follow(:statue)), Cue(400, :tow),
+      Cue(410, :ride_to(14)), Cue(570, :let_go),
     ],
   },
   // 34
@@ -343,8 +364,8 @@ const reprints: List<Reprint> = [
       :before(:feast, :writ), :absent(:arrest),
     ],
     par_morning: [
-      (30, :follow(:mayor)), (80, :ring), (540, :ride_to(88)), (610, :block),
-      (950, :follow(:bishop)), (1000, :ring), (1010, :ride_to(41)), (1050, :block),
+      Cue(30, :follow(:mayor)), Cue(80, :ring), Cue(540, :ride_to(88)), Cue(610, :block),
+      Cue(950, :follow(:bishop)), Cue(1000, :ring), Cue(1010, :ride_to(41)), Cue(1050, :block),
     ],
   },
   // 35
@@ -354,9 +375,9 @@ const reprints: List<Reprint> = [
       :before(:writ, :feast), :absent(:salute),
     ],
     par_morning: [
-      (30, :ride_to(15)), (50, :block), (380, :follow(:mayor)), (410, :ring),
-      (500, :follow(:bishop)), (560, :ring), (570, :follow(:cannon)), (610, :tow),
-      (620, :ride_to(2)), (830, :let_go),
+      Cue(30, :ride_to(15)), Cue(50, :block), Cue(380, :follow(:mayor)), Cue(410, :ring),
+      Cue(500, :follow(:bishop)), Cue(560, :ring), Cue(570, :follow(:cannon)), Cue(610, :tow),
+      Cue(620, :ride_to(2)), Cue(830, :let_go),
     ],
   },
   // 36
@@ -366,9 +387,9 @@ const reprints: List<Reprint> = [
       :before(:salute, :arrest), :absent(:feast),
     ],
     par_morning: [
-      (30, :ride_to(348)), (60, :block), (300, :ride_to(322)), (350, :block),
-      (860, :follow(:bishop)), (920, :ring), (970, :follow(:statue)), (1030, :tow),
-      (1040, :ride_to(350)),
+      Cue(30, :ride_to(348)), Cue(60, :block), Cue(300, :ride_to(322)), Cue(350, :block),
+      Cue(860, :follow(:bishop)), Cue(920, :ring), Cue(970, :follow(:statue)), Cue(1030, :tow),
+      Cue(1040, :ride_to(350)),
     ],
   },
   // 37
@@ -378,8 +399,8 @@ const reprints: List<Reprint> = [
       :before(:writ, :wedding), :before(:arrest, :salute), :absent(:feast),
     ],
     par_morning: [
-      (100, :ride_to(45)), (130, :block), (220, :follow(:mayor)), (260, :ring),
-      (370, :follow(:messenger)), (400, :ring), (410, :ride_to(301)), (460, :block),
+      Cue(100, :ride_to(45)), Cue(130, :block), Cue(220, :follow(:mayor)), Cue(260, :ring),
+      Cue(370, :follow(:messenger)), Cue(400, :ring), Cue(410, :ride_to(301)), Cue(460, :block),
     ],
   },
   // 38
@@ -389,8 +410,8 @@ const reprints: List<Reprint> = [
       :before(:wedding, :arrest), :before(:arrest, :feast), :absent(:salute),
     ],
     par_morning: [
-      (10, :follow(:mayor)), (60, :ring), (110, :ring), (230, :ring), (330, :ride_to(255)),
-      (360, :block),
+      Cue(10, :follow(:mayor)), Cue(60, :ring), Cue(110, :ring), Cue(230, :ring),
+      Cue(330, :ride_to(255)), Cue(360, :block),
     ],
   },
   // 39
@@ -400,9 +421,9 @@ const reprints: List<Reprint> = [
       :before(:unveiling, :wedding), :before(:feast, :salute), :before(:arrest, :salute),
     ],
     par_morning: [
-      (10, :follow(:mayor)), (60, :ring), (70, :ride_to(48)), (120, :block),
-      (830, :follow(:messenger)), (860, :ring), (880, :follow(:statue)), (910, :tow),
-      (920, :ride_to(350)),
+      Cue(10, :follow(:mayor)), Cue(60, :ring), Cue(70, :ride_to(48)), Cue(120, :block),
+      Cue(830, :follow(:messenger)), Cue(860, :ring), Cue(880, :follow(:statue)), Cue(910, :tow),
+      Cue(920, :ride_to(350)),
     ],
   },
   // 40
@@ -412,8 +433,9 @@ const reprints: List<Reprint> = [
       :before(:unveiling, :wedding), :before(:feast, :arrest), :absent(:salute),
     ],
     par_morning: [
-      (0, :follow(:statue)), (50, :tow), (60, :ride_to(4)), (230, :follow(:mayor)), (250, :ring),
-      (260, :ride_to(485)), (320, :block), (1200, :follow(:bride)), (1250, :ring),
+      Cue(0, :follow(:statue)), Cue(50, :tow), Cue(60, :ride_to(4)), Cue(230, :follow(:mayor)),
+      Cue(250, :ring), Cue(260, :ride_to(485)), Cue(320, :block), Cue(1200, :follow(:bride)),
+      Cue(1250, :ring),
     ],
   },
   // 41
@@ -423,9 +445,9 @@ const reprints: List<Reprint> = [
       :before(:unveiling, :writ), :before(:writ, :salute), :absent(:feast),
     ],
     par_morning: [
-      (280, :follow(:mayor)), (320, :ring), (410, :follow(:bishop)), (480, :ring),
-      (490, :ride_to(105)), (530, :block), (1310, :follow(:cake)), (1390, :tow),
-      (1400, :ride_to(6)), (1500, :let_go),
+      Cue(280, :follow(:mayor)), Cue(320, :ring), Cue(410, :follow(:bishop)), Cue(480, :ring),
+      Cue(490, :ride_to(105)), Cue(530, :block), Cue(1310, :follow(:cake)), Cue(1390, :tow),
+      Cue(1400, :ride_to(6)), Cue(1500, :let_go),
     ],
   },
   // 42
@@ -435,8 +457,9 @@ const reprints: List<Reprint> = [
       :before(:unveiling, :writ), :before(:writ, :feast), :before(:salute, :feast),
     ],
     par_morning: [
-      (40, :follow(:mayor)), (90, :ring), (200, :follow(:cake)), (270, :tow), (280, :ride_to(12)),
-      (480, :let_go), (770, :ride_to(106)), (800, :block), (1030, :follow(:bride)), (1080, :ring),
+      Cue(40, :follow(:mayor)), Cue(90, :ring), Cue(200, :follow(:cake)), Cue(270, :tow),
+      Cue(280, :ride_to(12)), Cue(480, :let_go), Cue(770, :ride_to(106)), Cue(800, :block),
+      Cue(1030, :follow(:bride)), Cue(1080, :ring),
     ],
   },
   // 43
@@ -446,9 +469,9 @@ const reprints: List<Reprint> = [
       :before(:wedding, :writ), :before(:feast, :arrest), :before(:salute, :arrest),
     ],
     par_morning: [
-      (0, :ride_to(349)), (30, :block), (290, :follow(:mayor)), (300, :ring),
-      (770, :follow(:captain)), (820, :ring), (890, :follow(:statue)), (950, :tow),
-      (960, :ride_to(15)),
+      Cue(0, :ride_to(349)), Cue(30, :block), Cue(290, :follow(:mayor)), Cue(300, :ring),
+      Cue(770, :follow(:captain)), Cue(820, :ring), Cue(890, :follow(:statue)), Cue(950, :tow),
+      Cue(960, :ride_to(15)),
     ],
   },
   // 44
@@ -458,9 +481,9 @@ const reprints: List<Reprint> = [
       :before(:unveiling, :salute), :before(:salute, :arrest), :absent(:feast),
     ],
     par_morning: [
-      (0, :ride_to(90)), (50, :block), (80, :follow(:mayor)), (130, :ring),
-      (140, :follow(:bishop)), (220, :ring), (660, :follow(:cake)), (730, :tow),
-      (740, :ride_to(10)), (950, :let_go),
+      Cue(0, :ride_to(90)), Cue(50, :block), Cue(80, :follow(:mayor)), Cue(130, :ring),
+      Cue(140, :follow(:bishop)), Cue(220, :ring), Cue(660, :follow(:cake)), Cue(730, :tow),
+      Cue(740, :ride_to(10)), Cue(950, :let_go),
     ],
   },
   // 45
@@ -470,8 +493,8 @@ const reprints: List<Reprint> = [
       :before(:salute, :writ), :before(:writ, :feast), :absent(:arrest),
     ],
     par_morning: [
-      (10, :follow(:mayor)), (60, :ring), (70, :ride_to(57)), (110, :block), (350, :ride_to(423)),
-      (380, :block), (850, :ride_to(101)), (910, :block),
+      Cue(10, :follow(:mayor)), Cue(60, :ring), Cue(70, :ride_to(57)), Cue(110, :block),
+      Cue(350, :ride_to(423)), Cue(380, :block), Cue(850, :ride_to(101)), Cue(910, :block),
     ],
   },
   // 46
@@ -481,9 +504,10 @@ const reprints: List<Reprint> = [
       :before(:salute, :feast), :before(:arrest, :feast),
     ],
     par_morning: [
-      (0, :follow(:cake)), (50, :tow), (60, :ride_to(2)), (330, :let_go), (340, :ride_to(101)),
-      (370, :block), (1100, :follow(:bishop)), (1150, :ring), (1160, :follow(:cake)), (1220, :tow),
-      (1230, :ride_to(18)), (1360, :let_go), (1420, :follow(:messenger)), (1500, :ring),
+      Cue(0, :follow(:cake)), Cue(50, :tow), Cue(60, :ride_to(2)), Cue(330, :let_go),
+      Cue(340, :ride_to(101)), Cue(370, :block), Cue(1100, :follow(:bishop)), Cue(1150, :ring),
+      Cue(1160, :follow(:cake)), Cue(1220, :tow), Cue(1230, :ride_to(18)), Cue(1360, :let_go),
+      Cue(1420, :follow(:messenger)), Cue(1500, :ring),
     ],
   },
   // 47
@@ -493,9 +517,9 @@ const reprints: List<Reprint> = [
       :before(:feast, :salute), :absent(:writ),
     ],
     par_morning: [
-      (170, :follow(:bishop)), (220, :ring), (230, :follow(:messenger)), (290, :ring),
-      (410, :ride_to(104)), (470, :block), (1180, :ride_to(32)), (1210, :block),
-      (1340, :ride_to(106)), (1370, :block),
+      Cue(170, :follow(:bishop)), Cue(220, :ring), Cue(230, :follow(:messenger)), Cue(290, :ring),
+      Cue(410, :ride_to(104)), Cue(470, :block), Cue(1180, :ride_to(32)), Cue(1210, :block),
+      Cue(1340, :ride_to(106)), Cue(1370, :block),
     ],
   },
   // 48
@@ -505,9 +529,9 @@ const reprints: List<Reprint> = [
       :before(:writ, :unveiling), :before(:feast, :salute), :before(:feast, :arrest),
     ],
     par_morning: [
-      (0, :ride_to(94)), (40, :block), (150, :follow(:bishop)), (190, :ring),
-      (300, :follow(:messenger)), (330, :ring), (370, :follow(:mayor)), (410, :ring),
-      (650, :follow(:bishop)), (700, :ring),
+      Cue(0, :ride_to(94)), Cue(40, :block), Cue(150, :follow(:bishop)), Cue(190, :ring),
+      Cue(300, :follow(:messenger)), Cue(330, :ring), Cue(370, :follow(:mayor)), Cue(410, :ring),
+      Cue(650, :follow(:bishop)), Cue(700, :ring),
     ],
   },
   // 49
@@ -517,9 +541,9 @@ const reprints: List<Reprint> = [
       :before(:writ, :feast), :before(:wedding, :arrest), :absent(:salute),
     ],
     par_morning: [
-      (100, :ride_to(56)), (120, :block), (220, :ride_to(357)), (250, :block),
-      (370, :follow(:messenger)), (420, :ring), (470, :follow(:statue)), (490, :tow),
-      (500, :ride_to(4)), (610, :ride_to(493)), (650, :block),
+      Cue(100, :ride_to(56)), Cue(120, :block), Cue(220, :ride_to(357)), Cue(250, :block),
+      Cue(370, :follow(:messenger)), Cue(420, :ring), Cue(470, :follow(:statue)), Cue(490, :tow),
+      Cue(500, :ride_to(4)), Cue(610, :ride_to(493)), Cue(650, :block),
     ],
   },
   // 50
@@ -529,9 +553,9 @@ const reprints: List<Reprint> = [
       :before(:unveiling, :salute), :before(:salute, :arrest), :before(:arrest, :feast),
     ],
     par_morning: [
-      (30, :ride_to(344)), (60, :block), (280, :follow(:bishop)), (340, :ring),
-      (350, :follow(:statue)), (420, :tow), (430, :ride_to(4)), (550, :follow(:bishop)),
-      (610, :ring), (620, :ride_to(360)), (680, :block),
+      Cue(30, :ride_to(344)), Cue(60, :block), Cue(280, :follow(:bishop)), Cue(340, :ring),
+      Cue(350, :follow(:statue)), Cue(420, :tow), Cue(430, :ride_to(4)), Cue(550, :follow(:bishop)),
+      Cue(610, :ring), Cue(620, :ride_to(360)), Cue(680, :block),
     ],
   },
   // 51
@@ -541,9 +565,9 @@ const reprints: List<Reprint> = [
       :before(:wedding, :writ), :before(:salute, :arrest), :absent(:feast),
     ],
     par_morning: [
-      (90, :ride_to(344)), (120, :block), (270, :ride_to(360)), (300, :block),
-      (500, :follow(:bishop)), (570, :ring), (620, :ring), (690, :follow(:cake)), (760, :tow),
-      (770, :ride_to(10)), (980, :let_go),
+      Cue(90, :ride_to(344)), Cue(120, :block), Cue(270, :ride_to(360)), Cue(300, :block),
+      Cue(500, :follow(:bishop)), Cue(570, :ring), Cue(620, :ring), Cue(690, :follow(:cake)),
+      Cue(760, :tow), Cue(770, :ride_to(10)), Cue(980, :let_go),
     ],
   },
   // 52
@@ -553,9 +577,9 @@ const reprints: List<Reprint> = [
       :before(:wedding, :unveiling), :before(:salute, :feast), :before(:salute, :arrest),
     ],
     par_morning: [
-      (60, :follow(:poet)), (90, :ring), (100, :ride_to(344)), (140, :block),
-      (300, :follow(:messenger)), (320, :ring), (410, :follow(:bishop)), (480, :ring),
-      (490, :follow(:cake)), (560, :tow), (570, :ride_to(22)), (700, :let_go),
+      Cue(60, :follow(:poet)), Cue(90, :ring), Cue(100, :ride_to(344)), Cue(140, :block),
+      Cue(300, :follow(:messenger)), Cue(320, :ring), Cue(410, :follow(:bishop)), Cue(480, :ring),
+      Cue(490, :follow(:cake)), Cue(560, :tow), Cue(570, :ride_to(22)), Cue(700, :let_go),
     ],
   },
   // 53
@@ -565,9 +589,9 @@ const reprints: List<Reprint> = [
       :before(:arrest, :salute), :absent(:feast),
     ],
     par_morning: [
-      (0, :follow(:mayor)), (50, :ring), (80, :ride_to(52)), (120, :block),
-      (200, :follow(:messenger)), (210, :ring), (270, :follow(:statue)), (280, :tow),
-      (290, :ride_to(4)), (420, :ride_to(301)), (460, :block),
+      Cue(0, :follow(:mayor)), Cue(50, :ring), Cue(80, :ride_to(52)), Cue(120, :block),
+      Cue(200, :follow(:messenger)), Cue(210, :ring), Cue(270, :follow(:statue)), Cue(280, :tow),
+      Cue(290, :ride_to(4)), Cue(420, :ride_to(301)), Cue(460, :block),
     ],
   },
   // 54
@@ -577,9 +601,9 @@ const reprints: List<Reprint> = [
       :before(:salute, :feast), :before(:feast, :arrest),
     ],
     par_morning: [
-      (0, :follow(:mayor)), (50, :ring), (60, :follow(:statue)), (100, :tow), (110, :ride_to(350)),
-      (230, :ride_to(348)), (240, :block), (420, :follow(:bishop)), (480, :ring),
-      (490, :ride_to(356)), (560, :block),
+      Cue(0, :follow(:mayor)), Cue(50, :ring), Cue(60, :follow(:statue)), Cue(100, :tow),
+      Cue(110, :ride_to(350)), Cue(230, :ride_to(348)), Cue(240, :block),
+      Cue(420, :follow(:bishop)), Cue(480, :ring), Cue(490, :ride_to(356)), Cue(560, :block),
     ],
   },
   // 55
@@ -589,9 +613,9 @@ const reprints: List<Reprint> = [
       :before(:writ, :wedding), :before(:salute, :arrest), :before(:arrest, :feast),
     ],
     par_morning: [
-      (0, :follow(:bishop)), (50, :ring), (100, :ring), (180, :follow(:mayor)), (260, :ring),
-      (270, :follow(:statue)), (310, :tow), (320, :ride_to(24)), (430, :ride_to(316)),
-      (480, :block),
+      Cue(0, :follow(:bishop)), Cue(50, :ring), Cue(100, :ring), Cue(180, :follow(:mayor)),
+      Cue(260, :ring), Cue(270, :follow(:statue)), Cue(310, :tow), Cue(320, :ride_to(24)),
+      Cue(430, :ride_to(316)), Cue(480, :block),
     ],
   },
   // 56
@@ -601,10 +625,10 @@ const reprints: List<Reprint> = [
       :before(:writ, :salute), :before(:salute, :feast), :before(:salute, :arrest),
     ],
     par_morning: [
-      (10, :follow(:bishop)), (60, :ring), (390, :ride_to(89)), (420, :block),
-      (1040, :follow(:statue)), (1100, :tow), (1110, :ride_to(24)), (1260, :follow(:cake)),
-      (1290, :tow), (1300, :ride_to(20)), (1330, :let_go), (1340, :follow(:messenger)),
-      (1430, :ring),
+      Cue(10, :follow(:bishop)), Cue(60, :ring), Cue(390, :ride_to(89)), Cue(420, :block),
+      Cue(1040, :follow(:statue)), Cue(1100, :tow), Cue(1110, :ride_to(24)),
+      Cue(1260, :follow(:cake)), Cue(1290, :tow), Cue(1300, :ride_to(20)), Cue(1330, :let_go),
+      Cue(1340, :follow(:messenger)), Cue(1430, :ring),
     ],
   },
   // 57
@@ -614,9 +638,9 @@ const reprints: List<Reprint> = [
       :before(:wedding, :writ), :before(:salute, :feast), :before(:salute, :arrest),
     ],
     par_morning: [
-      (0, :ride_to(349)), (30, :block), (290, :follow(:mayor)), (300, :ring),
-      (770, :follow(:captain)), (820, :ring), (890, :follow(:statue)), (950, :tow),
-      (960, :ride_to(15)), (1040, :ride_to(368)), (1080, :block),
+      Cue(0, :ride_to(349)), Cue(30, :block), Cue(290, :follow(:mayor)), Cue(300, :ring),
+      Cue(770, :follow(:captain)), Cue(820, :ring), Cue(890, :follow(:statue)), Cue(950, :tow),
+      Cue(960, :ride_to(15)), Cue(1040, :ride_to(368)), Cue(1080, :block),
     ],
   },
   // 58
@@ -626,9 +650,10 @@ const reprints: List<Reprint> = [
       :before(:unveiling, :wedding), :before(:salute, :feast), :before(:salute, :arrest),
     ],
     par_morning: [
-      (90, :follow(:statue)), (140, :tow), (150, :ride_to(4)), (290, :follow(:messenger)),
-      (300, :ring), (310, :follow(:bishop)), (380, :ring), (660, :ride_to(42)), (710, :block),
-      (780, :follow(:cake)), (860, :tow), (870, :ride_to(19)), (960, :let_go),
+      Cue(90, :follow(:statue)), Cue(140, :tow), Cue(150, :ride_to(4)),
+      Cue(290, :follow(:messenger)), Cue(300, :ring), Cue(310, :follow(:bishop)), Cue(380, :ring),
+      Cue(660, :ride_to(42)), Cue(710, :block), Cue(780, :follow(:cake)), Cue(860, :tow),
+      Cue(870, :ride_to(19)), Cue(960, :let_go),
     ],
   },
   // 59
@@ -638,9 +663,9 @@ const reprints: List<Reprint> = [
       :before(:unveiling, :writ), :before(:feast, :arrest), :absent(:salute),
     ],
     par_morning: [
-      (80, :follow(:bishop)), (130, :ring), (230, :follow(:mayor)), (310, :ring),
-      (410, :ride_to(9)), (480, :block), (860, :follow(:cannon)), (930, :tow), (940, :ride_to(11)),
-      (1100, :let_go), (1500, :follow(:messenger)), (1530, :ring),
+      Cue(80, :follow(:bishop)), Cue(130, :ring), Cue(230, :follow(:mayor)), Cue(310, :ring),
+      Cue(410, :ride_to(9)), Cue(480, :block), Cue(860, :follow(:cannon)), Cue(930, :tow),
+      Cue(940, :ride_to(11)), Cue(1100, :let_go), Cue(1500, :follow(:messenger)), Cue(1530, :ring),
     ],
   },
   // 60
@@ -650,9 +675,9 @@ const reprints: List<Reprint> = [
       :before(:wedding, :writ), :before(:salute, :feast), :before(:salute, :arrest),
     ],
     par_morning: [
-      (0, :follow(:mayor)), (50, :ring), (60, :follow(:statue)), (100, :tow), (110, :ride_to(350)),
-      (230, :ride_to(348)), (240, :block), (290, :follow(:bishop)), (350, :ring),
-      (470, :ride_to(359)), (540, :block),
+      Cue(0, :follow(:mayor)), Cue(50, :ring), Cue(60, :follow(:statue)), Cue(100, :tow),
+      Cue(110, :ride_to(350)), Cue(230, :ride_to(348)), Cue(240, :block),
+      Cue(290, :follow(:bishop)), Cue(350, :ring), Cue(470, :ride_to(359)), Cue(540, :block),
     ],
   },
 ]

@@ -1,21 +1,21 @@
 import ./book { errata }
-import ./morning { Happening, Morning }
+import ./morning { Happening, Morning, Order }
 import ./story { Event }
 import ./walkthroughs { left_alone, pass }
 
 // An order that's refused is passed over, as it is on the page.
-fn record_of(orders: [(Int, Order)]) -> List<Happening> {
+fn record_of(cues: [Cue]) -> List<Happening> {
   var morning = Morning(Event.all)
-  for (beat, order) in orders {
-    pass(edit morning, beat - morning.beat)
-    _ = morning.obey(order) catch _ {}
+  for cue in cues {
+    pass(edit morning, cue.beat - morning.beat)
+    _ = morning.obey(cue.order) catch _ {}
   }
 
   left_alone(morning).record
 }
 
-fn meddles_of(printing: Reprint) -> List<(Int, Order)> {
-  printing.par_morning.filter(cue => cue.1 is :block | :ring | :tow)
+fn meddles_of(printing: Reprint) -> List<Cue> {
+  printing.par_morning.filter(cue => cue.order is :block | :ring | :tow)
 }
 
 test "there are fifteen reprints at each par from 2 to 5, whose mornings have just that many meddles" {
@@ -61,15 +61,15 @@ test "leaving any one meddle out of a par morning leaves an erratum" {
 
 test "a par morning still wins if every order comes as its minute ends" {
   printing = reprint(each(1..=60))
-  late = printing.par_morning.map(((beat, order)) => (beat + 9, order))
+  late = printing.par_morning.map(cue => Cue(cue.beat + 9, cue.order))
   expect errata(printing.claims, record_of(late)).is_empty()
 }
 
 // 10:31 is beat 910.
 test "Block, Ring and Tow are each used in at least fifteen, and so is a meddle after 10:30" {
   for order in [Order.block, :ring, :tow] {
-    expect reprints.count(it => meddles_of(it).any(cue => cue.1 == order)) >= 15
+    expect reprints.count(it => meddles_of(it).any(cue => cue.order == order)) >= 15
   }
 
-  expect reprints.count(it => meddles_of(it).any(cue => cue.0 >= 910)) >= 15
+  expect reprints.count(it => meddles_of(it).any(cue => cue.beat >= 910)) >= 15
 }

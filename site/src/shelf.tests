@@ -123,13 +123,13 @@ test "giving Reprint 16's par orders by hand earns it a tick, a best and a star,
   tab = come_back_to(ridden(edition, []))
   tab.click("Read it")
   tab.click("Ride it again")
-  for (beat, order) in edition.par_morning() {
-    if beat > 0 {
-      wait_until(tab, clock_time(beat + 10))
+  for cue in edition.par_morning() {
+    if cue.beat > 0 {
+      wait_until(tab, clock_time(cue.beat + 10))
       tab.press(",")
     }
 
-    give_by_hand(tab, order)
+    give_by_hand(tab, cue.order)
   }
 
   skip_to_noon(tab)

@@ -7,6 +7,7 @@ import ./helpers {
   is_all_for_play_in_view, is_in_view, meddles, open_edition, open_game, skip_to_noon, starred,
   stays_paused_at, tick_every_edition, ticked, turn_to, wait_until, watching, where_is,
 }
+import ./morning { Cue }
 import ./point { at }
 import ./prose { sentence }
 import ./trip { Trip }
@@ -232,7 +233,7 @@ test "an empty slip earns nothing while an order of the demonstration's stands, 
 test "a par that she took over leaves her tick and her best alone, and a reload comes back to it" {
   set_time_limit(120s)
   tab = open_game()
-  finish(tab, :notes, [(0, :ring)] + Edition.notes.par_morning())
+  finish(tab, :notes, [Cue(0, :ring)] + Edition.notes.par_morning())
   tab.click("Show me")
   take_over_at(tab, "9:01")
   tab.click("Play")
@@ -324,7 +325,7 @@ test "in a small window, she can see all morning and at noon that it earns nothi
 test "however she goes back and forth, she's warned just while a demonstration's order stands" {
   set_time_limit(120s)
   (edition, seed) = (each(Edition.proofs, Edition.reprint(1)), each(0..3))
-  first_order = edition.par_morning()[0].0 / 10
+  first_order = edition.par_morning()[0].beat / 10
   tab = come_back_to(taken_over(edition, (first_order + 2) * 10))
   var dice = random.new(u64(seed)), is_her_own = false
   for _ in 0..25 {

@@ -123,7 +123,7 @@ pub fn Trip.take_cue(edit self) -> Order? {
   }
 
   beat = @now.beat
-  (_, order) = try @edition.par_morning().first_where(cue => cue.0 == beat)
+  order = try @edition.par_morning().first_where(cue => cue.beat == beat)?.order
   @carry_out(order, is_demonstrated: true) catch _ { panic("no order of a par morning is refused") }
   @look_ahead()
   order

@@ -1,6 +1,7 @@
 import json
 import ./editions { editions }
 import ./meddling { Meddling, order_for }
+import ./morning { Cue }
 import ./point { at }
 import ./routes { Stone }
 import ./story { Actor, clock_time }
@@ -327,11 +328,11 @@ test "no diary can make resuming panic" (edition: Edition, diary: Diary) {
 
 // The model is a player who gave the par morning's orders herself, as far as the same beat.
 fn imitated(edition: Edition, until: Int) -> Trip {
-  ridden(edition, edition.par_morning().filter(cue => cue.0 < until), until: until)
+  ridden(edition, edition.par_morning().filter(cue => cue.beat < until), until: until)
 }
 
-fn Trip.cues(self) -> List<(Int, Order)> {
-  @diary.orders.filter(given => given.is_demonstrated).map(given => (given.beat, given.order))
+fn Trip.cues(self) -> List<Cue> {
+  @diary.orders.filter(given => given.is_demonstrated).map(given => Cue(given.beat, given.order))
 }
 
 test "a morning that's taken over goes on just as if she had given its orders, and gets no more" (
@@ -357,7 +358,7 @@ test "a morning that's taken over goes on just as if she had given its orders, a
 
     expect taken.now == own.now and taken.forecast.record == own.forecast.record
     expect taken.meddles() == own.meddles()
-    expect taken.cues() == edition.par_morning().filter(cue => cue.0 < cued_until)
+    expect taken.cues() == edition.par_morning().filter(cue => cue.beat < cued_until)
   }
 }
 
@@ -378,9 +379,9 @@ test "it's her own morning again if she goes on from before its first order" {
   if rewinds_first { trip.travel_to(minute) }
   trip.take_over()
   if not rewinds_first { trip.travel_to(minute) }
-  for (beat, order) in trip.edition.par_morning().filter(cue => cue.0 >= minute * 10) {
-    pass(edit trip, beat - trip.now.beat)
-    trip.obey(order)
+  for cue in trip.edition.par_morning().filter(it => it.beat >= minute * 10) {
+    pass(edit trip, cue.beat - trip.now.beat)
+    trip.obey(cue.order)
   }
 
   pass(edit trip, noon)

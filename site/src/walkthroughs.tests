@@ -1,7 +1,7 @@
 // Ways to play without the page: letting time pass, making each edition true, and other mornings
 // that several tests need.
 import ./editions { Edition }
-import ./morning { Morning, Order }
+import ./morning { Cue, Morning, Order }
 import ./point { at }
 import ./story { Actor, Event, noon }
 import ./town { Corner, nearest_stone }
@@ -100,11 +100,11 @@ pub fn fork_opened_at(edition: Edition, beat: Int) -> Trip {
 pub fn ride_to(x: F64, y: F64) -> Order { :ride_to(nearest_stone(at(x, y))) }
 
 // She gives each order at its beat, whether or not it's refused.
-pub fn ridden(edition: Edition, orders: [(Int, Order)], until: Int = noon) -> Trip {
+pub fn ridden(edition: Edition, cues: [Cue], until: Int = noon) -> Trip {
   var trip = Trip(edition)
-  for (beat, order) in orders {
-    pass(edit trip, beat - trip.now.beat)
-    _ = trip.obey(order) catch _ {}
+  for cue in cues {
+    pass(edit trip, cue.beat - trip.now.beat)
+    _ = trip.obey(cue.order) catch _ {}
   }
 
   pass(edit trip, until - trip.now.beat)
