@@ -1,7 +1,7 @@
 // Ways for the page tests to play the game, and to read the map.
 import json
 import test_tabs { BrowserTab, css, open_blank_tab, wait }
-import ./editions { Edition }
+import ./editions { Edition, originals }
 import ./morning { Cue }
 import ./point { Point, at }
 import ./trip { Trip }
@@ -74,6 +74,14 @@ pub fn turn_to(tab: BrowserTab, edition: Edition) {
   } else {
     tab.click(css("nav button", text: edition.title()))
   }
+}
+
+// Opens each of the five in turn, to see where its morning has got to.
+pub fn clocks(tab: BrowserTab) -> List<Text> {
+  originals.map(edition => {
+    turn_to(tab, edition)
+    clock(tab)
+  })
 }
 
 // Another of the five that have a tab each.

@@ -1,6 +1,7 @@
 // The game that's being played, and the clock that drives it.
 import ./commentary { commentary, excuse, news_beats }
 import ./editions { Edition }
+import ./kept
 import ./morning { Order, Refusal }
 import ./point { Point }
 import ./presses
@@ -11,6 +12,7 @@ import ./steering { direction_of, steer }
 import ./story { beats_per_minute }
 import ./town { nearest_stone }
 import ./trip { Trip }
+import ./visit
 
 // At the usual speed, the three hours take two minutes.
 const beats_per_second = 15.0
@@ -18,7 +20,7 @@ const haste = 6.0
 
 const minutes_to_rewind = 10
 
-pub var trip = progress.opening_trip()
+pub var trip = visit.opening_trip()
 pub var is_paused = true
 pub var is_hastened = false
 
@@ -53,8 +55,13 @@ pub live caption = match @refused {
 
 // This is only for a morning that has changed, since another tab may have kept a newer one.
 fn keep() {
-  if not @trip.is_demonstration { progress.keep(@trip) }
+  if not @trip.is_demonstration { save() }
   @has_run_on = false
+}
+
+fn save() {
+  kept.save(@trip)
+  visit.mark_open(@trip.edition)
 }
 
 pub fn toggle_pause() {
@@ -79,8 +86,8 @@ pub fn rewind() { travel_by(-minutes_to_rewind) }
 pub fn open(edition: Edition) {
   stop()
   @set_aside = none
-  @trip = progress.kept(edition)
-  progress.mark_open(edition)
+  @trip = kept.morning(edition)
+  visit.mark_open(edition)
 }
 
 pub fn start_again() {
@@ -93,26 +100,26 @@ pub fn start_demonstration() {
   stop()
   @set_aside = @trip
   @trip = Trip(@trip.edition, is_demonstration: true)
-  progress.hold_place(@trip.edition)
+  visit.hold_place(@trip.edition)
   @is_paused = false
 }
 
 pub fn end_demonstration() {
   stop()
   @trip = @set_aside.take() else return
-  progress.hold_place(none)
+  visit.hold_place(none)
   @is_reading = true
 }
 
 // The demonstration becomes her morning in this edition, in place of the one that she set aside.
 pub fn take_over() {
-  claim after Trip.take_over(_) returned _ { progress.keep called }
+  claim after Trip.take_over(_) returned _ { kept.save called }
 
   stop()
   if not @trip.is_demonstration or @trip.now.is_over() { return }
   @trip.take_over()
   @set_aside = none
-  progress.keep(@trip)
+  save()
 }
 
 pub fn set_reading(is_reading: Bool) { @is_reading = is_reading }
@@ -128,7 +135,7 @@ pub fn stop() {
 
 // An order that's obeyed sets the clock going, at the usual speed.
 pub fn give(order: Order) {
-  claim after Trip.obey(_, _) returned _ { progress.keep called }
+  claim after Trip.obey(_, _) returned _ { kept.save called }
 
   if @trip.is_demonstration { return }
   @trip.obey(order) catch refusal {
@@ -136,7 +143,7 @@ pub fn give(order: Order) {
     return
   }
 
-  progress.keep(@trip)
+  save()
   if order == :ring { sound.play(:bicycle_bell) }
 
   // A key that's still down would ride off from the barrier at once.
