@@ -1,5 +1,7 @@
 import widgets/shortcuts
 import widgets/toasts
+import ./current
+import ./kept
 import ./timeline { Timeline }
 import ./chapter { Chapter }
 import ./controls { Controls, commands }
@@ -13,8 +15,9 @@ import ./trip { Trip }
 
 with sound.Speaker = sound.BrowserSpeaker {}
 
-// Every order goes through the function that saves it.
-claim never uses Trip.obey except [play.give]
+// Every order goes through the function that saves it, and there's one way to save a morning.
+claim never uses Trip.obey except [current.obey]
+claim never uses kept.save except [current.save]
 
 var listener = shortcuts.Listener()
 
@@ -49,7 +52,7 @@ view Page() {
         <Stage/>
         <div class="caption-row">
           <p class="caption" role="status">{play.caption}</p>
-          if play.now.is_over() {
+          if current.now.is_over() {
             <button class="link" on.click={play.set_reading(true)}>"Read it"</button>
           }
         </div>
@@ -60,9 +63,9 @@ view Page() {
         <Timeline/>
       </section>
     </main>
-    if play.is_reading and play.trip.slip() is some(slip) {
+    if play.is_reading and current.trip.slip() is some(slip) {
       // Her own page opens afresh after a demonstration's, so that the focus starts at its heading.
-      <NoonPage key={play.trip.is_demonstration} slip={slip}/>
+      <NoonPage key={current.trip.is_demonstration} slip={slip}/>
     }
     <toasts.ToastList/>
   </div>

@@ -2,14 +2,15 @@
 import icons { Icon }
 import ./art/figures { emblem }
 import ./book { Claim }
+import ./current
 import ./margin { marginal_note }
 import ./play
 import ./prose { opening, sentence }
 import ./story { Event, clock_time, exact_time }
 
 pub view Chapter() {
-  live edition = play.trip.edition
-  live errata = play.trip.expected_errata()
+  live edition = current.trip.edition
+  live errata = current.trip.expected_errata()
 
   <p class="running-head">
     <span>"A History of Nether Tarrying"</span>
@@ -24,11 +25,11 @@ pub view Chapter() {
       <ClaimLine statement={statement} is_wrong={@errata.any(erratum => erratum.line == line)}/>
     }
   </ol>
-  <p class="marginal-note">{marginal_note(play.trip)}</p>
+  <p class="marginal-note">{marginal_note(current.trip)}</p>
 }
 
 view ClaimLine(statement: Claim, is_wrong: Bool) {
-  live is_close = statement.is_close(play.trip.forecast.record)
+  live is_close = statement.is_close(current.trip.forecast.record)
 
   <li class.wrong={is_wrong}>
     <span class="mark" role="img" aria-label={if is_wrong { "Off course" } else { "On course" }}>
@@ -42,8 +43,8 @@ view ClaimLine(statement: Claim, is_wrong: Bool) {
 }
 
 view Timing(event: Event, is_close: Bool) {
-  live has_happened = play.now.happening(event) is not none
-  live when = match play.trip.forecast.happening(event) {
+  live has_happened = current.now.happening(event) is not none
+  live when = match current.trip.forecast.happening(event) {
     some(happening) => {
       time = if is_close { exact_time(happening.beat) } else { clock_time(happening.beat) }
       "{if @has_happened { "at" } else { "due" }} {time}"

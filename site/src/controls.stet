@@ -1,6 +1,7 @@
 // The buttons under the map, and the keys that do the same.
 import icons { Icon }
 import widgets/shortcuts
+import ./current
 import ./play
 import ./prose { score }
 import ./story { clock_time }
@@ -25,7 +26,7 @@ pub const commands: List<shortcuts.Command<Command>> = Command.all.map(command =
 
 // At noon there's nothing left to do but go back.
 fn is_disabled(command: Command) -> Bool {
-  play.now.is_over() and command is not :rewind | :step_back
+  current.now.is_over() and command is not :rewind | :step_back
 }
 
 pub fn run(command: Command) {
@@ -45,15 +46,15 @@ pub fn run(command: Command) {
 
 pub view Controls() {
   <div class="controls">
-    if play.trip.is_demonstration {
+    if current.trip.is_demonstration {
       <div class="group ways-out">
         <button class="back" on.click={play.end_demonstration()}>"Back to my morning"</button>
-        <button disabled={play.now.is_over()} on.click={play.take_over()}>"Take over"</button>
+        <button disabled={current.now.is_over()} on.click={play.take_over()}>"Take over"</button>
       </div>
     } else {
       <Meddles/>
     }
-    <time class="clock">{clock_time(play.now.beat)}</time>
+    <time class="clock">{clock_time(current.now.beat)}</time>
     <div class="group of-time" role="group" aria-label="Time">
       <Control command={:rewind} label="Rewind" icon={icons.rewind}/>
       <Control
@@ -74,14 +75,14 @@ pub view Controls() {
 }
 
 view Meddles() {
-  live is_towing = play.now.bicycle.cart() is not none
+  live is_towing = current.now.bicycle.cart() is not none
 
   <div class="group" role="group" aria-label="The bicycle">
     <Control
       command={:block}
       label="Block"
       icon={icons.construction}
-      is_on={play.now.bicycle.stance == :blocking}
+      is_on={current.now.bicycle.stance == :blocking}
     />
     <Control command={:ring} label="Ring" icon={icons.bell_ring}/>
     <Control
@@ -89,22 +90,22 @@ view Meddles() {
       label="Tow"
       icon={icons.link}
       is_on={@is_towing}
-      is_inviting={not @is_towing and play.now.cart_in_reach() is not none}
+      is_inviting={not @is_towing and current.now.cart_in_reach() is not none}
     />
   </div>
 }
 
 // In a small window the claims are out of sight, and this is all that she sees of them.
 view Tally() {
-  live claims = play.trip.edition.claims().size
-  live on_course = @claims - play.trip.expected_errata().size
-  live must_let_go = play.trip.counts_on_letting_go and not play.trip.is_demonstration
+  live claims = current.trip.edition.claims().size
+  live on_course = @claims - current.trip.expected_errata().size
+  live must_let_go = current.trip.counts_on_letting_go and not current.trip.is_demonstration
 
   <p class="tally">
     // Its tab says only "Reprints".
-    if play.trip.edition is :reprint(_) { <b>{play.trip.edition.title()}</b> }
-    <span class="meddles">{score(play.trip.meddles(), play.trip.edition.par())}</span>
-    if play.trip.earns_nothing() { <span class="warning">"earns nothing"</span> }
+    if current.trip.edition is :reprint(_) { <b>{current.trip.edition.title()}</b> }
+    <span class="meddles">{score(current.trip.meddles(), current.trip.edition.par())}</span>
+    if current.trip.earns_nothing() { <span class="warning">"earns nothing"</span> }
     <span class="course" class.all={@on_course == @claims}>
       "{@on_course} of {@claims.with_noun("claim", "claims")} on course"
       if @must_let_go { " if you let go" }

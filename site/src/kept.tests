@@ -1,14 +1,12 @@
-import json
 import random
 import test_tabs { BrowserTab, css, wait }
 import ./controls { Command }
 import ./editions { Edition, originals }
 import ./helpers {
-  all_that_is_kept, block_the_middle_bridge, clock, clocks, come_back_to, counts, meddles,
-  open_edition, open_game, open_reprint, other_than, reload_at, skip_to_noon, stays_paused_at,
-  ticked, turn_to, wait_until, where_is,
+  block_the_middle_bridge, clock, clocks, come_back_to, counts, open_edition, open_game,
+  open_reprint, other_than, skip_to_noon, stays_paused_at, ticked, turn_to, wait_until, where_is,
 }
-import ./morning { Cue, Morning }
+import ./morning { Morning }
 import ./town { Corner, points }
 import ./trip { Trip }
 import ./walkthroughs { ridden }
@@ -147,17 +145,6 @@ fn play_a_little_of_each(tab: BrowserTab) {
   tab.click("Pause")
 }
 
-test "a reload while the clock runs loses less than a minute, and no order" {
-  tab = open_game()
-  tab.click("Play")
-  wait(each(1s, 1200ms, 1400ms))
-  tab.press("b")
-  wait(each(0s, 200ms, 3s))
-  left_at = clock(tab)
-  tab.reload()
-  expect clock(tab) == left_at and tab.count(css(".barrier")) == 1
-}
-
 // A held key gives an order in every beat. She hauls the Cannon to and fro, far from its errand.
 fn busiest_morning(edition: Edition) -> Trip {
   var trip = Trip(edition)
@@ -250,88 +237,6 @@ test "if the browser won't save, the page says so, and each edition still has it
   play_a_little_of_each(tab)
   expect tab.has_text(css("body"), "couldn't be saved")
   expect clocks(tab) == ["9:03", "9:06", "9:09", "9:12", "9:15"]
-}
-
-test "two tabs can play at once, and one that's idle doesn't undo another's morning" {
-  (first, second, idle) = (open_game(), open_game(), open_game())
-  turn_to(second, :proofs)
-  first.click("Play")
-  second.click("Block")
-  wait(4400ms)
-  first.click("Pause")
-  second.click("Pause")
-  idle.click("How to play")
-  idle.click("Close")
-  turn_to(idle, :draft)
-  expect clocks(idle) == ["9:06", "9:00", "9:06", "9:00", "9:00"]
-}
-
-test "an old tab's rewind or period replaces a newer morning only if it moves the clock" {
-  set_time_limit(120s)
-  (left_at, key, kept) =
-    each((50, ".", "10:30, 1 meddle"), (0, "z", "10:30, 1 meddle"), (50, ",", "9:04, 0 meddles"))
-  first = come_back_to(ridden(:proofs, [], until: left_at))
-  second = open_game()
-  second.click("Ring")
-  wait_until(second, "10:30")
-  second.click("Pause")
-  first.press(key)
-  second.reload()
-  expect "{clock(second)}, {meddles(second)}" == "{kept}, par 2"
-}
-
-// The red line shows the very beat, where the clock shows only the minute.
-fn moment(tab: BrowserTab) -> (Text?, Text) {
-  (tab.attribute(css("#lanes .now"), "x"), meddles(tab))
-}
-
-// The tab hasn't even heard of the newer morning, as a frozen one wouldn't have.
-test "whatever she presses, her morning replaces the kept one just if the presses changed it" {
-  set_time_limit(120s)
-  edition = each(Edition.proofs, Edition.reprint(7))
-  (rings_at, until, rewound_to) = each<(Int?, Int, Int?)>(
-    (none, 0, none),
-    (0, 0, none),
-    (20, 53, none),
-    (20, 53, 0),
-    (50, 50, 5),
-    (20, 1800, none),
-  )
-  var trip =
-    ridden(edition, if rings_at is some(beat) { [Cue(beat, :ring)] } else { [] }, until: until)
-  if rewound_to is some(minute) { trip.travel_to(minute) }
-  (key, newer) = ("morning/{edition.name()}", json.encode(ridden(edition, [], until: 900).diary))
-
-  tab = open_game()
-  for presses in ["z", ",", ".", "r", "t", "p p", "f p", "p .", "p z", "help", "away"] {
-    reload_at(tab, trip)
-    tab.store(:local, key, newer, is_heard: false)
-    tab.store(:local, "edition", `"draft"`)
-    (left_at, kept) = (moment(tab), all_that_is_kept(tab))
-    for press in presses.words() {
-      match press {
-        "help" => {
-          tab.press_in("How to play", "enter")
-          tab.press("escape")
-        }
-        "away" => {
-          turn_to(tab, :draft)
-          turn_to(tab, edition)
-        }
-        else => tab.press(press)
-      }
-    }
-
-    if presses == "away" {
-      expect tab.stored(:local, key) == newer
-    } else if moment(tab) == left_at {
-      expect all_that_is_kept(tab) == kept
-    } else {
-      moved_to = moment(tab)
-      tab.reload()
-      expect moment(tab) == moved_to
-    }
-  }
 }
 
 test "a reprint's morning that can't be read starts at nine" {

@@ -3,6 +3,7 @@ import icons { Icon }
 import widgets/dialog
 import widgets/shortcuts
 import widgets/tooltips
+import ./current
 import ./sound
 import ./controls { commands }
 import ./editions { Edition, originals }
@@ -21,7 +22,7 @@ pub view Masthead() {
       for i, edition in originals key i { <Bookmark edition={edition}/> }
       <button
         aria-haspopup="dialog"
-        aria-current={if play.trip.edition is :reprint(_) { "page" } else { "false" }}
+        aria-current={if current.trip.edition is :reprint(_) { "page" } else { "false" }}
         on.click={
           play.stop()
           @shows_reprints = true
@@ -57,7 +58,7 @@ pub view Masthead() {
 }
 
 view Bookmark(edition: Edition) {
-  live is_open = edition == play.trip.edition
+  live is_open = edition == current.trip.edition
 
   <button
     aria-current={if @is_open { "page" } else { "false" }}

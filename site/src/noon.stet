@@ -4,6 +4,7 @@ import widgets/dialog
 import ./art/figures { emblem }
 import ./book { Erratum }
 import ./commentary { report }
+import ./current
 import ./editions { Edition }
 import ./honors { Best, Honors }
 import ./morning { Happening, Morning }
@@ -13,7 +14,7 @@ import ./prose { citation, correction, in_a_sentence, score, sentence }
 import ./story { clock_time, exact_time }
 
 pub view NoonPage(slip: List<Erratum>) {
-  live edition = play.trip.edition
+  live edition = current.trip.edition
 
   <dialog.AlertDialog class="noon" aria-label="Noon" on.close={play.set_reading(false)}>
     <Threshold/>
@@ -23,7 +24,7 @@ pub view NoonPage(slip: List<Erratum>) {
     </h2>
     <Score/>
     // In a small window the slip is out of sight, so this goes above the claims.
-    if slip.is_empty() and play.trip.earns_nothing() {
+    if slip.is_empty() and current.trip.earns_nothing() {
       <p class="none unearned">
         "You took this morning over, so it earns nothing. To be credited, give every order yourself."
       </p>
@@ -40,23 +41,23 @@ pub view NoonPage(slip: List<Erratum>) {
       </section>
       <section>
         <h3>"What happened"</h3>
-        <Chronicle edition={@edition} morning={play.now}/>
+        <Chronicle edition={@edition} morning={current.now}/>
       </section>
     </div>
     <footer>
       <button class="ghost" on.click={play.set_reading(false)}>"Back to the map"</button>
-      if play.trip.is_demonstration {
+      if current.trip.is_demonstration {
         <button class="primary" on.click={play.end_demonstration()}>"Back to my morning"</button>
       } else {
-        <WaysOn edition={@edition} is_won={play.trip.is_won()}/>
+        <WaysOn edition={@edition} is_won={current.trip.is_won()}/>
       }
     </footer>
   </dialog.AlertDialog>
 }
 
 view Score() {
-  live edition = play.trip.edition
-  live is_hers = not play.trip.is_demonstration
+  live edition = current.trip.edition
+  live is_hers = not current.trip.is_demonstration
 
   <p class="score">
     if not @is_hers { <b class="demonstration">"Demonstration"</b> }
@@ -64,7 +65,7 @@ view Score() {
       {@edition.title()}
       if @is_hers { <Honors edition={@edition}/> }
     </span>
-    <span class="meddles">{score(play.trip.meddles(), @edition.par())}</span>
+    <span class="meddles">{score(current.trip.meddles(), @edition.par())}</span>
     if @is_hers { <Best edition={@edition}/> }
   </p>
 }
@@ -85,7 +86,7 @@ view Slip(edition: Edition, slip: List<Erratum>) {
     if slip.is_empty() {
       <p class="none">"None. The author regrets nothing."</p>
       <p class="stamp">"As written"</p>
-      if play.trip.is_won() and edition.next() is none {
+      if current.trip.is_won() and edition.next() is none {
         <p class="none">"That was the last reprint. History is now correct."</p>
       }
     } else {

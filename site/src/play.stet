@@ -1,5 +1,6 @@
 // The game that's being played, and the clock that drives it.
 import ./commentary { commentary, excuse, news_beats }
+import ./current
 import ./editions { Edition }
 import ./kept
 import ./morning { Order, Refusal }
@@ -20,7 +21,6 @@ const haste = 6.0
 
 const minutes_to_rewind = 10
 
-pub var trip = visit.opening_trip()
 pub var is_paused = true
 pub var is_hastened = false
 
@@ -30,38 +30,22 @@ pub var is_reading = false
 // Her own morning, while a demonstration has its place.
 var set_aside: Trip? = none
 
-// Whether the clock has run on since the morning was kept.
-var has_run_on = false
-
 // The steering keys that are down.
 var held_keys = Set<Text>()
 
 // Why the last order was refused, and at which beat.
 var refused: (Refusal, Int)? = none
 
-pub live now = @trip.now
-pub live takes_orders = not @trip.is_demonstration and not @now.is_over()
-pub live is_running = not @is_paused and not @now.is_over()
+pub live is_running = not @is_paused and not current.now.is_over()
 
-pub live is_on_course = @trip.is_on_course()
+pub live is_on_course = current.trip.is_on_course()
 
 // Once everything has happened, there's no reason to sit through the rest of the morning.
-live speed = if @now.is_settled() { 2.0 * haste } else if @is_hastened { haste } else { 1.0 }
+live speed = if current.now.is_settled() { 2.0 * haste } else if @is_hastened { haste } else { 1.0 }
 
 pub live caption = match @refused {
-  some((refusal, then)) if @now.beat - then < news_beats / 2 => Text(excuse(refusal))
-  else => commentary(@trip)
-}
-
-// This is only for a morning that has changed, since another tab may have kept a newer one.
-fn keep() {
-  if not @trip.is_demonstration { save() }
-  @has_run_on = false
-}
-
-fn save() {
-  kept.save(@trip)
-  visit.mark_open(@trip.edition)
+  some((refusal, then)) if current.now.beat - then < news_beats / 2 => Text(excuse(refusal))
+  else => commentary(current.trip)
 }
 
 pub fn toggle_pause() {
@@ -76,56 +60,50 @@ pub fn toggle_haste() {
 // The clock stops when she arrives, so that the player can get their bearings.
 pub fn travel_to(minute: Int) {
   stop()
-  if @trip.travel_to(minute) { keep() }
+  current.travel_to(minute)
 }
 
-pub fn travel_by(minutes: Int) { travel_to(@now.beat / beats_per_minute + minutes) }
+pub fn travel_by(minutes: Int) { travel_to(current.now.beat / beats_per_minute + minutes) }
 
 pub fn rewind() { travel_by(-minutes_to_rewind) }
 
 pub fn open(edition: Edition) {
   stop()
   @set_aside = none
-  @trip = kept.morning(edition)
+  current.show(kept.morning(edition))
   visit.mark_open(edition)
 }
 
 pub fn start_again() {
   stop()
-  @trip = Trip(@trip.edition)
-  keep()
+  current.start_again()
 }
 
 pub fn start_demonstration() {
   stop()
-  @set_aside = @trip
-  @trip = Trip(@trip.edition, is_demonstration: true)
-  visit.hold_place(@trip.edition)
+  @set_aside = current.trip
+  current.show(Trip(current.trip.edition, is_demonstration: true))
+  visit.hold_place(current.trip.edition)
   @is_paused = false
 }
 
 pub fn end_demonstration() {
   stop()
-  @trip = @set_aside.take() else return
+  current.show(@set_aside.take() else return)
   visit.hold_place(none)
   @is_reading = true
 }
 
 // The demonstration becomes her morning in this edition, in place of the one that she set aside.
 pub fn take_over() {
-  claim after Trip.take_over(_) returned _ { kept.save called }
-
   stop()
-  if not @trip.is_demonstration or @trip.now.is_over() { return }
-  @trip.take_over()
-  @set_aside = none
-  save()
+  if current.take_over() { @set_aside = none }
 }
 
 pub fn set_reading(is_reading: Bool) { @is_reading = is_reading }
 
 pub fn stop() {
-  if @has_run_on { keep() }
+  current.save_time_passed()
   @is_reading = false
   @is_paused = true
   @is_hastened = false
@@ -135,15 +113,12 @@ pub fn stop() {
 
 // An order that's obeyed sets the clock going, at the usual speed.
 pub fn give(order: Order) {
-  claim after Trip.obey(_, _) returned _ { kept.save called }
-
-  if @trip.is_demonstration { return }
-  @trip.obey(order) catch refusal {
-    @refused = (refusal, @now.beat)
+  is_obeyed = current.obey(order) catch refusal {
+    @refused = (refusal, current.now.beat)
     return
   }
 
-  save()
+  if not is_obeyed { return }
   if order == :ring { sound.play(:bicycle_bell) }
 
   // A key that's still down would ride off from the barrier at once.
@@ -158,7 +133,7 @@ pub fn give(order: Order) {
 // A click on someone follows them, and a click anywhere else rides to the nearest street.
 pub fn head_for(point: Point) {
   give(
-    if actor_at(@now, point) is some(actor) {
+    if actor_at(current.now, point) is some(actor) {
       :follow(actor)
     } else {
       :ride_to(nearest_stone(point))
@@ -167,11 +142,11 @@ pub fn head_for(point: Point) {
 }
 
 pub fn toggle_block() {
-  give(if @now.bicycle.stance == :blocking { :let_go } else { :block })
+  give(if current.now.bicycle.stance == :blocking { :let_go } else { :block })
 }
 
 pub fn toggle_tow() {
-  give(if @now.bicycle.cart() is none { :tow } else { :let_go })
+  give(if current.now.bicycle.cart() is none { :tow } else { :let_go })
 }
 
 pub fn hold_key(key: Str) {
@@ -182,15 +157,15 @@ pub fn hold_key(key: Str) {
 pub fn release_key(key: Str) {
   if not @held_keys.has(key) { return }
   @held_keys.swap_remove(key)
-  if @held_keys.is_empty() and @is_running and @now.bicycle.is_moving() {
-    give(:ride_to(@now.bicycle.stone))
+  if @held_keys.is_empty() and @is_running and current.now.bicycle.is_moving() {
+    give(:ride_to(current.now.bicycle.stone))
   }
 }
 
 fn keep_steering() {
   var direction = Point {}
   for key in @held_keys { direction = direction + (direction_of(key) else continue) }
-  if steer(@now.bicycle.stone, direction) is some(stone) { give(:ride_to(stone)) }
+  if steer(current.now.bicycle.stone, direction) is some(stone) { give(:ride_to(stone)) }
 }
 
 // A key that's let go in another window is never reported.
@@ -203,13 +178,14 @@ task release_keys_on_leaving {
 
 fn live_beat() {
   keep_steering()
-  if @trip.is_demonstration and @trip.take_cue() == :ring { sound.play(:bicycle_bell) }
-  @trip.advance()
-  @has_run_on = true
-  if @now.beat % beats_per_minute == 0 { keep() }
-  if @now.record.last()?.beat == @now.beat { sound.play(:event) }
-  if @now.walkers.any(walker => walker.turned_at == @now.beat) { sound.play(:grumble) }
-  if @now.is_over() { go_to_press() }
+  if current.take_cue() == :ring { sound.play(:bicycle_bell) }
+  current.advance()
+  if current.now.record.last()?.beat == current.now.beat { sound.play(:event) }
+  if current.now.walkers.any(walker => walker.turned_at == current.now.beat) {
+    sound.play(:grumble)
+  }
+
+  if current.now.is_over() { go_to_press() }
 }
 
 fn go_to_press() {
@@ -217,7 +193,7 @@ fn go_to_press() {
   @is_reading = true
   presses.give_time_to_notice()
   sound.play(:noon)
-  if @trip.is_won() { progress.record_win(@trip) }
+  if current.trip.is_won() { progress.record_win(current.trip) }
 }
 
 task keep_time {

@@ -1,6 +1,7 @@
 // The list of reprints.
 import widgets/dialog
 import widgets/list_keys
+import ./current
 import ./editions { Edition }
 import ./honors { Best, Honors }
 import ./play
@@ -11,10 +12,10 @@ import ./reprints { ReprintNumber, reprint_count }
 const columns = 5
 
 pub view Shelf(on.close) {
-  live current = if play.trip.edition is :reprint(number) { number } else { 1 }
+  live open_number = if current.trip.edition is :reprint(number) { number } else { 1 }
 
   fn choose(number: ReprintNumber) {
-    if play.trip.edition != :reprint(number) { play.open(:reprint(number)) }
+    if current.trip.edition != :reprint(number) { play.open(:reprint(number)) }
     on.close()
   }
 
@@ -24,7 +25,9 @@ pub view Shelf(on.close) {
     <p>"It’s the same morning every time, and every printing gets it wrong in a new way."</p>
     <ol style.grid-template-columns="repeat({columns}, minmax(0, 1fr))">
       for number in 1..=reprint_count {
-        <li><Spine number={number} autofocus={number == @current} on.click={choose(number)}/></li>
+        <li>
+          <Spine number={number} autofocus={number == @open_number} on.click={choose(number)}/>
+        </li>
       }
     </ol>
     <footer><button class="primary" on.click={on.close()}>"Close"</button></footer>
@@ -37,7 +40,7 @@ view Spine(number: ReprintNumber, ...button) {
   <button
     id="reprint-{number}"
     class="plain"
-    aria-current={if @edition == play.trip.edition { "page" } else { "false" }}
+    aria-current={if @edition == current.trip.edition { "page" } else { "false" }}
     on.keydown={move_focus(number, event)}
     ...
   >

@@ -3,6 +3,7 @@ import browser
 import icons { Icon }
 import ./art/figures { Figure, Historian, color, emblem }
 import ./art/plate { Plate }
+import ./current
 import ./morning { Morning, earshot }
 import ./play
 import ./point { Point, at }
@@ -30,7 +31,7 @@ pub fn scroll_map(is_leftward: Bool) -> Bool {
 }
 
 pub view Stage() {
-  live band = (points[play.now.bicycle.stone].x / band_width).round()
+  live band = (points[current.now.bicycle.stone].x / band_width).round()
 
   // A phone shows only part of the map. It can be swiped, and scrolls as the bicycle moves on.
   task keep_bicycle_in_view {
@@ -42,8 +43,8 @@ pub view Stage() {
     Window.scroll("window", max(middle - window_width / 2, 0), 0)
   }
 
-  <div class="frame" class.demonstration={play.trip.is_demonstration}>
-    if play.trip.is_demonstration { <p class="ribbon">"Demonstration"</p> }
+  <div class="frame" class.demonstration={current.trip.is_demonstration}>
+    if current.trip.is_demonstration { <p class="ribbon">"Demonstration"</p> }
     <div id="window" role="img" aria-label="The town">
       <div class="stage" class.running={play.is_running} style.min-width="{phone_map_width}px">
         <Plate/>
@@ -53,7 +54,7 @@ pub view Stage() {
           role="presentation"
           on.click={play.head_for(at(event.x, event.y) * (width / event.width))}
         >
-          <Scene morning={play.now}/>
+          <Scene morning={current.now}/>
         </svg>
       </div>
     </div>
@@ -68,8 +69,8 @@ pub view Stage() {
 view Scene(morning: Morning) {
   live poses = staging.poses(morning)
   live tags = name_tags(morning, @poses)
-  live shows_pencil_mark = play.trip.edition == :notes
-    and play.takes_orders
+  live shows_pencil_mark = current.trip.edition == :notes
+    and current.takes_orders
     and morning.beat < 150
     and morning.bicycle.stance == :riding
 
@@ -184,26 +185,26 @@ view PencilMark() {
 
 // What the bicycle is doing to the town: its way ahead, its rope, and the sound of its bell.
 view Workings() {
-  live bicycle = play.now.bicycle
+  live bicycle = current.now.bicycle
   live here = points[@bicycle.stone]
 
   if @bicycle.following is none and @bicycle.route.last() is some(destination) {
     <path class="way" d={path_along(@bicycle.route)}/>
     <circle class="destination" cx={points[destination].x} cy={points[destination].y} r="6"/>
   }
-  if @bicycle.cart() is some(actor) and play.now.walker(actor) is some(cart) {
+  if @bicycle.cart() is some(actor) and current.now.walker(actor) is some(cart) {
     <path
       class="rope"
       d="M{(@here - at(0.0, 8.0)).pair()}L{(points[cart.stone] - at(0.0, 8.0)).pair()}"
     />
   }
-  if not play.now.can_ring() {
+  if not current.now.can_ring() {
     <circle class="peal" cx={@here.x} cy={@here.y} r={earshot}/>
   }
 }
 
 view Rider() {
-  live bicycle = play.now.bicycle
+  live bicycle = current.now.bicycle
 
   <Placed point={points[@bicycle.stone]} class="rider" class.moving={@bicycle.is_moving()}>
     <ellipse class="halo" cy="2" rx="27" ry="11"/>

@@ -1,6 +1,7 @@
 // A chart of who waits for whom. Dragging across it goes back in time.
 import icons { Icon }
 import ./art/figures { Portrait, color, emblem }
+import ./current
 import ./lanes { Chart, Legend, hours_height, knot, legends, spans }
 import ./morning { Happening, Morning }
 import ./play
@@ -21,7 +22,7 @@ task follow_window {
 // spread out with their marks if it's wider.
 live chart = Chart {
   width: if @window_width < 1070 { F64(max(@window_width - 150, 170)) } else { 225.0 },
-  lanes: play.trip.forecast.walkers.size,
+  lanes: current.trip.forecast.walkers.size,
 }
 
 live lane_height = @chart.lane_height()
@@ -31,7 +32,7 @@ fn spread(pixels: F64) -> F64 { (pixels * 100.0 / @chart.width).round_to(2) }
 fn percent(beat: Int) -> F64 { (F64(beat) * 100.0 / F64(noon)).round_to(2) }
 
 pub view Timeline() {
-  live forecast = play.trip.forecast
+  live forecast = current.trip.forecast
   var is_dragging = false
 
   // A drag would otherwise go on behind a dialog.
@@ -55,7 +56,7 @@ pub view Timeline() {
           class="plain"
           style.height="{@lane_height}px"
           aria-label="Follow the {walker.actor.title}"
-          disabled={not play.takes_orders}
+          disabled={not current.takes_orders}
           on.click={play.give(:follow(walker.actor))}
         >
           <Portrait actor={walker.actor}/>
@@ -76,10 +77,10 @@ pub view Timeline() {
       on.pointerup={@is_dragging = false}
       on.pointercancel={@is_dragging = false}
     >
-      <rect class="past" y="17" width="{percent(play.now.beat)}%" height="100%"/>
+      <rect class="past" y="17" width="{percent(current.now.beat)}%" height="100%"/>
       <Hours/>
       <Lanes forecast={@forecast}/>
-      <rect class="now" x="{percent(play.now.beat)}%" y="15" width="2" height="100%"/>
+      <rect class="now" x="{percent(current.now.beat)}%" y="15" width="2" height="100%"/>
       <Meetings forecast={@forecast}/>
     </svg>
     <figcaption>
@@ -164,7 +165,7 @@ view Ties(forecast: Morning, happening: Happening, legend: Legend) {
 view Meeting(forecast: Morning, happening: Happening, legend: Legend) {
   <g
     class="meeting"
-    class.happened={happening.beat <= play.now.beat}
+    class.happened={happening.beat <= current.now.beat}
     style.translate="{percent(happening.beat)}% 0"
   >
     <g transform="translate(0 {middle_of(knot(forecast, happening).lane)})">
