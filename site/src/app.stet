@@ -1,5 +1,6 @@
 import widgets/shortcuts
 import widgets/toasts
+import ./captions
 import ./current
 import ./kept
 import ./timeline { Timeline }
@@ -51,7 +52,7 @@ view Page() {
       <section class="leaf map-leaf" aria-label="The map">
         <Stage/>
         <div class="caption-row">
-          <p class="caption" role="status">{play.caption}</p>
+          <p class="caption" role="status">{captions.words}</p>
           if current.now.is_over() {
             <button class="link" on.click={play.set_reading(true)}>"Read it"</button>
           }

@@ -2,9 +2,11 @@
 import icons { Icon }
 import widgets/shortcuts
 import ./current
+import ./demonstration
 import ./play
 import ./prose { score }
 import ./story { clock_time }
+import ./timekeeper
 
 pub table Command | keys: shortcuts.Keys | purpose: Str {
   block           | "b"                  | "Block the street, or open it"
@@ -37,7 +39,7 @@ pub fn run(command: Command) {
     :ring => play.give(:ring)
     :tow => play.toggle_tow()
     :pause => play.toggle_pause()
-    :hasten => play.toggle_haste()
+    :hasten => timekeeper.toggle_haste()
     :rewind => play.rewind()
     :step_back => play.travel_by(-1)
     :step_forward => play.travel_by(1)
@@ -48,8 +50,10 @@ pub view Controls() {
   <div class="controls">
     if current.trip.is_demonstration {
       <div class="group ways-out">
-        <button class="back" on.click={play.end_demonstration()}>"Back to my morning"</button>
-        <button disabled={current.now.is_over()} on.click={play.take_over()}>"Take over"</button>
+        <button class="back" on.click={demonstration.go_back()}>"Back to my morning"</button>
+        <button disabled={current.now.is_over()} on.click={demonstration.take_over()}>
+          "Take over"
+        </button>
       </div>
     } else {
       <Meddles/>
@@ -59,15 +63,15 @@ pub view Controls() {
       <Control command={:rewind} label="Rewind" icon={icons.rewind}/>
       <Control
         command={:pause}
-        label={if play.is_paused { "Play" } else { "Pause" }}
-        icon={if play.is_paused { icons.play } else { icons.pause }}
+        label={if timekeeper.is_paused { "Play" } else { "Pause" }}
+        icon={if timekeeper.is_paused { icons.play } else { icons.pause }}
       />
       <Control
         command={:hasten}
         label="Faster"
         icon={icons.fast_forward}
-        is_on={play.is_hastened}
-        is_inviting={play.is_running and play.is_on_course}
+        is_on={timekeeper.is_hastened}
+        is_inviting={timekeeper.is_running and current.trip.is_on_course()}
       />
     </div>
     <Tally/>

@@ -53,14 +53,12 @@ pub fn travel_to(minute: Int) {
   if has_changed { save() }
 }
 
-// Returns false unless it's a demonstration that hasn't reached noon.
-pub fn take_over() -> Bool {
+pub fn take_over() {
   claim after Trip.take_over(_) returned _ { kept.save called }
 
-  if not @trip.is_demonstration or @trip.now.is_over() { return false }
+  if not @trip.is_demonstration or @trip.now.is_over() { return }
   @trip.take_over()
   save()
-  true
 }
 
 // Returns the order that a demonstration has given in this beat, if any.

@@ -24,7 +24,7 @@ pub view Masthead() {
         aria-haspopup="dialog"
         aria-current={if current.trip.edition is :reprint(_) { "page" } else { "false" }}
         on.click={
-          play.stop()
+          play.save_and_suspend()
           @shows_reprints = true
         }
       >
@@ -44,7 +44,7 @@ pub view Masthead() {
         aria-label="How to play"
         data-tip="How to play"
         on.click={
-          play.stop()
+          play.save_and_suspend()
           @shows_help = true
         }
       >

@@ -5,6 +5,7 @@ import ./art/figures { emblem }
 import ./book { Erratum }
 import ./commentary { report }
 import ./current
+import ./demonstration
 import ./editions { Edition }
 import ./honors { Best, Honors }
 import ./morning { Happening, Morning }
@@ -47,7 +48,7 @@ pub view NoonPage(slip: List<Erratum>) {
     <footer>
       <button class="ghost" on.click={play.set_reading(false)}>"Back to the map"</button>
       if current.trip.is_demonstration {
-        <button class="primary" on.click={play.end_demonstration()}>"Back to my morning"</button>
+        <button class="primary" on.click={demonstration.go_back()}>"Back to my morning"</button>
       } else {
         <WaysOn edition={@edition} is_won={current.trip.is_won()}/>
       }
@@ -72,7 +73,7 @@ view Score() {
 
 view WaysOn(edition: Edition, is_won: Bool) {
   <button class.primary={not is_won} on.click={play.start_again()}>"Ride it again"</button>
-  <button on.click={play.start_demonstration()}>"Show me"</button>
+  <button on.click={demonstration.start()}>"Show me"</button>
   if is_won and edition.next() is some(next) {
     <button class="primary" on.click={play.open(next)}>"On to {in_a_sentence(next)}"</button>
   }

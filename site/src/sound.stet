@@ -1,8 +1,9 @@
 // Bells, mostly. They're made on the spot, so there's nothing to download.
 import browser
 import storage
+import ./morning { Morning, Order }
 
-pub type Sound = bicycle_bell | grumble | event | noon
+type Sound = bicycle_bell | grumble | event | noon
 
 // `delay` and `length` are in seconds.
 pub data Note { pitch: F64, delay: F64, length: F64 }
@@ -33,7 +34,18 @@ pub fn wake() {
   if window.supports("AudioContext") { @audio = AudioContext() }
 }
 
-pub fn play(sound: Sound) {
+pub fn play_order(order: Order) {
+  if order == :ring { play(:bicycle_bell) }
+}
+
+// Plays whatever has happened in the morning's latest beat.
+pub fn play_news(morning: Morning) {
+  if morning.record.last()?.beat == morning.beat { play(:event) }
+  if morning.walkers.any(walker => walker.turned_at == morning.beat) { play(:grumble) }
+  if morning.is_over() { play(:noon) }
+}
+
+fn play(sound: Sound) {
   if @is_muted { return }
 
   // A button's own handler runs before the page hears the click.

@@ -11,6 +11,7 @@ import ./routes { Stone }
 import ./signs { NameTag, fanfare_point, fanfares, name_tags, sign_point, sign_width }
 import ./staging { Pose, remark }
 import ./story { Actor, Event }
+import ./timekeeper
 import ./town { height, points, width }
 
 // The map is never drawn narrower than this many pixels.
@@ -46,7 +47,11 @@ pub view Stage() {
   <div class="frame" class.demonstration={current.trip.is_demonstration}>
     if current.trip.is_demonstration { <p class="ribbon">"Demonstration"</p> }
     <div id="window" role="img" aria-label="The town">
-      <div class="stage" class.running={play.is_running} style.min-width="{phone_map_width}px">
+      <div
+        class="stage"
+        class.running={timekeeper.is_running}
+        style.min-width="{phone_map_width}px"
+      >
         <Plate/>
         <svg
           id="town"
