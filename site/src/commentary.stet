@@ -48,10 +48,7 @@ fn narration(trip: Trip) -> Text {
 
 fn latest_deed(trip: Trip) -> Text? {
   morning = trip.now
-  given = try trip.diary.orders.last_where(it => {
-    it.beat < morning.beat and (it.order.is_meddle() or it.order == :let_go)
-  })
-
+  given = try trip.standing_orders().last_where(it => it.order.is_meddle() or it.order == :let_go)
   if morning.beat - given.beat > news_beats { return none }
   time = clock_time(given.beat)
   lead = "{time}. Meddle {trip.meddles()} of {trip.edition.par()}:"

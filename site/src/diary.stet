@@ -19,7 +19,7 @@ pub Given is Json {
 }
 
 pub data Diary {
-  // The orders that were obeyed and still stand, in turn.
+  // The orders that were obeyed, in turn, with any that she has rewound but can come forward to.
   orders: List<Given>,
   // The latest moment that she can come forward to.
   until: Beat,

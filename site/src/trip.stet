@@ -204,18 +204,17 @@ fn Trip.forget_future(edit self) {
     pasts_agree(@minutes[minute], @now, @departure else @now)
   }
 
+  // This runs in every beat, so it copies the orders only if some may have to go.
+  if @diary.rewound_to is not none { @diary.orders = @standing_orders() }
   @minutes.truncate(@now.beat / beats_per_minute + 1)
   @departure = none
-
-  // A minute starts before any order that was given in its first beat.
-  beat = @now.beat
-  if @diary.rewound_to is not none { @diary.orders.retain(given => given.beat < beat) }
-  @diary.until = beat
+  @diary.until = @now.beat
   @diary.rewound_to = none
 }
 
-// The orders in the morning as it now stands, which leaves out any that she has rewound.
-fn Trip.standing_orders(self) -> List<Given> {
+// The orders in the morning as it now stands, which leaves out any that she has rewound. A minute
+// starts before any order that was given in its first beat.
+pub fn Trip.standing_orders(self) -> List<Given> {
   claim result == standing(@diary)
 
   @diary.orders.filter(given => @diary.rewound_to is none or given.beat < @now.beat)
@@ -237,12 +236,15 @@ pub fn Trip.earns_nothing(self) -> Bool {
 
 // Whether she has reached noon with an empty slip, by no orders but her own.
 pub fn Trip.is_won(self) -> Bool {
-  // Her empty slip is never refused without that warning, and never credited in spite of it.
+  // That goes for the whole diary. No order is given at noon, so there every one of them stands.
+  claim if result {
+    every given in @diary.orders { not given.is_demonstrated }
+  }
+
+  // Her empty slip is never refused without the warning, and never credited in spite of it.
   claim if not @is_demonstration and @slip() == some([]) { result == not @earns_nothing() }
 
-  not @is_demonstration
-    and @slip() == some([])
-    and not @diary.orders.any(given => given.is_demonstrated)
+  not @is_demonstration and @slip() == some([]) and not @earns_nothing()
 }
 
 pub fn Trip.expected_errata(self) -> List<Erratum> {
