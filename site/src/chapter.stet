@@ -29,7 +29,7 @@ pub view Chapter() {
 }
 
 view ClaimLine(statement: Claim, is_wrong: Bool) {
-  live is_close = statement.is_close(current.trip.forecast.record)
+  live is_close = statement.is_close(current.trip.forecast.outcome.record)
 
   <li class.wrong={is_wrong}>
     <span class="mark" role="img" aria-label={if is_wrong { "Off course" } else { "On course" }}>
@@ -44,7 +44,7 @@ view ClaimLine(statement: Claim, is_wrong: Bool) {
 
 view Timing(event: Event, is_close: Bool) {
   live has_happened = current.now.happening(event) is not none
-  live when = match current.trip.forecast.happening(event) {
+  live when = match current.trip.forecast.outcome.happening(event) {
     some(happening) => {
       time = if is_close { exact_time(happening.beat) } else { clock_time(happening.beat) }
       "{if @has_happened { "at" } else { "due" }} {time}"

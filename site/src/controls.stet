@@ -47,6 +47,12 @@ pub fn run(command: Command) {
 }
 
 pub view Controls() {
+  // Faster lights up when there's only waiting left to do. That takes more than every claim being
+  // on course: it stays dark while a cart is hitched, even one that will come loose by itself.
+  live invites_haste = timekeeper.is_running
+    and current.trip.expected_errata().is_empty()
+    and current.now.bicycle.cart() is none
+
   <div class="controls">
     if current.trip.is_demonstration {
       <div class="group ways-out">
@@ -71,7 +77,7 @@ pub view Controls() {
         label="Faster"
         icon={icons.fast_forward}
         is_on={timekeeper.is_hastened}
-        is_inviting={timekeeper.is_running and current.trip.is_on_course()}
+        is_inviting={@invites_haste}
       />
     </div>
     <Tally/>
@@ -103,7 +109,8 @@ view Meddles() {
 view Tally() {
   live claims = current.trip.edition.claims().size
   live on_course = @claims - current.trip.expected_errata().size
-  live must_let_go = current.trip.counts_on_letting_go and not current.trip.is_demonstration
+  live must_let_go =
+    current.trip.forecast.counts_on_letting_go and not current.trip.is_demonstration
 
   <p class="tally">
     // Its tab says only "Reprints".

@@ -265,7 +265,7 @@ test "wherever she tows a cart, the count says to let go unless its forecast com
     for beats in [0, 400] {
       pass(edit trip, beats)
       reload_at(tab, trip)
-      ending = if left_alone(trip.now).record == trip.forecast.record {
+      ending = if left_alone(trip.now).record == trip.forecast.outcome.record {
         ""
       } else {
         " if you let go"

@@ -11,7 +11,7 @@ fn summary(morning: Morning, actor: Actor) -> List<Text> {
 
 // After the Duel's four minutes he has 77 stones to go, and the Bishop comes at 11:10.
 test "the Captain waits for the Poet, and then for the Bishop" {
-  forecast = Trip(:draft).forecast
+  forecast = Trip(:draft).forecast.outcome
   expect summary(forecast, :captain) == [
     "traveling 0-410", "waiting 410-487", "engaged 487-527",
     "traveling 527-912", "waiting 912-1300", "engaged 1300-1360",
@@ -25,8 +25,8 @@ test "when a cart never comes, the others wait until noon" {
   pass(edit trip, 80)
   trip.obey(:tow)
   pass(edit trip, noon)
-  expect summary(trip.forecast, :mayor).last() == "waiting 801-1800"
-  expect summary(trip.forecast, :statue)[0] == "traveling 81-1800"
+  expect summary(trip.forecast.outcome, :mayor).last() == "waiting 801-1800"
+  expect summary(trip.forecast.outcome, :statue)[0] == "traveling 81-1800"
 }
 
 test "however she meddles, each lane runs forward without a gap, and stops by noon" (
@@ -37,9 +37,9 @@ test "however she meddles, each lane runs forward without a gap, and stops by no
   for (meddling, beats) in meddlings[..min(12, meddlings.size)] {
     _ = trip.obey(order_for(meddling)) catch _ {}
     pass(edit trip, beats)
-    for walker in trip.forecast.walkers {
+    for walker in trip.forecast.outcome.walkers {
       var reached = walker.sets_out
-      for span in spans(trip.forecast, walker) {
+      for span in spans(trip.forecast.outcome, walker) {
         expect span.from == reached and span.from <= span.to <= noon
         reached = span.to
       }
@@ -63,7 +63,7 @@ test "at each stage of each par morning, every event's name is clear of the othe
   edition = each(editions)
   cues = edition.par_morning()
   for i, cue in cues {
-    forecast = ridden(edition, cues[..=i], until: cue.beat).forecast
+    forecast = ridden(edition, cues[..=i], until: cue.beat).forecast.outcome
     expect [170.0, 225.0, 650.0].all(width => are_names_clear(forecast, width))
   }
 }
@@ -77,6 +77,6 @@ test "however she meddles, there's room for every event's name on the narrowest 
   for (meddling, beats) in meddlings[..min(12, meddlings.size)] {
     _ = trip.obey(order_for(meddling)) catch _ {}
     pass(edit trip, beats)
-    expect are_names_clear(trip.forecast, 170.0)
+    expect are_names_clear(trip.forecast.outcome, 170.0)
   }
 }

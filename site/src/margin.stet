@@ -7,8 +7,8 @@ import ./story { Actor, Event }
 import ./trip { Trip }
 
 pub fn marginal_note(trip: Trip) -> Text {
-  erratum =
-    worry(trip.edition, trip.expected_errata()) else return reassurance(trip.counts_on_letting_go)
+  erratum = worry(trip.edition, trip.expected_errata())
+    else return reassurance(trip.forecast.counts_on_letting_go)
   if lesson(trip.edition, trip.now.bicycle.cart()) is some(words) { return words }
   advice(trip, trip.edition.claims()[erratum.line], erratum.fault)
 }
@@ -46,7 +46,8 @@ fn advice(trip: Trip, statement: Claim, fault: Fault) -> Text {
     (:before(first, second), _) => if trip.now.happening(second) is not none {
       "The {first.title} had to come before the {second.title}. I shall have to rewind."
     } else {
-      (early, late) = (awaited(trip.forecast, first), awaited(trip.forecast, second))
+      (early, late) =
+        (awaited(trip.forecast.outcome, first), awaited(trip.forecast.outcome, second))
       "The {first.title} has to come before the {second.title}. I could {hastening(early, trip.now)}, or hold up the {late.title}."
     }
     (:absent(event), _) => if trip.now.happening(event) is not none {
@@ -54,7 +55,7 @@ fn advice(trip: Trip, statement: Claim, fault: Fault) -> Text {
     } else if event == :arrest {
       "The Arrest needs the Messenger, and the page goes to press at noon. He only has to be late."
     } else {
-      "The {event.title} needs the {awaited(trip.forecast, event).title}, and the page goes to press at noon. A long delay would do it."
+      "The {event.title} needs the {awaited(trip.forecast.outcome, event).title}, and the page goes to press at noon. A long delay would do it."
     }
   }
 }

@@ -22,7 +22,7 @@ task follow_window {
 // spread out with their marks if it's wider.
 live chart = Chart {
   width: if @window_width < 1070 { F64(max(@window_width - 150, 170)) } else { 225.0 },
-  lanes: current.trip.forecast.walkers.size,
+  lanes: current.trip.forecast.outcome.walkers.size,
 }
 
 live lane_height = @chart.lane_height()
@@ -32,7 +32,7 @@ fn spread(pixels: F64) -> F64 { (pixels * 100.0 / @chart.width).round_to(2) }
 fn percent(beat: Int) -> F64 { (F64(beat) * 100.0 / F64(noon)).round_to(2) }
 
 pub view Timeline() {
-  live forecast = current.trip.forecast
+  live forecast = current.trip.forecast.outcome
   var is_dragging = false
 
   // A drag would otherwise go on behind a dialog.

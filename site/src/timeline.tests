@@ -145,7 +145,7 @@ test "at any width, no event's name covers another, a mark, a line or an hour" {
   for width in [320, 390, 800, 1069, 1070, 1280, 1920] {
     tab.resize(width, 800)
     wait(1s)
-    expect tab.count(css(".meeting text")) == trip.forecast.record.size
+    expect tab.count(css(".meeting text")) == trip.forecast.outcome.record.size
     expect are_legible(
       tab,
       ".meeting text",

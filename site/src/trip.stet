@@ -2,6 +2,7 @@
 import ./book { Erratum, errata, is_exact_slip }
 import ./diary { Diary, Given, blank_diary }
 import ./editions { Edition }
+import ./forecast { Forecast, foresee }
 import ./laws {
   advances_rightly, fits_times, is_past_of, is_refused, nobody_jumps, obeys_rightly,
   records_honestly,
@@ -15,11 +16,7 @@ pub type Trip {
   // A demonstration takes its orders from the edition's par morning, and isn't the player's own.
   pub readonly is_demonstration: Bool,
   pub readonly now: Morning,
-  // How the morning will end if she gives no more orders, but lets a cart go once it has stopped.
-  pub readonly forecast: Morning,
-  // Whether the forecast has her let a cart go. One that she leads to its errand comes loose
-  // itself.
-  pub readonly counts_on_letting_go: Bool,
+  pub readonly forecast: Forecast,
   pub readonly diary: Diary = blank_diary,
   // The morning as it was at the start of each minute, from nine o'clock on.
   minutes: List<Frozen<Morning>>,
@@ -72,8 +69,7 @@ pub fn Trip.new(edition: Edition, is_demonstration: Bool = false) -> Trip {
   claim every walker in result.now.walkers { walker.stone == walker.actor.home.stone() }
 
   now = Morning(edition.events())
-  (forecast, counts_on_letting_go) = foresee(now)
-  Trip { edition, is_demonstration, forecast, counts_on_letting_go, minutes: [Frozen.of(now)], now }
+  Trip { edition, is_demonstration, forecast: foresee(now), minutes: [Frozen.of(now)], now }
 }
 
 // Lives a kept morning again. It's none if no game could have written the diary.
@@ -248,14 +244,9 @@ pub fn Trip.is_won(self) -> Bool {
 }
 
 pub fn Trip.expected_errata(self) -> List<Erratum> {
-  claim is_exact_slip(result, @edition.claims(), @forecast.record)
+  claim is_exact_slip(result, @edition.claims(), @forecast.outcome.record)
 
-  errata(@edition.claims(), @forecast.record)
-}
-
-// Whether she can sit back until noon, which she can't while she has a cart to see to.
-pub fn Trip.is_on_course(self) -> Bool {
-  @expected_errata().is_empty() and @now.bicycle.cart() is none
+  errata(@edition.claims(), @forecast.outcome.record)
 }
 
 // There's no slip until noon, and then it goes by the record and not by the forecast.
@@ -282,19 +273,4 @@ pub fn Trip.slip(self) -> List<Erratum>? {
   if @now.is_over() { errata(@edition.claims(), @now.record) } else { none }
 }
 
-fn Trip.look_ahead(edit self) { (@forecast, @counts_on_letting_go) = foresee(@now) }
-
-// How the morning ends, and whether she lets a cart go on the way.
-fn foresee(now: Morning) -> (Morning, Bool) {
-  var ahead = copy now, lets_go = false
-  while not ahead.is_over() and not ahead.is_settled() {
-    if ahead.is_holding_cart() {
-      ahead.obey(:let_go) catch _ { panic("she can always let go before noon") }
-      lets_go = true
-    }
-
-    ahead.advance()
-  }
-
-  (ahead, lets_go)
-}
+fn Trip.look_ahead(edit self) { @forecast = foresee(@now) }

@@ -17,11 +17,11 @@ fn at_the_bridge() -> Trip {
 
 test "the forecast changes as soon as she blocks the bridge, and again if she rides off" {
   var trip = at_the_bridge()
-  expect events_in_turn(trip.forecast) == [:ban, :charter]
+  expect events_in_turn(trip.forecast.outcome) == [:ban, :charter]
   trip.obey(:block)
-  expect events_in_turn(trip.forecast) == [:charter, :ban] and trip.expected_errata() == []
+  expect events_in_turn(trip.forecast.outcome) == [:charter, :ban] and trip.expected_errata() == []
   trip.obey(:ride_to(Corner.well.stone()))
-  expect events_in_turn(trip.forecast) == [:ban, :charter]
+  expect events_in_turn(trip.forecast.outcome) == [:ban, :charter]
 }
 
 test "going back undoes what she did since, and she can come forward until she acts" {
@@ -29,9 +29,9 @@ test "going back undoes what she did since, and she can come forward until she a
   trip.obey(:block)
   pass(edit trip, 255)
   trip.travel_to(3)
-  expect trip.now.beat == 30 and events_in_turn(trip.forecast) == [:ban, :charter]
+  expect trip.now.beat == 30 and events_in_turn(trip.forecast.outcome) == [:ban, :charter]
   trip.travel_to(99)
-  expect trip.now.beat == 305 and events_in_turn(trip.forecast) == [:charter, :ban]
+  expect trip.now.beat == 305 and events_in_turn(trip.forecast.outcome) == [:charter, :ban]
 
   trip.travel_to(10)
   trip.obey(:let_go)
@@ -55,9 +55,10 @@ test "the forecast follows a cart that she keeps hitched" {
   trip.obey(:follow(:statue))
   pass(edit trip, 80)
   trip.obey(:tow)
-  expect events_in_turn(trip.forecast).has(:unveiling)
+  expect events_in_turn(trip.forecast.outcome).has(:unveiling)
   pass(edit trip, 1800)
-  expect not events_in_turn(trip.now).has(:unveiling) and trip.forecast.record == trip.now.record
+  expect not events_in_turn(trip.now).has(:unveiling)
+    and trip.forecast.outcome.record == trip.now.record
 }
 
 // Let go at 10:02, the Statue reaches the Cross just in time to be unveiled before the Writ.
@@ -78,7 +79,7 @@ test "one ring at 11:01 brings the Wedding forward from 11:10 to 11:05" {
   var trip = Trip(:draft)
   trip.obey(:follow(:bishop))
   pass(edit trip, 1210)
-  expect trip.forecast.happening(:wedding).map(it => clock_time(it.beat)) == "11:10"
+  expect trip.forecast.outcome.happening(:wedding).map(it => clock_time(it.beat)) == "11:10"
   trip.obey(:ring)
   pass(edit trip, noon)
   expect trip.now.happening(:wedding).map(it => clock_time(it.beat)) == "11:05"
@@ -88,7 +89,7 @@ test "the Cannon, hitched at 11:05, comes loose at the Battery at 11:11 in place
   var trip = Trip(:first)
   trip.obey(:follow(:cannon))
   pass(edit trip, 1250)
-  salute = trip.forecast.happening(:salute) else panic("it's due before noon")
+  salute = trip.forecast.outcome.happening(:salute) else panic("it's due before noon")
   expect salute.arrivals[1].actor == :cannon and clock_time(salute.arrivals[1].beat) == "11:29"
 
   trip.obey(:tow)
@@ -137,7 +138,7 @@ test "unless she's towing, the forecast is just what happens" (
     _ = trip.obey(:let_go) catch _ {}
   }
 
-  foretold = copy trip.forecast.record
+  foretold = copy trip.forecast.outcome.record
   pass(edit trip, 1800)
   expect trip.now.record == foretold
 }
@@ -173,7 +174,8 @@ test "wherever she tows a cart, the forecast is what happens if she lets go once
 
   pass(edit trip, beats)
 
-  (foretold, counted_on_it) = (copy trip.forecast.record, trip.counts_on_letting_go)
+  (foretold, counted_on_it) =
+    (copy trip.forecast.outcome.record, trip.forecast.counts_on_letting_go)
   while trip.now.bicycle.cart() == cart and not have_stopped(trip.now, cart) { trip.advance() }
   expect counted_on_it == (trip.now.bicycle.cart() == cart)
   trip.obey(:let_go)
@@ -246,11 +248,13 @@ test "however she goes back and forth, it's as if she had given only the orders 
     expect trip.meddles() == orders.count(((_, order)) => order is :block | :ring | :tow)
 
     // Even while she tows, the forecast agrees with what has already happened.
-    expect trip.forecast.record.filter(happening => happening.beat <= beat) == trip.now.record
+    expect trip.forecast.outcome.record.filter(happening => happening.beat <= beat)
+      == trip.now.record
 
     // Nor is it ever out of date.
-    (fresh, lets_go) = foresee(trip.now)
-    expect trip.forecast.record == fresh.record and trip.counts_on_letting_go == lets_go
+    fresh = foresee(trip.now)
+    expect trip.forecast.outcome.record == fresh.outcome.record
+    expect trip.forecast.counts_on_letting_go == fresh.counts_on_letting_go
   }
 }
 
@@ -279,7 +283,7 @@ test "a trip that's resumed after every step is the same as one that she never l
     returned = returned.come_back()
     expect returned.now == stayed.now and returned.minutes == stayed.minutes
     expect (returned.departure else returned.now) == (stayed.departure else stayed.now)
-    expect returned.forecast.record == stayed.forecast.record
+    expect returned.forecast.outcome.record == stayed.forecast.outcome.record
     expect returned.meddles() == stayed.meddles()
   }
 
@@ -356,7 +360,7 @@ test "a morning that's taken over goes on just as if she had given its orders, a
       cued_until = min(cued_until, before.now.beat)
     }
 
-    expect taken.now == own.now and taken.forecast.record == own.forecast.record
+    expect taken.now == own.now and taken.forecast.outcome.record == own.forecast.outcome.record
     expect taken.meddles() == own.meddles()
     expect taken.cues() == edition.par_morning().filter(cue => cue.beat < cued_until)
   }
