@@ -65,8 +65,15 @@ fn Chart.x_of(self, beat: Int) -> F64 { F64(beat) * @width / F64(noon) }
 // Where an event's name goes. `offset` is from its mark to the nearer end of the name, halfway up.
 pub data Legend { key event: Event, offset: Point }
 
-const beside = 11.0
+// These cover a mark, a tie with its dots, and a name, as timeline.stet draws them.
+const mark_size = 19.0
+const tie_width = 6.0
 const name_height = 14.0
+const letter_width = 6.0
+
+// A name that needn't move starts just clear of its mark, and is just above its lane's line.
+const beside = 11.0
+const above_line = 10.0
 
 // Names are written between the lanes, as near their marks as they can be without covering a mark,
 // the line that ties its guests together, or another name.
@@ -75,10 +82,17 @@ pub fn legends(morning: Morning, chart: Chart) -> List<Legend> {
   for happening in morning.record {
     tied = knot(morning, happening)
     (top, bottom) = (F64(chart.middle_of(tied.top)), F64(chart.middle_of(tied.bottom)))
-    taken.push(patch(mark_of(morning, happening, chart), 19.0, 19.0))
-    ties.push(patch(at(chart.x_of(happening.beat), (top + bottom) / 2.0), 6.0, bottom - top + 6.0))
+    taken.push(patch(mark_of(morning, happening, chart), mark_size, mark_size))
+    ties.push(
+      patch(
+        at(chart.x_of(happening.beat), (top + bottom) / 2.0),
+        tie_width,
+        bottom - top + tie_width,
+      )
+    )
   }
 
+  // Names stay under the hours, and may stick out a little past noon and the last lane's line.
   sheet = Patch {
     left: 0.0,
     top: 13.0,
@@ -103,7 +117,7 @@ fn mark_of(morning: Morning, happening: Happening, chart: Chart) -> Point {
 }
 
 fn name_patch(event: Event, mark: Point, offset: Point) -> Patch {
-  width = width_of(event.title, 6.0)
+  width = width_of(event.title, letter_width)
   patch(
     mark + offset + at(if offset.x < 0.0 { -width / 2.0 } else { width / 2.0 }, 0.0),
     width,
@@ -111,7 +125,20 @@ fn name_patch(event: Event, mark: Point, offset: Point) -> Patch {
   )
 }
 
-// A name would rather slide a long way along its own lane than move to another.
+// A name slides away from its mark this many pixels at a time, and at most about as far as the
+// narrowest chart is wide.
+const slide_step = 4.0
+const slide_steps = 40
+
+// A name would rather slide a long way than leave its own lane, so each lane that it moves costs as
+// much as sliding this many pixels.
+const lane_cost = 80.0
+
+// The gaps on the two sides of its own lane's line are 0 and 1 lanes down. Measuring from between
+// them makes both cheap, and the upper one a little cheaper.
+const cheapest_lanes_down = 0.4
+
+// The cheapest place where the name is clear. With nine lanes, it can move up to eight either way.
 fn nearest_room(
   event: Event,
   mark: Point,
@@ -120,13 +147,14 @@ fn nearest_room(
   taken: [Patch],
   ties: [Patch],
 ) -> Point? {
-  var best: Point? = none, least = 9999.0
+  var best: Point? = none, least = F64.infinity()
   for lanes_down in [0, 1, -1, 2, -2, 3, -3, 4, -4, 5, -5, 6, -6, 7, -7, 8, -8] {
-    for step in 0..40 {
-      cost = F64(step) * 4.0 + (F64(lanes_down) - 0.4).abs() * 80.0
+    for step in 0..slide_steps {
+      slide = F64(step) * slide_step
+      cost = slide + (F64(lanes_down) - cheapest_lanes_down).abs() * lane_cost
       if cost >= least { break }
       for side in [1.0, -1.0] {
-        offset = at(side * (beside + F64(step) * 4.0), F64(lanes_down * chart.lane_height()) - 10.0)
+        offset = at(side * (beside + slide), F64(lanes_down * chart.lane_height()) - above_line)
         room = name_patch(event, mark, offset)
         if cost < least and room.is_clear(sheet, taken) and room.is_clear(sheet, ties) {
           (best, least) = (offset, cost)
@@ -138,5 +166,8 @@ fn nearest_room(
   best
 }
 
-// Whether the name is so far from its mark that it needs a line to it.
-pub fn Legend.is_adrift(self) -> Bool { @offset.x.abs() > beside + 4.0 or @offset.y.abs() > 12.0 }
+// Whether the name is so far from its mark that it needs a line to it. One step's slide doesn't,
+// and nor does the gap under its line where the lanes are at their narrowest.
+pub fn Legend.is_adrift(self) -> Bool {
+  @offset.x.abs() > beside + slide_step or @offset.y.abs() > 12.0
+}

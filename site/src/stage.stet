@@ -8,9 +8,9 @@ import ./morning { Morning, earshot }
 import ./play
 import ./point { Point, at }
 import ./routes { Stone }
-import ./signs { NameTag, fanfare_point, fanfares, name_tags, sign_point, sign_width }
+import ./signs { NameTag, fanfare_point, fanfares, name_tags, sign_point, sign_width, top_of_head }
 import ./staging { Pose, remark }
-import ./story { Actor, Event }
+import ./story { Actor, Event, beats_per_minute }
 import ./timekeeper
 import ./town { height, points, width }
 
@@ -76,7 +76,7 @@ view Scene(morning: Morning) {
   live tags = name_tags(morning, @poses)
   live shows_pencil_mark = current.trip.edition == :notes
     and current.takes_orders
-    and morning.beat < 150
+    and morning.beat < pencil_mark_until
     and morning.bicycle.stance == :riding
 
   for walker in morning.walkers key walker.actor {
@@ -104,9 +104,18 @@ fn path_along(route: [Stone]) -> Text {
   if route.is_empty() { "" } else { "M" + route.map(stone => points[stone].pair()).join("L") }
 }
 
-// The way that someone means to go. Each is shifted a little, so that several can share a street.
+// Each actor's trail has a track of its own, and at this spacing they all fit on a street's paving.
+const tracks: Int = Actor.all.size
+const track_spacing = 1.1
+
+// Actors who are neighbors in the table get tracks this far apart. It has no factor in common with
+// `tracks`, or else two would share one.
+const track_stride = 4
+
+// The way that someone means to go. It's shifted across and down alike, so that several can share a
+// street whether it runs east or south.
 view Trail(actor: Actor, route: List<Stone>) {
-  live shift = F64(Int(actor) * 4 % 9 - 4) * 1.1
+  live shift = F64(Int(actor) * track_stride % tracks - tracks / 2) * track_spacing
 
   // It's drawn from the far end, so that its dots stay put as it gets shorter.
   <path
@@ -168,7 +177,7 @@ view Townsfolk(pose: Pose) {
 // A name that has had to move far is tied to its owner's head.
 view Tether(tag: NameTag, end: Point) {
   <Placed point={tag.owner} class="name-tag">
-    <path stroke={color(tag.actor)} d="M0-36L{end.pair()}"/>
+    <path stroke={color(tag.actor)} d="M{top_of_head.pair()}L{end.pair()}"/>
   </Placed>
 }
 
@@ -180,7 +189,11 @@ view Name(tag: NameTag) {
   </Placed>
 }
 
-// Shows a new player where to begin.
+// The Messenger gets past the mark just before 9:19, and from where she starts it's a ride of two
+// minutes. So it goes at 9:15, while there's still time to follow it.
+const pencil_mark_until = 15 * beats_per_minute
+
+// Shows a new player where to begin, by circling the middle bridge.
 view PencilMark() {
   <g class="pencil" transform="translate(385 328)">
     <path d="M-20-19c-34 8-26 40 16 41s56-36 14-44q-22-3-40 10"/>
