@@ -1,8 +1,9 @@
 /* The page is a book lying open on a desk, with the map on its left leaf and the text on its right. */
 .desk {
-  /* The map is as large as the window's height and width both allow. */
-  --width-for-height: max((100dvh - 182px) * 1000 / 620, 620px);
-  --map-width: min(var(--width-for-height), max(100vw - 450px, 620px), 1400px);
+  /* The map is as large as the window's height and width both allow. app.stet sets the variables that aren't set here. */
+  --above-and-below-map: 182px;
+  --width-for-height: max((100dvh - var(--above-and-below-map)) * var(--town-width) / var(--town-height), var(--least-map-width));
+  --map-width: min(var(--width-for-height), max(100vw - var(--beside-map), var(--least-map-width)), 1400px);
   display: grid;
   place-content: center;
   gap: 6px;
@@ -37,7 +38,7 @@
   background: linear-gradient(to right, rgb(90 60 20 / 0.3), transparent 20px);
 }
 
-/* In a narrow window, the text goes under the map. */
+/* In a window narrower than layout.stet's least_spread_width, the text goes under the map. */
 @media (max-width: 1069px) {
   .desk { grid-template-columns: minmax(0, 1fr); place-content: start stretch }
   .spread { grid-template-columns: minmax(0, 1fr); border-radius: 0 }

@@ -3,6 +3,7 @@ import widgets/toasts
 import ./captions
 import ./current
 import ./kept
+import ./layout { beside_map, least_map_width }
 import ./timeline { Timeline }
 import ./chapter { Chapter }
 import ./controls { Controls, commands }
@@ -12,6 +13,7 @@ import ./play
 import ./sound
 import ./stage { Stage, scroll_map }
 import ./steering { direction_of }
+import ./town
 import ./trip { Trip }
 
 with sound.Speaker = sound.BrowserSpeaker {}
@@ -42,6 +44,10 @@ fn press(key: KeyEvent) {
 view Page() {
   <div
     class="desk light"
+    style.--town-width={town.width}
+    style.--town-height={town.height}
+    style.--least-map-width="{least_map_width}px"
+    style.--beside-map="{beside_map}px"
     role="presentation"
     on.click={sound.wake()}
     on.keydown={press(event)}

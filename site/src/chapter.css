@@ -20,7 +20,8 @@ li.wrong { color: var(--red-ink) }
 
 .marginal-note { padding: 5px 10px; border-left: 2px solid var(--blue-ink); background: rgb(43 74 139 / 0.06); color: var(--blue-ink); font-size: 15.5px; font-style: italic; line-height: 1.25 }
 
-/* In a short window the timeline matters more than the heading, and in a tall one there's room to breathe. */
+/* In a short window the timeline matters more than the heading, and in a tall one there's room to breathe.
+   Here and below, the width is layout.stet's least_spread_width. */
 @media (max-height: 790px) and (min-width: 1070px) {
   h2:not(:has(+ .opening)) { position: absolute; clip-path: inset(50%) }
 }

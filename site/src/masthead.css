@@ -25,6 +25,7 @@ nav button[aria-current="page"] { background: var(--paper); color: var(--ink) }
   nav button { gap: 2px; padding-inline: 8px }
 }
 
+/* In a window narrower than layout.stet's least_spread_width, the tabs go under the title. */
 @media (max-width: 1069px) {
   header { flex-wrap: wrap; padding-inline: 8px; column-gap: 0 }
   nav { order: 1; flex-wrap: wrap; width: 100% }

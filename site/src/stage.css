@@ -1,12 +1,12 @@
 .frame { position: relative }
 #window { overflow: auto hidden; scrollbar-width: none; outline: 1.5px solid var(--ink) }
-.stage { position: relative; user-select: none }
+.stage { position: relative; min-width: var(--least-map-width); user-select: none }
 #town { position: absolute; inset: 0; width: 100%; cursor: pointer; touch-action: manipulation; -webkit-tap-highlight-color: transparent; will-change: transform }
 text { text-anchor: middle }
 
-/* The map is at least 620 pixels wide, and has 8 on each side. */
 .swipe-hint { display: none; align-items: center; justify-content: space-between; margin: 0 -1.5px; padding: 1px 4px; background: var(--ink); color: var(--paper); font-size: 14px; font-style: italic }
 
+/* This is layout.stet's least_map_width, and 8 on each side. */
 @media (width < 636px) {
   .swipe-hint { display: flex }
 }

@@ -4,6 +4,7 @@ import icons { Icon }
 import ./art/figures { Figure, Historian, color, emblem }
 import ./art/plate { Plate }
 import ./current
+import ./layout { least_map_width }
 import ./morning { Morning, earshot }
 import ./play
 import ./point { Point, at }
@@ -14,8 +15,7 @@ import ./story { Actor, Event, beats_per_minute }
 import ./timekeeper
 import ./town { height, points, width }
 
-// The map is never drawn narrower than this many pixels.
-const phone_map_width = 620.0
+// On a phone, the map scrolls each time that the bicycle enters another band this many units wide.
 const band_width = 100.0
 
 // How many pixels a key scrolls it by.
@@ -40,7 +40,7 @@ pub view Stage() {
 
     await next_draw()
     (window_width, _) = Window.size()
-    middle = (@band * band_width / width * phone_map_width).to_int_clamped(0, 1000)
+    middle = (@band * band_width / width * F64(least_map_width)).to_int_clamped(0, 1000)
     Window.scroll("window", max(middle - window_width / 2, 0), 0)
   }
 
@@ -50,7 +50,6 @@ pub view Stage() {
       <div
         class="stage"
         class.running={timekeeper.is_running}
-        style.min-width="{phone_map_width}px"
       >
         <Plate/>
         <svg

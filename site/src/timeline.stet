@@ -3,6 +3,7 @@ import icons { Icon }
 import ./art/figures { Portrait, color, emblem }
 import ./current
 import ./lanes { Chart, Legend, hours_height, knot, legends, spans }
+import ./layout { least_spread_width }
 import ./morning { Happening, Morning }
 import ./play
 import ./presses
@@ -21,8 +22,19 @@ task follow_window {
 // The chart isn't measured. Its names are placed for the least width that app.css can leave it, and
 // spread out with their marks if it's wider.
 live chart = Chart {
-  width: if @window_width < 1070 { F64(max(@window_width - 150, 170)) } else { 225.0 },
+  width: F64(least_chart_width(@window_width)),
   lanes: current.trip.forecast.outcome.walkers.size,
+}
+
+// Under the map, the chart has the window's width but for the cast's names and the margins. Beside
+// the map, it has what those leave of the text's leaf at its narrowest.
+const names_and_margins = 150
+const narrowest_window = 320
+const least_chart_beside_map = 225
+
+fn least_chart_width(window: Int) -> Int {
+  if window >= least_spread_width { return least_chart_beside_map }
+  max(window, narrowest_window) - names_and_margins
 }
 
 live lane_height = @chart.lane_height()
