@@ -1,12 +1,42 @@
 import test_tabs { css, wait }
 import ./helpers {
-  are_legible, caption, clock, come_back_to, is_all_for_play_in_view, open_game, skip_to_noon,
-  tick_every_edition, wait_until, where_is,
+  are_legible, caption, click_map, clock, come_back_to, counts, is_all_for_play_in_view,
+  open_edition, open_game, skip_to_noon, starred, stays_paused_at, tick_every_edition, ticked,
+  wait_until, where_is,
 }
 import ./point { at }
 import ./walkthroughs { played }
 
 with test_tabs
+
+// She presses Block as soon as the bicycle stops, or as late as the README allows, or too late.
+test "the README's first morning goes just as it says" {
+  set_time_limit(120s)
+  tab = open_game()
+  expect open_edition(tab) == ["Field Notes"] and stays_paused_at(tab, "9:00")
+  expect tab.texts(css(".sentence")) == ["The Charter was signed before the Ban was cried."]
+  expect tab.texts(css(".timing")) == ["Charter due 9:49", "Ban due 9:31"]
+  if each(false, true) {
+    click_map(tab, 385.0, 328.0)
+    wait_until(tab, "9:25")
+    tab.click("Block")
+    while clock(tab) != "9:00" { tab.click("Rewind") }
+  }
+
+  expect tab.is_visible("Block here!")
+  click_map(tab, 385.0, 328.0)
+  wait(each(2s, 9800ms))
+  expect tab.count(css(".destination")) == 0 and tab.is_visible("Block here!")
+  tab.click("Block")
+  expect tab.texts(css(".timing")) == ["Charter due 9:49", "Ban due 9:54"]
+  expect counts(tab) == ["1 meddle, par 1", "1 of 1 claim on course"]
+
+  skip_to_noon(tab)
+  expect tab.texts(css(".slip p")) == ["None. The author regrets nothing.", "As written"]
+  expect ticked(tab) == ["Field Notes"] and starred(tab) == ["Field Notes"]
+  tab.click("On to the First Draft")
+  expect open_edition(tab) == ["First Draft"]
+}
 
 test "the map names each square" {
   expect open_game().texts(css(".place-name")) == [
