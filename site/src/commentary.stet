@@ -1,6 +1,6 @@
 // The line under the map, which says what's going on.
 import ./morning { Morning, Refusal }
-import ./story { Event, clock_time, beats_per_minute }
+import ./story { Event, beats_per_minute, clock_time }
 import ./trip { Trip }
 
 // How long something is worth remarking on.

@@ -148,8 +148,7 @@ pub fn is_in_view(tab: BrowserTab, selector: Str, width: Int, height: Int) -> Bo
   })
 }
 
-// Only a demonstration has the ribbon, and a phone shows just the part of the map that's
-// in #window.
+// Only a demonstration has the ribbon. A phone shows just the part of the map that's in #window.
 pub fn is_all_for_play_in_view(tab: BrowserTab, width: Int, height: Int) -> Bool {
   parts = "nav button, .ribbon, #window, .caption-row > *, .controls button, .clock, .tally > *"
   is_in_view(tab, parts, width, height) and (width < 800 or is_in_view(tab, "#town", width, height))

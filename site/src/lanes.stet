@@ -2,7 +2,7 @@
 import ./labels { Patch, patch, width_of }
 import ./morning { Happening, Morning }
 import ./point { Point, at }
-import ./story { Actor, Event, noon, beats_per_minute }
+import ./story { Actor, Event, beats_per_minute, noon }
 import ./walker { Walker }
 
 pub type Activity = traveling | waiting | engaged

@@ -4,7 +4,7 @@ import ./bicycle { Bicycle }
 import ./book { Claim }
 import ./morning { Happening, Morning, Order, earshot, reach }
 import ./routes { Stone }
-import ./story { Event, noon, beats_per_minute }
+import ./story { Event, beats_per_minute, noon }
 import ./town { is_square, points }
 import ./walker {
   Walker, attends_rightly, hurries_rightly, is_free, steps_fairly, trails_rightly, walks_rightly,

@@ -11,12 +11,22 @@ test "each style sheet turns from one column to two at the width that the code g
     (map, text) = (tab.bounding_box(css(".map-leaf")), tab.bounding_box(css(".text-leaf")))
     expect (text.x >= map.x + map.width) == is_spread
 
-    // In one column, the claims come ahead of the chapter's heading, and the tabs go under the
-    // title.
+    // In one column, the claims come ahead of the heading, and the tabs go under the title.
     (heading, claims) = (tab.bounding_box(css(".text-leaf h2")), tab.bounding_box(css(".claims")))
     expect (heading.y < claims.y) == is_spread
     (title, tabs) = (tab.bounding_box(css("h1")), tab.bounding_box(css("nav")))
     expect (tabs.x >= title.x + title.width) == is_spread
+  }
+}
+
+// A heading that's hidden is taken out of the column, and so no longer fills its width.
+test "in a short window, the chapter's heading is hidden only beside the map" {
+  tab = open_game()
+  tab.click("Revised Edition")
+  for width in [least_spread_width - 1, least_spread_width] {
+    tab.resize(width, 700)
+    (heading, claims) = (tab.bounding_box(css(".text-leaf h2")), tab.bounding_box(css(".claims")))
+    expect (heading.width < claims.width) == (width == least_spread_width)
   }
 }
 

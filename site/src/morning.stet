@@ -6,7 +6,7 @@ import ./laws {
   rings_rightly,
 }
 import ./routes { Stone }
-import ./story { Actor, Event, is_in_table_order, noon, beats_per_minute }
+import ./story { Actor, Event, beats_per_minute, is_in_table_order, noon }
 import ./town { is_square, points }
 import ./walker { Walker, attends_rightly }
 

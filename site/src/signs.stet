@@ -39,8 +39,8 @@ const name_height = 17.0
 const name_letter_width = 7.6
 
 // A name may go on any point of a grid round `overhead`. Its points are about half a name's height
-// apart, and it has more rows below so as to reach past the feet. signs.tests shows that it has
-// room for all nine names on any stone.
+// apart, and it has more rows below so that it's centered on the figure. signs.tests shows that it
+// has room for all nine names on any stone.
 const grid_step = at(10.0, 9.0)
 const columns_each_side = 15
 const rows_above = 12

@@ -47,10 +47,7 @@ pub view Stage() {
   <div class="frame" class.demonstration={current.trip.is_demonstration}>
     if current.trip.is_demonstration { <p class="ribbon">"Demonstration"</p> }
     <div id="window" role="img" aria-label="The town">
-      <div
-        class="stage"
-        class.running={timekeeper.is_running}
-      >
+      <div class="stage" class.running={timekeeper.is_running}>
         <Plate/>
         <svg
           id="town"

@@ -7,7 +7,7 @@ import ./layout { least_spread_width }
 import ./morning { Happening, Morning }
 import ./play
 import ./presses
-import ./story { clock_time, noon, beats_per_minute }
+import ./story { beats_per_minute, clock_time, noon }
 import ./walker { Walker }
 
 var window_width = Window.size().0

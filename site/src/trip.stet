@@ -8,7 +8,7 @@ import ./laws {
   records_honestly,
 }
 import ./morning { Morning, Order }
-import ./story { Event, noon, beats_per_minute }
+import ./story { Event, beats_per_minute, noon }
 import ./town { points }
 
 pub type Trip {

@@ -1,6 +1,6 @@
 // One person or cart, on the way from errand to errand.
 import ./routes { Stone, is_cut_off, is_shortest_open_route, is_step, is_step_toward, is_walk }
-import ./story { Actor, Event, is_in_table_order, beats_per_minute }
+import ./story { Actor, Event, beats_per_minute, is_in_table_order }
 import ./town { network, points }
 
 // The effort that it takes to get from one stone to the next.
